@@ -1,0 +1,31 @@
+# Notes
+
+## Open questions
+- **Does an explanation of two settings mean both together?** It's taken to: "Safari + French" says that the fault shows on every setup that has both, and on no other. "Safari or Firefox" isn't an explanation, so a fault like that ends with none fitting.
+- **Is there one team?** It's taken that there is. Every lead edits the same three lists, and everyone sees every fault.
+- **What about a wrong reply from someone who has left?** Only its author can withdraw a reply, so it stays. The way round is to close the fault and post it again.
+
+## Rules that always hold
+Who may do what:
+- A visitor sees nothing but the sign-in form. People join only when they're invited.
+- A tester sees every fault, reply, list and setup. They keep their own setups, post faults, reply, and edit, close or reopen the faults that they posted.
+- A lead can also edit the lists, edit, close or reopen any fault, and invite or disable testers.
+- An admin can also give out roles. Only leads and admins see email addresses.
+
+Explanations:
+- Every explanation shown agrees with all current replies, and every one that agrees is shown.
+- When no explanation fits, the page says so.
+- Nobody is asked to try a setup on which all remaining explanations agree.
+- A tester is asked first about the faults that one of their own setups divides most evenly.
+
+Replies:
+- Only its author can withdraw a reply. Not even an admin can, and a fault is never deleted, since its replies would go with it.
+- Withdrawing a reply restores whatever it alone had ruled out, and nothing else.
+- Nobody replies or posts in someone else's name, and a reply is never edited.
+- A reply is about one of its author's own setups, and an open fault.
+- Nobody has two replies about the same fault on the same setup.
+
+Setups and lists:
+- A setup is one browser, one device and one language from the lists, and only its owner can add or remove it.
+- Only a lead or an admin changes the lists.
+- A setting that a setup or a reply uses is never deleted, and no setting moves to another list.
