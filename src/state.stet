@@ -55,12 +55,20 @@ pub State is saved_state.Stored {
   keeps_jobs = true
   staff_role = Role.lead.rank()  // The lowest rank for an export that takes `Staff`.
 
-  // This runs after every change. If a rule is broken, nothing is saved.
+  // This runs after every change. If a rule is broken, nothing is saved. Where a rule has a
+  // `proved require`, the prover also shows that no mutation can break it.
   fn rules(before: State, after: State, edit tx: saved_state.Tx) {
     // A new table won't compile until it's listed here, as a reminder to give it rules.
     State { names: _, settings: _, last_setting_id: _ } = after
 
-    rules.keep_names(before, after, edit tx)
-    rules.keep_lists(before, after, edit tx)
+    tx.guard_rule("only a lead can set someone else's name", rules.names_are_own(before, after, tx))
+
+    by_leads = rules.lists_are_changed_by_leads(before, after, tx)
+    kept_by_leads = tx.keeps_rule("only a lead changes the lists", by_leads)
+    proved require kept_by_leads
+
+    same_kind = rules.settings_keep_their_kind(before, after)
+    kept_same_kind = tx.keeps_rule("no setting moves to another list", same_kind)
+    proved require kept_same_kind
   }
 }
