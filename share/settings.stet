@@ -1,4 +1,5 @@
 // The lead's three lists, from which every setup is chosen.
+import json { Json }
 
 pub table Kind | label: Str | plural: Str {
   browser      | "Browser"  | "Browsers"
@@ -16,3 +17,17 @@ pub data Lists { settings: List<Setting> }
 pub fn Lists.of_kind(self, kind: Kind) -> List<Setting> {
   @settings.filter(setting => setting.kind == kind)
 }
+
+pub fn Lists.find(self, id: SettingId) -> read Setting? { @settings.first_where(it => it.id == id) }
+
+// Gives the settings' names, as in "Safari, iPad, French".
+pub fn Lists.describe(self, ids: [SettingId], separator: Str = ", ") -> Text {
+  ids.filter_map(id => @find(id)?.name).join(separator)
+}
+
+pub data Setup { browser: SettingId, device: SettingId, language: SettingId }
+
+pub Setup is Ordered
+pub Setup is Json
+
+pub fn Setup.ids(self) -> List<SettingId> { [@browser, @device, @language] }

@@ -8,7 +8,16 @@
 .kind-language { --kind: light-dark(#0a6c70, #6fd3d0) }
 .kind-heading { display: flex; align-items: center; gap: .5rem }
 .kind-heading svg { color: var(--kind) }
+.chips { display: inline-flex; flex-wrap: wrap; align-items: center; gap: .25rem }
+.setting {
+  display: inline-flex; align-items: center; gap: .3em; padding: .15em .5em;
+  border-radius: .4em; font-size: .875em; font-weight: 500; overflow-wrap: anywhere;
+  color: var(--kind); background: color-mix(in oklab, var(--kind) 11%, transparent);
+}
+.setting svg { flex: none; width: 1em; height: 1em }
 
+.with-aside { display: grid; grid-template-columns: minmax(0, 1fr); gap: 1.5rem; align-items: start }
+@media (min-width: 60rem) { .with-aside { grid-template-columns: minmax(0, 1fr) 23rem } }
 .short-form { max-width: 28rem }
 
 /* Signing in */

@@ -1,7 +1,7 @@
 // Who may see and do what. Everyone who is signed in was invited to the team, and may read all of
 // its work. So the functions that read take a `User`, which a visitor can't supply.
 import server/backend { User }
-import ../share/settings { Lists, Setting }
+import ../share/settings { Lists, Setting, Setup }
 import ./state { State }
 
 pub fn lists(db: State, _reader: User) -> Lists {
@@ -11,4 +11,8 @@ pub fn lists(db: State, _reader: User) -> Lists {
   })
 
   Lists { settings }
+}
+
+pub fn own_setups(db: State, user: User) -> List<Setup> {
+  db.setups.all().under(user.id).keys().map(key => key.1)
 }

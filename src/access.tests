@@ -1,9 +1,12 @@
 import server/access_test { Customer }
-import server/scenarios { anonymous }
+import server/scenarios { TestClient, anonymous }
 import server/two_worlds
+import ../share/settings { Kind, Setup }
 import ./account { joined, signed_in }
 import ./main { play }
 import ./people { invited }
+import ./setups
+import ./lists
 
 // This fails if a user can see or change what's another's, or use what's only for staff. It finds
 // each export by itself, so whatever the team is meant to share is listed here.
@@ -45,6 +48,7 @@ fn set_up_users(name: Str) -> Customer {
   expect signed_out.post("/_calls/sign_out", "").status() == 204
   ((clerk, _), (leaver, leaver_id)) =
     (invited("clerk-{name}", :lead), invited("left-{name}", :lead))
+  user.send(Server.setups.add(new_setup(admin, name)))
   Customer {
     people: [user],
     staff: [copy admin, copy clerk],  // They may see every user's data.
@@ -52,4 +56,11 @@ fn set_up_users(name: Str) -> Customer {
     refused: [(signed_out, "/_calls/account/my_name"), (clerk, only_for_admins)],
     leavers: [(leaver, admin.new_call(Server.people.set_disabled(leaver_id, true)))],
   }
+}
+
+// Adds a setting to each list, and returns the setup that they make.
+fn new_setup(admin: TestClient, name: Str) -> Setup {
+  for kind in Kind.all { admin.send(Server.lists.add(kind, "{kind.name} of {name}")) }
+  newest = admin.send(Server.lists.all()).settings.reversed().map(setting => setting.id)
+  Setup { browser: newest[2], device: newest[1], language: newest[0] }
 }

@@ -7,6 +7,8 @@ import ./state { State }
 // Explanations are pairs of settings, so their number grows with the square of this.
 pub const max_list_size = 30
 
+pub const max_setups = 8
+
 fn is_lead(tx: Tx) -> Bool { tx.role >= Role.lead.rank() }
 
 pub fn names_are_own(before: State, after: State, tx: Tx) -> Bool {
@@ -23,4 +25,23 @@ pub fn settings_keep_their_kind(before: State, after: State) -> Bool {
   after.settings.all_changes(before.settings, (_, old_row, new_row) => {
     old_row is none or new_row is none or old_row?.kind == new_row?.kind
   })
+}
+
+// ## Setups
+
+pub fn setups_are_own(before: State, after: State, tx: Tx) -> Bool {
+  after.setups.all_changes(before.setups, (key, _, _) => key.0 == tx.user_id)
+}
+
+pub fn setups_are_few(before: State, after: State) -> Bool {
+  after.setups.all_changes(before.setups, (key, _, added) => {
+    added is none or after.setups.count_under(key.0) <= max_setups
+  })
+}
+
+pub fn setups_are_listed(before: State, after: State) -> Bool {
+  after.setups.all_changes(
+    before.setups,
+    (key, _, added) => added is none or after.is_listed(key.1),
+  )
 }

@@ -1,13 +1,20 @@
 // These tests break each rule on purpose. The mutations never do, so nothing else would notice if a
 // rule were weakened or removed.
 import server/saved_state
+import ../share/settings { Setup }
 import ./state { SavedSetting }
 
 const safari = 1
+const phone = 2
+const french = 3
+const anns_setup = Setup { browser: safari, device: phone, language: french }
 
 fn sample_state() -> State {
   var sample = State {}
   sample.settings.insert(safari, SavedSetting { kind: :browser, name: "Safari" })
+  sample.settings.insert(phone, SavedSetting { kind: :device, name: "Phone" })
+  sample.settings.insert(french, SavedSetting { kind: :language, name: "French" })
+  sample.setups.insert(("ann", anns_setup), Moment.epoch())
   sample
 }
 
@@ -37,4 +44,30 @@ test "no setting moves to another list" {
   moved = SavedSetting { kind: :device, name: "Safari" }
   expect broken_by("lee", :lead, db => db.settings.put(safari, moved))
     == "no setting moves to another list"
+}
+
+test "only its owner adds or removes a setup" {
+  expect broken_by("ann", db => db.setups.remove(("ann", anns_setup))) is none
+  expect broken_by("lee", :admin, db => db.setups.remove(("ann", anns_setup)))
+    == "only its owner adds or removes a setup"
+  expect broken_by("ann", db => db.setups.put(("bo", anns_setup), Moment.epoch()))
+    == "only its owner adds or removes a setup"
+}
+
+test "nobody has too many setups" {
+  count = each(8, 9)
+  broken = broken_by("lee", :lead, db => {
+    for browser in 100..(100 + count) {
+      db.settings.put(browser, SavedSetting { kind: :browser, name: "Edge {browser}" })
+      db.setups.put(("lee", Setup { ..anns_setup, browser }), Moment.epoch())
+    }
+  })
+
+  expect broken == if count == 9 { some("nobody has too many setups") } else { none }
+}
+
+test "a setup is chosen from the lists" {
+  odd = Setup { ..anns_setup, device: each(safari, 99) }
+  expect broken_by("ann", db => db.setups.put(("ann", odd), Moment.epoch()))
+    == "a setup is chosen from the lists"
 }

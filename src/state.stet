@@ -3,7 +3,7 @@ import unicode
 import server/members
 import server/saved_state
 import server/store
-import ../share/settings { Kind, SettingId }
+import ../share/settings { Kind, SettingId, Setup }
 import ./roles { Role }
 import ./rules
 
@@ -28,6 +28,19 @@ pub SettingIndexes is store.Indexes<SettingId, SavedSetting> {
 // Two names on one list are the same if they differ only in case.
 pub fn name_key(kind: Kind, name: Str) -> (Int, Text) { (Int(kind), unicode.name_key(name)) }
 
+// A person's id, and one of their setups.
+pub type SetupKey = (Text, Setup)
+
+pub data SetupIndexes { setting: store.Index<SettingId> }
+
+pub SetupIndexes is store.Indexes<SetupKey, Moment> {
+  fn add_keys(edit self, key: SetupKey, _added_at: Moment) {
+    @setting.add(key.1.browser)
+    @setting.add(key.1.device)
+    @setting.add(key.1.language)
+  }
+}
+
 // The whole team may read all of these rows, so none of them is private.
 pub type State {
   // By user id. Show these to others, and not email addresses.
@@ -35,9 +48,19 @@ pub type State {
   pub settings: store.Table<SettingId, SavedSetting, store.InMemory, SettingIndexes> =
     store.Table(),
   pub last_setting_id: SettingId = 0,
+
+  // Each row is when that setup was added.
+  pub setups: store.Table<SetupKey, Moment, store.InMemory, SetupIndexes> = store.Table(),
 }
 
 pub State is store.Tables
+
+// Whether each of a setup's settings is on the right list.
+pub fn State.is_listed(self, setup: Setup) -> Bool {
+  @settings.get(setup.browser)?.kind == :browser
+    and @settings.get(setup.device)?.kind == :device
+    and @settings.get(setup.language)?.kind == :language
+}
 
 pub const database = saved_state.Database<State>.new()
 
@@ -59,7 +82,7 @@ pub State is saved_state.Stored {
   // `proved require`, the prover also shows that no mutation can break it.
   fn rules(before: State, after: State, edit tx: saved_state.Tx) {
     // A new table won't compile until it's listed here, as a reminder to give it rules.
-    State { names: _, settings: _, last_setting_id: _ } = after
+    State { names: _, settings: _, last_setting_id: _, setups: _ } = after
 
     tx.guard_rule("only a lead can set someone else's name", rules.names_are_own(before, after, tx))
 
@@ -70,5 +93,20 @@ pub State is saved_state.Stored {
     same_kind = rules.settings_keep_their_kind(before, after)
     kept_same_kind = tx.keeps_rule("no setting moves to another list", same_kind)
     proved require kept_same_kind
+
+    own_setups = rules.setups_are_own(before, after, tx)
+    kept_own_setups = tx.keeps_rule("only its owner adds or removes a setup", own_setups)
+    proved require kept_own_setups
+
+    few_setups = rules.setups_are_few(before, after)
+    kept_few_setups = tx.keeps_rule("nobody has too many setups", few_setups)
+    proved require kept_few_setups
+  }
+
+  // These also hold of the rows that a release starts with.
+  fn invariants(before: State, after: State, edit checks: saved_state.Checks) {
+    listed = rules.setups_are_listed(before, after)
+    kept_listed = checks.keeps_rule("a setup is chosen from the lists", listed)
+    proved require kept_listed
   }
 }

@@ -1,6 +1,6 @@
 // How settings are drawn. Each kind has the same icon and color everywhere.
 import icons { Icon }
-import ../../share/settings { Kind }
+import ../../share/settings { Kind, Lists, SettingId }
 
 pub view KindIcon(kind: Kind) {
   match kind {
@@ -8,4 +8,18 @@ pub view KindIcon(kind: Kind) {
     :device => <Icon name={icons.monitor_smartphone}/>
     :language => <Icon name={icons.languages}/>
   }
+}
+
+pub view Chips(lists: Lists, ids: List<SettingId>) {
+  <span class="chips">
+    for id in ids key id { <Chip lists={lists} id={id}/> }
+  </span>
+}
+
+view Chip(lists: Lists, id: SettingId) {
+  setting = lists.find(id) else return
+
+  <span class="setting kind-{setting.kind.name}">
+    <KindIcon kind={setting.kind}/>{setting.name}
+  </span>
 }

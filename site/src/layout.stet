@@ -30,6 +30,9 @@ pub view Shell(children: view()) in Layout {
     <header>
       <a class="brand" href="/"><Icon name={icons.bug}/>"Can You Reproduce This"</a>
       <nav>
+        <a href="/setups" aria-current={current_if("setups")}>
+          <Icon name={icons.monitor_smartphone}/>"My setups"
+        </a>
         <a href="/lists" aria-current={current_if("lists")}><Icon name={icons.list}/>"Lists"</a>
         if @is_lead {
           <a href="/people" aria-current={current_if("people")}>

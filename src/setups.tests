@@ -1,0 +1,77 @@
+import tasks
+import test_tabs { BrowserTab, css }
+import server/scenarios
+import ./account { joined }
+import ./main { play }
+import ./team { admin_with_lists, on, setting_id, tester }
+
+with scenarios
+
+fn add_by_form(tab: BrowserTab, browser: Str, device: Str, language: Str) {
+  tab.type("Browser", browser)
+  tab.type("Device", device)
+  tab.type("Language", language)
+  tab.click("Add setup")
+}
+
+test "a tester adds setups, is stopped from adding one twice, and removes one" with test_tabs {
+  play(() => {
+    _ = admin_with_lists()
+    _ = tester("bo", ["Firefox Laptop French"])
+    tab = joined("ann").open_tab("/setups")
+    expect tab.is_visible("You have no setups yet.")
+    add_by_form(tab, "Safari", "Phone", "French")
+    add_by_form(tab, "Chrome", "Laptop", "English")
+    add_by_form(tab, "Safari", "Phone", "French")
+    expect tab.is_visible("You already have that setup.")
+    expect tab.texts(css(".own-setups .chips")) == ["Chrome Laptop English", "Safari Phone French"]
+
+    tab.click("Remove Chrome, Laptop, English")
+    expect tab.texts(css(".own-setups .chips")) == ["Safari Phone French"]
+  })
+}
+
+test "while a list is empty, a tester is told why they can't add a setup" with test_tabs {
+  play(() => {
+    tab = joined("ann").open_tab("/setups")
+    expect tab.has_text(css("aside"), "A lead has to put") and not tab.is_visible("Add setup")
+  })
+}
+
+test "a setup has one setting from each list" {
+  play(() => {
+    (_, ann) = (admin_with_lists(), joined("ann"))
+    usual = on("Safari Phone French")
+    for odd in [
+      Setup { ..usual, browser: 99 },
+      Setup { ..usual, device: setting_id("Chrome") },
+      Setup { ..usual, language: -1 },
+    ] {
+      expect ann.send(Server.setups.add(odd)) fails e and e.message.contains("isn't on its list")
+    }
+  })
+}
+
+test "removing a setup leaves a colleague's, even if it's the same" {
+  play(() => {
+    _ = admin_with_lists()
+    (ann, bo) = (tester("ann", ["Safari Phone French"]), tester("bo", ["Safari Phone French"]))
+    bo.send(Server.setups.remove(on("Safari Phone French")))
+    expect ann.send(Server.setups.mine()).size == 1 and bo.send(Server.setups.mine()).is_empty()
+  })
+}
+
+test "of twelve setups that are added at once, eight are kept" {
+  play(() => {
+    (_, ann) = (admin_with_lists(), joined("ann"))
+    simulate(only: [], () => {
+      replies = tasks.map_index(12, i => {
+        setup = Setup { browser: 1 + i % 3, device: 4 + i / 3 % 2, language: 6 + i / 6 }
+        ann.post_call(Server.setups.add(setup))
+      })
+
+      expect replies.count(reply => reply.contains("You can have up to 8 setups.")) == 4
+      expect ann.send(Server.setups.mine()).size == 8
+    })
+  })
+}
