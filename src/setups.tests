@@ -1,9 +1,10 @@
 import tasks
 import test_tabs { BrowserTab, css }
 import server/scenarios
+import ../share/explanations { numbered_setup, on, setting_id }
 import ./account { joined }
 import ./main { play }
-import ./team { admin_with_lists, on, setting_id, tester }
+import ./team { admin_with_lists, tester }
 
 with scenarios
 
@@ -65,11 +66,7 @@ test "of twelve setups that are added at once, eight are kept" {
   play(() => {
     (_, ann) = (admin_with_lists(), joined("ann"))
     simulate(only: [], () => {
-      replies = tasks.map_index(12, i => {
-        setup = Setup { browser: 1 + i % 3, device: 4 + i / 3 % 2, language: 6 + i / 6 }
-        ann.post_call(Server.setups.add(setup))
-      })
-
+      replies = tasks.map_index(12, i => ann.post_call(Server.setups.add(numbered_setup(i))))
       expect replies.count(reply => reply.contains("You can have up to 8 setups.")) == 4
       expect ann.send(Server.setups.mine()).size == 8
     })

@@ -1,0 +1,118 @@
+// Which explanations of a fault fit what people have seen.
+import ./settings { Kind, Lists, SettingId, Setup }
+
+// Says that a fault shows on every setup that has these one or two settings, and on no other.
+pub data Explanation {
+  browser: SettingId? = none,
+  device: SettingId? = none,
+  language: SettingId? = none,
+} where names_one_or_two(browser, device, language)
+
+fn names_one_or_two(browser: SettingId?, device: SettingId?, language: SettingId?) -> Bool {
+  names_none = browser is none and device is none and language is none
+  names_all = browser is not none and device is not none and language is not none
+  not names_none and not names_all
+}
+
+// What one reply says.
+pub data Trial { setup: Setup, is_seen: Bool }
+
+pub fn Explanation.ids(self) -> List<SettingId> {
+  [@browser, @device, @language].filter_map(id => id)
+}
+
+// Whether the fault would show on this setup, if this explanation were right.
+pub fn Explanation.predicts(self, setup: Setup) -> Bool {
+  // The claims below and the code both call this, so only this one would notice a slip in it.
+  claim result
+    == ((@browser is none or @browser == some(setup.browser))
+      and (@device is none or @device == some(setup.device))
+      and (@language is none or @language == some(setup.language)))
+
+  setup == Setup {
+    browser: @browser else setup.browser,
+    device: @device else setup.device,
+    language: @language else setup.language,
+  }
+}
+
+pub fn Explanation.agrees_with(self, trial: Trial) -> Bool {
+  @predicts(trial.setup) == trial.is_seen
+}
+
+spec fn is_blank_or_listed(lists: Lists, kind: Kind, choice: SettingId?) -> Bool {
+  choice is none
+    or any setting in lists.settings { setting.kind == kind and choice == some(setting.id) }
+}
+
+pub spec fn Explanation.is_from(self, lists: Lists) -> Bool {
+  is_blank_or_listed(lists, :browser, @browser)
+    and is_blank_or_listed(lists, :device, @device)
+    and is_blank_or_listed(lists, :language, @language)
+}
+
+// Every explanation that can be made from the lists, with those of one setting first.
+pub fn candidates(lists: Lists) -> List<Explanation> {
+  claim every explanation: Explanation { result.has(explanation) == explanation.is_from(lists) }
+
+  var found = combine(choices(lists, :browser), choices(lists, :device), choices(lists, :language))
+  found.sort_by(explanation => explanation.ids().size)
+  found
+}
+
+fn combine(
+  browsers: [SettingId?],
+  devices: [SettingId?],
+  languages: [SettingId?],
+) -> List<Explanation> {
+  claim every it: Explanation {
+    result.has(it)
+      == (browsers.has(it.browser) and devices.has(it.device) and languages.has(it.language))
+  }
+
+  browsers.flat_map(browser => devices.flat_map(device => complete(browser, device, languages)))
+}
+
+fn complete(browser: SettingId?, device: SettingId?, languages: [SettingId?]) -> List<Explanation> {
+  claim every it: Explanation {
+    result.has(it) == (it.browser == browser and it.device == device and languages.has(it.language))
+  }
+
+  var found = List<Explanation>()
+  for language in languages {
+    if names_one_or_two(browser, device, language) {
+      found.push(Explanation { browser, device, language })
+    }
+  }
+
+  found
+}
+
+// What an explanation can say about one kind of setting. None means that it doesn't matter.
+fn choices(lists: Lists, kind: Kind) -> List<SettingId?> {
+  claim every choice: SettingId? {
+    result.has(choice) == is_blank_or_listed(lists, kind, choice)
+  }
+
+  var found = lists.of_kind(kind).map(setting => some(setting.id))
+  found.push(none)
+  found
+}
+
+// Keeps just the explanations that agree with every trial.
+pub fn remaining(among: [Explanation], trials: [Trial]) -> List<Explanation> {
+  claim every explanation: Explanation {
+    result.has(explanation)
+      == (among.has(explanation)
+        and every trial in trials { explanation.predicts(trial.setup) == trial.is_seen })
+  }
+
+  among.filter(explanation => trials.all(trial => explanation.agrees_with(trial)))
+}
+
+// Two people who disagree about one setup never leave an explanation that one of them has
+// disproved.
+pub proof fn a_contradiction_leaves_none(among: [Explanation], trials: [Trial], setup: Setup) {
+  require trials.has(Trial { setup, is_seen: true }) and trials.has(Trial { setup, is_seen: false })
+  claim remaining(among, trials).is_empty()
+}

@@ -1,0 +1,81 @@
+import ./settings { Setting }
+
+// These make 7 explanations of one setting and 16 of two, which is 23 in all.
+pub const sample_lists = Lists {
+  settings: [
+    Setting { id: 1, kind: :browser, name: "Chrome" },
+    Setting { id: 2, kind: :browser, name: "Safari" },
+    Setting { id: 3, kind: :browser, name: "Firefox" },
+    Setting { id: 4, kind: :device, name: "Laptop" },
+    Setting { id: 5, kind: :device, name: "Phone" },
+    Setting { id: 6, kind: :language, name: "English" },
+    Setting { id: 7, kind: :language, name: "French" },
+  ],
+}
+
+pub fn setting_id(name: Str) -> SettingId {
+  (sample_lists.settings.first_where(it => it.name == name) else panic("that isn't on a list")).id
+}
+
+// Reads a setup such as "Safari Phone French".
+pub fn on(names: Str) -> Setup {
+  ids = names.words().list().map(name => setting_id(name))
+  Setup { browser: ids[0], device: ids[1], language: ids[2] }
+}
+
+pub fn seen(names: Str) -> Trial { Trial { setup: on(names), is_seen: true } }
+pub fn unseen(names: Str) -> Trial { Trial { setup: on(names), is_seen: false } }
+
+pub fn left_after(trials: [Trial]) -> List<Explanation> {
+  remaining(candidates(sample_lists), trials)
+}
+
+pub fn described(explanations: [Explanation]) -> List<Text> {
+  explanations.map(explanation => sample_lists.describe(explanation.ids(), " "))
+}
+
+// Draws any of the twelve setups that the sample lists allow.
+pub type SetupNumber = Int where 0 <= it < 12
+
+pub fn numbered_setup(number: SetupNumber) -> Setup {
+  Setup { browser: 1 + number % 3, device: 4 + number / 3 % 2, language: 6 + number / 6 }
+}
+
+test "with no replies, each setting and each pair from two lists is an explanation, once" {
+  expect left_after([]).size == 23 and Set.of(left_after([])).size == 23
+  expect candidates(Lists { settings: [] }).is_empty()
+}
+
+test "a sighting leaves its three settings and their three pairs" {
+  expect described(left_after([seen("Safari Phone French")]))
+    == ["Safari", "Phone", "French", "Safari Phone", "Safari French", "Phone French"]
+}
+
+test "not seeing a fault rules out six explanations" {
+  expect left_after([unseen("Safari Phone French")]).size == 17
+}
+
+test "three replies narrow a fault to a pair" {
+  trials = [
+    seen("Safari Phone French"),
+    seen("Safari Laptop French"),
+    unseen("Safari Phone English"),
+    unseen("Chrome Phone French"),
+  ]
+  expect described(left_after(trials[..2])) == ["Safari", "French", "Safari French"]
+  expect described(left_after(trials)) == ["Safari French"]
+}
+
+test "nothing explains sightings on setups that share no setting" {
+  expect left_after([seen("Safari Phone French"), seen("Chrome Laptop English")]).is_empty()
+}
+
+test "true replies never rule out the real cause" (tried: List<SetupNumber>) {
+  cause = left_after([])[each(0..23)]
+  trials = tried.map(number => {
+    setup = numbered_setup(number)
+    Trial { setup, is_seen: cause.ids().all(id => setup.ids().has(id)) }
+  })
+
+  expect left_after(trials).has(cause)
+}
