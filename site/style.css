@@ -19,6 +19,11 @@
 .with-aside { display: grid; grid-template-columns: minmax(0, 1fr); gap: 1.5rem; align-items: start }
 @media (min-width: 60rem) { .with-aside { grid-template-columns: minmax(0, 1fr) 23rem } }
 .short-form { max-width: 28rem }
+.long-form { max-width: 44rem }
+
+h1 { overflow-wrap: anywhere }
+.fault-number { color: var(--muted-foreground); font-weight: 400; font-variant-numeric: tabular-nums }
+.steps { white-space: pre-wrap; overflow-wrap: anywhere }
 
 /* Signing in */
 .entrance {

@@ -16,6 +16,8 @@ test "each route keeps users apart" with scenarios {
     :shared("/_calls/account/join"),
     :shared("/_calls/reset/*"),
     :shared("/_calls/lists/all"),
+    :shared("/_calls/board/rows"),
+    :shared("/_calls/fault_page/show"),
   ])
 }
 

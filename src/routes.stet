@@ -3,6 +3,9 @@ import server/backend
 import server/http
 import ./account
 import ./account_mail
+import ./board
+import ./fault_page
+import ./faults
 import ./lists
 import ./people
 import ./reset
@@ -19,6 +22,9 @@ pub fn config() -> http.Config {
 // A file's add_routes serves its queries and mutations.
 pub fn add(edit router: backend.Router) {
   account.add_routes(edit router)
+  board.add_routes(edit router)
+  fault_page.add_routes(edit router)
+  faults.add_routes(edit router)
   lists.add_routes(edit router)
   people.add_routes(edit router)
   reset.add_routes(edit router)

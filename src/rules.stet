@@ -45,3 +45,15 @@ pub fn setups_are_listed(before: State, after: State) -> Bool {
     (key, _, added) => added is none or after.is_listed(key.1),
   )
 }
+
+// ## Faults
+
+pub fn faults_are_posted_in_own_name(before: State, after: State, tx: Tx) -> Bool {
+  after.faults.all_new_values(before.faults, fault => fault.author_id, id => id == tx.user_id)
+}
+
+pub fn faults_stay(before: State, after: State) -> Bool {
+  after.faults.all_changes(before.faults, (_, old_row, new_row) => {
+    old_row is none or old_row?.author_id == new_row?.author_id
+  })
+}

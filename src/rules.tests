@@ -2,7 +2,7 @@
 // rule were weakened or removed.
 import server/saved_state
 import ../share/settings { Setup }
-import ./state { SavedSetting }
+import ./state { Fault, SavedSetting }
 
 const safari = 1
 const phone = 2
@@ -15,7 +15,12 @@ fn sample_state() -> State {
   sample.settings.insert(phone, SavedSetting { kind: :device, name: "Phone" })
   sample.settings.insert(french, SavedSetting { kind: :language, name: "French" })
   sample.setups.insert(("ann", anns_setup), Moment.epoch())
+  sample.faults.insert(1, fault_by("bo"))
   sample
+}
+
+fn fault_by(author_id: Str) -> Fault {
+  Fault { author_id, posted_at: Moment.epoch(), title: "Login loops", steps: "Sign in." }
 }
 
 // Returns the name of the rule that this person would break by making this edit to the sample.
@@ -70,4 +75,16 @@ test "a setup is chosen from the lists" {
   odd = Setup { ..anns_setup, device: each(safari, 99) }
   expect broken_by("ann", db => db.setups.put(("ann", odd), Moment.epoch()))
     == "a setup is chosen from the lists"
+}
+
+test "nobody posts in someone else's name" {
+  expect broken_by("ann", db => db.faults.put(2, fault_by("ann"))) is none
+  expect broken_by("lee", :admin, db => db.faults.put(2, fault_by("ann")))
+    == "nobody posts in someone else's name"
+}
+
+test "a fault is never deleted or given away" {
+  expect broken_by("bo", db => db.faults.remove(1)) == "a fault is never deleted or given away"
+  expect broken_by("lee", :admin, db => db.faults.put(1, fault_by("lee")))
+    == "a fault is never deleted or given away"
 }

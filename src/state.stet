@@ -41,6 +41,17 @@ pub SetupIndexes is store.Indexes<SetupKey, Moment> {
   }
 }
 
+pub type FaultNumber = Int
+
+pub type Title = Text
+  where not it.is_blank() and it.char_count() <= 120,
+    "Say what goes wrong, in up to 120 characters."
+
+pub type Steps = Text
+  where not it.is_blank() and it.char_count() <= 4_000, "Give the steps, in up to 4,000 characters."
+
+pub data Fault { author_id: Text, posted_at: Moment, title: Title, steps: Steps }
+
 // The whole team may read all of these rows, so none of them is private.
 pub type State {
   // By user id. Show these to others, and not email addresses.
@@ -51,6 +62,7 @@ pub type State {
 
   // Each row is when that setup was added.
   pub setups: store.Table<SetupKey, Moment, store.InMemory, SetupIndexes> = store.Table(),
+  pub faults: store.Table<FaultNumber, Fault> = store.Table(),
 }
 
 pub State is store.Tables
@@ -82,7 +94,7 @@ pub State is saved_state.Stored {
   // `proved require`, the prover also shows that no mutation can break it.
   fn rules(before: State, after: State, edit tx: saved_state.Tx) {
     // A new table won't compile until it's listed here, as a reminder to give it rules.
-    State { names: _, settings: _, last_setting_id: _, setups: _ } = after
+    State { names: _, settings: _, last_setting_id: _, setups: _, faults: _ } = after
 
     tx.guard_rule("only a lead can set someone else's name", rules.names_are_own(before, after, tx))
 
@@ -101,6 +113,14 @@ pub State is saved_state.Stored {
     few_setups = rules.setups_are_few(before, after)
     kept_few_setups = tx.keeps_rule("nobody has too many setups", few_setups)
     proved require kept_few_setups
+
+    own_faults = rules.faults_are_posted_in_own_name(before, after, tx)
+    kept_own_faults = tx.keeps_rule("nobody posts in someone else's name", own_faults)
+    proved require kept_own_faults
+
+    faults_stay = rules.faults_stay(before, after)
+    kept_faults_stay = tx.keeps_rule("a fault is never deleted or given away", faults_stay)
+    proved require kept_faults_stay
   }
 
   // These also hold of the rows that a release starts with.

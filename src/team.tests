@@ -2,6 +2,7 @@
 import server/scenarios { TestClient }
 import ../share/explanations { on, sample_lists }
 import ./account { joined, signed_in }
+import ./faults { Report }
 import ./lists
 import ./setups
 
@@ -18,4 +19,9 @@ pub fn tester(name: Str, own: [Str]) -> TestClient {
   client = joined(name)
   for names in own { client.send(Server.setups.add(on(names))) }
   client
+}
+
+// Posts a fault, and returns its number.
+pub fn post(poster: TestClient, title: Str) -> Int {
+  poster.send(Server.faults.post(Report { title, steps: "Sign in." }))
 }

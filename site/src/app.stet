@@ -4,8 +4,11 @@ import calls { CallError }
 import site
 import ./layout { Entrance, Layout }
 import ./account_screen
+import ./board_screen
+import ./fault_screen
 import ./lists_screen
 import ./people_screen
+import ./report_forms
 import ./reset_screens
 import ./setups_screen
 import ./sign_in { SignInForm }
