@@ -25,6 +25,31 @@ h1 { overflow-wrap: anywhere }
 .fault-number { color: var(--muted-foreground); font-weight: 400; font-variant-numeric: tabular-nums }
 .steps { white-space: pre-wrap; overflow-wrap: anywhere }
 
+.inset { padding: .75rem 1rem; border-radius: var(--radius); background: var(--muted) }
+
+/* Answers */
+.seen { --answer: light-dark(#b4341c, #ff9d85) }
+.unseen { --answer: light-dark(#1d7040, #7fd6a0) }
+.said { display: inline-flex; align-items: center; gap: .25rem; color: var(--answer); font-weight: 500 }
+.answer { color: var(--answer); border-color: currentColor }
+.reply-dialog { width: 36rem }
+
+/* A fault's explanations */
+.verdict { border-top: 4px solid var(--primary) }
+.verdict.solved { border-top-color: var(--success) }
+.verdict.stuck { border-top-color: var(--warning) }
+.verdict h2 { font-size: 1.375rem }
+.verdict > .link { align-self: start }
+.explanations { display: flex; flex-wrap: wrap; gap: .5rem; padding: 0; list-style: none }
+.explanations li { padding: .45rem .5rem; border: 1px solid var(--border); border-radius: var(--radius); font-size: 1.05rem }
+.solved .explanations li { font-size: 1.5rem }
+
+/* A fault's replies */
+.log { padding: 0; list-style: none }
+.reply { display: flex; gap: .75rem; padding-block: .875rem; border-top: 1px solid var(--border) }
+.reply-body { display: grid; flex: 1; gap: .375rem; min-width: 0 }
+.reply-line { display: flex; flex-wrap: wrap; align-items: center; gap: .25rem .5rem }
+
 /* Signing in */
 .entrance {
   display: grid; grid-template-columns: repeat(auto-fit, minmax(min(20rem, 100%), 1fr));

@@ -2,8 +2,9 @@
 // its work. So the functions that read take a `User`, which a visitor can't supply.
 import calls
 import server/backend { User }
+import ../share/explanations { Trial }
 import ../share/settings { Lists, Setting, Setup }
-import ./state { Fault, FaultNumber, State }
+import ./state { Fault, FaultNumber, Reply, State }
 
 pub fn lists(db: State, _reader: User) -> Lists {
   settings = db.settings.all().map(row => {
@@ -25,4 +26,31 @@ pub fn faults(db: State, _reader: User) -> List<(FaultNumber, Fault)> {
 
 pub fn fault(db: State, _reader: User, number: FaultNumber) -> Fault {
   db.faults.get(number) else fail calls.not_found("There's no fault #{number}.")
+}
+
+// Gives a fault's replies with their ids, oldest first.
+pub fn replies(db: State, _reader: User, number: FaultNumber) -> List<(Text, Reply)> {
+  db.replies.all().under(number).map(row => (row.key().1, row.value()))
+}
+
+// Gives what those replies say, in the same order.
+pub fn trials(db: State, _reader: User, number: FaultNumber) -> List<Trial> {
+  db.replies.all().under(number).values().map(reply => reply.trial())
+}
+
+pub fn own_reply(db: State, user: User, number: FaultNumber, setup: Setup) -> Reply? {
+  db.replies.find(it => it.attempt, (number, user.id, setup)).map(found => found.1)
+}
+
+pub fn check_may_reply(db: State, user: User, number: FaultNumber, setup: Setup) {
+  _ = fault(db, user, number)
+  if not db.setups.has((user.id, setup)) {
+    fail calls.invalid("That isn't one of your setups any more.")
+  }
+
+  if own_reply(db, user, number, setup) is not none {
+    fail calls.invalid(
+      "You've already replied for that setup. To change your answer, withdraw it first."
+    )
+  }
 }

@@ -1,3 +1,4 @@
+import calls { Seen }
 import server/access_test { Customer }
 import server/scenarios { TestClient, anonymous }
 import server/two_worlds
@@ -6,7 +7,9 @@ import ./account { joined, signed_in }
 import ./main { play }
 import ./people { invited }
 import ./setups
+import ./team { page_of, post }
 import ./lists
+import ./replies
 
 // This fails if a user can see or change what's another's, or use what's only for staff. It finds
 // each export by itself, so whatever the team is meant to share is listed here.
@@ -18,6 +21,7 @@ test "each route keeps users apart" with scenarios {
     :shared("/_calls/lists/all"),
     :shared("/_calls/board/rows"),
     :shared("/_calls/fault_page/show"),
+    :shared_input("POST /_calls/replies/add", "followed"),  // Anyone may reply to any fault.
   ])
 }
 
@@ -50,7 +54,10 @@ fn set_up_users(name: Str) -> Customer {
   expect signed_out.post("/_calls/sign_out", "").status() == 204
   ((clerk, _), (leaver, leaver_id)) =
     (invited("clerk-{name}", :lead), invited("left-{name}", :lead))
-  user.send(Server.setups.add(new_setup(admin, name)))
+  setup = new_setup(admin, name)
+  user.send(Server.setups.add(setup))
+  subject = page_of(user, post(user, "A fault by {name}")).subject
+  _ = user.send(Server.replies.add(Seen.of(subject), setup, true, "A note by {name}"))
   Customer {
     people: [user],
     staff: [copy admin, copy clerk],  // They may see every user's data.

@@ -8,6 +8,7 @@ import ./fault_page
 import ./faults
 import ./lists
 import ./people
+import ./replies
 import ./reset
 import ./setups
 import ./state { database }
@@ -27,6 +28,7 @@ pub fn add(edit router: backend.Router) {
   faults.add_routes(edit router)
   lists.add_routes(edit router)
   people.add_routes(edit router)
+  replies.add_routes(edit router)
   reset.add_routes(edit router)
   setups.add_routes(edit router)
   backend.add_sign_out(edit router, database)

@@ -57,3 +57,19 @@ pub fn faults_stay(before: State, after: State) -> Bool {
     old_row is none or old_row?.author_id == new_row?.author_id
   })
 }
+
+// ## Replies
+
+pub fn replies_are_first_hand(before: State, after: State, tx: Tx) -> Bool {
+  after.replies.all_changes(before.replies, (_, _, new_row) => {
+    reply = new_row else return true
+    reply.author_id == tx.user_id and after.setups.has((reply.author_id, reply.setup))
+  })
+}
+
+pub fn replies_are_never_edited(before: State, after: State) -> Bool {
+  after.replies.all_changes(
+    before.replies,
+    (_, old_row, new_row) => old_row is none or new_row is none,
+  )
+}

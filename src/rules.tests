@@ -2,12 +2,20 @@
 // rule were weakened or removed.
 import server/saved_state
 import ../share/settings { Setup }
-import ./state { Fault, SavedSetting }
+import ./state { Fault, Reply, SavedSetting }
 
 const safari = 1
 const phone = 2
 const french = 3
 const anns_setup = Setup { browser: safari, device: phone, language: french }
+
+const anns_reply = Reply {
+  author_id: "ann",
+  replied_at: Moment.epoch(),
+  setup: anns_setup,
+  is_seen: true,
+  note: "",
+}
 
 fn sample_state() -> State {
   var sample = State {}
@@ -16,6 +24,8 @@ fn sample_state() -> State {
   sample.settings.insert(french, SavedSetting { kind: :language, name: "French" })
   sample.setups.insert(("ann", anns_setup), Moment.epoch())
   sample.faults.insert(1, fault_by("bo"))
+  sample.faults.insert(3, fault_by("bo"))
+  sample.replies.insert((1, "first"), anns_reply)
   sample
 }
 
@@ -87,4 +97,16 @@ test "a fault is never deleted or given away" {
   expect broken_by("bo", db => db.faults.remove(1)) == "a fault is never deleted or given away"
   expect broken_by("lee", :admin, db => db.faults.put(1, fault_by("lee")))
     == "a fault is never deleted or given away"
+}
+
+test "a reply is its author's, on their own setup" {
+  expect broken_by("ann", db => db.replies.put((3, "new"), anns_reply)) is none
+  borrowed = Reply { ..anns_reply, author_id: each("ann", "bo") }
+  expect broken_by("bo", db => db.replies.put((3, "new"), borrowed))
+    == "a reply is its author's, on their own setup"
+}
+
+test "a reply is never edited" {
+  flipped = Reply { ..anns_reply, is_seen: false }
+  expect broken_by("ann", db => db.replies.put((1, "first"), flipped)) == "a reply is never edited"
 }

@@ -3,6 +3,7 @@ import unicode
 import server/members
 import server/saved_state
 import server/store
+import ../share/explanations { Trial }
 import ../share/settings { Kind, SettingId, Setup }
 import ./roles { Role }
 import ./rules
@@ -52,6 +53,31 @@ pub type Steps = Text
 
 pub data Fault { author_id: Text, posted_at: Moment, title: Title, steps: Steps }
 
+pub type Note = Text where it.char_count() <= 500, "Keep the note to 500 characters."
+
+// A fault's number and a reply's id, so that a fault's replies are together, oldest first.
+pub type ReplyKey = (FaultNumber, Text)
+
+pub data Reply { author_id: Text, replied_at: Moment, setup: Setup, is_seen: Bool, note: Note }
+
+pub fn Reply.trial(self) -> Trial { Trial { setup: @setup, is_seen: @is_seen } }
+
+pub data ReplyIndexes {
+  setting: store.Index<SettingId>,
+  attempt: store.Index<(FaultNumber, Text, Setup)>,
+}
+
+pub ReplyIndexes is store.Indexes<ReplyKey, Reply> {
+  fn add_keys(edit self, key: ReplyKey, reply: Reply) {
+    @setting.add(reply.setup.browser)
+    @setting.add(reply.setup.device)
+    @setting.add(reply.setup.language)
+
+    // Nobody has two replies about one fault on one setup.
+    @attempt.add_unique((key.0, reply.author_id, reply.setup))
+  }
+}
+
 // The whole team may read all of these rows, so none of them is private.
 pub type State {
   // By user id. Show these to others, and not email addresses.
@@ -63,6 +89,7 @@ pub type State {
   // Each row is when that setup was added.
   pub setups: store.Table<SetupKey, Moment, store.InMemory, SetupIndexes> = store.Table(),
   pub faults: store.Table<FaultNumber, Fault> = store.Table(),
+  pub replies: store.Table<ReplyKey, Reply, store.InMemory, ReplyIndexes> = store.Table(),
 }
 
 pub State is store.Tables
@@ -94,7 +121,7 @@ pub State is saved_state.Stored {
   // `proved require`, the prover also shows that no mutation can break it.
   fn rules(before: State, after: State, edit tx: saved_state.Tx) {
     // A new table won't compile until it's listed here, as a reminder to give it rules.
-    State { names: _, settings: _, last_setting_id: _, setups: _, faults: _ } = after
+    State { names: _, settings: _, last_setting_id: _, setups: _, faults: _, replies: _ } = after
 
     tx.guard_rule("only a lead can set someone else's name", rules.names_are_own(before, after, tx))
 
@@ -121,6 +148,14 @@ pub State is saved_state.Stored {
     faults_stay = rules.faults_stay(before, after)
     kept_faults_stay = tx.keeps_rule("a fault is never deleted or given away", faults_stay)
     proved require kept_faults_stay
+
+    first_hand = rules.replies_are_first_hand(before, after, tx)
+    kept_first_hand = tx.keeps_rule("a reply is its author's, on their own setup", first_hand)
+    proved require kept_first_hand
+
+    never_edited = rules.replies_are_never_edited(before, after)
+    kept_never_edited = tx.keeps_rule("a reply is never edited", never_edited)
+    proved require kept_never_edited
   }
 
   // These also hold of the rows that a release starts with.

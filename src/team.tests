@@ -1,9 +1,13 @@
 // The team that most scenes start with.
+import calls { ExportCall, Seen }
+import test_tabs { BrowserTab, css }
 import server/scenarios { TestClient }
 import ../share/explanations { on, sample_lists }
 import ./account { joined, signed_in }
+import ./fault_page { FaultPage }
 import ./faults { Report }
 import ./lists
+import ./replies { Effect }
 import ./setups
 
 // Fills the lists, and returns the admin who did that. The server numbers settings from 1, so they
@@ -25,3 +29,23 @@ pub fn tester(name: Str, own: [Str]) -> TestClient {
 pub fn post(poster: TestClient, title: Str) -> Int {
   poster.send(Server.faults.post(Report { title, steps: "Sign in." }))
 }
+
+pub fn page_of(reader: TestClient, number: Int) -> FaultPage {
+  reader.send(Server.fault_page.show(number))
+}
+
+// The call for a reply to the fault as `reader` sees it now.
+pub fn reply_call(
+  reader: TestClient,
+  number: Int,
+  names: Str,
+  is_seen: Bool,
+) -> ExportCall<Effect> {
+  Server.replies.add(Seen.of(page_of(reader, number).subject), on(names), is_seen, "")
+}
+
+pub fn reply(author: TestClient, number: Int, names: Str, is_seen: Bool) {
+  _ = author.send(reply_call(author, number, names, is_seen))
+}
+
+pub fn explanations_in(tab: BrowserTab) -> List<Text> { tab.texts(css(".explanations li")) }

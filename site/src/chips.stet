@@ -1,5 +1,6 @@
 // How settings are drawn. Each kind has the same icon and color everywhere.
 import icons { Icon }
+import ../../share/explanations { Explanation }
 import ../../share/settings { Kind, Lists, SettingId }
 
 pub view KindIcon(kind: Kind) {
@@ -13,6 +14,15 @@ pub view KindIcon(kind: Kind) {
 pub view Chips(lists: Lists, ids: List<SettingId>) {
   <span class="chips">
     for id in ids key id { <Chip lists={lists} id={id}/> }
+  </span>
+}
+
+pub view ExplanationChips(lists: Lists, explanation: Explanation) {
+  <span class="chips">
+    for i, id in explanation.ids() key id {
+      if i > 0 { <span class="muted">"+"</span> }
+      <Chip lists={lists} id={id}/>
+    }
   </span>
 }
 

@@ -1,0 +1,64 @@
+// The dialog in which a tester follows a fault's steps on one setup, and says what they saw.
+import calls
+import icons { Icon }
+import widgets/dialog
+import widgets/toasts
+import ../../share/settings { Setup }
+import ../../src/fault_page { FaultPage }
+import ../../src/replies { Effect, Note }
+import ./chips { Chips }
+
+// The setup is fixed for as long as this is open. The page behind it follows other people's replies
+// and may come to suggest another, which mustn't change what this reply is about.
+pub view ReplyDialog(number: Int, setup: Setup, on.close) {
+  live page = Server.fault_page.show(number)
+
+  if @page is some(page) {
+    <dialog.Dialog aria-label="Your reply" class="reply-dialog" on.close={on.close()}>
+      <ReplyForm page={page} setup={setup} on.close={on.close()}/>
+    </dialog.Dialog>
+  }
+}
+
+view ReplyForm(page: FaultPage, setup: Setup, on.close) {
+  live decision = calls.deciding_on(page.subject)
+
+  fn send(is_seen: Bool, note: Note) {
+    effect = await Server.replies.add(@decision.seen, setup, is_seen, note)
+    toasts.show(describe(effect), kind: if effect.left == 0 { :warning } else { :success })
+  }
+
+  // allow(unchecked-edit): this only adds a reply, and its fields start blank.
+  <form
+    on.submit={
+      await send(form)
+      form.reset()
+      on.close()
+    }
+  >
+    <h2><span class="fault-number">"#{page.subject.number} "</span>{page.subject.report.title}</h2>
+    <p class="row">"On your" <Chips lists={page.lists} ids={setup.ids()}/></p>
+    <p class="steps inset">{page.subject.report.steps}</p>
+    <div>
+      <label>"Anything to add? (optional)" <textarea name="note" rows="2"></textarea></label>
+    </div>
+    <footer>
+      <button name="is_seen" value="true" class="answer seen">
+        <Icon name={icons.eye}/>"I see it"
+      </button>
+      <button name="is_seen" value="false" class="answer unseen">
+        <Icon name={icons.eye_off}/>"I don't see it"
+      </button>
+      <button type="button" class="ghost" on.click={on.close()}>"Cancel"</button>
+    </footer>
+  </form>
+}
+
+fn describe(effect: Effect) -> Text {
+  if effect.left == 0 {
+    return "Your reply is saved. No explanation fits all the replies."
+  }
+
+  if effect.ruled_out == 0 { return "Your reply is saved. It agrees with the others." }
+  "Your reply ruled out {effect.ruled_out.with_noun("explanation", "explanations")}, leaving {effect.left}."
+}

@@ -1,0 +1,67 @@
+// The explanations that remain, which is the first thing on a fault's page.
+import ../../src/fault_page { FaultPage }
+import ./chips { ExplanationChips }
+
+// A sighting leaves at most six, so a longer list than this means that nobody has seen the fault.
+const most_at_first = 12
+
+pub view Verdict(page: FaultPage) {
+  live count = page.remaining.size
+
+  <section class="card stack verdict" class.solved={@count == 1} class.stuck={@count == 0}>
+    <div role="status">
+      <h2>
+        match @count {
+          0 => "No explanation fits all the replies"
+          1 => "1 explanation remains"
+          else => "{@count} explanations remain"
+        }
+      </h2>
+      <p class="muted">{summary(page)}</p>
+    </div>
+    <RemainingList page={page}/>
+  </section>
+}
+
+view RemainingList(page: FaultPage) {
+  var shows_all = false
+  live shown_count = if @shows_all {
+    page.remaining.size
+  } else {
+    min(page.remaining.size, most_at_first)
+  }
+
+  if @shown_count > 0 {
+    <ul class="explanations">
+      for explanation in page.remaining[..@shown_count] key explanation {
+        <li><ExplanationChips lists={page.lists} explanation={explanation}/></li>
+      }
+    </ul>
+  }
+  if @shown_count < page.remaining.size {
+    <button class="link" on.click={@shows_all = true}>"Show all {page.remaining.size}"</button>
+  }
+}
+
+fn summary(page: FaultPage) -> Text {
+  if page.candidate_count == 0 {
+    return "The lists are empty, so there are no settings to blame yet."
+  }
+
+  if page.remaining.is_empty() {
+    return "A reply may be mistaken, or the fault may come and go, or depend on something other than one or two settings."
+  }
+
+  if page.replies.is_empty() {
+    return "Nobody has replied, so any one or two settings could be the cause."
+  }
+
+  ruled_out =
+    "{page.candidate_count - page.remaining.size} of {page.candidate_count} have been ruled out."
+  if not page.replies.any(reply => reply.trial.is_seen) {
+    return "{ruled_out} Nobody has seen the fault yet."
+  }
+
+  if page.remaining.size > 1 { return "{ruled_out} Each of these agrees with every reply." }
+  "{ruled_out} By the replies so far, it shows on just the setups that have this."
+}

@@ -1,0 +1,52 @@
+// Saying whether a fault shows on a setup.
+import calls { Seen }
+import server/backend { Tx, User }
+import ../share/explanations
+import ../share/settings { Setup }
+import ./access
+import ./faults { Subject }
+import ./state { FaultNumber, Reply, State }
+
+pub type Note = state.Note
+
+// What a reply did to its fault's explanations.
+pub data Effect { ruled_out: Int, left: Int }
+
+// The reply is refused if the steps have changed since its author read them. It doesn't matter what
+// others have replied meanwhile, since this still says what happened on that setup.
+// allow(mass-assignment): the setup is only accepted if it's one of the caller's own.
+export mutation add(
+  user: User,
+  edit db: State,
+  edit tx: Tx,
+  followed: Seen<Subject>,
+  setup: Setup,
+  is_seen: Bool,
+  note: Note,
+) -> Effect {
+  number = followed.value.number
+  followed.check_unchanged(Subject(number, access.fault(db, user, number)))
+  before = count_left(db, user, number)
+  save(user, edit db, edit tx, number, setup, is_seen, note)
+  left = count_left(db, user, number)
+  Effect { ruled_out: before - left, left }
+}
+
+pub fn save(
+  user: User,
+  edit db: State,
+  edit tx: Tx,
+  number: FaultNumber,
+  setup: Setup,
+  is_seen: Bool,
+  note: Note,
+) {
+  access.check_may_reply(db, user, number, setup)
+  reply = Reply { author_id: user.id, replied_at: tx.now, setup, is_seen, note }
+  db.replies.insert((number, tx.new_id()), reply)
+}
+
+fn count_left(db: State, user: User, number: FaultNumber) -> Int {
+  candidates = explanations.candidates(access.lists(db, user))
+  explanations.remaining(candidates, access.trials(db, user, number)).size
+}

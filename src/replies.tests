@@ -1,0 +1,120 @@
+import tasks
+import test_tabs { css }
+import server/scenarios { anonymous, becomes_true, wait }
+import ../share/explanations { on }
+import ./main { play }
+import ./team { admin_with_lists, explanations_in, page_of, post, reply, reply_call, tester }
+import ./setups
+
+with scenarios
+
+test "each reply shrinks the list on a colleague's screen" with test_tabs {
+  play(() => {
+    number = post(admin_with_lists(), "Login loops")
+    ann = tester("ann", ["Safari Phone French", "Safari Laptop French"])
+    bo = tester("bo", ["Safari Phone English", "Chrome Phone French"])
+    tab = tester("cy", []).open_tab("/faults/{number}")
+    expect tab.is_visible("23 explanations remain") and explanations_in(tab).size == 12
+    tab.click("Show all 23")
+    expect explanations_in(tab).size == 23
+
+    reply(bo, number, "Safari Phone English", false)
+    expect becomes_true(
+      15s,
+      () => tab.is_visible("6 of 23 have been ruled out. Nobody has seen the fault yet."),
+    )
+    reply(ann, number, "Safari Phone French", true)
+    expect becomes_true(15s, () => tab.is_visible("3 explanations remain"))
+    expect explanations_in(tab) == ["French", "Safari + French", "Phone + French"]
+
+    reply(ann, number, "Safari Laptop French", true)
+    reply(bo, number, "Chrome Phone French", false)
+    expect becomes_true(15s, () => tab.is_visible("1 explanation remains"))
+    expect explanations_in(tab) == ["Safari + French"]
+    expect tab.texts(css(".reply-line")) == [
+      "bo doesn't see it on Safari Phone English",
+      "ann sees it on Safari Phone French",
+      "ann sees it on Safari Laptop French",
+      "bo doesn't see it on Chrome Phone French",
+    ]
+  })
+}
+
+test "a tester replies with a note, once, whatever the network does" with test_tabs {
+  play(() => {
+    number = post(admin_with_lists(), "Login loops")
+    tab = tester("ann", ["Safari Phone French"]).open_tab("/faults/{number}")
+    tab.click("Reply for Safari, Phone, French")
+    tab.type(css("textarea"), "Only the second time.")
+    tab.set_network(each(:ok, :lost_request(1), :lost_reply(1), :repeat(5s)))
+    tab.click("I see it")
+    expect becomes_true(
+      45s,
+      () => tab.is_visible("Your reply ruled out 17 explanations, leaving 6."),
+    )
+    wait(45s)
+    expect tab.count(css(".reply")) == 1 and tab.is_visible("Only the second time.")
+    expect tab.is_visible("You saw it here.")
+      and not tab.is_visible("Reply for Safari, Phone, French")
+  })
+}
+
+test "when two people disagree, the page says that nothing fits" with test_tabs {
+  play(() => {
+    number = post(admin_with_lists(), "Login loops")
+    reply(tester("ann", ["Safari Phone French"]), number, "Safari Phone French", true)
+    tab = tester("bo", ["Safari Phone French"]).open_tab("/faults/{number}")
+    tab.click("Reply for Safari, Phone, French")
+    tab.click("I don't see it")
+    expect tab.is_visible("No explanation fits all the replies") and explanations_in(tab).is_empty()
+    expect tab.is_visible("Your reply is saved. No explanation fits all the replies.")
+  })
+}
+
+test "a reply counts only for its own fault" {
+  play(() => {
+    (admin, ann) = (admin_with_lists(), tester("ann", ["Safari Phone French"]))
+    for _ in 1..=11 { _ = post(admin, "Login loops") }
+    reply(ann, 11, "Safari Phone French", true)
+    reply(ann, 2, "Safari Phone French", false)
+    expect [1, 2, 11].map(number => page_of(ann, number).remaining.size) == [23, 17, 6]
+  })
+}
+
+test "nobody replies on a setup that isn't theirs, or without signing in" {
+  play(() => {
+    number = post(admin_with_lists(), "Login loops")
+    (ann, bo) = (tester("ann", ["Safari Phone French"]), tester("bo", []))
+    call = reply_call(ann, number, "Safari Phone French", true)
+    expect bo.send(call) fails e and e.message == "That isn't one of your setups any more."
+    expect anonymous().send(call) fails e and e.kind is :signed_out
+  })
+}
+
+test "of replies that are sent at once, each person's first counts" {
+  play(() => {
+    number = post(admin_with_lists(), "Login loops")
+    team = ["ann", "bo"].map(name => tester(name, ["Safari Phone French"]))
+    call = reply_call(team[0], number, "Safari Phone French", true)
+    simulate(only: [], () => {
+      answers = tasks.map_index(4, i => team[i % 2].post_call(call))
+      expect answers.count(answer => answer.contains("You've already replied")) == 2
+      expect page_of(team[0], number).replies.map(it => it.author).sorted() == ["ann", "bo"]
+    })
+  })
+}
+
+test "a reply outlasts its setup, and is saved once even if the server crashes" {
+  play(() => {
+    number = post(admin_with_lists(), "Login loops")
+    ann = tester("ann", ["Safari Phone French"])
+    (same_call, call) = (
+      ann.with_header("idempotency-key", "k1"),
+      reply_call(ann, number, "Safari Phone French", true),
+    )
+    _ = simulate(() => same_call.post_call(call))
+    expect same_call.send(call).left == 6
+    ann.send(Server.setups.remove(on("Safari Phone French")))
+    expect page_of(ann, number).replies.size == 1 and page_of(ann, number).remaining.size == 6
+  })
+}
