@@ -116,3 +116,30 @@ pub proof fn a_contradiction_leaves_none(among: [Explanation], trials: [Trial], 
   require trials.has(Trial { setup, is_seen: true }) and trials.has(Trial { setup, is_seen: false })
   claim remaining(among, trials).is_empty()
 }
+
+// The explanations that the trial at `position` rules out, and no other trial does.
+pub fn ruled_out_alone(among: [Explanation], trials: [Trial], position: Int) -> List<Explanation> {
+  require 0 <= position < trials.size
+  claim every explanation: Explanation {
+    result.has(explanation)
+      == (among.has(explanation)
+        and every i in 0..trials.size { explanation.agrees_with(trials[i]) == (i != position) })
+  }
+
+  against = among.filter(explanation => not explanation.agrees_with(trials[position]))
+  remaining(remaining(against, trials[..position]), trials[position + 1..])
+}
+
+// Withdrawing a reply brings back what it alone had ruled out, and changes nothing else.
+pub proof fn withdrawing_restores(
+  among: [Explanation],
+  trials: [Trial],
+  position: Int,
+  rest: [Trial],
+  explanation: Explanation,
+) {
+  require 0 <= position < trials.size and rest == trials[..position] + trials[position + 1..]
+  claim remaining(among, rest).has(explanation)
+    == (remaining(among, trials).has(explanation)
+      or ruled_out_alone(among, trials, position).has(explanation))
+}

@@ -79,3 +79,13 @@ test "true replies never rule out the real cause" (tried: List<SetupNumber>) {
 
   expect left_after(trials).has(cause)
 }
+
+test "a reply alone rules out just what no other reply does, whichever came first" {
+  trials = [
+    seen("Safari Phone French"),
+    unseen("Safari Phone English"),
+    unseen("Safari Laptop English"),
+  ]
+  expect described(ruled_out_alone(left_after([]), trials, 1)) == ["Phone", "Safari Phone"]
+  expect ruled_out_alone(left_after([]), trials, 2).is_empty()
+}

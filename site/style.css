@@ -49,6 +49,14 @@ h1 { overflow-wrap: anywhere }
 .reply { display: flex; gap: .75rem; padding-block: .875rem; border-top: 1px solid var(--border) }
 .reply-body { display: grid; flex: 1; gap: .375rem; min-width: 0 }
 .reply-line { display: flex; flex-wrap: wrap; align-items: center; gap: .25rem .5rem }
+.log-start { display: flex; align-items: center; justify-content: space-between; gap: .75rem; padding-bottom: .875rem }
+.ruled-out, .reply-footer { font-size: .875rem; color: var(--muted-foreground) }
+.suspect { font-size: .875rem; font-weight: 500; color: var(--warning) }
+.gauge { flex: none; width: clamp(3.5rem, 14vw, 10rem); font-size: .875rem; color: var(--muted-foreground) }
+.gauge strong { font-size: 1.125rem; color: var(--foreground) }
+.bar { position: relative; height: .5rem; margin-top: .25rem; border-radius: .25rem; background: var(--muted); overflow: hidden }
+.bar > span { position: absolute; inset-block: 0; inset-inline-start: 0; background: var(--primary); transition: width .4s }
+.bar > .bar-before { opacity: .25 }
 
 /* Signing in */
 .entrance {

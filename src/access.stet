@@ -54,3 +54,5 @@ pub fn check_may_reply(db: State, user: User, number: FaultNumber, setup: Setup)
     )
   }
 }
+
+pub fn may_withdraw(user: User, reply: Reply) -> Bool { reply.author_id == user.id }

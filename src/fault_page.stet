@@ -8,7 +8,17 @@ import ./account
 import ./faults { Subject }
 import ./state { State }
 
-pub data ShownReply { key id: Text, author: Text, replied_at: Moment, trial: Trial, note: Text }
+pub data ShownReply {
+  key id: Text,
+  author: Text,
+  replied_at: Moment,
+  trial: Trial,
+  note: Text,
+  ruled_out: List<Explanation>,  // of those that the earlier replies had left
+  left: Int,                     // after this reply and the earlier ones
+  would_restore: Int,            // if this reply were withdrawn
+  may_withdraw: Bool,
+}
 
 // One of the reader's setups, and what they've replied about it, if they have.
 pub data OwnSetup { setup: Setup, was_seen: Bool? }
@@ -35,7 +45,7 @@ export query show(user: User, db: State, number: Int) -> FaultPage {
     lists,
     candidate_count: candidates.size,
     remaining: explanations.remaining(candidates, access.trials(db, user, number)),
-    replies: shown_replies(db, user, number),
+    replies: shown_replies(db, user, number, candidates),
     own_setups: access.own_setups(db, user).map(setup => OwnSetup {
       setup,
       was_seen: access.own_reply(db, user, number, setup)?.is_seen,
@@ -43,12 +53,32 @@ export query show(user: User, db: State, number: Int) -> FaultPage {
   }
 }
 
-fn shown_replies(db: State, user: User, number: Int) -> List<ShownReply> {
-  access.replies(db, user, number).map(((id, reply)) => ShownReply {
-    id,
-    author: account.name_of(db, reply.author_id),
-    replied_at: reply.replied_at,
-    trial: reply.trial(),
-    note: reply.note,
-  })
+// Tells the story of the current replies, as if no other had ever been made.
+fn shown_replies(
+  db: State,
+  user: User,
+  number: Int,
+  candidates: [Explanation],
+) -> List<ShownReply> {
+  replies = access.replies(db, user, number)
+  trials = replies.map(((_, reply)) => reply.trial())
+  var shown = List<ShownReply>(), left: List<Explanation> = candidates
+  for position, (id, reply) in replies {
+    trial = trials[position]
+    ruled_out = left.filter(explanation => not explanation.agrees_with(trial))
+    left = explanations.remaining(left, [trial])
+    shown.push(ShownReply {
+      id,
+      author: account.name_of(db, reply.author_id),
+      replied_at: reply.replied_at,
+      trial,
+      note: reply.note,
+      left: left.size,
+      would_restore: explanations.ruled_out_alone(ruled_out, trials, position).size,
+      ruled_out,
+      may_withdraw: access.may_withdraw(user, reply),
+    })
+  }
+
+  shown
 }

@@ -46,6 +46,16 @@ pub fn save(
   db.replies.insert((number, tx.new_id()), reply)
 }
 
+// It's no mistake to withdraw a reply that has already gone, as from a second tab.
+export mutation withdraw(user: User, edit db: State, number: Int, id: Text) {
+  reply = db.replies.get((number, id)) else return
+  if not access.may_withdraw(user, reply) {
+    fail calls.forbidden("Only its author can withdraw a reply.")
+  }
+
+  db.replies.remove((number, id))
+}
+
 fn count_left(db: State, user: User, number: FaultNumber) -> Int {
   candidates = explanations.candidates(access.lists(db, user))
   explanations.remaining(candidates, access.trials(db, user, number)).size

@@ -1,7 +1,8 @@
 import tasks
 import test_tabs { css }
-import server/scenarios { anonymous, becomes_true, wait }
+import server/scenarios { TestClient, anonymous, becomes_true, wait }
 import ../share/explanations { on }
+import ./account { signed_in }
 import ./main { play }
 import ./team { admin_with_lists, explanations_in, page_of, post, reply, reply_call, tester }
 import ./setups
@@ -116,5 +117,79 @@ test "a reply outlasts its setup, and is saved once even if the server crashes" 
     expect same_call.send(call).left == 6
     ann.send(Server.setups.remove(on("Safari Phone French")))
     expect page_of(ann, number).replies.size == 1 and page_of(ann, number).remaining.size == 6
+  })
+}
+
+// ## The log, and withdrawing
+
+// Safari is ruled out twice over, and Phone only by Bo.
+fn three_replies() -> (TestClient, TestClient, TestClient) {
+  number = post(admin_with_lists(), "Login loops")
+  (ann, bo) = (tester("ann", ["Safari Phone French"]), tester("bo", ["Safari Phone English"]))
+  cy = tester("cy", ["Safari Laptop English"])
+  reply(ann, number, "Safari Phone French", true)
+  reply(bo, number, "Safari Phone English", false)
+  reply(cy, number, "Safari Laptop English", false)
+  (ann, bo, cy)
+}
+
+test "the log shows what each reply ruled out, and how many were left" with test_tabs {
+  play(() => {
+    tab = three_replies().0.open_tab("/faults/1")
+    expect tab.texts(css(".gauge")) == ["23 left", "6 left", "3 left", "3 left"]
+    expect tab.texts(css(".ruled-out")) == [
+      "Ruled out 17 explanations",
+      "Ruled out Safari, Phone, Safari + Phone",
+      "Ruled out nothing new",
+    ]
+    expect tab.attribute(css(".reply:nth-child(3) .bar-left"), "style") == "width: 14%;"
+    expect tab.attribute(css(".reply:nth-child(3) .bar-before"), "style") == "width: 27%;"
+    expect tab.count(css(".suspect")) == 0
+  })
+}
+
+test "withdrawing a reply restores what it alone had ruled out" with test_tabs {
+  play(() => {
+    tab = three_replies().1.open_tab("/faults/1")
+    expect tab.count(css(".reply button")) == 1
+    tab.click("Withdraw your reply for Safari, Phone, English")
+    expect tab.is_visible("This brings back 2 explanations that it alone ruled out.")
+    tab.click("Withdraw it")
+    expect explanations_in(tab)
+      == ["Phone", "French", "Safari + Phone", "Safari + French", "Phone + French"]
+    expect tab.texts(css(".gauge")) == ["23 left", "6 left", "5 left"]
+
+    tab.click("Reply for Safari, Phone, English")
+    tab.click("I see it")
+    expect explanations_in(tab) == ["Phone", "Safari + Phone"]
+  })
+}
+
+test "nobody else can withdraw a reply, not even an admin who posted the fault" {
+  play(() => {
+    (ann, bo, _) = three_replies()
+    withdrawing = Server.replies.withdraw(1, page_of(bo, 1).replies[1].id)
+    for other in [copy ann, signed_in("admin")] {
+      expect other.send(withdrawing) fails e
+        and e.message == "Only its author can withdraw a reply."
+      expect not page_of(other, 1).replies[1].may_withdraw
+    }
+
+    bo.send(withdrawing)
+    bo.send(withdrawing)
+    expect page_of(ann, 1).replies.map(it => it.author) == ["ann", "cy"]
+  })
+}
+
+test "when nothing fits, the log points to the replies that could be mistaken" with test_tabs {
+  play(() => {
+    _ = three_replies()
+    di = tester("di", ["Safari Phone French"])
+    reply(di, 1, "Safari Phone French", false)
+    tab = di.open_tab("/faults/1")
+    expect tab.texts(css(".suspect")) == [
+      "Without this reply, 11 explanations would fit.",
+      "Without this reply, 3 explanations would fit.",
+    ]
   })
 }

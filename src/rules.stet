@@ -73,3 +73,7 @@ pub fn replies_are_never_edited(before: State, after: State) -> Bool {
     (_, old_row, new_row) => old_row is none or new_row is none,
   )
 }
+
+pub fn replies_are_withdrawn_by_authors(before: State, after: State, tx: Tx) -> Bool {
+  after.replies.all_old_rows(before.replies, reply => reply.author_id == tx.user_id)
+}

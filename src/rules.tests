@@ -110,3 +110,12 @@ test "a reply is never edited" {
   flipped = Reply { ..anns_reply, is_seen: false }
   expect broken_by("ann", db => db.replies.put((1, "first"), flipped)) == "a reply is never edited"
 }
+
+test "only its author can withdraw a reply" {
+  expect broken_by("ann", db => db.replies.remove((1, "first"))) is none
+  expect broken_by(
+    each("bo", ""),
+    each(Role.tester, Role.admin),
+    db => db.replies.remove((1, "first")),
+  ) == "only its author can withdraw a reply"
+}

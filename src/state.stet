@@ -156,6 +156,10 @@ pub State is saved_state.Stored {
     never_edited = rules.replies_are_never_edited(before, after)
     kept_never_edited = tx.keeps_rule("a reply is never edited", never_edited)
     proved require kept_never_edited
+
+    by_authors = rules.replies_are_withdrawn_by_authors(before, after, tx)
+    kept_by_authors = tx.keeps_rule("only its author can withdraw a reply", by_authors)
+    proved require kept_by_authors
   }
 
   // These also hold of the rows that a release starts with.

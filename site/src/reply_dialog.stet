@@ -7,6 +7,7 @@ import ../../share/settings { Setup }
 import ../../src/fault_page { FaultPage }
 import ../../src/replies { Effect, Note }
 import ./chips { Chips }
+import ./wording { count_explanations }
 
 // The setup is fixed for as long as this is open. The page behind it follows other people's replies
 // and may come to suggest another, which mustn't change what this reply is about.
@@ -60,5 +61,5 @@ fn describe(effect: Effect) -> Text {
   }
 
   if effect.ruled_out == 0 { return "Your reply is saved. It agrees with the others." }
-  "Your reply ruled out {effect.ruled_out.with_noun("explanation", "explanations")}, leaving {effect.left}."
+  "Your reply ruled out {count_explanations(effect.ruled_out)}, leaving {effect.left}."
 }
