@@ -1,0 +1,89 @@
+// Which setups are worth trying. A setup is worth as much as it divides the remaining explanations,
+// since whichever way the answer goes, one of the two parts is ruled out.
+import ./explanations { Explanation, Trial }
+import ./settings { Setup }
+
+// How many explanations would be left by each answer. Nobody is asked to try a setup except by way
+// of one of these, and one that doesn't divide can't be made.
+pub data Split { setup: Setup, if_seen: Size, if_unseen: Size } where if_seen > 0 and if_unseen > 0
+
+pub fn Split.total(self) -> Int { @if_seen + @if_unseen }
+
+// How many are ruled out, at the least.
+pub fn Split.smaller_part(self) -> Int { min(@if_seen, @if_unseen) }
+
+// Returns none if the explanations all agree about this setup.
+pub fn split(left: [Explanation], setup: Setup) -> Split? {
+  claim (result is none) == every a in left {
+    every b in left { a.predicts(setup) == b.predicts(setup) }
+  }
+
+  claim if result is some(found) {
+    found.setup == setup
+      and found.if_seen == left.count(it => it.predicts(setup))
+      and found.if_unseen == left.count(it => not it.predicts(setup))
+  }
+
+  if_seen = left.count(it => it.predicts(setup))
+  if_unseen = left.count(it => not it.predicts(setup))
+  if if_seen == 0 or if_unseen == 0 { return none }
+  Split { setup, if_seen, if_unseen }
+}
+
+// The most even split that any of these setups gives, or none if none of them divides.
+pub fn best_split(left: [Explanation], setups: [Setup]) -> Split? {
+  claim if result is some(best) { setups.has(best.setup) and split(left, best.setup) == best }
+  claim every setup in setups {
+    if split(left, setup) is some(other) {
+      result is some(best) and best.smaller_part() >= other.smaller_part()
+    }
+  }
+
+  setups.filter_map(setup => split(left, setup)).max_by(it => it.smaller_part())
+}
+
+// Evenness is the smaller part's share of the whole, so 1 to 1 is more even than 6 to 17. Of two
+// that are as even, the one that rules out more comes first.
+pub fn Split.comes_before(self, other: Split) -> Bool {
+  (mine, theirs) = (@smaller_part() * other.total(), other.smaller_part() * @total())
+  mine > theirs or (mine == theirs and @smaller_part() > other.smaller_part())
+}
+
+// A fault that's worth a tester's time, and their best setup for it.
+pub data Suggestion { number: Int, split: Split }
+
+// Puts the most even first. Those that tie stay in the order that they came in.
+pub fn ranked(suggestions: [Suggestion]) -> List<Suggestion> {
+  claim is_permutation(result, suggestions)
+  claim every i in 1..result.size { is_as_even(result[i - 1].split, result[i].split) }
+
+  var sorted = List<Suggestion>()
+  for done, next in suggestions {
+    invariant is_permutation(sorted, suggestions[..done])
+    invariant every i in 1..sorted.size { is_as_even(sorted[i - 1].split, sorted[i].split) }
+
+    place = sorted.find_where(other => next.split.comes_before(other.split)) else sorted.size
+    sorted.insert(place, next)
+  }
+
+  sorted
+}
+
+spec fn is_as_even(a: Split, b: Split) -> Bool {
+  min(a.if_seen, a.if_unseen) * (b.if_seen + b.if_unseen)
+    >= min(b.if_seen, b.if_unseen) * (a.if_seen + a.if_unseen)
+}
+
+// Nobody's time is wasted: whatever they answer, some explanation is ruled out and another is left.
+pub proof fn either_answer_helps(left: [Explanation], setup: Setup, is_seen: Bool) {
+  require split(left, setup) is not none
+
+  spec after = explanations.remaining(left, [Trial { setup, is_seen }])
+  claim 0 < after.size < left.size
+}
+
+// Nobody is asked to repeat a trial that they or a colleague have already reported.
+pub proof fn nobody_repeats_a_trial(among: [Explanation], trials: [Trial], trial: Trial) {
+  require trials.has(trial)
+  claim split(explanations.remaining(among, trials), trial.setup) is none
+}
