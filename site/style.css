@@ -34,6 +34,17 @@ h1 { overflow-wrap: anywhere }
 .answer { color: var(--answer); border-color: currentColor }
 .reply-dialog { width: 36rem }
 
+/* Asking */
+.request { display: flex; flex-wrap: wrap; align-items: center; gap: 1rem 1.5rem }
+.request-fault { display: grid; flex: 1 1 18rem; gap: .25rem; min-width: 0; overflow-wrap: anywhere }
+.request-fault .row { margin-top: .25rem }
+.request h2 a { color: inherit; text-decoration: none }
+.request h2 a:hover { text-decoration: underline }
+.request .split-bar { flex: 0 1 12rem }
+.split-parts { display: flex; gap: 3px; height: .5rem }
+.split-parts > span { min-width: 3px; border-radius: .25rem; background: var(--answer) }
+.split-words { display: flex; justify-content: space-between; gap: .75rem; margin-top: .25rem; font-size: .8125rem }
+
 /* A fault's explanations */
 .verdict { border-top: 4px solid var(--primary) }
 .verdict.solved { border-top-color: var(--success) }

@@ -21,6 +21,7 @@ test "each route keeps users apart" with scenarios {
     :shared("/_calls/lists/all"),
     :shared("/_calls/board/rows"),
     :shared("/_calls/fault_page/show"),
+    :shared("/_calls/suggestions/mine"),
     :shared_input("POST /_calls/replies/add", "followed"),  // Anyone may reply to any fault.
   ])
 }

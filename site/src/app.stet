@@ -6,6 +6,7 @@ import ./layout { Entrance, Layout }
 import ./account_screen
 import ./board_screen
 import ./fault_screen
+import ./home_screen
 import ./lists_screen
 import ./people_screen
 import ./report_forms

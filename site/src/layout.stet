@@ -30,6 +30,7 @@ pub view Shell(children: view()) in Layout {
     <header>
       <a class="brand" href="/"><Icon name={icons.bug}/>"Can You Reproduce This"</a>
       <nav>
+        <a href="/" aria-current={current_if("")}><Icon name={icons.inbox}/>"For you"</a>
         <a href="/faults" aria-current={current_if("faults")}><Icon name={icons.bug}/>"Faults"</a>
         <a href="/setups" aria-current={current_if("setups")}>
           <Icon name={icons.monitor_smartphone}/>"My setups"

@@ -5,8 +5,6 @@ import ../../src/lists
 import ./chips { KindIcon }
 import ./layout { Shell }
 
-view Home() at "/" in Shell { <a href="/lists">"See the lists"</a> }
-
 view ListsScreen() at "/lists" in Shell {
   live all = await Server.lists.all()
   live is_lead = await Server.account.is_lead()

@@ -1,0 +1,75 @@
+// Each tester's own page, which suggests the faults that their setups would say most about.
+import widgets/relative_time { RelativeTime }
+import ../../share/settings { Kind, Lists, Setup }
+import ../../src/suggestions { Request, Requests }
+import ./chips { Chips }
+import ./layout { Shell }
+import ./reply_dialog { ReplyDialog }
+import ./report_forms { PostLink }
+import ./split_bar { SplitBar }
+
+view HomeScreen() at "/" in Shell {
+  live asked = await Server.suggestions.mine()
+  var trying: (Int, Setup)? = none
+
+  <title>"For you"</title>
+  <header>
+    <hgroup>
+      <h1>"Can you reproduce these?"</h1>
+      <p>"Your setups would say most about these faults, whichever way you answer."</p>
+    </hgroup>
+    <PostLink/>
+  </header>
+  <div class="stack">
+    if @asked.requests.is_empty() { <NothingToTry asked={@asked}/> }
+    for request in @asked.requests {
+      <RequestCard
+        request={request}
+        lists={@asked.lists}
+        on.accept={@trying = (request.number, request.split.setup)}
+      />
+    }
+    if @asked.total > @asked.requests.size {
+      <p class="muted">"These are the best {@asked.requests.size} of {@asked.total}."</p>
+    }
+  </div>
+  if @trying is some((number, setup)) {
+    <ReplyDialog number={number} setup={setup} on.close={@trying = none}/>
+  }
+}
+
+view RequestCard(request: Request, lists: Lists, on.accept) {
+  <article class="card request">
+    <div class="request-fault">
+      <h2>
+        <a href="/faults/{request.number}">
+          <span class="fault-number">"#{request.number} "</span>{request.title}
+        </a>
+      </h2>
+      <small class="muted">
+        "{request.author}, " <RelativeTime at={request.posted_at} is_past={true}/>
+      </small>
+      <p class="row">"On your" <Chips lists={lists} ids={request.split.setup.ids()}/></p>
+    </div>
+    <SplitBar split={request.split}/>
+    <button aria-label="Try #{request.number}" on.click={on.accept()}>"Try it"</button>
+  </article>
+}
+
+view NothingToTry(asked: Requests) {
+  <div class="empty">
+    if Kind.all.any(kind => asked.lists.of_kind(kind).is_empty()) {
+      <h2>"First, the lists"</h2>
+      <p>"A lead has to list the browsers, devices and languages that the team tests."</p>
+      <a class="button" href="/lists">"See the lists"</a>
+    } else if not asked.has_setups {
+      <h2>"What can you test on?"</h2>
+      <p>"Add your setups, and this page will show the faults where they'd help most."</p>
+      <a class="button" href="/setups">"Add a setup"</a>
+    } else {
+      <h2>"Nothing to try right now"</h2>
+      <p>"None of your setups would narrow down an open fault."</p>
+      <a class="button" href="/faults">"See all faults"</a>
+    }
+  </div>
+}

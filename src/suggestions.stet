@@ -1,0 +1,46 @@
+// The faults that a tester is asked to try.
+import server/backend { User }
+import ../share/explanations { Explanation }
+import ../share/settings { Lists }
+import ../share/splits { Split, Suggestion }
+import ./access
+import ./account
+import ./state { State }
+
+const most_shown = 20
+
+pub data Request { key number: Int, title: Text, author: Text, posted_at: Moment, split: Split }
+
+// `requests` has the most even first, and `total` also counts those that didn't fit.
+pub data Requests { requests: List<Request>, total: Int, lists: Lists, has_setups: Bool }
+
+export query mine(user: User, db: State) -> Requests {
+  lists = access.lists(db, user)
+  ranked = splits.ranked(worth_trying(db, user, explanations.candidates(lists)))
+  Requests {
+    requests: ranked[..min(ranked.size, most_shown)].map(it => request(db, user, it)),
+    total: ranked.size,
+    lists,
+    has_setups: not access.own_setups(db, user).is_empty(),
+  }
+}
+
+// Gives the oldest faults first, so that they win a tie and don't wait forever.
+fn worth_trying(db: State, user: User, candidates: [Explanation]) -> List<Suggestion> {
+  setups = access.own_setups(db, user)
+  access.faults(db, user).filter_map(((number, _)) => {
+    left = explanations.remaining(candidates, access.trials(db, user, number))
+    Suggestion { number, split: try splits.best_split(left, setups) }
+  })
+}
+
+fn request(db: State, user: User, suggestion: Suggestion) -> Request {
+  fault = access.fault(db, user, suggestion.number)
+  Request {
+    number: suggestion.number,
+    title: fault.title,
+    author: account.name_of(db, fault.author_id),
+    posted_at: fault.posted_at,
+    split: suggestion.split,
+  }
+}

@@ -1,0 +1,89 @@
+import test_tabs { BrowserTab, css }
+import server/scenarios { becomes_true }
+import ../share/explanations { on }
+import ./account { joined }
+import ./main { play }
+import ./setups
+import ./team { admin_with_lists, page_of, post, reply, tester }
+import ./replies
+
+with scenarios
+
+fn titles(tab: BrowserTab) -> List<Text> { tab.texts(css(".request h2")) }
+
+test "a tester's page ranks faults by how evenly their best setup divides them" with test_tabs {
+  play(() => {
+    admin = admin_with_lists()
+    for title in ["Untried", "Uneven", "Even", "All agree", "Nothing fits"] {
+      _ = post(admin, title)
+    }
+
+    ann = tester("ann", ["Safari Phone French", "Chrome Laptop French", "Firefox Laptop French"])
+    reply(ann, 2, "Firefox Laptop French", true)
+    reply(ann, 3, "Safari Phone French", true)
+    reply(ann, 4, "Firefox Laptop French", true)
+    reply(ann, 4, "Chrome Laptop French", false)
+    reply(ann, 5, "Safari Phone French", true)
+    reply(tester("cy", ["Safari Phone French"]), 5, "Safari Phone French", false)
+
+    tab = tester("bo", ["Chrome Laptop English", "Safari Phone English"]).open_tab("/")
+    expect titles(tab) == ["#3 Even", "#1 Untried", "#2 Uneven"]
+    expect tab.texts(css(".request .split-words"))
+      == ["3 left if seen 3 if not", "6 left if seen 17 if not", "1 left if seen 5 if not"]
+    expect tab.texts(css(".request .chips"))
+      == ["Safari Phone English", "Chrome Laptop English", "Chrome Laptop English"]
+    expect tab.attribute(css(".request:nth-child(2) .split-parts .unseen"), "style")
+      == "flex-grow: 17;"
+  })
+}
+
+test "a request goes when a colleague answers it, and comes back if they withdraw" with test_tabs {
+  play(() => {
+    number = post(admin_with_lists(), "Login loops")
+    ann = tester("ann", ["Safari Phone French"])
+    tab = tester("bo", ["Safari Phone French"]).open_tab("/")
+    expect titles(tab) == ["#1 Login loops"]
+    reply(ann, number, "Safari Phone French", false)
+    expect becomes_true(15s, () => tab.is_visible("Nothing to try right now"))
+    ann.send(Server.replies.withdraw(number, page_of(ann, number).replies[0].id))
+    expect becomes_true(15s, () => titles(tab) == ["#1 Login loops"])
+  })
+}
+
+test "a reply is about the setup that was tried, even if the page now suggests another"
+    with test_tabs {
+  play(() => {
+    number = post(admin_with_lists(), "Login loops")
+    ann = tester("ann", ["Safari Phone French"])
+    tab = tester("bo", ["Chrome Laptop English", "Safari Phone English"]).open_tab("/")
+    tab.click("Try #1")
+    reply(ann, number, "Safari Phone French", true)
+    expect becomes_true(15s, () => tab.texts(css(".request .chips")) == ["Safari Phone English"])
+    tab.click("I don't see it")
+    expect page_of(ann, number).replies[1].trial == explanations.unseen("Chrome Laptop English")
+    expect tab.is_visible("Your reply is saved. It agrees with the others.")
+  })
+}
+
+test "a newcomer's page says what's missing" with test_tabs {
+  play(() => {
+    ann = joined("ann")
+    tab = ann.open_tab("/")
+    expect tab.is_visible("First, the lists")
+    _ = post(admin_with_lists(), "Login loops")
+    expect becomes_true(15s, () => tab.is_visible("What can you test on?"))
+    ann.send(Server.setups.add(on("Safari Phone French")))
+    expect becomes_true(15s, () => titles(tab) == ["#1 Login loops"])
+  })
+}
+
+test "a long queue is cut after it's ranked, and says so" with test_tabs {
+  play(() => {
+    admin = admin_with_lists()
+    for _ in 1..=22 { _ = post(admin, "Login loops") }
+    reply(tester("ann", ["Safari Phone French"]), 22, "Safari Phone French", true)
+    tab = tester("bo", ["Safari Phone English"]).open_tab("/")
+    expect titles(tab).size == 20 and titles(tab)[..2] == ["#22 Login loops", "#1 Login loops"]
+    expect tab.is_visible("These are the best 20 of 22.")
+  })
+}
