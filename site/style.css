@@ -41,6 +41,14 @@ h1 { overflow-wrap: anywhere }
 .request h2 a { color: inherit; text-decoration: none }
 .request h2 a:hover { text-decoration: underline }
 .request .split-bar { flex: 0 1 12rem }
+.trials { padding: 0; list-style: none }
+.trials:empty { display: none }
+.trials > li { display: grid; gap: .5rem; padding-block: .75rem; border-top: 1px solid var(--border) }
+.trials > li:last-child { padding-bottom: 0 }
+.trial-action { display: flex; align-items: center; justify-content: space-between; gap: 1rem }
+.trial-action .split-bar { flex: 1 }
+.trial-action .link { font-size: .875rem }
+.owners { font-weight: 500; overflow-wrap: anywhere }
 .split-parts { display: flex; gap: 3px; height: .5rem }
 .split-parts > span { min-width: 3px; border-radius: .25rem; background: var(--answer) }
 .split-words { display: flex; justify-content: space-between; gap: .75rem; margin-top: .25rem; font-size: .8125rem }

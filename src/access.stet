@@ -19,6 +19,16 @@ pub fn own_setups(db: State, user: User) -> List<Setup> {
   db.setups.all().under(user.id).keys().map(key => key.1)
 }
 
+// Gives the ids of the people who have each setup, leaving out those who have left the team.
+pub fn team_setups(db: State, _reader: User) -> Map<Setup, List<Text>> {
+  var owners = Map<Setup, List<Text>>()
+  for (owner_id, setup) in db.setups.all().keys() {
+    if not db.departures.has(owner_id) { owners.get_or_insert(setup, []).push(owner_id) }
+  }
+
+  owners
+}
+
 // Gives the oldest first.
 pub fn faults(db: State, _reader: User) -> List<(FaultNumber, Fault)> {
   db.faults.all().map(row => (row.key(), row.value()))

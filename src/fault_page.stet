@@ -3,9 +3,11 @@
 import server/backend { User }
 import ../share/explanations { Explanation, Trial }
 import ../share/settings { Lists, Setup }
+import ../share/splits { Split }
 import ./access
 import ./account
 import ./faults { Subject }
+import ./next_trials { NextTrial }
 import ./state { State }
 
 pub data ShownReply {
@@ -20,8 +22,9 @@ pub data ShownReply {
   may_withdraw: Bool,
 }
 
-// One of the reader's setups, and what they've replied about it, if they have.
-pub data OwnSetup { setup: Setup, was_seen: Bool? }
+// One of the reader's setups. `was_seen` is what they've replied about it, if they have, and it has
+// a split if it's worth trying.
+pub data OwnSetup { setup: Setup, was_seen: Bool?, split: Split? }
 
 pub data FaultPage {
   subject: Subject,
@@ -32,24 +35,28 @@ pub data FaultPage {
   remaining: List<Explanation>,
   replies: List<ShownReply>,  // oldest first
   own_setups: List<OwnSetup>,
+  next_trials: List<NextTrial>,
 }
 
 export query show(user: User, db: State, number: Int) -> FaultPage {
   fault = access.fault(db, user, number)
   lists = access.lists(db, user)
   candidates = explanations.candidates(lists)
+  remaining = explanations.remaining(candidates, access.trials(db, user, number))
   FaultPage {
     subject: Subject(number, fault),
     author: account.name_of(db, fault.author_id),
     posted_at: fault.posted_at,
     lists,
     candidate_count: candidates.size,
-    remaining: explanations.remaining(candidates, access.trials(db, user, number)),
+    remaining,
     replies: shown_replies(db, user, number, candidates),
     own_setups: access.own_setups(db, user).map(setup => OwnSetup {
       setup,
       was_seen: access.own_reply(db, user, number, setup)?.is_seen,
+      split: splits.split(remaining, setup),
     }),
+    next_trials: next_trials.best(db, user, remaining),
   }
 }
 

@@ -45,7 +45,7 @@ test "a tester replies with a note, once, whatever the network does" with test_t
   play(() => {
     number = post(admin_with_lists(), "Login loops")
     tab = tester("ann", ["Safari Phone French"]).open_tab("/faults/{number}")
-    tab.click("Reply for Safari, Phone, French")
+    tab.click("Try it on Safari, Phone, French")
     tab.type(css("textarea"), "Only the second time.")
     tab.set_network(each(:ok, :lost_request(1), :lost_reply(1), :repeat(5s)))
     tab.click("I see it")
@@ -56,7 +56,7 @@ test "a tester replies with a note, once, whatever the network does" with test_t
     wait(45s)
     expect tab.count(css(".reply")) == 1 and tab.is_visible("Only the second time.")
     expect tab.is_visible("You saw it here.")
-      and not tab.is_visible("Reply for Safari, Phone, French")
+      and not tab.is_visible("Try it on Safari, Phone, French")
   })
 }
 
@@ -65,7 +65,7 @@ test "when two people disagree, the page says that nothing fits" with test_tabs 
     number = post(admin_with_lists(), "Login loops")
     reply(tester("ann", ["Safari Phone French"]), number, "Safari Phone French", true)
     tab = tester("bo", ["Safari Phone French"]).open_tab("/faults/{number}")
-    tab.click("Reply for Safari, Phone, French")
+    tab.click("Reply anyway for Safari, Phone, French")
     tab.click("I don't see it")
     expect tab.is_visible("No explanation fits all the replies") and explanations_in(tab).is_empty()
     expect tab.is_visible("Your reply is saved. No explanation fits all the replies.")
@@ -159,7 +159,7 @@ test "withdrawing a reply restores what it alone had ruled out" with test_tabs {
       == ["Phone", "French", "Safari + Phone", "Safari + French", "Phone + French"]
     expect tab.texts(css(".gauge")) == ["23 left", "6 left", "5 left"]
 
-    tab.click("Reply for Safari, Phone, English")
+    tab.click("Try it on Safari, Phone, English")
     tab.click("I see it")
     expect explanations_in(tab) == ["Phone", "Safari + Phone"]
   })

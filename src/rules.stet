@@ -15,6 +15,10 @@ pub fn names_are_own(before: State, after: State, tx: Tx) -> Bool {
   is_lead(tx) or after.names.all_changes(before.names, (id, _, _) => id == tx.user_id)
 }
 
+pub fn departures_are_by_leads(before: State, after: State, tx: Tx) -> Bool {
+  is_lead(tx) or after.departures.all_changes(before.departures, (_, _, _) => false)
+}
+
 // ## Lists
 
 pub fn lists_are_changed_by_leads(before: State, after: State, tx: Tx) -> Bool {

@@ -49,6 +49,12 @@ test "only a lead can set someone else's name" {
     == "only a lead can set someone else's name"
 }
 
+test "only a lead says who has left" {
+  expect broken_by("lee", :lead, db => db.departures.put("ann", Moment.epoch())) is none
+  expect broken_by("bo", db => db.departures.put("ann", Moment.epoch()))
+    == "only a lead says who has left"
+}
+
 test "only a lead changes the lists" {
   (id, edge) = (each(safari, 99), SavedSetting { kind: :browser, name: "Edge" })
   expect broken_by("lee", :lead, db => db.settings.put(id, edge)) is none

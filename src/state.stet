@@ -82,6 +82,9 @@ pub ReplyIndexes is store.Indexes<ReplyKey, Reply> {
 pub type State {
   // By user id. Show these to others, and not email addresses.
   pub names: store.Table<Text, UserName> = store.Table(),
+
+  // When each disabled account was disabled, by user id, so that a query needn't read the accounts.
+  pub departures: store.Table<Text, Moment> = store.Table(),
   pub settings: store.Table<SettingId, SavedSetting, store.InMemory, SettingIndexes> =
     store.Table(),
   pub last_setting_id: SettingId = 0,
@@ -121,9 +124,18 @@ pub State is saved_state.Stored {
   // `proved require`, the prover also shows that no mutation can break it.
   fn rules(before: State, after: State, edit tx: saved_state.Tx) {
     // A new table won't compile until it's listed here, as a reminder to give it rules.
-    State { names: _, settings: _, last_setting_id: _, setups: _, faults: _, replies: _ } = after
+    State {
+      names: _,
+      departures: _,
+      settings: _,
+      last_setting_id: _,
+      setups: _,
+      faults: _,
+      replies: _,
+    } = after
 
     tx.guard_rule("only a lead can set someone else's name", rules.names_are_own(before, after, tx))
+    tx.guard_rule("only a lead says who has left", rules.departures_are_by_leads(before, after, tx))
 
     by_leads = rules.lists_are_changed_by_leads(before, after, tx)
     kept_by_leads = tx.keeps_rule("only a lead changes the lists", by_leads)

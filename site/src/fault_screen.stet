@@ -1,9 +1,9 @@
 // One fault, with what's known about it and a way to reply.
 import widgets/relative_time { RelativeTime }
 import ../../share/settings { Setup }
-import ../../src/fault_page { FaultPage }
-import ./chips { Chips }
+import ../../src/fault_page
 import ./layout { Shell }
+import ./next_steps { OwnSetups, WhoCanHelp }
 import ./reply_dialog { ReplyDialog }
 import ./reply_log { ReplyLog }
 import ./verdict { Verdict }
@@ -31,41 +31,10 @@ view FaultScreen(number: Int) at "/faults/{number}" in Shell {
         <p class="steps">{@report.steps}</p>
       </section>
       <OwnSetups page={@page} on.choose={@replying_on = value}/>
+      if @page.remaining.size > 1 { <WhoCanHelp page={@page}/> }
     </aside>
   </div>
   if @replying_on is some(setup) {
     <ReplyDialog number={number} setup={setup} on.close={@replying_on = none}/>
   }
-}
-
-view OwnSetups(page: FaultPage, on.choose: Setup) {
-  <section class="card stack">
-    <h2>"Your setups"</h2>
-    if page.own_setups.is_empty() {
-      <p class="muted">"To reply, " <a href="/setups">"add a setup"</a> " first."</p>
-    }
-    <ul class="list own-setups">
-      for own in page.own_setups key own.setup {
-        <li>
-          <div>
-            <Chips lists={page.lists} ids={own.setup.ids()}/>
-            if own.was_seen is some(was_seen) {
-              <small>
-                if was_seen { "You saw it here." } else { "You didn't see it here." }
-              </small>
-            }
-          </div>
-          if own.was_seen is none {
-            <button
-              class="small"
-              aria-label="Reply for {page.lists.describe(own.setup.ids())}"
-              on.click={on.choose(own.setup)}
-            >
-              "Reply"
-            </button>
-          }
-        </li>
-      }
-    </ul>
-  </section>
 }
