@@ -21,6 +21,8 @@ pub fn Explanation.ids(self) -> List<SettingId> {
   [@browser, @device, @language].filter_map(id => id)
 }
 
+pub fn Explanation.describe(self, lists: Lists) -> Text { lists.describe(@ids(), " + ") }
+
 // Whether the fault would show on this setup, if this explanation were right.
 pub fn Explanation.predicts(self, setup: Setup) -> Bool {
   // The claims below and the code both call this, so only this one would notice a slip in it.

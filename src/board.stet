@@ -1,20 +1,49 @@
 // The list of all faults.
 import fields
 import server/backend { User }
+import ../share/explanations
 import ./access
 import ./account
 import ./state { State }
 
-pub data BoardRow { number: Int, title: Text, author: Text, posted_at: Moment }
+pub type Progress = not_seen | narrowing | one_left | none_fit
+
+pub data BoardRow {
+  number: Int,
+  title: Text,
+  author: Text,
+  posted_at: Moment,
+  progress: Progress,
+  left: Int,
+  cause: Text,  // the explanation, if just one is left
+  reply_count: Int,
+}
 
 pub BoardRow is fields.Fields
 
 // Gives the newest faults first.
 export query rows(user: User, db: State) -> List<BoardRow> {
-  access.faults(db, user).reversed().map(((number, fault)) => BoardRow {
-    number,
-    title: fault.title,
-    author: account.name_of(db, fault.author_id),
-    posted_at: fault.posted_at,
+  lists = access.lists(db, user)
+  candidates = explanations.candidates(lists)
+  access.faults(db, user).reversed().map(((number, fault)) => {
+    trials = access.trials(db, user, number)
+    left = explanations.remaining(candidates, trials)
+    BoardRow {
+      number,
+      title: fault.title,
+      author: account.name_of(db, fault.author_id),
+      posted_at: fault.posted_at,
+      progress: progress(left.size, is_seen: trials.any(trial => trial.is_seen)),
+      left: left.size,
+      cause: if left is [only] { only.describe(lists) } else { "" },
+      reply_count: trials.size,
+    }
   })
+}
+
+table progress(left: Int, is_seen: Bool) -> Progress {
+  0 | _     => :none_fit
+  _ | false => :not_seen
+  1 | true  => :one_left
+  _ | true  => :narrowing
 }

@@ -1,5 +1,7 @@
 // Posting a fault.
 import server/backend { Tx, User }
+import ../share/settings { Setup }
+import ./replies
 import ./state { Fault, FaultNumber, State }
 
 pub type Title = state.Title
@@ -17,9 +19,21 @@ pub fn Subject.new(number: Int, fault: Fault) -> Subject {
   Subject { number, report: Report(fault) }
 }
 
-export mutation post(user: User, edit db: State, edit tx: Tx, report: Report) -> FaultNumber {
+// If its poster has seen the fault, that's saved as its first reply.
+// allow(mass-assignment): the setup is only accepted if it's one of the caller's own.
+export mutation post(
+  user: User,
+  edit db: State,
+  edit tx: Tx,
+  seen_on: Setup?,
+  report: Report,
+) -> FaultNumber {
   number = db.faults.size() + 1  // No fault is ever removed, so this is new.
   fault = Fault { author_id: user.id, posted_at: tx.now, title: report.title, steps: report.steps }
   db.faults.insert(number, fault)
+  if seen_on is some(setup) {
+    replies.save(user, edit db, edit tx, number, setup, is_seen: true, note: "")
+  }
+
   number
 }

@@ -1,10 +1,11 @@
 import tasks
 import test_tabs { css }
 import server/scenarios { kill, start }
+import ../share/explanations { on }
 import ./account { joined }
 import ./board
 import ./main { play }
-import ./team { post }
+import ./team { admin_with_lists, explanations_in, post, tester }
 
 with scenarios
 
@@ -26,6 +27,30 @@ test "a fault is posted, and a colleague finds it on the board" with test_tabs {
     tab.click(css(".row-link"))
     expect tab.texts(css(".steps")) == ["Open a payment."]
     expect tab.has_text(css("hgroup"), "Posted by ann")
+  })
+}
+
+test "where its poster saw a fault is its first reply" with test_tabs {
+  play(() => {
+    _ = admin_with_lists()
+    tab = tester("ann", ["Chrome Laptop English", "Safari Phone French"]).open_tab("/post")
+    tab.type("What goes wrong", "Pay button is hidden")
+    tab.type(css("textarea"), "Open a payment.")
+    tab.click("Chrome, Laptop, English")
+    tab.click("Safari, Phone, French")
+    tab.click("Post")
+    expect tab.texts(css(".reply-line")) == ["ann sees it on Safari Phone French"]
+    expect explanations_in(tab).size == 6
+  })
+}
+
+test "nothing is posted if the sighting is on someone else's setup" {
+  play(() => {
+    (admin, _) = (admin_with_lists(), tester("ann", ["Safari Phone French"]))
+    posting =
+      Server.faults.post(on("Safari Phone French"), Report { title: "Loops", steps: "Sign in." })
+    expect admin.send(posting) fails e and e.message == "That isn't one of your setups any more."
+    expect admin.send(Server.board.rows()).is_empty()
   })
 }
 

@@ -27,7 +27,7 @@ pub fn tester(name: Str, own: [Str]) -> TestClient {
 
 // Posts a fault, and returns its number.
 pub fn post(poster: TestClient, title: Str) -> Int {
-  poster.send(Server.faults.post(Report { title, steps: "Sign in." }))
+  poster.send(Server.faults.post(none, Report { title, steps: "Sign in." }))
 }
 
 pub fn page_of(reader: TestClient, number: Int) -> FaultPage {

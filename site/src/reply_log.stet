@@ -6,7 +6,7 @@ import widgets/relative_time { RelativeTime }
 import ../../src/fault_page { FaultPage, ShownReply }
 import ../../src/replies
 import ./chips { Chips }
-import ./wording { count_explanations, describe_explanation }
+import ./wording { count_explanations }
 
 // If a reply ruled out more than this, the log gives just their number.
 const most_named = 6
@@ -67,7 +67,7 @@ view RuledOut(page: FaultPage, reply: ShownReply) {
     } else if reply.ruled_out.size > most_named {
       "Ruled out {count_explanations(reply.ruled_out.size)}"
     } else {
-      names = reply.ruled_out.map(explanation => describe_explanation(page.lists, explanation))
+      names = reply.ruled_out.map(explanation => explanation.describe(page.lists))
       "Ruled out " <del>{names.join(", ")}</del>
     }
   </p>

@@ -2,7 +2,11 @@
 import editing { Draft }
 import icons { Icon }
 import router
+import ../../share/settings { Lists, Setup }
 import ../../src/faults { Report }
+import ../../src/lists
+import ../../src/setups
+import ./chips { Chips }
 import ./layout { Field, Shell }
 
 pub view PostLink() {
@@ -10,7 +14,10 @@ pub view PostLink() {
 }
 
 view PostScreen() at "/post" in Shell {
+  live own = await Server.setups.mine()
+  live all = await Server.lists.all()
   var draft = Draft<Report>.blank()
+  var seen_on: Setup? = none
 
   <title>"Post a fault"</title>
   <h1>"Post a fault"</h1>
@@ -19,17 +26,40 @@ view PostScreen() at "/post" in Shell {
     edits={edit @draft}
     key={1}
     on.submit={
-      number = await Server.faults.post(form)
+      number = await Server.faults.post(@seen_on, form)
       form.reset()
       router.push("/faults/{number}")
     }
   >
     <ReportFields report={edit @draft}/>
+    <SightingChoice all={@all} own={@own} chosen={edit @seen_on}/>
     <footer>
       <button class="primary">"Post"</button>
       <button type="button" on.click={router.push("/faults")}>"Cancel"</button>
     </footer>
   </form>
+}
+
+view SightingChoice(all: Lists, own: List<Setup>, edit chosen: Setup?) {
+  <fieldset class="sighting">
+    <legend>"Where did you see it?"</legend>
+    for setup in own key setup {
+      <label>
+        <input
+          type="radio"
+          name="sighting"
+          aria-label={all.describe(setup.ids())}
+          checked={@chosen == setup}
+          on.change={@chosen = setup}
+        />
+        <Chips lists={all} ids={setup.ids()}/>
+      </label>
+    }
+    <label>
+      <input type="radio" name="sighting" checked={@chosen is none} on.change={@chosen = none}/>
+      "Not on a setup of mine, as when a customer reported it"
+    </label>
+  </fieldset>
 }
 
 view ReportFields(edit report: Draft<Report>) {
