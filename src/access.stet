@@ -4,6 +4,7 @@ import calls
 import server/backend { User }
 import ../share/explanations { Trial }
 import ../share/settings { Lists, Setting, Setup }
+import ./roles { Role }
 import ./state { Fault, FaultNumber, Reply, State }
 
 pub fn lists(db: State, _reader: User) -> Lists {
@@ -38,6 +39,19 @@ pub fn fault(db: State, _reader: User, number: FaultNumber) -> Fault {
   db.faults.get(number) else fail calls.not_found("There's no fault #{number}.")
 }
 
+pub fn may_change(user: User, saved: Fault) -> Bool {
+  saved.author_id == user.id or user.role >= Role.lead.rank()
+}
+
+pub fn fault_to_change(db: State, user: User, number: FaultNumber) -> Fault {
+  saved = fault(db, user, number)
+  if not may_change(user, saved) {
+    fail calls.forbidden("Only its poster or a lead can change a fault.")
+  }
+
+  saved
+}
+
 // Gives a fault's replies with their ids, oldest first.
 pub fn replies(db: State, _reader: User, number: FaultNumber) -> List<(Text, Reply)> {
   db.replies.all().under(number).map(row => (row.key().1, row.value()))
@@ -53,7 +67,10 @@ pub fn own_reply(db: State, user: User, number: FaultNumber, setup: Setup) -> Re
 }
 
 pub fn check_may_reply(db: State, user: User, number: FaultNumber, setup: Setup) {
-  _ = fault(db, user, number)
+  if fault(db, user, number).closure is not none {
+    fail calls.invalid("This fault has been closed, so it takes no more replies.")
+  }
+
   if not db.setups.has((user.id, setup)) {
     fail calls.invalid("That isn't one of your setups any more.")
   }

@@ -2,14 +2,16 @@ import calls { Seen }
 import server/access_test { Customer }
 import server/scenarios { TestClient, anonymous }
 import server/two_worlds
+import ../share/explanations { on }
 import ../share/settings { Kind, Setup }
 import ./account { joined, signed_in }
 import ./main { play }
 import ./people { invited }
 import ./setups
-import ./team { page_of, post }
+import ./team { admin_with_lists, page_of, post, reply_call, tester }
 import ./lists
 import ./replies
+import ./faults
 
 // This fails if a user can see or change what's another's, or use what's only for staff. It finds
 // each export by itself, so whatever the team is meant to share is listed here.
@@ -27,18 +29,28 @@ test "each route keeps users apart" with scenarios {
 }
 
 // The test above lets a `:shared` route send anything. This one plays a scene twice, changing only
-// a secret, and fails if any route then sends an outsider something different. Copy it for each
-// thing that your app hides, such as a private title or a bid.
-test "only staff can tell what a member's email address is" with scenarios {
+// a secret, and fails if any route then sends an outsider something different.
+test "only leads and admins can tell what a member's email address is" with scenarios {
   set_time_limit(5m)
   two_worlds.run(play, worlds => {
-    (admin, (bo, _)) = (signed_in("admin"), invited("bo"))
+    (admin, (bo, _)) = (admin_with_lists(), invited("bo"))
     _ = worlds.secretly_either(
       owner: admin,
       outsiders: [bo, anonymous()],
       () => admin.post_call(Server.people.invite("Ann", "ann@example.com", :tester)),
       () => admin.post_call(Server.people.invite("Ann", "amy@example.com", :tester)),
     )
+    bo.send(Server.setups.add(on("Safari Phone French")))
+  })
+}
+
+test "a visitor can't tell that a fault has been posted or replied to" with scenarios {
+  set_time_limit(5m)
+  two_worlds.run(play, worlds => {
+    (_, ann) = (admin_with_lists(), tester("ann", ["Safari Phone French"]))
+    _ = worlds.secretly(owner: ann, outsiders: [anonymous()], () => {
+      ann.post_call(reply_call(ann, post(ann, "Login loops"), "Safari Phone French", true))
+    })
   })
 }
 
@@ -59,6 +71,14 @@ fn set_up_users(name: Str) -> Customer {
   user.send(Server.setups.add(setup))
   subject = page_of(user, post(user, "A fault by {name}")).subject
   _ = user.send(Server.replies.add(Seen.of(subject), setup, true, "A note by {name}"))
+  closed = post(user, "A closed fault by {name}")
+  for round in 1..=2 {
+    user.send(Server.faults.close(Seen.of(page_of(user, closed).version), :fixed, ""))
+    if round == 1 {
+      user.send(Server.faults.reopen(Seen.of(page_of(user, closed).version)))
+    }
+  }
+
   Customer {
     people: [user],
     staff: [copy admin, copy clerk],  // They may see every user's data.

@@ -4,6 +4,7 @@ import server/backend { User }
 import ../share/explanations
 import ./access
 import ./account
+import ./faults { Outcome }
 import ./state { State }
 
 pub type Progress = not_seen | narrowing | one_left | none_fit
@@ -14,6 +15,7 @@ pub data BoardRow {
   author: Text,
   posted_at: Moment,
   progress: Progress,
+  outcome: Outcome?,
   left: Int,
   cause: Text,  // the explanation, if just one is left
   reply_count: Int,
@@ -21,11 +23,12 @@ pub data BoardRow {
 
 pub BoardRow is fields.Fields
 
-// Gives the newest faults first.
-export query rows(user: User, db: State) -> List<BoardRow> {
+// Gives either the open faults or the closed ones, newest first.
+export query rows(user: User, db: State, is_closed: Bool = false) -> List<BoardRow> {
   lists = access.lists(db, user)
   candidates = explanations.candidates(lists)
-  access.faults(db, user).reversed().map(((number, fault)) => {
+  wanted = access.faults(db, user).filter(((_, fault)) => (fault.closure is not none) == is_closed)
+  wanted.reversed().map(((number, fault)) => {
     trials = access.trials(db, user, number)
     left = explanations.remaining(candidates, trials)
     BoardRow {
@@ -34,6 +37,7 @@ export query rows(user: User, db: State) -> List<BoardRow> {
       author: account.name_of(db, fault.author_id),
       posted_at: fault.posted_at,
       progress: progress(left.size, is_seen: trials.any(trial => trial.is_seen)),
+      outcome: fault.closure?.outcome,
       left: left.size,
       cause: if left is [only] { only.describe(lists) } else { "" },
       reply_count: trials.size,

@@ -6,9 +6,9 @@ import ../share/settings { Lists, Setup }
 import ../share/splits { Split }
 import ./access
 import ./account
-import ./faults { Subject }
+import ./faults { Outcome, Subject, Version }
 import ./next_trials { NextTrial }
-import ./state { State }
+import ./state { Closure, State }
 
 pub data ShownReply {
   key id: Text,
@@ -26,10 +26,16 @@ pub data ShownReply {
 // a split if it's worth trying.
 pub data OwnSetup { setup: Setup, was_seen: Bool?, split: Split? }
 
+pub data ShownClosure { closer: Text, closed_at: Moment, outcome: Outcome, note: Text }
+
 pub data FaultPage {
   subject: Subject,
+  version: Version,
   author: Text,
   posted_at: Moment,
+  edited_at: Moment?,
+  closure: ShownClosure?,
+  may_change: Bool,
   lists: Lists,
   candidate_count: Int,
   remaining: List<Explanation>,
@@ -43,21 +49,35 @@ export query show(user: User, db: State, number: Int) -> FaultPage {
   lists = access.lists(db, user)
   candidates = explanations.candidates(lists)
   remaining = explanations.remaining(candidates, access.trials(db, user, number))
+  is_open = fault.closure is none
   FaultPage {
     subject: Subject(number, fault),
+    version: Version { number, revision: fault.revision },
     author: account.name_of(db, fault.author_id),
     posted_at: fault.posted_at,
+    edited_at: fault.edited_at,
+    closure: fault.closure.map(closure => shown_closure(db, closure)),
+    may_change: access.may_change(user, fault),
     lists,
     candidate_count: candidates.size,
     remaining,
     replies: shown_replies(db, user, number, candidates),
-    own_setups: access.own_setups(db, user).map(setup => OwnSetup {
-      setup,
-      was_seen: access.own_reply(db, user, number, setup)?.is_seen,
-      split: splits.split(remaining, setup),
-    }),
-    next_trials: next_trials.best(db, user, remaining),
+    own_setups: if is_open { own_setups(db, user, number, remaining) } else { [] },
+    next_trials: if is_open { next_trials.best(db, user, remaining) } else { [] },
   }
+}
+
+fn shown_closure(db: State, closure: Closure) -> ShownClosure {
+  Closure { closer_id, closed_at, outcome, note } = closure
+  ShownClosure { closer: account.name_of(db, closer_id), closed_at, outcome, note }
+}
+
+fn own_setups(db: State, user: User, number: Int, remaining: [Explanation]) -> List<OwnSetup> {
+  access.own_setups(db, user).map(setup => OwnSetup {
+    setup,
+    was_seen: access.own_reply(db, user, number, setup)?.is_seen,
+    split: splits.split(remaining, setup),
+  })
 }
 
 // Tells the story of the current replies, as if no other had ever been made.

@@ -1,11 +1,12 @@
 import tasks
 import test_tabs { css }
-import server/scenarios { kill, start }
+import server/scenarios { TestClient, becomes_true, kill, start }
 import ../share/explanations { on }
 import ./account { joined }
 import ./board
 import ./main { play }
-import ./team { admin_with_lists, explanations_in, post, tester }
+import ./team { admin_with_lists, explanations_in, page_of, post, reply, tester }
+import ./people { invited }
 
 with scenarios
 
@@ -89,5 +90,104 @@ test "a fault is posted once, even if it's sent again after the server is killed
     start([])
     expect post(same_call, "Login loops") == 1
     expect ann.send(Server.board.rows()).size == 1
+  })
+}
+
+// ## Editing and closing
+
+fn close_as_fixed(closer: TestClient, number: Int) {
+  closer.send(Server.faults.close(Seen.of(page_of(closer, number).version), :fixed, ""))
+}
+
+test "a closed fault asks nobody, until it's reopened" with test_tabs {
+  play(() => {
+    _ = admin_with_lists()
+    (ann, bo) = (tester("ann", []), tester("bo", ["Safari Phone French"]))
+    (tab, asked) = (ann.open_tab("/faults/{post(ann, "Login loops")}"), bo.open_tab("/"))
+    tab.click("Close")
+    tab.type("Outcome", "Won't fix")
+    tab.type("Note (optional)", "That page is going.")
+    tab.click("Close fault")
+    expect tab.texts(css(".closed-notice")) == ["Won't fix. Closed by ann now. That page is going."]
+    expect becomes_true(15s, () => asked.is_visible("Nothing to try right now"))
+    expect page_of(bo, 1).next_trials.is_empty() and page_of(bo, 1).own_setups.is_empty()
+
+    asked.visit("/faults")
+    expect asked.count(css(".row-link")) == 0
+    asked.click("Closed")
+    expect asked.texts(css(".row-link")) == ["#1 Login loops"] and asked.is_visible("Won't fix")
+
+    tab.click("Reopen")
+    asked.visit("/")
+    expect asked.is_visible("Try #1")
+  })
+}
+
+test "only its poster or a lead edits, closes or reopens a fault" with test_tabs {
+  play(() => {
+    (ann, bo, (lead, _)) = (joined("ann"), joined("bo"), invited("lee", :lead))
+    number = post(ann, "Login loops")
+    tab = bo.open_tab("/faults/{number}")
+    expect not tab.is_visible("Edit") and not tab.is_visible("Close")
+    tab.visit("/faults/{number}/edit")
+    expect tab.is_visible("Only its poster or a lead can change a fault.")
+
+    report = page_of(bo, number).subject.report
+    editing = Server.faults.update(number, Edit.of(report, Report { ..report, title: "Hangs" }))
+    expect bo.send(editing) fails e and e.kind is :forbidden
+    expect close_as_fixed(bo, number) fails e and e.kind is :forbidden
+    _ = lead.send(editing)
+    close_as_fixed(lead, number)
+    reopening = Server.faults.reopen(Seen.of(page_of(bo, number).version))
+    expect bo.send(reopening) fails e and e.kind is :forbidden
+    ann.send(reopening)
+  })
+}
+
+test "a late Close doesn't undo a newer Reopen" {
+  play(() => {
+    ann = joined("ann")
+    stale = page_of(ann, post(ann, "Login loops")).version
+    close_as_fixed(ann, 1)
+    ann.send(Server.faults.reopen(Seen.of(page_of(ann, 1).version)))
+    expect ann.send(Server.faults.close(Seen.of(stale), :fixed, "")) fails e
+      and e.code == "changed_elsewhere"
+  })
+}
+
+test "a closed fault takes no replies, but its authors can still withdraw theirs" with test_tabs {
+  play(() => {
+    admin = admin_with_lists()
+    number = post(admin, "Login loops")
+    ann = tester("ann", ["Safari Phone French", "Safari Phone English"])
+    reply(ann, number, "Safari Phone French", true)
+    tab = ann.open_tab("/")
+    tab.click("Try #1")
+    close_as_fixed(admin, number)
+    tab.click("I see the fault")
+    expect tab.is_visible("This fault has been closed, so it takes no more replies.")
+    ann.send(Server.replies.withdraw(number, page_of(ann, number).replies[0].id))
+    expect page_of(ann, number).remaining.size == 23
+  })
+}
+
+test "a tester whose steps were edited meanwhile is stopped once, and shown them" with test_tabs {
+  play(() => {
+    admin = admin_with_lists()
+    editor = admin.open_tab("/faults/{post(admin, "Login loops")}")
+    ann = tester("ann", ["Safari Phone French"])
+    (tab, stale_call) = (ann.open_tab("/"), team.reply_call(ann, 1, "Safari Phone French", true))
+    tab.click("Try #1")
+    editor.click("Edit")
+    editor.type(css("textarea"), "Sign in twice.")
+    editor.click("Save")
+    expect editor.has_text(css("hgroup"), "and edited")
+    expect ann.send(stale_call) fails e and e.code == "changed_elsewhere"
+
+    expect becomes_true(15s, () => tab.is_visible("Sign in twice."))
+    tab.click("I see the fault")
+    expect tab.has_text(css("dialog"), "has changed since") and page_of(ann, 1).replies.is_empty()
+    tab.click("I see the fault")
+    expect page_of(ann, 1).replies.size == 1
   })
 }

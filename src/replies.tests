@@ -48,7 +48,7 @@ test "a tester replies with a note, once, whatever the network does" with test_t
     tab.click("Try it on Safari, Phone, French")
     tab.type(css("textarea"), "Only the second time.")
     tab.set_network(each(:ok, :lost_request(1), :lost_reply(1), :repeat(5s)))
-    tab.click("I see it")
+    tab.click("I see the fault")
     expect becomes_true(
       45s,
       () => tab.is_visible("Your reply ruled out 17 explanations, leaving 6."),
@@ -66,7 +66,7 @@ test "when two people disagree, the page says that nothing fits" with test_tabs 
     reply(tester("ann", ["Safari Phone French"]), number, "Safari Phone French", true)
     tab = tester("bo", ["Safari Phone French"]).open_tab("/faults/{number}")
     tab.click("Reply anyway for Safari, Phone, French")
-    tab.click("I don't see it")
+    tab.click("I don't see the fault")
     expect tab.is_visible("No explanation fits all the replies") and explanations_in(tab).is_empty()
     expect tab.is_visible("Your reply is saved. No explanation fits all the replies.")
   })
@@ -160,7 +160,7 @@ test "withdrawing a reply restores what it alone had ruled out" with test_tabs {
     expect tab.texts(css(".gauge")) == ["23 left", "6 left", "5 left"]
 
     tab.click("Try it on Safari, Phone, English")
-    tab.click("I see it")
+    tab.click("I see the fault")
     expect explanations_in(tab) == ["Phone", "Safari + Phone"]
   })
 }

@@ -62,7 +62,17 @@ pub fn faults_stay(before: State, after: State) -> Bool {
   })
 }
 
+pub fn faults_are_changed_by_posters_or_leads(before: State, after: State, tx: Tx) -> Bool {
+  is_lead(tx) or after.faults.all_old_rows(before.faults, fault => fault.author_id == tx.user_id)
+}
+
 // ## Replies
+
+pub fn replies_are_to_open_faults(before: State, after: State) -> Bool {
+  after.replies.all_changes(before.replies, (key, _, new_row) => {
+    new_row is none or (after.faults.get(key.0) is some(fault) and fault.closure is none)
+  })
+}
 
 pub fn replies_are_first_hand(before: State, after: State, tx: Tx) -> Bool {
   after.replies.all_changes(before.replies, (_, _, new_row) => {

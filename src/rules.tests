@@ -2,7 +2,7 @@
 // rule were weakened or removed.
 import server/saved_state
 import ../share/settings { Setup }
-import ./state { Fault, Reply, SavedSetting }
+import ./state { Closure, Fault, Reply, SavedSetting }
 
 const safari = 1
 const phone = 2
@@ -25,6 +25,8 @@ fn sample_state() -> State {
   sample.setups.insert(("ann", anns_setup), Moment.epoch())
   sample.faults.insert(1, fault_by("bo"))
   sample.faults.insert(3, fault_by("bo"))
+  closure = Closure { closer_id: "bo", closed_at: Moment.epoch(), outcome: :fixed, note: "" }
+  sample.faults.insert(4, Fault { ..fault_by("bo"), closure })
   sample.replies.insert((1, "first"), anns_reply)
   sample
 }
@@ -103,6 +105,19 @@ test "a fault is never deleted or given away" {
   expect broken_by("bo", db => db.faults.remove(1)) == "a fault is never deleted or given away"
   expect broken_by("lee", :admin, db => db.faults.put(1, fault_by("lee")))
     == "a fault is never deleted or given away"
+}
+
+test "only its poster or a lead changes a fault" {
+  edited = Fault { ..fault_by("bo"), title: "Login hangs" }
+  expect broken_by("bo", db => db.faults.put(1, edited)) is none
+  expect broken_by("lee", :lead, db => db.faults.put(1, edited)) is none
+  expect broken_by("ann", db => db.faults.put(1, edited))
+    == "only its poster or a lead changes a fault"
+}
+
+test "only an open fault gets replies" {
+  expect broken_by("ann", db => db.replies.put((each(4, 99), "new"), anns_reply))
+    == "only an open fault gets replies"
 }
 
 test "a reply is its author's, on their own setup" {

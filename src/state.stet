@@ -51,9 +51,21 @@ pub type Title = Text
 pub type Steps = Text
   where not it.is_blank() and it.char_count() <= 4_000, "Give the steps, in up to 4,000 characters."
 
-pub data Fault { author_id: Text, posted_at: Moment, title: Title, steps: Steps }
-
 pub type Note = Text where it.char_count() <= 500, "Keep the note to 500 characters."
+
+pub type Outcome = fixed | duplicate | not_reproduced | wont_fix
+
+pub data Closure { closer_id: Text, closed_at: Moment, outcome: Outcome, note: Note }
+
+pub data Fault {
+  author_id: Text,
+  posted_at: Moment,
+  title: Title,
+  steps: Steps,
+  edited_at: Moment? = none,
+  closure: Closure? = none,
+  revision: Int = 1,  // This goes up each time that it's edited, closed or reopened.
+}
 
 // A fault's number and a reply's id, so that a fault's replies are together, oldest first.
 pub type ReplyKey = (FaultNumber, Text)
@@ -160,6 +172,14 @@ pub State is saved_state.Stored {
     faults_stay = rules.faults_stay(before, after)
     kept_faults_stay = tx.keeps_rule("a fault is never deleted or given away", faults_stay)
     proved require kept_faults_stay
+
+    by_posters = rules.faults_are_changed_by_posters_or_leads(before, after, tx)
+    kept_by_posters = tx.keeps_rule("only its poster or a lead changes a fault", by_posters)
+    proved require kept_by_posters
+
+    while_open = rules.replies_are_to_open_faults(before, after)
+    kept_while_open = tx.keeps_rule("only an open fault gets replies", while_open)
+    proved require kept_while_open
 
     first_hand = rules.replies_are_first_hand(before, after, tx)
     kept_first_hand = tx.keeps_rule("a reply is its author's, on their own setup", first_hand)

@@ -28,7 +28,8 @@ export query mine(user: User, db: State) -> Requests {
 // Gives the oldest faults first, so that they win a tie and don't wait forever.
 fn worth_trying(db: State, user: User, candidates: [Explanation]) -> List<Suggestion> {
   setups = access.own_setups(db, user)
-  access.faults(db, user).filter_map(((number, _)) => {
+  access.faults(db, user).filter_map(((number, fault)) => {
+    if fault.closure is not none { return none }
     left = explanations.remaining(candidates, access.trials(db, user, number))
     Suggestion { number, split: try splits.best_split(left, setups) }
   })

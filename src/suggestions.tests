@@ -59,7 +59,7 @@ test "a reply is about the setup that was tried, even if the page now suggests a
     tab.click("Try #1")
     reply(ann, number, "Safari Phone French", true)
     expect becomes_true(15s, () => tab.texts(css(".request .chips")) == ["Safari Phone English"])
-    tab.click("I don't see it")
+    tab.click("I don't see the fault")
     expect page_of(ann, number).replies[1].trial == explanations.unseen("Chrome Laptop English")
     expect tab.is_visible("Your reply is saved. It agrees with the others.")
   })

@@ -2,6 +2,7 @@
 import widgets/relative_time { RelativeTime }
 import ../../share/settings { Setup }
 import ../../src/fault_page
+import ./closing { ClosedNotice, FaultButtons }
 import ./layout { Shell }
 import ./next_steps { OwnSetups, WhoCanHelp }
 import ./reply_dialog { ReplyDialog }
@@ -17,9 +18,16 @@ view FaultScreen(number: Int) at "/faults/{number}" in Shell {
   <header>
     <hgroup>
       <h1><span class="fault-number">"#{number} "</span>{@report.title}</h1>
-      <p>"Posted by {@page.author} " <RelativeTime at={@page.posted_at} is_past={true}/></p>
+      <p>
+        "Posted by {@page.author} " <RelativeTime at={@page.posted_at} is_past={true}/>
+        if @page.edited_at is some(edited_at) {
+          ", and edited " <RelativeTime at={edited_at} is_past={true}/>
+        }
+      </p>
     </hgroup>
+    if @page.may_change { <FaultButtons page={@page}/> }
   </header>
+  if @page.closure is some(closure) { <ClosedNotice closure={closure}/> }
   <div class="with-aside">
     <div class="stack">
       <Verdict page={@page}/>
@@ -30,8 +38,10 @@ view FaultScreen(number: Int) at "/faults/{number}" in Shell {
         <h2>"Steps to reproduce"</h2>
         <p class="steps">{@report.steps}</p>
       </section>
-      <OwnSetups page={@page} on.choose={@replying_on = value}/>
-      if @page.remaining.size > 1 { <WhoCanHelp page={@page}/> }
+      if @page.closure is none {
+        <OwnSetups page={@page} on.choose={@replying_on = value}/>
+        if @page.remaining.size > 1 { <WhoCanHelp page={@page}/> }
+      }
     </aside>
   </div>
   if @replying_on is some(setup) {

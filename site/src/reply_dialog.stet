@@ -45,10 +45,10 @@ view ReplyForm(page: FaultPage, setup: Setup, on.close) {
     </div>
     <footer>
       <button name="is_seen" value="true" class="answer seen">
-        <Icon name={icons.eye}/>"I see it"
+        <Icon name={icons.eye}/>"I see the fault"
       </button>
       <button name="is_seen" value="false" class="answer unseen">
-        <Icon name={icons.eye_off}/>"I don't see it"
+        <Icon name={icons.eye_off}/>"I don't see the fault"
       </button>
       <button type="button" class="ghost" on.click={on.close()}>"Cancel"</button>
     </footer>

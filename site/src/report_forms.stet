@@ -40,6 +40,32 @@ view PostScreen() at "/post" in Shell {
   </form>
 }
 
+view EditScreen(number: Int) at "/faults/{number}/edit" in Shell {
+  live report = await Server.faults.report_to_edit(number)
+  var draft = Draft.of(@report)
+
+  <title>"Edit #{number}"</title>
+  <h1>"Edit #{number}"</h1>
+  <form
+    class="card long-form"
+    edits={edit @draft}
+    key={number}
+    on.submit={
+      await Server.faults.update(number, form)
+      router.push("/faults/{number}")
+    }
+  >
+    <ReportFields report={edit @draft}/>
+    <p class="muted">
+      "Its replies will still count. If it's now a different fault, post a new one."
+    </p>
+    <footer>
+      <button class="primary">"Save"</button>
+      <button type="button" on.click={router.push("/faults/{number}")}>"Cancel"</button>
+    </footer>
+  </form>
+}
+
 view SightingChoice(all: Lists, own: List<Setup>, edit chosen: Setup?) {
   <fieldset class="sighting">
     <legend>"Where did you see it?"</legend>
