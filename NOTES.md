@@ -29,3 +29,15 @@ Setups and lists:
 - A setup is one browser, one device and one language from the lists, and only its owner can add or remove it.
 - Only a lead or an admin changes the lists.
 - A setting that a setup or a reply uses is never deleted, and no setting moves to another list.
+
+## Other rules that a user would notice
+- A poster may say which of their setups they saw the fault on, and that's its first reply. Until someone has seen it, every setting and every pair from two lists is a possible explanation.
+- An explanation that's been ruled out is only named as ruled out, with the reply that did it.
+- Evenness is the smaller part's share, so 1 to 1 beats 6 to 17. Ties go to the fault that would lose more explanations, and then to the older one. A tester's page shows the first 20.
+- Nobody is asked about a closed fault, or one with fewer than two explanations left. Someone who has been disabled isn't named as able to help.
+- Anyone may reply on a setup that they weren't asked to try. To change an answer, they withdraw it and reply again. They can withdraw from a closed fault too.
+- If a fault's title or steps change while someone is trying it, their reply is stopped once, so that they can read the change. Earlier replies still count.
+- A person has up to 8 setups. Removing one keeps its replies.
+- A list has up to 30 settings that aren't retired, and no two with the same name, whatever the case.
+- A retired setting can't go in a new setup, but stays in existing setups, replies and explanations. A renamed one has its new name everywhere.
+- Adding a setting gives more explanations to the faults that nobody has seen yet, and deleting one takes those away.

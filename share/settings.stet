@@ -9,7 +9,8 @@ pub table Kind | label: Str | plural: Str {
 
 pub type SettingId = Int
 
-pub data Setting { key id: SettingId, kind: Kind, name: Text }
+// A retired setting can't be put in a new setup. It still counts everywhere else.
+pub data Setting { key id: SettingId, kind: Kind, name: Text, is_retired: Bool = false }
 
 // The settings are in the order in which they were added.
 pub data Lists { settings: List<Setting> }
@@ -17,6 +18,13 @@ pub data Lists { settings: List<Setting> }
 pub fn Lists.of_kind(self, kind: Kind) -> List<Setting> {
   @settings.filter(setting => setting.kind == kind)
 }
+
+// What a new setup can have.
+pub fn Lists.on_offer(self, kind: Kind) -> List<Setting> {
+  @of_kind(kind).filter(setting => not setting.is_retired)
+}
+
+pub fn Lists.can_make_a_setup(self) -> Bool { Kind.all.all(kind => not @on_offer(kind).is_empty()) }
 
 pub fn Lists.find(self, id: SettingId) -> read Setting? { @settings.first_where(it => it.id == id) }
 

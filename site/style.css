@@ -16,6 +16,8 @@
 }
 .setting svg { flex: none; width: 1em; height: 1em }
 
+.retired .setting-name { color: var(--muted-foreground); text-decoration: line-through }
+
 .with-aside { display: grid; grid-template-columns: minmax(0, 1fr); gap: 1.5rem; align-items: start }
 @media (min-width: 60rem) { .with-aside { grid-template-columns: minmax(0, 1fr) 23rem } }
 .short-form { max-width: 28rem }

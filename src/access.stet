@@ -3,17 +3,12 @@
 import calls
 import server/backend { User }
 import ../share/explanations { Trial }
-import ../share/settings { Lists, Setting, Setup }
+import ../share/settings { Lists, Setup }
 import ./roles { Role }
 import ./state { Fault, FaultNumber, Reply, State }
 
 pub fn lists(db: State, _reader: User) -> Lists {
-  settings = db.settings.all().map(row => {
-    saved = row.value()
-    Setting { id: row.key(), kind: saved.kind, name: saved.name }
-  })
-
-  Lists { settings }
+  Lists { settings: db.settings.all().map(row => row.value().shown(row.key())) }
 }
 
 pub fn own_setups(db: State, user: User) -> List<Setup> {

@@ -21,6 +21,7 @@ test "each route keeps users apart" with scenarios {
     :shared("/_calls/account/join"),
     :shared("/_calls/reset/*"),
     :shared("/_calls/lists/all"),
+    :shared("/_calls/lists/coverage"),
     :shared("/_calls/board/rows"),
     :shared("/_calls/fault_page/show"),
     :shared("/_calls/suggestions/mine"),
@@ -41,6 +42,7 @@ test "only leads and admins can tell what a member's email address is" with scen
       () => admin.post_call(Server.people.invite("Ann", "amy@example.com", :tester)),
     )
     bo.send(Server.setups.add(on("Safari Phone French")))
+    expect bo.send(Server.lists.add_common()) fails e and e.kind is :forbidden
   })
 }
 
@@ -82,7 +84,10 @@ fn set_up_users(name: Str) -> Customer {
   Customer {
     people: [user],
     staff: [copy admin, copy clerk],  // They may see every user's data.
-    staff_only: ["/_calls/people/*", "/_calls/lists/add"],
+    staff_only: [
+      "/_calls/people/*", "/_calls/lists/add", "/_calls/lists/add_common", "/_calls/lists/rename",
+      "/_calls/lists/set_retired", "/_calls/lists/delete",
+    ],
     refused: [(signed_out, "/_calls/account/my_name"), (clerk, only_for_admins)],
     leavers: [(leaver, admin.new_call(Server.people.set_disabled(leaver_id, true)))],
   }

@@ -1,8 +1,11 @@
 import test_tabs { css }
 import server/scenarios
+import ../share/explanations { on, sample_lists, setting_id }
 import ./account { joined }
 import ./main { play }
 import ./people { invited }
+import ./setups
+import ./team { admin_with_lists, explanations_in, page_of, post, reply, tester }
 
 with scenarios
 
@@ -37,7 +40,83 @@ test "a full list takes no more, and the others still do" {
     (lead, _) = invited("lee", :lead)
     for version in 1..=30 { lead.send(Server.lists.add(:browser, "Edge {version}")) }
     expect lead.send(Server.lists.add(:browser, "Safari")) fails e
-      and e.message == "A list can have up to 30 settings."
+      and e.message == "A list can have up to 30 settings. Retire one first."
+    lead.send(Server.lists.set_retired(1, true))
+    lead.send(Server.lists.add(:browser, "Safari"))
+    expect lead.send(Server.lists.set_retired(1, false)) fails e and e.message.contains("up to 30")
     lead.send(Server.lists.add(:device, "iPad"))
+  })
+}
+
+test "a lead can start with common settings, but only once" with test_tabs {
+  play(() => {
+    (lead, _) = invited("lee", :lead)
+    tab = lead.open_tab("/lists")
+    tab.click("Start with common settings")
+    expect tab.texts(css(".kind-browser .setting-name")) == ["Chrome", "Edge", "Firefox", "Safari"]
+    expect lead.send(Server.lists.add_common()) fails e and e.message.contains("started already")
+  })
+}
+
+test "each setting says how many people have it, counting each once" with test_tabs {
+  play(() => {
+    admin = admin_with_lists()
+    _ = tester("ann", ["Safari Phone French", "Safari Laptop French"])
+    _ = tester("bo", ["Safari Phone French", "Chrome Phone French"])
+    expect admin.open_tab("/lists").texts(css(".kind-browser li small"))
+      == ["1 person has it", "2 people have it", "Nobody has it"]
+  })
+}
+
+test "a new name shows in old replies, and can't be another setting's" with test_tabs {
+  play(() => {
+    admin = admin_with_lists()
+    reply(
+      tester("ann", ["Safari Phone French"]),
+      post(admin, "Login loops"),
+      "Safari Phone French",
+      true,
+    )
+    tab = admin.open_tab("/lists")
+    tab.click("Rename Safari")
+    tab.type(css("li input"), "chrome")
+    tab.click("Save")
+    expect tab.is_visible("Chrome is already on this list.")
+    tab.type(css("li input"), "SAFARI")
+    tab.click("Save")
+    tab.visit("/faults/1")
+    expect explanations_in(tab)[0] == "SAFARI"
+  })
+}
+
+test "a retired setting is out of new setups, and still in the explanations" with test_tabs {
+  play(() => {
+    (admin, ann) = (admin_with_lists(), tester("ann", ["Safari Phone French"]))
+    number = post(admin, "Login loops")
+    admin.open_tab("/lists").click("Retire Safari")
+    expect ann.open_tab("/setups").texts(css("[name=browser] option"))
+      == ["Choose a browser", "Chrome", "Firefox"]
+    expect ann.send(Server.setups.add(on("Safari Laptop French"))) fails e
+      and e.message.contains("isn't on its list")
+    expect page_of(ann, number).remaining.size == 23
+    reply(ann, number, "Safari Phone French", true)
+    expect page_of(ann, number).remaining.size == 6
+  })
+}
+
+test "a setting is deleted only while no setup or reply uses it" with test_tabs {
+  play(() => {
+    (admin, ann) = (admin_with_lists(), tester("ann", ["Safari Phone French"]))
+    deleting = Server.lists.delete(Seen.of(sample_lists.settings[setting_id("Safari") - 1]))
+    expect admin.send(deleting) fails e and e.message.contains("can only be retired")
+    reply(ann, post(admin, "Login loops"), "Safari Phone French", false)
+    ann.send(Server.setups.remove(on("Safari Phone French")))
+    expect admin.send(deleting) fails e and e.message.contains("can only be retired")
+
+    // Firefox is one explanation by itself, and is in four pairs.
+    admin.open_tab("/lists").click("Delete Firefox")
+    expect page_of(ann, 1).remaining.size == 12
+    admin.send(Server.lists.add(:browser, "Edge"))
+    expect page_of(ann, 1).remaining.size == 17
   })
 }

@@ -49,7 +49,7 @@ fn setups_to_consider(lists: Lists, left: [Explanation]) -> List<Setup> {
 }
 
 fn worth_varying(lists: Lists, kind: Kind, named: [SettingId]) -> List<SettingId> {
-  listed = lists.of_kind(kind).map(setting => setting.id)
+  listed = lists.on_offer(kind).map(setting => setting.id)
   other = listed.first_where(id => not named.has(id))
   listed.filter(id => named.has(id) or other == id)
 }

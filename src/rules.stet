@@ -4,9 +4,6 @@ import server/saved_state { Tx }
 import ./roles { Role }
 import ./state { State }
 
-// Explanations are pairs of settings, so their number grows with the square of this.
-pub const max_list_size = 30
-
 pub const max_setups = 8
 
 fn is_lead(tx: Tx) -> Bool { tx.role >= Role.lead.rank() }
@@ -29,6 +26,13 @@ pub fn settings_keep_their_kind(before: State, after: State) -> Bool {
   after.settings.all_changes(before.settings, (_, old_row, new_row) => {
     old_row is none or new_row is none or old_row?.kind == new_row?.kind
   })
+}
+
+pub fn used_settings_stay(before: State, after: State) -> Bool {
+  after.settings.all_changes(
+    before.settings,
+    (id, _, new_row) => new_row is not none or not after.uses_setting(id),
+  )
 }
 
 // ## Setups

@@ -69,6 +69,17 @@ test "no setting moves to another list" {
     == "no setting moves to another list"
 }
 
+test "a setting that's in use isn't deleted" {
+  // The sample's reply still uses it, even if the setup goes too.
+  removes_setup = each(false, true)
+  broken = broken_by("ann", :lead, db => {
+    db.settings.remove(phone)
+    if removes_setup { db.setups.remove(("ann", anns_setup)) }
+  })
+
+  expect broken == "a setting that's in use isn't deleted"
+}
+
 test "only its owner adds or removes a setup" {
   expect broken_by("ann", db => db.setups.remove(("ann", anns_setup))) is none
   expect broken_by("lee", :admin, db => db.setups.remove(("ann", anns_setup)))

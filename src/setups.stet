@@ -10,7 +10,7 @@ export query mine(user: User, db: State) -> List<Setup> { access.own_setups(db, 
 
 // allow(mass-assignment): the caller chooses all three settings, and a setup has nothing else.
 export mutation add(user: User, edit db: State, edit tx: Tx, setup: Setup) {
-  if not db.is_listed(setup) {
+  if not db.is_listed(setup) or setup.ids().any(id => db.settings.get(id)?.is_retired == true) {
     fail calls.invalid("One of those settings isn't on its list any more. Choose again.")
   }
 

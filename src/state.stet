@@ -4,7 +4,7 @@ import server/members
 import server/saved_state
 import server/store
 import ../share/explanations { Trial }
-import ../share/settings { Kind, SettingId, Setup }
+import ../share/settings { Kind, Setting, SettingId, Setup }
 import ./roles { Role }
 import ./rules
 
@@ -15,13 +15,17 @@ pub type UserName = Text
 pub type SettingName = Text
   where not it.is_blank() and it.char_count() <= 30, "Enter a name of up to 30 characters."
 
-pub data SavedSetting { kind: Kind, name: SettingName }
+pub data SavedSetting { kind: Kind, name: SettingName, is_retired: Bool = false }
 
-pub data SettingIndexes { kind: store.Index<Int>, name: store.Index<(Int, Text)> }
+pub fn SavedSetting.shown(self, id: SettingId) -> Setting {
+  Setting { id, kind: @kind, name: @name, is_retired: @is_retired }
+}
+
+pub data SettingIndexes { on_offer: store.Index<Int>, name: store.Index<(Int, Text)> }
 
 pub SettingIndexes is store.Indexes<SettingId, SavedSetting> {
   fn add_keys(edit self, _id: SettingId, setting: SavedSetting) {
-    @kind.add(Int(setting.kind))
+    if not setting.is_retired { @on_offer.add(Int(setting.kind)) }
     @name.add_unique(name_key(setting.kind, setting.name))
   }
 }
@@ -116,6 +120,10 @@ pub fn State.is_listed(self, setup: Setup) -> Bool {
     and @settings.get(setup.language)?.kind == :language
 }
 
+pub fn State.uses_setting(self, id: SettingId) -> Bool {
+  @setups.count_by(it => it.setting, id) > 0 or @replies.count_by(it => it.setting, id) > 0
+}
+
 pub const database = saved_state.Database<State>.new()
 
 // Users sign in with an email address that they've shown is theirs. Their session is in a cookie.
@@ -199,5 +207,9 @@ pub State is saved_state.Stored {
     listed = rules.setups_are_listed(before, after)
     kept_listed = checks.keeps_rule("a setup is chosen from the lists", listed)
     proved require kept_listed
+
+    used_stay = rules.used_settings_stay(before, after)
+    kept_used_stay = checks.keeps_rule("a setting that's in use isn't deleted", used_stay)
+    proved require kept_used_stay
   }
 }

@@ -1,6 +1,6 @@
 // Each tester's own page, which suggests the faults that their setups would say most about.
 import widgets/relative_time { RelativeTime }
-import ../../share/settings { Kind, Lists, Setup }
+import ../../share/settings { Lists, Setup }
 import ../../src/suggestions { Request, Requests }
 import ./chips { Chips }
 import ./layout { Shell }
@@ -58,7 +58,7 @@ view RequestCard(request: Request, lists: Lists, on.accept) {
 
 view NothingToTry(asked: Requests) {
   <div class="empty">
-    if Kind.all.any(kind => asked.lists.of_kind(kind).is_empty()) {
+    if not asked.has_setups and not asked.lists.can_make_a_setup() {
       <h2>"First, the lists"</h2>
       <p>"A lead has to list the browsers, devices and languages that the team tests."</p>
       <a class="button" href="/lists">"See the lists"</a>

@@ -44,7 +44,7 @@ view SetupRow(all: Lists, setup: Setup) {
 view NewSetupForm(all: Lists) {
   <aside class="card stack">
     <h2>"Add a setup"</h2>
-    if Kind.all.any(kind => all.of_kind(kind).is_empty()) {
+    if not all.can_make_a_setup() {
       <p class="muted">
         "A lead has to put a browser, a device and a language on "
         <a href="/lists">"the lists"</a>
@@ -74,5 +74,5 @@ view NewSetupForm(all: Lists) {
 
 view Options(all: Lists, kind: Kind) {
   <option value="">"Choose a {kind.name}"</option>
-  for setting in all.of_kind(kind) { <option value={setting.id}>{setting.name}</option> }
+  for setting in all.on_offer(kind) { <option value={setting.id}>{setting.name}</option> }
 }
