@@ -79,6 +79,20 @@ h1 { overflow-wrap: anywhere }
 .bar > span { position: absolute; inset-block: 0; inset-inline-start: 0; background: var(--primary); transition: width .4s }
 .bar > .bar-before { opacity: .25 }
 
+/* The map of explanations */
+.map-scroller { position: relative; overflow-x: auto }
+.map { width: auto; border-collapse: separate; border-spacing: 3px; font-size: .8125rem }
+.map :is(tr, th, td) { height: auto; padding: 0; border: 0; background: none }
+.map th { color: var(--kind, var(--muted-foreground)); font-size: inherit; font-weight: 500; white-space: nowrap }
+.map th[scope=row] { padding-inline-end: .5rem; text-align: end }
+.map th[scope=col] { padding-bottom: .375rem; text-align: center; vertical-align: bottom }
+.map th[scope=col] span { writing-mode: vertical-rl; rotate: 180deg }
+.map td.square {
+  min-width: 2.25rem; height: 1.625rem; border-radius: 4px; text-align: center; vertical-align: middle;
+  color: var(--muted-foreground); background: var(--muted); transition: background .6s;
+}
+.map td.fits { background: var(--primary) }
+
 /* Signing in */
 .entrance {
   display: grid; grid-template-columns: repeat(auto-fit, minmax(min(20rem, 100%), 1fr));

@@ -148,6 +148,22 @@ test "the log shows what each reply ruled out, and how many were left" with test
   })
 }
 
+test "the map fills the squares that fit, and numbers the rest by their reply" with test_tabs {
+  play(() => {
+    tab = three_replies().0.open_tab("/faults/1")
+    expect tab.texts(css(".map thead th")) == ["Alone", "Laptop", "Phone", "English", "French"]
+    expect tab.texts(css(".map tbody tr")) == [
+      "Chrome 1 1 1 1 1",
+      "Safari 2 1 2 1 Safari + French fits",
+      "Firefox 1 1 1 1 1",
+      "Laptop 1 1 1",
+      "Phone 2 1 Phone + French fits",
+      "Alone 1 French fits",
+    ]
+    expect tab.count(css(".map .square")) == 23
+  })
+}
+
 test "withdrawing a reply restores what it alone had ruled out" with test_tabs {
   play(() => {
     tab = three_replies().1.open_tab("/faults/1")

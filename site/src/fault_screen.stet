@@ -3,6 +3,7 @@ import widgets/relative_time { RelativeTime }
 import ../../share/settings { Setup }
 import ../../src/fault_page
 import ./closing { ClosedNotice, FaultButtons }
+import ./explanation_map { ExplanationMap }
 import ./layout { Shell }
 import ./next_steps { OwnSetups, WhoCanHelp }
 import ./reply_dialog { ReplyDialog }
@@ -32,6 +33,7 @@ view FaultScreen(number: Int) at "/faults/{number}" in Shell {
     <div class="stack">
       <Verdict page={@page}/>
       <ReplyLog page={@page}/>
+      if @page.candidate_count > 0 { <ExplanationMap page={@page}/> }
     </div>
     <aside class="stack">
       <section class="card stack">

@@ -1,0 +1,81 @@
+// Every possible explanation as a square in a grid, like a logic puzzle's. Browsers and devices are
+// the rows, devices and languages are the columns, and a setting by itself is under "Alone".
+import ../../share/explanations { Explanation }
+import ../../share/settings { Lists, Setting }
+import ../../src/fault_page { FaultPage }
+
+pub view ExplanationMap(page: FaultPage) {
+  live lists = page.lists
+  live columns = @lists.of_kind(:device) + @lists.of_kind(:language)
+  live rows = @lists.of_kind(:browser) + @lists.of_kind(:device)
+  live ruled_out_by = reply_numbers(page)
+
+  <section class="card stack map-card">
+    <h2>"The whole picture"</h2>
+    <div class="map-scroller" tabindex="0" role="group" aria-label="Map of explanations">
+      <table class="map">
+        <thead>
+          <tr>
+            <td></td>
+            <th scope="col"><span>"Alone"</span></th>
+            for column in @columns {
+              <th scope="col" class="kind-{column.kind.name}"><span>{column.name}</span></th>
+            }
+          </tr>
+        </thead>
+        <tbody>
+          for row in @rows {
+            <tr>
+              <th scope="row" class="kind-{row.kind.name}">{row.name}</th>
+              <Square lists={@lists} explanation={made_of([row])} ruled_out_by={@ruled_out_by}/>
+              for column in @columns {
+                if column.kind == row.kind { <td></td> } else {
+                  <Square lists={@lists} explanation={made_of([row, column])} ruled_out_by={@ruled_out_by}/>
+                }
+              }
+            </tr>
+          }
+          <tr>
+            <th scope="row">"Alone"</th>
+            <td></td>
+            for column in @columns {
+              if column.kind is :device { <td></td> } else {
+                <Square lists={@lists} explanation={made_of([column])} ruled_out_by={@ruled_out_by}/>
+              }
+            }
+          </tr>
+        </tbody>
+      </table>
+    </div>
+    <p class="muted">
+      "Each square is one explanation. A filled one still fits, and a number is the reply that first ruled it out."
+    </p>
+  </section>
+}
+
+view Square(lists: Lists, explanation: Explanation, ruled_out_by: Map<Explanation, Int>) {
+  name = explanation.describe(lists)
+  if ruled_out_by.get(explanation) is some(number) {
+    <td class="square" data-tip="Reply {number} ruled out {name}">"{number}"</td>
+  } else {
+    <td class="square fits" data-tip="{name} still fits"><span class="sr-only">"{name} fits"</span></td>
+  }
+}
+
+// Replies are numbered from 1, as they are in the log.
+fn reply_numbers(page: FaultPage) -> Map<Explanation, Int> {
+  var numbers = Map<Explanation, Int>()
+  for position, reply in page.replies {
+    for explanation in reply.ruled_out { numbers[explanation] = position + 1 }
+  }
+
+  numbers
+}
+
+fn made_of(parts: [Setting]) -> Explanation {
+  Explanation {
+    browser: parts.first_where(it => it.kind is :browser)?.id,
+    device: parts.first_where(it => it.kind is :device)?.id,
+    language: parts.first_where(it => it.kind is :language)?.id,
+  }
+}
