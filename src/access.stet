@@ -30,6 +30,10 @@ pub fn faults(db: State, _reader: User) -> List<(FaultNumber, Fault)> {
   db.faults.all().map(row => (row.key(), row.value()))
 }
 
+pub fn own_faults(db: State, user: User) -> List<(FaultNumber, Fault)> {
+  faults(db, user).filter(((_, saved)) => saved.author_id == user.id)
+}
+
 pub fn fault(db: State, _reader: User, number: FaultNumber) -> Fault {
   db.faults.get(number) else fail calls.not_found("There's no fault #{number}.")
 }

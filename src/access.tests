@@ -25,6 +25,7 @@ test "each route keeps users apart" with scenarios {
     :shared("/_calls/board/rows"),
     :shared("/_calls/fault_page/show"),
     :shared("/_calls/suggestions/mine"),
+    :shared_reply("POST /_calls/board/mine"),  // Its counts depend on colleagues' replies.
     :shared_input("POST /_calls/replies/add", "followed"),  // Anyone may reply to any fault.
   ])
 }

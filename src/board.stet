@@ -5,7 +5,7 @@ import ../share/explanations
 import ./access
 import ./account
 import ./faults { Outcome }
-import ./state { State }
+import ./state { Fault, State }
 
 pub type Progress = not_seen | narrowing | one_left | none_fit
 
@@ -25,9 +25,21 @@ pub BoardRow is fields.Fields
 
 // Gives either the open faults or the closed ones, newest first.
 export query rows(user: User, db: State, is_closed: Bool = false) -> List<BoardRow> {
+  to_rows(
+    db,
+    user,
+    access.faults(db, user).filter(((_, fault)) => (fault.closure is not none) == is_closed),
+  )
+}
+
+// The open faults that the user posted.
+export query mine(user: User, db: State) -> List<BoardRow> {
+  to_rows(db, user, access.own_faults(db, user).filter(((_, fault)) => fault.closure is none))
+}
+
+fn to_rows(db: State, user: User, wanted: [(Int, Fault)]) -> List<BoardRow> {
   lists = access.lists(db, user)
   candidates = explanations.candidates(lists)
-  wanted = access.faults(db, user).filter(((_, fault)) => (fault.closure is not none) == is_closed)
   wanted.reversed().map(((number, fault)) => {
     trials = access.trials(db, user, number)
     left = explanations.remaining(candidates, trials)

@@ -1,7 +1,9 @@
+import calls { Seen }
 import test_tabs { css }
 import server/scenarios
+import ./faults
 import ./main { play }
-import ./team { admin_with_lists, post, reply, tester }
+import ./team { admin_with_lists, page_of, post, reply, tester }
 
 test "the board shows how far each fault has got" with scenarios, test_tabs {
   play(() => {
@@ -22,5 +24,15 @@ test "the board shows how far each fault has got" with scenarios, test_tabs {
     expect tab.texts(css(".reply-count")) == ["2", "2", "1", "1"]
     tab.type(css("input[type=search]"), "safari")
     expect tab.texts(css(".row-link")) == ["#3 Solved"]
+  })
+}
+
+test "a tester's page follows the open faults that they posted" with scenarios, test_tabs {
+  play(() => {
+    (admin, ann) = (admin_with_lists(), tester("ann", ["Safari Phone French"]))
+    _ = post(admin, "Not hers")
+    ann.send(Server.faults.close(Seen.of(page_of(ann, post(ann, "Closed")).version), :fixed, ""))
+    reply(ann, post(ann, "Hers"), "Safari Phone French", true)
+    expect ann.open_tab("/").texts(css(".posted li")) == ["#3 Hers Narrowing 6 left"]
   })
 }

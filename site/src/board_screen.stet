@@ -6,7 +6,7 @@ import ../../src/board { BoardRow, Progress }
 import ../../src/faults { Outcome }
 import ./closing { outcome_label }
 import ./layout { Shell }
-import ./progress { ProgressBadge, progress_label }
+import ./progress { ProgressBadge, WhatIsLeft, progress_label }
 import ./report_forms { PostLink }
 
 view BoardScreen(edit closed: Bool = false) at "/faults" in Shell {
@@ -64,16 +64,6 @@ view FaultTable(rows: List<BoardRow>, is_closed: Bool) {
       }
     }
   </DataTable>
-}
-
-view WhatIsLeft(row: BoardRow) {
-  <span class="left">
-    match row.left {
-      0 => "None"
-      1 => <strong>{row.cause}</strong>
-      else => "{row.left} left"
-    }
-  </span>
 }
 
 fn progress_column() -> Column {

@@ -29,8 +29,14 @@ pub view ExplanationMap(page: FaultPage) {
               <th scope="row" class="kind-{row.kind.name}">{row.name}</th>
               <Square lists={@lists} explanation={made_of([row])} ruled_out_by={@ruled_out_by}/>
               for column in @columns {
-                if column.kind == row.kind { <td></td> } else {
-                  <Square lists={@lists} explanation={made_of([row, column])} ruled_out_by={@ruled_out_by}/>
+                if column.kind == row.kind {
+                  <td></td>
+                } else {
+                  <Square
+                    lists={@lists}
+                    explanation={made_of([row, column])}
+                    ruled_out_by={@ruled_out_by}
+                  />
                 }
               }
             </tr>
@@ -39,8 +45,14 @@ pub view ExplanationMap(page: FaultPage) {
             <th scope="row">"Alone"</th>
             <td></td>
             for column in @columns {
-              if column.kind is :device { <td></td> } else {
-                <Square lists={@lists} explanation={made_of([column])} ruled_out_by={@ruled_out_by}/>
+              if column.kind is :device {
+                <td></td>
+              } else {
+                <Square
+                  lists={@lists}
+                  explanation={made_of([column])}
+                  ruled_out_by={@ruled_out_by}
+                />
               }
             }
           </tr>
@@ -55,10 +67,13 @@ pub view ExplanationMap(page: FaultPage) {
 
 view Square(lists: Lists, explanation: Explanation, ruled_out_by: Map<Explanation, Int>) {
   name = explanation.describe(lists)
+
   if ruled_out_by.get(explanation) is some(number) {
     <td class="square" data-tip="Reply {number} ruled out {name}">"{number}"</td>
   } else {
-    <td class="square fits" data-tip="{name} still fits"><span class="sr-only">"{name} fits"</span></td>
+    <td class="square fits" data-tip="{name} still fits">
+      <span class="sr-only">"{name} fits"</span>
+    </td>
   }
 }
 

@@ -1,15 +1,18 @@
 // Each tester's own page, which suggests the faults that their setups would say most about.
 import widgets/relative_time { RelativeTime }
 import ../../share/settings { Lists, Setup }
+import ../../src/board { BoardRow }
 import ../../src/suggestions { Request, Requests }
 import ./chips { Chips }
 import ./layout { Shell }
+import ./progress { ProgressBadge, WhatIsLeft }
 import ./reply_dialog { ReplyDialog }
 import ./report_forms { PostLink }
 import ./split_bar { SplitBar }
 
 view HomeScreen() at "/" in Shell {
   live asked = await Server.suggestions.mine()
+  live posted = await Server.board.mine()
   var trying: (Int, Setup)? = none
 
   <title>"For you"</title>
@@ -20,18 +23,21 @@ view HomeScreen() at "/" in Shell {
     </hgroup>
     <PostLink/>
   </header>
-  <div class="stack">
-    if @asked.requests.is_empty() { <NothingToTry asked={@asked}/> }
-    for request in @asked.requests {
-      <RequestCard
-        request={request}
-        lists={@asked.lists}
-        on.accept={@trying = (request.number, request.split.setup)}
-      />
-    }
-    if @asked.total > @asked.requests.size {
-      <p class="muted">"These are the best {@asked.requests.size} of {@asked.total}."</p>
-    }
+  <div class="with-aside">
+    <div class="stack">
+      if @asked.requests.is_empty() { <NothingToTry asked={@asked}/> }
+      for request in @asked.requests {
+        <RequestCard
+          request={request}
+          lists={@asked.lists}
+          on.accept={@trying = (request.number, request.split.setup)}
+        />
+      }
+      if @asked.total > @asked.requests.size {
+        <p class="muted">"These are the best {@asked.requests.size} of {@asked.total}."</p>
+      }
+    </div>
+    <PostedFaults rows={@posted}/>
   </div>
   if @trying is some((number, setup)) {
     <ReplyDialog number={number} setup={setup} on.close={@trying = none}/>
@@ -54,6 +60,25 @@ view RequestCard(request: Request, lists: Lists, on.accept) {
     <SplitBar split={request.split}/>
     <button aria-label="Try #{request.number}" on.click={on.accept()}>"Try it"</button>
   </article>
+}
+
+view PostedFaults(rows: List<BoardRow>) {
+  <aside class="card stack">
+    <h2>"Your open faults"</h2>
+    if rows.is_empty() {
+      <p class="muted">"Post a fault, and you can follow it here."</p>
+    }
+    <ul class="trials posted">
+      for row in rows key row.number {
+        <li>
+          <a href="/faults/{row.number}">
+            <span class="fault-number">"#{row.number} "</span>{row.title}
+          </a>
+          <p class="row"><ProgressBadge progress={row.progress}/><WhatIsLeft row={row}/></p>
+        </li>
+      }
+    </ul>
+  </aside>
 }
 
 view NothingToTry(asked: Requests) {

@@ -1,5 +1,5 @@
 // How far a fault has been narrowed down, in a few words.
-import ../../src/board { Progress }
+import ../../src/board { BoardRow, Progress }
 
 pub table progress_label(progress: Progress) -> Str {
   :not_seen  => "Not seen yet"
@@ -17,4 +17,14 @@ table tone(progress: Progress) -> Literal {
 
 pub view ProgressBadge(progress: Progress) {
   <span class="badge progress {tone(progress)}">{progress_label(progress)}</span>
+}
+
+pub view WhatIsLeft(row: BoardRow) {
+  <span class="left">
+    match row.left {
+      0 => "None"
+      1 => <strong>{row.cause}</strong>
+      else => "{row.left} left"
+    }
+  </span>
 }
