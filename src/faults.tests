@@ -45,6 +45,21 @@ test "where its poster saw a fault is its first reply" with test_tabs {
   })
 }
 
+test "after a reload, the sighting that's posted is the one that's ticked" with test_tabs {
+  play(() => {
+    _ = admin_with_lists()
+    tab = tester("ann", ["Chrome Laptop English", "Safari Phone French"]).open_tab("/post")
+    tab.type("What goes wrong", "Pay button is hidden")
+    tab.type(css("textarea"), "Open a payment.")
+    tab.click("Safari, Phone, French")
+    tab.reload()
+    expect tab.value("What goes wrong") == "Pay button is hidden"
+    expect tab.is_checked("Safari, Phone, French")
+    tab.click("Post")
+    expect tab.texts(css(".reply-line")) == ["ann sees it on Safari Phone French"]
+  })
+}
+
 test "nothing is posted if the sighting is on someone else's setup" {
   play(() => {
     (admin, _) = (admin_with_lists(), tester("ann", ["Safari Phone French"]))

@@ -65,6 +65,19 @@ test "a reply is about the setup that was tried, even if the page now suggests a
   })
 }
 
+test "a note that was begun for one fault doesn't turn up in another's reply" with test_tabs {
+  play(() => {
+    admin = admin_with_lists()
+    for title in ["Login loops", "Logout hangs"] { _ = post(admin, title) }
+    tab = tester("ann", ["Safari Phone French"]).open_tab("/")
+    tab.click("Try #1")
+    tab.type(css("textarea"), "It loops twice.")
+    if each(false, true) { tab.reload() } else { tab.click("Cancel") }
+    tab.click("Try #2")
+    expect tab.value(css("textarea")) == ""
+  })
+}
+
 test "a newcomer's page says what's missing" with test_tabs {
   play(() => {
     ann = joined("ann")
