@@ -18,10 +18,15 @@
 
 .retired .setting-name { color: var(--muted-foreground); text-decoration: line-through }
 
+/* The look spaces these as prose, but here a grid's gap does that. */
+:is(.request, .trials, .log, .reply-dialog) :is(p, h2), .request > div, .gauge > div { margin-block: 0 }
+.verdict h2 + p { margin-top: .25rem }
+
 .with-aside { display: grid; grid-template-columns: minmax(0, 1fr); gap: 1.5rem; align-items: start }
 @media (min-width: 60rem) { .with-aside { grid-template-columns: minmax(0, 1fr) 23rem } }
 .short-form { max-width: 28rem }
 .long-form { max-width: 44rem }
+.long-form textarea { min-height: 9rem }
 
 h1 { overflow-wrap: anywhere }
 .fault-number { color: var(--muted-foreground); font-weight: 400; font-variant-numeric: tabular-nums }
@@ -33,15 +38,18 @@ h1 { overflow-wrap: anywhere }
 .seen { --answer: light-dark(#b4341c, #ff9d85) }
 .unseen { --answer: light-dark(#1d7040, #7fd6a0) }
 .said { display: inline-flex; align-items: center; gap: .25rem; color: var(--answer); font-weight: 500 }
-.answer { color: var(--answer); border-color: currentColor }
+.answer { color: var(--answer); background: color-mix(in oklab, var(--answer) 10%, transparent); border: 1px solid }
+.answer:hover { background: color-mix(in oklab, var(--answer) 18%, transparent) }
 .reply-dialog { width: 36rem }
 
 /* Asking */
 .request { display: flex; flex-wrap: wrap; align-items: center; gap: 1rem 1.5rem }
 .request-fault { display: grid; flex: 1 1 18rem; gap: .25rem; min-width: 0; overflow-wrap: anywhere }
-.request-fault .row { margin-top: .25rem }
-.request h2 a { color: inherit; text-decoration: none }
-.request h2 a:hover { text-decoration: underline }
+.request .request-fault .row { margin-top: .375rem }
+.request h2 { text-wrap: wrap }
+.posted a { font-weight: 500; overflow-wrap: anywhere }
+:is(.request, .posted) a { color: inherit; text-decoration: none }
+:is(.request, .posted) a:hover { text-decoration: underline }
 .request .split-bar { flex: 0 1 12rem }
 .trials { padding: 0; list-style: none }
 .trials:empty { display: none }
@@ -51,9 +59,15 @@ h1 { overflow-wrap: anywhere }
 .trial-action .split-bar { flex: 1 }
 .trial-action .link { font-size: .875rem }
 .owners { font-weight: 500; overflow-wrap: anywhere }
-.split-parts { display: flex; gap: 3px; height: .5rem }
+.split-parts { display: flex; gap: 3px; height: .375rem; margin-bottom: .25rem; opacity: .7 }
 .split-parts > span { min-width: 3px; border-radius: .25rem; background: var(--answer) }
-.split-words { display: flex; justify-content: space-between; gap: .75rem; margin-top: .25rem; font-size: .8125rem }
+.split-words { display: flex; justify-content: space-between; gap: .75rem; font-size: .8125rem }
+
+/* In one column, the steps and the way to reply come before the history. */
+@media (max-width: 59.99rem) {
+  .fault > .stack { display: contents }
+  .fault .history { order: 1 }
+}
 
 /* A fault's explanations */
 .verdict { border-top: 4px solid var(--primary) }
@@ -68,27 +82,28 @@ h1 { overflow-wrap: anywhere }
 /* A fault's replies */
 .log { padding: 0; list-style: none }
 .reply { display: flex; gap: .75rem; padding-block: .875rem; border-top: 1px solid var(--border) }
-.reply-body { display: grid; flex: 1; gap: .375rem; min-width: 0 }
+.reply-body { display: grid; flex: 1; gap: .25rem; min-width: 0 }
 .reply-line { display: flex; flex-wrap: wrap; align-items: center; gap: .25rem .5rem }
 .log-start { display: flex; align-items: center; justify-content: space-between; gap: .75rem; padding-bottom: .875rem }
 .ruled-out, .reply-footer { font-size: .875rem; color: var(--muted-foreground) }
+.ruled-out del { text-decoration-color: color-mix(in oklab, currentColor 35%, transparent) }
 .suspect { font-size: .875rem; font-weight: 500; color: var(--warning) }
 .gauge { flex: none; width: clamp(3.5rem, 14vw, 10rem); font-size: .875rem; color: var(--muted-foreground) }
 .gauge strong { font-size: 1.125rem; color: var(--foreground) }
-.bar { position: relative; height: .5rem; margin-top: .25rem; border-radius: .25rem; background: var(--muted); overflow: hidden }
+.bar { position: relative; height: .5rem; border-radius: .25rem; background: var(--muted); overflow: hidden }
 .bar > span { position: absolute; inset-block: 0; inset-inline-start: 0; background: var(--primary); transition: width .4s }
 .bar > .bar-before { opacity: .25 }
 
 /* The map of explanations */
 .map-scroller { position: relative; overflow-x: auto }
-.map { width: auto; border-collapse: separate; border-spacing: 3px; font-size: .8125rem }
+.map { width: 100%; border-collapse: separate; border-spacing: 3px; font-size: clamp(.6875rem, 2vw, .8125rem) }
 .map :is(tr, th, td) { height: auto; padding: 0; border: 0; background: none }
 .map th { color: var(--kind, var(--muted-foreground)); font-size: inherit; font-weight: 500; white-space: nowrap }
-.map th[scope=row] { padding-inline-end: .5rem; text-align: end }
+.map th[scope=row] { width: 1%; padding-inline-end: .5rem; text-align: end }
 .map th[scope=col] { padding-bottom: .375rem; text-align: center; vertical-align: bottom }
 .map th[scope=col] span { writing-mode: vertical-rl; rotate: 180deg }
 .map td.square {
-  min-width: 2.25rem; height: 1.625rem; border-radius: 4px; text-align: center; vertical-align: middle;
+  min-width: 1.125rem; height: 1.625rem; border-radius: 4px; text-align: center; vertical-align: middle;
   color: var(--muted-foreground); background: var(--muted); transition: background .6s;
 }
 .map td.fits { background: var(--primary) }

@@ -10,7 +10,7 @@ pub view ExplanationMap(page: FaultPage) {
   live rows = @lists.of_kind(:browser) + @lists.of_kind(:device)
   live ruled_out_by = reply_numbers(page)
 
-  <section class="card stack map-card">
+  <section class="card stack history">
     <h2>"The whole picture"</h2>
     <div class="map-scroller" tabindex="0" role="group" aria-label="Map of explanations">
       <table class="map">

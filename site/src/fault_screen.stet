@@ -29,7 +29,7 @@ view FaultScreen(number: Int) at "/faults/{number}" in Shell {
     if @page.may_change { <FaultButtons page={@page}/> }
   </header>
   if @page.closure is some(closure) { <ClosedNotice closure={closure}/> }
-  <div class="with-aside">
+  <div class="with-aside fault">
     <div class="stack">
       <Verdict page={@page}/>
       <ReplyLog page={@page}/>

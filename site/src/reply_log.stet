@@ -12,7 +12,7 @@ import ./wording { count_explanations }
 const most_named = 6
 
 pub view ReplyLog(page: FaultPage) {
-  <section class="card stack">
+  <section class="card stack history">
     <h2>"How the list shrank"</h2>
     <ol class="log">
       <li class="log-start">
