@@ -41,3 +41,4 @@ Setups and lists:
 - A list has up to 30 settings that aren't retired, and no two with the same name, whatever the case.
 - A retired setting can't go in a new setup, but stays in existing setups, replies and explanations. A renamed one has its new name everywhere.
 - Adding a setting gives more explanations to the faults that nobody has seen yet, and deleting one takes those away.
+- A fault has up to 4 screenshots of 5 MB each, which its poster or a lead adds and removes. They're shown as they were sent, with any metadata.

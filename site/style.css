@@ -34,6 +34,12 @@ h1 { overflow-wrap: anywhere }
 
 .inset { padding: .75rem 1rem; border-radius: var(--radius); background: var(--muted) }
 
+/* Screenshots */
+.screenshots { display: flex; flex-wrap: wrap; gap: .5rem; padding: 0; list-style: none }
+.screenshots:not(:has(li)) { display: none }
+.screenshots img { display: block; width: 9.5rem; height: 6rem; object-fit: cover; object-position: top; border: 1px solid var(--border); border-radius: var(--radius) }
+.viewer[open] { display: grid; grid-template-rows: minmax(0, 1fr) auto; gap: 1rem; width: 72rem; height: 90dvh }
+
 /* Answers */
 .seen { --answer: light-dark(#b4341c, #ff9d85) }
 .unseen { --answer: light-dark(#1d7040, #7fd6a0) }

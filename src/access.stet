@@ -5,7 +5,7 @@ import server/backend { User }
 import ../share/explanations { Trial }
 import ../share/settings { Lists, Setup }
 import ./roles { Role }
-import ./state { Fault, FaultNumber, Reply, State }
+import ./state { Fault, FaultNumber, Reply, Screenshot, State }
 
 pub fn lists(db: State, _reader: User) -> Lists {
   Lists { settings: db.settings.all().map(row => row.value().shown(row.key())) }
@@ -49,6 +49,14 @@ pub fn fault_to_change(db: State, user: User, number: FaultNumber) -> Fault {
   }
 
   saved
+}
+
+pub fn screenshot_ids(db: State, _reader: User, number: FaultNumber) -> List<Text> {
+  db.screenshots.all_with_key(it => it.fault, number).keys()
+}
+
+pub fn screenshot(db: State, _reader: User, id: Str) -> Screenshot {
+  db.screenshots.get(id) else fail calls.not_found()
 }
 
 // Gives a fault's replies with their ids, oldest first.

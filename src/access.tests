@@ -7,6 +7,7 @@ import ../share/settings { Kind, Setup }
 import ./account { joined, signed_in }
 import ./main { play }
 import ./people { invited }
+import ./screenshots { attach }
 import ./setups
 import ./team { admin_with_lists, page_of, post, reply_call, tester }
 import ./lists
@@ -25,6 +26,7 @@ test "each route keeps users apart" with scenarios {
     :shared("/_calls/board/rows"),
     :shared("/_calls/fault_page/show"),
     :shared("/_calls/suggestions/mine"),
+    :shared("GET /screenshots/:id"),
     :shared_reply("POST /_calls/board/mine"),  // Its counts depend on colleagues' replies.
     :shared_input("POST /_calls/replies/add", "followed"),  // Anyone may reply to any fault.
   ])
@@ -43,6 +45,7 @@ test "only leads and admins can tell what a member's email address is" with scen
       () => admin.post_call(Server.people.invite("Ann", "amy@example.com", :tester)),
     )
     bo.send(Server.setups.add(on("Safari Phone French")))
+    attach(bo, post(bo, "Login loops"))
     expect bo.send(Server.lists.add_common()) fails e and e.kind is :forbidden
   })
 }
@@ -74,6 +77,7 @@ fn set_up_users(name: Str) -> Customer {
   user.send(Server.setups.add(setup))
   subject = page_of(user, post(user, "A fault by {name}")).subject
   _ = user.send(Server.replies.add(Seen.of(subject), setup, true, "A note by {name}"))
+  attach(user, subject.number)
   closed = post(user, "A closed fault by {name}")
   for round in 1..=2 {
     user.send(Server.faults.close(Seen.of(page_of(user, closed).version), :fixed, ""))

@@ -36,6 +36,7 @@ pub data FaultPage {
   edited_at: Moment?,
   closure: ShownClosure?,
   may_change: Bool,
+  screenshot_ids: List<Text>,
   lists: Lists,
   candidate_count: Int,
   remaining: List<Explanation>,
@@ -58,6 +59,7 @@ export query show(user: User, db: State, number: Int) -> FaultPage {
     edited_at: fault.edited_at,
     closure: fault.closure.map(closure => shown_closure(db, closure)),
     may_change: access.may_change(user, fault),
+    screenshot_ids: access.screenshot_ids(db, user, number),
     lists,
     candidate_count: candidates.size,
     remaining,

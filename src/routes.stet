@@ -1,6 +1,7 @@
 // The server's routes.
 import server/backend
 import server/http
+import server/verbs { Verbs }
 import ./account
 import ./account_mail
 import ./board
@@ -10,6 +11,7 @@ import ./lists
 import ./people
 import ./replies
 import ./reset
+import ./screenshots
 import ./setups
 import ./state { database }
 import ./suggestions
@@ -31,6 +33,8 @@ pub fn add(edit router: backend.Router) {
   people.add_routes(edit router)
   replies.add_routes(edit router)
   reset.add_routes(edit router)
+  screenshots.add_routes(edit router)
+  router.stream("GET /screenshots/:id", screenshots.send)
   setups.add_routes(edit router)
   suggestions.add_routes(edit router)
   backend.add_sign_out(edit router, database)

@@ -2,7 +2,7 @@
 // the State after it, and `State.rules` gives the rule its name and enforces it.
 import server/saved_state { Tx }
 import ./roles { Role }
-import ./state { State }
+import ./state { FaultNumber, State }
 
 pub const max_setups = 8
 
@@ -68,6 +68,17 @@ pub fn faults_stay(before: State, after: State) -> Bool {
 
 pub fn faults_are_changed_by_posters_or_leads(before: State, after: State, tx: Tx) -> Bool {
   is_lead(tx) or after.faults.all_old_rows(before.faults, fault => fault.author_id == tx.user_id)
+}
+
+pub fn screenshots_are_changed_by_posters_or_leads(before: State, after: State, tx: Tx) -> Bool {
+  is_lead(tx) or after.screenshots.all_changes(before.screenshots, (_, old_row, new_row) => {
+    is_own_fault(after, old_row?.fault, tx) and is_own_fault(after, new_row?.fault, tx)
+  })
+}
+
+fn is_own_fault(after: State, fault: FaultNumber?, tx: Tx) -> Bool {
+  number = fault else return true
+  after.faults.get(number)?.author_id == tx.user_id
 }
 
 // ## Replies

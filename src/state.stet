@@ -1,5 +1,6 @@
 // What the server saves. rules.stet has the rules that every change has to follow.
 import unicode
+import server/backend_uploads { SavedFile }
 import server/members
 import server/saved_state
 import server/store
@@ -71,6 +72,14 @@ pub data Fault {
   revision: Int = 1,  // This goes up each time that it's edited, closed or reopened.
 }
 
+pub data Screenshot { fault: FaultNumber, file: SavedFile }
+
+pub data ScreenshotIndexes { fault: store.Index<FaultNumber> }
+
+pub ScreenshotIndexes is store.Indexes<Text, Screenshot> {
+  fn add_keys(edit self, _id: Text, screenshot: Screenshot) { @fault.add(screenshot.fault) }
+}
+
 // A fault's number and a reply's id, so that a fault's replies are together, oldest first.
 pub type ReplyKey = (FaultNumber, Text)
 
@@ -108,6 +117,7 @@ pub type State {
   // Each row is when that setup was added.
   pub setups: store.Table<SetupKey, Moment, store.InMemory, SetupIndexes> = store.Table(),
   pub faults: store.Table<FaultNumber, Fault> = store.Table(),
+  pub screenshots: store.Table<Text, Screenshot, store.InMemory, ScreenshotIndexes> = store.Table(),
   pub replies: store.Table<ReplyKey, Reply, store.InMemory, ReplyIndexes> = store.Table(),
 }
 
@@ -138,6 +148,7 @@ pub const store_options: saved_state.Options = saved_state.Options {
 pub State is saved_state.Stored {
   keeps_members = true
   keeps_jobs = true
+  keeps_files = true
   staff_role = Role.lead.rank()  // The lowest rank for an export that takes `Staff`.
 
   // This runs after every change. If a rule is broken, nothing is saved. Where a rule has a
@@ -151,6 +162,7 @@ pub State is saved_state.Stored {
       last_setting_id: _,
       setups: _,
       faults: _,
+      screenshots: _,
       replies: _,
     } = after
 
@@ -184,6 +196,11 @@ pub State is saved_state.Stored {
     by_posters = rules.faults_are_changed_by_posters_or_leads(before, after, tx)
     kept_by_posters = tx.keeps_rule("only its poster or a lead changes a fault", by_posters)
     proved require kept_by_posters
+
+    pictures = rules.screenshots_are_changed_by_posters_or_leads(before, after, tx)
+    kept_pictures =
+      tx.keeps_rule("only its poster or a lead changes a fault's screenshots", pictures)
+    proved require kept_pictures
 
     while_open = rules.replies_are_to_open_faults(before, after)
     kept_while_open = tx.keeps_rule("only an open fault gets replies", while_open)

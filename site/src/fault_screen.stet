@@ -8,6 +8,7 @@ import ./layout { Shell }
 import ./next_steps { OwnSetups, WhoCanHelp }
 import ./reply_dialog { ReplyDialog }
 import ./reply_log { ReplyLog }
+import ./screenshot_strip { ScreenshotStrip, ScreenshotUploader }
 import ./verdict { Verdict }
 
 view FaultScreen(number: Int) at "/faults/{number}" in Shell {
@@ -39,6 +40,8 @@ view FaultScreen(number: Int) at "/faults/{number}" in Shell {
       <section class="card stack">
         <h2>"Steps to reproduce"</h2>
         <p class="steps">{@report.steps}</p>
+        <ScreenshotStrip ids={@page.screenshot_ids} may_remove={@page.may_change}/>
+        if @page.may_change { <ScreenshotUploader number={number}/> }
       </section>
       if @page.closure is none {
         <OwnSetups page={@page} on.choose={@replying_on = value}/>

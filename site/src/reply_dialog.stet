@@ -7,6 +7,7 @@ import ../../share/settings { Setup }
 import ../../src/fault_page { FaultPage }
 import ../../src/replies { Effect, Note }
 import ./chips { Chips }
+import ./screenshot_strip { ScreenshotStrip }
 import ./wording { count_explanations }
 
 // The setup is fixed for as long as this is open. The page behind it follows other people's replies
@@ -40,6 +41,7 @@ view ReplyForm(page: FaultPage, setup: Setup, on.close) {
     <h2><span class="fault-number">"#{page.subject.number} "</span>{page.subject.report.title}</h2>
     <p class="row">"On your" <Chips lists={page.lists} ids={setup.ids()}/></p>
     <p class="steps inset">{page.subject.report.steps}</p>
+    <ScreenshotStrip ids={page.screenshot_ids}/>
     <div>
       <label>"Anything to add? (optional)" <textarea name="note" rows="2"></textarea></label>
     </div>

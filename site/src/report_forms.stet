@@ -95,7 +95,7 @@ view ReportFields(edit report: Draft<Report>) {
       "Steps to reproduce"
       <textarea rows="6" value={edit @report.steps} required></textarea>
       <small>
-        "Say what to do and what to look for. Use test accounts, never a customer's details."
+        "Say what to do and what to look for. Use test accounts, never a customer's details. Add screenshots on the fault's page."
       </small>
     </label>
   </div>
