@@ -12,12 +12,13 @@ pub fn Split.total(self) -> Int { @if_seen + @if_unseen }
 // How many are ruled out, at the least.
 pub fn Split.smaller_part(self) -> Int { min(@if_seen, @if_unseen) }
 
+pub spec fn divides(left: [Explanation], setup: Setup) -> Bool {
+  (any it in left { it.predicts(setup) }) and any it in left { not it.predicts(setup) }
+}
+
 // Returns none if the explanations all agree about this setup.
 pub fn split(left: [Explanation], setup: Setup) -> Split? {
-  claim (result is none) == every a in left {
-    every b in left { a.predicts(setup) == b.predicts(setup) }
-  }
-
+  claim (result is not none) == divides(left, setup)
   claim if result is some(found) {
     found.setup == setup
       and found.if_seen == left.count(it => it.predicts(setup))
@@ -69,7 +70,7 @@ pub fn ranked(suggestions: [Suggestion]) -> List<Suggestion> {
   sorted
 }
 
-spec fn is_as_even(a: Split, b: Split) -> Bool {
+pub spec fn is_as_even(a: Split, b: Split) -> Bool {
   min(a.if_seen, a.if_unseen) * (b.if_seen + b.if_unseen)
     >= min(b.if_seen, b.if_unseen) * (a.if_seen + a.if_unseen)
 }

@@ -3,12 +3,18 @@
 import calls
 import server/backend { User }
 import ../share/explanations { Trial }
-import ../share/settings { Lists, Setup }
+import ../share/settings { Lists, SettingId, Setup }
 import ./roles { Role }
-import ./state { Fault, FaultNumber, Reply, Screenshot, State }
+import ./state { Fault, FaultNumber, Reply, ReplyKey, Screenshot, State }
 
 pub fn lists(db: State, _reader: User) -> Lists {
-  Lists { settings: db.settings.all().map(row => row.value().shown(row.key())) }
+  claim every id: SettingId {
+    if db.settings.row(id) is some(saved) {
+      any it in result.settings { it.id == id and it.kind == saved.kind }
+    }
+  }
+
+  Lists { settings: db.settings.all().to_list().map(((id, saved)) => saved.shown(id)) }
 }
 
 pub fn own_setups(db: State, user: User) -> List<Setup> {
@@ -59,14 +65,19 @@ pub fn screenshot(db: State, _reader: User, id: Str) -> Screenshot {
   db.screenshots.get(id) else fail calls.not_found()
 }
 
-// Gives a fault's replies with their ids, oldest first.
-pub fn replies(db: State, _reader: User, number: FaultNumber) -> List<(Text, Reply)> {
-  db.replies.all().under(number).map(row => (row.key().1, row.value()))
+// Gives a fault's replies with their keys, oldest first.
+pub fn replies(db: State, _reader: User, number: FaultNumber) -> List<(ReplyKey, Reply)> {
+  claim every (key, reply) in result { key.0 == number and db.replies.row(key) == reply }
+  claim every key: ReplyKey {
+    if key.0 == number and db.replies.row(key) is some(reply) { result.has((key, reply)) }
+  }
+
+  db.replies.all().under(number).to_list()
 }
 
 // Gives what those replies say, in the same order.
-pub fn trials(db: State, _reader: User, number: FaultNumber) -> List<Trial> {
-  db.replies.all().under(number).values().map(reply => reply.trial())
+pub fn trials(db: State, reader: User, number: FaultNumber) -> List<Trial> {
+  replies(db, reader, number).map(((_, reply)) => reply.trial())
 }
 
 pub fn own_reply(db: State, user: User, number: FaultNumber, setup: Setup) -> Reply? {

@@ -12,7 +12,7 @@ import ./setups
 import ./team { admin_with_lists, page_of, post, reply_call, tester }
 import ./lists
 import ./replies
-import ./faults
+import ./faults { close_as_fixed }
 
 // This fails if a user can see or change what's another's, or use what's only for staff. It finds
 // each export by itself, so whatever the team is meant to share is listed here.
@@ -45,7 +45,9 @@ test "only leads and admins can tell what a member's email address is" with scen
       () => admin.post_call(Server.people.invite("Ann", "amy@example.com", :tester)),
     )
     bo.send(Server.setups.add(on("Safari Phone French")))
-    attach(bo, post(bo, "Login loops"))
+    number = post(bo, "Login loops")
+    attach(bo, number)
+    close_and_reopen(bo, number)
     expect bo.send(Server.lists.add_common()) fails e and e.kind is :forbidden
   })
 }
@@ -79,13 +81,8 @@ fn set_up_users(name: Str) -> Customer {
   _ = user.send(Server.replies.add(Seen.of(subject), setup, true, "A note by {name}"))
   attach(user, subject.number)
   closed = post(user, "A closed fault by {name}")
-  for round in 1..=2 {
-    user.send(Server.faults.close(Seen.of(page_of(user, closed).version), :fixed, ""))
-    if round == 1 {
-      user.send(Server.faults.reopen(Seen.of(page_of(user, closed).version)))
-    }
-  }
-
+  close_and_reopen(user, closed)
+  close_as_fixed(user, closed)
   Customer {
     people: [user],
     staff: [copy admin, copy clerk],  // They may see every user's data.
@@ -103,4 +100,9 @@ fn new_setup(admin: TestClient, name: Str) -> Setup {
   for kind in Kind.all { admin.send(Server.lists.add(kind, "{kind.name} of {name}")) }
   newest = admin.send(Server.lists.all()).settings.reversed().map(setting => setting.id)
   Setup { browser: newest[2], device: newest[1], language: newest[0] }
+}
+
+fn close_and_reopen(poster: TestClient, number: Int) {
+  close_as_fixed(poster, number)
+  poster.send(Server.faults.reopen(Seen.of(page_of(poster, number).version)))
 }

@@ -1,10 +1,10 @@
 // The list of all faults.
 import fields
 import server/backend { User }
-import ../share/explanations
 import ./access
 import ./account
 import ./faults { Outcome }
+import ./inquiry { Inquiry }
 import ./state { Fault, State }
 
 pub type Progress = not_seen | narrowing | one_left | none_fit
@@ -38,11 +38,10 @@ export query mine(user: User, db: State) -> List<BoardRow> {
 }
 
 fn to_rows(db: State, user: User, wanted: [(Int, Fault)]) -> List<BoardRow> {
-  lists = access.lists(db, user)
-  candidates = explanations.candidates(lists)
+  inquiry = Inquiry(db, user)
   wanted.reversed().map(((number, fault)) => {
     trials = access.trials(db, user, number)
-    left = explanations.remaining(candidates, trials)
+    left = inquiry.remaining(db, user, number)
     BoardRow {
       number,
       title: fault.title,
@@ -51,7 +50,7 @@ fn to_rows(db: State, user: User, wanted: [(Int, Fault)]) -> List<BoardRow> {
       progress: progress(left.size, is_seen: trials.any(trial => trial.is_seen)),
       outcome: fault.closure?.outcome,
       left: left.size,
-      cause: if left is [only] { only.describe(lists) } else { "" },
+      cause: if left is [only] { only.describe(inquiry.lists) } else { "" },
       reply_count: trials.size,
     }
   })

@@ -7,7 +7,9 @@ import ../share/splits { Split }
 import ./access
 import ./account
 import ./faults { Outcome, Subject, Version }
+import ./inquiry { Inquiry }
 import ./next_trials { NextTrial }
+import ./promises
 import ./state { Closure, State }
 
 pub data ShownReply {
@@ -46,10 +48,29 @@ pub data FaultPage {
 }
 
 export query show(user: User, db: State, number: Int) -> FaultPage {
+  // The page gets every explanation that agrees with all the current replies, and no other.
+  claim if succeeds {
+    every it: Explanation {
+      result.remaining.has(it) == promises.fits(db, result.lists, number, it)
+    }
+  }
+
+  // Nobody is asked to try a setup on which they all agree.
+  claim if succeeds {
+    every own in result.own_setups {
+      own.split is none or promises.is_disputed(db, result.lists, number, own.setup)
+    }
+  }
+
+  claim if succeeds {
+    every next in result.next_trials {
+      promises.is_disputed(db, result.lists, number, next.split.setup)
+    }
+  }
+
   fault = access.fault(db, user, number)
-  lists = access.lists(db, user)
-  candidates = explanations.candidates(lists)
-  remaining = explanations.remaining(candidates, access.trials(db, user, number))
+  inquiry = Inquiry(db, user)
+  remaining = inquiry.remaining(db, user, number)
   is_open = fault.closure is none
   FaultPage {
     subject: Subject(number, fault),
@@ -60,10 +81,10 @@ export query show(user: User, db: State, number: Int) -> FaultPage {
     closure: fault.closure.map(closure => shown_closure(db, closure)),
     may_change: access.may_change(user, fault),
     screenshot_ids: access.screenshot_ids(db, user, number),
-    lists,
-    candidate_count: candidates.size,
+    lists: inquiry.lists,
+    candidate_count: inquiry.candidates.size,
     remaining,
-    replies: shown_replies(db, user, number, candidates),
+    replies: shown_replies(db, user, number, inquiry.candidates),
     own_setups: if is_open { own_setups(db, user, number, remaining) } else { [] },
     next_trials: if is_open { next_trials.best(db, user, remaining) } else { [] },
   }
@@ -75,6 +96,8 @@ fn shown_closure(db: State, closure: Closure) -> ShownClosure {
 }
 
 fn own_setups(db: State, user: User, number: Int, remaining: [Explanation]) -> List<OwnSetup> {
+  claim every own in result { own.split is none or splits.divides(remaining, own.setup) }
+
   access.own_setups(db, user).map(setup => OwnSetup {
     setup,
     was_seen: access.own_reply(db, user, number, setup)?.is_seen,
@@ -92,7 +115,7 @@ fn shown_replies(
   replies = access.replies(db, user, number)
   trials = replies.map(((_, reply)) => reply.trial())
   var shown = List<ShownReply>(), left: List<Explanation> = candidates
-  for position, (id, reply) in replies {
+  for position, ((_, id), reply) in replies {
     trial = trials[position]
     ruled_out = left.filter(explanation => not explanation.agrees_with(trial))
     left = explanations.remaining(left, [trial])

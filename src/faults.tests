@@ -110,7 +110,7 @@ test "a fault is posted once, even if it's sent again after the server is killed
 
 // ## Editing and closing
 
-fn close_as_fixed(closer: TestClient, number: Int) {
+pub fn close_as_fixed(closer: TestClient, number: Int) {
   closer.send(Server.faults.close(Seen.of(page_of(closer, number).version), :fixed, ""))
 }
 

@@ -15,6 +15,8 @@ pub data NextTrial { split: Split, owners: List<Text> }
 // Gives the team's most telling setups first. If none of theirs would help, this looks for one that
 // somebody could add.
 pub fn best(db: State, user: User, left: [Explanation]) -> List<NextTrial> {
+  claim every next in result { splits.divides(left, next.split.setup) }
+
   var found = List<NextTrial>()
   for setup, owner_ids in access.team_setups(db, user) {
     split = splits.split(left, setup) else continue

@@ -1,10 +1,10 @@
 // Saying whether a fault shows on a setup.
 import calls { Seen }
 import server/backend { Tx, User }
-import ../share/explanations
 import ../share/settings { Setup }
 import ./access
 import ./faults { Subject }
+import ./inquiry { Inquiry }
 import ./state { FaultNumber, Reply, State }
 
 pub type Note = state.Note
@@ -26,9 +26,10 @@ export mutation add(
 ) -> Effect {
   number = followed.value.number
   followed.check_unchanged(Subject(number, access.fault(db, user, number)))
-  before = count_left(db, user, number)
+  inquiry = Inquiry(db, user)
+  before = inquiry.remaining(db, user, number).size
   save(user, edit db, edit tx, number, setup, is_seen, note)
-  left = count_left(db, user, number)
+  left = inquiry.remaining(db, user, number).size
   Effect { ruled_out: before - left, left }
 }
 
@@ -48,15 +49,17 @@ pub fn save(
 
 // It's no mistake to withdraw a reply that has already gone, as from a second tab.
 export mutation withdraw(user: User, edit db: State, number: Int, id: Text) {
+  // Its author can always withdraw a reply, and no other goes with it.
+  claim if (old db).replies.row((number, id))?.author_id == user.id {
+    succeeds and db.replies.row((number, id)) is none
+  }
+
+  claim db.replies.differs_only_at((old db).replies, (number, id))
+
   reply = db.replies.get((number, id)) else return
   if not access.may_withdraw(user, reply) {
     fail calls.forbidden("Only its author can withdraw a reply.")
   }
 
   db.replies.remove((number, id))
-}
-
-fn count_left(db: State, user: User, number: FaultNumber) -> Int {
-  candidates = explanations.candidates(access.lists(db, user))
-  explanations.remaining(candidates, access.trials(db, user, number)).size
 }
