@@ -16,6 +16,9 @@
 }
 .setting svg { flex: none; width: 1em; height: 1em }
 
+.offer { flex-wrap: wrap; align-items: center; justify-content: space-between }
+.people > li { align-items: center; column-gap: .75rem }
+.closed-notice { overflow-wrap: anywhere }
 .retired .setting-name { color: var(--muted-foreground); text-decoration: line-through }
 
 /* The look spaces these as prose, but here a grid's gap does that. */

@@ -1,10 +1,13 @@
 import test_tabs { css }
 import server/scenarios
-import ../share/explanations { SetupNumber, left_after, numbered_setup, on, sample_lists }
+import ../share/explanations {
+  SetupNumber, left_after, numbered_setup, on, sample_lists, setting_id,
+}
 import ./main { play }
 import ./people { invited }
 import ./setups
 import ./team { admin_with_lists, page_of, post, reply, tester }
+import ./lists
 
 test "a fault's page names the people whose setups would reveal the most"
     with scenarios, test_tabs {
@@ -39,6 +42,30 @@ test "if nobody's setup would help, the page offers one that would" with scenari
     tab.click("Add it to my setups")
     expect tab.texts(css(".owners")) == ["ann"]
       and tab.is_visible("Try it on Chrome, Phone, French")
+  })
+}
+
+test "a retired setting isn't offered, even if nothing else would help" with scenarios, test_tabs {
+  play(() => {
+    (admin, ann) = (admin_with_lists(), tester("ann", ["Safari Phone French"]))
+    reply(ann, post(admin, "Login loops"), "Safari Phone French", true)
+    for name in ["Chrome", "Firefox", "Laptop"] {
+      admin.send(Server.lists.set_retired(setting_id(name), true))
+    }
+
+    expect page_of(ann, 1).next_trials.map(it => it.split.setup) == [on("Safari Phone English")]
+    admin.send(Server.lists.set_retired(setting_id("English"), true))
+    expect ann.open_tab("/faults/1")
+      .is_visible("No setup from the lists can tell these explanations apart.")
+  })
+}
+
+test "only the four most telling setups are listed" with scenarios {
+  play(() => {
+    (admin, ann) = (admin_with_lists(), tester("ann", []))
+    for number in 4..12 { ann.send(Server.setups.add(numbered_setup(number))) }
+    reply(ann, post(admin, "Login loops"), "Safari Phone French", true)
+    expect page_of(ann, 1).next_trials.map(it => it.split.smaller_part()) == [3, 3, 3, 3]
   })
 }
 

@@ -32,6 +32,10 @@ test "each reply shrinks the list on a colleague's screen" with test_tabs {
     reply(bo, number, "Chrome Phone French", false)
     expect becomes_true(15s, () => tab.is_visible("1 explanation remains"))
     expect explanations_in(tab) == ["Safari + French"]
+      and not tab.is_visible("Who can tell us most")
+    expect tab.is_visible(
+      "22 of 23 have been ruled out. By the replies so far, it shows on just the setups that have this."
+    )
     expect tab.texts(css(".reply-line")) == [
       "bo doesn't see it on Safari Phone English",
       "ann sees it on Safari Phone French",

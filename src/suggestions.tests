@@ -32,6 +32,8 @@ test "a tester's page ranks faults by how evenly their best setup divides them" 
       == ["3 left if seen 3 if not", "6 left if seen 17 if not", "1 left if seen 5 if not"]
     expect tab.texts(css(".request .chips"))
       == ["Safari Phone English", "Chrome Laptop English", "Chrome Laptop English"]
+    expect tab.attribute(css(".request:nth-child(2) .split-parts .seen"), "style")
+      == "flex-grow: 6;"
     expect tab.attribute(css(".request:nth-child(2) .split-parts .unseen"), "style")
       == "flex-grow: 17;"
   })

@@ -20,9 +20,11 @@ view ListsScreen() at "/lists" in Shell {
     </hgroup>
   </header>
   if @is_lead and @all.is_empty() {
-    <div class="alert">
+    <div class="alert offer">
       <p>"Add your own below, or start with some common ones and change them."</p>
-      <button on.click={await Server.lists.add_common()}>"Start with common settings"</button>
+      <button class="primary" on.click={await Server.lists.add_common()}>
+        "Start with common settings"
+      </button>
     </div>
   }
   <div class="columns">

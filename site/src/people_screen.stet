@@ -19,7 +19,7 @@ view PeopleScreen() at "/people" in Shell {
     </hgroup>
   </header>
   <div class="with-aside">
-    <ul class="list">
+    <ul class="list people">
       for person in @everyone { <PersonRow person={person} is_admin={@is_admin}/> }
     </ul>
     <InvitationForm is_admin={@is_admin}/>
