@@ -50,6 +50,7 @@ h1 { overflow-wrap: anywhere }
 .answer { color: var(--answer); background: color-mix(in oklab, var(--answer) 10%, transparent); border: 1px solid }
 .answer:hover { background: color-mix(in oklab, var(--answer) 18%, transparent) }
 .reply-dialog { width: 36rem }
+.brief { margin-bottom: 1.25rem }
 
 /* Asking */
 .request { display: flex; flex-wrap: wrap; align-items: center; gap: 1rem 1.5rem }

@@ -64,6 +64,17 @@ test "a tester replies with a note, once, whatever the network does" with test_t
   })
 }
 
+test "no key in the note sends an answer that the tester didn't choose" with test_tabs {
+  play(() => {
+    number = post(admin_with_lists(), "Login loops")
+    ann = tester("ann", ["Safari Phone French"])
+    tab = ann.open_tab("/faults/{number}")
+    tab.click("Try it on Safari, Phone, French")
+    for key in ["enter", "ctrl+enter", "meta+enter"] { tab.press_in(css("textarea"), key) }
+    expect page_of(ann, number).replies.is_empty()
+  })
+}
+
 test "when two people disagree, the page says that nothing fits" with test_tabs {
   play(() => {
     number = post(admin_with_lists(), "Login loops")

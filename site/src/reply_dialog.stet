@@ -30,6 +30,14 @@ view ReplyForm(page: FaultPage, setup: Setup, on.close) {
     toasts.show(describe(effect), kind: if effect.left == 0 { :warning } else { :success })
   }
 
+  // This is outside the form, so that nothing in a screenshot's viewer can send a reply.
+  <div class="stack brief">
+    <h2><span class="fault-number">"#{page.subject.number} "</span>{page.subject.report.title}</h2>
+    <p class="row">"On your" <Chips lists={page.lists} ids={setup.ids()}/></p>
+    <p class="steps inset">{page.subject.report.steps}</p>
+    <ScreenshotStrip ids={page.screenshot_ids}/>
+  </div>
+
   // allow(unchecked-edit): this only adds a reply, and its fields start blank.
   <form
     on.submit={
@@ -38,10 +46,6 @@ view ReplyForm(page: FaultPage, setup: Setup, on.close) {
       on.close()
     }
   >
-    <h2><span class="fault-number">"#{page.subject.number} "</span>{page.subject.report.title}</h2>
-    <p class="row">"On your" <Chips lists={page.lists} ids={setup.ids()}/></p>
-    <p class="steps inset">{page.subject.report.steps}</p>
-    <ScreenshotStrip ids={page.screenshot_ids}/>
     <div>
       <label>"Anything to add? (optional)" <textarea name="note" rows="2"></textarea></label>
     </div>
