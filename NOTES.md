@@ -11,6 +11,7 @@ Who may do what:
 - A tester sees every fault, reply, list and setup. They keep their own setups, post faults, reply, and edit, close or reopen the faults that they posted.
 - A lead can also edit the lists, edit, close or reopen any fault, and invite or disable testers.
 - An admin can also give out roles. Only leads and admins see email addresses.
+- Nothing else is hidden from anyone on the team.
 
 Explanations:
 - Every explanation shown agrees with all current replies, and every one that agrees is shown.
