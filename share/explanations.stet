@@ -9,6 +9,10 @@ pub data Explanation {
 } where names_one_or_two(browser, device, language)
 
 fn names_one_or_two(browser: SettingId?, device: SettingId?, language: SettingId?) -> Bool {
+  // "Every explanation" in a claim means every one that this allows, so it needs a claim of its
+  // own.
+  claim result == (1 <= [browser, device, language].count(it => it is not none) <= 2)
+
   names_none = browser is none and device is none and language is none
   names_all = browser is not none and device is not none and language is not none
   not names_none and not names_all
@@ -56,6 +60,7 @@ pub spec fn Explanation.is_from(self, lists: Lists) -> Bool {
 // Every explanation that can be made from the lists, with those of one setting first.
 pub fn candidates(lists: Lists) -> List<Explanation> {
   claim every explanation: Explanation { result.has(explanation) == explanation.is_from(lists) }
+  claim if lists.settings.all_distinct(it => it.id) { result.all_distinct(it => it) }
 
   var found = combine(choices(lists, :browser), choices(lists, :device), choices(lists, :language))
   found.sort_by(explanation => explanation.ids().size)
@@ -72,13 +77,38 @@ fn combine(
       == (browsers.has(it.browser) and devices.has(it.device) and languages.has(it.language))
   }
 
-  browsers.flat_map(browser => devices.flat_map(device => complete(browser, device, languages)))
+  claim if browsers.all_distinct(it => it)
+      and devices.all_distinct(it => it)
+      and languages.all_distinct(it => it) {
+    result.all_distinct(it => it)
+  }
+
+  browsers.flat_map(browser => with_browser(browser, devices, languages))
+}
+
+fn with_browser(
+  browser: SettingId?,
+  devices: [SettingId?],
+  languages: [SettingId?],
+) -> List<Explanation> {
+  claim every it: Explanation {
+    result.has(it)
+      == (it.browser == browser and devices.has(it.device) and languages.has(it.language))
+  }
+
+  claim if devices.all_distinct(it => it) and languages.all_distinct(it => it) {
+    result.all_distinct(it => it)
+  }
+
+  devices.flat_map(device => complete(browser, device, languages))
 }
 
 fn complete(browser: SettingId?, device: SettingId?, languages: [SettingId?]) -> List<Explanation> {
   claim every it: Explanation {
     result.has(it) == (it.browser == browser and it.device == device and languages.has(it.language))
   }
+
+  claim if languages.all_distinct(it => it) { result.all_distinct(it => it) }
 
   var found = List<Explanation>()
   for language in languages {
@@ -96,6 +126,8 @@ fn choices(lists: Lists, kind: Kind) -> List<SettingId?> {
     result.has(choice) == is_blank_or_listed(lists, kind, choice)
   }
 
+  claim if lists.settings.all_distinct(it => it.id) { result.all_distinct(it => it) }
+
   var found = lists.of_kind(kind).map(setting => some(setting.id))
   found.push(none)
   found
@@ -108,6 +140,8 @@ pub fn remaining(among: [Explanation], trials: [Trial]) -> List<Explanation> {
       == (among.has(explanation)
         and every trial in trials { explanation.predicts(trial.setup) == trial.is_seen })
   }
+
+  claim if among.all_distinct(it => it) { result.all_distinct(it => it) }
 
   among.filter(explanation => trials.all(trial => explanation.agrees_with(trial)))
 }

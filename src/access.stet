@@ -3,16 +3,13 @@
 import calls
 import server/backend { User }
 import ../share/explanations { Trial }
-import ../share/settings { Lists, SettingId, Setup }
+import ../share/settings { Lists, Setup }
+import ./promises
 import ./roles { Role }
 import ./state { Fault, FaultNumber, Reply, ReplyKey, Screenshot, State }
 
 pub fn lists(db: State, _reader: User) -> Lists {
-  claim every id: SettingId {
-    if db.settings.row(id) is some(saved) {
-      any it in result.settings { it.id == id and it.kind == saved.kind }
-    }
-  }
+  claim promises.are_saved_lists(db, result)
 
   Lists { settings: db.settings.all().to_list().map(((id, saved)) => saved.shown(id)) }
 }

@@ -48,24 +48,21 @@ pub data FaultPage {
 }
 
 export query show(user: User, db: State, number: Int) -> FaultPage {
+  claim succeeds == (db.faults.row(number) is not none)
+
   // The page gets every explanation that agrees with all the current replies, and no other.
-  claim if succeeds {
-    every it: Explanation {
-      result.remaining.has(it) == promises.fits(db, result.lists, number, it)
-    }
-  }
+  claim if succeeds { promises.are_remaining(db, number, result.remaining) }
+  claim if succeeds { promises.are_saved_lists(db, result.lists) }
 
   // Nobody is asked to try a setup on which they all agree.
   claim if succeeds {
     every own in result.own_setups {
-      own.split is none or promises.is_disputed(db, result.lists, number, own.setup)
+      own.split is none or promises.is_disputed(db, number, own.setup)
     }
   }
 
   claim if succeeds {
-    every next in result.next_trials {
-      promises.is_disputed(db, result.lists, number, next.split.setup)
-    }
+    every next in result.next_trials { promises.is_disputed(db, number, next.split.setup) }
   }
 
   fault = access.fault(db, user, number)

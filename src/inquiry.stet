@@ -10,14 +10,18 @@ import ./state { FaultNumber, State }
 // The candidates are the same for every fault, so a query makes them once.
 pub type Inquiry { pub readonly lists: Lists, pub readonly candidates: List<Explanation> }
   claim every it: Explanation { @candidates.has(it) == it.is_from(@lists) }
+  claim @candidates.all_distinct(it => it)
 
 pub fn Inquiry.new(db: State, user: User) -> Inquiry {
+  claim promises.are_saved_lists(db, result.lists)
+
   lists = access.lists(db, user)
   Inquiry { candidates: explanations.candidates(lists), lists }
 }
 
 pub fn Inquiry.remaining(self, db: State, user: User, number: FaultNumber) -> List<Explanation> {
-  claim every it: Explanation { result.has(it) == promises.fits(db, @lists, number, it) }
+  proved require promises.are_saved_lists(db, @lists)
+  claim promises.are_remaining(db, number, result)
 
   explanations.remaining(@candidates, access.trials(db, user, number))
 }

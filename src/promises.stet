@@ -1,21 +1,55 @@
-// What the app promises, in terms of the saved replies. The queries' claims use these, and no code
+// What the app promises, in terms of the saved rows. The exports' claims use these, and no code
 // does, so a slip in the code can't change them too.
 import ../share/explanations { Explanation }
-import ../share/settings { Lists, Setup }
+import ../share/settings { Kind, Lists, SettingId, Setup }
 import ./state { FaultNumber, ReplyKey, State }
 
-// The explanation is made from the lists, and agrees with every saved reply to the fault.
-pub spec fn fits(db: State, lists: Lists, number: FaultNumber, explanation: Explanation) -> Bool {
-  explanation.is_from(lists) and every key: ReplyKey {
+// ## Lists
+
+// These lists have each saved setting once, as it's saved, whether or not it's retired.
+pub spec fn are_saved_lists(db: State, lists: Lists) -> Bool {
+  lists.settings.all_distinct(it => it.id)
+    and (every it in lists.settings {
+      db.settings.row(it.id) is some(saved)
+        and (saved.kind, saved.name, saved.is_retired) == (it.kind, it.name, it.is_retired)
+    })
+    and every id: SettingId {
+      if db.settings.row(id) is not none {
+        any it in lists.settings { it.id == id }
+      }
+    }
+}
+
+spec fn is_blank_or_saved(db: State, kind: Kind, choice: SettingId?) -> Bool {
+  if choice is some(id) { db.settings.row(id)?.kind == kind } else { true }
+}
+
+// ## Explanations
+
+// Each setting that the explanation names is on the right saved list.
+pub spec fn is_allowed(db: State, explanation: Explanation) -> Bool {
+  is_blank_or_saved(db, :browser, explanation.browser)
+    and is_blank_or_saved(db, :device, explanation.device)
+    and is_blank_or_saved(db, :language, explanation.language)
+}
+
+// The saved lists allow the explanation, and it agrees with every saved reply to the fault.
+pub spec fn fits(db: State, number: FaultNumber, explanation: Explanation) -> Bool {
+  is_allowed(db, explanation) and every key: ReplyKey {
     if key.0 == number and db.replies.row(key) is some(reply) {
       explanation.predicts(reply.setup) == reply.is_seen
     }
   }
 }
 
+// `left` has each explanation that fits, once, and no other.
+pub spec fn are_remaining(db: State, number: FaultNumber, left: [Explanation]) -> Bool {
+  left.all_distinct(it => it) and every it: Explanation { left.has(it) == fits(db, number, it) }
+}
+
 // One explanation that fits says that the fault would show on this setup, and another says that it
 // wouldn't.
-pub spec fn is_disputed(db: State, lists: Lists, number: FaultNumber, setup: Setup) -> Bool {
-  (any it: Explanation { fits(db, lists, number, it) and it.predicts(setup) })
-    and any it: Explanation { fits(db, lists, number, it) and not it.predicts(setup) }
+pub spec fn is_disputed(db: State, number: FaultNumber, setup: Setup) -> Bool {
+  (any it: Explanation { fits(db, number, it) and it.predicts(setup) })
+    and any it: Explanation { fits(db, number, it) and not it.predicts(setup) }
 }

@@ -18,9 +18,7 @@ pub data Requests { requests: List<Request>, total: Int, lists: Lists, has_setup
 export query mine(user: User, db: State) -> Requests {
   // Nobody is asked to try a setup on which all remaining explanations agree.
   claim if succeeds {
-    every it in result.requests {
-      promises.is_disputed(db, result.lists, it.number, it.split.setup)
-    }
+    every it in result.requests { promises.is_disputed(db, it.number, it.split.setup) }
   }
 
   // The most even come first.
@@ -42,9 +40,8 @@ export query mine(user: User, db: State) -> Requests {
 
 // Gives the oldest faults first, so that they win a tie and don't wait forever.
 fn worth_trying(db: State, user: User, inquiry: Inquiry) -> List<Suggestion> {
-  claim every it in result {
-    promises.is_disputed(db, inquiry.lists, it.number, it.split.setup)
-  }
+  proved require promises.are_saved_lists(db, inquiry.lists)
+  claim every it in result { promises.is_disputed(db, it.number, it.split.setup) }
 
   setups = access.own_setups(db, user)
   access.faults(db, user).filter_map(((number, fault)) => {
