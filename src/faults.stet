@@ -3,8 +3,9 @@ import calls { Edit, Seen }
 import server/backend { Tx, User }
 import ../share/settings { Setup }
 import ./access
+import ./promises
 import ./replies
-import ./state { Closure, Fault, FaultNumber, Note, State }
+import ./state { Closure, Fault, FaultNumber, Note, Reply, State }
 
 pub type Title = state.Title
 pub type Steps = state.Steps
@@ -34,6 +35,35 @@ export mutation post(
   seen_on: Setup?,
   report: Report,
 ) -> FaultNumber {
+  // The fault is saved as it was sent, under a new number, and so is the poster's sighting.
+  claim if succeeds {
+    (old db).faults.row(result) is none
+      and db.faults.differs_only_at((old db).faults, result)
+      and db.faults.row(result)
+        == Fault { author_id: user.id, posted_at: tx.now, title: report.title, steps: report.steps }
+  }
+
+  claim if succeeds {
+    if seen_on is some(setup) {
+      promises.adds_reply(old db, db, result, Reply {
+        author_id: user.id,
+        replied_at: tx.now,
+        setup,
+        is_seen: true,
+        note: "",
+      })
+    } else {
+      identical(db.replies, (old db).replies)
+    }
+  }
+
+  // Only a sighting can be refused. No reply is to a fault that hasn't been posted yet, but a proof
+  // starts from any rows at all.
+  claim fails
+    == (seen_on is some(setup)
+      and (not promises.has_setup(old db, user.id, setup)
+        or promises.has_replied(old db, user.id, (old db).faults.size() + 1, setup)))
+
   number = db.faults.size() + 1  // No fault is ever removed, so this is new.
   fault = Fault { author_id: user.id, posted_at: tx.now, title: report.title, steps: report.steps }
   db.faults.insert(number, fault)

@@ -2,7 +2,7 @@
 // does, so a slip in the code can't change them too.
 import ../share/explanations { Explanation }
 import ../share/settings { Kind, Lists, SettingId, Setup }
-import ./state { FaultNumber, ReplyKey, State }
+import ./state { FaultNumber, Reply, ReplyKey, State }
 
 // ## Lists
 
@@ -47,9 +47,60 @@ pub spec fn are_remaining(db: State, number: FaultNumber, left: [Explanation]) -
   left.all_distinct(it => it) and every it: Explanation { left.has(it) == fits(db, number, it) }
 }
 
+pub spec fn leaves(db: State, number: FaultNumber, count: Int) -> Bool {
+  any left: List<Explanation> { are_remaining(db, number, left) and left.size == count }
+}
+
 // One explanation that fits says that the fault would show on this setup, and another says that it
 // wouldn't.
 pub spec fn is_disputed(db: State, number: FaultNumber, setup: Setup) -> Bool {
   (any it: Explanation { fits(db, number, it) and it.predicts(setup) })
     and any it: Explanation { fits(db, number, it) and not it.predicts(setup) }
+}
+
+// ## Replies
+
+pub spec fn is_open(db: State, number: FaultNumber) -> Bool {
+  db.faults.row(number) is some(fault) and fault.closure is none
+}
+
+pub spec fn has_setup(db: State, user_id: Text, setup: Setup) -> Bool {
+  db.setups.row((user_id, setup)) is not none
+}
+
+pub spec fn has_replied(db: State, user_id: Text, number: FaultNumber, setup: Setup) -> Bool {
+  any key: ReplyKey {
+    key.0 == number
+      and db.replies.row(key) is some(reply)
+      and reply.author_id == user_id
+      and reply.setup == setup
+  }
+}
+
+pub spec fn may_reply(db: State, user_id: Text, number: FaultNumber, setup: Setup) -> Bool {
+  is_open(db, number)
+    and has_setup(db, user_id, setup)
+    and not has_replied(db, user_id, number, setup)
+}
+
+// The fault has gained this reply, and every other reply is as it was.
+pub spec fn adds_reply(before: State, after: State, number: FaultNumber, reply: Reply) -> Bool {
+  any id: Text {
+    before.replies.row((number, id)) is none
+      and after.replies.row((number, id)) == reply
+      and after.replies.differs_only_at(before.replies, (number, id))
+  }
+}
+
+pub spec fn only_replies_differ(before: State, after: State) -> Bool {
+  identical(after, State { ..before, replies: after.replies })
+}
+
+// The explanation disagrees with this reply, and with no other reply to the same fault.
+pub spec fn is_ruled_out_only_by(db: State, key: ReplyKey, explanation: Explanation) -> Bool {
+  is_allowed(db, explanation) and db.replies.row(key) is not none and every other: ReplyKey {
+    if other.0 == key.0 and db.replies.row(other) is some(reply) {
+      (explanation.predicts(reply.setup) != reply.is_seen) == (other == key)
+    }
+  }
 }

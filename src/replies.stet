@@ -1,10 +1,12 @@
 // Saying whether a fault shows on a setup.
 import calls { Seen }
 import server/backend { Tx, User }
+import ../share/explanations { Explanation }
 import ../share/settings { Setup }
 import ./access
 import ./faults { Subject }
 import ./inquiry { Inquiry }
+import ./promises
 import ./state { FaultNumber, Reply, State }
 
 pub type Note = state.Note
@@ -24,6 +26,39 @@ export mutation add(
   is_seen: Bool,
   note: Note,
 ) -> Effect {
+  spec about = followed.value.number
+  spec report = followed.value.report
+
+  // Every valid reply is accepted, and no other. It's saved just as it was sent.
+  claim succeeds
+    == (promises.may_reply(old db, user.id, about, setup)
+      and (old db).faults.row(about) is some(fault)
+      and (fault.title, fault.steps) == (report.title, report.steps))
+  claim if succeeds {
+    promises.adds_reply(old db, db, about, Reply {
+      author_id: user.id,
+      replied_at: tx.now,
+      setup,
+      is_seen,
+      note,
+    })
+  }
+
+  claim promises.only_replies_differ(old db, db)
+
+  // A reply only ever shrinks the list, and loses no explanation that agrees with it.
+  claim if succeeds {
+    every it: Explanation {
+      promises.fits(db, about, it)
+        == (promises.fits(old db, about, it) and it.predicts(setup) == is_seen)
+    }
+  }
+
+  claim if succeeds {
+    promises.leaves(db, about, result.left)
+      and promises.leaves(old db, about, result.left + result.ruled_out)
+  }
+
   number = followed.value.number
   followed.check_unchanged(Subject(number, access.fault(db, user, number)))
   inquiry = Inquiry(db, user)
@@ -42,6 +77,19 @@ pub fn save(
   is_seen: Bool,
   note: Note,
 ) {
+  claim succeeds == promises.may_reply(old db, user.id, number, setup)
+  claim if succeeds {
+    promises.adds_reply(old db, db, number, Reply {
+      author_id: user.id,
+      replied_at: (old tx).now,
+      setup,
+      is_seen,
+      note,
+    })
+  }
+
+  claim promises.only_replies_differ(old db, db)
+
   access.check_may_reply(db, user, number, setup)
   reply = Reply { author_id: user.id, replied_at: tx.now, setup, is_seen, note }
   db.replies.insert((number, tx.new_id()), reply)
@@ -55,6 +103,16 @@ export mutation withdraw(user: User, edit db: State, number: Int, id: Text) {
   }
 
   claim db.replies.differs_only_at((old db).replies, (number, id))
+  claim promises.only_replies_differ(old db, db)
+
+  // That brings back what it alone had ruled out, and nothing else.
+  claim if succeeds {
+    every it: Explanation {
+      promises.fits(db, number, it)
+        == (promises.fits(old db, number, it)
+          or promises.is_ruled_out_only_by(old db, (number, id), it))
+    }
+  }
 
   reply = db.replies.get((number, id)) else return
   if not access.may_withdraw(user, reply) {

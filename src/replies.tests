@@ -64,6 +64,21 @@ test "a tester replies with a note, once, whatever the network does" with test_t
   })
 }
 
+test "each button saves its own answer, with or without a note" with test_tabs {
+  play(() => {
+    (is_seen, note) = (each(false, true), each("", "Only the second time."))
+    number = post(admin_with_lists(), "Login loops")
+    ann = tester("ann", ["Chrome Laptop English", "Safari Phone French"])
+    tab = ann.open_tab("/faults/{number}")
+    tab.click("Try it on Safari, Phone, French")
+    tab.type(css("textarea"), note)
+    tab.click(if is_seen { "I see the fault" } else { "I don't see the fault" })
+    expect page_of(ann, number).replies is [saved]
+      and (saved.trial.setup, saved.trial.is_seen, saved.note)
+        == (on("Safari Phone French"), is_seen, note)
+  })
+}
+
 test "no key in the note sends an answer that the tester didn't choose" with test_tabs {
   play(() => {
     number = post(admin_with_lists(), "Login loops")
