@@ -16,14 +16,21 @@ pub spec fn divides(left: [Explanation], setup: Setup) -> Bool {
   (any it in left { it.predicts(setup) }) and any it in left { not it.predicts(setup) }
 }
 
+// The split's counts are those of these explanations.
+pub spec fn is_split_of(left: [Explanation], counted: Split) -> Bool {
+  counted.if_seen == left.count(it => it.predicts(counted.setup))
+    and counted.if_unseen == left.count(it => not it.predicts(counted.setup))
+}
+
+// How many explanations a reply on this setup is sure to rule out, whatever it says.
+pub spec fn least_ruled_out(left: [Explanation], setup: Setup) -> Int {
+  min(left.count(it => it.predicts(setup)), left.count(it => not it.predicts(setup)))
+}
+
 // Returns none if the explanations all agree about this setup.
 pub fn split(left: [Explanation], setup: Setup) -> Split? {
   claim (result is not none) == divides(left, setup)
-  claim if result is some(found) {
-    found.setup == setup
-      and found.if_seen == left.count(it => it.predicts(setup))
-      and found.if_unseen == left.count(it => not it.predicts(setup))
-  }
+  claim if result is some(found) { found.setup == setup and is_split_of(left, found) }
 
   if_seen = left.count(it => it.predicts(setup))
   if_unseen = left.count(it => not it.predicts(setup))
@@ -37,6 +44,13 @@ pub fn best_split(left: [Explanation], setups: [Setup]) -> Split? {
   claim every setup in setups {
     if split(left, setup) is some(other) {
       result is some(best) and best.smaller_part() >= other.smaller_part()
+    }
+  }
+
+  // This one doesn't rest on `smaller_part`.
+  claim every setup in setups {
+    if result is some(best) {
+      least_ruled_out(left, setup) <= least_ruled_out(left, best.setup)
     }
   }
 
@@ -57,13 +71,29 @@ pub data Suggestion { number: Int, split: Split }
 pub fn ranked(suggestions: [Suggestion]) -> List<Suggestion> {
   claim is_permutation(result, suggestions)
   claim every i in 1..result.size { is_as_even(result[i - 1].split, result[i].split) }
+  claim if are_oldest_first(suggestions) { are_in_turn(result) }
 
   var sorted = List<Suggestion>()
   for done, next in suggestions {
     invariant is_permutation(sorted, suggestions[..done])
     invariant every i in 1..sorted.size { is_as_even(sorted[i - 1].split, sorted[i].split) }
+    invariant if are_oldest_first(suggestions) { are_in_turn(sorted) }
 
     place = sorted.find_where(other => next.split.comes_before(other.split)) else sorted.size
+    prove if are_oldest_first(suggestions) {
+      every it in sorted { it.number < next.number }
+    }
+
+    prove if are_oldest_first(suggestions) {
+      every i in 0..place { goes_before(sorted[i], next) }
+    }
+
+    prove every i in place..sorted.size {
+      if are_oldest_first(suggestions) { goes_before(next, sorted[i]) }
+    } by {
+      goes_before_is_transitive(next, sorted[place], sorted[i])
+    }
+
     sorted.insert(place, next)
   }
 
@@ -73,6 +103,33 @@ pub fn ranked(suggestions: [Suggestion]) -> List<Suggestion> {
 pub spec fn is_as_even(a: Split, b: Split) -> Bool {
   min(a.if_seen, a.if_unseen) * (b.if_seen + b.if_unseen)
     >= min(b.if_seen, b.if_unseen) * (a.if_seen + a.if_unseen)
+}
+
+// The more even split goes first. A tie goes to the one that's sure to rule out more, and then to
+// the older fault.
+pub spec fn goes_before(a: Suggestion, b: Suggestion) -> Bool {
+  (a_least, b_least) =
+    (min(a.split.if_seen, a.split.if_unseen), min(b.split.if_seen, b.split.if_unseen))
+  is_as_even(a.split, b.split)
+    and (not is_as_even(b.split, a.split)
+      or a_least > b_least
+      or (a_least == b_least and a.number < b.number))
+}
+
+proof fn goes_before_is_transitive(a: Suggestion, b: Suggestion, c: Suggestion) {
+  claim if goes_before(a, b) and goes_before(b, c) { goes_before(a, c) }
+}
+
+pub spec fn are_in_turn(suggestions: [Suggestion]) -> Bool {
+  every j in 0..suggestions.size {
+    every i in 0..j { goes_before(suggestions[i], suggestions[j]) }
+  }
+}
+
+pub spec fn are_oldest_first(suggestions: [Suggestion]) -> Bool {
+  every j in 0..suggestions.size {
+    every i in 0..j { suggestions[i].number < suggestions[j].number }
+  }
 }
 
 // Nobody's time is wasted: whatever they answer, some explanation is ruled out and another is left.

@@ -15,6 +15,8 @@ pub fn lists(db: State, _reader: User) -> Lists {
 }
 
 pub fn own_setups(db: State, user: User) -> List<Setup> {
+  claim every setup: Setup { result.has(setup) == promises.has_setup(db, user.id, setup) }
+
   db.setups.all().under(user.id).keys().map(key => key.1)
 }
 
@@ -29,9 +31,7 @@ pub fn team_setups(db: State, _reader: User) -> Map<Setup, List<Text>> {
 }
 
 // Gives the oldest first.
-pub fn faults(db: State, _reader: User) -> List<(FaultNumber, Fault)> {
-  db.faults.all().map(row => (row.key(), row.value()))
-}
+pub fn faults(db: State, _reader: User) -> List<(FaultNumber, Fault)> { db.faults.all().to_list() }
 
 pub fn own_faults(db: State, user: User) -> List<(FaultNumber, Fault)> {
   faults(db, user).filter(((_, saved)) => saved.author_id == user.id)

@@ -2,6 +2,7 @@
 // does, so a slip in the code can't change them too.
 import ../share/explanations { Explanation }
 import ../share/settings { Kind, Lists, SettingId, Setup }
+import ../share/splits { Suggestion }
 import ./state { FaultNumber, Reply, ReplyKey, State }
 
 // ## Lists
@@ -103,4 +104,31 @@ pub spec fn is_ruled_out_only_by(db: State, key: ReplyKey, explanation: Explanat
       (explanation.predicts(reply.setup) != reply.is_seen) == (other == key)
     }
   }
+}
+
+// ## Suggestions
+
+// The fault is open, and the remaining explanations disagree about one of this person's setups.
+pub spec fn can_help(db: State, user_id: Text, number: FaultNumber) -> Bool {
+  is_open(db, number) and any setup: Setup {
+    has_setup(db, user_id, setup) and is_disputed(db, number, setup)
+  }
+}
+
+// The suggestion is of an open fault and one of this person's setups, its counts are those of the
+// remaining explanations, and none of their other setups divides those more evenly.
+pub spec fn is_best_offer(db: State, user_id: Text, offer: Suggestion) -> Bool {
+  opaque
+
+  is_open(db, offer.number)
+    and has_setup(db, user_id, offer.split.setup)
+    and any left: List<Explanation> {
+      are_remaining(db, offer.number, left)
+        and splits.is_split_of(left, offer.split)
+        and every setup: Setup {
+          if has_setup(db, user_id, setup) {
+            splits.least_ruled_out(left, setup) <= splits.least_ruled_out(left, offer.split.setup)
+          }
+        }
+    }
 }

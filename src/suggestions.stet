@@ -1,6 +1,6 @@
 // The faults that a tester is asked to try.
 import server/backend { User }
-import ../share/settings { Lists }
+import ../share/settings { Lists, Setup }
 import ../share/splits { Split, Suggestion }
 import ./access
 import ./account
@@ -12,16 +12,50 @@ const most_shown = 20
 
 pub data Request { key number: Int, title: Text, author: Text, posted_at: Moment, split: Split }
 
+spec fn Request.offer(self) -> Suggestion { Suggestion { number: @number, split: @split } }
+
 // `requests` has the most even first, and `total` also counts those that didn't fit.
 pub data Requests { requests: List<Request>, total: Int, lists: Lists, has_setups: Bool }
 
 export query mine(user: User, db: State) -> Requests {
+  claim succeeds and promises.are_saved_lists(db, result.lists)
+
   // Nobody is asked to try a setup on which all remaining explanations agree.
   claim if succeeds {
     every it in result.requests { promises.is_disputed(db, it.number, it.split.setup) }
   }
 
-  // The most even come first.
+  // Each is an open fault, with the best of the tester's own setups and its true counts.
+  claim if succeeds {
+    every it in result.requests {
+      promises.is_best_offer(db, user.id, it.offer())
+        and db.faults.row(it.number)?.title == it.title
+    }
+  }
+
+  // The page has every fault that they can help with, or else 20, each once.
+  claim if succeeds {
+    result.total == db.faults.entries().count(entry => promises.can_help(db, user.id, entry.0))
+      and result.requests.size == min(result.total, 20)
+      and result.requests.all_distinct(it => it.number)
+  }
+
+  // One is only left out if the page is full of faults that go before it.
+  claim if succeeds {
+    every number: Int {
+      if promises.can_help(db, user.id, number)
+          and every it in result.requests { it.number != number } {
+        result.requests.size == 20 and any offer: Suggestion {
+          offer.number == number
+            and promises.is_best_offer(db, user.id, offer)
+            and every it in result.requests { splits.goes_before(it.offer(), offer) }
+        }
+      }
+    }
+  }
+
+  // The most even come first, and ties are broken as `goes_before` says.
+  claim if succeeds { splits.are_in_turn(result.requests.map(it => it.offer())) }
   claim if succeeds {
     every i in 1..result.requests.size {
       splits.is_as_even(result.requests[i - 1].split, result.requests[i].split)
@@ -30,8 +64,20 @@ export query mine(user: User, db: State) -> Requests {
 
   inquiry = Inquiry(db, user)
   ranked = splits.ranked(worth_trying(db, user, inquiry))
+  requests = ranked[..min(ranked.size, most_shown)].map(it => request(db, user, it))
+  prove every at in requests.size..ranked.size {
+    promises.is_best_offer(db, user.id, ranked[at])
+      and every it in requests { splits.goes_before(it.offer(), ranked[at]) }
+  }
+
+  prove every number: Int {
+    if promises.can_help(db, user.id, number) and every it in requests { it.number != number } {
+      any at in requests.size..ranked.size { ranked[at].number == number }
+    }
+  }
+
   Requests {
-    requests: ranked[..min(ranked.size, most_shown)].map(it => request(db, user, it)),
+    requests,
     total: ranked.size,
     lists: inquiry.lists,
     has_setups: not access.own_setups(db, user).is_empty(),
@@ -42,13 +88,48 @@ export query mine(user: User, db: State) -> Requests {
 fn worth_trying(db: State, user: User, inquiry: Inquiry) -> List<Suggestion> {
   proved require promises.are_saved_lists(db, inquiry.lists)
   claim every it in result { promises.is_disputed(db, it.number, it.split.setup) }
+  claim every it in result { promises.is_best_offer(db, user.id, it) }
+  claim every number: Int {
+    if promises.can_help(db, user.id, number) {
+      any it in result { it.number == number }
+    }
+  }
+
+  claim result.size == db.faults.entries().count(entry => promises.can_help(db, user.id, entry.0))
+  claim splits.are_oldest_first(result)
 
   setups = access.own_setups(db, user)
-  access.faults(db, user).filter_map(((number, fault)) => {
-    if fault.closure is not none { return none }
-    left = inquiry.remaining(db, user, number)
-    Suggestion { number, split: try splits.best_split(left, setups) }
-  })
+  faults = access.faults(db, user)
+  var offers = List<Suggestion>()
+  for done, (number, fault) in faults {
+    invariant offers.map(it => it.number)
+      == faults[..done].map(it => it.0).filter(it => promises.can_help(db, user.id, it))
+
+    if fault.closure is not none { continue }
+    offers.push(best_offer(db, user, inquiry, setups, number) else continue)
+  }
+
+  offers
+}
+
+fn best_offer(
+  db: State,
+  user: User,
+  inquiry: Inquiry,
+  setups: [Setup],
+  number: Int,
+) -> Suggestion? {
+  proved require promises.are_saved_lists(db, inquiry.lists) and promises.is_open(db, number)
+  proved require every setup: Setup { setups.has(setup) == promises.has_setup(db, user.id, setup) }
+  claim (result is not none) == promises.can_help(db, user.id, number)
+  claim if result is some(offer) {
+    offer.number == number
+      and promises.is_best_offer(db, user.id, offer)
+      and promises.is_disputed(db, number, offer.split.setup)
+  }
+
+  left = inquiry.remaining(db, user, number)
+  Suggestion { number, split: try splits.best_split(left, setups) }
 }
 
 fn request(db: State, user: User, suggestion: Suggestion) -> Request {
