@@ -35,9 +35,12 @@ pub fn best(db: State, user: User, left: [Explanation]) -> List<NextTrial> {
 
 // The lists can make thousands of setups, but a few explanations can't tell most of them apart. So
 // this combines the settings that the first few name with one other from each list. If any setup
-// divides those explanations, one of these does.
+// that somebody could add divides the explanations, one of these does.
 fn setups_to_consider(lists: Lists, left: [Explanation]) -> List<Setup> {
-  named = left[..min(left.size, 6)].flat_map(explanation => explanation.ids())
+  // No new setup can have a retired setting, so an explanation that names one is no guide.
+  retired = Set.of(lists.settings.filter(it => it.is_retired).map(it => it.id))
+  guides = left.filter(explanation => not explanation.ids().any(id => retired.has(id)))
+  named = guides[..min(guides.size, 6)].flat_map(explanation => explanation.ids())
   var setups = List<Setup>()
   for browser in worth_varying(lists, :browser, named) {
     for device in worth_varying(lists, :device, named) {

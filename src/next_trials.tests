@@ -1,13 +1,17 @@
+import calls { Seen }
 import test_tabs { css }
 import server/scenarios
 import ../share/explanations {
   SetupNumber, left_after, numbered_setup, on, sample_lists, setting_id,
 }
+import ../share/settings { Setting }
+import ./account { signed_in }
 import ./main { play }
 import ./people { invited }
 import ./setups
 import ./team { admin_with_lists, page_of, post, reply, tester }
 import ./lists
+import ./replies
 
 test "a fault's page names the people whose setups would reveal the most"
     with scenarios, test_tabs {
@@ -60,6 +64,24 @@ test "a retired setting isn't offered, even if nothing else would help" with sce
   })
 }
 
+test "a setup is offered even if the oldest settings have all been retired" with scenarios {
+  play(() => {
+    admin = signed_in("admin")
+    for version in 1..=8 { admin.send(Server.lists.add(:browser, "Edge {version}")) }
+    admin.send(Server.lists.add(:device, "Laptop"))
+    for name in ["English", "French"] { admin.send(Server.lists.add(:language, name)) }
+    for id in 1..=7 { admin.send(Server.lists.set_retired(id, true)) }
+
+    // Nobody has tried French, which is all that's left to try.
+    english = Setup { browser: 8, device: 9, language: 10 }
+    admin.send(Server.setups.add(english))
+    subject = page_of(admin, post(admin, "Login loops")).subject
+    _ = admin.send(Server.replies.add(Seen.of(subject), english, false, ""))
+    expect page_of(admin, 1).next_trials.map(it => it.split.setup)
+      == [Setup { ..english, language: 11 }]
+  })
+}
+
 test "only the four most telling setups are listed" with scenarios {
   play(() => {
     (admin, ann) = (admin_with_lists(), tester("ann", []))
@@ -92,4 +114,64 @@ test "the setups that are considered divide whenever any setup does" (
   (left, every_setup) = (left_after(trials), List.filled_by(12, number => numbered_setup(number)))
   expect (splits.best_split(left, setups_to_consider(sample_lists, left)) is none)
     == (splits.best_split(left, every_setup) is none)
+}
+
+// Of a list's settings, the oldest `retired` are retired, and the next `on_offer` aren't.
+data ListShape { retired: RetiredCount, on_offer: OfferCount }
+type RetiredCount = Int where 0 <= it <= 7
+type OfferCount = Int where 0 <= it <= 3
+
+test "they do so with long lists and retired settings too, and use none of those" (
+  shapes: (ListShape, ListShape, ListShape),
+  tried: List<(u8, u8, u8, Bool)>,
+) {
+  var lists = Lists { settings: [] }
+  for (kind, shape) in [
+    (Kind.browser, shapes.0),
+    (Kind.device, shapes.1),
+    (Kind.language, shapes.2),
+  ] {
+    for i in 0..(shape.retired + shape.on_offer) {
+      lists.settings.push(Setting {
+        id: lists.settings.size,
+        kind,
+        name: "",
+        is_retired: i < shape.retired,
+      })
+    }
+  }
+
+  // A reply can be about a retired setting. These count from the newest, which small numbers favor.
+  ids = Kind.all.map(kind => lists.of_kind(kind).reversed().map(it => it.id))
+  if ids.any(list => list.is_empty()) { return }
+  trials = tried[..min(tried.size, 4)].map(((browser, device, language, is_seen)) => {
+    setup = Setup {
+      browser: ids[0][browser % ids[0].size],
+      device: ids[1][device % ids[1].size],
+      language: ids[2][language % ids[2].size],
+    }
+
+    explanations.Trial { setup, is_seen }
+  })
+
+  var on_offer = List<Setup>()
+  for browser in ids[0][..shapes.0.on_offer] {
+    for device in ids[1][..shapes.1.on_offer] {
+      for language in ids[2][..shapes.2.on_offer] {
+        on_offer.push(Setup { browser, device, language })
+      }
+    }
+  }
+
+  // Then the team tries each setup that's offered and never sees the fault, until none is left.
+  var left = explanations.remaining(explanations.candidates(lists), trials)
+  loop {
+    considered = setups_to_consider(lists, left)
+    expect considered.all(setup => on_offer.has(setup))
+    offered = splits.best_split(left, considered) else break
+    left =
+      explanations.remaining(left, [explanations.Trial { setup: offered.setup, is_seen: false }])
+  }
+
+  expect splits.best_split(left, on_offer) is none
 }
