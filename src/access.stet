@@ -22,8 +22,25 @@ pub fn own_setups(db: State, user: User) -> List<Setup> {
 
 // Gives the ids of the people who have each setup, leaving out those who have left the team.
 pub fn team_setups(db: State, _reader: User) -> Map<Setup, List<Text>> {
+  claim every setup, ids in result {
+    not ids.is_empty() and every id: Text { ids.has(id) == promises.can_try(db, id, setup) }
+  }
+
+  claim every setup: Setup {
+    if promises.team_has(db, setup) { result.has(setup) }
+  }
+
   var owners = Map<Setup, List<Text>>()
-  for (owner_id, setup) in db.setups.all().keys() {
+  keys = db.setups.all().keys()
+  for done, (owner_id, setup) in keys {
+    invariant every it, ids in owners {
+      not ids.is_empty() and every id in ids { promises.can_try(db, id, it) }
+    }
+
+    invariant every (id, it) in keys[..done] {
+      if promises.can_try(db, id, it) { owners.get(it) is some(ids) and ids.has(id) }
+    }
+
     if not db.departures.has(owner_id) { owners.get_or_insert(setup, []).push(owner_id) }
   }
 

@@ -65,6 +65,16 @@ export query show(user: User, db: State, number: Int) -> FaultPage {
     every next in result.next_trials { promises.is_disputed(db, number, next.split.setup) }
   }
 
+  // An open fault's page names the people who can tell most. A closed one asks nobody.
+  claim if succeeds {
+    if promises.is_open(db, number) {
+      next_trials.are_most_telling(db, result.remaining, result.next_trials)
+        and are_own_setups(db, user.id, result.remaining, result.own_setups)
+    } else {
+      result.next_trials.is_empty() and result.own_setups.is_empty()
+    }
+  }
+
   fault = access.fault(db, user, number)
   inquiry = Inquiry(db, user)
   remaining = inquiry.remaining(db, user, number)
@@ -92,8 +102,23 @@ fn shown_closure(db: State, closure: Closure) -> ShownClosure {
   ShownClosure { closer: account.name_of(db, closer_id), closed_at, outcome, note }
 }
 
+// These are just this person's setups, and each that would help has its true counts.
+spec fn are_own_setups(db: State, user_id: Text, left: [Explanation], shown: [OwnSetup]) -> Bool {
+  (every setup: Setup {
+    promises.has_setup(db, user_id, setup) == any own in shown { own.setup == setup }
+  })
+    and every own in shown {
+      if own.split is some(split) {
+        split.setup == own.setup and splits.is_split_of(left, split)
+      } else {
+        not splits.divides(left, own.setup)
+      }
+    }
+}
+
 fn own_setups(db: State, user: User, number: Int, remaining: [Explanation]) -> List<OwnSetup> {
   claim every own in result { own.split is none or splits.divides(remaining, own.setup) }
+  claim are_own_setups(db, user.id, remaining, result)
 
   access.own_setups(db, user).map(setup => OwnSetup {
     setup,

@@ -132,3 +132,24 @@ pub spec fn is_best_offer(db: State, user_id: Text, offer: Suggestion) -> Bool {
         }
     }
 }
+
+// ## Who can help
+
+// This person has the setup, and hasn't left the team.
+pub spec fn can_try(db: State, user_id: Text, setup: Setup) -> Bool {
+  has_setup(db, user_id, setup) and db.departures.row(user_id) is none
+}
+
+pub spec fn team_has(db: State, setup: Setup) -> Bool {
+  any user_id: Text { can_try(db, user_id, setup) }
+}
+
+pub spec fn name_of(db: State, user_id: Text) -> Text { db.names.row(user_id) else "" }
+
+// These are the names of everyone who can try the setup, and of nobody else.
+pub spec fn are_owners(db: State, setup: Setup, names: [Text]) -> Bool {
+  every name: Text {
+    names.has(name)
+      == any user_id: Text { can_try(db, user_id, setup) and name_of(db, user_id) == name }
+  }
+}
