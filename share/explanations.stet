@@ -162,6 +162,8 @@ pub fn ruled_out_alone(among: [Explanation], trials: [Trial], position: Int) -> 
         and every i in 0..trials.size { explanation.agrees_with(trials[i]) == (i != position) })
   }
 
+  claim if among.all_distinct(it => it) { result.all_distinct(it => it) }
+
   against = among.filter(explanation => not explanation.agrees_with(trials[position]))
   remaining(remaining(against, trials[..position]), trials[position + 1..])
 }

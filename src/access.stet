@@ -86,6 +86,8 @@ pub fn replies(db: State, _reader: User, number: FaultNumber) -> List<(ReplyKey,
     if key.0 == number and db.replies.row(key) is some(reply) { result.has((key, reply)) }
   }
 
+  claim result.all_distinct(it => it.0)
+
   db.replies.all().under(number).to_list()
 }
 

@@ -1,10 +1,12 @@
 // The list of all faults.
 import fields
 import server/backend { User }
+import ../share/explanations { Explanation }
 import ./access
 import ./account
 import ./faults { Outcome }
 import ./inquiry { Inquiry }
+import ./promises
 import ./state { Fault, State }
 
 pub type Progress = not_seen | narrowing | one_left | none_fit
@@ -23,8 +25,21 @@ pub data BoardRow {
 
 pub BoardRow is fields.Fields
 
+// The row counts the explanations that remain, and says that nothing fits just when nothing does.
+spec fn is_true_row(db: State, row: BoardRow) -> Bool {
+  promises.leaves(db, row.number, row.left)
+    and (row.progress == :none_fit)
+      == every it: Explanation { not promises.fits(db, row.number, it) }
+}
+
 // Gives either the open faults or the closed ones, newest first.
 export query rows(user: User, db: State, is_closed: Bool = false) -> List<BoardRow> {
+  claim succeeds and every row in result { is_true_row(db, row) }
+  claim succeeds and every number: Int {
+    (any row in result { row.number == number })
+      == (db.faults.row(number) is some(fault) and (fault.closure is not none) == is_closed)
+  }
+
   to_rows(
     db,
     user,
@@ -34,10 +49,25 @@ export query rows(user: User, db: State, is_closed: Bool = false) -> List<BoardR
 
 // The open faults that the user posted.
 export query mine(user: User, db: State) -> List<BoardRow> {
+  claim succeeds and every row in result { is_true_row(db, row) }
+  claim succeeds and every number: Int {
+    (any row in result { row.number == number })
+      == (promises.is_open(db, number) and db.faults.row(number)?.author_id == user.id)
+  }
+
   to_rows(db, user, access.own_faults(db, user).filter(((_, fault)) => fault.closure is none))
 }
 
 fn to_rows(db: State, user: User, wanted: [(Int, Fault)]) -> List<BoardRow> {
+  claim every row in result { is_true_row(db, row) }
+  claim every row in result {
+    any (number, _) in wanted { row.number == number }
+  }
+
+  claim every (number, _) in wanted {
+    any row in result { row.number == number }
+  }
+
   inquiry = Inquiry(db, user)
   wanted.reversed().map(((number, fault)) => {
     trials = access.trials(db, user, number)

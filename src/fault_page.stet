@@ -75,6 +75,8 @@ export query show(user: User, db: State, number: Int) -> FaultPage {
     }
   }
 
+  claim if succeeds { is_true_log(db, user.id, number, result.replies) }
+
   fault = access.fault(db, user, number)
   inquiry = Inquiry(db, user)
   remaining = inquiry.remaining(db, user, number)
@@ -127,6 +129,29 @@ fn own_setups(db: State, user: User, number: Int, remaining: [Explanation]) -> L
   })
 }
 
+// The log has each saved reply once, as it was saved. It offers Withdraw to just its author, and
+// says how many explanations that would bring back. It's only said to rule out what it disagrees
+// with.
+spec fn is_true_log(db: State, user_id: Text, number: Int, log: [ShownReply]) -> Bool {
+  log.all_distinct(it => it.id)
+    and (every it in log { is_true_entry(db, user_id, number, it) })
+    and every id: Text {
+      if db.replies.row((number, id)) is not none {
+        any it in log { it.id == id }
+      }
+    }
+}
+
+spec fn is_true_entry(db: State, user_id: Text, number: Int, shown: ShownReply) -> Bool {
+  db.replies.row((number, shown.id)) is some(saved)
+    and (shown.trial.setup, shown.trial.is_seen, shown.note)
+      == (saved.setup, saved.is_seen, saved.note)
+    and shown.author == promises.name_of(db, saved.author_id)
+    and shown.may_withdraw == (saved.author_id == user_id)
+    and promises.would_restore(db, (number, shown.id), shown.would_restore)
+    and every it in shown.ruled_out { it.predicts(saved.setup) != saved.is_seen }
+}
+
 // Tells the story of the current replies, as if no other had ever been made.
 fn shown_replies(
   db: State,
@@ -134,13 +159,30 @@ fn shown_replies(
   number: Int,
   candidates: [Explanation],
 ) -> List<ShownReply> {
+  proved require candidates.all_distinct(it => it)
+  proved require every it: Explanation { candidates.has(it) == promises.is_allowed(db, it) }
+  claim is_true_log(db, user.id, number, result)
+
   replies = access.replies(db, user, number)
   trials = replies.map(((_, reply)) => reply.trial())
   var shown = List<ShownReply>(), left: List<Explanation> = candidates
   for position, ((_, id), reply) in replies {
+    invariant shown.map(it => it.id) == replies[..position].map(it => it.0.1)
+    invariant every it in shown { is_true_entry(db, user.id, number, it) }
+    invariant left.all_distinct(it => it)
+    invariant every it: Explanation {
+      left.has(it) == (candidates.has(it) and every i in 0..position { it.agrees_with(trials[i]) })
+    }
+
     trial = trials[position]
     ruled_out = left.filter(explanation => not explanation.agrees_with(trial))
     left = explanations.remaining(left, [trial])
+    restored = explanations.ruled_out_alone(ruled_out, trials, position)
+    prove every it: Explanation {
+      restored.has(it) == promises.is_ruled_out_only_by(db, (number, id), it)
+    }
+
+    prove promises.would_restore(db, (number, id), restored.size)
     shown.push(ShownReply {
       id,
       author: account.name_of(db, reply.author_id),
@@ -148,7 +190,7 @@ fn shown_replies(
       trial,
       note: reply.note,
       left: left.size,
-      would_restore: explanations.ruled_out_alone(ruled_out, trials, position).size,
+      would_restore: restored.size,
       ruled_out,
       may_withdraw: access.may_withdraw(user, reply),
     })

@@ -106,6 +106,15 @@ pub spec fn is_ruled_out_only_by(db: State, key: ReplyKey, explanation: Explanat
   }
 }
 
+// Withdrawing this reply would bring back this many explanations.
+pub spec fn would_restore(db: State, key: ReplyKey, count: Int) -> Bool {
+  any back: List<Explanation> {
+    back.size == count
+      and back.all_distinct(it => it)
+      and every it: Explanation { back.has(it) == is_ruled_out_only_by(db, key, it) }
+  }
+}
+
 // ## Suggestions
 
 // The fault is open, and the remaining explanations disagree about one of this person's setups.
