@@ -77,6 +77,9 @@ export query show(user: User, db: State, number: Int) -> FaultPage {
 
   claim if succeeds { is_true_log(db, user.id, number, result.replies) }
 
+  // The map fills each square that no reply is said to have ruled out, so none can be missed.
+  claim if succeeds { rules_out_the_rest(db, number, result.replies) }
+
   fault = access.fault(db, user, number)
   inquiry = Inquiry(db, user)
   remaining = inquiry.remaining(db, user, number)
@@ -152,6 +155,14 @@ spec fn is_true_entry(db: State, user_id: Text, number: Int, shown: ShownReply) 
     and every it in shown.ruled_out { it.predicts(saved.setup) != saved.is_seen }
 }
 
+spec fn rules_out_the_rest(db: State, number: Int, log: [ShownReply]) -> Bool {
+  every it: Explanation {
+    if promises.is_allowed(db, it) {
+      promises.fits(db, number, it) != any reply in log { reply.ruled_out.has(it) }
+    }
+  }
+}
+
 // Tells the story of the current replies, as if no other had ever been made.
 fn shown_replies(
   db: State,
@@ -162,6 +173,7 @@ fn shown_replies(
   proved require candidates.all_distinct(it => it)
   proved require every it: Explanation { candidates.has(it) == promises.is_allowed(db, it) }
   claim is_true_log(db, user.id, number, result)
+  claim rules_out_the_rest(db, number, result)
 
   replies = access.replies(db, user, number)
   trials = replies.map(((_, reply)) => reply.trial())
@@ -169,6 +181,10 @@ fn shown_replies(
   for position, ((_, id), reply) in replies {
     invariant shown.map(it => it.id) == replies[..position].map(it => it.0.1)
     invariant every it in shown { is_true_entry(db, user.id, number, it) }
+    invariant every it in candidates {
+      left.has(it) or any earlier in shown { earlier.ruled_out.has(it) }
+    }
+
     invariant left.all_distinct(it => it)
     invariant every it: Explanation {
       left.has(it) == (candidates.has(it) and every i in 0..position { it.agrees_with(trials[i]) })
