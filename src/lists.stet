@@ -4,12 +4,10 @@ import unicode
 import server/backend { Staff, User }
 import ../share/settings { Kind, Lists, Setting, SettingId }
 import ./access
+import ./rules { max_list_size }
 import ./state { SavedSetting, State }
 
 pub type SettingName = state.SettingName
-
-// Explanations are pairs of settings, so their number grows with the square of this.
-const max_list_size = 30
 
 // `people` counts those who have the setting in a setup, so that a lead can see what isn't covered.
 pub data Coverage { setting: Setting, people: Int, is_used: Bool }
@@ -38,8 +36,15 @@ export mutation add(_: Staff, edit db: State, kind: Kind, name: SettingName) {
 
 // Gives a new team something to start from.
 export mutation add_common(_: Staff, edit db: State) {
+  // They all fit, so this needn't check for room.
+  claim if succeeds { db.settings.size() <= max_list_size }
+
   if db.settings.size() > 0 { fail calls.invalid("The lists have been started already.") }
-  for (kind, name) in common { insert(edit db, kind, name) }
+  for done, (kind, name) in common {
+    invariant db.settings.size() <= done
+
+    insert(edit db, kind, name)
+  }
 }
 
 const common: List<(Kind, SettingName)> = [

@@ -25,6 +25,16 @@ spec fn is_blank_or_saved(db: State, kind: Kind, choice: SettingId?) -> Bool {
   if choice is some(id) { db.settings.row(id)?.kind == kind } else { true }
 }
 
+pub spec fn is_on_offer(db: State, setup: Setup) -> Bool {
+  offers(db, :browser, setup.browser)
+    and offers(db, :device, setup.device)
+    and offers(db, :language, setup.language)
+}
+
+spec fn offers(db: State, kind: Kind, id: SettingId) -> Bool {
+  db.settings.row(id) is some(saved) and saved.kind == kind and not saved.is_retired
+}
+
 // ## Explanations
 
 // Each setting that the explanation names is on the right saved list.

@@ -1,10 +1,15 @@
 // What each rule about saved data means. A function here compares the State before a change with
 // the State after it, and `State.rules` gives the rule its name and enforces it.
 import server/saved_state { Tx }
+import ../share/settings { Setup }
 import ./roles { Role }
 import ./state { FaultNumber, State }
 
 pub const max_setups = 8
+pub const max_screenshots = 4
+
+// Explanations are pairs of settings, so their number grows with the square of this.
+pub const max_list_size = 30
 
 fn is_lead(tx: Tx) -> Bool { tx.role >= Role.lead.rank() }
 
@@ -25,6 +30,16 @@ pub fn lists_are_changed_by_leads(before: State, after: State, tx: Tx) -> Bool {
 pub fn settings_keep_their_kind(before: State, after: State) -> Bool {
   after.settings.all_changes(before.settings, (_, old_row, new_row) => {
     old_row is none or new_row is none or old_row?.kind == new_row?.kind
+  })
+}
+
+// This only tests a list that gains a setting, so that an overfull one can still be trimmed.
+pub fn lists_are_short(before: State, after: State) -> Bool {
+  after.settings.all_changes(before.settings, (_, old_row, new_row) => {
+    setting = new_row else return true
+    setting.is_retired
+      or old_row?.is_retired == false
+      or after.settings.count_by(it => it.on_offer, Int(setting.kind)) <= max_list_size
   })
 }
 
@@ -54,6 +69,14 @@ pub fn setups_are_listed(before: State, after: State) -> Bool {
   )
 }
 
+pub fn new_setups_have_nothing_retired(before: State, after: State) -> Bool {
+  after.setups.all_changes(before.setups, (key, _, added) => {
+    Setup { browser, device, language } = key.1
+    added is none
+      or [browser, device, language].all(id => after.settings.get(id)?.is_retired != true)
+  })
+}
+
 // ## Faults
 
 pub fn faults_are_posted_in_own_name(before: State, after: State, tx: Tx) -> Bool {
@@ -74,6 +97,14 @@ pub fn screenshots_are_changed_by_posters_or_leads(before: State, after: State, 
   is_lead(tx) or after.screenshots.all_changes(before.screenshots, (_, old_row, new_row) => {
     is_own_fault(after, old_row?.fault, tx) and is_own_fault(after, new_row?.fault, tx)
   })
+}
+
+pub fn screenshots_are_few(before: State, after: State) -> Bool {
+  after.screenshots.all_new_values(
+    before.screenshots,
+    screenshot => screenshot.fault,
+    number => after.screenshots.count_by(it => it.fault, number) <= max_screenshots,
+  )
 }
 
 fn is_own_fault(after: State, fault: FaultNumber?, tx: Tx) -> Bool {

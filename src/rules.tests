@@ -1,8 +1,10 @@
 // These tests break each rule on purpose. The mutations never do, so nothing else would notice if a
 // rule were weakened or removed.
+import server/attachments
+import server/backend_uploads { SavedFile }
 import server/saved_state
-import ../share/settings { Setup }
-import ./state { Closure, Fault, Reply, SavedSetting }
+import ../share/settings { Kind, Setup }
+import ./state { Closure, Fault, Reply, SavedSetting, Screenshot }
 
 const safari = 1
 const phone = 2
@@ -28,7 +30,14 @@ fn sample_state() -> State {
   closure = Closure { closer_id: "bo", closed_at: Moment.epoch(), outcome: :fixed, note: "" }
   sample.faults.insert(4, Fault { ..fault_by("bo"), closure })
   sample.replies.insert((1, "first"), anns_reply)
+  sample.faults.insert(5, fault_by("cy"))
+  sample.screenshots.insert("first", screenshot_of(1))
   sample
+}
+
+fn screenshot_of(fault: Int) -> Screenshot {
+  file = SavedFile { file: attachments.fake_file(), name: "a.png", media_type: "image/png" }
+  Screenshot { fault, file }
 }
 
 fn fault_by(author_id: Str) -> Fault {
@@ -70,14 +79,48 @@ test "no setting moves to another list" {
 }
 
 test "a setting that's in use isn't deleted" {
-  // The sample's reply still uses it, even if the setup goes too.
-  removes_setup = each(false, true)
+  // Either the sample's setup or its reply is enough.
+  (id, removes_setup, removes_reply) =
+    (each(safari, phone, french), each(false, true), each(false, true))
   broken = broken_by("ann", :lead, db => {
-    db.settings.remove(phone)
+    db.settings.remove(id)
     if removes_setup { db.setups.remove(("ann", anns_setup)) }
+    if removes_reply { db.replies.remove((1, "first")) }
   })
 
-  expect broken == "a setting that's in use isn't deleted"
+  expect broken
+    == if removes_setup and removes_reply {
+      none
+    } else {
+      some("a setting that's in use isn't deleted")
+    }
+}
+
+test "no list grows too long" {
+  // The sample has one setting on each list already, and a retired one doesn't count.
+  (kind, added, is_retired) = (Kind.all[each(0..3)], each(29, 30), each(false, true))
+  broken = broken_by("lee", :lead, db => {
+    for id in 100..(100 + added) {
+      db.settings.put(id, SavedSetting {
+        kind,
+        name: "Version {id}",
+        is_retired: is_retired and id == 100,
+      })
+    }
+  })
+
+  expect broken
+    == if added == 30 and not is_retired { some("no list grows too long") } else { none }
+}
+
+test "a new setup has no retired setting" {
+  (id, adds_setup) = (each(safari, phone, french), each(false, true))
+  broken = broken_by("lee", :lead, db => {
+    _ = db.settings.update(id, setting => { setting.is_retired = true })
+    if adds_setup { db.setups.put(("lee", anns_setup), Moment.epoch()) }
+  })
+
+  expect broken == if adds_setup { some("a new setup has no retired setting") } else { none }
 }
 
 test "only its owner adds or removes a setup" {
@@ -101,7 +144,12 @@ test "nobody has too many setups" {
 }
 
 test "a setup is chosen from the lists" {
-  odd = Setup { ..anns_setup, device: each(safari, 99) }
+  odd = each(
+    Setup { ..anns_setup, browser: french },
+    Setup { ..anns_setup, device: safari },
+    Setup { ..anns_setup, language: phone },
+    Setup { ..anns_setup, device: 99 },
+  )
   expect broken_by("ann", db => db.setups.put(("ann", odd), Moment.epoch()))
     == "a setup is chosen from the lists"
 }
@@ -124,6 +172,40 @@ test "only its poster or a lead changes a fault" {
   expect broken_by("lee", :lead, db => db.faults.put(1, edited)) is none
   expect broken_by("ann", db => db.faults.put(1, edited))
     == "only its poster or a lead changes a fault"
+}
+
+const not_their_screenshot = "only its poster or a lead changes a fault's screenshots"
+
+test "only its poster or a lead adds, replaces or removes a screenshot" {
+  (user_id, role, broken) = each<(Text, Role, Text?)>(
+    ("bo", Role.tester, none),
+    ("lee", Role.lead, none),
+    ("cy", Role.tester, some(not_their_screenshot)),
+    ("", Role.tester, some(not_their_screenshot)),
+  )
+
+  renamed = Screenshot { fault: 1, file: SavedFile { ..screenshot_of(1).file, name: "b.png" } }
+  expect broken_by(user_id, role, db => db.screenshots.put("new", screenshot_of(1))) == broken
+  expect broken_by(user_id, role, db => db.screenshots.put("first", renamed)) == broken
+  expect broken_by(user_id, role, db => db.screenshots.remove("first")) == broken
+}
+
+test "a tester can't move a screenshot to a colleague's fault, or from one" {
+  expect broken_by("bo", db => db.screenshots.put("first", screenshot_of(3))) is none
+  expect broken_by(each("bo", "cy"), db => db.screenshots.put("first", screenshot_of(5)))
+    == not_their_screenshot
+  expect broken_by("bo", db => db.screenshots.put("new", screenshot_of(99))) == not_their_screenshot
+}
+
+test "no fault has too many screenshots" {
+  // Fault 1 has one already, and fault 3 has none.
+  (number, added) = (each(1, 3), each(3, 4))
+  broken = broken_by("lee", :lead, db => {
+    for i in 0..added { db.screenshots.put("new {i}", screenshot_of(number)) }
+  })
+
+  expect broken
+    == if (number, added) == (1, 4) { some("no fault has too many screenshots") } else { none }
 }
 
 test "only an open fault gets replies" {

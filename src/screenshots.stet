@@ -4,9 +4,8 @@ import server/backend { After, Request, Tx, User }
 import server/backend_uploads { SavedFile }
 import server/http
 import ./access
+import ./rules { max_screenshots }
 import ./state { database, Screenshot, State }
-
-const max_per_fault = 4
 
 data NewScreenshot { number: Int, picture: calls.Upload<5_000_000> }
 
@@ -17,8 +16,8 @@ NewScreenshot is backend_uploads.Change {
       fail calls.invalid("Choose a PNG, JPEG, GIF or WebP picture.")
     }
 
-    if db.screenshots.count_by(it => it.fault, @number) >= max_per_fault {
-      fail calls.invalid("A fault can have up to {max_per_fault} screenshots.")
+    if db.screenshots.count_by(it => it.fault, @number) >= max_screenshots {
+      fail calls.invalid("A fault can have up to {max_screenshots} screenshots.")
     }
 
     db.screenshots.insert(tx.new_id(), Screenshot { fault: @number, file })

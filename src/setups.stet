@@ -3,6 +3,7 @@ import calls
 import server/backend { Tx, User }
 import ../share/settings { Setup }
 import ./access
+import ./promises
 import ./rules { max_setups }
 import ./state { State }
 
@@ -10,6 +11,14 @@ export query mine(user: User, db: State) -> List<Setup> { access.own_setups(db, 
 
 // allow(mass-assignment): the caller chooses all three settings, and a setup has nothing else.
 export mutation add(user: User, edit db: State, edit tx: Tx, setup: Setup) {
+  // Every valid setup is accepted, and it's the only one that changes.
+  claim succeeds
+    == (promises.is_on_offer(old db, setup)
+      and not promises.has_setup(old db, user.id, setup)
+      and (old db).setups.count_in(:under(user.id)) < 8)
+  claim if succeeds { promises.has_setup(db, user.id, setup) }
+  claim db.setups.differs_only_at((old db).setups, (user.id, setup))
+
   if not db.is_listed(setup) or setup.ids().any(id => db.settings.get(id)?.is_retired == true) {
     fail calls.invalid("One of those settings isn't on its list any more. Choose again.")
   }
@@ -25,5 +34,9 @@ export mutation add(user: User, edit db: State, edit tx: Tx, setup: Setup) {
 // The replies that were made on it stay, since they still say what happened there.
 // allow(mass-assignment): it only names the row to remove.
 export mutation remove(user: User, edit db: State, setup: Setup) {
+  claim succeeds and not promises.has_setup(db, user.id, setup)
+  claim db.setups.differs_only_at((old db).setups, (user.id, setup))
+  claim identical(db, State { ..old db, setups: db.setups })
+
   db.setups.remove((user.id, setup))
 }

@@ -131,7 +131,18 @@ pub fn State.is_listed(self, setup: Setup) -> Bool {
 }
 
 pub fn State.uses_setting(self, id: SettingId) -> Bool {
+  // A rule rests on this, so it's tied to the rows themselves, and not just to their indexes.
+  claim result
+    == ((any key: SetupKey { @setups.row(key) is not none and includes(key.1, id) })
+      or any key: ReplyKey {
+        @replies.row(key) is some(reply) and includes(reply.setup, id)
+      })
+
   @setups.count_by(it => it.setting, id) > 0 or @replies.count_by(it => it.setting, id) > 0
+}
+
+spec fn includes(setup: Setup, id: SettingId) -> Bool {
+  id == setup.browser or id == setup.device or id == setup.language
 }
 
 pub const database = saved_state.Database<State>.new()
@@ -177,6 +188,10 @@ pub State is saved_state.Stored {
     kept_same_kind = tx.keeps_rule("no setting moves to another list", same_kind)
     proved require kept_same_kind
 
+    short_lists = rules.lists_are_short(before, after)
+    kept_short_lists = tx.keeps_rule("no list grows too long", short_lists)
+    proved require kept_short_lists
+
     own_setups = rules.setups_are_own(before, after, tx)
     kept_own_setups = tx.keeps_rule("only its owner adds or removes a setup", own_setups)
     proved require kept_own_setups
@@ -184,6 +199,10 @@ pub State is saved_state.Stored {
     few_setups = rules.setups_are_few(before, after)
     kept_few_setups = tx.keeps_rule("nobody has too many setups", few_setups)
     proved require kept_few_setups
+
+    on_offer = rules.new_setups_have_nothing_retired(before, after)
+    kept_on_offer = tx.keeps_rule("a new setup has no retired setting", on_offer)
+    proved require kept_on_offer
 
     own_faults = rules.faults_are_posted_in_own_name(before, after, tx)
     kept_own_faults = tx.keeps_rule("nobody posts in someone else's name", own_faults)
@@ -201,6 +220,10 @@ pub State is saved_state.Stored {
     kept_pictures =
       tx.keeps_rule("only its poster or a lead changes a fault's screenshots", pictures)
     proved require kept_pictures
+
+    few_pictures = rules.screenshots_are_few(before, after)
+    kept_few_pictures = tx.keeps_rule("no fault has too many screenshots", few_pictures)
+    proved require kept_few_pictures
 
     while_open = rules.replies_are_to_open_faults(before, after)
     kept_while_open = tx.keeps_rule("only an open fault gets replies", while_open)
