@@ -1,0 +1,296 @@
+// Plays random days on the board, on which anyone may try anything. The server has to accept just
+// the steps that the model does, and after each one every screen has to agree with the model.
+import calls { CallError, Edit, Seen }
+import random
+import server/scenarios { TestClient, kill, start }
+import ../share/settings { Kind, Setup }
+import ../share/splits { Split }
+import ./account { signed_in }
+import ./board { BoardRow, Progress }
+import ./fault_page { FaultPage }
+import ./faults { Report, Subject, Version }
+import ./lists
+import ./main { play }
+import ./model { Cause, Model, Person, Said, Step, has, least, parts, shows }
+import ./people { invited }
+import ./replies
+import ./setups
+import ./suggestions
+import ./team { admin_with_lists, page_of }
+
+// ## Sending a step
+
+const report = Report { title: "Login loops", steps: "Sign in." }
+
+// Each list is in the order of `Person`. The admin's id is never sent.
+pub data Team { clients: List<TestClient>, ids: List<Text> }
+
+pub fn new_team() -> Team {
+  (admin, (ann, ann_id), (bo, bo_id)) = (admin_with_lists(), invited("ann"), invited("bo"))
+  Team { clients: [admin, ann, bo], ids: ["", ann_id, bo_id] }
+}
+
+// Returns false if the server refuses the step. It mustn't crash, or leave it to a rule to refuse.
+pub fn Team.accepts(self, person: Person, step: Step) -> Bool {
+  @send(@clients[Int(person)], step) catch e {
+    expect e.kind is :invalid | :forbidden | :not_found | :signed_out
+    return false
+  }
+
+  true
+}
+
+fn Team.send(self, client: TestClient, step: Step) fails CallError {
+  match step {
+    :add_setting(kind, name) => client.send(Server.lists.add(kind, name))
+    :rename(setting, name) =>
+      _ = client.send(Server.lists.rename(setting.id, Edit.of(setting.name, name)))
+    :set_retired(id, is_retired) => client.send(Server.lists.set_retired(id, is_retired))
+    :delete_setting(setting) => client.send(Server.lists.delete(Seen.of(setting)))
+    :add_setup(setup) => client.send(Server.setups.add(setup))
+    :remove_setup(setup) => client.send(Server.setups.remove(setup))
+    :post(seen_on) => _ = client.send(Server.faults.post(seen_on, report))
+    :reply(Said { number, setup, is_seen, note, .. }) => {
+      _ = client.send(Server.replies.add(Seen.of(Subject { number, report }), setup, is_seen, note))
+    }
+    :withdraw(said) => client.send(Server.replies.withdraw(said.number, @id_of(said)))
+    :close(number, revision) =>
+      client.send(Server.faults.close(Seen.of(Version { number, revision }), :fixed, ""))
+    :reopen(number, revision) =>
+      client.send(Server.faults.reopen(Seen.of(Version { number, revision })))
+    :set_disabled(other, is_disabled) =>
+      client.send(Server.people.set_disabled(@ids[Int(other)], is_disabled))
+  }
+}
+
+fn Team.id_of(self, said: Said) -> Text {
+  page_of(@clients[0], said.number).replies
+      .first_where(it => it.author == said.author.shown_name and it.trial.setup == said.setup)?.id
+    else "gone"
+}
+
+// ## Comparing the screens
+
+pub fn Team.check_screens(self, model: Model, person: Person) {
+  reader = @clients[Int(person)]
+  for number in 1..=model.faults.size {
+    page = page_of(reader, number)
+    check_explanations(page, model, person, number)
+    check_who_is_asked(page, model, person, number)
+  }
+
+  check_board(reader, model, person)
+  check_requests(reader, model, person)
+  expect reader.send(Server.setups.mine()) == model.setups_of(person)
+  expect reader.send(Server.lists.coverage()).map(it => (it.setting, it.people, it.is_used))
+    == model.settings.map(setting => {
+      people = Person.all.count(
+        owner => not model.disabled.has(owner)
+          and model.setups_of(owner).any(it => has(it, setting.id))
+      )
+      (setting, people, model.uses(setting.id))
+    })
+}
+
+fn check_explanations(page: FaultPage, model: Model, person: Person, number: Int) {
+  (left, log) = (model.causes_left(number), model.replies_to(number))
+  expect page.remaining.map(it => it.describe(page.lists)).sorted() == model.names(left)
+  expect page.candidate_count == model.causes_fitting([]).size
+  expect page.may_change == (person == :admin or person == model.faults[number - 1].poster)
+  expect page.replies.map(
+    it => (it.author, it.trial.setup, it.trial.is_seen, it.note, it.may_withdraw)
+  )
+    == log.map(
+      it => (Text(it.author.shown_name), it.setup, it.is_seen, it.note, it.author == person)
+    )
+  for i, shown in page.replies {
+    (before, after) = (model.causes_fitting(log[..i]), model.causes_fitting(log[..i + 1]))
+    expect shown.ruled_out.map(it => it.describe(page.lists)).sorted()
+      == model.names(before.filter(it => not after.has(it)))
+    expect shown.left == after.size
+    expect shown.would_restore == model.causes_fitting(log[..i] + log[i + 1..]).size - left.size
+  }
+}
+
+fn counts(split: Split) -> (Int, Int) { (split.if_seen, split.if_unseen) }
+
+fn check_who_is_asked(page: FaultPage, model: Model, person: Person, number: Int) {
+  expect (page.closure is not none) == model.faults[number - 1].is_closed
+  if page.closure is not none {
+    expect page.own_setups.is_empty() and page.next_trials.is_empty()
+    return
+  }
+
+  left = model.causes_left(number)
+  expect page.own_setups.map(it => it.setup) == model.setups_of(person)
+  for own in page.own_setups {
+    said = model.replies_to(number).filter(it => it.author == person and it.setup == own.setup)
+    expect own.was_seen == said.first()?.is_seen
+    expect own.split.map(counts)
+      == if least(left, own.setup) > 0 { some(parts(left, own.setup)) } else { none }
+  }
+
+  for next in page.next_trials {
+    expect counts(next.split) == parts(left, next.split.setup)
+    expect next.owners == model.owners(next.split.setup).map(it => Text(it.shown_name))
+  }
+
+  // The spec doesn't say which of two equally telling setups is listed.
+  helpful = Set.of(model.setups.map(it => it.1))
+    .filter(it => least(left, it) > 0 and not model.owners(it).is_empty())
+  if helpful.size > 0 {
+    best = helpful.map(it => least(left, it)).sorted().reversed()
+    expect page.next_trials.map(it => least(left, it.split.setup)) == best[..min(best.size, 4)]
+    expect page.next_trials.all(it => helpful.has(it.split.setup))
+  } else if model.setups_on_offer().any(it => least(left, it) > 0) {
+    expect page.next_trials is [only] and model.setups_on_offer().has(only.split.setup)
+  } else {
+    expect page.next_trials.is_empty()
+  }
+}
+
+fn progress_of(model: Model, number: Int) -> Progress {
+  left = model.causes_left(number).size
+  if left == 0 { return :none_fit }
+  if not model.replies_to(number).any(it => it.is_seen) { return :not_seen }
+  if left == 1 { :one_left } else { :narrowing }
+}
+
+fn check_board(reader: TestClient, model: Model, person: Person) {
+  numbers = List.filled_by(model.faults.size, i => i + 1).reversed()
+  (open, closed) = (
+    numbers.filter(it => not model.faults[it - 1].is_closed),
+    numbers.filter(it => model.faults[it - 1].is_closed),
+  )
+  check_rows(reader.send(Server.board.rows(false)), model, open)
+  check_rows(reader.send(Server.board.rows(true)), model, closed)
+  check_rows(
+    reader.send(Server.board.mine()),
+    model,
+    open.filter(it => model.faults[it - 1].poster == person),
+  )
+}
+
+fn check_rows(rows: [BoardRow], model: Model, numbers: [Int]) {
+  expect rows.map(row => row.number) == numbers
+  for row in rows {
+    (fault, left) = (model.faults[row.number - 1], model.names(model.causes_left(row.number)))
+    expect row.author == fault.poster.shown_name and (row.outcome is not none) == fault.is_closed
+    expect (row.left, row.reply_count) == (left.size, model.replies_to(row.number).size)
+    expect row.progress == progress_of(model, row.number)
+    expect row.cause == if left is [only] { only } else { "" }
+  }
+}
+
+fn check_requests(reader: TestClient, model: Model, person: Person) {
+  (asked, own) = (reader.send(Server.suggestions.mine()), model.setups_of(person))
+  expect asked.requests.map(it => (it.number, min(it.split.if_seen, it.split.if_unseen)))
+    == model.requests(person)
+  expect asked.total == asked.requests.size and asked.has_setups == (own.size > 0)
+  for it in asked.requests {
+    expect own.has(it.split.setup)
+      and counts(it.split) == parts(model.causes_left(it.number), it.split.setup)
+    expect it.author == model.faults[it.number - 1].poster.shown_name
+  }
+}
+
+// ## Choosing the steps
+
+fn pick<T: Copy>(edit rng: random.Rng, choices: [T]) -> T? {
+  if choices.is_empty() { none } else { choices[rng.below(choices.size)] }
+}
+
+// Any setting at all, so it may be retired or on the wrong list.
+fn any_setup(edit rng: random.Rng, model: Model) -> Setup {
+  ids = List.filled_by(3, i => {
+    from = model.settings.filter(it => Int(it.kind) == i or rng.below(40) == 0)
+    pick(edit rng, from)?.id else 0
+  })
+
+  Setup { browser: ids[0], device: ids[1], language: ids[2] }
+}
+
+// Most steps make sense for whoever takes them, so that a day gets somewhere.
+fn propose(edit rng: random.Rng, model: Model) -> (Person, Step)? {
+  anyone = try pick(edit rng, Person.all)
+  person = if rng.below(8) == 0 { try pick(edit rng, Person.all) } else { anyone }
+  lead = if rng.below(8) == 0 { person } else { Person.admin }
+  own = pick(edit rng, model.setups_of(anyone))
+  name = try pick<Text>(edit rng, ["Edge", "EDGE", "Opera", "Tablet", "Safari"])
+  setting = try pick(edit rng, model.settings)
+  number = 1 + rng.below(max(model.faults.size, 1))
+  match rng.below(32) {
+    0 => (lead, :add_setting(try pick(edit rng, Kind.all), name))
+    1 => (lead, :rename(setting, name))
+    2 | 3 => (lead, :set_retired(setting.id, not setting.is_retired))
+    4 => (lead, :delete_setting(setting))
+    5..=10 => (person, :add_setup(any_setup(edit rng, model)))
+    11 | 12 => (person, :remove_setup(try own))
+    13 | 14 if model.faults.size < 4 => (person, :post(if rng.below(2) == 0 { own } else { none }))
+    15..=17 => {
+      said = try pick(edit rng, model.log)
+      (if rng.below(4) == 0 { person } else { said.author }, :withdraw(said))
+    }
+    18 | 19 => {
+      fault = try model.faults.get(number - 1)
+      revision = fault.revision - Int(rng.below(8) == 0)
+      (person, if fault.is_closed { :reopen(number, revision) } else { :close(number, revision) })
+    }
+    20 => {
+      other = pick(edit rng, model.disabled) else try pick(edit rng, [Person.ann, Person.bo])
+      (lead, :set_disabled(other, not model.disabled.has(other)))
+    }
+    else => {
+      // A reply agrees with some cause that's left, but one in eight is mistaken.
+      setup = try own
+      cause: Cause = pick(edit rng, model.causes_left(number)) else []
+      is_seen = (shows(cause, setup) or model.replies_to(number).is_empty()) != (rng.below(8) == 0)
+      note = if rng.below(2) == 0 { "" } else { "A note about {name}" }
+      (person, :reply(Said { author: person, number, setup, is_seen, note }))
+    }
+  }
+}
+
+// Gives each step with whether it should be accepted, and the model after it.
+fn plan_day(seed: u64) -> List<(Person, Step, Bool, Model)> {
+  var rng = random.new(seed), model = Model {}, day = List<(Person, Step, Bool, Model)>()
+  for _ in 0..120 {
+    (person, step) = propose(edit rng, model) else continue
+    is_accepted = model.take_step(person, step)
+    day.push((person, step, is_accepted, model))
+  }
+
+  day
+}
+
+test "whatever anyone does, every screen agrees with the model" (seed: u64) with scenarios {
+  set_time_limit(5m)
+  play(() => {
+    var team = new_team()
+    for i, (person, step, is_accepted, model) in plan_day(seed) {
+      expect team.accepts(person, step) == is_accepted
+      if is_accepted and step is :set_disabled(other, false) {
+        team.clients[Int(other)] = signed_in(other.name)
+      }
+
+      if i == 60 {
+        kill()
+        start([])
+      }
+
+      readers = Person.all.filter(it => not model.disabled.has(it))
+      team.check_screens(model, readers[i % readers.size])
+    }
+  })
+}
+
+// The test above would pass if its days were too dull to get anywhere.
+test "a few days have every kind of step, accepted and refused, and every kind of progress" {
+  steps = List.filled_by(12, seed => plan_day(u64(seed))).flat_map(day => day)
+  outcomes = Set.of(steps.map(((_, step, is_accepted, _)) => (step.name, is_accepted)))
+  expect outcomes.size == 2 * 12
+  reached = steps.flat_map(
+    ((_, _, _, model)) => List.filled_by(model.faults.size, i => progress_of(model, i + 1))
+  )
+  expect Progress.all.all(it => reached.has(it))
+}

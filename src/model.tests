@@ -1,0 +1,202 @@
+// A slow, plain version of the whole board, written from SPEC.md and NOTES.md. It uses a few of the
+// app's records, and none of its functions. days.tests compares the server with it.
+import ../share/explanations { sample_lists }
+import ../share/settings { Kind, Setting, Setup }
+
+// The admin is the only one who counts as a lead.
+pub table Person | shown_name: Str {
+  admin          | "Admin"
+  ann            | "ann"
+  bo             | "bo"
+}
+
+// A step names its fault by number, and its setting by id.
+pub type Step =
+  | add_setting(Kind, Text)
+  | rename(Setting, Text)
+  | set_retired(Int, Bool)
+  | delete_setting(Setting)
+  | add_setup(Setup)
+  | remove_setup(Setup)
+  | post(Setup?)
+  | reply(Said)
+  | withdraw(Said)
+  | close(number: Int, revision: Int)
+  | reopen(number: Int, revision: Int)
+  | set_disabled(Person, Bool)
+
+pub data Said { author: Person, number: Int, setup: Setup, is_seen: Bool, note: Text = "" }
+
+pub data Posted { poster: Person, is_closed: Bool = false, revision: Int = 1 }
+
+// The ids of one or two settings.
+pub type Cause = List<Int>
+
+pub data Model {
+  settings: List<Setting> = sample_lists.settings,
+  last_id: Int = 7,
+  setups: List<(Person, Setup)> = [],
+  faults: List<Posted> = [],  // Fault 1 is first.
+  log: List<Said> = [],
+  disabled: List<Person> = [],
+}
+
+// ## Taking a step
+
+// Returns false, and changes nothing, if the step should be refused.
+pub fn Model.take_step(edit self, person: Person, step: Step) -> Bool {
+  if @disabled.has(person) or not @allows(person, step) { return false }
+  match step {
+    :add_setting(kind, name) => {
+      @last_id += 1
+      @settings.push(Setting { id: @last_id, kind, name })
+    }
+    :rename(setting, name) => for edit it in @settings {
+      if it.id == setting.id { it.name = name }
+    }
+    :set_retired(id, is_retired) => for edit it in @settings {
+      if it.id == id { it.is_retired = is_retired }
+    }
+    :delete_setting(setting) => @settings.retain(it => it.id != setting.id)
+    :add_setup(setup) => @setups.push((person, setup))
+    :remove_setup(setup) => @setups.retain(it => it != (person, setup))
+    :post(seen_on) => {
+      @faults.push(Posted { poster: person })
+      if seen_on is some(setup) {
+        @log.push(Said { author: person, number: @faults.size, setup, is_seen: true })
+      }
+    }
+    :reply(said) => @log.push(Said { ..said, author: person })
+    :withdraw(said) => @log.retain(it => not it.is_same_attempt(said))
+    :close(number, _) | :reopen(number, _) => {
+      @faults[number - 1].is_closed = step is :close(_, _)
+      @faults[number - 1].revision += 1
+    }
+    :set_disabled(other, is_disabled) => {
+      @disabled.retain(it => it != other)
+      if is_disabled { @disabled.push(other) }
+    }
+  }
+
+  true
+}
+
+fn Model.allows(self, person: Person, step: Step) -> Bool {
+  is_lead = person == :admin
+  match step {
+    :add_setting(kind, name) => is_lead and not @has_name(kind, name, except: 0)
+    :rename(setting, name) => is_lead
+      and @setting(setting.id) is not none
+      and not @has_name(setting.kind, name, except: setting.id)
+    :set_retired(id, _) => is_lead and @setting(id) is not none
+    :delete_setting(seen) =>
+      is_lead and (@setting(seen.id) is none or (@setting(seen.id) == seen and not @uses(seen.id)))
+    :add_setup(setup) => @setups_on_offer().has(setup)
+      and not @setups.has((person, setup))
+      and @setups_of(person).size < 8
+    :remove_setup(_) | :post(none) => true
+    :post(some(setup)) => @setups.has((person, setup))
+    :reply(said) => @faults.get(said.number - 1)?.is_closed == false
+      and @setups.has((person, said.setup))
+      and not @log.any(it => it.is_same_attempt(Said { ..said, author: person }))
+    :withdraw(said) => said.author == person or not @log.any(it => it.is_same_attempt(said))
+    :close(number, revision) | :reopen(number, revision) => @faults.get(number - 1) is some(fault)
+      and (is_lead or fault.poster == person)
+      and fault.revision == revision
+      and fault.is_closed == (step is :reopen(_, _))
+    :set_disabled(other, _) => is_lead and other != person
+  }
+}
+
+pub fn Said.is_same_attempt(self, other: Said) -> Bool {
+  (@author, @number, @setup) == (other.author, other.number, other.setup)
+}
+
+// ## Lists and setups
+
+fn Model.setting(self, id: Int) -> Setting? { @settings.first_where(it => it.id == id) }
+
+fn Model.has_name(self, kind: Kind, name: Str, except: Int) -> Bool {
+  @settings.any(
+    it => it.kind == kind and it.id != except and it.name.lower_ascii() == name.lower_ascii()
+  )
+}
+
+pub fn has(setup: Setup, id: Int) -> Bool { [setup.browser, setup.device, setup.language].has(id) }
+
+pub fn Model.uses(self, id: Int) -> Bool {
+  @setups.any(((_, setup)) => has(setup, id)) or @log.any(said => has(said.setup, id))
+}
+
+pub fn Model.setups_of(self, person: Person) -> List<Setup> {
+  @setups.filter(it => it.0 == person).map(it => it.1).sorted()
+}
+
+// Leaves out those who have been disabled.
+pub fn Model.owners(self, setup: Setup) -> List<Person> {
+  Person.all.filter(person => @setups.has((person, setup)) and not @disabled.has(person))
+}
+
+pub fn Model.setups_on_offer(self) -> List<Setup> {
+  ids = Kind.all.map(
+    kind => @settings.filter(it => it.kind == kind and not it.is_retired).map(it => it.id)
+  )
+  ids[0].flat_map(browser => ids[1].flat_map(device => ids[2].map(language => Setup {
+    browser,
+    device,
+    language,
+  })))
+}
+
+// ## Explanations
+
+pub fn Model.replies_to(self, number: Int) -> List<Said> {
+  @log.filter(said => said.number == number)
+}
+
+pub fn shows(cause: Cause, setup: Setup) -> Bool { cause.all(id => has(setup, id)) }
+
+pub fn Model.causes_fitting(self, replies: [Said]) -> List<Cause> {
+  var causes = List<Cause>()
+  for first in @settings {
+    causes.push([first.id])
+    for second in @settings {
+      if Int(first.kind) < Int(second.kind) { causes.push([first.id, second.id]) }
+    }
+  }
+
+  causes.filter(cause => replies.all(said => shows(cause, said.setup) == said.is_seen))
+}
+
+pub fn Model.causes_left(self, number: Int) -> List<Cause> { @causes_fitting(@replies_to(number)) }
+
+// Gives names such as "Safari + French", sorted.
+pub fn Model.names(self, causes: [Cause]) -> List<Text> {
+  causes
+    .map(cause => cause.map(id => (@setting(id) else panic("it's listed")).name).join(" + "))
+    .sorted()
+}
+
+// How many causes say that the fault shows on this setup, and how many say that it doesn't.
+pub fn parts(causes: [Cause], setup: Setup) -> (Int, Int) {
+  (causes.count(cause => shows(cause, setup)), causes.count(cause => not shows(cause, setup)))
+}
+
+pub fn least(causes: [Cause], setup: Setup) -> Int {
+  (if_seen, if_unseen) = parts(causes, setup)
+  min(if_seen, if_unseen)
+}
+
+// The faults that this person is asked about, in order, each with how many causes their best setup
+// is sure to rule out.
+pub fn Model.requests(self, person: Person) -> List<(Int, Int)> {
+  var found = List<(Int, Int)>()
+  for i, fault in @faults {
+    best = @setups_of(person).map(setup => least(@causes_left(i + 1), setup)).max() else 0
+    if best > 0 and not fault.is_closed { found.push((i + 1, best)) }
+  }
+
+  found.sorted_by(
+    ((number, best)) => (-1_000_000_000 * best / @causes_left(number).size, -best, number)
+  )
+}
