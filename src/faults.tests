@@ -5,7 +5,7 @@ import ../share/explanations { on }
 import ./account { joined }
 import ./board
 import ./main { play }
-import ./team { admin_with_lists, explanations_in, page_of, post, reply, tester }
+import ./team { Delay, admin_with_lists, explanations_in, hold_back, page_of, post, reply, tester }
 import ./people { invited }
 
 with scenarios
@@ -87,11 +87,17 @@ test "an address with no fault says so" with test_tabs {
   })
 }
 
-test "faults that are posted at once get different numbers" {
+test "faults that are posted at once get different numbers" (delays: List<Delay>) {
   play(() => {
     team = ["ann", "bo", "cy"].map(name => joined(name))
     simulate(only: [], () => {
-      expect tasks.map_index(3, i => post(team[i], "Login loops")).sorted() == [1, 2, 3]
+      numbers = tasks.map_index(3, i => {
+        hold_back(delays, i)
+        post(team[i], "Login loops")
+      })
+
+      expect numbers.sorted() == [1, 2, 3]
+      expect numbers.map(number => page_of(team[0], number).author) == ["ann", "bo", "cy"]
     })
   })
 }

@@ -4,7 +4,9 @@ import server/scenarios { TestClient, anonymous, becomes_true, wait }
 import ../share/explanations { on }
 import ./account { signed_in }
 import ./main { play }
-import ./team { admin_with_lists, explanations_in, page_of, post, reply, reply_call, tester }
+import ./team {
+  Delay, admin_with_lists, explanations_in, hold_back, page_of, post, reply, reply_call, tester,
+}
 import ./setups
 
 with scenarios
@@ -122,13 +124,17 @@ test "nobody replies on a setup that isn't theirs, or without signing in" {
   })
 }
 
-test "of replies that are sent at once, each person's first counts" {
+test "of replies that are sent at once, each person's first counts" (delays: List<Delay>) {
   play(() => {
     number = post(admin_with_lists(), "Login loops")
     team = ["ann", "bo"].map(name => tester(name, ["Safari Phone French"]))
     call = reply_call(team[0], number, "Safari Phone French", true)
     simulate(only: [], () => {
-      answers = tasks.map_index(4, i => team[i % 2].post_call(call))
+      answers = tasks.map_index(4, i => {
+        hold_back(delays, i)
+        team[i % 2].post_call(call)
+      })
+
       expect answers.count(answer => answer.contains("You've already replied")) == 2
       expect page_of(team[0], number).replies.map(it => it.author).sorted() == ["ann", "bo"]
     })

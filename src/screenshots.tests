@@ -1,9 +1,10 @@
 import codec
+import tasks
 import test_tabs { css }
 import server/scenarios { TestClient, anonymous, becomes_true }
 import ./account { joined }
 import ./main { play }
-import ./team { admin_with_lists, page_of, post, tester }
+import ./team { Delay, admin_with_lists, hold_back, page_of, post, tester }
 
 with scenarios
 
@@ -57,5 +58,23 @@ test "only its poster or a lead changes a fault's screenshots, which are a few p
     expect page_of(bo, other).screenshot_ids.is_empty()
     removing = Server.screenshots.remove(page_of(bo, number).screenshot_ids[0])
     expect bo.send(removing) fails e and e.kind is :forbidden
+  })
+}
+
+test "of six screenshots that are sent at once, four are kept" (delays: List<Delay>) {
+  play(() => {
+    ann = joined("ann")
+    number = post(ann, "Login loops")
+    simulate(only: [], () => {
+      refusals = tasks.map_index(6, i => {
+        hold_back(delays, i)
+        attach(ann, number) catch e { return some(e.message) }
+        none
+      })
+
+      expect refusals.filter_map(it => it)
+        == List.filled(2, Text("A fault can have up to 4 screenshots."))
+      expect page_of(ann, number).screenshot_ids.size == 4
+    })
   })
 }

@@ -4,7 +4,7 @@ import server/scenarios
 import ../share/explanations { numbered_setup, on, setting_id }
 import ./account { joined }
 import ./main { play }
-import ./team { admin_with_lists, tester }
+import ./team { Delay, admin_with_lists, hold_back, tester }
 
 with scenarios
 
@@ -62,11 +62,15 @@ test "removing a setup leaves a colleague's, even if it's the same" {
   })
 }
 
-test "of twelve setups that are added at once, eight are kept" {
+test "of twelve setups that are added at once, eight are kept" (delays: List<Delay>) {
   play(() => {
     (_, ann) = (admin_with_lists(), joined("ann"))
     simulate(only: [], () => {
-      replies = tasks.map_index(12, i => ann.post_call(Server.setups.add(numbered_setup(i))))
+      replies = tasks.map_index(12, i => {
+        hold_back(delays, i)
+        ann.post_call(Server.setups.add(numbered_setup(i)))
+      })
+
       expect replies.count(reply => reply.contains("You can have up to 8 setups.")) == 4
       expect ann.send(Server.setups.mine()).size == 8
     })

@@ -1,7 +1,7 @@
 // The team that most scenes start with.
 import calls { ExportCall, Seen }
 import test_tabs { BrowserTab, css }
-import server/scenarios { TestClient }
+import server/scenarios { TestClient, wait }
 import ../share/explanations { on, sample_lists }
 import ./account { joined, signed_in }
 import ./fault_page { FaultPage }
@@ -46,6 +46,15 @@ pub fn reply_call(
 
 pub fn reply(author: TestClient, number: Int, names: Str, is_seen: Bool) {
   _ = author.send(reply_call(author, number, names, is_seen))
+}
+
+// A scene with `simulate` is only run in about ten orders. So a race takes a list of these, and is
+// run with hundreds of lists, each in an order of its own.
+pub type Delay = Int where 0 <= it <= 3
+
+// Holds back one of the callers in a race, unless the list is too short to have a delay for them.
+pub fn hold_back(delays: [Delay], caller: Int) {
+  if delays.get(caller) is some(delay) and delay > 0 { wait(1ms * delay) }
 }
 
 pub fn explanations_in(tab: BrowserTab) -> List<Text> { tab.texts(css(".explanations li")) }

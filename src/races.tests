@@ -1,0 +1,121 @@
+// Several people act on one fault and one setup at the same time. What they're told has to be what
+// the model gives for some order of their calls.
+import concurrency_check { Call, Timing }
+import tasks
+import server/scenarios { wait }
+import ../share/explanations { on, sample_lists, setting_id }
+import ./days { Team, new_team }
+import ./main { play }
+import ./model { Model, Person, Said, Step }
+import ./team { page_of }
+
+// These are few, so that they often collide.
+type TesterMove = see | miss | withdraw | add_setup | remove_setup | post | close | reopen | look
+type LeadMove = close | reopen | retire | delete_setting | disable_bo | look
+type TesterMoves = List<TesterMove> where 4 <= it.size <= 8
+type LeadMoves = List<LeadMove> where it.size <= 8
+
+// Gives none for a look at the fault's page.
+fn TesterMove.step(self, author: Person) -> Step? {
+  setup = on("Firefox Phone French")
+  said = Said { author, number: 1, setup, is_seen: self == :see }
+  match self {
+    :see | :miss => Step.reply(said)
+    :withdraw => Step.withdraw(said)
+    :add_setup => Step.add_setup(setup)
+    :remove_setup => Step.remove_setup(setup)
+    :post => Step.post(setup)
+    :close => Step.close(1, 1)
+    :reopen => Step.reopen(1, 2)
+    :look => none
+  }
+}
+
+fn LeadMove.step(self) -> Step? {
+  firefox = setting_id("Firefox")
+  match self {
+    :close => Step.close(1, 1)
+    :reopen => Step.reopen(1, 2)
+    :retire => Step.set_retired(firefox, true)
+    :delete_setting => Step.delete_setting(sample_lists.settings[firefox - 1])
+    :disable_bo => Step.set_disabled(:bo, true)
+    :look => none
+  }
+}
+
+// The race starts after the first of these steps, or after a few more.
+fn run_up() -> List<(Person, Step)> {
+  setup = on("Firefox Phone French")
+  [
+    (:ann, :post(none)),
+    (:ann, :add_setup(setup)),
+    (:bo, :add_setup(setup)),
+    (:ann, :reply(Said { author: :ann, number: 1, setup, is_seen: true })),
+    (:ann, :close(1, 1)),
+  ]
+}
+
+type HeadStart = Int where 0 <= it <= 4
+
+type Answer = accepted(Bool) | shown(answers: List<Bool>, remaining: List<Text>, is_closed: Bool)
+
+fn ask(team: Team, person: Person, step: Step?) -> Answer {
+  if step is some(change) { return :accepted(team.accepts(person, change)) }
+  page = page_of(team.clients[0], 1)
+  :shown(
+    page.replies.map(it => it.trial.is_seen),
+    page.remaining.map(it => it.describe(page.lists)).sorted(),
+    page.closure is not none,
+  )
+}
+
+fn expected(edit model: Model, person: Person, step: Step?) -> Answer {
+  if step is some(change) { return :accepted(model.take_step(person, change)) }
+  :shown(
+    model.replies_to(1).map(it => it.is_seen),
+    model.names(model.causes_left(1)),
+    model.faults[0].is_closed,
+  )
+}
+
+test "calls that overlap have the results of some order" (
+  lead: LeadMoves,
+  ann: TesterMoves,
+  anns_other_tab: TesterMoves?,  // With none, it does just what her first tab does.
+  bo: TesterMoves,
+  head_start: HeadStart,
+) with scenarios {
+  set_time_limit(5m)
+  callers = [
+    (Person.admin, lead.map(it => it.step())),
+    (Person.ann, ann.map(it => it.step(:ann))),
+    (Person.ann, (anns_other_tab else ann).map(it => it.step(:ann))),
+    (Person.bo, bo.map(it => it.step(:bo))),
+  ]
+
+  play(() => {
+    team = new_team()
+    var model = Model {}
+    for (person, step) in run_up()[..1 + head_start] {
+      expect team.accepts(person, step) and model.take_step(person, step)
+    }
+
+    pace = Timing { gaps: [0s, 0s, 0s, 1ms] }
+    var calls = simulate(only: [], () => {
+      concurrency_check.merge(tasks.map(callers, ((person, steps)) => {
+        steps.map(step => concurrency_check.call((person, step), pace, it => ask(team, it.0, it.1)))
+      }))
+    })
+
+    // What's left at the end counts too.
+    wait(1s)
+    last_look: (Person, Step?) = (:admin, none)
+    calls.push(concurrency_check.call(last_look, pace, it => ask(team, it.0, it.1)))
+    expect calls.all(call => call.result is not none)
+    violation = concurrency_check.find_violation(model, calls, (edit state, call) => {
+      call.result == expected(edit state, call.request.0, call.request.1)
+    })
+
+    expect violation is none
+  })
+}
