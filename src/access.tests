@@ -1,18 +1,20 @@
-import calls { Seen }
+import calls { Edit, Seen }
 import server/access_test { Customer }
-import server/scenarios { TestClient, anonymous }
+import server/scenarios { TestClient, anonymous, as_user, checkpoint }
 import server/two_worlds
 import ../share/explanations { on }
 import ../share/settings { Kind, Setup }
-import ./account { joined, signed_in }
+import ./account { joined, mailed_code, signed_in }
 import ./main { play }
 import ./people { invited }
 import ./screenshots { attach }
 import ./setups
-import ./team { admin_with_lists, page_of, post, reply_call, tester }
+import ./team { admin_with_lists, page_of, post, reply, reply_call, tester }
 import ./lists
 import ./replies
-import ./faults { close_as_fixed }
+import ./faults { Report, close_as_fixed }
+import ./reset
+import ./fault_page
 
 // This fails if a user can see or change what's another's, or use what's only for staff. It finds
 // each export by itself, so whatever the team is meant to share is listed here.
@@ -49,6 +51,72 @@ test "only leads and admins can tell what a member's email address is" with scen
     attach(bo, number)
     close_and_reopen(bo, number)
     expect bo.send(Server.lists.add_common()) fails e and e.kind is :forbidden
+  })
+}
+
+// Ann accepts an invitation to this address, and the result is a reply that signs her in.
+fn ann_joins_as(admin: TestClient, mailbox: Str) -> scenarios.Reply {
+  (address, since) = ("{mailbox}@example.com", checkpoint())
+  admin.send(Server.people.invite("Ann", address, :tester))
+  anonymous().send(Server.reset.set_password(mailed_code(mailbox, since), "a-password"))
+  signing_in = anonymous().post_call(Server.account.sign_in(address, "a-password"))
+
+  // The outsiders try the scene's calls again, and mustn't get in with this one.
+  as_user("ann")
+    .with_login(signing_in)
+    .post_call(Server.account.change_password("a-password", "only-ann-knows"))
+}
+
+// An address is likeliest to leak where its owner is named, or where a colleague is turned away
+// from something of theirs.
+test "nor can a tester tell it from that member's faults, replies and setups" with scenarios {
+  set_time_limit(5m)
+  two_worlds.run(play, worlds => {
+    (admin, bo) = (admin_with_lists(), tester("bo", ["Safari Phone English"]))
+    signing_in = worlds.secretly_either(
+      owner: admin,
+      outsiders: [bo, anonymous()],
+      () => ann_joins_as(admin, "ann"),
+      () => ann_joins_as(admin, "amy"),
+    )
+
+    ann = as_user("ann").with_login(signing_in)
+    for names in ["Safari Phone French", "Chrome Phone French"] {
+      ann.send(Server.setups.add(on(names)))
+    }
+
+    (number, closed) = (post(ann, "Login loops"), post(ann, "Logout hangs"))
+    reply(ann, number, "Safari Phone French", true)
+    attach(ann, number)
+    close_as_fixed(ann, closed)
+
+    page = page_of(bo, number)
+    editing = Edit.of(page.subject.report, Report { ..page.subject.report, title: "Hangs" })
+    refusals = [
+      bo.post_call(Server.replies.withdraw(number, page.replies[0].id)),
+      bo.post_call(Server.screenshots.remove(page.screenshot_ids[0])),
+      bo.post_call(Server.faults.update(number, editing)),
+      bo.post_call(Server.faults.close(Seen.of(page.version), :fixed, "")),
+      bo.post_call(Server.faults.reopen(Seen.of(page_of(bo, closed).version))),
+    ]
+
+    expect refusals.all(it => it.status() == 403)
+    expect reply(bo, closed, "Safari Phone English", true) fails e and e.kind is :invalid
+    expect bo.send(Server.lists.add_common()) fails e and e.kind is :forbidden
+  })
+}
+
+test "a visitor can't tell anything about the lists, the people, their setups or a screenshot"
+    with scenarios {
+  set_time_limit(5m)
+  two_worlds.run(play, worlds => {
+    admin = signed_in("admin")
+    _ = worlds.secretly(owner: admin, outsiders: [anonymous()], () => {
+      ann = as_user("ann").with_login(ann_joins_as(admin, "ann"))
+      ann.send(Server.setups.add(new_setup(admin, "ann")))
+      attach(ann, post(ann, "Login loops"))
+      ann.post_call(Server.fault_page.show(1))
+    })
   })
 }
 
