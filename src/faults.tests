@@ -176,6 +176,16 @@ test "a late Close doesn't undo a newer Reopen" {
   })
 }
 
+test "closing a closed fault doesn't replace its outcome" {
+  play(() => {
+    ann = joined("ann")
+    close_as_fixed(ann, post(ann, "Login loops"))
+    closing = Server.faults.close(Seen.of(page_of(ann, 1).version), :duplicate, "")
+    expect ann.send(closing) fails e and e.message == "This fault is already closed."
+    expect page_of(ann, 1).closure?.outcome == :fixed
+  })
+}
+
 test "a closed fault takes no replies, but its authors can still withdraw theirs" with test_tabs {
   play(() => {
     admin = admin_with_lists()

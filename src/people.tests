@@ -58,3 +58,33 @@ test "an admin can disable another, even the first, but not themselves" with sce
     expect ann.send(Server.people.set_disabled(ann_id, true)) fails e and e.kind is :forbidden
   })
 }
+
+test "a withdrawn invitation lets nobody in, and one that's been accepted can't be withdrawn"
+    with scenarios {
+  play(() => {
+    ((lee, _), (ann, ann_id)) = (invited("lee", :lead), invited("ann"))
+    since = checkpoint()
+    lee.send(Server.people.invite("bo", "bo@example.com", :tester))
+    code = mailed_code("bo", since)
+    lee.send(Server.people.withdraw(id_of(lee, "bo")))
+    expect anonymous().send(Server.reset.set_password(code, "a-password")) fails e
+      and e.kind is :invalid
+    expect lee.send(Server.people.withdraw(ann_id)) fails e and e.kind is :invalid
+    expect lee.send(Server.people.list()).map(it => it.name).sorted() == ["Admin", "ann", "lee"]
+    expect ann.send(Server.account.my_name()) == "ann"
+  })
+}
+
+test "inviting someone again doesn't let a lead rename or demote them" with scenarios {
+  play(() => {
+    (admin, (lee, _), _) = (signed_in("admin"), invited("lee", :lead), invited("ann"))
+    admin.send(Server.people.invite("bo", "bo@example.com", :admin))
+    before = admin.send(Server.people.list())
+    for (name, code) in [("admin", "taken"), ("ann", "taken"), ("bo", "outranked")] {
+      expect lee.send(Server.people.invite("Nobody", "{name}@example.com", :tester)) fails e
+        and e.code == code
+    }
+
+    expect admin.send(Server.people.list()) == before
+  })
+}
