@@ -36,6 +36,7 @@ Setups and lists:
 - An explanation that's been ruled out is only named as ruled out, with the reply that did it.
 - Evenness is the smaller part's share, so 1 to 1 beats 6 to 17. Ties go to the fault that would lose more explanations, and then to the older one. A tester's page shows the first 20.
 - Nobody is asked about a closed fault, or one with fewer than two explanations left. Someone who has been disabled isn't named as able to help.
+- A fault's page lists up to 4 of the team's setups, the most telling first. If none of theirs would help, it offers one that somebody could add, whenever the settings that aren't retired make such a setup.
 - Anyone may reply on a setup that they weren't asked to try. To change an answer, they withdraw it and reply again. They can withdraw from a closed fault too.
 - If a fault's title or steps change while someone is trying it, their reply is stopped once, so that they can read the change. Earlier replies still count.
 - A person has up to 8 setups. Removing one keeps its replies.

@@ -11,23 +11,47 @@ Open http://127.0.0.1:8081 and sign in as that admin. Fill in **Lists**, and inv
 `stet test` runs the tests, and `stet prove` checks the proofs. Running and testing need Node 22.15 or later. A few tests need Chromium, and `stet test --scripts` needs Python too.
 
 ## What's proved
-The proofs are about the server, and take the word of Stet's store.
-- The explanations that are sent for a fault's page are exactly those that agree with every saved reply, out of all that the lists allow.
-- No setup is suggested, on a tester's page or a fault's, unless two of the remaining explanations disagree about it.
-- A tester's suggestions are in order, the most even first. That none is missing, and that each has their best setup, is proved for the functions that pick and rank them, and only tested for the query that feeds those.
-- Its author can always withdraw a reply, nobody else can, and no other reply goes with it. That brings back just the explanations that it alone had ruled out.
-- No call can forge or edit a reply, or add one to a closed fault or for a setup that isn't the caller's. None can delete a fault, post one in another's name, or change another's setups.
-- Only its poster or a lead changes a fault or its screenshots, and only a lead changes the lists. An admin counts as a lead.
+The proofs are about the server, and about its saved rows. They take the word of Stet's store and of its sign-in. They stop at what a query or a mutation returns, and say nothing of a call that panics or can't be written to disk.
+
+What's shown:
+- A fault's page is sent exactly the explanations that the saved lists allow, retired settings included, and that agree with every saved reply. Each comes once.
+- Its log has each saved reply as it was saved, with the right number for what withdrawing it would bring back. Every explanation that doesn't fit is put down to a reply that disagrees with it.
+- No setup is suggested, on a tester's page or a fault's, unless two of the remaining explanations disagree about it. The two counts beside it are those of the remaining explanations. A closed fault asks nobody.
+- A tester's page has every open fault that one of their own setups divides, or else the first 20, each with the best of their setups. The most even come first, and ties are broken as NOTES.md says.
+- A fault's page lists the team's most telling setups, up to four, with everyone who has one and isn't recorded as having left.
+- The board has just the open faults, or just the closed ones. It counts the explanations that remain, and marks a fault as having none that fits just when none does.
+
+What's accepted:
+- A reply is accepted just when the fault is open and reads as its author saw it, the setup is theirs, and they haven't replied on it already. It's saved as it was sent, and rules out just the explanations that disagree with it.
+- A fault is saved as it was posted, along with any sighting. A setup is accepted just when it's new, its settings are on offer, and its owner has fewer than 8.
+- Its author can always withdraw a reply, and no other reply goes with it. That brings back just the explanations that it alone had ruled out.
+
+What no call can do, including any that's added later:
+- Withdraw someone else's reply, forge or edit a reply, or add one to a closed fault or for a setup that isn't the caller's.
+- Delete a fault, or post one in another's name. Only its poster or a lead changes a fault or its screenshots, and an admin counts as a lead.
+- Change another's setups, or add a setup with a setting that's retired or isn't on the right list.
+- Change the lists without being a lead, move a setting to another list, or delete one that a setup or a reply uses.
+- Go over 8 setups for a person, 30 settings on offer in a list, or 4 screenshots on a fault.
+
+## What's checked at run time
+The store refuses any change that breaks one of these, but it isn't proved that no call tries to.
+- Only a lead sets someone else's name, or records that they've left.
+- No list has a name twice, and nobody has two replies about one fault on one setup.
 
 ## What's only tested
-- Everything that the page draws, including the message that nothing fits, the map and the bars.
-- The board's figures, the counts in the log of replies, and who is named as able to help. A plain model checks the log's counts and the suggestions through random replies and withdrawals.
-- That a visitor learns nothing, and that testers don't see email addresses. No table is private, since the whole team may read all of its work.
-- Stale screens, people acting at once, lost replies and crashes. test/full_size.py runs the built server with full lists and 1,000 faults.
+- Everything that the page draws and sends, including the message that nothing fits, the map and the bars.
+- The order of the log and of the board, the log's running count, which reply is the first to rule an explanation out, and the board's other figures.
+- That a setup to add is found whenever none of the team's would help and some other would, and that it has no retired setting.
+- That a valid edit, closing, reopening, screenshot or change to the lists is accepted and saved as it was sent.
+- Accounts and roles, and that disabling someone records that they've left.
+- That a visitor learns nothing, and that testers don't see email addresses. src/access.tests plays scenes twice, with different secrets, and compares what outsiders are sent. No table is private, since the whole team may read all of its work.
+- Stale screens, people acting at once, lost replies and crashes.
+
+src/days.tests compares the server with a plain model through random days of replies, withdrawals, closings and changes to the lists, setups and people. src/races.tests holds overlapping calls to the same model. Each race runs in about 200 orders with `--thorough`. test/full_size.py runs the built server with full lists and 1,000 faults.
 
 ## Finding your way
 - share/explanations.stet and share/splits.stet have the reasoning, as plain functions.
-- src/ is the server. state.stet has the saved data and names its rules, rules.stet defines them, access.stet says who may do what, and promises.stet has what the queries' claims mean. After changing a saved type, run `stet accept`.
+- src/ is the server. state.stet has the saved data and names its rules, rules.stet defines them, access.stet says who may do what, and promises.stet says what the claims mean in terms of saved rows. After changing a saved type, run `stet accept`.
 - site/ is the page, which starts in site/src/app.stet.
 
 The page uses Stet's look, data table, tabs, dialogs, toasts, tooltips, uploads and zoomable. It leaves extra/data_table for the map of explanations, which is a picture with headings on two sides and nothing to sort or filter. It leaves the combobox too, since a list of 30 settings fits a plain select.
