@@ -31,7 +31,7 @@ What no call can do, including any that's added later:
 - Delete a fault, or post one in another's name. Only its poster or a lead changes a fault or its screenshots, and an admin counts as a lead.
 - Change another's setups, or add a setup with a setting that's retired or isn't on the right list.
 - Change the lists without being a lead, move a setting to another list, or delete one that a setup or a reply uses.
-- Go over 8 setups for a person, 30 settings on offer in a list, or 4 screenshots on a fault.
+- Go over 8 setups for a person, 30 settings on offer in a list, or 4 screenshots on a fault. The rules share those numbers, and the indexes that they count by, with the code, so src/rules.tests checks them.
 
 ## What's checked at run time
 The store refuses any change that breaks one of these, but it isn't proved that no call tries to.
