@@ -63,8 +63,16 @@ export query mine(user: User, db: State) -> Requests {
   }
 
   inquiry = Inquiry(db, user)
-  ranked = splits.ranked(worth_trying(db, user, inquiry))
+  offers = worth_trying(db, user, inquiry)
+  ranked = splits.ranked(offers)
+  prove offers.all_distinct(it => it.number)
+  prove ranked.all_distinct(it => it.number) by {
+    permutation_distinct(ranked, offers, it => it.number)
+  }
+
   requests = ranked[..min(ranked.size, most_shown)].map(it => request(db, user, it))
+  prove every at in 0..requests.size { requests[at].offer() == ranked[at] }
+  prove splits.are_in_turn(requests.map(it => it.offer()))
   prove every at in requests.size..ranked.size {
     promises.is_best_offer(db, user.id, ranked[at])
       and every it in requests { splits.goes_before(it.offer(), ranked[at]) }
