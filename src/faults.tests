@@ -1,6 +1,6 @@
 import tasks
 import test_tabs { css }
-import server/scenarios { TestClient, becomes_true, kill, start }
+import server/scenarios { TestClient, becomes_true, kill, start, wait }
 import ../share/explanations { on }
 import ./account { joined }
 import ./board
@@ -220,5 +220,26 @@ test "a tester whose steps were edited meanwhile is stopped once, and shown them
     expect tab.has_text(css("dialog"), "has changed since") and page_of(ann, 1).replies.is_empty()
     tab.click("I see the fault")
     expect page_of(ann, 1).replies.size == 1
+  })
+}
+
+test "steps that change on the fault's own page stop a reply that's begun afterwards"
+    with test_tabs {
+  play(() => {
+    admin = admin_with_lists()
+    report = page_of(admin, post(admin, "Login loops")).subject.report
+    tab = tester("ann", ["Safari Phone French"]).open_tab("/faults/1")
+    _ = admin.send(Server.faults.update(1, Edit.of(report, Report {
+      ..report,
+      steps: "Sign in twice.",
+    })))
+
+    expect becomes_true(15s, () => tab.is_visible("Sign in twice."))
+    wait(5m)
+    tab.click("Try it on Safari, Phone, French")
+    tab.click("I don't see the fault")
+    expect page_of(admin, 1).replies.is_empty() and tab.has_text(css("dialog"), "has changed since")
+    tab.click("I don't see the fault")
+    expect page_of(admin, 1).replies.size == 1
   })
 }
