@@ -243,3 +243,69 @@ test "steps that change on the fault's own page stop a reply that's begun afterw
     expect page_of(admin, 1).replies.size == 1
   })
 }
+
+// What happens between a tester's reading the steps and their answer.
+type Event = title_edited | steps_edited | colleague_replied | tab_hidden | dialog_toggled
+
+// A fault's page always shows the steps. A tester's own page only shows them in the dialog, so
+// there it stays open.
+test "a reply is stopped once just when the fault was edited after its steps were shown" (
+  events: List<Event>,
+  is_on_own_page: Bool,
+  is_seen: Bool,
+) with test_tabs {
+  play(() => {
+    admin = admin_with_lists()
+    number = post(admin, "Login loops")
+    bo = tester("bo", ["Chrome Laptop English"])
+    tab = tester("ann", ["Safari Phone French"])
+      .open_tab(if is_on_own_page { "/" } else { "/faults/1" })
+    opener = if is_on_own_page { "Try #1" } else { "Try it on Safari, Phone, French" }
+    if is_on_own_page { tab.click(opener) }
+
+    var is_edited = false, is_open = is_on_own_page
+    for event in events[..min(events.size, 5)] {
+      page = page_of(bo, number)
+      report = page.subject.report
+      match event {
+        :title_edited | :steps_edited => {
+          edited = if event is :title_edited {
+            Report { ..report, title: "{report.title}!" }
+          } else {
+            Report { ..report, steps: "{report.steps} Again." }
+          }
+
+          _ = admin.send(Server.faults.update(number, Edit.of(report, edited)))
+          is_edited = true
+        }
+        :colleague_replied => {
+          for earlier in page.replies { bo.send(Server.replies.withdraw(number, earlier.id)) }
+          reply(bo, number, "Chrome Laptop English", false)
+        }
+        :tab_hidden => tab.hide()
+        :dialog_toggled => if not is_on_own_page {
+          tab.show()
+          wait(2s)
+          tab.click(if is_open { "Cancel" } else { opener })
+          is_open = not is_open
+        }
+      }
+
+      wait(2s)
+    }
+
+    tab.show()
+    wait(2s)
+    if not is_open { tab.click(opener) }
+    answer = if is_seen { "I see the fault" } else { "I don't see the fault" }
+    tab.click(answer)
+    expect tab.screen().contains("has changed since") == is_edited
+    if is_edited {
+      expect not page_of(bo, number).replies.any(it => it.author == "ann")
+      tab.click(answer)
+    }
+
+    expect page_of(bo, number).replies.last() is some(saved)
+      and (saved.author, saved.trial.is_seen) == ("ann", is_seen)
+  })
+}
