@@ -1,4 +1,5 @@
 // One fault, with what's known about it and a way to reply.
+import calls
 import widgets/relative_time { RelativeTime }
 import ../../share/settings { Setup }
 import ../../src/fault_page
@@ -14,6 +15,7 @@ import ./verdict { Verdict }
 view FaultScreen(number: Int) at "/faults/{number}" in Shell {
   live page = await Server.fault_page.show(number)
   live report = @page.subject.report
+  live decision = calls.deciding_on(@page.subject)
   var replying_on: Setup? = none
 
   <title>"#{number} {@report.title}"</title>
@@ -50,6 +52,6 @@ view FaultScreen(number: Int) at "/faults/{number}" in Shell {
     </aside>
   </div>
   if @replying_on is some(setup) {
-    <ReplyDialog number={number} setup={setup} on.close={@replying_on = none}/>
+    <ReplyDialog page={@page} followed={@decision.seen} setup={setup} on.close={@replying_on = none}/>
   }
 }

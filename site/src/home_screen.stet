@@ -6,7 +6,7 @@ import ../../src/suggestions { Request, Requests }
 import ./chips { Chips }
 import ./layout { Shell }
 import ./progress { ProgressBadge, WhatIsLeft }
-import ./reply_dialog { ReplyDialog }
+import ./reply_dialog { LoadedReplyDialog }
 import ./report_forms { PostLink }
 import ./split_bar { SplitBar }
 
@@ -40,7 +40,7 @@ view HomeScreen() at "/" in Shell {
     <PostedFaults rows={@posted}/>
   </div>
   if @trying is some((number, setup)) {
-    <ReplyDialog number={number} setup={setup} on.close={@trying = none}/>
+    <LoadedReplyDialog number={number} setup={setup} on.close={@trying = none}/>
   }
 }
 

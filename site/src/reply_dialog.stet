@@ -1,32 +1,43 @@
 // The dialog in which a tester follows a fault's steps on one setup, and says what they saw.
-import calls
+import calls { Seen }
 import icons { Icon }
 import widgets/dialog
 import widgets/toasts
 import ../../share/settings { Setup }
 import ../../src/fault_page { FaultPage }
+import ../../src/faults { Subject }
 import ../../src/replies { Effect, Note }
 import ./chips { Chips }
 import ./screenshot_strip { ScreenshotStrip }
 import ./wording { count_explanations }
 
-// The setup is fixed for as long as this is open. The page behind it follows other people's replies
-// and may come to suggest another, which mustn't change what this reply is about.
-pub view ReplyDialog(number: Int, setup: Setup, on.close) {
+// For a screen that doesn't show the fault's steps, so that the tester first reads them here.
+pub view LoadedReplyDialog(number: Int, setup: Setup, on.close) {
   live page = Server.fault_page.show(number)
 
-  if @page is some(page) {
-    <dialog.Dialog aria-label="Your reply" class="reply-dialog" on.close={on.close()}>
-      <ReplyForm page={page} setup={setup} on.close={on.close()}/>
-    </dialog.Dialog>
-  }
+  if @page is some(page) { <FirstReading page={page} setup={setup} on.close={on.close()}/> }
 }
 
-view ReplyForm(page: FaultPage, setup: Setup, on.close) {
+view FirstReading(page: FaultPage, setup: Setup, on.close) {
   live decision = calls.deciding_on(page.subject)
 
+  <ReplyDialog page={page} followed={@decision.seen} setup={setup} on.close={on.close()}/>
+}
+
+// `followed` comes from the view that first showed the steps, so that any edit since then stops the
+// reply once.
+//
+// The setup is fixed for as long as this is open. The page behind it follows other people's replies
+// and may come to suggest another, which mustn't change what this reply is about.
+pub view ReplyDialog(page: FaultPage, followed: Seen<Subject>, setup: Setup, on.close) {
+  <dialog.Dialog aria-label="Your reply" class="reply-dialog" on.close={on.close()}>
+    <ReplyForm page={page} followed={followed} setup={setup} on.close={on.close()}/>
+  </dialog.Dialog>
+}
+
+view ReplyForm(page: FaultPage, followed: Seen<Subject>, setup: Setup, on.close) {
   fn send(is_seen: Bool, note: Note) {
-    effect = await Server.replies.add(@decision.seen, setup, is_seen, note)
+    effect = await Server.replies.add(followed, setup, is_seen, note)
     toasts.show(describe(effect), kind: if effect.left == 0 { :warning } else { :success })
   }
 
