@@ -92,6 +92,24 @@ test "no key in the note sends an answer that the tester didn't choose" with tes
   })
 }
 
+// People come back from the window in which they tried the fault by clicking anywhere on this one.
+test "a click outside a dialog doesn't throw away the note that's in it" with test_tabs {
+  play(() => {
+    _ = admin_with_lists()
+    ann = tester("ann", ["Safari Phone French"])
+    tab = ann.open_tab("/faults/{post(ann, "Login loops")}")
+    tab.click(each("Try it on Safari, Phone, French", "Close"))
+    note = css("dialog [name=note]")
+    tab.type(note, "Only the second time.")
+    tab.point_at(css("dialog"), -30.0, 0.0)
+    tab.pointer_down()
+    tab.pointer_up()
+    expect tab.count(note) == 1 and tab.value(note) == "Only the second time."
+    tab.press("escape")
+    expect tab.count(note) == 0
+  })
+}
+
 test "when two people disagree, the page says that nothing fits" with test_tabs {
   play(() => {
     number = post(admin_with_lists(), "Login loops")
