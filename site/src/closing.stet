@@ -31,7 +31,8 @@ pub view FaultButtons(page: FaultPage) {
     }
   </div>
   if @is_closing {
-    <dialog.Dialog aria-label="Close this fault" on.close={@is_closing = false}>
+    // A stray click would close a plain Dialog, and lose the note.
+    <dialog.AlertDialog aria-label="Close this fault" on.close={@is_closing = false}>
       <form
         on.submit={
           await Server.faults.close(@decision.seen, form)
@@ -56,7 +57,7 @@ pub view FaultButtons(page: FaultPage) {
           <button type="button" on.click={@is_closing = false}>"Cancel"</button>
         </footer>
       </form>
-    </dialog.Dialog>
+    </dialog.AlertDialog>
   }
 }
 

@@ -30,9 +30,10 @@ view FirstReading(page: FaultPage, setup: Setup, on.close) {
 // The setup is fixed for as long as this is open. The page behind it follows other people's replies
 // and may come to suggest another, which mustn't change what this reply is about.
 pub view ReplyDialog(page: FaultPage, followed: Seen<Subject>, setup: Setup, on.close) {
-  <dialog.Dialog aria-label="Your reply" class="reply-dialog" on.close={on.close()}>
+  // A stray click would close a plain Dialog, and lose the note.
+  <dialog.AlertDialog aria-label="Your reply" class="reply-dialog" on.close={on.close()}>
     <ReplyForm page={page} followed={followed} setup={setup} on.close={on.close()}/>
-  </dialog.Dialog>
+  </dialog.AlertDialog>
 }
 
 view ReplyForm(page: FaultPage, followed: Seen<Subject>, setup: Setup, on.close) {
