@@ -1,7 +1,7 @@
 import test_tabs { css }
 import server/scenarios
 import ../share/explanations { on, sample_lists, setting_id }
-import ./account { joined }
+import ./account { joined, signed_in }
 import ./main { play }
 import ./people { invited }
 import ./setups
@@ -32,6 +32,15 @@ test "a list can't have a name twice, though two lists can share one" {
     expect lead.send(Server.lists.add(:browser, " SAMSUNG")) fails e
       and e.message == "Samsung is already on this list."
     lead.send(Server.lists.add(:device, "Samsung"))
+  })
+}
+
+test "a name that's pasted with a no-break space is the same name" {
+  play(() => {
+    admin = signed_in("admin")
+    admin.send(Server.lists.add(:browser, "Chrome 120"))
+    expect admin.send(Server.lists.add(:browser, "Chrome\u{a0}120")) fails e
+      and e.message == "Chrome 120 is already on this list."
   })
 }
 
