@@ -44,6 +44,59 @@ test "a name that's pasted with a no-break space is the same name" {
   })
 }
 
+table Gap    | text: Str {
+  space      | " "
+  two_spaces | "  "
+  tab        | "\t"
+  no_break   | "\u{a0}"
+  narrow     | "\u{202f}"
+}
+
+table Invisible  | text: Str {
+  nothing        | ""
+  zero_width     | "\u{200b}"
+  direction_mark | "\u{200e}"
+  soft_hyphen    | "\u{ad}"
+  order_mark     | "\u{feff}"
+}
+
+// One of the ways to type or paste "Chrome 120", all of which read the same.
+data Spelling { is_upper: Bool, gap: Gap, is_padded: Bool, hidden: [Invisible; 3] }
+
+fn Spelling.of_version(self, version: Int) -> SettingName {
+  (start, end) = if @is_upper { ("CHR", "OME") } else { ("Chr", "ome") }
+  padding = if @is_padded { @gap.text } else { "" }
+  "{@hidden[0].text}{padding}{start}{@hidden[1].text}{end}{@gap.text}{version}{padding}{@hidden[2].text}"
+}
+
+test "a name is refused, new or changed, just when it reads as another on its list does" (
+  first: Spelling,
+  second: Spelling,
+) {
+  play(() => {
+    admin = signed_in("admin")
+    admin.send(Server.lists.add(:browser, first.of_version(120)))
+    expect admin.send(Server.lists.add(:browser, second.of_version(120))) fails e
+      and e.message.ends_with("is already on this list.")
+    admin.send(Server.lists.add(:device, second.of_version(120)))
+    admin.send(Server.lists.add(:browser, second.of_version(121)))
+
+    newer = admin.send(Server.lists.all()).of_kind(:browser)[1]
+    expect admin.send(
+      Server.lists.rename(newer.id, Edit.of(newer.name, second.of_version(120)))
+    ) fails e and e.message.ends_with("is already on this list.")
+    _ = admin.send(Server.lists.rename(newer.id, Edit.of(newer.name, first.of_version(121))))
+  })
+}
+
+test "a name that can't be seen is refused" (hidden: Invisible, gap: Gap) {
+  play(() => {
+    name = SettingName.of("\u{200e}{gap.text}{hidden.text}") else panic("the type allows a mark")
+    expect signed_in("admin").send(Server.lists.add(:browser, name)) fails e
+      and e.message == "Enter a name."
+  })
+}
+
 test "a full list takes no more, and the others still do" {
   play(() => {
     (lead, _) = invited("lee", :lead)
