@@ -40,7 +40,7 @@ Setups and lists:
 - Anyone may reply on a setup that they weren't asked to try. To change an answer, they withdraw it and reply again. They can withdraw from a closed fault too.
 - If a fault's title or steps change while someone has its page or its reply dialog open, their next reply to it is stopped once, so that they can read the change. Earlier replies still count.
 - A person has up to 8 setups. Removing one keeps its replies.
-- A list has up to 30 settings that aren't retired, and no two with the same name, whatever the case.
+- A list has up to 30 settings that aren't retired, and takes no name that it has already, whatever the case, the spaces between its words or any invisible marks.
 - A retired setting can't go in a new setup, but stays in existing setups, replies and explanations. A renamed one has its new name everywhere.
 - Adding a setting gives more explanations to the faults that nobody has seen yet, and deleting one takes those away.
 - A fault has up to 4 screenshots of 5 MB each, which its poster or a lead adds and removes. They're shown as they were sent, with any metadata.

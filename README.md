@@ -36,13 +36,14 @@ What no call can do, including any that's added later:
 ## What's checked at run time
 The store refuses any change that breaks one of these, but it isn't proved that no call tries to.
 - Only a lead sets someone else's name, or records that they've left.
-- No list has a name twice, and nobody has two replies about one fault on one setup.
+- No list has a name twice, whatever the case, and nobody has two replies about one fault on one setup.
 
 ## What's only tested
 - Everything that the page draws and sends, including the message that nothing fits, the map and the bars.
 - The order of the log and of the board, the log's running count, which reply is the first to rule an explanation out, and the board's other figures.
 - That a setup to add is found whenever none of the team's would help and some other would, and that it has no retired setting.
 - That a valid edit, closing, reopening, screenshot or change to the lists is accepted and saved as it was sent.
+- That a list refuses a name that differs from another only in its spaces or in invisible marks.
 - Accounts and roles, and that disabling someone records that they've left.
 - That a visitor learns nothing, and that testers don't see email addresses. src/access.tests plays scenes twice, with different secrets, and compares what outsiders are sent. No table is private, since the whole team may read all of its work.
 - Stale screens, people acting at once, lost replies and crashes.

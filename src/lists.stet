@@ -109,10 +109,24 @@ fn check_has_room(db: State, kind: Kind) {
 
 // Returns the name as it should be saved, unless another setting on that list has it.
 fn free_name(db: State, kind: Kind, name: SettingName, for_id: SettingId?) -> SettingName {
-  if db.settings.find(it => it.name, state.name_key(kind, name)) is some((id, same))
-      and for_id != id {
-    fail calls.invalid("{same.name} is already on this list.")
+  wanted = as_read(name)
+  if wanted.is_empty() { fail calls.invalid("Enter a name.") }
+  for (id, other) in db.settings.all().to_list() {
+    if other.kind == kind and for_id != id and as_read(other.name) == wanted {
+      fail calls.invalid("{other.name} is already on this list.")
+    }
   }
 
-  SettingName.of(Text(unicode.trim(name))) else fail calls.invalid("Enter a name.")
+  SettingName.of(Text(unicode.trim(name))) else panic("only spaces were removed")
+}
+
+// Leaves out what a reader wouldn't notice: case, invisible marks, and how the words are spaced.
+// The unique index of names can't use this, since saved names that clash would stop the server.
+fn as_read(name: Str) -> Text {
+  var visible = ""
+  for c in name.chars {
+    if not unicode.is_default_ignorable(c) { visible.push_char(c) }
+  }
+
+  unicode.name_key(unicode.words(visible).join(" "))
 }
