@@ -36,3 +36,13 @@ test "a tester's page follows the open faults that they posted" with scenarios, 
     expect ann.open_tab("/").texts(css(".posted li")) == ["#3 Hers Narrowing 6 left"]
   })
 }
+
+test "a fault is found by its number, written as the board writes it" with scenarios, test_tabs {
+  play(() => {
+    admin = admin_with_lists()
+    for title in ["Login loops", "Logout hangs", "Pay is hidden"] { _ = post(admin, title) }
+    tab = admin.open_tab("/faults")
+    tab.type(css("input[type=search]"), "#2")
+    expect tab.texts(css(".row-link")) == ["#2 Logout hangs"]
+  })
+}
