@@ -1,7 +1,7 @@
 import calls { Seen }
 import test_tabs { css }
 import server/scenarios
-import ./faults
+import ./faults { close_as_fixed }
 import ./main { play }
 import ./team { admin_with_lists, page_of, post, reply, tester }
 
@@ -44,5 +44,35 @@ test "a fault is found by its number, written as the board writes it" with scena
     tab = admin.open_tab("/faults")
     tab.type(css("input[type=search]"), "#2")
     expect tab.texts(css(".row-link")) == ["#2 Logout hangs"]
+  })
+}
+
+test "each fault is found by its link's text, and by its cause" with scenarios, test_tabs {
+  play(() => {
+    admin = admin_with_lists()
+    ann = tester("ann", [
+      "Safari Phone French",
+      "Safari Laptop French",
+      "Chrome Phone French",
+      "Safari Phone English",
+    ])
+    for title in ["Login loops", "Pay: 5% (£) is cut", "Écran vide"] { _ = post(admin, title) }
+    for setup in ["Safari Phone French", "Safari Laptop French"] { reply(ann, 1, setup, true) }
+    for setup in ["Chrome Phone French", "Safari Phone English"] { reply(ann, 1, setup, false) }
+    is_closed = each(false, true)
+    if is_closed {
+      for number in 1..=3 { close_as_fixed(admin, number) }
+    }
+
+    tab = ann.open_tab("/faults?closed={is_closed}")
+    links = tab.texts(css(".row-link"))
+    expect links.size == 3 and tab.texts(css(".left strong")) == ["Safari + French"]
+    for link in links {
+      tab.type(css("input[type=search]"), link)
+      expect tab.texts(css(".row-link")) == [link]
+    }
+
+    tab.type(css("input[type=search]"), "Safari + French")
+    expect tab.texts(css(".row-link")) == ["#1 Login loops"]
   })
 }
