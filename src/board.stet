@@ -13,6 +13,7 @@ pub type Progress = not_seen | narrowing | one_left | none_fit
 
 pub data BoardRow {
   number: Int,
+  reference: Text,  // such as "#12", since the table only searches a row's fields
   title: Text,
   author: Text,
   posted_at: Moment,
@@ -74,6 +75,7 @@ fn to_rows(db: State, user: User, wanted: [(Int, Fault)]) -> List<BoardRow> {
     left = inquiry.remaining(db, user, number)
     BoardRow {
       number,
+      reference: "#{number}",
       title: fault.title,
       author: account.name_of(db, fault.author_id),
       posted_at: fault.posted_at,

@@ -36,7 +36,7 @@ view BoardScreen(edit closed: Bool = false) at "/faults" in Shell {
 
 view FaultTable(rows: List<BoardRow>, is_closed: Bool) {
   live columns = [
-    data_table.column("title", "Fault", also_shows: ["number"]),
+    data_table.column("title", "Fault", also_shows: ["reference"]),
     if is_closed { outcome_column() } else { progress_column() },
     data_table.column("left", "Explanations", also_shows: ["cause"]),
     data_table.column("reply_count", "Replies", numeric: true, searchable: false),
@@ -50,7 +50,7 @@ view FaultTable(rows: List<BoardRow>, is_closed: Bool) {
       match field {
         "title" => {
           <a class="row-link" href="/faults/{row.number}">
-            <span class="fault-number">"#{row.number} "</span>{row.title}
+            <span class="fault-number">"{row.reference} "</span>{row.title}
           </a>
         }
         "progress" => <ProgressBadge progress={row.progress}/>
