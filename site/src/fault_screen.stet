@@ -52,6 +52,11 @@ view FaultScreen(number: Int) at "/faults/{number}" in Shell {
     </aside>
   </div>
   if @replying_on is some(setup) {
-    <ReplyDialog page={@page} followed={@decision.seen} setup={setup} on.close={@replying_on = none}/>
+    <ReplyDialog
+      page={@page}
+      followed={@decision.seen}
+      setup={setup}
+      on.close={@replying_on = none}
+    />
   }
 }

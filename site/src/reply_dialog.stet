@@ -15,7 +15,9 @@ import ./wording { count_explanations }
 pub view LoadedReplyDialog(number: Int, setup: Setup, on.close) {
   live page = Server.fault_page.show(number)
 
-  if @page is some(page) { <FirstReading page={page} setup={setup} on.close={on.close()}/> }
+  if @page is some(page) {
+    <FirstReading page={page} setup={setup} on.close={on.close()}/>
+  }
 }
 
 view FirstReading(page: FaultPage, setup: Setup, on.close) {
