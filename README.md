@@ -18,11 +18,11 @@ What's shown:
 - Its log has each saved reply as it was saved, with the right number for what withdrawing it would bring back. Every explanation that doesn't fit is put down to a reply that disagrees with it.
 - No setup is suggested, on a tester's page or a fault's, unless two of the remaining explanations disagree about it. The two counts beside it are those of the remaining explanations. A closed fault asks nobody.
 - A tester's page has every open fault that one of their own setups divides, or else the first 20, each with the best of their setups. The most even come first, and ties are broken as NOTES.md says.
-- A fault's page lists the team's most telling setups, up to four, with everyone who has one and isn't recorded as having left.
-- The board has just the open faults, or just the closed ones. It counts the explanations that remain, and marks a fault as having none that fits just when none does.
+- A fault's page lists the team's most telling setups, up to four, with everyone who has one and isn't recorded as having left. It marks one of the reader's own setups as tried just when they've replied on it.
+- The board has just the open faults, or just the closed ones. It counts the explanations that remain, names the right one when one is left, and marks a fault as having none that fits just when none does.
 
 What's accepted:
-- A reply is accepted just when the fault is open and reads as its author saw it, the setup is theirs, and they haven't replied on it already. It's saved as it was sent, and rules out just the explanations that disagree with it.
+- A reply is accepted just when the fault is open and has the title and steps that were sent with the reply, the setup is theirs, and they haven't replied on it already. It's saved as it was sent, and rules out just the explanations that disagree with it.
 - A fault is saved as it was posted, along with any sighting. A setup is accepted just when it's new, its settings are on offer, and its owner has fewer than 8.
 - Its author can always withdraw a reply, and no other reply goes with it. That brings back just the explanations that it alone had ruled out.
 
@@ -40,7 +40,8 @@ The store refuses any change that breaks one of these, but it isn't proved that 
 
 ## What's only tested
 - Everything that the page draws and sends, including the message that nothing fits, the map and the bars.
-- The order of the log and of the board, the log's running count, which reply is the first to rule an explanation out, and the board's other figures.
+- That a reply is stopped when the steps were edited on its author's screen. The server only notices an edit that their page hasn't had.
+- The order of the log and of the board, the log's running count, which reply is the first to rule an explanation out, the board's other figures, and the rest of a fault's page, such as its steps and which answer the reader gave.
 - That a setup to add is found whenever none of the team's would help and some other would, and that it has no retired setting.
 - That a valid edit, closing, reopening, screenshot or change to the lists is accepted and saved as it was sent.
 - That a list refuses a name that differs from another only in its spaces or in invisible marks.

@@ -2,6 +2,7 @@
 import fields
 import server/backend { User }
 import ../share/explanations { Explanation }
+import ../share/settings { Lists }
 import ./access
 import ./account
 import ./faults { Outcome }
@@ -27,10 +28,20 @@ pub data BoardRow {
 pub BoardRow is fields.Fields
 
 // The row counts the explanations that remain, and says that nothing fits just when nothing does.
+// If one is left, that's the one that it names.
 spec fn is_true_row(db: State, row: BoardRow) -> Bool {
   promises.leaves(db, row.number, row.left)
     and (row.progress == :none_fit)
       == every it: Explanation { not promises.fits(db, row.number, it) }
+    and if row.left == 1 { names_a_fit(db, row) } else { row.cause == "" }
+}
+
+spec fn names_a_fit(db: State, row: BoardRow) -> Bool {
+  any lists: Lists {
+    promises.are_saved_lists(db, lists) and any it: Explanation {
+      promises.fits(db, row.number, it) and row.cause == it.describe(lists)
+    }
+  }
 }
 
 // Gives either the open faults or the closed ones, newest first.

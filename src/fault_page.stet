@@ -65,6 +65,13 @@ export query show(user: User, db: State, number: Int) -> FaultPage {
     every next in result.next_trials { promises.is_disputed(db, number, next.split.setup) }
   }
 
+  // The page hides a setup's button once it's said to have been tried.
+  claim if succeeds {
+    every own in result.own_setups {
+      (own.was_seen is not none) == promises.has_replied(db, user.id, number, own.setup)
+    }
+  }
+
   // An open fault's page names the people who can tell most. A closed one asks nobody.
   claim if succeeds {
     if promises.is_open(db, number) {
@@ -124,6 +131,9 @@ spec fn are_own_setups(db: State, user_id: Text, left: [Explanation], shown: [Ow
 fn own_setups(db: State, user: User, number: Int, remaining: [Explanation]) -> List<OwnSetup> {
   claim every own in result { own.split is none or splits.divides(remaining, own.setup) }
   claim are_own_setups(db, user.id, remaining, result)
+  claim every own in result {
+    (own.was_seen is not none) == promises.has_replied(db, user.id, number, own.setup)
+  }
 
   access.own_setups(db, user).map(setup => OwnSetup {
     setup,
@@ -147,8 +157,8 @@ spec fn is_true_log(db: State, user_id: Text, number: Int, log: [ShownReply]) ->
 
 spec fn is_true_entry(db: State, user_id: Text, number: Int, shown: ShownReply) -> Bool {
   db.replies.row((number, shown.id)) is some(saved)
-    and (shown.trial.setup, shown.trial.is_seen, shown.note)
-      == (saved.setup, saved.is_seen, saved.note)
+    and (shown.trial.setup, shown.trial.is_seen, shown.note, shown.replied_at)
+      == (saved.setup, saved.is_seen, saved.note, saved.replied_at)
     and shown.author == promises.name_of(db, saved.author_id)
     and shown.may_withdraw == (saved.author_id == user_id)
     and promises.would_restore(db, (number, shown.id), shown.would_restore)
