@@ -1,9 +1,14 @@
 # Notes
 
 ## Open questions
-- **Does an explanation of two settings mean both together?** It's taken to: "Safari + French" says that the fault shows on every setup that has both, and on no other. "Safari or Firefox" isn't an explanation, so a fault like that ends with none fitting.
+- **Does an explanation of two settings mean both together?** It's taken to: "Safari + French" says that the fault shows on every setup that has both, and on no other. "Safari or Firefox" isn't an explanation, and nor is one of three settings.
+- **Should the last explanation be put to the test?** SPEC.md forbids asking for a setup on which all that remain agree, so nobody is asked once one is left. A fault that shows on Safari or Firefox can therefore stop at "Safari", and one that needs three settings at two of them, until someone replies unasked.
 - **Is there one team?** It's taken that there is. Every lead edits the same three lists, and everyone sees every fault.
-- **What about a wrong reply from someone who has left?** Only its author can withdraw a reply, so it stays. The way round is to close the fault and post it again.
+- **What about a wrong reply from someone who has left?** Only its author can withdraw a reply, so it stays. The way round is to close the fault and post it again, which starts it with no replies.
+- **Should earlier replies count once the steps are edited, or a setting is renamed?** They do, and the log doesn't mark them. A lead who renames Safari to Edge makes every reply on Safari read as one on Edge.
+- **Should people's names be unique, and can they be corrected?** Two people may have the same name, and replies show nothing else. So a lead could invite a second address of their own under a colleague's name. No name can be changed once its invitation is accepted, and every admin who comes from ADMIN_EMAIL is "Admin".
+- **Should a screenshot's metadata be removed?** It isn't, so a photo of a screen can tell the team where it was taken.
+- **Should a closing be kept on record?** Reopening erases its outcome and its note, even a lead's. A fault can also be closed as not reproduced with no warning of a sighting that has just come in.
 
 ## Rules that always hold
 Who may do what:
@@ -43,4 +48,4 @@ Setups and lists:
 - A list has up to 30 settings that aren't retired, and takes no name that it has already, whatever the case, the spaces between its words or any invisible marks.
 - A retired setting can't go in a new setup, but stays in existing setups, replies and explanations. A renamed one has its new name everywhere.
 - Adding a setting gives more explanations to the faults that nobody has seen yet, and deleting one takes those away.
-- A fault has up to 4 screenshots of 5 MB each, which its poster or a lead adds and removes. They're shown as they were sent, with any metadata.
+- A fault has up to 4 screenshots of 5 MB each, which its poster or a lead adds and removes. They're shown as they were sent.
