@@ -10,6 +10,9 @@ Open http://127.0.0.1:8081 and sign in as that admin. Fill in **Lists**, and inv
 
 `stet test` runs the tests, and `stet prove` checks the proofs. Running and testing need Node 22.15 or later. A few tests need Chromium, and `stet test --scripts` needs Python too.
 
+## Limits
+- Screenshots are shown as they were sent, and keep their metadata. A photo of a screen can tell the team where it was taken.
+
 ## What's proved
 The proofs are about the server, and about its saved rows. They take the word of Stet's store and of its sign-in. They stop at what a query or a mutation returns, and say nothing of a call that panics or can't be written to disk.
 
