@@ -112,6 +112,47 @@ fn is_own_fault(after: State, fault: FaultNumber?, tx: Tx) -> Bool {
   after.faults.get(number)?.author_id == tx.user_id
 }
 
+// ## Closings and reopenings
+
+// A closure only leaves its fault for a new reopening.
+pub fn closings_stay(before: State, after: State) -> Bool {
+  after.faults.all_changes(before.faults, (number, old_row, new_row) => {
+    fault = old_row else return true
+    closure = fault.closure else return true
+    key = (number, fault.revision)
+    new_row?.closure == closure
+      or (not before.reopenings.has(key) and after.reopenings.get(key)?.closure == closure)
+  })
+}
+
+pub fn closings_are_first_hand(before: State, after: State, tx: Tx) -> Bool {
+  after.faults.all_new_values(
+    before.faults,
+    fault => fault.closure,
+    given => {
+      closure = given else return true
+      closure.closer_id == tx.user_id and closure.closed_at == tx.now
+    },
+  )
+}
+
+pub fn reopenings_stay(before: State, after: State) -> Bool {
+  after.reopenings.all_old_rows(before.reopenings, _ => false)
+}
+
+// A reopening is only saved as its fault is opened, and holds the closure that the fault had.
+pub fn reopenings_are_first_hand(before: State, after: State, tx: Tx) -> Bool {
+  after.reopenings.all_changes(before.reopenings, ((number, revision), _, new_row) => {
+    reopening = new_row else return true
+    closed = before.faults.get(number) else return false
+    reopening.reopener_id == tx.user_id
+      and reopening.reopened_at == tx.now
+      and closed.revision == revision
+      and closed.closure == reopening.closure
+      and after.faults.get(number)?.closure is none
+  })
+}
+
 // ## Replies
 
 pub fn replies_are_to_open_faults(before: State, after: State) -> Bool {

@@ -4,7 +4,7 @@ import server/attachments
 import server/backend_uploads { SavedFile }
 import server/saved_state
 import ../share/settings { Kind, Setup }
-import ./state { Closure, Fault, Reply, SavedSetting, Screenshot }
+import ./state { Closure, Fault, Reopening, Reply, SavedSetting, Screenshot }
 
 const safari = 1
 const phone = 2
@@ -19,6 +19,19 @@ const anns_reply = Reply {
   note: "",
 }
 
+const bos_closure = Closure {
+  closer_id: "bo",
+  closed_at: Moment.epoch(),
+  outcome: :fixed,
+  note: "",
+}
+
+const bos_reopening = Reopening {
+  closure: bos_closure,
+  reopener_id: "bo",
+  reopened_at: Moment.epoch(),
+}
+
 fn sample_state() -> State {
   var sample = State {}
   sample.settings.insert(safari, SavedSetting { kind: :browser, name: "Safari" })
@@ -27,8 +40,9 @@ fn sample_state() -> State {
   sample.setups.insert(("ann", anns_setup), Moment.epoch())
   sample.faults.insert(1, fault_by("bo"))
   sample.faults.insert(3, fault_by("bo"))
-  closure = Closure { closer_id: "bo", closed_at: Moment.epoch(), outcome: :fixed, note: "" }
-  sample.faults.insert(4, Fault { ..fault_by("bo"), closure })
+  sample.faults.insert(4, Fault { ..fault_by("bo"), closure: bos_closure })
+  sample.faults.insert(6, Fault { ..fault_by("bo"), revision: 3 })
+  sample.reopenings.insert((6, 2), bos_reopening)
   sample.replies.insert((1, "first"), anns_reply)
   sample.faults.insert(5, fault_by("cy"))
   sample.screenshots.insert("first", screenshot_of(1))
@@ -172,6 +186,59 @@ test "only its poster or a lead changes a fault" {
   expect broken_by("lee", :lead, db => db.faults.put(1, edited)) is none
   expect broken_by("ann", db => db.faults.put(1, edited))
     == "only its poster or a lead changes a fault"
+}
+
+test "a closing is never altered or lost" {
+  closure = each<Closure?>(
+    none,
+    Closure { ..bos_closure, note: "Agreed with Risk" },
+    Closure { ..bos_closure, outcome: :wont_fix },
+  )
+  expect broken_by("bo", :admin, db => db.faults.put(4, Fault { ..fault_by("bo"), closure }))
+    == "a closing is never altered or lost"
+}
+
+test "a closing says who closed it, and when" {
+  closed = Fault { ..fault_by("bo"), closure: bos_closure }
+  late = Fault { ..closed, closure: Closure { ..bos_closure, closed_at: Moment.epoch() + 1s } }
+  expect broken_by("bo", db => db.faults.put(1, closed)) is none
+  expect broken_by("bo", db => db.faults.put(1, late)) == "a closing says who closed it, and when"
+  expect broken_by("lee", :admin, db => db.faults.put(1, closed))
+    == "a closing says who closed it, and when"
+}
+
+test "a reopening is never altered or lost" {
+  altered = Reopening { ..bos_reopening, closure: Closure { ..bos_closure, outcome: :wont_fix } }
+  expect broken_by("bo", :admin, db => db.reopenings.put((6, 2), altered))
+    == "a reopening is never altered or lost"
+  expect broken_by("bo", :admin, db => db.reopenings.remove((6, 2)))
+    == "a reopening is never altered or lost"
+}
+
+test "a reopening says who undid what, and when" {
+  late = Reopening { ..bos_reopening, reopened_at: Moment.epoch() + 1s }
+  (user_id, reopening) = each(("bo", bos_reopening), ("lee", bos_reopening), ("bo", late))
+  broken = broken_by(user_id, :admin, db => {
+    db.faults.put(4, Fault { ..fault_by("bo"), revision: 2 })
+    db.reopenings.put((4, 1), reopening)
+  })
+
+  is_true = (user_id, reopening) == ("bo", bos_reopening)
+  expect broken == if is_true { none } else { some("a reopening says who undid what, and when") }
+}
+
+test "a reopening isn't made up" {
+  // Fault 1 was never closed, 4 stays closed, and there's no 99.
+  expect broken_by("bo", db => db.reopenings.put((each(1, 4, 99), 1), bos_reopening))
+    == "a reopening says who undid what, and when"
+
+  // Nor does a real one bring another with it.
+  broken = broken_by("bo", db => {
+    db.faults.put(4, Fault { ..fault_by("bo"), revision: 2 })
+    for revision in [0, 1] { db.reopenings.put((4, revision), bos_reopening) }
+  })
+
+  expect broken == "a reopening says who undid what, and when"
 }
 
 const not_their_screenshot = "only its poster or a lead changes a fault's screenshots"

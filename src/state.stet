@@ -72,6 +72,12 @@ pub data Fault {
   revision: Int = 1,  // This goes up each time that it's edited, closed or reopened.
 }
 
+// A fault's number and the revision that was reopened, so that its reopenings are oldest first.
+pub type ReopeningKey = (FaultNumber, Int)
+
+// A fault only holds the closure that's in force. Each earlier one is in the reopening that ended it.
+pub data Reopening { closure: Closure, reopener_id: Text, reopened_at: Moment }
+
 pub data Screenshot { fault: FaultNumber, file: SavedFile }
 
 pub data ScreenshotIndexes { fault: store.Index<FaultNumber> }
@@ -117,6 +123,7 @@ pub type State {
   // Each row is when that setup was added.
   pub setups: store.Table<SetupKey, Moment, store.InMemory, SetupIndexes> = store.Table(),
   pub faults: store.Table<FaultNumber, Fault> = store.Table(),
+  pub reopenings: store.Table<ReopeningKey, Reopening> = store.Table(),
   pub screenshots: store.Table<Text, Screenshot, store.InMemory, ScreenshotIndexes> = store.Table(),
   pub replies: store.Table<ReplyKey, Reply, store.InMemory, ReplyIndexes> = store.Table(),
 }
@@ -173,6 +180,7 @@ pub State is saved_state.Stored {
       last_setting_id: _,
       setups: _,
       faults: _,
+      reopenings: _,
       screenshots: _,
       replies: _,
     } = after
@@ -215,6 +223,22 @@ pub State is saved_state.Stored {
     by_posters = rules.faults_are_changed_by_posters_or_leads(before, after, tx)
     kept_by_posters = tx.keeps_rule("only its poster or a lead changes a fault", by_posters)
     proved require kept_by_posters
+
+    closings_stay = rules.closings_stay(before, after)
+    kept_closings_stay = tx.keeps_rule("a closing is never altered or lost", closings_stay)
+    proved require kept_closings_stay
+
+    own_closings = rules.closings_are_first_hand(before, after, tx)
+    kept_own_closings = tx.keeps_rule("a closing says who closed it, and when", own_closings)
+    proved require kept_own_closings
+
+    reopenings_stay = rules.reopenings_stay(before, after)
+    kept_reopenings_stay = tx.keeps_rule("a reopening is never altered or lost", reopenings_stay)
+    proved require kept_reopenings_stay
+
+    own_reopenings = rules.reopenings_are_first_hand(before, after, tx)
+    kept_own_reopenings = tx.keeps_rule("a reopening says who undid what, and when", own_reopenings)
+    proved require kept_own_reopenings
 
     pictures = rules.screenshots_are_changed_by_posters_or_leads(before, after, tx)
     kept_pictures =
