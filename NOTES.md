@@ -2,7 +2,7 @@
 
 ## Open questions
 - **Should people's names be unique, and can they be corrected?** Two people may have the same name, and replies show nothing else. So a lead could invite a second address of their own under a colleague's name. No name can be changed once its invitation is accepted, and every admin who comes from ADMIN_EMAIL is "Admin".
-- **Should a closing be kept on record?** Reopening erases its outcome and its note, even a lead's. A fault can also be closed as not reproduced with no warning of a sighting that has just come in.
+- **Should a closing be stopped by a new sighting?** A fault can be closed as not reproduced with no warning of a sighting that has just come in.
 
 ## Rules that always hold
 Who may do what:
@@ -25,6 +25,10 @@ Replies:
 - A reply is about one of its author's own setups, and an open fault.
 - Nobody has two replies about the same fault on the same setup.
 
+The record:
+- No closing or reopening is ever altered or lost, or recorded as somebody else's.
+- Editing, closing or reopening never changes which explanations remain, or who may withdraw a reply.
+
 Setups and lists:
 - A setup is one browser, one device and one language from the lists, and only its owner can add or remove it.
 - Only a lead or an admin changes the lists.
@@ -41,6 +45,7 @@ Setups and lists:
 - A fault's page lists up to 4 of the team's setups, the most telling first. If none of theirs would help, it offers one that somebody could add, whenever the settings that aren't retired make such a setup.
 - Anyone may reply on a setup that they weren't asked to try. To change an answer, they withdraw it and reply again. They can withdraw from a closed fault too.
 - If a fault's title or steps change while someone has its page or its reply dialog open, their next reply to it is stopped once, so that they can read the change. Earlier replies still count.
+- A fault's page lists every closing and reopening, oldest first, with who and when, and each closing's outcome and note.
 - A person has up to 8 setups. Removing one keeps its replies.
 - A list has up to 30 settings that aren't retired, and takes no name that it has already, whatever the case, the spaces between its words or any invisible marks.
 - A retired setting can't go in a new setup, but stays in existing setups, replies and explanations. A renamed one has its new name everywhere, old replies included, since renaming is for correcting a name.

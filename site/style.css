@@ -18,11 +18,11 @@
 
 .offer { flex-wrap: wrap; align-items: center; justify-content: space-between }
 .people > li { align-items: center; column-gap: .75rem }
-.closed-notice { overflow-wrap: anywhere }
+.closed-notice, .closings { overflow-wrap: anywhere }
 .retired .setting-name { color: var(--muted-foreground); text-decoration: line-through }
 
 /* The look spaces these as prose, but here a grid's gap does that. */
-:is(.request, .trials, .log, .reply-dialog) :is(p, h2), .request > div, .gauge > div { margin-block: 0 }
+:is(.request, .trials, .log, .closings, .reply-dialog) :is(p, h2), .request > div, .gauge > div { margin-block: 0 }
 .verdict h2 + p { margin-top: .25rem }
 
 .with-aside { display: grid; grid-template-columns: minmax(0, 1fr); gap: 1.5rem; align-items: start }

@@ -6,7 +6,7 @@ import ../share/explanations { Trial }
 import ../share/settings { Lists, Setup }
 import ./promises
 import ./roles { Role }
-import ./state { Fault, FaultNumber, Reply, ReplyKey, Screenshot, State }
+import ./state { Fault, FaultNumber, Reopening, ReopeningKey, Reply, ReplyKey, Screenshot, State }
 
 pub fn lists(db: State, _reader: User) -> Lists {
   claim promises.are_saved_lists(db, result)
@@ -69,6 +69,15 @@ pub fn fault_to_change(db: State, user: User, number: FaultNumber) -> Fault {
   }
 
   saved
+}
+
+// Gives a fault's reopenings with their keys, oldest first.
+pub fn reopenings(
+  db: State,
+  _reader: User,
+  number: FaultNumber,
+) -> List<(ReopeningKey, Reopening)> {
+  db.reopenings.all().under(number).to_list()
 }
 
 pub fn screenshot_ids(db: State, _reader: User, number: FaultNumber) -> List<Text> {

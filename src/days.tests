@@ -7,11 +7,11 @@ import ../share/settings { Kind, Setup }
 import ../share/splits { Split }
 import ./account { signed_in }
 import ./board { BoardRow, Progress }
-import ./fault_page { FaultPage }
-import ./faults { Report, Subject, Version }
+import ./fault_page { FaultPage, ShownClosure }
+import ./faults { Outcome, Report, Subject, Version }
 import ./lists
 import ./main { play }
-import ./model { Cause, Model, Person, Said, Step, has, least, parts, shows }
+import ./model { Cause, Model, Person, Said, Step, Verdict, has, least, parts, shows }
 import ./people { invited }
 import ./replies
 import ./setups
@@ -54,8 +54,8 @@ fn Team.send(self, client: TestClient, step: Step) fails CallError {
       _ = client.send(Server.replies.add(Seen.of(Subject { number, report }), setup, is_seen, note))
     }
     :withdraw(said) => client.send(Server.replies.withdraw(said.number, @id_of(said)))
-    :close(number, revision) =>
-      client.send(Server.faults.close(Seen.of(Version { number, revision }), :fixed, ""))
+    :close(number, revision, Verdict { outcome, note }) =>
+      client.send(Server.faults.close(Seen.of(Version { number, revision }), outcome, note))
     :reopen(number, revision) =>
       client.send(Server.faults.reopen(Seen.of(Version { number, revision })))
     :set_disabled(other, is_disabled) =>
@@ -77,6 +77,7 @@ pub fn Team.check_screens(self, model: Model, person: Person) {
     page = page_of(reader, number)
     check_explanations(page, model, person, number)
     check_who_is_asked(page, model, person, number)
+    check_record(page, model, number)
   }
 
   check_board(reader, model, person)
@@ -110,6 +111,18 @@ fn check_explanations(page: FaultPage, model: Model, person: Person, number: Int
     expect shown.left == after.size
     expect shown.would_restore == model.causes_fitting(log[..i] + log[i + 1..]).size - left.size
   }
+}
+
+fn check_record(page: FaultPage, model: Model, number: Int) {
+  var shown = page.reopenings.flat_map(it => [entry_of(it.closure), (it.reopener, none)])
+  if page.closure is some(closure) { shown.push(entry_of(closure)) }
+  expect shown == model.faults[number - 1].record.map(
+    ((person, verdict)) => (Text(person.shown_name), verdict)
+  )
+}
+
+fn entry_of(closure: ShownClosure) -> (Text, Verdict?) {
+  (closure.closer, Verdict { outcome: closure.outcome, note: closure.note })
 }
 
 fn counts(split: Split) -> (Int, Int) { (split.if_seen, split.if_unseen) }
@@ -234,17 +247,23 @@ fn propose(edit rng: random.Rng, model: Model) -> (Person, Step)? {
     18 | 19 => {
       fault = try model.faults.get(number - 1)
       revision = fault.revision - Int(rng.below(8) == 0)
-      (person, if fault.is_closed { :reopen(number, revision) } else { :close(number, revision) })
+      verdict = Verdict { outcome: try pick(edit rng, Outcome.all), note: "Agreed with {name}" }
+      (
+        person,
+        if fault.is_closed { :reopen(number, revision) } else { :close(number, revision, verdict) },
+      )
     }
     20 => {
       other = pick(edit rng, model.disabled) else try pick(edit rng, [Person.ann, Person.bo])
       (lead, :set_disabled(other, not model.disabled.has(other)))
     }
     else => {
-      // A reply agrees with some cause that's left, but one in eight is mistaken.
-      setup = try own
-      cause: Cause = pick(edit rng, model.causes_left(number)) else []
-      is_seen = (shows(cause, setup) or model.replies_to(number).is_empty()) != (rng.below(8) == 0)
+      // A reply agrees with some cause that's left, but one in eight is mistaken. Near the end it's
+      // one in three, so that more faults are left with nothing that fits.
+      (setup, left) = (try own, model.causes_left(number))
+      cause: Cause = pick(edit rng, left) else []
+      is_mistaken = rng.below(if left.size <= 3 { 3 } else { 8 }) == 0
+      is_seen = (shows(cause, setup) or model.replies_to(number).is_empty()) != is_mistaken
       note = if rng.below(2) == 0 { "" } else { "A note about {name}" }
       (person, :reply(Said { author: person, number, setup, is_seen, note }))
     }

@@ -30,12 +30,20 @@ pub data OwnSetup { setup: Setup, was_seen: Bool?, split: Split? }
 
 pub data ShownClosure { closer: Text, closed_at: Moment, outcome: Outcome, note: Text }
 
+pub data ShownReopening {
+  key revision: Int,
+  closure: ShownClosure,  // the one that this ended
+  reopener: Text,
+  reopened_at: Moment,
+}
+
 pub data FaultPage {
   subject: Subject,
   version: Version,
   author: Text,
   posted_at: Moment,
   edited_at: Moment?,
+  reopenings: List<ShownReopening>,  // oldest first
   closure: ShownClosure?,
   may_change: Bool,
   screenshot_ids: List<Text>,
@@ -87,6 +95,12 @@ export query show(user: User, db: State, number: Int) -> FaultPage {
   // The map fills each square that no reply is said to have ruled out, so none can be missed.
   claim if succeeds { rules_out_the_rest(db, number, result.replies) }
 
+  // The page has every closing and reopening, as it was saved.
+  claim if succeeds {
+    are_true_reopenings(db, number, result.reopenings)
+      and is_true_closure(db, db.faults.row(number)?.closure, result.closure)
+  }
+
   fault = access.fault(db, user, number)
   inquiry = Inquiry(db, user)
   remaining = inquiry.remaining(db, user, number)
@@ -97,6 +111,7 @@ export query show(user: User, db: State, number: Int) -> FaultPage {
     author: account.name_of(db, fault.author_id),
     posted_at: fault.posted_at,
     edited_at: fault.edited_at,
+    reopenings: shown_reopenings(db, user, number),
     closure: fault.closure.map(closure => shown_closure(db, closure)),
     may_change: access.may_change(user, fault),
     screenshot_ids: access.screenshot_ids(db, user, number),
@@ -107,6 +122,40 @@ export query show(user: User, db: State, number: Int) -> FaultPage {
     own_setups: if is_open { own_setups(db, user, number, remaining) } else { [] },
     next_trials: if is_open { next_trials.best(db, user, remaining) } else { [] },
   }
+}
+
+// Each of the fault's saved reopenings comes once, as it was saved.
+spec fn are_true_reopenings(db: State, number: Int, shown: [ShownReopening]) -> Bool {
+  (every it in shown {
+    db.reopenings.row((number, it.revision)) is some(saved)
+      and (it.reopener, it.reopened_at)
+        == (promises.name_of(db, saved.reopener_id), saved.reopened_at)
+      and is_true_closure(db, saved.closure, it.closure)
+  })
+    and shown.all_distinct(it => it.revision)
+    and every revision: Int {
+      if db.reopenings.row((number, revision)) is not none {
+        any it in shown { it.revision == revision }
+      }
+    }
+}
+
+spec fn is_true_closure(db: State, closure: Closure?, shown: ShownClosure?) -> Bool {
+  saved = closure else return shown is none
+  shown is some(it)
+    and (it.closer, it.closed_at, it.outcome, it.note)
+      == (promises.name_of(db, saved.closer_id), saved.closed_at, saved.outcome, saved.note)
+}
+
+fn shown_reopenings(db: State, user: User, number: Int) -> List<ShownReopening> {
+  claim are_true_reopenings(db, number, result)
+
+  access.reopenings(db, user, number).map((((_, revision), saved)) => ShownReopening {
+    revision,
+    closure: shown_closure(db, saved.closure),
+    reopener: account.name_of(db, saved.reopener_id),
+    reopened_at: saved.reopened_at,
+  })
 }
 
 fn shown_closure(db: State, closure: Closure) -> ShownClosure {

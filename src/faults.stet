@@ -5,7 +5,7 @@ import ../share/settings { Setup }
 import ./access
 import ./promises
 import ./replies
-import ./state { Closure, Fault, FaultNumber, Note, Reply, State }
+import ./state { Closure, Fault, FaultNumber, Note, Reopening, Reply, State }
 
 pub type Title = state.Title
 pub type Steps = state.Steps
@@ -86,6 +86,8 @@ export mutation update(
   number: Int,
   change: Edit<Report>,
 ) -> Report {
+  claim promises.keeps_findings(old db, db)
+
   saved = access.fault_to_change(db, user, number)
   report = change.over(Report(saved))
   if report != Report(saved) {
@@ -108,16 +110,23 @@ export mutation close(
   outcome: Outcome,
   note: Note,
 ) {
+  claim promises.keeps_findings(old db, db)
+
   saved = unchanged_fault(db, user, seen)
   if saved.closure is not none { fail calls.invalid("This fault is already closed.") }
   closure = Closure { closer_id: user.id, closed_at: tx.now, outcome, note }
   revise(edit db, seen.value.number, Fault { ..saved, closure })
 }
 
-export mutation reopen(user: User, edit db: State, seen: Seen<Version>) {
+export mutation reopen(user: User, edit db: State, edit tx: Tx, seen: Seen<Version>) {
+  claim promises.keeps_findings(old db, db)
+
+  number = seen.value.number
   saved = unchanged_fault(db, user, seen)
-  if saved.closure is none { fail calls.invalid("This fault is already open.") }
-  revise(edit db, seen.value.number, Fault { ..saved, closure: none })
+  closure = saved.closure else fail calls.invalid("This fault is already open.")
+  reopening = Reopening { closure, reopener_id: user.id, reopened_at: tx.now }
+  db.reopenings.insert((number, saved.revision), reopening)
+  revise(edit db, number, Fault { ..saved, closure: none })
 }
 
 fn unchanged_fault(db: State, user: User, seen: Seen<Version>) -> Fault {

@@ -2,6 +2,7 @@
 // app's records, and none of its functions. days.tests compares the server with it.
 import ../share/explanations { sample_lists }
 import ../share/settings { Kind, Setting, Setup }
+import ./state { Outcome }
 
 // The admin is the only one who counts as a lead.
 pub table Person | shown_name: Str {
@@ -21,13 +22,20 @@ pub type Step =
   | post(Setup?)
   | reply(Said)
   | withdraw(Said)
-  | close(number: Int, revision: Int)
+  | close(number: Int, revision: Int, verdict: Verdict)
   | reopen(number: Int, revision: Int)
   | set_disabled(Person, Bool)
 
 pub data Said { author: Person, number: Int, setup: Setup, is_seen: Bool, note: Text = "" }
 
-pub data Posted { poster: Person, is_closed: Bool = false, revision: Int = 1 }
+pub data Verdict { outcome: Outcome, note: Text = "" }
+
+pub data Posted {
+  poster: Person,
+  is_closed: Bool = false,
+  revision: Int = 1,
+  record: List<(Person, Verdict?)> = [],  // A reopening has no verdict.
+}
 
 // The ids of one or two settings.
 pub type Cause = List<Int>
@@ -68,10 +76,8 @@ pub fn Model.take_step(edit self, person: Person, step: Step) -> Bool {
     }
     :reply(said) => @log.push(Said { ..said, author: person })
     :withdraw(said) => @log.retain(it => not it.is_same_attempt(said))
-    :close(number, _) | :reopen(number, _) => {
-      @faults[number - 1].is_closed = step is :close(_, _)
-      @faults[number - 1].revision += 1
-    }
+    :close(number, _, verdict) => @faults[number - 1].add_entry(person, verdict)
+    :reopen(number, _) => @faults[number - 1].add_entry(person, none)
     :set_disabled(other, is_disabled) => {
       @disabled.retain(it => it != other)
       if is_disabled { @disabled.push(other) }
@@ -79,6 +85,12 @@ pub fn Model.take_step(edit self, person: Person, step: Step) -> Bool {
   }
 
   true
+}
+
+fn Posted.add_entry(edit self, person: Person, verdict: Verdict?) {
+  @is_closed = verdict is not none
+  @revision += 1
+  @record.push((person, verdict))
 }
 
 fn Model.allows(self, person: Person, step: Step) -> Bool {
@@ -100,7 +112,8 @@ fn Model.allows(self, person: Person, step: Step) -> Bool {
       and @setups.has((person, said.setup))
       and not @log.any(it => it.is_same_attempt(Said { ..said, author: person }))
     :withdraw(said) => said.author == person or not @log.any(it => it.is_same_attempt(said))
-    :close(number, revision) | :reopen(number, revision) => @faults.get(number - 1) is some(fault)
+    :close(number, revision, _) | :reopen(number, revision) => @faults.get(number - 1)
+        is some(fault)
       and (is_lead or fault.poster == person)
       and fault.revision == revision
       and fault.is_closed == (step is :reopen(_, _))

@@ -107,6 +107,17 @@ pub spec fn only_replies_differ(before: State, after: State) -> Bool {
   identical(after, State { ..before, replies: after.replies })
 }
 
+// Every fault has the same explanations left, and every reply has the same author, who alone may
+// withdraw it.
+pub spec fn keeps_findings(before: State, after: State) -> Bool {
+  (every number: FaultNumber {
+    every it: Explanation { fits(after, number, it) == fits(before, number, it) }
+  })
+    and every key: ReplyKey {
+      after.replies.row(key)?.author_id == before.replies.row(key)?.author_id
+    }
+}
+
 // The explanation disagrees with this reply, and with no other reply to the same fault.
 pub spec fn is_ruled_out_only_by(db: State, key: ReplyKey, explanation: Explanation) -> Bool {
   is_allowed(db, explanation) and db.replies.row(key) is not none and every other: ReplyKey {

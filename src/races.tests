@@ -6,7 +6,7 @@ import server/scenarios { wait }
 import ../share/explanations { on, sample_lists, setting_id }
 import ./days { Team, new_team }
 import ./main { play }
-import ./model { Model, Person, Said, Step }
+import ./model { Model, Person, Said, Step, Verdict }
 import ./team { page_of }
 
 // These are few, so that they often collide.
@@ -14,6 +14,8 @@ type TesterMove = see | miss | withdraw | add_setup | remove_setup | post | clos
 type LeadMove = close | reopen | retire | delete_setting | disable_bo | look
 type TesterMoves = List<TesterMove> where 4 <= it.size <= 8
 type LeadMoves = List<LeadMove> where it.size <= 8
+
+const fixed = Verdict { outcome: :fixed }
 
 // Gives none for a look at the fault's page.
 fn TesterMove.step(self, author: Person) -> Step? {
@@ -25,7 +27,7 @@ fn TesterMove.step(self, author: Person) -> Step? {
     :add_setup => Step.add_setup(setup)
     :remove_setup => Step.remove_setup(setup)
     :post => Step.post(setup)
-    :close => Step.close(1, 1)
+    :close => Step.close(1, 1, fixed)
     :reopen => Step.reopen(1, 2)
     :look => none
   }
@@ -34,7 +36,7 @@ fn TesterMove.step(self, author: Person) -> Step? {
 fn LeadMove.step(self) -> Step? {
   firefox = setting_id("Firefox")
   match self {
-    :close => Step.close(1, 1)
+    :close => Step.close(1, 1, fixed)
     :reopen => Step.reopen(1, 2)
     :retire => Step.set_retired(firefox, true)
     :delete_setting => Step.delete_setting(sample_lists.settings[firefox - 1])
@@ -51,13 +53,15 @@ fn run_up() -> List<(Person, Step)> {
     (:ann, :add_setup(setup)),
     (:bo, :add_setup(setup)),
     (:ann, :reply(Said { author: :ann, number: 1, setup, is_seen: true })),
-    (:ann, :close(1, 1)),
+    (:ann, :close(1, 1, fixed)),
   ]
 }
 
 type HeadStart = Int where 0 <= it <= 4
 
-type Answer = accepted(Bool) | shown(answers: List<Bool>, remaining: List<Text>, is_closed: Bool)
+type Answer =
+  | accepted(Bool)
+  | shown(answers: List<Bool>, remaining: List<Text>, is_closed: Bool, entries: Int)
 
 fn ask(team: Team, person: Person, step: Step?) -> Answer {
   if step is some(change) { return :accepted(team.accepts(person, change)) }
@@ -66,6 +70,7 @@ fn ask(team: Team, person: Person, step: Step?) -> Answer {
     page.replies.map(it => it.trial.is_seen),
     page.remaining.map(it => it.describe(page.lists)).sorted(),
     page.closure is not none,
+    2 * page.reopenings.size + Int(page.closure is not none),
   )
 }
 
@@ -75,6 +80,7 @@ fn expected(edit model: Model, person: Person, step: Step?) -> Answer {
     model.replies_to(1).map(it => it.is_seen),
     model.names(model.causes_left(1)),
     model.faults[0].is_closed,
+    model.faults[0].record.size,
   )
 }
 

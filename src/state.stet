@@ -75,7 +75,8 @@ pub data Fault {
 // A fault's number and the revision that was reopened, so that its reopenings are oldest first.
 pub type ReopeningKey = (FaultNumber, Int)
 
-// A fault only holds the closure that's in force. Each earlier one is in the reopening that ended it.
+// A fault only holds the closure that's in force. Each earlier one is in the reopening that ended
+// it.
 pub data Reopening { closure: Closure, reopener_id: Text, reopened_at: Moment }
 
 pub data Screenshot { fault: FaultNumber, file: SavedFile }

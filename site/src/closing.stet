@@ -1,6 +1,7 @@
-// Closing a fault, reopening it, and saying that it's closed.
+// Closing a fault, reopening it, and the record of both.
 import calls
 import icons { Icon }
+import locale
 import widgets/dialog
 import widgets/relative_time { RelativeTime }
 import ../../src/fault_page { FaultPage, ShownClosure }
@@ -70,4 +71,34 @@ pub view ClosedNotice(closure: ShownClosure) {
       ". {closure.note}"
     </p>
   </div>
+}
+
+pub view ClosingRecord(page: FaultPage) {
+  if page.reopenings.is_empty() and page.closure is none { return }
+
+  <section class="card stack history">
+    <h2>"Closings and reopenings"</h2>
+    <ol class="list closings">
+      for reopening in page.reopenings {
+        <ClosingEntry closure={reopening.closure}/>
+        <li>
+          <div>
+            <p><strong>{reopening.reopener}</strong>" reopened it"</p>
+            <small>{locale.date_time(reopening.reopened_at)}</small>
+          </div>
+        </li>
+      }
+      if page.closure is some(closure) { <ClosingEntry closure={closure}/> }
+    </ol>
+  </section>
+}
+
+view ClosingEntry(closure: ShownClosure) {
+  <li>
+    <div>
+      <p><strong>{closure.closer}</strong>" closed it as {outcome_label(closure.outcome)}"</p>
+      if not closure.note.is_blank() { <p class="steps">{closure.note}</p> }
+      <small>{locale.date_time(closure.closed_at)}</small>
+    </div>
+  </li>
 }

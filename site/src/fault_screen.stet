@@ -3,7 +3,7 @@ import calls
 import widgets/relative_time { RelativeTime }
 import ../../share/settings { Setup }
 import ../../src/fault_page
-import ./closing { ClosedNotice, FaultButtons }
+import ./closing { ClosedNotice, ClosingRecord, FaultButtons }
 import ./explanation_map { ExplanationMap }
 import ./layout { Shell }
 import ./next_steps { OwnSetups, WhoCanHelp }
@@ -35,6 +35,7 @@ view FaultScreen(number: Int) at "/faults/{number}" in Shell {
   <div class="with-aside fault">
     <div class="stack">
       <Verdict page={@page}/>
+      <ClosingRecord page={@page}/>
       <ReplyLog page={@page}/>
       if @page.candidate_count > 0 { <ExplanationMap page={@page}/> }
     </div>
