@@ -4,6 +4,7 @@ import unicode
 import server/backend { Staff, User }
 import ../share/settings { Kind, Lists, Setting, SettingId }
 import ./access
+import ./names { as_read }
 import ./rules { max_list_size }
 import ./state { SavedSetting, State }
 
@@ -118,15 +119,4 @@ fn free_name(db: State, kind: Kind, name: SettingName, for_id: SettingId?) -> Se
   }
 
   SettingName.of(Text(unicode.trim(name))) else panic("only spaces were removed")
-}
-
-// Leaves out what a reader wouldn't notice: case, invisible marks, and how the words are spaced.
-// The unique index of names can't use this, since saved names that clash would stop the server.
-fn as_read(name: Str) -> Text {
-  var visible = ""
-  for c in name.chars {
-    if not unicode.is_default_ignorable(c) { visible.push_char(c) }
-  }
-
-  unicode.name_key(unicode.words(visible).join(" "))
 }

@@ -3,6 +3,7 @@ import server/scenarios
 import ../share/explanations { on, sample_lists, setting_id }
 import ./account { joined, signed_in }
 import ./main { play }
+import ./names { Gap, Invisible, Spelling }
 import ./people { invited }
 import ./setups
 import ./team { admin_with_lists, explanations_in, page_of, post, reply, tester }
@@ -44,29 +45,8 @@ test "a name that's pasted with a no-break space is the same name" {
   })
 }
 
-table Gap    | text: Str {
-  space      | " "
-  two_spaces | "  "
-  tab        | "\t"
-  no_break   | "\u{a0}"
-  narrow     | "\u{202f}"
-}
-
-table Invisible  | text: Str {
-  nothing        | ""
-  zero_width     | "\u{200b}"
-  direction_mark | "\u{200e}"
-  soft_hyphen    | "\u{ad}"
-  order_mark     | "\u{feff}"
-}
-
-// One of the ways to type or paste "Chrome 120", all of which read the same.
-data Spelling { is_upper: Bool, gap: Gap, is_padded: Bool, hidden: [Invisible; 3] }
-
-fn Spelling.of_version(self, version: Int) -> SettingName {
-  (start, end) = if @is_upper { ("CHR", "OME") } else { ("Chr", "ome") }
-  padding = if @is_padded { @gap.text } else { "" }
-  "{@hidden[0].text}{padding}{start}{@hidden[1].text}{end}{@gap.text}{version}{padding}{@hidden[2].text}"
+fn chrome(spelling: Spelling, version: Int) -> SettingName {
+  SettingName.of(spelling.write("Chrome", "{version}")) else panic("it's short")
 }
 
 test "a name is refused, new or changed, just when it reads as another on its list does" (
@@ -75,17 +55,17 @@ test "a name is refused, new or changed, just when it reads as another on its li
 ) {
   play(() => {
     admin = signed_in("admin")
-    admin.send(Server.lists.add(:browser, first.of_version(120)))
-    expect admin.send(Server.lists.add(:browser, second.of_version(120))) fails e
+    admin.send(Server.lists.add(:browser, chrome(first, 120)))
+    expect admin.send(Server.lists.add(:browser, chrome(second, 120))) fails e
       and e.message.ends_with("is already on this list.")
-    admin.send(Server.lists.add(:device, second.of_version(120)))
-    admin.send(Server.lists.add(:browser, second.of_version(121)))
+    admin.send(Server.lists.add(:device, chrome(second, 120)))
+    admin.send(Server.lists.add(:browser, chrome(second, 121)))
 
     newer = admin.send(Server.lists.all()).of_kind(:browser)[1]
     expect admin.send(
-      Server.lists.rename(newer.id, Edit.of(newer.name, second.of_version(120)))
+      Server.lists.rename(newer.id, Edit.of(newer.name, chrome(second, 120)))
     ) fails e and e.message.ends_with("is already on this list.")
-    _ = admin.send(Server.lists.rename(newer.id, Edit.of(newer.name, first.of_version(121))))
+    _ = admin.send(Server.lists.rename(newer.id, Edit.of(newer.name, chrome(first, 121))))
   })
 }
 

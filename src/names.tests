@@ -1,7 +1,10 @@
+import tasks
 import server/scenarios { checkpoint, consistently, start }
 import ./account { mailed_code, signed_in }
 import ./main { play }
 import ./people { id_of, invited }
+import ./state { UserName }
+import ./team { Delay, hold_back }
 
 with scenarios
 
@@ -42,5 +45,78 @@ test "an admin who is added at start-up gets the first free name" {
     expect ["admin", "second", "third", "fifth"].map(
       it => signed_in(it).send(Server.account.my_name())
     ) == ["Admin", "Admin 2", "Admin 3", "Admin 5"]
+  })
+}
+
+// ## Spellings
+
+pub table Gap | text: Str {
+  space       | " "
+  two_spaces  | "  "
+  tab         | "\t"
+  no_break    | "\u{a0}"
+  narrow      | "\u{202f}"
+}
+
+pub table Invisible | text: Str {
+  nothing           | ""
+  zero_width        | "\u{200b}"
+  direction_mark    | "\u{200e}"
+  soft_hyphen       | "\u{ad}"
+  order_mark        | "\u{feff}"
+}
+
+// One of the ways to type or paste a name of two words, all of which read the same.
+pub data Spelling { is_upper: Bool, gap: Gap, is_padded: Bool, hidden: [Invisible; 3] }
+
+pub fn Spelling.write(self, first: Str, last: Str) -> Text {
+  padding = if @is_padded { @gap.text } else { "" }
+  split = "{first[..1]}{@hidden[1].text}{first[1..]}"
+  name = "{@hidden[0].text}{padding}{split}{@gap.text}{last}{padding}{@hidden[2].text}"
+  if @is_upper { name.upper_ascii() } else { name }
+}
+
+fn ann(spelling: Spelling, surname: Str) -> UserName {
+  UserName.of(spelling.write("Ann", surname)) else panic("it's short")
+}
+
+test "a person's name is refused just when it reads as someone else's does" (
+  first: Spelling,
+  second: Spelling,
+) {
+  play(() => {
+    admin = signed_in("admin")
+    admin.send(Server.people.invite(ann(first, "Ash"), "ash@example.com", :tester))
+    taking = Server.people.invite(ann(second, "Ash"), "birch@example.com", :tester)
+    expect admin.send(taking) fails e and e.message.contains("already called")
+    admin.send(Server.people.invite(ann(second, "Birch"), "birch@example.com", :tester))
+
+    // A second invitation can change a name too.
+    expect admin.send(taking) fails e and e.message.contains("already called")
+    admin.send(Server.people.invite(ann(first, "Birch"), "birch@example.com", :tester))
+  })
+}
+
+test "when leads give out one name at once, just one person gets it" (delays: List<Delay>) {
+  play(() => {
+    leads = [invited("Lee", :lead).0, invited("Max", :lead).0, signed_in("admin")]
+    giving = [
+      Server.people.invite("Ann", "first@example.com", :tester),
+      Server.people.invite("ANN", "second@example.com", :tester),
+      Server.people.invite("ann", "third@example.com", :tester),
+    ]
+
+    simulate(only: [], () => {
+      refusals = tasks.map_index(3, i => {
+        hold_back(delays, i)
+        leads[i].send(giving[i]) catch e { return e.message }
+        ""
+      })
+
+      expect refusals.count(it => it == "") == 1
+      expect refusals.count(it => it.contains("already called")) == 2
+    })
+
+    expect leads[0].send(Server.people.list()).count(it => it.name.lower_ascii() == "ann") == 1
   })
 }

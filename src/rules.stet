@@ -2,6 +2,7 @@
 // the State after it, and `State.rules` gives the rule its name and enforces it.
 import server/saved_state { Tx }
 import ../share/settings { Setup }
+import ./names { as_read }
 import ./roles { Role }
 import ./state { FaultNumber, State }
 
@@ -15,6 +16,16 @@ fn is_lead(tx: Tx) -> Bool { tx.role >= Role.lead.rank() }
 
 pub fn names_are_own(before: State, after: State, tx: Tx) -> Bool {
   is_lead(tx) or after.names.all_changes(before.names, (id, _, _) => id == tx.user_id)
+}
+
+// This only tests a name that's new or changed, so that those which already clash can stay.
+pub fn new_names_are_free(before: State, after: State) -> Bool {
+  after.names.all_changes(before.names, (id, _, new_row) => {
+    given = as_read(new_row else return true)
+    after.names.all()
+      .to_list()
+      .all(((other_id, other)) => other_id == id or as_read(other) != given)
+  })
 }
 
 pub fn departures_are_by_leads(before: State, after: State, tx: Tx) -> Bool {

@@ -4,7 +4,7 @@ import server/attachments
 import server/backend_uploads { SavedFile }
 import server/saved_state
 import ../share/settings { Kind, Setup }
-import ./state { Closure, Fault, Reopening, Reply, SavedSetting, Screenshot }
+import ./state { Closure, Fault, Reopening, Reply, SavedSetting, Screenshot, UserName }
 
 const safari = 1
 const phone = 2
@@ -34,6 +34,7 @@ const bos_reopening = Reopening {
 
 fn sample_state() -> State {
   var sample = State {}
+  for id in ["cy", "other cy"] { sample.names.insert(id, "Cy") }  // as an older release allowed
   sample.settings.insert(safari, SavedSetting { kind: :browser, name: "Safari" })
   sample.settings.insert(phone, SavedSetting { kind: :device, name: "Phone" })
   sample.settings.insert(french, SavedSetting { kind: :language, name: "French" })
@@ -72,6 +73,24 @@ test "only a lead can set someone else's name" {
   expect broken_by("lee", :lead, db => db.names.put("ann", "Ann")) is none
   expect broken_by("bo", db => db.names.put("ann", "Ann"))
     == "only a lead can set someone else's name"
+}
+
+test "nobody is given a name that someone else has" {
+  (id, name) = (each("ann", "cy"), each<UserName>("CY", "Cy\u{200b}"))
+  expect broken_by("lee", :admin, db => db.names.put(id, name))
+    == "nobody is given a name that someone else has"
+}
+
+test "two people aren't given one name in the same change" {
+  broken = broken_by("lee", :admin, db => {
+    for id in ["ann", "bo"] { db.names.put(id, "Ann") }
+  })
+
+  expect broken == "nobody is given a name that someone else has"
+}
+
+test "names that already clash can stay, or be corrected" {
+  expect broken_by("lee", :admin, db => db.names.put("cy", each<UserName>("Cy", "Cy B"))) is none
 }
 
 test "only a lead says who has left" {

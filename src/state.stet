@@ -189,6 +189,10 @@ pub State is saved_state.Stored {
     tx.guard_rule("only a lead can set someone else's name", rules.names_are_own(before, after, tx))
     tx.guard_rule("only a lead says who has left", rules.departures_are_by_leads(before, after, tx))
 
+    free_names = rules.new_names_are_free(before, after)
+    kept_free_names = tx.keeps_rule("nobody is given a name that someone else has", free_names)
+    proved require kept_free_names
+
     by_leads = rules.lists_are_changed_by_leads(before, after, tx)
     kept_by_leads = tx.keeps_rule("only a lead changes the lists", by_leads)
     proved require kept_by_leads
