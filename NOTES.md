@@ -1,7 +1,7 @@
 # Notes
 
 ## Open questions
-- **Should people's names be unique, and can they be corrected?** Two people may have the same name, and replies show nothing else. So a lead could invite a second address of their own under a colleague's name. No name can be changed once its invitation is accepted, and every admin who comes from ADMIN_EMAIL is "Admin".
+- **Should letters that only look alike count as the same?** People's names are compared as the lists' are, so "Ann" with a Cyrillic A is another name, and is accepted.
 - **Should a closing be stopped by a new sighting?** A fault can be closed as not reproduced with no warning of a sighting that has just come in.
 
 ## Rules that always hold
@@ -27,6 +27,7 @@ Replies:
 
 The record:
 - No closing or reopening is ever altered or lost, or recorded as somebody else's.
+- Nobody can be given a name that somebody else has, even when two leads act at once.
 - Editing, closing or reopening never changes which explanations remain, or who may withdraw a reply.
 
 Setups and lists:
@@ -46,6 +47,8 @@ Setups and lists:
 - Anyone may reply on a setup that they weren't asked to try. To change an answer, they withdraw it and reply again. They can withdraw from a closed fault too.
 - If a fault's title or steps change while someone has its page or its reply dialog open, their next reply to it is stopped once, so that they can read the change. Earlier replies still count.
 - A fault's page lists every closing and reopening, oldest first, with who and when, and each closing's outcome and note.
+- People's names are compared as a list's are, and one that shows nothing is refused. Someone who is invited or disabled holds their name too, and deleting an invitation frees it. Names that already clash stay until they're corrected, and such an invitation can still be sent again.
+- An admin who is added at start-up is "Admin", or else the first free one of "Admin 2", "Admin 3" and so on.
 - A person has up to 8 setups. Removing one keeps its replies.
 - A list has up to 30 settings that aren't retired, and takes no name that it has already, whatever the case, the spaces between its words or any invisible marks.
 - A retired setting can't go in a new setup, but stays in existing setups, replies and explanations. A renamed one has its new name everywhere, old replies included, since renaming is for correcting a name.

@@ -1,14 +1,37 @@
 // Joining, signing in, and a user's own account.
 import calls
+import error
 import server/backend { Password, Session, User }
 import ../share/joining { anyone_may_join }
 import ./account_mail
+import ./names { as_read }
 import ./roles { Role }
 import ./state { database, State }
 
 pub type UserName = state.UserName
 
 pub fn name_of(db: State, user_id: Str) -> Text { db.names.get(user_id) else "" }
+
+// Gives the name, as it's saved, of anyone else whose name reads as this one does.
+pub fn namesake(db: State, user_id: Str, name: Str) -> Text? {
+  wanted = as_read(name)
+  db.names.all()
+    .to_list()
+    .first_where(((id, other)) => id != user_id and as_read(other) == wanted)?.1
+}
+
+pub fn set_name(edit db: State, user_id: Str, name: UserName) {
+  // A saved name may clash with another, and its owner can keep it until it's corrected.
+  if db.names.get(user_id) == name { return }
+  if as_read(name).is_empty() { fail calls.invalid("Enter a name.") }
+  if namesake(db, user_id, name) is some(other) {
+    fail calls.invalid(
+      "Someone else is already called {other}. Choose a name that tells them apart."
+    )
+  }
+
+  db.names.put(user_id, name)
+}
 
 export query my_name(user: User, db: State) -> Text { name_of(db, user.id) }
 
@@ -31,7 +54,9 @@ export mutation join(
   if not anyone_may_join { fail calls.forbidden("You need an invitation to join.") }
   account_mail.check_can_send()
   backend.sign_up_with_code(edit session, email, password, code, database, (draft, user) => {
-    draft.state.names.insert(user.id, name)
+    set_name(edit draft.state, user.id, name) catch _ {
+      fail error.new(400, "Choose another name.")
+    }
   })
 }
 

@@ -1,9 +1,9 @@
 import tasks
 import server/scenarios { checkpoint, consistently, start }
-import ./account { mailed_code, signed_in }
+import ./account { mailed_code, set_name, signed_in }
 import ./main { play }
 import ./people { id_of, invited }
-import ./state { UserName }
+import ./state { State, UserName }
 import ./team { Delay, hold_back }
 
 with scenarios
@@ -95,6 +95,24 @@ test "a person's name is refused just when it reads as someone else's does" (
     expect admin.send(taking) fails e and e.message.contains("already called")
     admin.send(Server.people.invite(ann(first, "Birch"), "birch@example.com", :tester))
   })
+}
+
+test "a person's name that can't be seen is refused" (hidden: Invisible, gap: Gap) {
+  play(() => {
+    name = UserName.of("\u{200e}{gap.text}{hidden.text}") else panic("the type allows a mark")
+    expect signed_in("admin").send(Server.people.invite(name, "ann@example.com", :tester)) fails e
+      and e.message == "Enter a name."
+  })
+}
+
+test "someone whose name already clashes can keep it, but can't be given another spelling of it" {
+  var db = State {}
+  for id in ["ann", "other ann"] { db.names.insert(id, "Ann") }  // as an older release allowed
+  set_name(edit db, "ann", "Ann")
+  expect set_name(edit db, "ann", "ANN") fails e and e.message.contains("already called Ann.")
+  set_name(edit db, "ann", "Ann B")
+  set_name(edit db, "other ann", "ANN")
+  expect db.names.all().values() == ["Ann B", "ANN"]
 }
 
 test "when leads give out one name at once, just one person gets it" (delays: List<Delay>) {
