@@ -8,8 +8,8 @@
 Who may do what:
 - A visitor sees nothing but the sign-in form. People join only when they're invited.
 - A tester sees every fault, reply, list and setup. They keep their own setups, post faults, reply, and edit, close or reopen the faults that they posted.
-- A lead can also edit the lists, edit, close or reopen any fault, and invite or disable testers.
-- An admin can also give out roles. Only leads and admins see email addresses.
+- A lead can also edit the lists, edit, close or reopen any fault, invite or disable testers, and correct a tester's name.
+- An admin can also give out roles, and correct anyone's name, including their own. Nobody else can correct one. Only leads and admins see email addresses.
 - There's one team, and nothing else is hidden from anyone on it.
 
 Explanations:
@@ -28,7 +28,7 @@ Replies:
 The record:
 - No closing or reopening is ever altered or lost, or recorded as somebody else's.
 - Nobody can be given a name that somebody else has, even when two leads act at once.
-- Editing, closing or reopening never changes which explanations remain, or who may withdraw a reply.
+- Editing, closing, reopening or correcting a name never changes which explanations remain, or who may withdraw a reply.
 
 Setups and lists:
 - A setup is one browser, one device and one language from the lists, and only its owner can add or remove it.
@@ -48,6 +48,7 @@ Setups and lists:
 - If a fault's title or steps change while someone has its page or its reply dialog open, their next reply to it is stopped once, so that they can read the change. Earlier replies still count.
 - A fault's page lists every closing and reopening, oldest first, with who and when, and each closing's outcome and note.
 - People's names are compared as a list's are, and one that shows nothing is refused. Someone who is invited or disabled holds their name too, and deleting an invitation frees it. Names that already clash stay until they're corrected, and such an invitation can still be sent again.
+- A corrected name shows everywhere, and what that person wrote stays theirs.
 - An admin who is added at start-up is "Admin", or else the first free one of "Admin 2", "Admin 3" and so on.
 - A person has up to 8 setups. Removing one keeps its replies.
 - A list has up to 30 settings that aren't retired, and takes no name that it has already, whatever the case, the spaces between its words or any invisible marks.

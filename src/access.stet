@@ -126,3 +126,8 @@ pub fn check_may_reply(db: State, user: User, number: FaultNumber, setup: Setup)
 }
 
 pub fn may_withdraw(user: User, reply: Reply) -> Bool { reply.author_id == user.id }
+
+// A lead corrects a tester's name, and an admin anyone's, including their own.
+pub fn may_correct_name(rank: Int, owners_rank: Int) -> Bool {
+  rank >= Role.admin.rank() or (rank >= Role.lead.rank() and owners_rank < Role.lead.rank())
+}

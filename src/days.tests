@@ -12,9 +12,10 @@ import ./faults { Outcome, Report, Subject, Version }
 import ./lists
 import ./main { play }
 import ./model { Cause, Model, Person, Said, Step, Verdict, has, least, parts, shows }
-import ./people { invited }
+import ./people { id_of, invited }
 import ./replies
 import ./setups
+import ./state { UserName }
 import ./suggestions
 import ./team { admin_with_lists, page_of }
 
@@ -22,12 +23,12 @@ import ./team { admin_with_lists, page_of }
 
 const report = Report { title: "Login loops", steps: "Sign in." }
 
-// Each list is in the order of `Person`. The admin's id is never sent.
+// Each list is in the order of `Person`.
 pub data Team { clients: List<TestClient>, ids: List<Text> }
 
 pub fn new_team() -> Team {
   (admin, (ann, ann_id), (bo, bo_id)) = (admin_with_lists(), invited("ann"), invited("bo"))
-  Team { clients: [admin, ann, bo], ids: ["", ann_id, bo_id] }
+  Team { clients: [admin, ann, bo], ids: [id_of(admin, "admin"), ann_id, bo_id] }
 }
 
 // Returns false if the server refuses the step. It mustn't crash, or leave it to a rule to refuse.
@@ -60,12 +61,16 @@ fn Team.send(self, client: TestClient, step: Step) fails CallError {
       client.send(Server.faults.reopen(Seen.of(Version { number, revision })))
     :set_disabled(other, is_disabled) =>
       client.send(Server.people.set_disabled(@ids[Int(other)], is_disabled))
+    :correct_name(other, was, now) =>
+      _ = client.send(Server.people.correct_name(@ids[Int(other)], Edit.of(was, now)))
   }
 }
 
 fn Team.id_of(self, said: Said) -> Text {
+  author =
+    @clients[0].send(Server.people.list()).first_where(it => it.id == @ids[Int(said.author)])?.name
   page_of(@clients[0], said.number).replies
-      .first_where(it => it.author == said.author.shown_name and it.trial.setup == said.setup)?.id
+      .first_where(it => author == it.author and it.trial.setup == said.setup)?.id
     else "gone"
 }
 
@@ -100,10 +105,7 @@ fn check_explanations(page: FaultPage, model: Model, person: Person, number: Int
   expect page.may_change == (person == :admin or person == model.faults[number - 1].poster)
   expect page.replies.map(
     it => (it.author, it.trial.setup, it.trial.is_seen, it.note, it.may_withdraw)
-  )
-    == log.map(
-      it => (Text(it.author.shown_name), it.setup, it.is_seen, it.note, it.author == person)
-    )
+  ) == log.map(it => (model.name_of(it.author), it.setup, it.is_seen, it.note, it.author == person))
   for i, shown in page.replies {
     (before, after) = (model.causes_fitting(log[..i]), model.causes_fitting(log[..i + 1]))
     expect shown.ruled_out.map(it => it.describe(page.lists)).sorted()
@@ -116,9 +118,8 @@ fn check_explanations(page: FaultPage, model: Model, person: Person, number: Int
 fn check_record(page: FaultPage, model: Model, number: Int) {
   var shown = page.reopenings.flat_map(it => [entry_of(it.closure), (it.reopener, none)])
   if page.closure is some(closure) { shown.push(entry_of(closure)) }
-  expect shown == model.faults[number - 1].record.map(
-    ((person, verdict)) => (Text(person.shown_name), verdict)
-  )
+  expect shown
+    == model.faults[number - 1].record.map(((person, verdict)) => (model.name_of(person), verdict))
 }
 
 fn entry_of(closure: ShownClosure) -> (Text, Verdict?) {
@@ -145,7 +146,7 @@ fn check_who_is_asked(page: FaultPage, model: Model, person: Person, number: Int
 
   for next in page.next_trials {
     expect counts(next.split) == parts(left, next.split.setup)
-    expect next.owners == model.owners(next.split.setup).map(it => Text(it.shown_name))
+    expect next.owners == model.owners(next.split.setup).map(it => model.name_of(it)).sorted()
   }
 
   // The spec doesn't say which of two equally telling setups is listed.
@@ -188,7 +189,8 @@ fn check_rows(rows: [BoardRow], model: Model, numbers: [Int]) {
   expect rows.map(row => row.number) == numbers
   for row in rows {
     (fault, left) = (model.faults[row.number - 1], model.names(model.causes_left(row.number)))
-    expect row.author == fault.poster.shown_name and (row.outcome is not none) == fault.is_closed
+    expect row.author == model.name_of(fault.poster)
+      and (row.outcome is not none) == fault.is_closed
     expect (row.left, row.reply_count) == (left.size, model.replies_to(row.number).size)
     expect row.progress == progress_of(model, row.number)
     expect row.cause == if left is [only] { only } else { "" }
@@ -203,7 +205,7 @@ fn check_requests(reader: TestClient, model: Model, person: Person) {
   for it in asked.requests {
     expect own.has(it.split.setup)
       and counts(it.split) == parts(model.causes_left(it.number), it.split.setup)
-    expect it.author == model.faults[it.number - 1].poster.shown_name
+    expect it.author == model.name_of(model.faults[it.number - 1].poster)
   }
 }
 
@@ -232,7 +234,7 @@ fn propose(edit rng: random.Rng, model: Model) -> (Person, Step)? {
   name = try pick<Text>(edit rng, ["Edge", "EDGE", "Opera", "Tablet", "Safari"])
   setting = try pick(edit rng, model.settings)
   number = 1 + rng.below(max(model.faults.size, 1))
-  match rng.below(32) {
+  match rng.below(33) {
     0 => (lead, :add_setting(try pick(edit rng, Kind.all), name))
     1 => (lead, :rename(setting, name))
     2 | 3 => (lead, :set_retired(setting.id, not setting.is_retired))
@@ -256,6 +258,10 @@ fn propose(edit rng: random.Rng, model: Model) -> (Person, Step)? {
     20 => {
       other = pick(edit rng, model.disabled) else try pick(edit rng, [Person.ann, Person.bo])
       (lead, :set_disabled(other, not model.disabled.has(other)))
+    }
+    21 => {
+      corrected = try pick<UserName>(edit rng, ["Anne", "ANNE", "ann", "Bo", "admin"])
+      (lead, :correct_name(anyone, model.people[Int(anyone)], corrected))
     }
     else => {
       // A reply agrees with some cause that's left, but one in eight is mistaken. Near the end it's
@@ -307,7 +313,7 @@ test "whatever anyone does, every screen agrees with the model" (seed: u64) with
 test "a few days have every kind of step, accepted and refused, and every kind of progress" {
   steps = List.filled_by(12, seed => plan_day(u64(seed))).flat_map(day => day)
   outcomes = Set.of(steps.map(((_, step, is_accepted, _)) => (step.name, is_accepted)))
-  expect outcomes.size == 2 * 12
+  expect outcomes.size == 2 * 13
   reached = steps.flat_map(
     ((_, _, _, model)) => List.filled_by(model.faults.size, i => progress_of(model, i + 1))
   )

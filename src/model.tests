@@ -2,14 +2,10 @@
 // app's records, and none of its functions. days.tests compares the server with it.
 import ../share/explanations { sample_lists }
 import ../share/settings { Kind, Setting, Setup }
-import ./state { Outcome }
+import ./state { Outcome, UserName }
 
 // The admin is the only one who counts as a lead.
-pub table Person | shown_name: Str {
-  admin          | "Admin"
-  ann            | "ann"
-  bo             | "bo"
-}
+pub type Person = admin | ann | bo
 
 // A step names its fault by number, and its setting by id.
 pub type Step =
@@ -25,6 +21,7 @@ pub type Step =
   | close(number: Int, revision: Int, verdict: Verdict)
   | reopen(number: Int, revision: Int)
   | set_disabled(Person, Bool)
+  | correct_name(person: Person, was: UserName, now: UserName)
 
 pub data Said { author: Person, number: Int, setup: Setup, is_seen: Bool, note: Text = "" }
 
@@ -47,7 +44,10 @@ pub data Model {
   faults: List<Posted> = [],  // Fault 1 is first.
   log: List<Said> = [],
   disabled: List<Person> = [],
+  people: List<UserName> = ["Admin", "ann", "bo"],  // Their names, in the order of `Person`.
 }
+
+pub fn Model.name_of(self, person: Person) -> Text { @people[Int(person)] }
 
 // ## Taking a step
 
@@ -82,6 +82,7 @@ pub fn Model.take_step(edit self, person: Person, step: Step) -> Bool {
       @disabled.retain(it => it != other)
       if is_disabled { @disabled.push(other) }
     }
+    :correct_name(other, _, name) => @people[Int(other)] = name
   }
 
   true
@@ -118,6 +119,8 @@ fn Model.allows(self, person: Person, step: Step) -> Bool {
       and fault.revision == revision
       and fault.is_closed == (step is :reopen(_, _))
     :set_disabled(other, _) => is_lead and other != person
+    :correct_name(other, _, name) => is_lead
+      and Person.all.all(it => it == other or @name_of(it).lower_ascii() != name.lower_ascii())
   }
 }
 

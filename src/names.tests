@@ -1,10 +1,15 @@
+import calls { Edit, ExportCall }
 import tasks
+import test_tabs { css }
 import server/scenarios { checkpoint, consistently, start }
 import ./account { mailed_code, set_name, signed_in }
+import ./board
+import ./faults { close_as_fixed }
 import ./main { play }
 import ./people { id_of, invited }
+import ./replies
 import ./state { State, UserName }
-import ./team { Delay, hold_back }
+import ./team { Delay, admin_with_lists, hold_back, page_of, post, reply, tester }
 
 with scenarios
 
@@ -45,6 +50,90 @@ test "an admin who is added at start-up gets the first free name" {
     expect ["admin", "second", "third", "fifth"].map(
       it => signed_in(it).send(Server.account.my_name())
     ) == ["Admin", "Admin 2", "Admin 3", "Admin 5"]
+  })
+}
+
+// ## Correcting
+
+fn correcting(id: Str, was: UserName, now: UserName) -> ExportCall<UserName> {
+  Server.people.correct_name(id, Edit.of(was, now))
+}
+
+test "a corrected name shows on all that its owner wrote, which stays theirs" with test_tabs {
+  play(() => {
+    (admin, (lee, _)) = (admin_with_lists(), invited("Lee", :lead))
+    (ann, bo) = (tester("Ann", ["Safari Phone French"]), tester("Bo", []))
+    reply(ann, post(ann, "Login loops"), "Safari Phone French", true)
+    close_as_fixed(ann, 1)
+    ann.send(Server.faults.reopen(calls.Seen.of(page_of(ann, 1).version)))
+
+    office = lee.open_tab("/people")
+    office.click("Correct the name of ann@example.com")
+    office.type(css("li input"), "Bo")
+    office.click("Save")
+    expect office.has_text(css(".people"), "Someone else is already called Bo.")
+    office.type(css("li input"), "Anne")
+    office.click("Save")
+    expect office.is_visible("Anne") and not office.is_visible("Ann")
+
+    tab = bo.open_tab("/faults/1")
+    expect tab.has_text(css("hgroup"), "Posted by Anne ")
+    expect tab.texts(css(".reply-line")) == ["Anne sees it on Safari Phone French"]
+    expect tab.texts(css(".closings p")) == ["Anne closed it as Fixed", "Anne reopened it"]
+    expect bo.send(Server.board.rows()).map(it => it.author) == ["Anne"]
+
+    // Whoever takes her old name gets nothing with it.
+    _ = lee.send(correcting(id_of(lee, "ann"), "Anne", "ANNE"))
+    _ = lee.send(correcting(id_of(lee, "bo"), "Bo", "Ann"))
+    expect page_of(bo, 1).replies is [only] and only.author == "ANNE"
+    withdrawing = Server.replies.withdraw(1, page_of(bo, 1).replies[0].id)
+    for other in [bo, lee, admin] {
+      expect other.send(withdrawing) fails e and e.kind is :forbidden
+    }
+
+    ann.send(withdrawing)
+    expect page_of(bo, 1).replies.is_empty()
+  })
+}
+
+test "a lead corrects only testers' names, an admin anyone's, and a tester none" with test_tabs {
+  play(() => {
+    (admin, (lee, _), (bo, _)) = (signed_in("admin"), invited("Lee", :lead), invited("Bo"))
+    _ = (invited("Max", :lead), invited("Ann"), invited("Pat", :admin))
+    for (corrector, allowed) in [(bo, ""), (lee, "Ann Bo"), (admin, "Admin Ann Bo Lee Max Pat")] {
+      for person in admin.send(Server.people.list()) {
+        name = UserName.of(person.name) else panic("it was saved")
+        if allowed.contains(name) {
+          _ = corrector.send(correcting(person.id, name, "Someone"))
+          _ = corrector.send(correcting(person.id, "Someone", name))
+        } else {
+          expect corrector.send(correcting(person.id, name, "Someone")) fails e
+            and e.kind is :forbidden
+        }
+      }
+    }
+
+    offered = lee.send(Server.people.list()).filter(it => it.may_correct_name)
+    expect offered.map(it => it.name).sorted() == ["Ann", "Bo"]
+    expect not lee.open_tab("/people").is_visible("Correct the name of lee@example.com")
+
+    tab = admin.open_tab("/people")
+    tab.click("Correct the name of admin@example.com")
+    tab.type(css("li input"), "Priya")
+    tab.click("Save")
+    expect admin.send(Server.account.my_name()) == "Priya"
+  })
+}
+
+test "a late correction doesn't undo a newer one, or bring back a deleted invitation's name" {
+  play(() => {
+    admin = signed_in("admin")
+    admin.send(Server.people.invite("Ann", "ann@example.com", :tester))
+    id = id_of(admin, "ann")
+    _ = admin.send(correcting(id, "Ann", "Anne"))
+    expect admin.send(correcting(id, "Ann", "Anna")) fails e and e.code == "changed_elsewhere"
+    admin.send(Server.people.withdraw(id))
+    expect admin.send(correcting(id, "Anne", "Anna")) fails e and e.kind is :not_found
   })
 }
 
@@ -94,6 +183,11 @@ test "a person's name is refused just when it reads as someone else's does" (
     // A second invitation can change a name too.
     expect admin.send(taking) fails e and e.message.contains("already called")
     admin.send(Server.people.invite(ann(first, "Birch"), "birch@example.com", :tester))
+
+    (id, birch) = (id_of(admin, "birch"), ann(first, "Birch"))
+    expect admin.send(correcting(id, birch, ann(second, "Ash"))) fails e
+      and e.message.contains("already called")
+    _ = admin.send(correcting(id, birch, ann(second, "Birch")))
   })
 }
 
@@ -115,19 +209,28 @@ test "someone whose name already clashes can keep it, but can't be given another
   expect db.names.all().values() == ["Ann B", "ANN"]
 }
 
-test "when leads give out one name at once, just one person gets it" (delays: List<Delay>) {
+test "when leads give out one name at once, just one person gets it" (
+  delays: List<Delay>,
+  is_correction: [Bool; 3],
+) {
   play(() => {
     leads = [invited("Lee", :lead).0, invited("Max", :lead).0, signed_in("admin")]
-    giving = [
-      Server.people.invite("Ann", "first@example.com", :tester),
-      Server.people.invite("ANN", "second@example.com", :tester),
-      Server.people.invite("ann", "third@example.com", :tester),
-    ]
-
+    testers: List<UserName> = ["Bo", "Cy", "Di"]
+    spellings: List<UserName> = ["Ann", "ANN", "ann"]
+    ids = testers.map(name => invited(name).1)
     simulate(only: [], () => {
       refusals = tasks.map_index(3, i => {
         hold_back(delays, i)
-        leads[i].send(giving[i]) catch e { return e.message }
+        {
+          if is_correction[i] {
+            _ = leads[i].send(correcting(ids[i], testers[i], spellings[i]))
+          } else {
+            leads[i].send(Server.people.invite(spellings[i], "new{i}@example.com", :tester))
+          }
+        } catch e {
+          return e.message
+        }
+
         ""
       })
 

@@ -1,15 +1,18 @@
 // What staff and admins do to other people's accounts. Each can change those of a lower rank, and
-// admins can also demote or disable each other. Nobody can change their own, so an admin is always
-// left.
+// admins can also demote or disable each other. Nobody can do that to themselves, so an admin is
+// always left.
 //
 // Nothing here sets a password or an address, since whoever can do that can sign in as anyone, and
 // read what's private to them. People choose their own passwords, by a link that's mailed to them.
+import calls { Edit }
 import server/backend { After, Staff, Tx }
 import server/members
 import server/password_reset
+import ./access
 import ./account
 import ./account { UserName }
 import ./account_mail
+import ./promises
 import ./roles
 import ./roles { Role }
 import ./state { database, State }
@@ -46,6 +49,7 @@ pub data Person {
   is_invited: Bool,
   is_disabled: Bool,
   may_change: Bool,
+  may_correct_name: Bool,
 }
 
 export query list(staff: Staff) -> List<Person> {
@@ -58,6 +62,7 @@ export query list(staff: Staff) -> List<Person> {
     is_disabled: member.disabled,
     may_change: member.role < staff.role
       or (member.role == staff.role and staff.role >= Role.admin.rank() and member.id != staff.id),
+    may_correct_name: access.may_correct_name(staff.role, member.role),
   })
 }
 
@@ -85,6 +90,29 @@ export mutation withdraw(staff: Staff, edit db: State, edit tx: Tx, id: Text) {
   members.withdraw_invitation(edit tx, id, members.as_staff(staff), database)
   db.names.remove(id)
   db.departures.remove(id)
+}
+
+// What they wrote is saved under their id, so it stays theirs and shows the new name.
+export mutation correct_name(
+  staff: Staff,
+  edit db: State,
+  edit tx: Tx,
+  id: Text,
+  change: Edit<UserName>,
+) -> UserName {
+  claim if succeeds { db.names.row(id) == result }
+  claim db.names.differs_only_at((old db).names, id)
+  claim promises.keeps_findings(old db, db)
+
+  (some(member), some(saved)) = (tx.members.get(id), db.names.get(id))
+    else fail calls.not_found("That invitation has been deleted.")
+  if not access.may_correct_name(staff.role, member.role) {
+    fail calls.forbidden("Only an admin can correct the name of a lead or an admin.")
+  }
+
+  name = change.over(saved)
+  account.set_name(edit db, id, name)
+  name
 }
 
 export mutation set_role(staff: Staff, edit _db: State, edit tx: Tx, id: Text, role: Role) {

@@ -18,6 +18,14 @@ pub fn names_are_own(before: State, after: State, tx: Tx) -> Bool {
   is_lead(tx) or after.names.all_changes(before.names, (id, _, _) => id == tx.user_id)
 }
 
+// A name that's saved is only changed or removed by an admin, or by a lead if it's a tester's.
+pub fn names_are_corrected_from_above(before: State, after: State, tx: Tx) -> Bool {
+  tx.role >= Role.admin.rank() or after.names.all_changes(before.names, (id, old_row, _) => {
+    is_a_leads = tx.members.get(id) is some(owner) and owner.role >= Role.lead.rank()
+    old_row is none or (is_lead(tx) and not is_a_leads)
+  })
+}
+
 // This only tests a name that's new or changed, so that those which already clash can stay.
 pub fn new_names_are_free(before: State, after: State) -> Bool {
   after.names.all_changes(before.names, (id, _, new_row) => {

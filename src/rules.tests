@@ -2,9 +2,10 @@
 // rule were weakened or removed.
 import server/attachments
 import server/backend_uploads { SavedFile }
+import server/members
 import server/saved_state
 import ../share/settings { Kind, Setup }
-import ./state { Closure, Fault, Reopening, Reply, SavedSetting, Screenshot, UserName }
+import ./state { Closure, Fault, Reopening, Reply, SavedSetting, Screenshot, UserName, database }
 
 const safari = 1
 const phone = 2
@@ -73,6 +74,24 @@ test "only a lead can set someone else's name" {
   expect broken_by("lee", :lead, db => db.names.put("ann", "Ann")) is none
   expect broken_by("bo", db => db.names.put("ann", "Ann"))
     == "only a lead can set someone else's name"
+}
+
+test "only an admin or a tester's lead corrects a name" {
+  (role, owners_role) = (Role.all[each(0..3)], Role.all[each(0..3)])
+  var tx = saved_state.fake_tx("lee", Moment.epoch(), role.rank())
+  owner = members.add_account(edit tx, "ann@example.com", members.no_password(), database)
+  members.set_role(edit tx, owner.id, owners_role.rank(), members.allowed_by_app(), database)
+  var before = State {}
+  before.names.insert(owner.id, "Ann")
+  var after = copy before
+  after.names.put(owner.id, "Anne")
+  saved_state.run_rules(before, after, edit tx)
+  expect (tx.broken_rule is none) == (role is :admin or (role, owners_role) == (:lead, :tester))
+}
+
+test "a tester can't change their own name" {
+  expect broken_by("cy", db => db.names.put("cy", "Cy B"))
+    == "only an admin or a tester's lead corrects a name"
 }
 
 test "nobody is given a name that someone else has" {

@@ -187,6 +187,8 @@ pub State is saved_state.Stored {
     } = after
 
     tx.guard_rule("only a lead can set someone else's name", rules.names_are_own(before, after, tx))
+    from_above = rules.names_are_corrected_from_above(before, after, tx)
+    tx.guard_rule("only an admin or a tester's lead corrects a name", from_above)
     tx.guard_rule("only a lead says who has left", rules.departures_are_by_leads(before, after, tx))
 
     free_names = rules.new_names_are_free(before, after)
