@@ -1,11 +1,12 @@
 // Which replies are marked as having come before a fault's last edit.
-import calls { Seen }
+import calls { Edit, Seen }
 import test_tabs { BrowserTab, css }
-import server/scenarios { TestClient }
+import server/scenarios { TestClient, kill, move_clock, start }
 import ../share/explanations { on }
 import ./faults { Report, close_as_fixed }
 import ./main { play }
-import ./team { admin_with_lists, explanations_in, page_of, reply, tester }
+import ./team { admin_with_lists, explanations_in, page_of, post, reply, tester }
+import ./replies
 
 with scenarios
 
@@ -45,5 +46,70 @@ test "replies from before the last edit are marked, and still count" with test_t
     close_and_reopen(ann)
     tab.reload()
     expect marks_in(tab) == [true, true, false]
+  })
+}
+
+// What can happen to a fault. No time passes between these, unless the clock is moved.
+type Event =
+  | replied
+  | title_edited
+  | steps_edited
+  | saved_unchanged
+  | closed_and_reopened
+  | clock_set_back
+  | clock_set_forward
+  | restarted
+
+type Events = List<Event> where 4 <= it.size <= 12
+
+test "a reply is marked just when the title or steps have changed since, whatever the clock says" (
+  events: Events,
+) with test_tabs {
+  set_time_limit(5m)
+  play(() => {
+    _ = admin_with_lists()
+    own = ["Safari Phone French", "Chrome Phone French", "Safari Laptop French"]
+    ann = tester("Ann", own)
+    reply(ann, post(ann, "Login loops"), own[0], false)
+    tab = ann.open_tab("/faults/1")
+    var marks: List<Bool> = [false], reply_count = 1
+    for event in events {
+      page = page_of(ann, 1)
+      report = page.subject.report
+      match event {
+        :replied => {
+          // She answers on each setup in turn, so the oldest reply is the one to replace.
+          if marks.size == own.size {
+            ann.send(Server.replies.withdraw(1, page.replies[0].id))
+            _ = marks.remove(0)
+          }
+
+          reply(ann, 1, own[reply_count % own.size], false)
+          reply_count += 1
+          marks.push(false)
+        }
+        :title_edited | :steps_edited => {
+          edited = if event is :title_edited {
+            Report { ..report, title: "{report.title}!" }
+          } else {
+            Report { ..report, steps: "{report.steps} Again." }
+          }
+
+          _ = ann.send(Server.faults.update(1, Edit.of(report, edited)))
+          marks.fill(true)
+        }
+        :saved_unchanged => _ = ann.send(Server.faults.update(1, Edit.of(report, report)))
+        :closed_and_reopened => close_and_reopen(ann)
+        :clock_set_back => move_clock(-1h)
+        :clock_set_forward => move_clock(1h)
+        :restarted => {
+          kill()
+          start([])
+        }
+      }
+
+      tab.reload()
+      expect marks_in(tab) == marks
+    }
   })
 }
