@@ -45,7 +45,8 @@ Setups and lists:
 - Nobody is asked about a closed fault, or one with fewer than two explanations left. Someone who has been disabled isn't named as able to help.
 - A fault's page lists up to 4 of the team's setups, the most telling first. If none of theirs would help, it offers one that somebody could add, whenever the settings that aren't retired make such a setup.
 - Anyone may reply on a setup that they weren't asked to try. To change an answer, they withdraw it and reply again. They can withdraw from a closed fault too.
-- If a fault's title or steps change while someone has its page or its reply dialog open, their next reply to it is stopped once, so that they can read the change. Earlier replies still count.
+- If a fault's title or steps change while someone has its page or its reply dialog open, their next reply to it is stopped once, so that they can read the change.
+- The log marks each reply that came before the latest change to the title or steps with "Before the last edit". It still counts.
 - A fault's page lists every closing and reopening, oldest first, with who and when, and each closing's outcome and note.
 - People's names are compared as a list's are, and one that shows nothing is refused. Someone who is invited or disabled holds their name too, and deleting an invitation frees it. Names that already clash stay until they're corrected, and such an invitation can still be sent again.
 - A corrected name shows everywhere, and what that person wrote stays theirs.

@@ -11,6 +11,7 @@ Open http://127.0.0.1:8081 and sign in as that admin. Fill in **Lists**, and inv
 `stet test` runs the tests, and `stet prove` checks the proofs. Running and testing need Node 22.15 or later. A few tests need Chromium, and `stet test --scripts` needs Python too.
 
 ## Limits
+- "Before the last edit" goes by when a reply was saved. The app can't know which steps someone really followed. If they read the old ones, left the page, and came back to answer after an edit, their reply is neither stopped nor marked.
 - Screenshots are shown as they were sent, and keep their metadata. A photo of a screen can tell the team where it was taken.
 
 ## What's proved

@@ -11,17 +11,17 @@ import ./fault_page { FaultPage, ShownClosure }
 import ./faults { Outcome, Report, Subject, Version }
 import ./lists
 import ./main { play }
-import ./model { Cause, Model, Person, Said, Step, Verdict, has, least, parts, shows }
+import ./model { Cause, Model, Person, Said, Step, Verdict, first_steps, has, least, parts, shows }
 import ./people { id_of, invited }
 import ./replies
 import ./setups
-import ./state { UserName }
+import ./state { Steps, UserName }
 import ./suggestions
 import ./team { admin_with_lists, page_of }
 
 // ## Sending a step
 
-const report = Report { title: "Login loops", steps: "Sign in." }
+fn report(steps: Steps) -> Report { Report { title: "Login loops", steps } }
 
 // Each list is in the order of `Person`.
 pub data Team { clients: List<TestClient>, ids: List<Text> }
@@ -50,11 +50,14 @@ fn Team.send(self, client: TestClient, step: Step) fails CallError {
     :delete_setting(setting) => client.send(Server.lists.delete(Seen.of(setting)))
     :add_setup(setup) => client.send(Server.setups.add(setup))
     :remove_setup(setup) => client.send(Server.setups.remove(setup))
-    :post(seen_on) => _ = client.send(Server.faults.post(seen_on, report))
-    :reply(Said { number, setup, is_seen, note, .. }) => {
-      _ = client.send(Server.replies.add(Seen.of(Subject { number, report }), setup, is_seen, note))
+    :post(seen_on) => _ = client.send(Server.faults.post(seen_on, report(first_steps)))
+    :reply(Said { number, setup, is_seen, note, followed, .. }) => {
+      subject = Subject { number, report: report(followed) }
+      _ = client.send(Server.replies.add(Seen.of(subject), setup, is_seen, note))
     }
     :withdraw(said) => client.send(Server.replies.withdraw(said.number, @id_of(said)))
+    :edit_steps(number, was, now) =>
+      _ = client.send(Server.faults.update(number, Edit.of(report(was), report(now))))
     :close(number, revision, Verdict { outcome, note }) =>
       client.send(Server.faults.close(Seen.of(Version { number, revision }), outcome, note))
     :reopen(number, revision) =>
@@ -110,6 +113,7 @@ fn check_explanations(page: FaultPage, model: Model, person: Person, number: Int
     (before, after) = (model.causes_fitting(log[..i]), model.causes_fitting(log[..i + 1]))
     expect shown.ruled_out.map(it => it.describe(page.lists)).sorted()
       == model.names(before.filter(it => not after.has(it)))
+    expect shown.is_before_edit == log[i].is_marked
     expect shown.left == after.size
     expect shown.would_restore == model.causes_fitting(log[..i] + log[i + 1..]).size - left.size
   }
@@ -234,7 +238,7 @@ fn propose(edit rng: random.Rng, model: Model) -> (Person, Step)? {
   name = try pick<Text>(edit rng, ["Edge", "EDGE", "Opera", "Tablet", "Safari"])
   setting = try pick(edit rng, model.settings)
   number = 1 + rng.below(max(model.faults.size, 1))
-  match rng.below(33) {
+  match rng.below(34) {
     0 => (lead, :add_setting(try pick(edit rng, Kind.all), name))
     1 => (lead, :rename(setting, name))
     2 | 3 => (lead, :set_retired(setting.id, not setting.is_retired))
@@ -263,6 +267,10 @@ fn propose(edit rng: random.Rng, model: Model) -> (Person, Step)? {
       corrected = try pick<UserName>(edit rng, ["Anne", "ANNE", "ann", "Bo", "admin"])
       (lead, :correct_name(anyone, model.people[Int(anyone)], corrected))
     }
+    22 => {
+      steps = try pick<Steps>(edit rng, [first_steps, "Sign in twice.", "Sign out."])
+      (person, :edit_steps(number, (try model.faults.get(number - 1)).steps, steps))
+    }
     else => {
       // A reply agrees with some cause that's left, but one in eight is mistaken. Near the end it's
       // one in three, so that more faults are left with nothing that fits.
@@ -271,7 +279,8 @@ fn propose(edit rng: random.Rng, model: Model) -> (Person, Step)? {
       is_mistaken = rng.below(if left.size <= 3 { 3 } else { 8 }) == 0
       is_seen = (shows(cause, setup) or model.replies_to(number).is_empty()) != is_mistaken
       note = if rng.below(2) == 0 { "" } else { "A note about {name}" }
-      (person, :reply(Said { author: person, number, setup, is_seen, note }))
+      followed = model.faults.get(number - 1)?.steps else first_steps
+      (person, :reply(Said { author: person, number, setup, is_seen, note, followed }))
     }
   }
 }
@@ -313,7 +322,7 @@ test "whatever anyone does, every screen agrees with the model" (seed: u64) with
 test "a few days have every kind of step, accepted and refused, and every kind of progress" {
   steps = List.filled_by(12, seed => plan_day(u64(seed))).flat_map(day => day)
   outcomes = Set.of(steps.map(((_, step, is_accepted, _)) => (step.name, is_accepted)))
-  expect outcomes.size == 2 * 13
+  expect outcomes.size == 2 * 14
   reached = steps.flat_map(
     ((_, _, _, model)) => List.filled_by(model.faults.size, i => progress_of(model, i + 1))
   )

@@ -5,6 +5,7 @@ import server/scenarios { TestClient, kill, move_clock, start }
 import ../share/explanations { on }
 import ./faults { Report, close_as_fixed }
 import ./main { play }
+import ./state { Fault }
 import ./team { admin_with_lists, explanations_in, page_of, post, reply, tester }
 import ./replies
 
@@ -49,6 +50,15 @@ test "replies from before the last edit are marked, and still count" with test_t
   })
 }
 
+test "an edit that an older release saved marks the replies up to its time" {
+  noon = Moment.epoch() + 12h
+  posted = Fault { author_id: "ann", posted_at: Moment.epoch(), title: "Loops", steps: "Sign in." }
+  edited = Fault { ..posted, edited_at: noon }
+  expect [noon - 1ms, noon, noon + 1ms].map(at => edited.was_edited_after("id", at))
+    == [true, true, false]
+  expect not posted.was_edited_after("id", Moment.epoch())
+}
+
 // What can happen to a fault. No time passes between these, unless the clock is moved.
 type Event =
   | replied
@@ -71,7 +81,6 @@ test "a reply is marked just when the title or steps have changed since, whateve
     own = ["Safari Phone French", "Chrome Phone French", "Safari Laptop French"]
     ann = tester("Ann", own)
     reply(ann, post(ann, "Login loops"), own[0], false)
-    tab = ann.open_tab("/faults/1")
     var marks: List<Bool> = [false], reply_count = 1
     for event in events {
       page = page_of(ann, 1)
@@ -108,8 +117,9 @@ test "a reply is marked just when the title or steps have changed since, whateve
         }
       }
 
-      tab.reload()
-      expect marks_in(tab) == marks
+      expect page_of(ann, 1).replies.map(it => it.is_before_edit) == marks
     }
+
+    expect marks_in(ann.open_tab("/faults/1")) == marks
   })
 }

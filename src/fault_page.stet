@@ -10,7 +10,7 @@ import ./faults { Outcome, Subject, Version }
 import ./inquiry { Inquiry }
 import ./next_trials { NextTrial }
 import ./promises
-import ./state { Closure, State }
+import ./state { Closure, Fault, State }
 
 pub data ShownReply {
   key id: Text,
@@ -21,6 +21,7 @@ pub data ShownReply {
   ruled_out: List<Explanation>,  // of those that the earlier replies had left
   left: Int,                     // after this reply and the earlier ones
   would_restore: Int,            // if this reply were withdrawn
+  is_before_edit: Bool,
   may_withdraw: Bool,
 }
 
@@ -118,7 +119,7 @@ export query show(user: User, db: State, number: Int) -> FaultPage {
     lists: inquiry.lists,
     candidate_count: inquiry.candidates.size,
     remaining,
-    replies: shown_replies(db, user, number, inquiry.candidates),
+    replies: shown_replies(db, user, number, fault, inquiry.candidates),
     own_setups: if is_open { own_setups(db, user, number, remaining) } else { [] },
     next_trials: if is_open { next_trials.best(db, user, remaining) } else { [] },
   }
@@ -227,6 +228,7 @@ fn shown_replies(
   db: State,
   user: User,
   number: Int,
+  fault: Fault,
   candidates: [Explanation],
 ) -> List<ShownReply> {
   proved require candidates.all_distinct(it => it)
@@ -267,6 +269,7 @@ fn shown_replies(
       left: left.size,
       would_restore: restored.size,
       ruled_out,
+      is_before_edit: fault.was_edited_after(id, reply.replied_at),
       may_withdraw: access.may_withdraw(user, reply),
     })
   }

@@ -78,7 +78,7 @@ export query report_to_edit(user: User, db: State, number: Int) -> Report {
   Report(access.fault_to_change(db, user, number))
 }
 
-// The replies stay, so the page says when the report was last edited.
+// The replies stay, and the page marks those that came before this.
 export mutation update(
   user: User,
   edit db: State,
@@ -96,6 +96,7 @@ export mutation update(
       title: report.title,
       steps: report.steps,
       edited_at: tx.now,
+      edit_id: tx.new_id(),
     })
   }
 

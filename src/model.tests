@@ -2,7 +2,7 @@
 // app's records, and none of its functions. days.tests compares the server with it.
 import ../share/explanations { sample_lists }
 import ../share/settings { Kind, Setting, Setup }
-import ./state { Outcome, UserName }
+import ./state { Outcome, Steps, UserName }
 
 // The admin is the only one who counts as a lead.
 pub type Person = admin | ann | bo
@@ -18,17 +18,29 @@ pub type Step =
   | post(Setup?)
   | reply(Said)
   | withdraw(Said)
+  | edit_steps(number: Int, was: Steps, now: Steps)
   | close(number: Int, revision: Int, verdict: Verdict)
   | reopen(number: Int, revision: Int)
   | set_disabled(Person, Bool)
   | correct_name(person: Person, was: UserName, now: UserName)
 
-pub data Said { author: Person, number: Int, setup: Setup, is_seen: Bool, note: Text = "" }
+pub const first_steps: Steps = "Sign in."
+
+pub data Said {
+  author: Person,
+  number: Int,
+  setup: Setup,
+  is_seen: Bool,
+  note: Text = "",
+  followed: Steps = first_steps,
+  is_marked: Bool = false,  // as having come before the last edit
+}
 
 pub data Verdict { outcome: Outcome, note: Text = "" }
 
 pub data Posted {
   poster: Person,
+  steps: Steps = first_steps,
   is_closed: Bool = false,
   revision: Int = 1,
   record: List<(Person, Verdict?)> = [],  // A reopening has no verdict.
@@ -76,6 +88,13 @@ pub fn Model.take_step(edit self, person: Person, step: Step) -> Bool {
     }
     :reply(said) => @log.push(Said { ..said, author: person })
     :withdraw(said) => @log.retain(it => not it.is_same_attempt(said))
+    :edit_steps(number, was, steps) => if steps != was {
+      @faults[number - 1].steps = steps
+      @faults[number - 1].revision += 1
+      for edit it in @log {
+        if it.number == number { it.is_marked = true }
+      }
+    }
     :close(number, _, verdict) => @faults[number - 1].add_entry(person, verdict)
     :reopen(number, _) => @faults[number - 1].add_entry(person, none)
     :set_disabled(other, is_disabled) => {
@@ -110,9 +129,12 @@ fn Model.allows(self, person: Person, step: Step) -> Bool {
     :remove_setup(_) | :post(none) => true
     :post(some(setup)) => @setups.has((person, setup))
     :reply(said) => @faults.get(said.number - 1)?.is_closed == false
+      and @faults[said.number - 1].steps == said.followed
       and @setups.has((person, said.setup))
       and not @log.any(it => it.is_same_attempt(Said { ..said, author: person }))
     :withdraw(said) => said.author == person or not @log.any(it => it.is_same_attempt(said))
+    :edit_steps(number, _, _) =>
+      @faults.get(number - 1) is some(fault) and (is_lead or fault.poster == person)
     :close(number, revision, _) | :reopen(number, revision) => @faults.get(number - 1)
         is some(fault)
       and (is_lead or fault.poster == person)

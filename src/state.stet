@@ -68,8 +68,15 @@ pub data Fault {
   title: Title,
   steps: Steps,
   edited_at: Moment? = none,
+  edit_id: Text? = none,  // This sorts after the ids of the replies that came before the last edit.
   closure: Closure? = none,
   revision: Int = 1,  // This goes up each time that it's edited, closed or reopened.
+}
+
+// Times can tie or go back, so they're only used for an edit that an older release gave no id.
+pub fn Fault.was_edited_after(self, reply_id: Str, replied_at: Moment) -> Bool {
+  if @edit_id is some(edit_id) { return reply_id < edit_id }
+  @edited_at is some(edited_at) and replied_at <= edited_at
 }
 
 // A fault's number and the revision that was reopened, so that its reopenings are oldest first.

@@ -49,6 +49,7 @@ view ReplyRow(page: FaultPage, reply: ShownReply, position: Int) {
       }
       <p class="row reply-footer">
         <span>"Reply {position + 1}, " <RelativeTime at={reply.replied_at} is_past={true}/></span>
+        if reply.is_before_edit { <span class="badge warning">"Before the last edit"</span> }
         if reply.may_withdraw { <WithdrawButton page={page} reply={reply}/> }
       </p>
     </div>
