@@ -1,10 +1,10 @@
-// The record of a fault's closings and reopenings.
+// The record of a fault's closings and reopenings, and what stops a closing.
 import test_tabs { css }
 import server/scenarios { kill, start, wait }
 import ./account { joined }
 import ./main { play }
 import ./people { invited }
-import ./team { post }
+import ./team { admin_with_lists, page_of, post, reply, tester }
 
 with scenarios
 
@@ -38,5 +38,27 @@ test "everyone sees each closing and reopening, oldest first, even after a resta
         "Ann closed it as Fixed Mar 1, 2027, 9:05 AM",
       ]
     }
+  })
+}
+
+// ## New sightings
+
+test "a new sighting stops a closing as not reproduced once, and the note stays" with test_tabs {
+  play(() => {
+    _ = admin_with_lists()
+    (bo, (lee, _)) = (tester("Bo", ["Safari Phone French"]), invited("Lee", :lead))
+    tab = lee.open_tab("/faults/{post(bo, "Login loops")}")
+    tab.click("Close")
+    tab.type("Outcome", "Not reproduced")
+    tab.type("Note (optional)", "Tried all week.")
+    reply(bo, 1, "Safari Phone French", true)
+    tab.click("Close fault")
+    expect page_of(bo, 1).closure is none
+    expect tab.has_text(css("dialog [role=alert]"), "still open, because of a new sighting")
+    expect tab.texts(css("dialog .reply-line")) == ["Bo sees it on Safari Phone French"]
+    expect tab.value("Note (optional)") == "Tried all week."
+
+    tab.click("Close fault")
+    expect tab.texts(css(".closings p")) == ["Lee closed it as Not reproduced", "Tried all week."]
   })
 }
