@@ -1,9 +1,12 @@
 // The record of a fault's closings and reopenings, and what stops a closing.
-import test_tabs { css }
-import server/scenarios { kill, start, wait }
+import test_tabs { BrowserTab, css }
+import server/scenarios { TestClient, kill, start, wait }
+import ../share/explanations { on }
 import ./account { joined }
+import ./faults { Outcome }
 import ./main { play }
 import ./people { invited }
+import ./replies
 import ./team { admin_with_lists, page_of, post, reply, tester }
 
 with scenarios
@@ -61,4 +64,77 @@ test "a new sighting stops a closing as not reproduced once, and the note stays"
     tab.click("Close fault")
     expect tab.texts(css(".closings p")) == ["Lee closed it as Not reproduced", "Tried all week."]
   })
+}
+
+const bos_setups: List<Text> = ["Safari Phone French", "Chrome Laptop English"]
+
+type Which = Int where 0 <= it <= 1
+
+// Bo replaces his answer on one of his setups, or with none just withdraws it.
+data Answer { which: Which, is_seen: Bool? }
+
+type Answers = List<Answer> where it.size <= 3
+
+fn give(bo: TestClient, answer: Answer) {
+  names = bos_setups[answer.which]
+  for earlier in page_of(bo, 1).replies.filter(it => it.trial.setup == on(names)) {
+    bo.send(Server.replies.withdraw(1, earlier.id))
+  }
+
+  if answer.is_seen is some(is_seen) { reply(bo, 1, names, is_seen) }
+}
+
+// Bo gives some answers before the dialog opens, and some before each press. A page that's cut
+// off is offline until the press, so it hasn't heard of those.
+fn check_closing(outcome: Outcome, earlier: [Answer], rounds: [Answers], is_cut_off: Bool) {
+  admin = admin_with_lists()
+  bo = tester("Bo", bos_setups.map(it => it[..]))
+  _ = post(admin, "Login loops")
+  for answer in earlier { give(bo, answer) }
+  tab = admin.open_tab("/faults/1")
+  tab.click("Close")
+  tab.type("Outcome", outcome.name)
+  tab.type("Note (optional)", "Tried all week.")
+
+  for answers in rounds + [[]] {
+    if is_cut_off { tab.set_network(:offline) }
+    var is_new = [false, false]
+    for answer in answers {
+      give(bo, answer)
+      is_new[answer.which] = answer.is_seen == true
+    }
+
+    wait(2s)
+    tab.set_network(:ok)
+    tab.click("Close fault")
+    if outcome != :not_reproduced or not is_new.has(true) { break }
+    expect page_of(bo, 1).closure is none
+    expect tab.count(css("dialog .reply-line")) == is_new.count(it => it)
+  }
+
+  page = page_of(bo, 1)
+  expect page.closure is some(saved) and (saved.outcome, saved.note) == (outcome, "Tried all week.")
+  expect page.reopenings.is_empty() and tab.count(css("dialog")) == 0
+}
+
+test "another outcome, a reply that doesn't see it, or a withdrawn sighting stops nothing"
+    with test_tabs {
+  sighting = Answer { which: 0, is_seen: true }
+  (outcome, answers) = each<(Outcome, Answers)>(
+    (:fixed, [sighting]),
+    (:not_reproduced, [Answer { which: 0, is_seen: false }]),
+    (:not_reproduced, [sighting, Answer { which: 0, is_seen: none }]),
+  )
+
+  play(() => check_closing(outcome, [], [answers], is_cut_off: false))
+}
+
+test "a closing is stopped just when it says not reproduced, and its closer hasn't been told of a sighting" (
+  outcome: Outcome?,  // With none it's not reproduced, so that most runs are.
+  earlier: Answers,
+  rounds: [Answers; 2],
+  is_cut_off: Bool,
+) with test_tabs {
+  set_time_limit(5m)
+  play(() => check_closing(outcome else :not_reproduced, earlier, rounds, is_cut_off))
 }
