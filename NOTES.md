@@ -2,7 +2,7 @@
 
 ## Open questions
 - **Should letters that only look alike count as the same?** People's names are compared as the lists' are, so "Ann" with a Cyrillic A is another name, and is accepted.
-- **Should a closing be stopped by a new sighting?** A fault can be closed as not reproduced with no warning of a sighting that has just come in.
+- **Does a second new sighting stop a closing again?** It's taken to, if it comes between the two presses, since the closer hasn't been told of that one.
 
 ## Rules that always hold
 Who may do what:
@@ -47,6 +47,7 @@ Setups and lists:
 - Anyone may reply on a setup that they weren't asked to try. To change an answer, they withdraw it and reply again. They can withdraw from a closed fault too.
 - If a fault's title or steps change while someone has its page or its reply dialog open, their next reply to it is stopped once, so that they can read the change.
 - The log marks each reply that came before the latest change to the title or steps with "Before the last edit". It still counts.
+- Closing as "Not reproduced" is stopped once if a current sighting is new since the Close dialog opened. The dialog names it and keeps the note, and pressing again closes the fault. No other outcome or reply stops a closing.
 - A fault's page lists every closing and reopening, oldest first, with who and when, and each closing's outcome and note.
 - People's names are compared as a list's are, and one that shows nothing is refused. Someone who is invited or disabled holds their name too, and deleting an invitation frees it. Names that already clash stay until they're corrected, and such an invitation can still be sent again.
 - A corrected name shows everywhere, and what that person wrote stays theirs.

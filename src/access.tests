@@ -96,7 +96,7 @@ test "nor can a tester tell it from that member's faults, replies and setups" wi
       bo.post_call(Server.replies.withdraw(number, page.replies[0].id)),
       bo.post_call(Server.screenshots.remove(page.screenshot_ids[0])),
       bo.post_call(Server.faults.update(number, editing)),
-      bo.post_call(Server.faults.close(Seen.of(page.version), :fixed, "")),
+      bo.post_call(Server.faults.close(Seen.of(page.version), [], :fixed, "")),
       bo.post_call(Server.faults.reopen(Seen.of(page_of(bo, closed).version))),
     ]
 

@@ -31,7 +31,9 @@ test "a tester's page follows the open faults that they posted" with scenarios, 
   play(() => {
     (admin, ann) = (admin_with_lists(), tester("ann", ["Safari Phone French"]))
     _ = post(admin, "Not hers")
-    ann.send(Server.faults.close(Seen.of(page_of(ann, post(ann, "Closed")).version), :fixed, ""))
+    _ = ann.send(
+      Server.faults.close(Seen.of(page_of(ann, post(ann, "Closed")).version), [], :fixed, "")
+    )
     reply(ann, post(ann, "Hers"), "Safari Phone French", true)
     expect ann.open_tab("/").texts(css(".posted li")) == ["#3 Hers Narrowing 6 left"]
   })

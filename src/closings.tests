@@ -1,9 +1,10 @@
 // The record of a fault's closings and reopenings, and what stops a closing.
-import test_tabs { BrowserTab, css }
+import calls { Edit }
+import test_tabs { css }
 import server/scenarios { TestClient, kill, start, wait }
 import ../share/explanations { on }
 import ./account { joined }
-import ./faults { Outcome }
+import ./faults { Outcome, Report }
 import ./main { play }
 import ./people { invited }
 import ./replies
@@ -63,6 +64,33 @@ test "a new sighting stops a closing as not reproduced once, and the note stays"
 
     tab.click("Close fault")
     expect tab.texts(css(".closings p")) == ["Lee closed it as Not reproduced", "Tried all week."]
+  })
+}
+
+test "a double click doesn't get past a new sighting" with test_tabs {
+  play(() => {
+    (admin, bo) = (admin_with_lists(), tester("Bo", ["Safari Phone French"]))
+    tab = admin.open_tab("/faults/{post(bo, "Login loops")}")
+    tab.click("Close")
+    tab.type("Outcome", "Not reproduced")
+    reply(bo, 1, "Safari Phone French", true)
+    tab.double_click("Close fault")
+    expect page_of(bo, 1).closure is none and tab.has_text(css("dialog"), "a new sighting")
+  })
+}
+
+test "an edit while the dialog is open stops a closing once too" with test_tabs {
+  play(() => {
+    ann = joined("Ann")
+    tab = ann.open_tab("/faults/{post(ann, "Login loops")}")
+    tab.click("Close")
+    report = page_of(ann, 1).subject.report
+    _ = ann.send(Server.faults.update(1, Edit.of(report, Report { ..report, title: "Hangs" })))
+    wait(15s)
+    tab.click("Close fault")
+    expect page_of(ann, 1).closure is none and tab.has_text(css("dialog"), "has changed since")
+    tab.click("Close fault")
+    expect page_of(ann, 1).closure is not none
   })
 }
 

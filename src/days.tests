@@ -58,8 +58,10 @@ fn Team.send(self, client: TestClient, step: Step) fails CallError {
     :withdraw(said) => client.send(Server.replies.withdraw(said.number, @id_of(said)))
     :edit_steps(number, was, now) =>
       _ = client.send(Server.faults.update(number, Edit.of(report(was), report(now))))
-    :close(number, revision, Verdict { outcome, note }) =>
-      client.send(Server.faults.close(Seen.of(Version { number, revision }), outcome, note))
+    :close(number, revision, Verdict { outcome, note }) => {
+      closing = Server.faults.close(Seen.of(Version { number, revision }), [], outcome, note)
+      if client.send(closing) is :stopped(_) { fail calls.invalid("It was stopped.") }
+    }
     :reopen(number, revision) =>
       client.send(Server.faults.reopen(Seen.of(Version { number, revision })))
     :set_disabled(other, is_disabled) =>

@@ -3,6 +3,7 @@ import calls { Edit, Seen }
 import server/backend { Tx, User }
 import ../share/settings { Setup }
 import ./access
+import ./account
 import ./promises
 import ./replies
 import ./state { Closure, Fault, FaultNumber, Note, Reopening, Reply, State }
@@ -103,20 +104,65 @@ export mutation update(
   report
 }
 
+// A reply that sees the fault.
+pub data Sighting { key id: Text, author: Text, setup: Setup }
+
+pub type Closing = closed | stopped(new_sightings: List<Sighting>)
+
+// A fault isn't closed as not reproduced over a sighting that its closer doesn't know of. That's an
+// answer and not a refusal, so that the page can show them just those, and then count them as
+// known.
 export mutation close(
   user: User,
   edit db: State,
   edit tx: Tx,
   seen: Seen<Version>,
+  known_reply_ids: List<Text>,
   outcome: Outcome,
   note: Note,
-) {
+) -> Closing {
+  spec about = seen.value.number
+
+  claim if succeeds {
+    (result is :stopped(_))
+      == (outcome == :not_reproduced and any id: Text {
+        db.replies.row((about, id))?.is_seen == true and not known_reply_ids.has(id)
+      })
+  }
+
+  claim if succeeds {
+    if result is :closed {
+      db.faults.row(about)?.closure
+        == Closure { closer_id: user.id, closed_at: tx.now, outcome, note }
+    } else {
+      identical(db, old db)
+    }
+  }
+
   claim promises.keeps_findings(old db, db)
 
+  number = seen.value.number
   saved = unchanged_fault(db, user, seen)
   if saved.closure is not none { fail calls.invalid("This fault is already closed.") }
+  if outcome is :not_reproduced {
+    sightings = new_sightings(db, user, number, known_reply_ids)
+    if not sightings.is_empty() { return :stopped(sightings) }
+  }
+
   closure = Closure { closer_id: user.id, closed_at: tx.now, outcome, note }
-  revise(edit db, seen.value.number, Fault { ..saved, closure })
+  revise(edit db, number, Fault { ..saved, closure })
+  :closed
+}
+
+fn new_sightings(db: State, user: User, number: FaultNumber, known_ids: [Text]) -> List<Sighting> {
+  known = Set.of(known_ids)
+  access.replies(db, user, number)
+    .filter((((_, id), reply)) => reply.is_seen and not known.has(id))
+    .map((((_, id), reply)) => Sighting {
+      id,
+      author: account.name_of(db, reply.author_id),
+      setup: reply.setup,
+    })
 }
 
 export mutation reopen(user: User, edit db: State, edit tx: Tx, seen: Seen<Version>) {

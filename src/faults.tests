@@ -117,7 +117,7 @@ test "a fault is posted once, even if it's sent again after the server is killed
 // ## Editing and closing
 
 pub fn close_as_fixed(closer: TestClient, number: Int) {
-  closer.send(Server.faults.close(Seen.of(page_of(closer, number).version), :fixed, ""))
+  _ = closer.send(Server.faults.close(Seen.of(page_of(closer, number).version), [], :fixed, ""))
 }
 
 test "a closed fault asks nobody, until it's reopened" with test_tabs {
@@ -171,7 +171,7 @@ test "a late Close doesn't undo a newer Reopen" {
     stale = page_of(ann, post(ann, "Login loops")).version
     close_as_fixed(ann, 1)
     ann.send(Server.faults.reopen(Seen.of(page_of(ann, 1).version)))
-    expect ann.send(Server.faults.close(Seen.of(stale), :fixed, "")) fails e
+    expect ann.send(Server.faults.close(Seen.of(stale), [], :fixed, "")) fails e
       and e.code == "changed_elsewhere"
   })
 }
@@ -180,7 +180,7 @@ test "closing a closed fault doesn't replace its outcome" {
   play(() => {
     ann = joined("ann")
     close_as_fixed(ann, post(ann, "Login loops"))
-    closing = Server.faults.close(Seen.of(page_of(ann, 1).version), :duplicate, "")
+    closing = Server.faults.close(Seen.of(page_of(ann, 1).version), [], :duplicate, "")
     expect ann.send(closing) fails e and e.message == "This fault is already closed."
     expect page_of(ann, 1).closure?.outcome == :fixed
   })

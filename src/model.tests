@@ -140,10 +140,18 @@ fn Model.allows(self, person: Person, step: Step) -> Bool {
       and (is_lead or fault.poster == person)
       and fault.revision == revision
       and fault.is_closed == (step is :reopen(_, _))
+      and not @denies_a_sighting(step)
     :set_disabled(other, _) => is_lead and other != person
     :correct_name(other, _, name) => is_lead
       and Person.all.all(it => it == other or @name_of(it).lower_ascii() != name.lower_ascii())
   }
+}
+
+// Whoever closes a fault here opened their dialog before it had any replies.
+fn Model.denies_a_sighting(self, step: Step) -> Bool {
+  step is :close(number, _, verdict)
+    and verdict.outcome == :not_reproduced
+    and @replies_to(number).any(it => it.is_seen)
 }
 
 pub fn Said.is_same_attempt(self, other: Said) -> Bool {

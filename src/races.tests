@@ -11,7 +11,7 @@ import ./team { page_of }
 
 // These are few, so that they often collide.
 type TesterMove = see | miss | withdraw | add_setup | remove_setup | post | close | reopen | look
-type LeadMove = close | reopen | retire | delete_setting | disable_bo | look
+type LeadMove = close | close_as_unseen | reopen | retire | delete_setting | disable_bo | look
 type TesterMoves = List<TesterMove> where 4 <= it.size <= 8
 type LeadMoves = List<LeadMove> where it.size <= 8
 
@@ -37,6 +37,7 @@ fn LeadMove.step(self) -> Step? {
   firefox = setting_id("Firefox")
   match self {
     :close => Step.close(1, 1, fixed)
+    :close_as_unseen => Step.close(1, 1, Verdict { outcome: :not_reproduced })
     :reopen => Step.reopen(1, 2)
     :retire => Step.set_retired(firefox, true)
     :delete_setting => Step.delete_setting(sample_lists.settings[firefox - 1])

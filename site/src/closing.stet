@@ -1,11 +1,14 @@
 // Closing a fault, reopening it, and the record of both.
-import calls
+import calls { Seen }
 import icons { Icon }
 import locale
 import widgets/dialog
 import widgets/relative_time { RelativeTime }
+import ../../share/settings { Lists }
 import ../../src/fault_page { FaultPage, ShownClosure }
-import ../../src/faults { Outcome }
+import ../../src/faults { Outcome, Sighting, Version }
+import ./chips { Chips }
+import ./reply_log { Answer }
 
 pub table outcome_label(outcome: Outcome) -> Str {
   :fixed          => "Fixed"
@@ -32,34 +35,64 @@ pub view FaultButtons(page: FaultPage) {
     }
   </div>
   if @is_closing {
-    // A stray click would close a plain Dialog, and lose the note.
-    <dialog.AlertDialog aria-label="Close this fault" on.close={@is_closing = false}>
-      <form
-        on.submit={
-          await Server.faults.close(@decision.seen, form)
-          @is_closing = false
-        }
-      >
-        <h2>"Close this fault"</h2>
-        <p class="muted">
-          "Nobody will be asked about it any more. Its replies stay, and it can be reopened."
-        </p>
-        <label>
-          "Outcome"
-          <select name="outcome">
-            for outcome in Outcome.all {
-              <option value={outcome.name}>{outcome_label(outcome)}</option>
-            }
-          </select>
-        </label>
-        <div><label>"Note (optional)" <input name="note" autocomplete="off"/></label></div>
-        <footer>
-          <button class="primary">"Close fault"</button>
-          <button type="button" on.click={@is_closing = false}>"Cancel"</button>
-        </footer>
-      </form>
-    </dialog.AlertDialog>
+    <CloseDialog page={page} seen={@decision.seen} on.close={@is_closing = false}/>
   }
+}
+
+view CloseDialog(page: FaultPage, seen: Seen<Version>, on.close) {
+  // The replies that the page had when this opened, and the sightings that it has shown since.
+  var known_ids = page.replies.map(reply => reply.id)
+  var new_sightings: List<Sighting> = []
+
+  // A stray click would close a plain Dialog, and lose the note.
+  <dialog.AlertDialog aria-label="Close this fault" on.close={on.close()}>
+    <form
+      on.submit={match await Server.faults.close(seen, @known_ids, form) {
+        :closed => on.close()
+        :stopped(sightings) => {
+          @known_ids += sightings.map(sighting => sighting.id)
+          @new_sightings = sightings
+        }
+      }}
+    >
+      <h2>"Close this fault"</h2>
+      <p class="muted">
+        "Nobody will be asked about it any more. Its replies stay, and it can be reopened."
+      </p>
+      <label>
+        "Outcome"
+        <select name="outcome">
+          for outcome in Outcome.all {
+            <option value={outcome.name}>{outcome_label(outcome)}</option>
+          }
+        </select>
+      </label>
+      <div><label>"Note (optional)" <input name="note" autocomplete="off"/></label></div>
+      if not @new_sightings.is_empty() {
+        <SightingWarning lists={page.lists} sightings={@new_sightings}/>
+      }
+      <footer>
+        <button class="primary">"Close fault"</button>
+        <button type="button" on.click={on.close()}>"Cancel"</button>
+      </footer>
+    </form>
+  </dialog.AlertDialog>
+}
+
+view SightingWarning(lists: Lists, sightings: List<Sighting>) {
+  <div class="alert warning" role="alert">
+    <div class="stack">
+      <p>"This fault is still open, because of a new sighting."</p>
+      for sighting in sightings {
+        <p class="reply-line">
+          <strong>{sighting.author}</strong>
+          <Answer is_seen={true}/>
+          <Chips lists={lists} ids={sighting.setup.ids()}/>
+        </p>
+      }
+      <p>"To close it anyway, press Close fault again."</p>
+    </div>
+  </div>
 }
 
 pub view ClosedNotice(closure: ShownClosure) {

@@ -115,7 +115,7 @@ view WithdrawButton(page: FaultPage, reply: ShownReply) {
   </button>
 }
 
-view Answer(is_seen: Bool) {
+pub view Answer(is_seen: Bool) {
   if is_seen {
     <span class="said seen"><Icon name={icons.eye}/>"sees it on"</span>
   } else {
