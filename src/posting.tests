@@ -1,8 +1,11 @@
 // What the Post form keeps while its poster is away from it.
 import test_tabs { BrowserTab, css }
-import server/scenarios
+import server/scenarios { wait }
+import ../share/explanations { on }
+import ./account { sign_in_by_form }
 import ./main { play }
-import ./team { admin_with_lists, tester }
+import ./setups
+import ./team { admin_with_lists, page_of, tester }
 
 with scenarios
 
@@ -44,5 +47,87 @@ test "the text and the tick are still there after a change to My setups" with te
     tab.click("Post")
     expect tab.texts(css(".reply-line")).join("")
       == if is_removed { "" } else { "Ann sees it on Safari Phone French" }
+  })
+}
+
+const choices: List<Text> = [
+  "Chrome Laptop English",
+  "Safari Phone French",
+  "Firefox Phone English",
+]
+
+type Choice = Int where 0 <= it <= 2
+
+fn label_of(choice: Choice?) -> Text {
+  choices[choice else return Text(no_setup)].replace(" ", ", ")
+}
+
+// With `never_left`, the setups are changed from another device.
+type Return = back | link | reload_and_back | never_left
+
+// She ticks a setup, if `tick` is one of hers. Then she adds or removes one, and returns.
+data Trip { tick: Choice?, toggled: Choice, way_back: Return }
+
+test "the form is as it was left, less a setup that has gone, and that's what is posted" (
+  trips: [Trip; 3],
+) with test_tabs {
+  set_time_limit(5m)
+  play(() => {
+    _ = admin_with_lists()
+    ann = tester("Ann", choices[..2].map(it => it[..]))
+    tab = ann.open_tab("/post")
+    begin_post(tab)
+    var has = [true, true, false], ticked: Choice? = none
+    for trip in trips {
+      if trip.tick is some(choice) and has[choice] {
+        tab.click(label_of(choice))
+        ticked = choice
+      }
+
+      if trip.way_back is not :never_left { tab.click("My setups") }
+      setup = on(choices[trip.toggled])
+      ann.send(
+        if has[trip.toggled] { Server.setups.remove(setup) } else { Server.setups.add(setup) }
+      )
+      has[trip.toggled] = not has[trip.toggled]
+      if ticked == trip.toggled { ticked = none }
+      wait(2s)
+
+      match trip.way_back {
+        :back => tab.back()
+        :link => {
+          tab.click("Faults")
+          tab.click("Post a fault")
+        }
+        :reload_and_back => {
+          tab.reload()
+          tab.back()
+        }
+        :never_left => {}
+      }
+
+      expect has_the_text(tab) and tab.is_checked(label_of(ticked))
+    }
+
+    tab.click("Post")
+    page = page_of(ann, 1)
+    expect page.subject.report.steps == "Open a payment.\nScroll down."
+    expect page.replies.first()?.trial.setup == ticked.map(it => on(choices[it]))
+  })
+}
+
+test "the form starts afresh after it's posted or canceled, and after a sign-out" with test_tabs {
+  button = each("Post", "Cancel", "Sign out")
+  play(() => {
+    _ = admin_with_lists()
+    tab = tester("Ann", ["Safari Phone French"]).open_tab("/post")
+    begin_post(tab)
+    tab.click("Safari, Phone, French")
+    wait(5s)
+    tab.click(button)
+    if button == "Sign out" { sign_in_by_form(tab, "ann", "a-password") }
+    tab.visit("/post")
+    expect tab.value("What goes wrong") == "" and tab.is_checked(no_setup)
+    expect not tab.screen().contains("Pay button")
   })
 }
