@@ -39,6 +39,7 @@ Setups and lists:
 - An explanation of two settings means both together: "Safari + French" says that the fault shows on every setup that has both, and on no other.
 - Nobody is asked to confirm the last explanation. So a fault that shows on Safari or Firefox can stop at "Safari", and one that needs three settings at two of them, until someone replies unasked.
 - A reply from someone who has left stays, and counts.
+- The Post form keeps its text and its tick on the device until it's posted, canceled or discarded, or its writer signs out. If the ticked setup is removed, the tick goes back to "Not on a setup of mine".
 - A poster may say which of their setups they saw the fault on, and that's its first reply. Until someone has seen it, every setting and every pair from two lists is a possible explanation.
 - An explanation that's been ruled out is only named as ruled out, with the reply that did it.
 - Evenness is the smaller part's share, so 1 to 1 beats 6 to 17. Ties go to the fault that would lose more explanations, and then to the older one. A tester's page shows the first 20.

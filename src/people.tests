@@ -88,3 +88,16 @@ test "inviting someone again doesn't let a lead rename or demote them" with scen
     expect admin.send(Server.people.list()) == before
   })
 }
+
+test "a half-typed invitation is still there after the list of people has changed"
+    with scenarios, test_tabs {
+  play(() => {
+    tab = signed_in("admin").open_tab("/people")
+    tab.type("Their name", "Ann")
+    tab.type("Their email", "ann@example.com")
+    tab.click("Lists")
+    _ = invited("bo")
+    tab.back()
+    expect (tab.value("Their name"), tab.value("Their email")) == ("Ann", "ann@example.com")
+  })
+}

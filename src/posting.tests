@@ -2,7 +2,7 @@
 import test_tabs { BrowserTab, css }
 import server/scenarios { wait }
 import ../share/explanations { on }
-import ./account { sign_in_by_form }
+import ./account { joined, sign_in_by_form }
 import ./main { play }
 import ./setups
 import ./team { admin_with_lists, page_of, tester }
@@ -129,5 +129,31 @@ test "the form starts afresh after it's posted or canceled, and after a sign-out
     tab.visit("/post")
     expect tab.value("What goes wrong") == "" and tab.is_checked(no_setup)
     expect not tab.screen().contains("Pay button")
+  })
+}
+
+test "the form outlasts a session that ends by itself" with test_tabs {
+  play(() => {
+    ann = joined("Ann")
+    tab = ann.open_tab("/post")
+    begin_post(tab)
+    expect ann.post("/_calls/sign_out", "").status() == 204
+    wait(40s)
+    tab.reload()
+    sign_in_by_form(tab, "ann", "a-password")
+    expect has_the_text(tab)
+  })
+}
+
+test "a post that may have been saved doesn't come back as if it hadn't been" with test_tabs {
+  play(() => {
+    tab = joined("Ann").open_tab("/post")
+    begin_post(tab)
+    tab.set_network(:lost_reply(50))
+    tab.click("Post")
+    tab.set_network(:ok)
+    tab.reload()
+    expect tab.value("What goes wrong") == ""
+      and tab.screen().contains("may already have been saved")
   })
 }

@@ -1,5 +1,6 @@
 // The frames that go around the screens.
 import avatar { Avatar }
+import drafts
 import icons { Icon }
 import router
 import widgets/dialog
@@ -49,13 +50,17 @@ pub view Shell(children: view()) in Layout {
           class="ghost icon"
           aria-label="Sign out"
           title="Sign out"
-          on.click={Server.sign_out("/")}
+          on.click={
+            // `erase_unsent_at_sign_out` would also erase typing when a session only expires.
+            for draft in drafts.all { drafts.discard(draft) }
+            Server.sign_out("/")
+          }
         >
           <Icon name={icons.log_out}/>
         </button>
       </div>
     </header>
-    <main class="flow">children()</main>
+    <main class="flow">children()<drafts.UnsavedDrafts/></main>
   </div>
   <dialog.ConfirmDialog/>
   <toasts.ToastList/>

@@ -28,9 +28,11 @@ view PeopleScreen() at "/people" in Shell {
   </div>
 }
 
+// The key lets its typing come back after a link, even if the list beside it has changed.
 view InvitationForm(is_admin: Bool) {
   <form
     class="card"
+    key={1}
     on.submit={
       await Server.people.invite(form)
       form.reset()

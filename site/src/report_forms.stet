@@ -1,4 +1,5 @@
 // Writing up a fault.
+import drafts
 import editing { Draft }
 import icons { Icon }
 import router
@@ -13,11 +14,22 @@ pub view PostLink() {
   <a class="button primary" href="/post"><Icon name={icons.plus}/>"Post a fault"</a>
 }
 
+// The tick is in the draft with the text, so that both are kept when the choice of setups changes.
+data Posting { report: Report, seen_on: Setup? }
+
 view PostScreen() at "/post" in Shell {
   live own = await Server.setups.mine()
   live all = await Server.lists.all()
-  var draft = Draft<Report>.blank()
-  var seen_on: Setup? = none
+  var draft = Draft<Posting>.blank()
+  live is_setup_gone = @draft.seen_on.value() is some(setup) and not @own.has(setup)
+
+  task untick_removed_setup {
+    run while @is_setup_gone
+
+    @draft.seen_on.set(none)
+  }
+
+  fn post(posting: Posting) -> Int { await Server.faults.post(posting.seen_on, posting.report) }
 
   <title>"Post a fault"</title>
   <h1>"Post a fault"</h1>
@@ -26,16 +38,25 @@ view PostScreen() at "/post" in Shell {
     edits={edit @draft}
     key={1}
     on.submit={
-      number = await Server.faults.post(@seen_on, form)
+      number = await post(form)
       form.reset()
       router.push("/faults/{number}")
     }
   >
-    <ReportFields report={edit @draft}/>
-    <SightingChoice all={@all} own={@own} chosen={edit @seen_on}/>
+    <ReportFields report={edit @draft.report}/>
+    <SightingChoice all={@all} own={@own} chosen={edit @draft.seen_on}/>
+    <drafts.Autosave name="post"/>
     <footer>
       <button class="primary">"Post"</button>
-      <button type="button" on.click={router.push("/faults")}>"Cancel"</button>
+      <button
+        type="button"
+        on.click={
+          form.reset()
+          router.push("/faults")
+        }
+      >
+        "Cancel"
+      </button>
     </footer>
   </form>
 }
@@ -66,7 +87,7 @@ view EditScreen(number: Int) at "/faults/{number}/edit" in Shell {
   </form>
 }
 
-view SightingChoice(all: Lists, own: List<Setup>, edit chosen: Setup?) {
+view SightingChoice(all: Lists, own: List<Setup>, edit chosen: Draft<Setup?>) {
   <fieldset class="sighting">
     <legend>"Where did you see it?"</legend>
     for setup in own key setup {
@@ -75,14 +96,19 @@ view SightingChoice(all: Lists, own: List<Setup>, edit chosen: Setup?) {
           type="radio"
           name="sighting"
           aria-label={all.describe(setup.ids())}
-          checked={@chosen == setup}
-          on.change={@chosen = setup}
+          checked={@chosen.value() == setup}
+          on.change={@chosen.set(setup)}
         />
         <Chips lists={all} ids={setup.ids()}/>
       </label>
     }
     <label>
-      <input type="radio" name="sighting" checked={@chosen is none} on.change={@chosen = none}/>
+      <input
+        type="radio"
+        name="sighting"
+        checked={@chosen.value() is none}
+        on.change={@chosen.set(none)}
+      />
       "Not on a setup of mine, as when a customer reported it"
     </label>
   </fieldset>
