@@ -3,27 +3,9 @@
 
 Most of the faults have no sighting, which is the slow case, since all 2,790 explanations remain.
 """
-import http.cookiejar
-import json
-import os
-import subprocess
-import tempfile
 import time
-import urllib.request
-import uuid
 
-URL = os.environ["URL"]
-ADMIN = {"email": "admin@example.com", "password": "a-long-test-password"}
-opener = urllib.request.build_opener(
-    urllib.request.ProxyHandler({}), urllib.request.HTTPCookieProcessor(http.cookiejar.CookieJar())
-)
-
-
-def call(export, **arguments):
-    headers = {"content-type": "application/json", "origin": URL, "idempotency-key": str(uuid.uuid4())}
-    request = urllib.request.Request(f"{URL}/_calls/{export}", json.dumps(arguments).encode(), headers)
-    with opener.open(request, timeout=30) as response:
-        return json.loads(response.read() or "null")
+from server import call, running
 
 
 def timed(export, **arguments):
@@ -31,15 +13,6 @@ def timed(export, **arguments):
     result = call(export, **arguments)
     print(f"{export}: {time.monotonic() - start:.3f} s")
     return result
-
-
-def wait_for_server():
-    for _ in range(300):
-        try:
-            return opener.open(f"{URL}/healthz", timeout=5).close()
-        except OSError:
-            time.sleep(0.1)
-    raise SystemExit("the server didn't start")
 
 
 def fill():
@@ -71,15 +44,31 @@ def check():
     assert (asked["total"], asked["requests"][0]["number"]) == (1000, 1)
 
 
-with tempfile.TemporaryDirectory() as folder:
-    settings = {"DATA": f"{folder}/data", "ADMIN_EMAIL": ADMIN["email"], "ADMIN_PASSWORD": ADMIN["password"]}
-    with open(f"{folder}/log", "w") as log:
-        server = subprocess.Popen([os.environ["PROGRAM"]], env=os.environ | settings, stderr=log)
-    try:
-        wait_for_server()
-        call("account/sign_in", **ADMIN)
-        fill()
-        check()
-    finally:
-        server.terminate()
-        server.wait()
+def check_long_record():
+    """Fault 1 is closed and reopened 500 times, each time with the longest note."""
+    known = [reply["id"] for reply in call("fault_page/show", number=1)["replies"]]
+    for i in range(500):
+        send = timed if i == 499 else call
+        version = {"number": 1, "revision": 1 + 2 * i}
+        send("faults/close", seen=version, known_reply_ids=known, outcome="not_reproduced", note="é" * 500)
+        send("faults/reopen", seen={**version, "revision": 2 + 2 * i})
+
+    reopenings = timed("fault_page/show", number=1)["reopenings"]
+    assert [it["revision"] for it in reopenings] == list(range(2, 1001, 2))
+
+
+def check_large_team():
+    """Each name is compared with all the others, and these are the longest."""
+    for i in range(300):
+        send = timed if i == 299 else call
+        send("people/invite", name=f"{i:é>100}", email=f"{i}@example.com", role="tester")
+
+    last = timed("people/list")[-1]
+    assert timed("people/correct_name", id=last["id"], change={"was": last["name"], "now": "Ann"}) == "Ann"
+
+
+with running():
+    fill()
+    check()
+    check_long_record()
+    check_large_team()
