@@ -132,6 +132,29 @@ test "the form starts afresh after it's posted or canceled, and after a sign-out
   })
 }
 
+test "a tick that's been taken back or discarded isn't posted" with test_tabs {
+  is_discarded = each(false, true)
+  play(() => {
+    _ = admin_with_lists()
+    ann = tester("Ann", ["Safari Phone French"])
+    tab = ann.open_tab("/post")
+    begin_post(tab)
+    tab.click("Safari, Phone, French")
+    if not is_discarded { tab.click(no_setup) }
+    tab.click("My setups")
+    tab.back()
+    if is_discarded {
+      tab.click("Discard")
+      expect tab.value("What goes wrong") == ""
+      begin_post(tab)
+    }
+
+    expect has_the_text(tab) and tab.is_checked(no_setup)
+    tab.click("Post")
+    expect page_of(ann, 1).replies.is_empty()
+  })
+}
+
 test "the form outlasts a session that ends by itself" with test_tabs {
   play(() => {
     ann = joined("Ann")
