@@ -1,19 +1,18 @@
 # Notes
 
 ## Open questions
-- **Should letters that only look alike count as the same?** People's names are compared as the lists' are, so "Ann" with a Cyrillic A is another name, and is accepted.
-- **Does a second new sighting stop a closing again?** It's taken to, if it comes between the two presses, since the closer hasn't been told of that one.
+None.
 
 ## Rules that always hold
 Who may do what:
 - A visitor sees nothing but the sign-in form. People join only when they're invited.
-- A tester sees every fault, reply, list and setup. They keep their own setups, post faults, reply, and edit, close or reopen the faults that they posted.
-- A lead can also edit the lists, edit, close or reopen any fault, invite or disable testers, and correct a tester's name.
+- A tester sees every fault, reply, list, group and setup. They keep their own setups, post faults, reply, and edit, close or reopen the faults that they posted.
+- A lead can also edit the lists and their groups, edit, close or reopen any fault, invite or disable testers, and correct a tester's name.
 - An admin can also give out roles, and correct anyone's name, including their own. Nobody else can correct one. Only leads and admins see email addresses.
 - There's one team, and nothing else is hidden from anyone on it.
 
 Explanations:
-- Every explanation shown agrees with all current replies, and every one that agrees is shown.
+- Every explanation shown agrees with all current replies, by the groups as they now stand, and every one that agrees is shown.
 - When no explanation fits, the page says so.
 - Nobody is asked to try a setup on which all remaining explanations agree.
 - A tester is asked first about the faults that one of their own setups divides most evenly.
@@ -31,16 +30,21 @@ The record:
 - Editing, closing, reopening or correcting a name never changes which explanations remain, or who may withdraw a reply.
 
 Setups and lists:
-- A setup is one browser, one device and one language from the lists, and only its owner can add or remove it.
-- Only a lead or an admin changes the lists.
-- A setting that a setup or a reply uses is never deleted, and no setting moves to another list.
+- A setup is one browser, one device and one language from the lists, never a group, and only its owner can add or remove it.
+- Only a lead or an admin changes the lists or their groups.
+- A setting that a setup, a reply or a group uses is never deleted, and no setting or group moves to another list.
+- No group ever has fewer than two settings, a setting of another list, its whole list, or the same settings as another, even when two leads act at once. Retired settings count.
+- Adding, changing or deleting a group alters no reply or setup, and brings in or removes only explanations that name that group.
 
 ## Other rules that a user would notice
-- An explanation of two settings means both together: "Safari + French" says that the fault shows on every setup that has both, and on no other.
-- Nobody is asked to confirm the last explanation. So a fault that shows on Safari or Firefox can stop at "Safari", and one that needs three settings at two of them, until someone replies unasked.
+- "Everywhere" is an explanation of every fault. It says that the fault shows on every setup, so any "don't see it" rules it out.
+- Any other explanation has one part, or two from different lists. A part is a setting, or a group, which means any one of its settings. Two parts mean both together: "iOS + French" says that the fault shows on every setup that has French and an iPad or an iPhone, and on no other.
+- The remaining list has Everywhere first, then those of one part, then those of two. Once someone has seen the fault, it's shown in full.
+- When nothing fits, the page also says that a group may be missing.
+- Nobody is asked to confirm the last explanation. When one remains, and the fault has been seen on just one setup, the page adds that it may need all three of those settings.
 - A reply from someone who has left stays, and counts.
 - The Post form keeps its text and its tick on the device until it's posted, canceled or discarded, or its writer signs out. If the ticked setup is removed, the tick goes back to "Not on a setup of mine".
-- A poster may say which of their setups they saw the fault on, and that's its first reply. Until someone has seen it, every setting and every pair from two lists is a possible explanation.
+- A poster may say which of their setups they saw the fault on, and that's its first reply. Until someone replies, every explanation that the lists allow is possible.
 - An explanation that's been ruled out is only named as ruled out, with the reply that did it.
 - Evenness is the smaller part's share, so 1 to 1 beats 6 to 17. Ties go to the fault that would lose more explanations, and then to the older one. A tester's page shows the first 20.
 - Nobody is asked about a closed fault, or one with fewer than two explanations left. Someone who has been disabled isn't named as able to help.
@@ -48,13 +52,17 @@ Setups and lists:
 - Anyone may reply on a setup that they weren't asked to try. To change an answer, they withdraw it and reply again. They can withdraw from a closed fault too.
 - If a fault's title or steps change while someone has its page or its reply dialog open, their next reply to it is stopped once, so that they can read the change.
 - The log marks each reply that came before the latest change to the title or steps with "Before the last edit". It still counts.
-- Closing as "Not reproduced" is stopped once if a current sighting is new since the Close dialog opened. The dialog names it and keeps the note, and pressing again closes the fault. No other outcome or reply stops a closing.
+- Closing as "Not reproduced" is stopped once for each current sighting that's new since the Close dialog opened, even one that comes between two presses. The dialog names it and keeps the note, and pressing again closes the fault. No other outcome or reply stops a closing.
 - A fault's page lists every closing and reopening, oldest first, with who and when, and each closing's outcome and note.
 - People's names are compared as a list's are, and one that shows nothing is refused. Someone who is invited or disabled holds their name too, and deleting an invitation frees it. Names that already clash stay until they're corrected, and such an invitation can still be sent again.
 - A corrected name shows everywhere, and what that person wrote stays theirs.
 - An admin who is added at start-up is "Admin", or else the first free one of "Admin 2", "Admin 3" and so on.
 - A person has up to 8 setups. Removing one keeps its replies.
-- A list has up to 30 settings that aren't retired, and takes no name that it has already, whatever the case, the spaces between its words or any invisible marks.
-- A retired setting can't go in a new setup, but stays in existing setups, replies and explanations. A renamed one has its new name everywhere, old replies included, since renaming is for correcting a name.
+- A list has up to 30 settings that aren't retired, and up to 10 groups. It takes no name that one of its settings or groups has already, whatever the case, the spaces between its words or any invisible marks. Letters that only look alike, such as a Latin and a Cyrillic A, are different.
+- A setting may be in several groups. One that's in a group, or is the only one of its list that a group leaves out, can be renamed or retired, but not deleted.
+- A change to the groups applies at once to every fault, open or closed, and the log reads as if they had always been so.
+- On a fault's page a group looks different from a setting, and its settings can be read there, on a phone too.
+- The common lists come with the groups Chromium (Chrome, Edge) and iOS (iPad, iPhone). Lists that were saved earlier get none.
+- A retired setting can't go in a new setup, but stays in existing setups, replies and explanations, and may be in a group. A renamed one has its new name everywhere, old replies included, since renaming is for correcting a name.
 - Adding a setting gives more explanations to the faults that nobody has seen yet, and deleting one takes those away.
 - A fault has up to 4 screenshots of 5 MB each, which its poster or a lead adds and removes.
