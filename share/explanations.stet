@@ -1,22 +1,23 @@
 // Which explanations of a fault fit what people have seen.
 import ./settings { Kind, Lists, SettingId, Setup }
 
-// Says that a fault shows on every setup that has these one or two settings, and on no other.
+// Says that a fault shows on every setup that has these settings, and on no other. The one that
+// names none is Everywhere.
 pub data Explanation {
   browser: SettingId? = none,
   device: SettingId? = none,
   language: SettingId? = none,
-} where names_one_or_two(browser, device, language)
+} where names_at_most_two(browser, device, language)
 
-fn names_one_or_two(browser: SettingId?, device: SettingId?, language: SettingId?) -> Bool {
+fn names_at_most_two(browser: SettingId?, device: SettingId?, language: SettingId?) -> Bool {
   // "Every explanation" in a claim means every one that this allows, so it needs a claim of its
   // own.
-  claim result == (1 <= [browser, device, language].count(it => it is not none) <= 2)
+  claim result == ([browser, device, language].count(it => it is not none) <= 2)
 
-  names_none = browser is none and device is none and language is none
-  names_all = browser is not none and device is not none and language is not none
-  not names_none and not names_all
+  browser is none or device is none or language is none
 }
+
+pub const everywhere = Explanation {}
 
 // What one reply says.
 pub data Trial { setup: Setup, is_seen: Bool }
@@ -25,7 +26,9 @@ pub fn Explanation.ids(self) -> List<SettingId> {
   [@browser, @device, @language].filter_map(id => id)
 }
 
-pub fn Explanation.describe(self, lists: Lists) -> Text { lists.describe(@ids(), " + ") }
+pub fn Explanation.describe(self, lists: Lists) -> Text {
+  if self == everywhere { "Everywhere" } else { lists.describe(@ids(), " + ") }
+}
 
 // Whether the fault would show on this setup, if this explanation were right.
 pub fn Explanation.predicts(self, setup: Setup) -> Bool {
@@ -57,7 +60,7 @@ pub spec fn Explanation.is_from(self, lists: Lists) -> Bool {
     and is_blank_or_listed(lists, :language, @language)
 }
 
-// Every explanation that can be made from the lists, with those of one setting first.
+// Every explanation that can be made from the lists, with the shortest first.
 pub fn candidates(lists: Lists) -> List<Explanation> {
   claim every explanation: Explanation { result.has(explanation) == explanation.is_from(lists) }
   claim if lists.settings.all_distinct(it => it.id) { result.all_distinct(it => it) }
@@ -112,7 +115,7 @@ fn complete(browser: SettingId?, device: SettingId?, languages: [SettingId?]) ->
 
   var found = List<Explanation>()
   for language in languages {
-    if names_one_or_two(browser, device, language) {
+    if names_at_most_two(browser, device, language) {
       found.push(Explanation { browser, device, language })
     }
   }

@@ -1,6 +1,6 @@
 import ./settings { Setting }
 
-// These make 7 explanations of one setting and 16 of two, which is 23 in all.
+// These make Everywhere, 7 explanations of one setting and 16 of two, which is 24 in all.
 pub const sample_lists = Lists {
   settings: [
     Setting { id: 1, kind: :browser, name: "Chrome" },
@@ -31,7 +31,7 @@ pub fn left_after(trials: [Trial]) -> List<Explanation> {
 }
 
 pub fn described(explanations: [Explanation]) -> List<Text> {
-  explanations.map(explanation => sample_lists.describe(explanation.ids(), " "))
+  explanations.map(explanation => explanation.describe(sample_lists).replace(" + ", " "))
 }
 
 // Draws any of the twelve setups that the sample lists allow.
@@ -41,17 +41,17 @@ pub fn numbered_setup(number: SetupNumber) -> Setup {
   Setup { browser: 1 + number % 3, device: 4 + number / 3 % 2, language: 6 + number / 6 }
 }
 
-test "with no replies, each setting and each pair from two lists is an explanation, once" {
-  expect left_after([]).size == 23 and Set.of(left_after([])).size == 23
-  expect candidates(Lists { settings: [] }).is_empty()
+test "with no replies, Everywhere, each setting and each pair from two lists is there once" {
+  expect left_after([]).size == 24 and Set.of(left_after([])).size == 24
+  expect candidates(Lists { settings: [] }) == [everywhere]
 }
 
-test "a sighting leaves its three settings and their three pairs" {
+test "a sighting leaves Everywhere, its three settings and their three pairs" {
   expect described(left_after([seen("Safari Phone French")]))
-    == ["Safari", "Phone", "French", "Safari Phone", "Safari French", "Phone French"]
+    == ["Everywhere", "Safari", "Phone", "French", "Safari Phone", "Safari French", "Phone French"]
 }
 
-test "not seeing a fault rules out six explanations" {
+test "not seeing a fault rules out Everywhere and six others" {
   expect left_after([unseen("Safari Phone French")]).size == 17
 }
 
@@ -62,16 +62,16 @@ test "three replies narrow a fault to a pair" {
     unseen("Safari Phone English"),
     unseen("Chrome Phone French"),
   ]
-  expect described(left_after(trials[..2])) == ["Safari", "French", "Safari French"]
+  expect described(left_after(trials[..2])) == ["Everywhere", "Safari", "French", "Safari French"]
   expect described(left_after(trials)) == ["Safari French"]
 }
 
-test "nothing explains sightings on setups that share no setting" {
-  expect left_after([seen("Safari Phone French"), seen("Chrome Laptop English")]).is_empty()
+test "only Everywhere explains sightings on setups that share no setting" {
+  expect left_after([seen("Safari Phone French"), seen("Chrome Laptop English")]) == [everywhere]
 }
 
 test "true replies never rule out the real cause" (tried: List<SetupNumber>) {
-  cause = left_after([])[each(0..23)]
+  cause = left_after([])[each(0..24)]
   trials = tried.map(number => {
     setup = numbered_setup(number)
     Trial { setup, is_seen: cause.ids().all(id => setup.ids().has(id)) }

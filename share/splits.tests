@@ -2,16 +2,20 @@ import ./explanations { left_after, on, seen, unseen }
 
 fn parts(found: Split?) -> (Int, Int)? { found.map(it => (it.if_seen, it.if_unseen)) }
 
-test "after one sighting, changing one setting halves the explanations" {
+test "after one sighting, changing one setting divides the explanations most evenly" {
   left = left_after([seen("Safari Phone French")])
-  expect parts(split(left, on("Safari Phone English"))) == (3, 3)
-  expect parts(split(left, on("Safari Laptop English"))) == (1, 5)
+  expect parts(split(left, on("Safari Phone English"))) == (4, 3)
+  expect parts(split(left, on("Safari Laptop English"))) == (2, 5)
   expect split(left, on("Safari Phone French")) is none
-  expect split(left, on("Chrome Laptop English")) is none
+  expect parts(split(left, on("Chrome Laptop English"))) == (1, 6)
 }
 
 test "nothing divides one explanation, or none" {
-  solved = left_after([seen("Safari Phone French"), seen("Safari Laptop English")])
+  solved = left_after([
+    seen("Safari Phone French"),
+    seen("Safari Laptop English"),
+    unseen("Chrome Phone French"),
+  ])
   stuck = left_after([seen("Safari Phone French"), unseen("Safari Phone French")])
   setups = List.filled_by(12, number => explanations.numbered_setup(number))
   expect solved.size == 1 and best_split(solved, setups) is none

@@ -6,6 +6,7 @@
 .kind-browser { --kind: light-dark(#1d55c0, #8fb4ff) }
 .kind-device { --kind: light-dark(#7a36b8, #d0a6f7) }
 .kind-language { --kind: light-dark(#0a6c70, #6fd3d0) }
+.everywhere { --kind: var(--foreground) }
 .kind-heading { display: flex; align-items: center; gap: .5rem }
 .kind-heading svg { color: var(--kind) }
 .chips { display: inline-flex; flex-wrap: wrap; align-items: center; gap: .25rem }

@@ -3,7 +3,7 @@ import test_tabs { css }
 import server/scenarios
 import ./faults { close_as_fixed }
 import ./main { play }
-import ./team { admin_with_lists, page_of, post, reply, tester }
+import ./team { admin_with_lists, explanations_in, page_of, post, reply, tester }
 
 test "the board shows how far each fault has got" with scenarios, test_tabs {
   play(() => {
@@ -13,15 +13,17 @@ test "the board shows how far each fault has got" with scenarios, test_tabs {
     reply(ann, 1, "Safari Phone French", false)
     for number in 2..=4 { reply(ann, number, "Safari Phone French", true) }
     reply(ann, 3, "Safari Laptop English", true)
+    reply(ann, 3, "Chrome Laptop English", false)
     reply(ann, 4, "Chrome Laptop English", true)
+    reply(ann, 4, "Safari Laptop English", false)
 
     tab = ann.open_tab("/faults")
     expect tab.texts(css(".row-link"))
       == ["#4 Contradicted", "#3 Solved", "#2 Seen once", "#1 Unseen"]
     expect tab.texts(css(".progress"))
       == ["Nothing fits", "Down to one", "Narrowing", "Not seen yet"]
-    expect tab.texts(css(".left")) == ["None", "Safari", "6 left", "17 left"]
-    expect tab.texts(css(".reply-count")) == ["2", "2", "1", "1"]
+    expect tab.texts(css(".left")) == ["None", "Safari", "7 left", "17 left"]
+    expect tab.texts(css(".reply-count")) == ["3", "3", "1", "1"]
     tab.type(css("input[type=search]"), "safari")
     expect tab.texts(css(".row-link")) == ["#3 Solved"]
   })
@@ -35,7 +37,7 @@ test "a tester's page follows the open faults that they posted" with scenarios, 
       Server.faults.close(Seen.of(page_of(ann, post(ann, "Closed")).version), [], :fixed, "")
     )
     reply(ann, post(ann, "Hers"), "Safari Phone French", true)
-    expect ann.open_tab("/").texts(css(".posted li")) == ["#3 Hers Narrowing 6 left"]
+    expect ann.open_tab("/").texts(css(".posted li")) == ["#3 Hers Narrowing 7 left"]
   })
 }
 
@@ -76,5 +78,37 @@ test "each fault is found by its link's text, and by its cause" with scenarios, 
 
     tab.type(css("input[type=search]"), "Safari + French")
     expect tab.texts(css(".row-link")) == ["#1 Login loops"]
+  })
+}
+
+test "a fault that shows everywhere is asked about until that's all that's left"
+    with scenarios, test_tabs {
+  play(() => {
+    number = post(admin_with_lists(), "Login loops")
+    ann = tester("ann", ["Safari Phone French", "Chrome Laptop French", "Chrome Laptop English"])
+    for setup in ["Safari Phone French", "Chrome Laptop French"] { reply(ann, number, setup, true) }
+    tab = ann.open_tab("/faults/{number}")
+    expect explanations_in(tab) == ["Everywhere", "French"]
+    tab.click("Try it on Chrome, Laptop, English")
+    tab.click("I see the fault")
+    expect explanations_in(tab) == ["Everywhere"]
+    expect tab.is_visible(
+      "23 of 24 have been ruled out. By the replies so far, it shows on every setup."
+    )
+    tab.visit("/faults")
+    expect tab.texts(css(".progress")) == ["Down to one"]
+      and tab.texts(css(".left")) == ["Everywhere"]
+  })
+}
+
+test "with empty lists, Everywhere is the only explanation, but isn't shown as the answer"
+    with scenarios, test_tabs {
+  play(() => {
+    ann = tester("ann", [])
+    tab = ann.open_tab("/faults/{post(ann, "Login loops")}")
+    expect explanations_in(tab) == ["Everywhere"] and tab.count(css(".solved")) == 0
+    expect tab.is_visible("The lists are empty, so there are no settings to blame yet.")
+    tab.visit("/faults")
+    expect tab.texts(css(".progress")) == ["Not seen yet"]
   })
 }

@@ -41,7 +41,7 @@ test "where its poster saw a fault is its first reply" with test_tabs {
     tab.click("Safari, Phone, French")
     tab.click("Post")
     expect tab.texts(css(".reply-line")) == ["ann sees it on Safari Phone French"]
-    expect explanations_in(tab).size == 6
+    expect explanations_in(tab).size == 7
   })
 }
 
@@ -198,7 +198,7 @@ test "a closed fault takes no replies, but its authors can still withdraw theirs
     tab.click("I see the fault")
     expect tab.is_visible("This fault has been closed, so it takes no more replies.")
     ann.send(Server.replies.withdraw(number, page_of(ann, number).replies[0].id))
-    expect page_of(ann, number).remaining.size == 23
+    expect page_of(ann, number).remaining.size == 24
   })
 }
 

@@ -22,7 +22,7 @@ const setups_by_person: List<List<Text>> = [
 data Said { person: Int, number: Int, setup: Text, is_seen: Bool }
 
 fn every_cause() -> List<Text> {
-  var causes = List<Text>()
+  var causes: List<Text> = ["Everywhere"]
   for i, list in lists {
     for first in list {
       causes.push(first)
@@ -34,7 +34,7 @@ fn every_cause() -> List<Text> {
 }
 
 fn shows(cause: Str, setup: Str) -> Bool {
-  cause.split_text(" + ").list().all(name => setup.contains(name))
+  cause == "Everywhere" or cause.split_text(" + ").list().all(name => setup.contains(name))
 }
 
 fn causes_left(log: [Said], number: Int) -> List<Text> {
@@ -80,7 +80,7 @@ test "through replies and withdrawals, the server agrees with the model" with sc
   var rng = random.new(u64(each(1..=4)))
   play(() => {
     admin = admin_with_lists()
-    real_causes = List.filled_by(3, _ => every_cause()[rng.below(23)])
+    real_causes = List.filled_by(3, _ => every_cause()[rng.below(24)])
     for cause in real_causes { _ = post(admin, cause) }
     people = List.filled_by(3, i => tester("tester{i}", setups_by_person[i].map(it => it[..])))
     var log = List<Said>()

@@ -127,7 +127,7 @@ test "a new name shows in old replies, and can't be another setting's" with test
     tab.type(css("li input"), "SAFARI")
     tab.click("Save")
     tab.visit("/faults/1")
-    expect explanations_in(tab)[0] == "SAFARI"
+    expect explanations_in(tab)[1] == "SAFARI"
   })
 }
 
@@ -140,9 +140,9 @@ test "a retired setting is out of new setups, and still in the explanations" wit
       == ["Choose a browser", "Chrome", "Firefox"]
     expect ann.send(Server.setups.add(on("Safari Laptop French"))) fails e
       and e.message.contains("isn't on its list")
-    expect page_of(ann, number).remaining.size == 23
+    expect page_of(ann, number).remaining.size == 24
     reply(ann, number, "Safari Phone French", true)
-    expect page_of(ann, number).remaining.size == 6
+    expect page_of(ann, number).remaining.size == 7
   })
 }
 

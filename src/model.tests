@@ -46,7 +46,7 @@ pub data Posted {
   record: List<(Person, Verdict?)> = [],  // A reopening has no verdict.
 }
 
-// The ids of one or two settings.
+// The ids of up to two settings. With none, the fault shows everywhere.
 pub type Cause = List<Int>
 
 pub data Model {
@@ -203,7 +203,7 @@ pub fn Model.replies_to(self, number: Int) -> List<Said> {
 pub fn shows(cause: Cause, setup: Setup) -> Bool { cause.all(id => has(setup, id)) }
 
 pub fn Model.causes_fitting(self, replies: [Said]) -> List<Cause> {
-  var causes = List<Cause>()
+  var causes: List<Cause> = [[]]
   for first in @settings {
     causes.push([first.id])
     for second in @settings {
@@ -218,9 +218,12 @@ pub fn Model.causes_left(self, number: Int) -> List<Cause> { @causes_fitting(@re
 
 // Gives names such as "Safari + French", sorted.
 pub fn Model.names(self, causes: [Cause]) -> List<Text> {
-  causes
-    .map(cause => cause.map(id => (@setting(id) else panic("it's listed")).name).join(" + "))
-    .sorted()
+  causes.map(cause => @name(cause)).sorted()
+}
+
+fn Model.name(self, cause: Cause) -> Text {
+  if cause.is_empty() { return "Everywhere" }
+  cause.map(id => (@setting(id) else panic("it's listed")).name).join(" + ")
 }
 
 // How many causes say that the fault shows on this setup, and how many say that it doesn't.

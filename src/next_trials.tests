@@ -24,9 +24,19 @@ test "a fault's page names the people whose setups would reveal the most"
     tab = tester("bo", ["Chrome Laptop English", "Chrome Laptop French"])
       .open_tab("/faults/{number}")
     expect tab.texts(css(".next-trials li")) == [
-      "cy, di Safari Phone English 3 left if seen 3 if not",
-      "bo Chrome Laptop French 1 left if seen 5 if not",
+      "cy, di Safari Phone English 4 left if seen 3 if not",
+      "bo Chrome Laptop French 2 left if seen 5 if not",
+      "ed Firefox Laptop English 1 left if seen 6 if not",
+      "bo Chrome Laptop English 1 left if seen 6 if not",
     ]
+    expect tab.texts(css(".own-setups li")) == [
+      "Chrome Laptop English 1 left if seen 6 if not Try it",
+      "Chrome Laptop French 2 left if seen 5 if not Try it",
+    ]
+
+    // Only Everywhere says that it would show on Bo's first setup.
+    reply(tester("flo", ["Firefox Laptop English"]), number, "Firefox Laptop English", false)
+    tab.reload()
     expect tab.texts(css(".own-setups li")) == [
       "Chrome Laptop English No need to try this one. Reply anyway",
       "Chrome Laptop French 1 left if seen 5 if not Try it",
@@ -41,7 +51,7 @@ test "if nobody's setup would help, the page offers one that would" with scenari
     reply(ann, number, "Safari Phone French", true)
     tab = ann.open_tab("/faults/{number}")
     expect tab.texts(css(".next-trials .chips")) == ["Chrome Phone French"]
-    expect tab.texts(css(".next-trials .split-words")) == ["3 left if seen 3 if not"]
+    expect tab.texts(css(".next-trials .split-words")) == ["4 left if seen 3 if not"]
     expect tab.is_visible("Nobody has a setup that would help. This one would:")
     tab.click("Add it to my setups")
     expect tab.texts(css(".owners")) == ["ann"]

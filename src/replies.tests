@@ -17,14 +17,14 @@ test "each reply shrinks the list on a colleague's screen" with test_tabs {
     ann = tester("ann", ["Safari Phone French", "Safari Laptop French"])
     bo = tester("bo", ["Safari Phone English", "Chrome Phone French"])
     tab = tester("cy", []).open_tab("/faults/{number}")
-    expect tab.is_visible("23 explanations remain") and explanations_in(tab).size == 12
-    tab.click("Show all 23")
-    expect explanations_in(tab).size == 23
+    expect tab.is_visible("24 explanations remain") and explanations_in(tab).size == 12
+    tab.click("Show all 24")
+    expect explanations_in(tab).size == 24
 
     reply(bo, number, "Safari Phone English", false)
     expect becomes_true(
       15s,
-      () => tab.is_visible("6 of 23 have been ruled out. Nobody has seen the fault yet."),
+      () => tab.is_visible("7 of 24 have been ruled out. Nobody has seen the fault yet."),
     )
     reply(ann, number, "Safari Phone French", true)
     expect becomes_true(15s, () => tab.is_visible("3 explanations remain"))
@@ -36,7 +36,7 @@ test "each reply shrinks the list on a colleague's screen" with test_tabs {
     expect explanations_in(tab) == ["Safari + French"]
       and not tab.is_visible("Who can tell us most")
     expect tab.is_visible(
-      "22 of 23 have been ruled out. By the replies so far, it shows on just the setups that have this."
+      "23 of 24 have been ruled out. By the replies so far, it shows on just the setups that have this."
     )
     expect tab.texts(css(".reply-line")) == [
       "bo doesn't see it on Safari Phone English",
@@ -57,7 +57,7 @@ test "a tester replies with a note, once, whatever the network does" with test_t
     tab.click("I see the fault")
     expect becomes_true(
       45s,
-      () => tab.is_visible("Your reply ruled out 17 explanations, leaving 6."),
+      () => tab.is_visible("Your reply ruled out 17 explanations, leaving 7."),
     )
     wait(45s)
     expect tab.count(css(".reply")) == 1 and tab.is_visible("Only the second time.")
@@ -128,7 +128,7 @@ test "a reply counts only for its own fault" {
     for _ in 1..=11 { _ = post(admin, "Login loops") }
     reply(ann, 11, "Safari Phone French", true)
     reply(ann, 2, "Safari Phone French", false)
-    expect [1, 2, 11].map(number => page_of(ann, number).remaining.size) == [23, 17, 6]
+    expect [1, 2, 11].map(number => page_of(ann, number).remaining.size) == [24, 17, 7]
   })
 }
 
@@ -168,9 +168,9 @@ test "a reply outlasts its setup, and is saved once even if the server crashes" 
       reply_call(ann, number, "Safari Phone French", true),
     )
     _ = simulate(() => same_call.post_call(call))
-    expect same_call.send(call).left == 6
+    expect same_call.send(call).left == 7
     ann.send(Server.setups.remove(on("Safari Phone French")))
-    expect page_of(ann, number).replies.size == 1 and page_of(ann, number).remaining.size == 6
+    expect page_of(ann, number).replies.size == 1 and page_of(ann, number).remaining.size == 7
   })
 }
 
@@ -190,14 +190,14 @@ fn three_replies() -> (TestClient, TestClient, TestClient) {
 test "the log shows what each reply ruled out, and how many were left" with test_tabs {
   play(() => {
     tab = three_replies().0.open_tab("/faults/1")
-    expect tab.texts(css(".gauge")) == ["23 left", "6 left", "3 left", "3 left"]
+    expect tab.texts(css(".gauge")) == ["24 left", "7 left", "3 left", "3 left"]
     expect tab.texts(css(".ruled-out")) == [
       "Ruled out 17 explanations",
-      "Ruled out Safari, Phone, Safari + Phone",
+      "Ruled out Everywhere, Safari, Phone, Safari + Phone",
       "Ruled out nothing new",
     ]
-    expect tab.attribute(css(".reply:nth-child(3) .bar-left"), "style") == "width: 14%;"
-    expect tab.attribute(css(".reply:nth-child(3) .bar-before"), "style") == "width: 27%;"
+    expect tab.attribute(css(".reply:nth-child(3) .bar-left"), "style") == "width: 13%;"
+    expect tab.attribute(css(".reply:nth-child(3) .bar-before"), "style") == "width: 30%;"
     expect tab.count(css(".suspect")) == 0
   })
 }
@@ -212,9 +212,9 @@ test "the map fills the squares that fit, and numbers the rest by their reply" w
       "Firefox 1 1 1 1 1",
       "Laptop 1 1 1",
       "Phone 2 1 Phone + French fits",
-      "Alone 1 French fits",
+      "Alone 2 1 French fits",
     ]
-    expect tab.count(css(".map .square")) == 23
+    expect tab.count(css(".map .square")) == 24
   })
 }
 
@@ -227,7 +227,7 @@ test "withdrawing a reply restores what it alone had ruled out" with test_tabs {
     tab.click("Withdraw it")
     expect explanations_in(tab)
       == ["Phone", "French", "Safari + Phone", "Safari + French", "Phone + French"]
-    expect tab.texts(css(".gauge")) == ["23 left", "6 left", "5 left"]
+    expect tab.texts(css(".gauge")) == ["24 left", "7 left", "5 left"]
 
     tab.click("Try it on Safari, Phone, English")
     tab.click("I see the fault")

@@ -29,11 +29,11 @@ test "a tester's page ranks faults by how evenly their best setup divides them" 
     tab = tester("bo", ["Chrome Laptop English", "Safari Phone English"]).open_tab("/")
     expect titles(tab) == ["#3 Even", "#1 Untried", "#2 Uneven"]
     expect tab.texts(css(".request .split-words"))
-      == ["3 left if seen 3 if not", "6 left if seen 17 if not", "1 left if seen 5 if not"]
+      == ["4 left if seen 3 if not", "7 left if seen 17 if not", "2 left if seen 5 if not"]
     expect tab.texts(css(".request .chips"))
       == ["Safari Phone English", "Chrome Laptop English", "Chrome Laptop English"]
     expect tab.attribute(css(".request:nth-child(2) .split-parts .seen"), "style")
-      == "flex-grow: 6;"
+      == "flex-grow: 7;"
     expect tab.attribute(css(".request:nth-child(2) .split-parts .unseen"), "style")
       == "flex-grow: 17;"
   })
@@ -63,6 +63,17 @@ test "a reply is about the setup that was tried, even if the page now suggests a
     expect becomes_true(15s, () => tab.texts(css(".request .chips")) == ["Safari Phone English"])
     tab.click("I don't see the fault")
     expect page_of(ann, number).replies[1].trial == explanations.unseen("Chrome Laptop English")
+    expect tab.is_visible("Your reply ruled out 1 explanation, leaving 6.")
+  })
+}
+
+test "a reply that rules nothing out is said to agree" with test_tabs {
+  play(() => {
+    number = post(admin_with_lists(), "Login loops")
+    reply(tester("ann", ["Safari Phone French"]), number, "Safari Phone French", true)
+    tab = tester("bo", ["Safari Phone French"]).open_tab("/faults/{number}")
+    tab.click("Reply anyway for Safari, Phone, French")
+    tab.click("I see the fault")
     expect tab.is_visible("Your reply is saved. It agrees with the others.")
   })
 }

@@ -1,7 +1,7 @@
 #!/usr/bin/env python3
 """Fills the built server's lists, posts 1,000 faults, and checks that each screen's query answers.
 
-Most of the faults have no sighting, which is the slow case, since all 2,790 explanations remain.
+Most of the faults have no sighting, which is the slow case, since all 2,791 explanations remain.
 """
 import time
 
@@ -36,9 +36,9 @@ def fill():
 
 
 def check():
-    # The replies rule out 31 settings, 200 pairs of a browser and a device, and 30 with a language.
+    # The replies rule out Everywhere, 31 settings, 200 browser and device pairs, and 30 with a language.
     page = timed("fault_page/show", number=1)
-    assert (page["candidate_count"], len(page["remaining"])) == (2790, 2790 - 261)
+    assert (page["candidate_count"], len(page["remaining"])) == (2791, 2791 - 262)
     assert len(timed("board/rows", is_closed=False)) == 1000
     asked = timed("suggestions/mine")
     assert (asked["total"], asked["requests"][0]["number"]) == (1000, 1)

@@ -1,6 +1,6 @@
 // How settings are drawn. Each kind has the same icon and color everywhere.
 import icons { Icon }
-import ../../share/explanations { Explanation }
+import ../../share/explanations { Explanation, everywhere }
 import ../../share/settings { Kind, Lists, SettingId }
 
 pub view KindIcon(kind: Kind) {
@@ -19,6 +19,11 @@ pub view Chips(lists: Lists, ids: List<SettingId>) {
 
 pub view ExplanationChips(lists: Lists, explanation: Explanation) {
   <span class="chips">
+    if explanation == everywhere {
+      <span class="setting everywhere">
+        <Icon name={icons.globe}/>{explanation.describe(lists)}
+      </span>
+    }
     for i, id in explanation.ids() key id {
       if i > 0 { <span class="muted">"+"</span> }
       <Chip lists={lists} id={id}/>

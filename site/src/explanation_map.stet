@@ -1,6 +1,7 @@
 // Every possible explanation as a square in a grid, like a logic puzzle's. Browsers and devices are
 // the rows, devices and languages are the columns, and a setting by itself is under "Alone".
-import ../../share/explanations { Explanation }
+// Everywhere is in the corner, where "Alone" meets "Alone".
+import ../../share/explanations { Explanation, everywhere }
 import ../../share/settings { Lists, Setting }
 import ../../src/fault_page { FaultPage }
 
@@ -43,7 +44,7 @@ pub view ExplanationMap(page: FaultPage) {
           }
           <tr>
             <th scope="row">"Alone"</th>
-            <td></td>
+            <Square lists={@lists} explanation={everywhere} ruled_out_by={@ruled_out_by}/>
             for column in @columns {
               if column.kind is :device {
                 <td></td>
@@ -60,7 +61,7 @@ pub view ExplanationMap(page: FaultPage) {
       </table>
     </div>
     <p class="muted">
-      "Each square is one explanation. A filled one still fits, and a number is the reply that first ruled it out."
+      "Each square is one explanation, and the bottom left one is Everywhere. A filled one still fits, and a number is the reply that first ruled it out."
     </p>
   </section>
 }

@@ -37,7 +37,7 @@ view FaultScreen(number: Int) at "/faults/{number}" in Shell {
       <Verdict page={@page}/>
       <ClosingRecord page={@page}/>
       <ReplyLog page={@page}/>
-      if @page.candidate_count > 0 { <ExplanationMap page={@page}/> }
+      if not @page.lists.settings.is_empty() { <ExplanationMap page={@page}/> }
     </div>
     <aside class="stack">
       <section class="card stack">

@@ -16,7 +16,7 @@ pub view ReplyLog(page: FaultPage) {
     <h2>"How the list shrank"</h2>
     <ol class="log">
       <li class="log-start">
-        <p class="muted">"Before any reply, every setting and every pair"</p>
+        <p class="muted">"Before any reply, every possible explanation"</p>
         <Gauge
           left={page.candidate_count}
           before={page.candidate_count}

@@ -1,14 +1,16 @@
 // The explanations that remain, which is the first thing on a fault's page.
+import ../../share/explanations { everywhere }
 import ../../src/fault_page { FaultPage }
 import ./chips { ExplanationChips }
 
-// A sighting leaves at most six, so a longer list than this means that nobody has seen the fault.
+// A sighting leaves at most seven, so a longer list than this means that nobody has seen the fault.
 const most_at_first = 12
 
 pub view Verdict(page: FaultPage) {
   live count = page.remaining.size
+  live is_solved = @count == 1 and not page.lists.settings.is_empty()
 
-  <section class="card stack verdict" class.solved={@count == 1} class.stuck={@count == 0}>
+  <section class="card stack verdict" class.solved={@is_solved} class.stuck={@count == 0}>
     <div role="status">
       <h2>
         match @count {
@@ -44,7 +46,7 @@ view RemainingList(page: FaultPage) {
 }
 
 fn summary(page: FaultPage) -> Text {
-  if page.candidate_count == 0 {
+  if page.lists.settings.is_empty() {
     return "The lists are empty, so there are no settings to blame yet."
   }
 
@@ -53,7 +55,7 @@ fn summary(page: FaultPage) -> Text {
   }
 
   if page.replies.is_empty() {
-    return "Nobody has replied, so any one or two settings could be the cause."
+    return "Nobody has replied, so it could show everywhere, or depend on any one or two settings."
   }
 
   ruled_out =
@@ -63,5 +65,9 @@ fn summary(page: FaultPage) -> Text {
   }
 
   if page.remaining.size > 1 { return "{ruled_out} Each of these agrees with every reply." }
+  if page.remaining[0] == everywhere {
+    return "{ruled_out} By the replies so far, it shows on every setup."
+  }
+
   "{ruled_out} By the replies so far, it shows on just the setups that have this."
 }
