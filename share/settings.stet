@@ -12,12 +12,23 @@ pub type SettingId = Int
 // A retired setting can't be put in a new setup. It still counts everywhere else.
 pub data Setting { key id: SettingId, kind: Kind, name: Text, is_retired: Bool = false }
 
-// The settings are in the order in which they were added.
-pub data Lists { settings: List<Setting> }
+pub type GroupId = Int
+
+// A family of settings from one list, such as iOS. It's never part of a setup.
+pub data Group { key id: GroupId, kind: Kind, name: Text, setting_ids: List<SettingId> }
+
+pub fn Group.has_just(self, ids: [SettingId]) -> Bool {
+  ids.all(id => @setting_ids.has(id)) and @setting_ids.all(id => ids.has(id))
+}
+
+// The settings and the groups are in the order in which they were added.
+pub data Lists { settings: List<Setting>, groups: List<Group> = [] }
 
 pub fn Lists.of_kind(self, kind: Kind) -> List<Setting> {
   @settings.filter(setting => setting.kind == kind)
 }
+
+pub fn Lists.groups_of(self, kind: Kind) -> List<Group> { @groups.filter(it => it.kind == kind) }
 
 // What a new setup can have.
 pub fn Lists.on_offer(self, kind: Kind) -> List<Setting> {
@@ -31,6 +42,19 @@ pub fn Lists.find(self, id: SettingId) -> read Setting? { @settings.first_where(
 // Gives the settings' names, as in "Safari, iPad, French".
 pub fn Lists.describe(self, ids: [SettingId], separator: Str = ", ") -> Text {
   ids.filter_map(id => @find(id)?.name).join(separator)
+}
+
+// Says why a group stops this setting from being deleted, if one does.
+pub fn Lists.reason_to_keep(self, setting: Setting) -> Text? {
+  if @groups.first_where(it => it.setting_ids.has(setting.id)) is some(group) {
+    return "{setting.name} is in {group.name}, so it can only be retired."
+  }
+
+  others = @settings.filter(it => it.kind == setting.kind and it.id != setting.id)
+  group = try @groups.first_where(
+    it => it.kind == setting.kind and others.all(other => it.setting_ids.has(other.id))
+  )
+  "Without {setting.name}, {group.name} would be the whole list, so it can only be retired."
 }
 
 pub data Setup { browser: SettingId, device: SettingId, language: SettingId }

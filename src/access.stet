@@ -8,11 +8,7 @@ import ./promises
 import ./roles { Role }
 import ./state { Fault, FaultNumber, Reopening, ReopeningKey, Reply, ReplyKey, Screenshot, State }
 
-pub fn lists(db: State, _reader: User) -> Lists {
-  claim promises.are_saved_lists(db, result)
-
-  Lists { settings: db.settings.all().to_list().map(((id, saved)) => saved.shown(id)) }
-}
+pub fn lists(db: State, _reader: User) -> Lists { db.lists() }
 
 pub fn own_setups(db: State, user: User) -> List<Setup> {
   claim every setup: Setup { result.has(setup) == promises.has_setup(db, user.id, setup) }

@@ -9,7 +9,7 @@ import ./main { play }
 import ./people { invited }
 import ./screenshots { attach }
 import ./setups
-import ./team { admin_with_lists, page_of, post, reply, reply_call, tester }
+import ./team { add_group, admin_with_lists, page_of, post, reply, reply_call, tester }
 import ./lists
 import ./replies
 import ./faults { Report, close_as_fixed }
@@ -51,6 +51,7 @@ test "only leads and admins can tell what a member's email address is" with scen
     attach(bo, number)
     close_and_reopen(bo, number)
     expect bo.send(Server.lists.add_common()) fails e and e.kind is :forbidden
+    expect add_group(bo, :browser, "Open", ["Chrome", "Firefox"]) fails e and e.kind is :forbidden
   })
 }
 
@@ -103,6 +104,7 @@ test "nor can a tester tell it from that member's faults, replies and setups" wi
     expect refusals.all(it => it.status() == 403)
     expect reply(bo, closed, "Safari Phone English", true) fails e and e.kind is :invalid
     expect bo.send(Server.lists.add_common()) fails e and e.kind is :forbidden
+    expect add_group(bo, :browser, "Open", ["Chrome", "Firefox"]) fails e and e.kind is :forbidden
   })
 }
 
@@ -156,7 +158,7 @@ fn set_up_users(name: Str) -> Customer {
     staff: [copy admin, copy clerk],  // They may see every user's data.
     staff_only: [
       "/_calls/people/*", "/_calls/lists/add", "/_calls/lists/add_common", "/_calls/lists/rename",
-      "/_calls/lists/set_retired", "/_calls/lists/delete",
+      "/_calls/lists/set_retired", "/_calls/lists/delete", "/_calls/groups/*",
     ],
     refused: [(signed_out, "/_calls/account/my_name"), (clerk, only_for_admins)],
     leavers: [(leaver, admin.new_call(Server.people.set_disabled(leaver_id, true)))],

@@ -4,6 +4,7 @@ import unicode
 import server/backend { Staff, User }
 import ../share/settings { Kind, Lists, Setting, SettingId }
 import ./access
+import ./groups { GroupDetails }
 import ./names { as_read }
 import ./rules { max_list_size }
 import ./state { SavedSetting, State }
@@ -46,7 +47,17 @@ export mutation add_common(_: Staff, edit db: State) {
 
     insert(edit db, kind, name)
   }
+
+  for (kind, name, members) in common_groups {
+    setting_ids = db.lists().of_kind(kind).filter(it => members.has(it.name)).map(it => it.id)
+    groups.insert(edit db, kind, GroupDetails { name, setting_ids })
+  }
 }
+
+const common_groups: List<(Kind, SettingName, List<Text>)> = [
+  (:browser, "Chromium", ["Chrome", "Edge"]),
+  (:device, "iOS", ["iPad", "iPhone"]),
+]
 
 const common: List<(Kind, SettingName)> = [
   (:browser, "Chrome"),
@@ -90,6 +101,7 @@ export mutation delete(_: Staff, edit db: State, seen: Seen<Setting>) {
     fail calls.invalid("A setup or a reply uses {saved.name}, so it can only be retired.")
   }
 
+  if db.lists().reason_to_keep(saved.shown(id)) is some(reason) { fail calls.invalid(reason) }
   db.settings.remove(id)
 }
 
@@ -108,13 +120,16 @@ fn check_has_room(db: State, kind: Kind) {
   }
 }
 
-// Returns the name as it should be saved, unless another setting on that list has it.
-fn free_name(db: State, kind: Kind, name: SettingName, for_id: SettingId?) -> SettingName {
+// Returns the name as it should be saved, unless another setting or group on that list has it.
+pub fn free_name(db: State, kind: Kind, name: SettingName, for_id: Int?) -> SettingName {
   wanted = as_read(name)
   if wanted.is_empty() { fail calls.invalid("Enter a name.") }
-  for (id, other) in db.settings.all().to_list() {
-    if other.kind == kind and for_id != id and as_read(other.name) == wanted {
-      fail calls.invalid("{other.name} is already on this list.")
+  all = db.lists()
+  taken =
+    all.of_kind(kind).map(it => (it.id, it.name)) + all.groups_of(kind).map(it => (it.id, it.name))
+  for (id, other) in taken {
+    if for_id != id and as_read(other) == wanted {
+      fail calls.invalid("{other} is already on this list.")
     }
   }
 

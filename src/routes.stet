@@ -7,6 +7,7 @@ import ./account_mail
 import ./board
 import ./fault_page
 import ./faults
+import ./groups
 import ./lists
 import ./people
 import ./replies
@@ -29,6 +30,7 @@ pub fn add(edit router: backend.Router) {
   board.add_routes(edit router)
   fault_page.add_routes(edit router)
   faults.add_routes(edit router)
+  groups.add_routes(edit router)
   lists.add_routes(edit router)
   people.add_routes(edit router)
   replies.add_routes(edit router)

@@ -9,8 +9,9 @@ import ./state { FaultNumber, State }
 pub const max_setups = 8
 pub const max_screenshots = 4
 
-// Explanations are pairs of settings, so their number grows with the square of this.
+// Explanations are pairs of settings or groups, so their number grows with the square of these.
 pub const max_list_size = 30
+pub const max_groups = 10
 
 fn is_lead(tx: Tx) -> Bool { tx.role >= Role.lead.rank() }
 

@@ -5,7 +5,8 @@ import server/members
 import server/saved_state
 import server/store
 import ../share/explanations { Trial }
-import ../share/settings { Kind, Setting, SettingId, Setup }
+import ../share/settings { Group, GroupId, Kind, Lists, Setting, SettingId, Setup }
+import ./promises
 import ./roles { Role }
 import ./rules
 
@@ -33,6 +34,18 @@ pub SettingIndexes is store.Indexes<SettingId, SavedSetting> {
 
 // Two names on one list are the same if they differ only in case.
 pub fn name_key(kind: Kind, name: Str) -> (Int, Text) { (Int(kind), unicode.name_key(name)) }
+
+pub data SavedGroup { kind: Kind, name: SettingName, setting_ids: List<SettingId> }
+
+pub fn SavedGroup.shown(self, id: GroupId) -> Group {
+  Group { id, kind: @kind, name: @name, setting_ids: @setting_ids }
+}
+
+pub data GroupIndexes { kind: store.Index<Int> }
+
+pub GroupIndexes is store.Indexes<GroupId, SavedGroup> {
+  fn add_keys(edit self, _id: GroupId, group: SavedGroup) { @kind.add(Int(group.kind)) }
+}
 
 // A person's id, and one of their setups.
 pub type SetupKey = (Text, Setup)
@@ -126,6 +139,9 @@ pub type State {
   pub departures: store.Table<Text, Moment> = store.Table(),
   pub settings: store.Table<SettingId, SavedSetting, store.InMemory, SettingIndexes> =
     store.Table(),
+  pub groups: store.Table<GroupId, SavedGroup, store.InMemory, GroupIndexes> = store.Table(),
+
+  // Groups take their ids from this too, so that one can't be passed off as a setting.
   pub last_setting_id: SettingId = 0,
 
   // Each row is when that setup was added.
@@ -137,6 +153,15 @@ pub type State {
 }
 
 pub State is store.Tables
+
+pub fn State.lists(self) -> Lists {
+  claim promises.are_saved_lists(self, result)
+
+  Lists {
+    settings: @settings.all().to_list().map(((id, saved)) => saved.shown(id)),
+    groups: @groups.all().to_list().map(((id, saved)) => saved.shown(id)),
+  }
+}
 
 // Whether each of a setup's settings is on the right list.
 pub fn State.is_listed(self, setup: Setup) -> Bool {
@@ -185,6 +210,7 @@ pub State is saved_state.Stored {
       names: _,
       departures: _,
       settings: _,
+      groups: _,
       last_setting_id: _,
       setups: _,
       faults: _,

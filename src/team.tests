@@ -1,12 +1,15 @@
 // The team that most scenes start with.
-import calls { ExportCall, Seen }
+import calls { Edit, ExportCall, Seen }
 import test_tabs { BrowserTab, css }
 import server/scenarios { TestClient, wait }
 import ../share/explanations { on, sample_lists }
+import ../share/settings { Group, Kind, Lists }
 import ./account { joined, signed_in }
 import ./fault_page { FaultPage }
 import ./faults { Report }
-import ./lists
+import ./groups { GroupDetails }
+import ./lists { SettingName }
+import ./people { invited }
 import ./replies { Effect }
 import ./setups
 
@@ -58,3 +61,60 @@ pub fn hold_back(delays: [Delay], caller: Int) {
 }
 
 pub fn explanations_in(tab: BrowserTab) -> List<Text> { tab.texts(css(".explanations li")) }
+
+// ## The common lists, and groups
+
+pub fn lead_with_common_lists() -> TestClient {
+  (lee, _) = invited("lee", :lead)
+  lee.send(Server.lists.add_common())
+  lee
+}
+
+// The id of the setting or the group that has this name.
+pub fn id_of(all: Lists, name: Str) -> Int {
+  all.settings.first_where(it => it.name == name)?.id else group_named(all, name).id
+}
+
+fn group_named(all: Lists, name: Str) -> Group {
+  all.groups.first_where(it => it.name == name) else panic("that isn't on a list")
+}
+
+// Gives texts such as "iOS: iPad, iPhone".
+pub fn groups_of(reader: TestClient) -> List<Text> {
+  all = reader.send(Server.lists.all())
+  all.groups.map(group => "{group.name}: {all.describe(group.setting_ids)}")
+}
+
+fn details(all: Lists, name: SettingName, settings: [Str]) -> GroupDetails {
+  GroupDetails { name, setting_ids: settings.map(it => id_of(all, it)) }
+}
+
+pub fn new_group(
+  reader: TestClient,
+  kind: Kind,
+  name: SettingName,
+  settings: [Str],
+) -> ExportCall<()> {
+  Server.groups.add(kind, details(reader.send(Server.lists.all()), name, settings))
+}
+
+pub fn add_group(lead: TestClient, kind: Kind, name: SettingName, settings: [Str]) {
+  lead.send(new_group(lead, kind, name, settings))
+}
+
+// The call that gives the group called `was` this name and these settings.
+pub fn editing_group(
+  reader: TestClient,
+  was: SettingName,
+  name: SettingName,
+  settings: [Str],
+) -> ExportCall<GroupDetails> {
+  all = reader.send(Server.lists.all())
+  group = group_named(all, was)
+  seen = GroupDetails { name: was, setting_ids: group.setting_ids }
+  Server.groups.update(group.id, Edit.of(seen, details(all, name, settings)))
+}
+
+pub fn deleting_group(reader: TestClient, name: Str) -> ExportCall<()> {
+  Server.groups.delete(Seen.of(group_named(reader.send(Server.lists.all()), name)))
+}

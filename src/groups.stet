@@ -1,0 +1,72 @@
+// Families of settings, such as iOS, which leads keep beside the lists.
+import calls { Edit, Seen }
+import server/backend { Staff }
+import ../share/settings { Group, GroupId, Kind, SettingId }
+import ./lists { SettingName }
+import ./rules { max_groups }
+import ./state { SavedGroup, State }
+
+// What a lead chooses about a group.
+pub data GroupDetails { name: SettingName, setting_ids: List<SettingId> }
+
+// allow(mass-assignment): a lead chooses all of the details.
+export mutation add(_: Staff, edit db: State, kind: Kind, details: GroupDetails) {
+  insert(edit db, kind, details)
+}
+
+pub fn insert(edit db: State, kind: Kind, details: GroupDetails) {
+  if db.groups.count_by(it => it.kind, Int(kind)) >= max_groups {
+    fail calls.invalid("A list can have up to {max_groups} groups. Delete one first.")
+  }
+
+  group = checked(db, kind, details, for_id: none)
+  db.last_setting_id += 1
+  db.groups.insert(db.last_setting_id, group)
+}
+
+export mutation update(
+  _: Staff,
+  edit db: State,
+  id: Int,
+  change: Edit<GroupDetails>,
+) -> GroupDetails {
+  saved = db.groups.get(id) else fail calls.not_found("That group has been deleted.")
+  group = checked(db, saved.kind, change.over(details_of(saved)), for_id: id)
+  db.groups.put(id, group)
+  details_of(group)
+}
+
+export mutation delete(_: Staff, edit db: State, seen: Seen<Group>) {
+  id = seen.value.id
+  saved = db.groups.get(id) else return
+  seen.check_unchanged(saved.shown(id))
+  db.groups.remove(id)
+}
+
+fn details_of(group: SavedGroup) -> GroupDetails {
+  GroupDetails { name: group.name, setting_ids: group.setting_ids }
+}
+
+// Returns the group as it should be saved, with each setting once and in its list's order.
+fn checked(db: State, kind: Kind, details: GroupDetails, for_id: GroupId?) -> SavedGroup {
+  name = lists.free_name(db, kind, details.name, for_id)
+  all = db.lists()
+  listed = all.of_kind(kind).map(setting => setting.id)
+  if not details.setting_ids.all(id => listed.has(id)) {
+    fail calls.invalid("One of those settings isn't on the list of {kind.name}s.")
+  }
+
+  setting_ids = listed.filter(id => details.setting_ids.has(id))
+  if setting_ids.size < 2 { fail calls.invalid("A group needs two or more settings.") }
+  if listed.all(id => setting_ids.has(id)) {
+    fail calls.invalid("A group can't be its whole list. Leave out at least one {kind.name}.")
+  }
+
+  for other in all.groups {
+    if for_id != other.id and other.has_just(setting_ids) {
+      fail calls.invalid("{other.name} already has just those settings.")
+    }
+  }
+
+  SavedGroup { kind, name, setting_ids }
+}

@@ -1,0 +1,200 @@
+import tasks
+import server/scenarios { TestClient }
+import ./account { joined }
+import ./main { play }
+import ./people { invited }
+import ./setups
+import ./team {
+  Delay, add_group, deleting_group, editing_group, groups_of, hold_back, id_of,
+  lead_with_common_lists, new_group,
+}
+import ../share/settings { Setup }
+
+with scenarios
+
+fn deleting(lead: TestClient, name: Str) -> calls.ExportCall<()> {
+  all = lead.send(Server.lists.all())
+  Server.lists.delete(Seen.of(all.find(id_of(all, name)) else panic("it's a setting")))
+}
+
+test "a lead adds a group, changes it and deletes it, and a tester sees that" {
+  play(() => {
+    (lee, ann) = (lead_with_common_lists(), joined("ann"))
+    lee.send(Server.lists.set_retired(id_of(lee.send(Server.lists.all()), "Android phone"), true))
+    add_group(lee, :device, " Phones ", ["iPhone", "Android phone", "iPhone"])
+    expect groups_of(ann)
+      == ["Chromium: Chrome, Edge", "iOS: iPad, iPhone", "Phones: Android phone, iPhone"]
+    _ = lee.send(editing_group(lee, "iOS", "IOS", ["iPad", "iPhone"]))
+    _ = lee.send(editing_group(lee, "IOS", "Apple", ["Mac", "iPad", "iPhone"]))
+    deleting_chromium = deleting_group(lee, "Chromium")
+    for _ in 0..2 { lee.send(deleting_chromium) }
+    expect groups_of(ann) == ["Apple: iPad, iPhone, Mac", "Phones: Android phone, iPhone"]
+  })
+}
+
+test "a group that would break a rule is refused with the reason, whether it's new or changed" {
+  too_few = "A group needs two or more settings."
+  (name, settings, reason) = each<(SettingName, List<Str>, Str)>(
+    ("Gecko", [], too_few),
+    ("Gecko", ["Firefox"], too_few),
+    ("Gecko", ["Firefox", "Firefox"], too_few),
+    ("Mixed", ["Chrome", "iPad"], "One of those settings isn't on the list of browsers."),
+    ("Nested", ["Chromium", "Safari"], "One of those settings isn't on the list of browsers."),
+    (
+      "All",
+      ["Chrome", "Edge", "Firefox", "Safari"],
+      "A group can't be its whole list. Leave out at least one browser.",
+    ),
+    ("Blink", ["Edge", "Chrome"], "Chromium already has just those settings."),
+    ("safari", ["Safari", "Edge"], "Safari is already on this list."),
+    ("chro\u{200b}mium", ["Safari", "Edge"], "Chromium is already on this list."),
+    ("\u{200e}", ["Safari", "Edge"], "Enter a name."),
+  )
+
+  play(() => {
+    lee = lead_with_common_lists()
+    add_group(lee, :browser, "Others", ["Firefox", "Safari"])
+    before = groups_of(lee)
+    expect lee.send(new_group(lee, :browser, name, settings)) fails e and e.message == reason
+    expect lee.send(editing_group(lee, "Others", name, settings)) fails e and e.message == reason
+    expect groups_of(lee) == before
+  })
+}
+
+test "a setting can't take the name of a group on its list" {
+  play(() => {
+    lee = lead_with_common_lists()
+    taken = "Chromium is already on this list."
+    expect lee.send(Server.lists.add(:browser, "CHROMIUM")) fails e and e.message == taken
+    expect lee.send(Server.lists.rename(1, Edit.of("Chrome", "chromium"))) fails e
+      and e.message == taken
+    lee.send(Server.lists.add(:device, "Chromium"))
+    add_group(lee, :language, "iOS", ["English", "French"])
+  })
+}
+
+test "a list has up to 10 groups, besides its 30 settings" {
+  play(() => {
+    lee = lead_with_common_lists()
+    for i in 1..=25 { lee.send(Server.lists.add(:device, "Pixel {i}")) }
+    for i in 2..=10 { add_group(lee, :device, "Pair {i}", ["Mac", "Pixel {i}"]) }
+    eleventh = new_group(lee, :device, "Pair 11", ["Mac", "Pixel 11"])
+    expect lee.send(eleventh) fails e
+      and e.message == "A list can have up to 10 groups. Delete one first."
+    _ = lee.send(editing_group(lee, "iOS", "Apple", ["iPad", "iPhone", "Mac"]))
+    add_group(lee, :language, "Romance", ["French", "Spanish"])
+    lee.send(deleting_group(lee, "Apple"))
+    lee.send(eleventh)
+  })
+}
+
+test "a setting that's in a group can be renamed or retired, but not deleted" {
+  play(() => {
+    lee = lead_with_common_lists()
+    expect lee.send(deleting(lee, "iPad")) fails e
+      and e.message == "iPad is in iOS, so it can only be retired."
+    ipad = id_of(lee.send(Server.lists.all()), "iPad")
+    _ = lee.send(Server.lists.rename(ipad, Edit.of("iPad", "iPad Air")))
+    lee.send(Server.lists.set_retired(ipad, true))
+    expect groups_of(lee)[1] == "iOS: iPad Air, iPhone"
+    lee.send(deleting_group(lee, "iOS"))
+    lee.send(deleting(lee, "iPad Air"))
+  })
+}
+
+test "no group becomes its whole list, in which retired settings count" {
+  play(() => {
+    lee = lead_with_common_lists()
+    lee.send(
+      Server.lists.set_retired(id_of(lee.send(Server.lists.all()), "Arabic"), each(false, true))
+    )
+    expect lee.send(new_group(lee, :language, "All", [
+      "Arabic", "English", "French", "Spanish",
+    ])) fails e and e.message.starts_with("A group can't be its whole list.")
+    add_group(lee, :language, "Latin script", ["English", "French", "Spanish"])
+    expect lee.send(deleting(lee, "Arabic")) fails e
+      and e.message
+        == "Without Arabic, Latin script would be the whole list, so it can only be retired."
+    lee.send(Server.lists.add(:language, "Greek"))
+    lee.send(deleting(lee, "Arabic"))
+  })
+}
+
+test "a group is never part of a setup" {
+  play(() => {
+    all = lead_with_common_lists().send(Server.lists.all())
+    setup = Setup {
+      browser: id_of(all, "Safari"),
+      device: id_of(all, "iOS"),
+      language: id_of(all, "French"),
+    }
+
+    expect joined("ann").send(Server.setups.add(setup)) fails e
+      and e.message.starts_with("One of those settings isn't on its list")
+  })
+}
+
+test "a tester can't change the groups" {
+  play(() => {
+    (_, ann) = (lead_with_common_lists(), joined("ann"))
+    expect add_group(ann, :device, "Desktops", ["Mac", "Windows PC"]) fails e
+      and e.kind is :forbidden
+    expect ann.send(editing_group(ann, "iOS", "Apple", ["iPad", "iPhone"])) fails e
+      and e.kind is :forbidden
+    expect ann.send(deleting_group(ann, "iOS")) fails e and e.kind is :forbidden
+  })
+}
+
+test "a change or a deletion from a stale screen doesn't undo another lead's" {
+  play(() => {
+    lee = lead_with_common_lists()
+    (renaming, removing) =
+      (editing_group(lee, "iOS", "Apple", ["iPad", "iPhone"]), deleting_group(lee, "iOS"))
+    _ = lee.send(editing_group(lee, "iOS", "iOS", ["iPad", "iPhone", "Mac"]))
+    expect lee.send(renaming) fails e and e.code == "changed_elsewhere"
+    expect lee.send(removing) fails e and e.code == "changed_elsewhere"
+    expect groups_of(lee)[1] == "iOS: iPad, iPhone, Mac"
+    lee.send(deleting_group(lee, "iOS"))
+    expect lee.send(renaming) fails e and e.message == "That group has been deleted."
+  })
+}
+
+// Each pair of changes is fine alone, and would break a rule together.
+type Clash = same_settings | same_by_an_edit | same_name | deleted_member | whole_list
+
+test "of two leads' changes that clash, just one is saved" (clash: Clash, delays: List<Delay>) {
+  play(() => {
+    leads = [lead_with_common_lists(), invited("mo", :lead).0]
+    lee = leads[0]
+    first = if clash is :whole_list {
+      new_group(lee, :language, "Latin script", ["English", "French", "Spanish"])
+    } else {
+      new_group(lee, :device, "Desktops", ["Mac", "Windows PC"])
+    }
+
+    editing = editing_group(lee, "iOS", "iOS", ["Mac", "Windows PC"])
+    second = match clash {
+      :same_settings | :same_by_an_edit =>
+        new_group(lee, :device, "Computers", ["Windows PC", "Mac"])
+      :same_name => Server.lists.add(:device, "DESKTOPS")
+      :deleted_member => deleting(lee, "Mac")
+      :whole_list => deleting(lee, "Arabic")
+    }
+
+    simulate(only: [], () => {
+      answers = tasks.map_index(2, i => {
+        hold_back(delays, i)
+        if i == 0 { return leads[0].post_call(first) }
+        if clash is :same_by_an_edit {
+          leads[1].post_call(editing)
+        } else {
+          leads[1].post_call(second)
+        }
+      })
+
+      expect answers.map(it => it.status() / 100).sorted() == [2, 4]
+      is_added = answers[0].status() < 300
+      expect groups_of(lee).size == 2 + Int(is_added or clash is :same_settings)
+    })
+  })
+}
