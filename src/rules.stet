@@ -1,10 +1,10 @@
 // What each rule about saved data means. A function here compares the State before a change with
 // the State after it, and `State.rules` gives the rule its name and enforces it.
 import server/saved_state { Tx }
-import ../share/settings { Setup }
+import ../share/settings { Kind, Setup }
 import ./names { as_read }
 import ./roles { Role }
-import ./state { FaultNumber, State }
+import ./state { FaultNumber, SavedGroup, State }
 
 pub const max_setups = 8
 pub const max_screenshots = 4
@@ -44,7 +44,9 @@ pub fn departures_are_by_leads(before: State, after: State, tx: Tx) -> Bool {
 // ## Lists
 
 pub fn lists_are_changed_by_leads(before: State, after: State, tx: Tx) -> Bool {
-  is_lead(tx) or after.settings.all_changes(before.settings, (_, _, _) => false)
+  is_lead(tx)
+    or (after.settings.all_changes(before.settings, (_, _, _) => false)
+      and after.groups.all_changes(before.groups, (_, _, _) => false))
 }
 
 pub fn settings_keep_their_kind(before: State, after: State) -> Bool {
@@ -68,6 +70,78 @@ pub fn used_settings_stay(before: State, after: State) -> Bool {
     before.settings,
     (id, _, new_row) => new_row is not none or not after.uses_setting(id),
   )
+}
+
+// ## Groups
+
+pub fn groups_keep_their_kind(before: State, after: State) -> Bool {
+  after.groups.all_changes(before.groups, (_, old_row, new_row) => {
+    old_row is none or new_row is none or old_row?.kind == new_row?.kind
+  })
+}
+
+pub fn groups_are_few(before: State, after: State) -> Bool {
+  after.groups.all_new_values(
+    before.groups,
+    group => group.kind,
+    kind => after.groups.count_by(it => it.kind, Int(kind)) <= max_groups,
+  )
+}
+
+pub fn groups_are_part_of_a_list(before: State, after: State) -> Bool {
+  after.groups.all_changes(before.groups, (_, _, new_row) => {
+    group = new_row else return true
+    ids = group.setting_ids
+    ids.any(id => id != ids[0])
+      and ids.all(id => after.settings.get(id)?.kind == group.kind)
+      and leaves_one_out(after, group)
+  })
+}
+
+// The rule above can also be broken by taking a setting off its list.
+pub fn settings_stay_for_groups(before: State, after: State) -> Bool {
+  after.settings.all_changes(before.settings, (id, old_row, new_row) => {
+    setting = old_row else return true
+    new_row?.kind == setting.kind or after.groups.all().to_list().all(((_, group)) => {
+      not group.setting_ids.has(id) and (group.kind != setting.kind or leaves_one_out(after, group))
+    })
+  })
+}
+
+fn leaves_one_out(after: State, group: SavedGroup) -> Bool {
+  after.settings.all()
+    .to_list()
+    .any(((id, setting)) => setting.kind == group.kind and not group.setting_ids.has(id))
+}
+
+pub fn groups_differ(before: State, after: State) -> Bool {
+  after.groups.all_changes(before.groups, (id, _, new_row) => {
+    ids = (new_row else return true).setting_ids
+    after.groups.all().to_list().all(((other_id, other)) => {
+      other_id == id
+        or ids.any(it => not other.setting_ids.has(it))
+        or other.setting_ids.any(it => not ids.has(it))
+    })
+  })
+}
+
+// An index keeps the settings' names apart from each other.
+pub fn groups_have_their_own_names(before: State, after: State) -> Bool {
+  after.groups.all_changes(before.groups, (_, _, new_row) => {
+    group = new_row else return true
+    groups_called(after, group.kind, group.name) == 1
+      and not after.settings.all()
+        .values()
+        .any(it => it.kind == group.kind and as_read(it.name) == as_read(group.name))
+  })
+    and after.settings.all_changes(before.settings, (_, _, new_row) => {
+      setting = new_row else return true
+      groups_called(after, setting.kind, setting.name) == 0
+    })
+}
+
+fn groups_called(after: State, kind: Kind, name: Str) -> Int {
+  after.groups.all().values().count(it => it.kind == kind and as_read(it.name) == as_read(name))
 }
 
 // ## Setups

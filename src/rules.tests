@@ -5,11 +5,18 @@ import server/backend_uploads { SavedFile }
 import server/members
 import server/saved_state
 import ../share/settings { Kind, Setup }
-import ./state { Closure, Fault, Reopening, Reply, SavedSetting, Screenshot, UserName, database }
+import ./state {
+  Closure, Fault, Reopening, Reply, SavedGroup, SavedSetting, Screenshot, SettingName, UserName,
+  database,
+}
 
 const safari = 1
 const phone = 2
 const french = 3
+const tablet = 4
+const laptop = 5
+const desktop = 6
+const mobile = 7  // the group of phone and tablet
 const anns_setup = Setup { browser: safari, device: phone, language: french }
 
 const anns_reply = Reply {
@@ -39,6 +46,15 @@ fn sample_state() -> State {
   sample.settings.insert(safari, SavedSetting { kind: :browser, name: "Safari" })
   sample.settings.insert(phone, SavedSetting { kind: :device, name: "Phone" })
   sample.settings.insert(french, SavedSetting { kind: :language, name: "French" })
+  for id in [tablet, laptop, desktop] {
+    sample.settings.insert(id, SavedSetting {
+      kind: :device,
+      name: "Device {id}",
+      is_retired: true,
+    })
+  }
+
+  sample.groups.insert(mobile, devices("Mobile", [phone, tablet]))
   sample.setups.insert(("ann", anns_setup), Moment.epoch())
   sample.faults.insert(1, fault_by("bo"))
   sample.faults.insert(3, fault_by("bo"))
@@ -49,6 +65,10 @@ fn sample_state() -> State {
   sample.faults.insert(5, fault_by("cy"))
   sample.screenshots.insert("first", screenshot_of(1))
   sample
+}
+
+fn devices(name: SettingName, setting_ids: [Int]) -> SavedGroup {
+  SavedGroup { kind: :device, name, setting_ids }
 }
 
 fn screenshot_of(fault: Int) -> Screenshot {
@@ -135,6 +155,7 @@ test "a setting that's in use isn't deleted" {
   (id, removes_setup, removes_reply) =
     (each(safari, phone, french), each(false, true), each(false, true))
   broken = broken_by("ann", :lead, db => {
+    db.groups.remove(mobile)
     db.settings.remove(id)
     if removes_setup { db.setups.remove(("ann", anns_setup)) }
     if removes_reply { db.replies.remove((1, "first")) }
@@ -149,7 +170,7 @@ test "a setting that's in use isn't deleted" {
 }
 
 test "no list grows too long" {
-  // The sample has one setting on each list already, and a retired one doesn't count.
+  // The sample has one setting on offer in each list already, and a retired one doesn't count.
   (kind, added, is_retired) = (Kind.all[each(0..3)], each(29, 30), each(false, true))
   broken = broken_by("lee", :lead, db => {
     for id in 100..(100 + added) {
@@ -163,6 +184,80 @@ test "no list grows too long" {
 
   expect broken
     == if added == 30 and not is_retired { some("no list grows too long") } else { none }
+}
+
+test "only a lead changes the groups" {
+  (id, computers) = (each(mobile, 99), devices("Computers", [laptop, desktop]))
+  expect broken_by("lee", :lead, db => db.groups.put(id, computers)) is none
+  expect broken_by("ann", db => db.groups.put(id, computers)) == "only a lead changes the lists"
+  expect broken_by("ann", db => db.groups.remove(mobile)) == "only a lead changes the lists"
+}
+
+test "no group moves to another list" {
+  broken = broken_by("lee", :lead, db => {
+    db.settings.put(100, SavedSetting { kind: :browser, name: "Edge" })
+    db.settings.put(101, SavedSetting { kind: :browser, name: "Chrome" })
+    db.groups.put(mobile, SavedGroup { kind: :browser, name: "Chromium", setting_ids: [100, 101] })
+  })
+
+  expect broken == "no group moves to another list"
+}
+
+test "no list has too many groups" {
+  added = each(9, 10)  // The sample has one already.
+  broken = broken_by("lee", :lead, db => {
+    for id in 100..(100 + added) {
+      db.settings.put(id, SavedSetting { kind: :device, name: "Pixel {id}" })
+      db.groups.put(id + 100, devices("Pair {id}", [phone, id]))
+    }
+  })
+
+  expect broken == if added == 10 { some("no list has too many groups") } else { none }
+}
+
+test "nothing else on its list has a group's name" {
+  rule = "nothing else on its list has a group's name"
+  name = each<SettingName>("PHONE", "Mobile\u{200b}")
+  expect broken_by("lee", :lead, db => db.groups.put(99, devices(name, [phone, laptop]))) == rule
+  expect broken_by("lee", :lead, db => db.groups.put(99, devices("Safari", [phone, laptop])))
+    is none
+  (id, kind) = each((laptop, Kind.device), (99, Kind.device), (99, Kind.browser))
+  broken = broken_by("lee", :lead, db => db.settings.put(id, SavedSetting { kind, name: "MOBILE" }))
+  expect broken == if kind is :device { some(rule) } else { none }
+}
+
+test "a group has two or more of a list, but not all" {
+  odd = each<List<Int>>(
+    [],
+    [phone],
+    [phone, phone],
+    [phone, safari],
+    [phone, 99],
+    [phone, tablet, laptop, desktop],
+  )
+  expect broken_by("lee", :lead, db => db.groups.put(each(mobile, 99), devices("Odd", odd)))
+    == "a group has two or more of a list, but not all"
+}
+
+test "a setting that a group needs isn't deleted" {
+  // Without both the laptop and the desktop, the sample's group is the whole list.
+  gone = each<List<Int>>([laptop], [tablet], [laptop, desktop])
+  broken = broken_by("lee", :lead, db => {
+    for id in gone { db.settings.remove(id) }
+  })
+
+  expect broken
+    == if gone == [laptop] { none } else { some("a setting that a group needs isn't deleted") }
+}
+
+test "no two groups have the same settings" {
+  expect broken_by("lee", :lead, db => db.groups.put(99, devices("Touch", [tablet, phone])))
+    == "no two groups have the same settings"
+  expect broken_by("lee", :lead, db => db.groups.put(99, devices("Portable", [
+    phone,
+    tablet,
+    laptop,
+  ]))) is none
 }
 
 test "a new setup has no retired setting" {

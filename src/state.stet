@@ -240,6 +240,17 @@ pub State is saved_state.Stored {
     kept_short_lists = tx.keeps_rule("no list grows too long", short_lists)
     proved require kept_short_lists
 
+    unmoved = rules.groups_keep_their_kind(before, after)
+    kept_unmoved = tx.keeps_rule("no group moves to another list", unmoved)
+    proved require kept_unmoved
+
+    few_groups = rules.groups_are_few(before, after)
+    kept_few_groups = tx.keeps_rule("no list has too many groups", few_groups)
+    proved require kept_few_groups
+
+    own_names = rules.groups_have_their_own_names(before, after)
+    tx.guard_rule("nothing else on its list has a group's name", own_names)
+
     own_setups = rules.setups_are_own(before, after, tx)
     kept_own_setups = tx.keeps_rule("only its owner adds or removes a setup", own_setups)
     proved require kept_own_setups
@@ -315,5 +326,17 @@ pub State is saved_state.Stored {
     used_stay = rules.used_settings_stay(before, after)
     kept_used_stay = checks.keeps_rule("a setting that's in use isn't deleted", used_stay)
     proved require kept_used_stay
+
+    partial = rules.groups_are_part_of_a_list(before, after)
+    kept_partial = checks.keeps_rule("a group has two or more of a list, but not all", partial)
+    proved require kept_partial
+
+    needed_stay = rules.settings_stay_for_groups(before, after)
+    kept_needed_stay = checks.keeps_rule("a setting that a group needs isn't deleted", needed_stay)
+    proved require kept_needed_stay
+
+    different = rules.groups_differ(before, after)
+    kept_different = checks.keeps_rule("no two groups have the same settings", different)
+    proved require kept_different
   }
 }
