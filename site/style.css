@@ -20,6 +20,11 @@
 .offer { flex-wrap: wrap; align-items: center; justify-content: space-between }
 .people > li { align-items: center; column-gap: .75rem }
 .closed-notice, .closings { overflow-wrap: anywhere }
+.groups li > div > *, .reason { white-space: normal; overflow-wrap: anywhere }
+.groups:empty { display: none }
+.groups + button { align-self: start }
+.group-dialog { width: 30rem }
+.group-dialog label[for] { margin-bottom: .375rem }
 .retired .setting-name { color: var(--muted-foreground); text-decoration: line-through }
 
 /* The look spaces these as prose, but here a grid's gap does that. */

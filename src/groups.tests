@@ -1,4 +1,5 @@
 import tasks
+import test_tabs { BrowserTab, css }
 import server/scenarios { TestClient }
 import ./account { joined }
 import ./main { play }
@@ -196,5 +197,94 @@ test "of two leads' changes that clash, just one is saved" (clash: Clash, delays
       is_added = answers[0].status() < 300
       expect groups_of(lee).size == 2 + Int(is_added or clash is :same_settings)
     })
+  })
+}
+
+// ## The Lists screen
+
+fn choose(tab: BrowserTab, name: Str) {
+  tab.type("Settings", name)
+  tab.click(css("[role=option]", text: name))
+}
+
+fn groups_in(tab: BrowserTab) -> List<Text> { tab.texts(css(".groups li > div")) }
+
+test "under Lists, a lead adds, changes and deletes groups, and a tester only reads them"
+    with test_tabs {
+  play(() => {
+    tab = lead_with_common_lists().open_tab("/lists")
+    expect groups_in(tab) == ["Chromium Chrome, Edge", "iOS iPad, iPhone"]
+    tab.click("Add a group of devices")
+    tab.type("Name", "Phones")
+    choose(tab, "iPhone")
+    tab.click("Save")
+    expect tab.is_visible("A group needs two or more settings.")
+    tab.press_in("Settings", "arrowdown")
+    expect tab.texts(css("[role=option]")) == ["Android phone", "iPad", "Mac", "Windows PC"]
+    choose(tab, "Android phone")
+    tab.click("Save")
+    tab.click("Add a group of devices")
+    expect tab.value("Name") == "" and tab.count(css(".chip")) == 0
+    tab.click("Cancel")
+
+    tab.click("Edit iOS")
+    tab.type("Name", "Large Apple")
+    tab.click("Remove: iPhone")
+    choose(tab, "Mac")
+    tab.click("Save")
+    tab.click("Delete Chromium")
+    tab.click("Delete it")
+
+    anns = joined("ann").open_tab("/lists")
+    expect groups_in(anns) == ["Large Apple iPad, Mac", "Phones Android phone, iPhone"]
+    expect groups_in(tab) == groups_in(anns) and anns.count(css("main button")) == 0
+  })
+}
+
+test "a setting that a group needs has Retire in place of Delete, and says why" with test_tabs {
+  play(() => {
+    lee = lead_with_common_lists()
+    add_group(lee, :language, "Latin script", ["English", "French", "Spanish"])
+    tab = lee.open_tab("/lists")
+    expect tab.is_visible("Delete Mac")
+      and not tab.is_visible("Delete iPad")
+      and not tab.is_visible("Delete Arabic")
+    expect tab.is_visible("iPad is in iOS, so it can only be retired.")
+    expect tab.is_visible(
+      "Without Arabic, Latin script would be the whole list, so it can only be retired."
+    )
+    for name in ["iPad", "Arabic"] { tab.click("Retire {name}") }
+    expect tab.texts(css(".retired .setting-name")) == ["iPad", "Arabic"]
+  })
+}
+
+test "an open form keeps another lead's change to the group" with test_tabs {
+  play(() => {
+    (tab, (mo, _)) = (lead_with_common_lists().open_tab("/lists"), invited("mo", :lead))
+    tab.click("Edit iOS")
+    tab.type("Name", "Apple")
+    _ = mo.send(editing_group(mo, "iOS", "iOS", ["iPad", "iPhone", "Mac"]))
+    tab.click("Save")
+    expect groups_of(mo)[1] == "iOS: iPad, iPhone, Mac"
+    scenarios.wait(2s)
+    tab.click("Save")
+    expect groups_of(mo)[1] == "Apple: iPad, iPhone, Mac"
+  })
+}
+
+test "a chosen setting that's deleted meanwhile is refused, and can be taken out" with test_tabs {
+  play(() => {
+    lee = lead_with_common_lists()
+    tab = lee.open_tab("/lists")
+    tab.click("Edit iOS")
+    choose(tab, "Mac")
+    lee.send(deleting(lee, "Mac"))
+    tab.click("Save")
+    expect tab.is_visible("One of those settings isn't on the list of devices.")
+    expect scenarios.becomes_true(15s, () => tab.is_visible("Remove: A deleted setting"))
+    tab.click("Remove: A deleted setting")
+    choose(tab, "Windows PC")
+    tab.click("Save")
+    expect groups_of(lee)[1] == "iOS: iPad, iPhone, Windows PC"
   })
 }

@@ -1,22 +1,26 @@
-// The lists of browsers, devices and languages, which a lead can edit.
+// The lists of browsers, devices and languages, and their groups, which a lead can edit.
 import calls
 import editing { Draft }
 import icons { Icon }
-import ../../share/settings { Kind, Setting }
+import ../../share/settings { Kind, Lists, Setting }
 import ../../src/account
 import ../../src/lists { Coverage }
 import ./chips { KindIcon }
+import ./group_list { GroupList }
 import ./layout { Shell }
 
 view ListsScreen() at "/lists" in Shell {
   live all = await Server.lists.coverage()
+  live listed = await Server.lists.all()
   live is_lead = await Server.account.is_lead()
 
   <title>"Lists"</title>
   <header>
     <hgroup>
       <h1>"Lists"</h1>
-      <p>"A setup is one setting from each list. Leads decide what's on them."</p>
+      <p>
+        "A setup is one setting from each list. A group is a family of settings, which can explain a fault. Leads decide both."
+      </p>
     </hgroup>
   </header>
   if @is_lead and @all.is_empty() {
@@ -30,6 +34,7 @@ view ListsScreen() at "/lists" in Shell {
   <div class="columns">
     for kind in Kind.all {
       <SettingList
+        listed={@listed}
         kind={kind}
         rows={@all.filter(it => it.setting.kind == kind)}
         may_edit={@is_lead}
@@ -38,18 +43,25 @@ view ListsScreen() at "/lists" in Shell {
   </div>
 }
 
-view SettingList(kind: Kind, rows: List<Coverage>, may_edit: Bool) {
+view SettingList(listed: Lists, kind: Kind, rows: List<Coverage>, may_edit: Bool) {
   <section class="card stack kind-{kind.name}">
     <h2 class="kind-heading"><KindIcon kind={kind}/>{kind.plural}</h2>
     if rows.is_empty() { <p class="empty">"No {kind.name}s yet."</p> }
     <ul class="list">
-      for row in rows key row.setting.id { <SettingRow row={row} may_edit={may_edit}/> }
+      for row in rows key row.setting.id {
+        <SettingRow
+          row={row}
+          reason_to_keep={listed.reason_to_keep(row.setting)}
+          may_edit={may_edit}
+        />
+      }
     </ul>
     if may_edit { <NewSettingForm kind={kind}/> }
+    <GroupList lists={listed} kind={kind} may_edit={may_edit}/>
   </section>
 }
 
-view SettingRow(row: Coverage, may_edit: Bool) {
+view SettingRow(row: Coverage, reason_to_keep: Text?, may_edit: Bool) {
   var is_renaming = false
 
   <li tabindex="-1" class.retired={row.setting.is_retired}>
@@ -61,6 +73,12 @@ view SettingRow(row: Coverage, may_edit: Bool) {
         <small class.warning={row.people == 0 and not row.setting.is_retired}>
           {describe(row)}
         </small>
+        if may_edit
+            and not row.is_used
+            and not row.setting.is_retired
+            and reason_to_keep is some(reason) {
+          <small class="reason">{reason}</small>
+        }
       </div>
       if may_edit {
         <button
@@ -71,7 +89,7 @@ view SettingRow(row: Coverage, may_edit: Bool) {
         >
           <Icon name={icons.pencil}/>
         </button>
-        <RemoveButton setting={row.setting} is_used={row.is_used}/>
+        <RemoveButton setting={row.setting} is_used={row.is_used or reason_to_keep is not none}/>
       }
     }
   </li>
