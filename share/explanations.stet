@@ -1,15 +1,35 @@
 // Which explanations of a fault fit what people have seen.
-import ./settings { Kind, Lists, SettingId, Setup }
+import ./settings { GroupId, Kind, Lists, SettingId, Setup }
 
-// Says that a fault shows on every setup that has these settings, and on no other. The one that
-// names none is Everywhere.
-pub data Explanation {
-  browser: SettingId? = none,
-  device: SettingId? = none,
-  language: SettingId? = none,
-} where names_at_most_two(browser, device, language)
+// What an explanation says about one list. A group means any one of its settings.
+pub type Part = setting(SettingId) | group(GroupId)
 
-fn names_at_most_two(browser: SettingId?, device: SettingId?, language: SettingId?) -> Bool {
+pub fn Part.covers(self, lists: Lists, id: SettingId) -> Bool {
+  match self {
+    :setting(own_id) => own_id == id
+    :group(group_id) => lists.groups.any(it => it.id == group_id and it.setting_ids.has(id))
+  }
+}
+
+pub fn Part.describe(self, lists: Lists) -> Text {
+  match self {
+    :setting(id) => lists.describe([id])
+    :group(id) => lists.find_group(id)?.name else ""
+  }
+}
+
+// One list's settings, and then its groups.
+pub fn parts_of(lists: Lists, kind: Kind) -> List<Part> {
+  lists.of_kind(kind).map(it => Part.setting(it.id))
+    + lists.groups_of(kind).map(it => Part.group(it.id))
+}
+
+// Says that a fault shows on every setup that its parts cover, and on no other. The one that has no
+// parts is Everywhere.
+pub data Explanation { browser: Part? = none, device: Part? = none, language: Part? = none }
+  where names_at_most_two(browser, device, language)
+
+fn names_at_most_two(browser: Part?, device: Part?, language: Part?) -> Bool {
   // "Every explanation" in a claim means every one that this allows, so it needs a claim of its
   // own.
   claim result == ([browser, device, language].count(it => it is not none) <= 2)
@@ -22,36 +42,39 @@ pub const everywhere = Explanation {}
 // What one reply says.
 pub data Trial { setup: Setup, is_seen: Bool }
 
-pub fn Explanation.ids(self) -> List<SettingId> {
-  [@browser, @device, @language].filter_map(id => id)
+pub fn Explanation.parts(self) -> List<Part> {
+  [@browser, @device, @language].filter_map(part => part)
 }
 
 pub fn Explanation.describe(self, lists: Lists) -> Text {
-  if self == everywhere { "Everywhere" } else { lists.describe(@ids(), " + ") }
+  if self == everywhere { return "Everywhere" }
+  @parts().map(part => part.describe(lists)).join(" + ")
 }
 
 // Whether the fault would show on this setup, if this explanation were right.
-pub fn Explanation.predicts(self, setup: Setup) -> Bool {
-  // The claims below and the code both call this, so only this one would notice a slip in it.
-  claim result
-    == ((@browser is none or @browser == some(setup.browser))
-      and (@device is none or @device == some(setup.device))
-      and (@language is none or @language == some(setup.language)))
-
-  setup == Setup {
-    browser: @browser else setup.browser,
-    device: @device else setup.device,
-    language: @language else setup.language,
-  }
+pub fn Explanation.predicts(self, lists: Lists, setup: Setup) -> Bool {
+  allows(lists, @browser, setup.browser)
+    and allows(lists, @device, setup.device)
+    and allows(lists, @language, setup.language)
 }
 
-pub fn Explanation.agrees_with(self, trial: Trial) -> Bool {
-  @predicts(trial.setup) == trial.is_seen
+pub fn allows(lists: Lists, choice: Part?, id: SettingId) -> Bool {
+  part = choice else return true
+  part.covers(lists, id)
 }
 
-spec fn is_blank_or_listed(lists: Lists, kind: Kind, choice: SettingId?) -> Bool {
+pub fn Explanation.agrees_with(self, lists: Lists, trial: Trial) -> Bool {
+  @predicts(lists, trial.setup) == trial.is_seen
+}
+
+spec fn is_blank_or_listed(lists: Lists, kind: Kind, choice: Part?) -> Bool {
   choice is none
-    or any setting in lists.settings { setting.kind == kind and choice == some(setting.id) }
+    or (any it in lists.settings { it.kind == kind and choice == some(Part.setting(it.id)) })
+    or any it in lists.groups { it.kind == kind and choice == some(Part.group(it.id)) }
+}
+
+spec fn has_distinct_ids(lists: Lists) -> Bool {
+  lists.settings.all_distinct(it => it.id) and lists.groups.all_distinct(it => it.id)
 }
 
 pub spec fn Explanation.is_from(self, lists: Lists) -> Bool {
@@ -63,18 +86,15 @@ pub spec fn Explanation.is_from(self, lists: Lists) -> Bool {
 // Every explanation that can be made from the lists, with the shortest first.
 pub fn candidates(lists: Lists) -> List<Explanation> {
   claim every explanation: Explanation { result.has(explanation) == explanation.is_from(lists) }
-  claim if lists.settings.all_distinct(it => it.id) { result.all_distinct(it => it) }
+  claim every i in 1..result.size { result[i - 1].parts().size <= result[i].parts().size }
+  claim if has_distinct_ids(lists) { result.all_distinct(it => it) }
 
   var found = combine(choices(lists, :browser), choices(lists, :device), choices(lists, :language))
-  found.sort_by(explanation => explanation.ids().size)
+  found.sort_by(explanation => explanation.parts().size)
   found
 }
 
-fn combine(
-  browsers: [SettingId?],
-  devices: [SettingId?],
-  languages: [SettingId?],
-) -> List<Explanation> {
+fn combine(browsers: [Part?], devices: [Part?], languages: [Part?]) -> List<Explanation> {
   claim every it: Explanation {
     result.has(it)
       == (browsers.has(it.browser) and devices.has(it.device) and languages.has(it.language))
@@ -89,11 +109,7 @@ fn combine(
   browsers.flat_map(browser => with_browser(browser, devices, languages))
 }
 
-fn with_browser(
-  browser: SettingId?,
-  devices: [SettingId?],
-  languages: [SettingId?],
-) -> List<Explanation> {
+fn with_browser(browser: Part?, devices: [Part?], languages: [Part?]) -> List<Explanation> {
   claim every it: Explanation {
     result.has(it)
       == (it.browser == browser and devices.has(it.device) and languages.has(it.language))
@@ -106,7 +122,7 @@ fn with_browser(
   devices.flat_map(device => complete(browser, device, languages))
 }
 
-fn complete(browser: SettingId?, device: SettingId?, languages: [SettingId?]) -> List<Explanation> {
+fn complete(browser: Part?, device: Part?, languages: [Part?]) -> List<Explanation> {
   claim every it: Explanation {
     result.has(it) == (it.browser == browser and it.device == device and languages.has(it.language))
   }
@@ -124,55 +140,67 @@ fn complete(browser: SettingId?, device: SettingId?, languages: [SettingId?]) ->
 }
 
 // What an explanation can say about one kind of setting. None means that it doesn't matter.
-fn choices(lists: Lists, kind: Kind) -> List<SettingId?> {
-  claim every choice: SettingId? {
+fn choices(lists: Lists, kind: Kind) -> List<Part?> {
+  claim every choice: Part? {
     result.has(choice) == is_blank_or_listed(lists, kind, choice)
   }
 
-  claim if lists.settings.all_distinct(it => it.id) { result.all_distinct(it => it) }
+  claim if has_distinct_ids(lists) { result.all_distinct(it => it) }
 
-  var found = lists.of_kind(kind).map(setting => some(setting.id))
+  var found = parts_of(lists, kind).map(part => some(part))
   found.push(none)
   found
 }
 
 // Keeps just the explanations that agree with every trial.
-pub fn remaining(among: [Explanation], trials: [Trial]) -> List<Explanation> {
+pub fn remaining(lists: Lists, among: [Explanation], trials: [Trial]) -> List<Explanation> {
   claim every explanation: Explanation {
     result.has(explanation)
       == (among.has(explanation)
-        and every trial in trials { explanation.predicts(trial.setup) == trial.is_seen })
+        and every trial in trials { explanation.predicts(lists, trial.setup) == trial.is_seen })
   }
 
   claim if among.all_distinct(it => it) { result.all_distinct(it => it) }
 
-  among.filter(explanation => trials.all(trial => explanation.agrees_with(trial)))
+  among.filter(explanation => trials.all(trial => explanation.agrees_with(lists, trial)))
 }
 
 // Two people who disagree about one setup never leave an explanation that one of them has
 // disproved.
-pub proof fn a_contradiction_leaves_none(among: [Explanation], trials: [Trial], setup: Setup) {
+pub proof fn a_contradiction_leaves_none(
+  lists: Lists,
+  among: [Explanation],
+  trials: [Trial],
+  setup: Setup,
+) {
   require trials.has(Trial { setup, is_seen: true }) and trials.has(Trial { setup, is_seen: false })
-  claim remaining(among, trials).is_empty()
+  claim remaining(lists, among, trials).is_empty()
 }
 
 // The explanations that the trial at `position` rules out, and no other trial does.
-pub fn ruled_out_alone(among: [Explanation], trials: [Trial], position: Int) -> List<Explanation> {
+pub fn ruled_out_alone(
+  lists: Lists,
+  among: [Explanation],
+  trials: [Trial],
+  position: Int,
+) -> List<Explanation> {
   require 0 <= position < trials.size
   claim every explanation: Explanation {
     result.has(explanation)
-      == (among.has(explanation)
-        and every i in 0..trials.size { explanation.agrees_with(trials[i]) == (i != position) })
+      == (among.has(explanation) and every i in 0..trials.size {
+        explanation.agrees_with(lists, trials[i]) == (i != position)
+      })
   }
 
   claim if among.all_distinct(it => it) { result.all_distinct(it => it) }
 
-  against = among.filter(explanation => not explanation.agrees_with(trials[position]))
-  remaining(remaining(against, trials[..position]), trials[position + 1..])
+  against = among.filter(explanation => not explanation.agrees_with(lists, trials[position]))
+  remaining(lists, remaining(lists, against, trials[..position]), trials[position + 1..])
 }
 
 // Withdrawing a reply brings back what it alone had ruled out, and changes nothing else.
 pub proof fn withdrawing_restores(
+  lists: Lists,
   among: [Explanation],
   trials: [Trial],
   position: Int,
@@ -180,7 +208,7 @@ pub proof fn withdrawing_restores(
   explanation: Explanation,
 ) {
   require 0 <= position < trials.size and rest == trials[..position] + trials[position + 1..]
-  claim remaining(among, rest).has(explanation)
-    == (remaining(among, trials).has(explanation)
-      or ruled_out_alone(among, trials, position).has(explanation))
+  claim remaining(lists, among, rest).has(explanation)
+    == (remaining(lists, among, trials).has(explanation)
+      or ruled_out_alone(lists, among, trials, position).has(explanation))
 }

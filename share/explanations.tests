@@ -27,7 +27,7 @@ pub fn seen(names: Str) -> Trial { Trial { setup: on(names), is_seen: true } }
 pub fn unseen(names: Str) -> Trial { Trial { setup: on(names), is_seen: false } }
 
 pub fn left_after(trials: [Trial]) -> List<Explanation> {
-  remaining(candidates(sample_lists), trials)
+  remaining(sample_lists, candidates(sample_lists), trials)
 }
 
 pub fn described(explanations: [Explanation]) -> List<Text> {
@@ -74,7 +74,10 @@ test "true replies never rule out the real cause" (tried: List<SetupNumber>) {
   cause = left_after([])[each(0..24)]
   trials = tried.map(number => {
     setup = numbered_setup(number)
-    Trial { setup, is_seen: cause.ids().all(id => setup.ids().has(id)) }
+    Trial {
+      setup,
+      is_seen: cause.parts().all(part => part is :setting(id) and setup.ids().has(id)),
+    }
   })
 
   expect left_after(trials).has(cause)
@@ -86,6 +89,7 @@ test "a reply alone rules out just what no other reply does, whichever came firs
     unseen("Safari Phone English"),
     unseen("Safari Laptop English"),
   ]
-  expect described(ruled_out_alone(left_after([]), trials, 1)) == ["Phone", "Safari Phone"]
-  expect ruled_out_alone(left_after([]), trials, 2).is_empty()
+  expect described(ruled_out_alone(sample_lists, left_after([]), trials, 1))
+    == ["Phone", "Safari Phone"]
+  expect ruled_out_alone(sample_lists, left_after([]), trials, 2).is_empty()
 }

@@ -39,6 +39,8 @@ pub fn Lists.can_make_a_setup(self) -> Bool { Kind.all.all(kind => not @on_offer
 
 pub fn Lists.find(self, id: SettingId) -> read Setting? { @settings.first_where(it => it.id == id) }
 
+pub fn Lists.find_group(self, id: GroupId) -> read Group? { @groups.first_where(it => it.id == id) }
+
 // Gives the settings' names, as in "Safari, iPad, French".
 pub fn Lists.describe(self, ids: [SettingId], separator: Str = ", ") -> Text {
   ids.filter_map(id => @find(id)?.name).join(separator)

@@ -1,7 +1,7 @@
 // Which setups are worth trying. A setup is worth as much as it divides the remaining explanations,
 // since whichever way the answer goes, one of the two parts is ruled out.
 import ./explanations { Explanation, Trial }
-import ./settings { Setup }
+import ./settings { Lists, Setup }
 
 // How many explanations would be left by each answer. Nobody is asked to try a setup except by way
 // of one of these, and one that doesn't divide can't be made.
@@ -12,37 +12,41 @@ pub fn Split.total(self) -> Int { @if_seen + @if_unseen }
 // How many are ruled out, at the least.
 pub fn Split.smaller_part(self) -> Int { min(@if_seen, @if_unseen) }
 
-pub spec fn divides(left: [Explanation], setup: Setup) -> Bool {
-  (any it in left { it.predicts(setup) }) and any it in left { not it.predicts(setup) }
+pub spec fn divides(lists: Lists, left: [Explanation], setup: Setup) -> Bool {
+  (any it in left { it.predicts(lists, setup) })
+    and any it in left { not it.predicts(lists, setup) }
 }
 
 // The split's counts are those of these explanations.
-pub spec fn is_split_of(left: [Explanation], counted: Split) -> Bool {
-  counted.if_seen == left.count(it => it.predicts(counted.setup))
-    and counted.if_unseen == left.count(it => not it.predicts(counted.setup))
+pub spec fn is_split_of(lists: Lists, left: [Explanation], counted: Split) -> Bool {
+  counted.if_seen == left.count(it => it.predicts(lists, counted.setup))
+    and counted.if_unseen == left.count(it => not it.predicts(lists, counted.setup))
 }
 
 // How many explanations a reply on this setup is sure to rule out, whatever it says.
-pub spec fn least_ruled_out(left: [Explanation], setup: Setup) -> Int {
-  min(left.count(it => it.predicts(setup)), left.count(it => not it.predicts(setup)))
+pub spec fn least_ruled_out(lists: Lists, left: [Explanation], setup: Setup) -> Int {
+  min(left.count(it => it.predicts(lists, setup)), left.count(it => not it.predicts(lists, setup)))
 }
 
 // Returns none if the explanations all agree about this setup.
-pub fn split(left: [Explanation], setup: Setup) -> Split? {
-  claim (result is not none) == divides(left, setup)
-  claim if result is some(found) { found.setup == setup and is_split_of(left, found) }
+pub fn split(lists: Lists, left: [Explanation], setup: Setup) -> Split? {
+  claim (result is not none) == divides(lists, left, setup)
+  claim if result is some(found) { found.setup == setup and is_split_of(lists, left, found) }
 
-  if_seen = left.count(it => it.predicts(setup))
-  if_unseen = left.count(it => not it.predicts(setup))
+  if_seen = left.count(it => it.predicts(lists, setup))
+  if_unseen = left.size - if_seen
   if if_seen == 0 or if_unseen == 0 { return none }
   Split { setup, if_seen, if_unseen }
 }
 
 // The most even split that any of these setups gives, or none if none of them divides.
-pub fn best_split(left: [Explanation], setups: [Setup]) -> Split? {
-  claim if result is some(best) { setups.has(best.setup) and split(left, best.setup) == best }
+pub fn best_split(lists: Lists, left: [Explanation], setups: [Setup]) -> Split? {
+  claim if result is some(best) {
+    setups.has(best.setup) and split(lists, left, best.setup) == best
+  }
+
   claim every setup in setups {
-    if split(left, setup) is some(other) {
+    if split(lists, left, setup) is some(other) {
       result is some(best) and best.smaller_part() >= other.smaller_part()
     }
   }
@@ -50,11 +54,11 @@ pub fn best_split(left: [Explanation], setups: [Setup]) -> Split? {
   // This one doesn't rest on `smaller_part`.
   claim every setup in setups {
     if result is some(best) {
-      least_ruled_out(left, setup) <= least_ruled_out(left, best.setup)
+      least_ruled_out(lists, left, setup) <= least_ruled_out(lists, left, best.setup)
     }
   }
 
-  setups.filter_map(setup => split(left, setup)).max_by(it => it.smaller_part())
+  setups.filter_map(setup => split(lists, left, setup)).max_by(it => it.smaller_part())
 }
 
 // Evenness is the smaller part's share of the whole, so 1 to 1 is more even than 6 to 17. Of two
@@ -133,15 +137,20 @@ pub spec fn are_oldest_first(suggestions: [Suggestion]) -> Bool {
 }
 
 // Nobody's time is wasted: whatever they answer, some explanation is ruled out and another is left.
-pub proof fn either_answer_helps(left: [Explanation], setup: Setup, is_seen: Bool) {
-  require split(left, setup) is not none
+pub proof fn either_answer_helps(lists: Lists, left: [Explanation], setup: Setup, is_seen: Bool) {
+  require split(lists, left, setup) is not none
 
-  spec after = explanations.remaining(left, [Trial { setup, is_seen }])
+  spec after = explanations.remaining(lists, left, [Trial { setup, is_seen }])
   claim 0 < after.size < left.size
 }
 
 // Nobody is asked to repeat a trial that they or a colleague have already reported.
-pub proof fn nobody_repeats_a_trial(among: [Explanation], trials: [Trial], trial: Trial) {
+pub proof fn nobody_repeats_a_trial(
+  lists: Lists,
+  among: [Explanation],
+  trials: [Trial],
+  trial: Trial,
+) {
   require trials.has(trial)
-  claim split(explanations.remaining(among, trials), trial.setup) is none
+  claim split(lists, explanations.remaining(lists, among, trials), trial.setup) is none
 }

@@ -84,8 +84,8 @@ export query show(user: User, db: State, number: Int) -> FaultPage {
   // An open fault's page names the people who can tell most. A closed one asks nobody.
   claim if succeeds {
     if promises.is_open(db, number) {
-      next_trials.are_most_telling(db, result.remaining, result.next_trials)
-        and are_own_setups(db, user.id, result.remaining, result.own_setups)
+      next_trials.are_most_telling(db, result.lists, result.remaining, result.next_trials)
+        and are_own_setups(db, result.lists, user.id, result.remaining, result.own_setups)
     } else {
       result.next_trials.is_empty() and result.own_setups.is_empty()
     }
@@ -119,9 +119,9 @@ export query show(user: User, db: State, number: Int) -> FaultPage {
     lists: inquiry.lists,
     candidate_count: inquiry.candidates.size,
     remaining,
-    replies: shown_replies(db, user, number, fault, inquiry.candidates),
-    own_setups: if is_open { own_setups(db, user, number, remaining) } else { [] },
-    next_trials: if is_open { next_trials.best(db, user, remaining) } else { [] },
+    replies: shown_replies(db, user, number, fault, inquiry.lists, inquiry.candidates),
+    own_setups: if is_open { own_setups(db, user, number, inquiry.lists, remaining) } else { [] },
+    next_trials: if is_open { next_trials.best(db, user, inquiry.lists, remaining) } else { [] },
   }
 }
 
@@ -165,22 +165,37 @@ fn shown_closure(db: State, closure: Closure) -> ShownClosure {
 }
 
 // These are just this person's setups, and each that would help has its true counts.
-spec fn are_own_setups(db: State, user_id: Text, left: [Explanation], shown: [OwnSetup]) -> Bool {
+spec fn are_own_setups(
+  db: State,
+  lists: Lists,
+  user_id: Text,
+  left: [Explanation],
+  shown: [OwnSetup],
+) -> Bool {
   (every setup: Setup {
     promises.has_setup(db, user_id, setup) == any own in shown { own.setup == setup }
   })
     and every own in shown {
       if own.split is some(split) {
-        split.setup == own.setup and splits.is_split_of(left, split)
+        split.setup == own.setup and splits.is_split_of(lists, left, split)
       } else {
-        not splits.divides(left, own.setup)
+        not splits.divides(lists, left, own.setup)
       }
     }
 }
 
-fn own_setups(db: State, user: User, number: Int, remaining: [Explanation]) -> List<OwnSetup> {
-  claim every own in result { own.split is none or splits.divides(remaining, own.setup) }
-  claim are_own_setups(db, user.id, remaining, result)
+fn own_setups(
+  db: State,
+  user: User,
+  number: Int,
+  lists: Lists,
+  remaining: [Explanation],
+) -> List<OwnSetup> {
+  claim every own in result {
+    own.split is none or splits.divides(lists, remaining, own.setup)
+  }
+
+  claim are_own_setups(db, lists, user.id, remaining, result)
   claim every own in result {
     (own.was_seen is not none) == promises.has_replied(db, user.id, number, own.setup)
   }
@@ -188,7 +203,7 @@ fn own_setups(db: State, user: User, number: Int, remaining: [Explanation]) -> L
   access.own_setups(db, user).map(setup => OwnSetup {
     setup,
     was_seen: access.own_reply(db, user, number, setup)?.is_seen,
-    split: splits.split(remaining, setup),
+    split: splits.split(lists, remaining, setup),
   })
 }
 
@@ -212,7 +227,7 @@ spec fn is_true_entry(db: State, user_id: Text, number: Int, shown: ShownReply) 
     and shown.author == promises.name_of(db, saved.author_id)
     and shown.may_withdraw == (saved.author_id == user_id)
     and promises.would_restore(db, (number, shown.id), shown.would_restore)
-    and every it in shown.ruled_out { it.predicts(saved.setup) != saved.is_seen }
+    and every it in shown.ruled_out { promises.predicts(db, it, saved.setup) != saved.is_seen }
 }
 
 spec fn rules_out_the_rest(db: State, number: Int, log: [ShownReply]) -> Bool {
@@ -229,8 +244,10 @@ fn shown_replies(
   user: User,
   number: Int,
   fault: Fault,
+  lists: Lists,
   candidates: [Explanation],
 ) -> List<ShownReply> {
+  proved require promises.are_saved_lists(db, lists)
   proved require candidates.all_distinct(it => it)
   proved require every it: Explanation { candidates.has(it) == promises.is_allowed(db, it) }
   claim is_true_log(db, user.id, number, result)
@@ -248,13 +265,14 @@ fn shown_replies(
 
     invariant left.all_distinct(it => it)
     invariant every it: Explanation {
-      left.has(it) == (candidates.has(it) and every i in 0..position { it.agrees_with(trials[i]) })
+      left.has(it)
+        == (candidates.has(it) and every i in 0..position { it.agrees_with(lists, trials[i]) })
     }
 
     trial = trials[position]
-    ruled_out = left.filter(explanation => not explanation.agrees_with(trial))
-    left = explanations.remaining(left, [trial])
-    restored = explanations.ruled_out_alone(ruled_out, trials, position)
+    ruled_out = left.filter(explanation => not explanation.agrees_with(lists, trial))
+    left = explanations.remaining(lists, left, [trial])
+    restored = explanations.ruled_out_alone(lists, ruled_out, trials, position)
     prove every it: Explanation {
       restored.has(it) == promises.is_ruled_out_only_by(db, (number, id), it)
     }

@@ -23,5 +23,5 @@ pub fn Inquiry.remaining(self, db: State, user: User, number: FaultNumber) -> Li
   proved require promises.are_saved_lists(db, @lists)
   claim promises.are_remaining(db, number, result)
 
-  explanations.remaining(@candidates, access.trials(db, user, number))
+  explanations.remaining(@lists, @candidates, access.trials(db, user, number))
 }

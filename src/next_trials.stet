@@ -1,6 +1,6 @@
 // What the team should try next on one fault, and who could try it.
 import server/backend { User }
-import ../share/explanations { Explanation }
+import ../share/explanations { Explanation, Part }
 import ../share/settings { Kind, Lists, SettingId, Setup }
 import ../share/splits { Split }
 import ./access
@@ -9,6 +9,7 @@ import ./promises
 import ./state { State }
 
 const most_shown = 4
+const most_guides = 7  // Everywhere, and six more
 
 // `owners` is empty for a setup that nobody has yet.
 pub data NextTrial { split: Split, owners: List<Text> }
@@ -16,22 +17,29 @@ pub data NextTrial { split: Split, owners: List<Text> }
 // Each setup is listed once, with its true counts and its owners. Any that the team has and that
 // would help is listed, unless four are that would help at least as much. One that nobody has is
 // only listed if none of the team's would help.
-pub spec fn are_most_telling(db: State, left: [Explanation], listed: [NextTrial]) -> Bool {
+pub spec fn are_most_telling(
+  db: State,
+  lists: Lists,
+  left: [Explanation],
+  listed: [NextTrial],
+) -> Bool {
   listed.size <= 4
     and listed.all_distinct(it => it.split.setup)
     and (every it in listed {
-      splits.is_split_of(left, it.split) and promises.are_owners(db, it.split.setup, it.owners)
+      splits.is_split_of(lists, left, it.split)
+        and promises.are_owners(db, it.split.setup, it.owners)
     })
     and (every i in 1..listed.size {
-      splits.least_ruled_out(left, listed[i - 1].split.setup)
-        >= splits.least_ruled_out(left, listed[i].split.setup)
+      splits.least_ruled_out(lists, left, listed[i - 1].split.setup)
+        >= splits.least_ruled_out(lists, left, listed[i].split.setup)
     })
     and every setup: Setup {
-      if promises.team_has(db, setup) and splits.divides(left, setup) {
+      if promises.team_has(db, setup) and splits.divides(lists, left, setup) {
         (every it in listed { not it.owners.is_empty() })
           and ((any it in listed { it.split.setup == setup })
             or (listed.size == 4 and every it in listed {
-              splits.least_ruled_out(left, it.split.setup) >= splits.least_ruled_out(left, setup)
+              splits.least_ruled_out(lists, left, it.split.setup)
+                >= splits.least_ruled_out(lists, left, setup)
             }))
       }
     }
@@ -39,15 +47,15 @@ pub spec fn are_most_telling(db: State, left: [Explanation], listed: [NextTrial]
 
 // Gives the team's most telling setups first. If none of theirs would help, this looks for one that
 // somebody could add.
-pub fn best(db: State, user: User, left: [Explanation]) -> List<NextTrial> {
-  claim every next in result { splits.divides(left, next.split.setup) }
-  claim are_most_telling(db, left, result)
+pub fn best(db: State, user: User, lists: Lists, left: [Explanation]) -> List<NextTrial> {
+  claim every next in result { splits.divides(lists, left, next.split.setup) }
+  claim are_most_telling(db, lists, left, result)
 
   var found = List<NextTrial>()
   team = access.team_setups(db, user)
   for setup, owner_ids in team {
     invariant every it in found {
-      splits.is_split_of(left, it.split)
+      splits.is_split_of(lists, left, it.split)
         and promises.are_owners(db, it.split.setup, it.owners)
         and not it.owners.is_empty()
         and not _rest.has(it.split.setup)
@@ -55,17 +63,17 @@ pub fn best(db: State, user: User, left: [Explanation]) -> List<NextTrial> {
 
     invariant found.all_distinct(it => it.split.setup)
     invariant every done, _ in team {
-      if not _rest.has(done) and splits.divides(left, done) {
+      if not _rest.has(done) and splits.divides(lists, left, done) {
         any it in found { it.split.setup == done }
       }
     }
 
-    split = splits.split(left, setup) else continue
+    split = splits.split(lists, left, setup) else continue
     found.push(NextTrial { split, owners: names_of(db, owner_ids) })
   }
 
   if found.is_empty() {
-    split = splits.best_split(left, setups_to_consider(access.lists(db, user), left)) else return []
+    split = splits.best_split(lists, left, setups_to_consider(lists, left)) else return []
     return [NextTrial { split, owners: [] }]
   }
 
@@ -84,27 +92,46 @@ fn names_of(db: State, ids: [Text]) -> List<Text> {
 }
 
 // The lists can make thousands of setups, but a few explanations can't tell most of them apart. So
-// this combines the settings that the first few name with one other from each list. If any setup
+// this takes a few as guides, and combines the settings that those treat differently. If any setup
 // that somebody could add divides the explanations, one of these does.
 fn setups_to_consider(lists: Lists, left: [Explanation]) -> List<Setup> {
-  // No new setup can have a retired setting, so an explanation that names one is no guide.
-  retired = Set.of(lists.settings.filter(it => it.is_retired).map(it => it.id))
-  guides = left.filter(explanation => not explanation.ids().any(id => retired.has(id)))
-  named = guides[..min(guides.size, 6)].flat_map(explanation => explanation.ids())
+  guides = guides_among(lists, left)
+  browsers = worth_varying(lists, :browser, guides.map(it => it.browser))
+  devices = worth_varying(lists, :device, guides.map(it => it.device))
+  languages = worth_varying(lists, :language, guides.map(it => it.language))
   var setups = List<Setup>()
-  for browser in worth_varying(lists, :browser, named) {
-    for device in worth_varying(lists, :device, named) {
-      for language in worth_varying(lists, :language, named) {
-        setups.push(Setup { browser, device, language })
-      }
+  for browser in browsers {
+    for device in devices {
+      for language in languages { setups.push(Setup { browser, device, language }) }
     }
   }
 
   setups
 }
 
-fn worth_varying(lists: Lists, kind: Kind, named: [SettingId]) -> List<SettingId> {
-  listed = lists.on_offer(kind).map(setting => setting.id)
-  other = listed.first_where(id => not named.has(id))
-  listed.filter(id => named.has(id) or other == id)
+// No new setup can have a retired setting. So an explanation is no guide if it covers no setup
+// that's on offer, or just the same ones as an earlier guide.
+fn guides_among(lists: Lists, left: [Explanation]) -> List<Explanation> {
+  on_offer = Kind.all.map(kind => lists.on_offer(kind).map(setting => setting.id))
+  var guides = Map<List<List<SettingId>>, Explanation>()
+  for explanation in left {
+    if guides.size == most_guides { break }
+    choices = [explanation.browser, explanation.device, explanation.language]
+    covered =
+      List.filled_by(3, i => on_offer[i].filter(id => explanations.allows(lists, choices[i], id)))
+    if covered.all(ids => not ids.is_empty()) { _ = guides.get_or_insert(covered, explanation) }
+  }
+
+  guides.values()
+}
+
+// Of the settings on offer that these choices treat alike, gives just the first.
+fn worth_varying(lists: Lists, kind: Kind, choices: [Part?]) -> List<SettingId> {
+  var firsts = Map<List<Bool>, SettingId>()
+  for setting in lists.on_offer(kind) {
+    answers = choices.map(choice => explanations.allows(lists, choice, setting.id))
+    _ = firsts.get_or_insert(answers, setting.id)
+  }
+
+  firsts.values()
 }

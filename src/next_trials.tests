@@ -4,7 +4,7 @@ import server/scenarios
 import ../share/explanations {
   SetupNumber, left_after, numbered_setup, on, sample_lists, setting_id,
 }
-import ../share/settings { Setting }
+import ../share/settings { Group, Setting }
 import ./account { signed_in }
 import ./main { play }
 import ./people { invited }
@@ -122,8 +122,8 @@ test "the setups that are considered divide whenever any setup does" (
   })
 
   (left, every_setup) = (left_after(trials), List.filled_by(12, number => numbered_setup(number)))
-  expect (splits.best_split(left, setups_to_consider(sample_lists, left)) is none)
-    == (splits.best_split(left, every_setup) is none)
+  expect (splits.best_split(sample_lists, left, setups_to_consider(sample_lists, left)) is none)
+    == (splits.best_split(sample_lists, left, every_setup) is none)
 }
 
 // Of a list's settings, the oldest `retired` are retired, and the next `on_offer` aren't.
@@ -131,9 +131,10 @@ data ListShape { retired: RetiredCount, on_offer: OfferCount }
 type RetiredCount = Int where 0 <= it <= 7
 type OfferCount = Int where 0 <= it <= 3
 
-test "they do so with long lists and retired settings too, and use none of those" (
+test "they do so with long lists, groups and retired settings too, and use none that's retired" (
   shapes: (ListShape, ListShape, ListShape),
   tried: List<(u8, u8, u8, Bool)>,
+  grouped: List<(Kind, List<u8>)>,
 ) {
   var lists = Lists { settings: [] }
   for (kind, shape) in [
@@ -154,6 +155,12 @@ test "they do so with long lists and retired settings too, and use none of those
   // A reply can be about a retired setting. These count from the newest, which small numbers favor.
   ids = Kind.all.map(kind => lists.of_kind(kind).reversed().map(it => it.id))
   if ids.any(list => list.is_empty()) { return }
+  for (kind, picks) in grouped[..min(grouped.size, 8)] {
+    listed = ids[Int(kind)]
+    setting_ids = picks.map(pick => listed[pick % listed.size])
+    lists.groups.push(Group { id: lists.groups.size, kind, name: "", setting_ids })
+  }
+
   trials = tried[..min(tried.size, 4)].map(((browser, device, language, is_seen)) => {
     setup = Setup {
       browser: ids[0][browser % ids[0].size],
@@ -174,14 +181,38 @@ test "they do so with long lists and retired settings too, and use none of those
   }
 
   // Then the team tries each setup that's offered and never sees the fault, until none is left.
-  var left = explanations.remaining(explanations.candidates(lists), trials)
+  var left = explanations.remaining(lists, explanations.candidates(lists), trials)
   loop {
     considered = setups_to_consider(lists, left)
     expect considered.all(setup => on_offer.has(setup))
-    offered = splits.best_split(left, considered) else break
-    left =
-      explanations.remaining(left, [explanations.Trial { setup: offered.setup, is_seen: false }])
+    offered = splits.best_split(lists, left, considered) else break
+    left = explanations.remaining(lists, left, [
+      explanations.Trial { setup: offered.setup, is_seen: false },
+    ])
   }
 
-  expect splits.best_split(left, on_offer) is none
+  expect splits.best_split(lists, left, on_offer) is none
+}
+
+test "a setup is offered even if many groups differ only in their retired settings" {
+  // Browsers 1 to 8 are retired. Each is in a group with 9, and only the last group has 11 too.
+  settings = List.filled_by(11, i => Setting {
+    id: i + 1,
+    kind: :browser,
+    name: "",
+    is_retired: i < 8,
+  }) + [Setting { id: 12, kind: :device, name: "" }, Setting { id: 13, kind: :language, name: "" }]
+
+  groups = List.filled_by(8, i => {
+    Group {
+      id: 20 + i,
+      kind: :browser,
+      name: "",
+      setting_ids: [i + 1, 9, if i == 7 { 11 } else { 9 }],
+    }
+  })
+
+  lists = Lists { settings, groups }
+  left = groups.map(group => Explanation { browser: Part.group(group.id) })
+  expect splits.best_split(lists, left, setups_to_consider(lists, left))?.setup.browser == 11
 }

@@ -1,14 +1,32 @@
 // What the app promises, in terms of the saved rows. The exports' claims use these, and no code
 // does, so a slip in the code can't change them too.
-import ../share/explanations { Explanation }
-import ../share/settings { Kind, Lists, SettingId, Setup }
+import ../share/explanations { Explanation, Part }
+import ../share/settings { GroupId, Kind, Lists, SettingId, Setup }
 import ../share/splits { Suggestion }
 import ./state { FaultNumber, Reply, ReplyKey, State }
 
 // ## Lists
 
-// These lists have each saved setting once, as it's saved, whether or not it's retired.
+// These lists have each saved setting once, as it's saved, whether or not it's retired, and each
+// saved group.
 pub spec fn are_saved_lists(db: State, lists: Lists) -> Bool {
+  are_saved_settings(db, lists) and are_saved_groups(db, lists)
+}
+
+spec fn are_saved_groups(db: State, lists: Lists) -> Bool {
+  lists.groups.all_distinct(it => it.id)
+    and (every it in lists.groups {
+      db.groups.row(it.id) is some(saved)
+        and (saved.kind, saved.name, saved.setting_ids) == (it.kind, it.name, it.setting_ids)
+    })
+    and every id: GroupId {
+      if db.groups.row(id) is not none {
+        any it in lists.groups { it.id == id }
+      }
+    }
+}
+
+spec fn are_saved_settings(db: State, lists: Lists) -> Bool {
   lists.settings.all_distinct(it => it.id)
     and (every it in lists.settings {
       db.settings.row(it.id) is some(saved)
@@ -21,8 +39,12 @@ pub spec fn are_saved_lists(db: State, lists: Lists) -> Bool {
     }
 }
 
-spec fn is_blank_or_saved(db: State, kind: Kind, choice: SettingId?) -> Bool {
-  if choice is some(id) { db.settings.row(id)?.kind == kind } else { true }
+spec fn is_blank_or_saved(db: State, kind: Kind, choice: Part?) -> Bool {
+  match choice {
+    none => true
+    some(:setting(id)) => db.settings.row(id)?.kind == kind
+    some(:group(id)) => db.groups.row(id)?.kind == kind
+  }
 }
 
 pub spec fn is_on_offer(db: State, setup: Setup) -> Bool {
@@ -37,7 +59,28 @@ spec fn offers(db: State, kind: Kind, id: SettingId) -> Bool {
 
 // ## Explanations
 
-// Each setting that the explanation names is on the right saved list.
+// The explanation says that the fault shows on this setup, by the groups as they're saved.
+pub spec fn predicts(db: State, explanation: Explanation, setup: Setup) -> Bool {
+  is_blank_or_met(db, explanation.browser, setup.browser)
+    and is_blank_or_met(db, explanation.device, setup.device)
+    and is_blank_or_met(db, explanation.language, setup.language)
+}
+
+spec fn is_blank_or_met(db: State, choice: Part?, setting_id: SettingId) -> Bool {
+  match choice {
+    none => true
+    some(:setting(id)) => id == setting_id
+    some(:group(id)) => db.groups.row(id) is some(group) and group.setting_ids.has(setting_id)
+  }
+}
+
+// The claims about counts call `Explanation.predicts`, as the code does, so this ties it to the rows.
+pub proof fn predictions_follow_the_rows(db: State, lists: Lists, it: Explanation, setup: Setup) {
+  require are_saved_lists(db, lists)
+  claim it.predicts(lists, setup) == predicts(db, it, setup)
+}
+
+// Each setting or group that the explanation names is on the right saved list.
 pub spec fn is_allowed(db: State, explanation: Explanation) -> Bool {
   is_blank_or_saved(db, :browser, explanation.browser)
     and is_blank_or_saved(db, :device, explanation.device)
@@ -48,7 +91,7 @@ pub spec fn is_allowed(db: State, explanation: Explanation) -> Bool {
 pub spec fn fits(db: State, number: FaultNumber, explanation: Explanation) -> Bool {
   is_allowed(db, explanation) and every key: ReplyKey {
     if key.0 == number and db.replies.row(key) is some(reply) {
-      explanation.predicts(reply.setup) == reply.is_seen
+      predicts(db, explanation, reply.setup) == reply.is_seen
     }
   }
 }
@@ -65,8 +108,8 @@ pub spec fn leaves(db: State, number: FaultNumber, count: Int) -> Bool {
 // One explanation that fits says that the fault would show on this setup, and another says that it
 // wouldn't.
 pub spec fn is_disputed(db: State, number: FaultNumber, setup: Setup) -> Bool {
-  (any it: Explanation { fits(db, number, it) and it.predicts(setup) })
-    and any it: Explanation { fits(db, number, it) and not it.predicts(setup) }
+  (any it: Explanation { fits(db, number, it) and predicts(db, it, setup) })
+    and any it: Explanation { fits(db, number, it) and not predicts(db, it, setup) }
 }
 
 // ## Replies
@@ -122,7 +165,7 @@ pub spec fn keeps_findings(before: State, after: State) -> Bool {
 pub spec fn is_ruled_out_only_by(db: State, key: ReplyKey, explanation: Explanation) -> Bool {
   is_allowed(db, explanation) and db.replies.row(key) is not none and every other: ReplyKey {
     if other.0 == key.0 and db.replies.row(other) is some(reply) {
-      (explanation.predicts(reply.setup) != reply.is_seen) == (other == key)
+      (predicts(db, explanation, reply.setup) != reply.is_seen) == (other == key)
     }
   }
 }
@@ -147,17 +190,18 @@ pub spec fn can_help(db: State, user_id: Text, number: FaultNumber) -> Bool {
 
 // The suggestion is of an open fault and one of this person's setups, its counts are those of the
 // remaining explanations, and none of their other setups divides those more evenly.
-pub spec fn is_best_offer(db: State, user_id: Text, offer: Suggestion) -> Bool {
+pub spec fn is_best_offer(db: State, lists: Lists, user_id: Text, offer: Suggestion) -> Bool {
   opaque
 
   is_open(db, offer.number)
     and has_setup(db, user_id, offer.split.setup)
     and any left: List<Explanation> {
       are_remaining(db, offer.number, left)
-        and splits.is_split_of(left, offer.split)
+        and splits.is_split_of(lists, left, offer.split)
         and every setup: Setup {
           if has_setup(db, user_id, setup) {
-            splits.least_ruled_out(left, setup) <= splits.least_ruled_out(left, offer.split.setup)
+            splits.least_ruled_out(lists, left, setup)
+              <= splits.least_ruled_out(lists, left, offer.split.setup)
           }
         }
     }

@@ -50,7 +50,7 @@ export mutation add(
   claim if succeeds {
     every it: Explanation {
       promises.fits(db, about, it)
-        == (promises.fits(old db, about, it) and it.predicts(setup) == is_seen)
+        == (promises.fits(old db, about, it) and promises.predicts(db, it, setup) == is_seen)
     }
   }
 

@@ -28,7 +28,7 @@ export query mine(user: User, db: State) -> Requests {
   // Each is an open fault, with the best of the tester's own setups and its true counts.
   claim if succeeds {
     every it in result.requests {
-      promises.is_best_offer(db, user.id, it.offer())
+      promises.is_best_offer(db, result.lists, user.id, it.offer())
         and db.faults.row(it.number)?.title == it.title
     }
   }
@@ -47,7 +47,7 @@ export query mine(user: User, db: State) -> Requests {
           and every it in result.requests { it.number != number } {
         result.requests.size == 20 and any offer: Suggestion {
           offer.number == number
-            and promises.is_best_offer(db, user.id, offer)
+            and promises.is_best_offer(db, result.lists, user.id, offer)
             and every it in result.requests { splits.goes_before(it.offer(), offer) }
         }
       }
@@ -74,7 +74,7 @@ export query mine(user: User, db: State) -> Requests {
   prove every at in 0..requests.size { requests[at].offer() == ranked[at] }
   prove splits.are_in_turn(requests.map(it => it.offer()))
   prove every at in requests.size..ranked.size {
-    promises.is_best_offer(db, user.id, ranked[at])
+    promises.is_best_offer(db, inquiry.lists, user.id, ranked[at])
       and every it in requests { splits.goes_before(it.offer(), ranked[at]) }
   }
 
@@ -96,7 +96,7 @@ export query mine(user: User, db: State) -> Requests {
 fn worth_trying(db: State, user: User, inquiry: Inquiry) -> List<Suggestion> {
   proved require promises.are_saved_lists(db, inquiry.lists)
   claim every it in result { promises.is_disputed(db, it.number, it.split.setup) }
-  claim every it in result { promises.is_best_offer(db, user.id, it) }
+  claim every it in result { promises.is_best_offer(db, inquiry.lists, user.id, it) }
   claim every number: Int {
     if promises.can_help(db, user.id, number) {
       any it in result { it.number == number }
@@ -132,12 +132,12 @@ fn best_offer(
   claim (result is not none) == promises.can_help(db, user.id, number)
   claim if result is some(offer) {
     offer.number == number
-      and promises.is_best_offer(db, user.id, offer)
+      and promises.is_best_offer(db, inquiry.lists, user.id, offer)
       and promises.is_disputed(db, number, offer.split.setup)
   }
 
   left = inquiry.remaining(db, user, number)
-  Suggestion { number, split: try splits.best_split(left, setups) }
+  Suggestion { number, split: try splits.best_split(inquiry.lists, left, setups) }
 }
 
 fn request(db: State, user: User, suggestion: Suggestion) -> Request {

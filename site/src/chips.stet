@@ -1,7 +1,7 @@
 // How settings are drawn. Each kind has the same icon and color everywhere.
 import icons { Icon }
 import ../../share/explanations { Explanation, everywhere }
-import ../../share/settings { Kind, Lists, SettingId }
+import ../../share/settings { GroupId, Kind, Lists, SettingId }
 
 pub view KindIcon(kind: Kind) {
   match kind {
@@ -24,9 +24,12 @@ pub view ExplanationChips(lists: Lists, explanation: Explanation) {
         <Icon name={icons.globe}/>{explanation.describe(lists)}
       </span>
     }
-    for i, id in explanation.ids() key id {
+    for i, part in explanation.parts() key part {
       if i > 0 { <span class="muted">"+"</span> }
-      <Chip lists={lists} id={id}/>
+      match part {
+        :setting(id) => <Chip lists={lists} id={id}/>
+        :group(id) => <GroupChip lists={lists} id={id}/>
+      }
     }
   </span>
 }
@@ -37,4 +40,10 @@ view Chip(lists: Lists, id: SettingId) {
   <span class="setting kind-{setting.kind.name}">
     <KindIcon kind={setting.kind}/>{setting.name}
   </span>
+}
+
+view GroupChip(lists: Lists, id: GroupId) {
+  group = lists.find_group(id) else return
+
+  <span class="setting group kind-{group.kind.name}"><Icon name={icons.layers}/>{group.name}</span>
 }

@@ -1,14 +1,17 @@
 // Every possible explanation as a square in a grid, like a logic puzzle's. Browsers and devices are
-// the rows, devices and languages are the columns, and a setting by itself is under "Alone".
-// Everywhere is in the corner, where "Alone" meets "Alone".
-import ../../share/explanations { Explanation, everywhere }
-import ../../share/settings { Lists, Setting }
+// the rows, devices and languages are the columns, and a setting or a group by itself is under
+// "Alone". Everywhere is in the corner, where "Alone" meets "Alone".
+import ../../share/explanations { Explanation, Part, everywhere }
+import ../../share/settings { Kind, Lists }
 import ../../src/fault_page { FaultPage }
+
+// The heading of a row or a column.
+data Heading { key part: Part, kind: Kind, name: Text }
 
 pub view ExplanationMap(page: FaultPage) {
   live lists = page.lists
-  live columns = @lists.of_kind(:device) + @lists.of_kind(:language)
-  live rows = @lists.of_kind(:browser) + @lists.of_kind(:device)
+  live columns = headings(@lists, :device) + headings(@lists, :language)
+  live rows = headings(@lists, :browser) + headings(@lists, :device)
   live ruled_out_by = reply_numbers(page)
 
   <section class="card stack history">
@@ -88,10 +91,14 @@ fn reply_numbers(page: FaultPage) -> Map<Explanation, Int> {
   numbers
 }
 
-fn made_of(parts: [Setting]) -> Explanation {
+fn headings(lists: Lists, kind: Kind) -> List<Heading> {
+  explanations.parts_of(lists, kind).map(part => Heading { part, kind, name: part.describe(lists) })
+}
+
+fn made_of(crossed: [Heading]) -> Explanation {
   Explanation {
-    browser: parts.first_where(it => it.kind is :browser)?.id,
-    device: parts.first_where(it => it.kind is :device)?.id,
-    language: parts.first_where(it => it.kind is :language)?.id,
+    browser: crossed.first_where(it => it.kind is :browser)?.part,
+    device: crossed.first_where(it => it.kind is :device)?.part,
+    language: crossed.first_where(it => it.kind is :language)?.part,
   }
 }

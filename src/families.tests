@@ -1,0 +1,162 @@
+// Faults that show everywhere or on a family of settings, starting from the common lists.
+import calls { Seen }
+import test_tabs { css }
+import server/scenarios { TestClient, kill, start }
+import ../share/settings { Setup }
+import ./account { joined }
+import ./faults { close_as_fixed }
+import ./lists
+import ./main { play }
+import ./replies
+import ./setups
+import ./suggestions
+import ./team {
+  add_group, deleting_group, editing_group, explanations_in, id_of, lead_with_common_lists, page_of,
+  post,
+}
+
+with scenarios, test_tabs
+
+// Reads a setup such as "Safari, iPhone, French".
+fn on(reader: TestClient, names: Str) -> Setup {
+  all = reader.send(Server.lists.all())
+  ids = names.split_text(", ").list().map(name => id_of(all, name))
+  Setup { browser: ids[0], device: ids[1], language: ids[2] }
+}
+
+fn add_setup(owner: TestClient, names: Str) { owner.send(Server.setups.add(on(owner, names))) }
+
+// Replies to fault 1, and adds the setup first if they haven't got it.
+fn reply(author: TestClient, names: Str, is_seen: Bool) {
+  setup = on(author, names)
+  if not author.send(Server.setups.mine()).has(setup) { add_setup(author, names) }
+  _ = author.send(Server.replies.add(Seen.of(page_of(author, 1).subject), setup, is_seen, ""))
+}
+
+fn sees(author: TestClient, names: Str) { reply(author, names, true) }
+fn misses(author: TestClient, names: Str) { reply(author, names, false) }
+
+fn left(reader: TestClient) -> List<Text> {
+  page = page_of(reader, 1)
+  page.remaining.map(it => it.describe(page.lists))
+}
+
+// Gives Lee, who has posted fault 1, and Ann, Bo and Cy.
+fn new_team() -> (TestClient, TestClient, TestClient, TestClient) {
+  lee = lead_with_common_lists()
+  _ = post(lee, "Login loops")
+  (lee, joined("ann"), joined("bo"), joined("cy"))
+}
+
+fn board_of(reader: TestClient, is_closed: Bool = false) -> List<Text> {
+  reader.open_tab("/faults?closed={is_closed}").texts(css(".progress, .left"))
+}
+
+test "a fault that shows everywhere comes down to Everywhere" {
+  play(() => {
+    (_, ann, bo, cy) = new_team()
+    expect left(ann).size == 90
+    sees(ann, "Safari, iPhone, French")
+    expect explanations_in(ann.open_tab("/faults/1")) == [
+      "Everywhere", "Safari", "iPhone", "iOS", "French", "Safari + iPhone", "Safari + iOS",
+      "Safari + French", "iPhone + French", "iOS + French",
+    ]
+    sees(bo, "Chrome, Windows PC, English")
+    expect board_of(ann) == ["Down to one", "Everywhere"]
+    misses(cy, "Firefox, Mac, Arabic")
+    expect board_of(ann) == ["Nothing fits", "None"]
+    cy.send(Server.replies.withdraw(1, page_of(cy, 1).replies[2].id))
+    expect left(ann) == ["Everywhere"]
+  })
+}
+
+test "a fault on iPhone and iPad comes down to iOS" {
+  play(() => {
+    (_, ann, bo, cy) = new_team()
+    sees(ann, "Safari, iPhone, French")
+    sees(bo, "Chrome, iPad, English")
+    expect left(ann) == ["Everywhere", "iOS"]
+    add_setup(cy, "Edge, iPad, Spanish")
+    expect cy.send(Server.suggestions.mine()).requests.is_empty()
+    add_setup(cy, "Firefox, Mac, Arabic")
+    expect cy.open_tab("/faults/1").texts(css(".own-setups li")) == [
+      "Edge iPad Spanish No need to try this one. Reply anyway",
+      "Firefox Mac Arabic 1 left if seen 1 if not Try it",
+    ]
+    expect cy.open_tab("/").texts(css(".request .chips")) == ["Firefox Mac Arabic"]
+    misses(cy, "Firefox, Mac, Arabic")
+    expect left(ann) == ["iOS"]
+
+    tab = bo.open_tab("/faults/1")
+    tab.click("Withdraw your reply for Chrome, iPad, English")
+    expect tab.is_visible("This brings back 8 explanations that it alone ruled out.")
+    tab.click("Withdraw it")
+    expect left(ann).size == 9
+  })
+}
+
+test "a change to the groups applies at once, open or closed, and leaves the replies alone" {
+  play(() => {
+    (lee, ann, bo, cy) = new_team()
+    sees(ann, "Safari, iPhone, French")
+    sees(bo, "Chrome, iPad, English")
+    misses(cy, "Firefox, Mac, Arabic")
+    is_closed = each(false, true)
+    if is_closed { close_as_fixed(lee, 1) }
+    said = what_was_said(ann)
+
+    add_group(lee, :device, "Phones", ["Android phone", "iPhone"])
+    expect page_of(ann, 1).candidate_count == 100 and left(ann) == ["iOS"]
+    expect page_of(ann, 1).replies.map(it => it.left) == [13, 2, 1] and what_was_said(ann) == said
+    _ = lee.send(editing_group(lee, "iOS", "iOS", ["iPad", "iPhone", "Mac"]))
+    expect left(ann).is_empty() and what_was_said(ann) == said
+    _ = lee.send(editing_group(lee, "iOS", "iOS", ["iPad", "iPhone"]))
+    expect left(ann) == ["iOS"]
+    _ = lee.send(editing_group(lee, "iOS", "Apple mobile", ["iPad", "iPhone"]))
+    expect board_of(ann, is_closed).last() == "Apple mobile"
+    kill()
+    start([])
+    expect board_of(ann, is_closed).last() == "Apple mobile" and what_was_said(ann) == said
+    lee.send(deleting_group(lee, "Apple mobile"))
+    expect left(ann).is_empty() and what_was_said(ann) == said
+  })
+}
+
+fn what_was_said(reader: TestClient) -> List<(Text, Text, Setup, Bool)> {
+  page_of(reader, 1).replies.map(it => (it.id, it.author, it.trial.setup, it.trial.is_seen))
+}
+
+test "a fault comes down to two groups together" {
+  play(() => {
+    (_, ann, _, _) = new_team()
+    sees(ann, "Chrome, iPhone, French")
+    expect left(ann).size == 14
+    sees(ann, "Edge, iPad, French")
+    expect left(ann).size == 7
+    misses(ann, "Safari, iPad, French")
+    expect left(ann) == ["Chromium", "Chromium + iOS", "Chromium + French"]
+    misses(ann, "Chrome, Mac, French")
+    expect left(ann) == ["Chromium + iOS"]
+  })
+}
+
+fn narrow_to_safari_on_ios(ann: TestClient, bo: TestClient) {
+  sees(ann, "Safari, iPhone, French")
+  misses(bo, "Chrome, iPhone, French")
+  misses(bo, "Safari, Mac, French")
+}
+
+test "a setup is offered that tells a setting from its group, unless that needs a retired one" {
+  play(() => {
+    (lee, ann, bo, _) = new_team()
+    narrow_to_safari_on_ios(ann, bo)
+    tab = ann.open_tab("/faults/1")
+    expect explanations_in(tab) == ["Safari + iPhone", "Safari + iOS"]
+    expect tab.texts(css(".next-trials .chips")) == ["Safari iPad Arabic"]
+      and tab.is_visible("Add it to my setups")
+    lee.open_tab("/lists").click("Retire iPad")
+    tab.reload()
+    expect explanations_in(tab) == ["Safari + iPhone", "Safari + iOS"]
+    expect tab.is_visible("No setup from the lists can tell these explanations apart.")
+  })
+}
