@@ -41,6 +41,10 @@ pub fn Lists.find(self, id: SettingId) -> read Setting? { @settings.first_where(
 
 pub fn Lists.find_group(self, id: GroupId) -> read Group? { @groups.first_where(it => it.id == id) }
 
+pub fn Lists.is_in_group(self, id: SettingId, group_id: GroupId) -> Bool {
+  @groups.any(it => it.id == group_id and it.setting_ids.has(id))
+}
+
 // Gives the settings' names, as in "Safari, iPad, French".
 pub fn Lists.describe(self, ids: [SettingId], separator: Str = ", ") -> Text {
   ids.filter_map(id => @find(id)?.name).join(separator)

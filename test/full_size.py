@@ -1,7 +1,8 @@
 #!/usr/bin/env python3
 """Fills the built server's lists, posts 1,000 faults, and checks that each screen's query answers.
 
-Most of the faults have no sighting, which is the slow case, since all 2,791 explanations remain.
+Most of the faults have no sighting, which is the slow case, since all 2,791 explanations remain,
+or 4,921 once the lists have all their groups.
 """
 import time
 
@@ -41,7 +42,42 @@ def check():
     assert (page["candidate_count"], len(page["remaining"])) == (2791, 2791 - 262)
     assert len(timed("board/rows", is_closed=False)) == 1000
     asked = timed("suggestions/mine")
-    assert (asked["total"], asked["requests"][0]["number"]) == (1000, 1)
+    first = asked["requests"][0]  # Fault 1's best is 6 of 2,529, which is less even.
+    assert (asked["total"], first["number"], first["split"]["if_seen"]) == (1000, 2, 7)
+
+
+def check_full_groups():
+    """Each list gets 10 groups, each of which has all of its settings but one of the first ten."""
+    for kind, first in [("browser", 1), ("device", 31), ("language", 61)]:
+        for i in range(10):
+            send = timed if (kind, i) == ("language", 9) else call
+            ids = [id for id in range(first, first + 30) if id != first + i]
+            send("groups/add", kind=kind, details={"name": f"{i:é>30}", "setting_ids": ids})
+
+    page = timed("fault_page/show", number=1)
+    assert (page["candidate_count"], len(page["remaining"])) == (4921, count_fitting(page))
+    assert len(timed("board/rows", is_closed=False)) == 1000
+    assert timed("suggestions/mine")["total"] == 1000
+    timed("lists/coverage")
+
+    # With no setups on the team, a fault's page looks for one to add.
+    for setup in call("setups/mine"):
+        call("setups/remove", setup=setup)
+    assert [it["owners"] for it in timed("fault_page/show", number=2)["next_trials"]] == [[]]
+
+    group = page["lists"]["groups"][0]
+    was = {"name": group["name"], "setting_ids": group["setting_ids"]}
+    timed("groups/update", id=group["id"], change={"was": was, "now": {**was, "name": "Most"}})
+    timed("groups/delete", seen={**group, "name": "Most"})
+
+
+def count_fitting(page):
+    """Counts the explanations that cover none of the setups that were replied on."""
+    parts = [(it["kind"], {it["id"]}) for it in page["lists"]["settings"]]
+    parts += [(it["kind"], set(it["setting_ids"])) for it in page["lists"]["groups"]]
+    causes = [[part] for part in parts] + [[a, b] for a in parts for b in parts if a[0] < b[0]]
+    setups = [reply["trial"]["setup"] for reply in page["replies"]]
+    return sum(not any(all(it[kind] in ids for kind, ids in cause) for it in setups) for cause in causes)
 
 
 def check_long_record():
@@ -70,5 +106,6 @@ def check_large_team():
 with running():
     fill()
     check()
+    check_full_groups()
     check_long_record()
     check_large_team()
