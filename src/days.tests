@@ -9,9 +9,12 @@ import ./account { signed_in }
 import ./board { BoardRow, Progress }
 import ./fault_page { FaultPage, ShownClosure }
 import ./faults { Outcome, Report, Subject, Version }
+import ./groups { GroupDetails }
 import ./lists
 import ./main { play }
-import ./model { Cause, Model, Person, Said, Step, Verdict, first_steps, has, least, parts, shows }
+import ./model {
+  Cause, Model, Person, Said, Step, Verdict, first_steps, has, least, names, parts, shows,
+}
 import ./people { id_of, invited }
 import ./replies
 import ./setups
@@ -48,6 +51,16 @@ fn Team.send(self, client: TestClient, step: Step) fails CallError {
       _ = client.send(Server.lists.rename(setting.id, Edit.of(setting.name, name)))
     :set_retired(id, is_retired) => client.send(Server.lists.set_retired(id, is_retired))
     :delete_setting(setting) => client.send(Server.lists.delete(Seen.of(setting)))
+    :add_group(kind, name, setting_ids) =>
+      client.send(Server.groups.add(kind, GroupDetails { name, setting_ids }))
+    :change_group(group, name, setting_ids) => {
+      was = GroupDetails { name: group.name, setting_ids: group.setting_ids }
+      _ = client.send(Server.groups.update(group.id, Edit.of(was, GroupDetails {
+        name,
+        setting_ids,
+      })))
+    }
+    :delete_group(group) => client.send(Server.groups.delete(Seen.of(group)))
     :add_setup(setup) => client.send(Server.setups.add(setup))
     :remove_setup(setup) => client.send(Server.setups.remove(setup))
     :post(seen_on) => _ = client.send(Server.faults.post(seen_on, report(first_steps)))
@@ -93,6 +106,7 @@ pub fn Team.check_screens(self, model: Model, person: Person) {
   check_board(reader, model, person)
   check_requests(reader, model, person)
   expect reader.send(Server.setups.mine()) == model.setups_of(person)
+  expect reader.send(Server.lists.all()).groups == model.groups
   expect reader.send(Server.lists.coverage()).map(it => (it.setting, it.people, it.is_used))
     == model.settings.map(setting => {
       people = Person.all.count(
@@ -105,7 +119,7 @@ pub fn Team.check_screens(self, model: Model, person: Person) {
 
 fn check_explanations(page: FaultPage, model: Model, person: Person, number: Int) {
   (left, log) = (model.causes_left(number), model.replies_to(number))
-  expect page.remaining.map(it => it.describe(page.lists)).sorted() == model.names(left)
+  expect page.remaining.map(it => it.describe(page.lists)).sorted() == names(left)
   expect page.candidate_count == model.causes_fitting([]).size
   expect page.may_change == (person == :admin or person == model.faults[number - 1].poster)
   expect page.replies.map(
@@ -114,7 +128,7 @@ fn check_explanations(page: FaultPage, model: Model, person: Person, number: Int
   for i, shown in page.replies {
     (before, after) = (model.causes_fitting(log[..i]), model.causes_fitting(log[..i + 1]))
     expect shown.ruled_out.map(it => it.describe(page.lists)).sorted()
-      == model.names(before.filter(it => not after.has(it)))
+      == names(before.filter(it => not after.has(it)))
     expect shown.is_before_edit == log[i].is_marked
     expect shown.left == after.size
     expect shown.would_restore == model.causes_fitting(log[..i] + log[i + 1..]).size - left.size
@@ -194,7 +208,7 @@ fn check_board(reader: TestClient, model: Model, person: Person) {
 fn check_rows(rows: [BoardRow], model: Model, numbers: [Int]) {
   expect rows.map(row => row.number) == numbers
   for row in rows {
-    (fault, left) = (model.faults[row.number - 1], model.names(model.causes_left(row.number)))
+    (fault, left) = (model.faults[row.number - 1], names(model.causes_left(row.number)))
     expect row.author == model.name_of(fault.poster)
       and (row.outcome is not none) == fault.is_closed
     expect (row.left, row.reply_count) == (left.size, model.replies_to(row.number).size)
@@ -231,6 +245,11 @@ fn any_setup(edit rng: random.Rng, model: Model) -> Setup {
   Setup { browser: ids[0], device: ids[1], language: ids[2] }
 }
 
+// Usually two or three settings of this list, which may repeat.
+fn any_members(edit rng: random.Rng, model: Model, kind: Kind) -> List<Int> {
+  List.filled_by(2 + rng.below(2), _ => any_setup(edit rng, model).ids()[Int(kind)])
+}
+
 // Most steps make sense for whoever takes them, so that a day gets somewhere.
 fn propose(edit rng: random.Rng, model: Model) -> (Person, Step)? {
   anyone = try pick(edit rng, Person.all)
@@ -240,7 +259,7 @@ fn propose(edit rng: random.Rng, model: Model) -> (Person, Step)? {
   name = try pick<Text>(edit rng, ["Edge", "EDGE", "Opera", "Tablet", "Safari"])
   setting = try pick(edit rng, model.settings)
   number = 1 + rng.below(max(model.faults.size, 1))
-  match rng.below(34) {
+  match rng.below(42) {
     0 => (lead, :add_setting(try pick(edit rng, Kind.all), name))
     1 => (lead, :rename(setting, name))
     2 | 3 => (lead, :set_retired(setting.id, not setting.is_retired))
@@ -273,6 +292,18 @@ fn propose(edit rng: random.Rng, model: Model) -> (Person, Step)? {
       steps = try pick<Steps>(edit rng, [first_steps, "Sign in twice.", "Sign out."])
       (person, :edit_steps(number, (try model.faults.get(number - 1)).steps, steps))
     }
+    23 => (lead, :add_setting(try pick(edit rng, Kind.all), "Setting {model.last_id}"))
+    24..=27 => {
+      kind = try pick(edit rng, Kind.all)
+      group_name = if rng.below(2) == 0 { name } else { "Group {model.last_id}" }
+      (lead, :add_group(kind, group_name, any_members(edit rng, model, kind)))
+    }
+    28 | 29 => {
+      group = try pick(edit rng, model.groups)
+      group_name = if rng.below(2) == 0 { name } else { group.name }
+      (lead, :change_group(group, group_name, any_members(edit rng, model, group.kind)))
+    }
+    30 if rng.below(2) == 0 => (lead, :delete_group(try pick(edit rng, model.groups)))
     else => {
       // A reply agrees with some cause that's left, but one in eight is mistaken. Near the end it's
       // one in three, so that more faults are left with nothing that fits.
@@ -290,7 +321,7 @@ fn propose(edit rng: random.Rng, model: Model) -> (Person, Step)? {
 // Gives each step with whether it should be accepted, and the model after it.
 fn plan_day(seed: u64) -> List<(Person, Step, Bool, Model)> {
   var rng = random.new(seed), model = Model {}, day = List<(Person, Step, Bool, Model)>()
-  for _ in 0..120 {
+  for _ in 0..150 {
     (person, step) = propose(edit rng, model) else continue
     is_accepted = model.take_step(person, step)
     day.push((person, step, is_accepted, model))
@@ -322,11 +353,17 @@ test "whatever anyone does, every screen agrees with the model" (seed: u64) with
 
 // The test above would pass if its days were too dull to get anywhere.
 test "a few days have every kind of step, accepted and refused, and every kind of progress" {
-  steps = List.filled_by(12, seed => plan_day(u64(seed))).flat_map(day => day)
+  steps = List.filled_by(24, seed => plan_day(u64(seed))).flat_map(day => day)
   outcomes = Set.of(steps.map(((_, step, is_accepted, _)) => (step.name, is_accepted)))
-  expect outcomes.size == 2 * 14
+  expect outcomes.size == 2 * 17
   reached = steps.flat_map(
     ((_, _, _, model)) => List.filled_by(model.faults.size, i => progress_of(model, i + 1))
   )
   expect Progress.all.all(it => reached.has(it))
+
+  // Some fault that has been seen still has an explanation of two groups.
+  expect steps.any(((_, _, _, model)) => model.log.any(said => {
+    said.is_seen
+      and model.causes_left(said.number).any(it => it.count(term => term.ids.size > 1) == 2)
+  }))
 }

@@ -1,18 +1,21 @@
 // A slow, plain version of the whole board, written from SPEC.md and NOTES.md. It uses a few of the
 // app's records, and none of its functions. days.tests compares the server with it.
 import ../share/explanations { sample_lists }
-import ../share/settings { Kind, Setting, Setup }
+import ../share/settings { Group, Kind, Setting, Setup }
 import ./state { Outcome, Steps, UserName }
 
 // The admin is the only one who counts as a lead.
 pub type Person = admin | ann | bo
 
-// A step names its fault by number, and its setting by id.
+// A step names its fault by number, and its setting or group by id.
 pub type Step =
   | add_setting(Kind, Text)
   | rename(Setting, Text)
   | set_retired(Int, Bool)
   | delete_setting(Setting)
+  | add_group(Kind, Text, List<Int>)
+  | change_group(Group, Text, List<Int>)
+  | delete_group(Group)
   | add_setup(Setup)
   | remove_setup(Setup)
   | post(Setup?)
@@ -46,11 +49,15 @@ pub data Posted {
   record: List<(Person, Verdict?)> = [],  // A reopening has no verdict.
 }
 
-// The ids of up to two settings. With none, the fault shows everywhere.
-pub type Cause = List<Int>
+// A setting or a group, with the settings that it stands for.
+pub data Term { kind: Kind, name: Text, ids: List<Int> }
+
+// Up to two terms. With none, the fault shows everywhere.
+pub type Cause = List<Term>
 
 pub data Model {
   settings: List<Setting> = sample_lists.settings,
+  groups: List<Group> = [],
   last_id: Int = 7,
   setups: List<(Person, Setup)> = [],
   faults: List<Posted> = [],  // Fault 1 is first.
@@ -66,6 +73,14 @@ pub fn Model.name_of(self, person: Person) -> Text { @people[Int(person)] }
 // Returns false, and changes nothing, if the step should be refused.
 pub fn Model.take_step(edit self, person: Person, step: Step) -> Bool {
   if @disabled.has(person) or not @allows(person, step) { return false }
+  var next = copy self
+  next.apply(person, step)
+  if not next.has_sound_groups() { return false }
+  self = next
+  true
+}
+
+fn Model.apply(edit self, person: Person, step: Step) {
   match step {
     :add_setting(kind, name) => {
       @last_id += 1
@@ -78,6 +93,14 @@ pub fn Model.take_step(edit self, person: Person, step: Step) -> Bool {
       if it.id == id { it.is_retired = is_retired }
     }
     :delete_setting(setting) => @settings.retain(it => it.id != setting.id)
+    :add_group(kind, name, ids) => {
+      @last_id += 1
+      @groups.push(Group { id: @last_id, kind, name, setting_ids: tidied(ids) })
+    }
+    :change_group(group, name, ids) => for edit it in @groups {
+      if it.id == group.id { it = Group { ..group, name, setting_ids: tidied(ids) } }
+    }
+    :delete_group(group) => @groups.retain(it => it.id != group.id)
     :add_setup(setup) => @setups.push((person, setup))
     :remove_setup(setup) => @setups.retain(it => it != (person, setup))
     :post(seen_on) => {
@@ -103,8 +126,6 @@ pub fn Model.take_step(edit self, person: Person, step: Step) -> Bool {
     }
     :correct_name(other, _, name) => @people[Int(other)] = name
   }
-
-  true
 }
 
 fn Posted.add_entry(edit self, person: Person, verdict: Verdict?) {
@@ -123,6 +144,10 @@ fn Model.allows(self, person: Person, step: Step) -> Bool {
     :set_retired(id, _) => is_lead and @setting(id) is not none
     :delete_setting(seen) =>
       is_lead and (@setting(seen.id) is none or (@setting(seen.id) == seen and not @uses(seen.id)))
+    :add_group(kind, name, _) => is_lead and not @has_name(kind, name, except: 0)
+    :change_group(seen, name, _) =>
+      is_lead and @groups.has(seen) and not @has_name(seen.kind, name, except: seen.id)
+    :delete_group(seen) => is_lead and @groups.all(it => it.id != seen.id or it == seen)
     :add_setup(setup) => @setups_on_offer().has(setup)
       and not @setups.has((person, setup))
       and @setups_of(person).size < 8
@@ -163,9 +188,22 @@ pub fn Said.is_same_attempt(self, other: Said) -> Bool {
 fn Model.setting(self, id: Int) -> Setting? { @settings.first_where(it => it.id == id) }
 
 fn Model.has_name(self, kind: Kind, name: Str, except: Int) -> Bool {
-  @settings.any(
-    it => it.kind == kind and it.id != except and it.name.lower_ascii() == name.lower_ascii()
-  )
+  named =
+    @settings.map(it => (it.id, it.kind, it.name)) + @groups.map(it => (it.id, it.kind, it.name))
+  named.any(it => it.0 != except and it.1 == kind and it.2.lower_ascii() == name.lower_ascii())
+}
+
+fn tidied(ids: [Int]) -> List<Int> { Set.of(ids).map(id => id).sorted() }
+
+// Any step that would make this false is refused.
+fn Model.has_sound_groups(self) -> Bool {
+  @groups.all(group => {
+    listed = @settings.filter(it => it.kind == group.kind).map(it => it.id)
+    2 <= group.setting_ids.size < listed.size
+      and group.setting_ids.all(id => listed.has(id))
+      and @groups.count(it => it.setting_ids == group.setting_ids) == 1
+      and @groups.count(it => it.kind == group.kind) <= 10
+  })
 }
 
 pub fn has(setup: Setup, id: Int) -> Bool { [setup.browser, setup.device, setup.language].has(id) }
@@ -200,14 +238,18 @@ pub fn Model.replies_to(self, number: Int) -> List<Said> {
   @log.filter(said => said.number == number)
 }
 
-pub fn shows(cause: Cause, setup: Setup) -> Bool { cause.all(id => has(setup, id)) }
+pub fn shows(cause: Cause, setup: Setup) -> Bool {
+  cause.all(term => term.ids.any(id => has(setup, id)))
+}
 
 pub fn Model.causes_fitting(self, replies: [Said]) -> List<Cause> {
   var causes: List<Cause> = [[]]
-  for first in @settings {
-    causes.push([first.id])
-    for second in @settings {
-      if Int(first.kind) < Int(second.kind) { causes.push([first.id, second.id]) }
+  terms = @settings.map(it => Term { kind: it.kind, name: it.name, ids: [it.id] })
+    + @groups.map(it => Term { kind: it.kind, name: it.name, ids: it.setting_ids })
+  for first in terms {
+    causes.push([first])
+    for second in terms {
+      if Int(first.kind) < Int(second.kind) { causes.push([first, second]) }
     }
   }
 
@@ -217,13 +259,11 @@ pub fn Model.causes_fitting(self, replies: [Said]) -> List<Cause> {
 pub fn Model.causes_left(self, number: Int) -> List<Cause> { @causes_fitting(@replies_to(number)) }
 
 // Gives names such as "Safari + French", sorted.
-pub fn Model.names(self, causes: [Cause]) -> List<Text> {
-  causes.map(cause => @name(cause)).sorted()
-}
+pub fn names(causes: [Cause]) -> List<Text> { causes.map(name_of_cause).sorted() }
 
-fn Model.name(self, cause: Cause) -> Text {
+fn name_of_cause(cause: Cause) -> Text {
   if cause.is_empty() { return "Everywhere" }
-  cause.map(id => (@setting(id) else panic("it's listed")).name).join(" + ")
+  cause.map(term => term.name).join(" + ")
 }
 
 // How many causes say that the fault shows on this setup, and how many say that it doesn't.

@@ -74,7 +74,8 @@ spec fn is_blank_or_met(db: State, choice: Part?, setting_id: SettingId) -> Bool
   }
 }
 
-// The claims about counts call `Explanation.predicts`, as the code does, so this ties it to the rows.
+// The claims about counts call `Explanation.predicts`, as the code does, so this ties it to the
+// rows.
 pub proof fn predictions_follow_the_rows(db: State, lists: Lists, it: Explanation, setup: Setup) {
   require are_saved_lists(db, lists)
   claim it.predicts(lists, setup) == predicts(db, it, setup)

@@ -4,14 +4,26 @@ import concurrency_check { Call, Timing }
 import tasks
 import server/scenarios { wait }
 import ../share/explanations { on, sample_lists, setting_id }
+import ../share/settings { Group }
 import ./days { Team, new_team }
 import ./main { play }
-import ./model { Model, Person, Said, Step, Verdict }
+import ./model { Model, Person, Said, Step, Verdict, names }
 import ./team { page_of }
 
 // These are few, so that they often collide.
 type TesterMove = see | miss | withdraw | add_setup | remove_setup | post | close | reopen | look
-type LeadMove = close | close_as_unseen | reopen | retire | delete_setting | disable_bo | look
+
+type LeadMove =
+  | close
+  | close_as_unseen
+  | reopen
+  | retire
+  | delete_setting
+  | disable_bo
+  | add_group
+  | delete_group
+  | look
+
 type TesterMoves = List<TesterMove> where 4 <= it.size <= 8
 type LeadMoves = List<LeadMove> where it.size <= 8
 
@@ -35,6 +47,13 @@ fn TesterMove.step(self, author: Person) -> Step? {
 
 fn LeadMove.step(self) -> Step? {
   firefox = setting_id("Firefox")
+  group = Group {
+    id: 8,
+    kind: :browser,
+    name: "Open",
+    setting_ids: [setting_id("Chrome"), firefox],
+  }
+
   match self {
     :close => Step.close(1, 1, fixed)
     :close_as_unseen => Step.close(1, 1, Verdict { outcome: :not_reproduced })
@@ -42,6 +61,8 @@ fn LeadMove.step(self) -> Step? {
     :retire => Step.set_retired(firefox, true)
     :delete_setting => Step.delete_setting(sample_lists.settings[firefox - 1])
     :disable_bo => Step.set_disabled(:bo, true)
+    :add_group => Step.add_group(group.kind, group.name, group.setting_ids)
+    :delete_group => Step.delete_group(group)
     :look => none
   }
 }
@@ -79,7 +100,7 @@ fn expected(edit model: Model, person: Person, step: Step?) -> Answer {
   if step is some(change) { return :accepted(model.take_step(person, change)) }
   :shown(
     model.replies_to(1).map(it => it.is_seen),
-    model.names(model.causes_left(1)),
+    names(model.causes_left(1)),
     model.faults[0].is_closed,
     model.faults[0].record.size,
   )
