@@ -15,6 +15,12 @@
   border-radius: .4em; font-size: .875em; font-weight: 500; overflow-wrap: anywhere;
   color: var(--kind); background: color-mix(in oklab, var(--kind) 11%, transparent);
 }
+.setting.group, .map .group span { border: 1px dashed var(--kind); border-radius: 1em; background: none }
+.setting.group { min-height: 1.5rem; cursor: pointer }
+.group-settings { font-size: .875rem; color: var(--foreground) }
+.group-settings p { margin-bottom: .5rem }
+.group-settings .setting { font-size: inherit }
+del .setting.group { margin-block: 1px; vertical-align: middle; text-decoration: inherit }
 .setting svg { flex: none; width: 1em; height: 1em }
 
 .offer { flex-wrap: wrap; align-items: center; justify-content: space-between }
@@ -118,6 +124,7 @@ h1 { overflow-wrap: anywhere }
 .map th[scope=row] { width: 1%; padding-inline-end: .5rem; text-align: end }
 .map th[scope=col] { padding-bottom: .375rem; text-align: center; vertical-align: bottom }
 .map th[scope=col] span { writing-mode: vertical-rl; rotate: 180deg }
+.map .group span { display: inline-block; padding-inline: .4em }
 .map td.square {
   min-width: 1.125rem; height: 1.625rem; border-radius: 4px; text-align: center; vertical-align: middle;
   color: var(--muted-foreground); background: var(--muted); transition: background .6s;

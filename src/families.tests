@@ -160,3 +160,39 @@ test "a setup is offered that tells a setting from its group, unless that needs 
     expect tab.is_visible("No setup from the lists can tell these explanations apart.")
   })
 }
+
+test "a group is marked in the list, the log and the map, and a press shows its settings" {
+  play(() => {
+    (_, ann, bo, _) = new_team()
+    sees(ann, "Chrome, iPhone, French")
+    tab = ann.open_tab("/faults/1")
+    expect explanations_in(tab).size == 14 and not tab.is_visible("Show all 14")
+    sees(bo, "Edge, iPad, French")
+    misses(bo, "Safari, iPad, French")
+    tab.reload()
+    expect tab.texts(css(".explanations .group")) == ["Chromium", "Chromium", "iOS", "Chromium"]
+    expect tab.texts(css(".ruled-out del")) == ["Everywhere, iOS, French, iOS + French"]
+    expect tab.texts(css(".ruled-out .group")) == ["iOS", "iOS"]
+    expect tab.texts(css(".map .group")) == ["iOS", "Chromium", "iOS"]
+    expect tab.count(css(".map .square")) == 90
+    expect tab.texts(css(".map tbody tr"))[4]
+      == "Chromium Chromium fits 1 1 2 1 1 Chromium + iOS fits 1 1 Chromium + French fits 1"
+
+    tab.click(css(each(".explanations .group.kind-device", ".map-groups .kind-device")))
+    expect tab.texts(css(".group-settings")) == ["iOS is any one of these: iPad iPhone"]
+  })
+}
+
+test "when nothing fits, the page says that a group may be missing, and adding it explains the fault" {
+  play(() => {
+    (lee, ann, bo, cy) = new_team()
+    sees(ann, "Safari, Mac, French")
+    sees(bo, "Chrome, Windows PC, English")
+    misses(cy, "Firefox, iPad, Arabic")
+    tab = ann.open_tab("/faults/1")
+    expect tab.is_visible("No explanation fits all the replies")
+    expect tab.texts(css(".verdict .muted"))[0].contains("a group may be missing")
+    add_group(lee, :device, "Desktops", ["Mac", "Windows PC"])
+    expect scenarios.becomes_true(15s, () => explanations_in(tab) == ["Desktops"])
+  })
+}

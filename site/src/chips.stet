@@ -1,5 +1,6 @@
-// How settings are drawn. Each kind has the same icon and color everywhere.
+// How settings and groups are drawn. Each kind has the same icon and color everywhere.
 import icons { Icon }
+import widgets/menus
 import ../../share/explanations { Explanation, everywhere }
 import ../../share/settings { GroupId, Kind, Lists, SettingId }
 
@@ -42,8 +43,17 @@ view Chip(lists: Lists, id: SettingId) {
   </span>
 }
 
-view GroupChip(lists: Lists, id: GroupId) {
+// This opens on a press, since a phone has no hover.
+pub view GroupChip(lists: Lists, id: GroupId) {
   group = lists.find_group(id) else return
 
-  <span class="setting group kind-{group.kind.name}"><Icon name={icons.layers}/>{group.name}</span>
+  <menus.Popover
+    class="plain setting group kind-{group.kind.name}"
+    popup_label="The settings of {group.name}"
+    popup_class="group-settings"
+  >
+    view label() { <Icon name={icons.layers}/>{group.name} }
+    <p>"{group.name} is any one of these:"</p>
+    <Chips lists={lists} ids={group.setting_ids}/>
+  </menus.Popover>
 }

@@ -4,6 +4,7 @@
 import ../../share/explanations { Explanation, Part, everywhere }
 import ../../share/settings { Kind, Lists }
 import ../../src/fault_page { FaultPage }
+import ./chips { GroupChip }
 
 // The heading of a row or a column.
 data Heading { key part: Part, kind: Kind, name: Text }
@@ -23,14 +24,22 @@ pub view ExplanationMap(page: FaultPage) {
             <td></td>
             <th scope="col"><span>"Alone"</span></th>
             for column in @columns {
-              <th scope="col" class="kind-{column.kind.name}"><span>{column.name}</span></th>
+              <th
+                scope="col"
+                class="kind-{column.kind.name}"
+                class.group={column.part is :group(_)}
+              >
+                <span>{column.name}</span>
+              </th>
             }
           </tr>
         </thead>
         <tbody>
           for row in @rows {
             <tr>
-              <th scope="row" class="kind-{row.kind.name}">{row.name}</th>
+              <th scope="row" class="kind-{row.kind.name}" class.group={row.part is :group(_)}>
+                <span>{row.name}</span>
+              </th>
               <Square lists={@lists} explanation={made_of([row])} ruled_out_by={@ruled_out_by}/>
               for column in @columns {
                 if column.kind == row.kind {
@@ -66,6 +75,12 @@ pub view ExplanationMap(page: FaultPage) {
     <p class="muted">
       "Each square is one explanation, and the bottom left one is Everywhere. A filled one still fits, and a number is the reply that first ruled it out."
     </p>
+    if not @lists.groups.is_empty() {
+      <p class="chips map-groups">
+        <span class="muted">"Press a group to see its settings:"</span>
+        for group in @lists.groups { <GroupChip lists={@lists} id={group.id}/> }
+      </p>
+    }
   </section>
 }
 

@@ -3,9 +3,11 @@ import avatar { Avatar }
 import icons { Icon }
 import widgets/dialog
 import widgets/relative_time { RelativeTime }
+import ../../share/explanations { Explanation, everywhere }
+import ../../share/settings { Lists }
 import ../../src/fault_page { FaultPage, ShownReply }
 import ../../src/replies
-import ./chips { Chips }
+import ./chips { Chips, GroupChip }
 import ./wording { count_explanations }
 
 // If a reply ruled out more than this, the log gives just their number.
@@ -68,10 +70,24 @@ view RuledOut(page: FaultPage, reply: ShownReply) {
     } else if reply.ruled_out.size > most_named {
       "Ruled out {count_explanations(reply.ruled_out.size)}"
     } else {
-      names = reply.ruled_out.map(explanation => explanation.describe(page.lists))
-      "Ruled out " <del>{names.join(", ")}</del>
+      "Ruled out "
+      <del>
+        for i, explanation in reply.ruled_out key explanation {
+          if i > 0 { ", " }
+          <ExplanationName lists={page.lists} explanation={explanation}/>
+        }
+      </del>
     }
   </p>
+}
+
+// Plain words, apart from any group.
+view ExplanationName(lists: Lists, explanation: Explanation) {
+  if explanation == everywhere { {explanation.describe(lists)} }
+  for i, part in explanation.parts() key part {
+    if i > 0 { " + " }
+    if part is :group(id) { <GroupChip lists={lists} id={id}/> } else { {part.describe(lists)} }
+  }
 }
 
 // A bar for how many explanations were left, with a paler one for how many there were before.

@@ -3,7 +3,7 @@ import ../../share/explanations { everywhere }
 import ../../src/fault_page { FaultPage }
 import ./chips { ExplanationChips }
 
-// A sighting leaves at most seven, so a longer list than this means that nobody has seen the fault.
+// Until someone has seen a fault, its list is too long to be worth reading.
 const most_at_first = 12
 
 pub view Verdict(page: FaultPage) {
@@ -27,7 +27,7 @@ pub view Verdict(page: FaultPage) {
 
 view RemainingList(page: FaultPage) {
   var shows_all = false
-  live shown_count = if @shows_all {
+  live shown_count = if @shows_all or is_seen(page) {
     page.remaining.size
   } else {
     min(page.remaining.size, most_at_first)
@@ -45,24 +45,24 @@ view RemainingList(page: FaultPage) {
   }
 }
 
+fn is_seen(page: FaultPage) -> Bool { page.replies.any(reply => reply.trial.is_seen) }
+
 fn summary(page: FaultPage) -> Text {
   if page.lists.settings.is_empty() {
     return "The lists are empty, so there are no settings to blame yet."
   }
 
   if page.remaining.is_empty() {
-    return "A reply may be mistaken, or the fault may come and go, or depend on something other than one or two settings."
+    return "A reply may be mistaken, or a group may be missing from the lists. Or the fault may come and go, or depend on something other than one or two settings or groups."
   }
 
   if page.replies.is_empty() {
-    return "Nobody has replied, so it could show everywhere, or depend on any one or two settings."
+    return "Nobody has replied, so it could show everywhere, or depend on any one or two settings or groups."
   }
 
   ruled_out =
     "{page.candidate_count - page.remaining.size} of {page.candidate_count} have been ruled out."
-  if not page.replies.any(reply => reply.trial.is_seen) {
-    return "{ruled_out} Nobody has seen the fault yet."
-  }
+  if not is_seen(page) { return "{ruled_out} Nobody has seen the fault yet." }
 
   if page.remaining.size > 1 { return "{ruled_out} Each of these agrees with every reply." }
   if page.remaining[0] == everywhere {
