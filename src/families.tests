@@ -196,3 +196,26 @@ test "when nothing fits, the page says that a group may be missing, and adding i
     expect scenarios.becomes_true(15s, () => explanations_in(tab) == ["Desktops"])
   })
 }
+
+test "the last explanation may need all three settings, while every sighting is on one setup" {
+  play(() => {
+    (lee, ann, bo, cy) = new_team()
+    caveat = "It has only been seen on Safari, iPhone, French, so it may need all three."
+    narrow_to_safari_on_ios(ann, bo)
+    tab = ann.open_tab("/faults/1")
+    expect tab.count(css(".caveat")) == 0
+    misses(bo, "Safari, iPad, English")
+    tab.reload()
+    expect explanations_in(tab) == ["Safari + iPhone"] and tab.is_visible(caveat)
+
+    add_setup(cy, "Safari, iPhone, English")
+    expect cy.send(Server.suggestions.mine()).requests.is_empty()
+      and page_of(lee, 1).next_trials.is_empty()
+    sees(cy, "Safari, iPhone, French")
+    tab.reload()
+    expect tab.is_visible(caveat)
+    sees(cy, "Safari, iPhone, English")
+    tab.reload()
+    expect explanations_in(tab) == ["Safari + iPhone"] and tab.count(css(".caveat")) == 0
+  })
+}
