@@ -4,20 +4,14 @@
 old_data.tar.gz is what that build saved. It has two admins who are both "Admin". Its one fault has
 a reply, an edit and another reply, and was then closed.
 """
-import pathlib
-import tarfile
-
-from server import ADMIN, call, running
+from server import ADMIN, call, restore, running
 
 
 def names():
     return [person["name"] for person in call("people/list")]
 
 
-with tarfile.open(pathlib.Path(__file__).with_suffix(".tar.gz")) as archive:
-    pathlib.Path("data").mkdir(mode=0o700)
-    for file in archive:
-        pathlib.Path("data", file.name).write_bytes(archive.extractfile(file).read())
+restore("old_data.tar.gz")
 
 with running():
     assert names() == ["Admin", "Admin"]

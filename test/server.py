@@ -3,7 +3,9 @@ import contextlib
 import http.cookiejar
 import json
 import os
+import pathlib
 import subprocess
+import tarfile
 import time
 import urllib.request
 import uuid
@@ -20,6 +22,14 @@ def call(export, **arguments):
     request = urllib.request.Request(f"{URL}/_calls/{export}", json.dumps(arguments).encode(), headers)
     with opener.open(request, timeout=30) as response:
         return json.loads(response.read() or "null")
+
+
+def restore(name):
+    """Unpacks what an earlier build saved into the folder data."""
+    pathlib.Path("data").mkdir(mode=0o700)
+    with tarfile.open(pathlib.Path(__file__).with_name(name)) as archive:
+        for file in archive:
+            pathlib.Path("data", file.name).write_bytes(archive.extractfile(file).read())
 
 
 def wait_for_server():
