@@ -52,6 +52,15 @@ pub fn Lists.describe(self, ids: [SettingId], separator: Str = ", ") -> Text {
 
 // Says why a group stops this setting from being deleted, if one does.
 pub fn Lists.reason_to_keep(self, setting: Setting) -> Text? {
+  claim (result is none) == every group in @groups {
+    not group.setting_ids.has(setting.id)
+      and (group.kind != setting.kind or any other in @settings {
+        other.kind == setting.kind
+          and other.id != setting.id
+          and not group.setting_ids.has(other.id)
+      })
+  }
+
   if @groups.first_where(it => it.setting_ids.has(setting.id)) is some(group) {
     return "{setting.name} is in {group.name}, so it can only be retired."
   }

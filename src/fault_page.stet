@@ -253,6 +253,7 @@ fn shown_replies(
   claim is_true_log(db, user.id, number, result)
   claim rules_out_the_rest(db, number, result)
 
+  proof promises.predictions_follow_the_rows(db, lists)
   replies = access.replies(db, user, number)
   trials = replies.map(((_, reply)) => reply.trial())
   var shown = List<ShownReply>(), left: List<Explanation> = candidates

@@ -3,6 +3,7 @@ import calls { Edit, Seen }
 import server/backend { Staff }
 import ../share/settings { Group, GroupId, Kind, SettingId }
 import ./lists { SettingName }
+import ./promises
 import ./rules { max_groups }
 import ./state { SavedGroup, State }
 
@@ -11,6 +12,13 @@ pub data GroupDetails { name: SettingName, setting_ids: List<SettingId> }
 
 // allow(mass-assignment): a lead chooses all of the details.
 export mutation add(_: Staff, edit db: State, kind: Kind, details: GroupDetails) {
+  claim if succeeds {
+    id = db.last_setting_id
+    (old db).groups.row(id) is none
+      and promises.is_group_of(db, id, kind, details.setting_ids)
+      and promises.only_group_differs(old db, db, id)
+  }
+
   insert(edit db, kind, details)
 }
 
@@ -30,6 +38,8 @@ export mutation update(
   id: Int,
   change: Edit<GroupDetails>,
 ) -> GroupDetails {
+  claim promises.only_group_differs(old db, db, id)
+
   saved = db.groups.get(id) else fail calls.not_found("That group has been deleted.")
   group = checked(db, saved.kind, change.over(details_of(saved)), for_id: id)
   db.groups.put(id, group)
@@ -37,6 +47,9 @@ export mutation update(
 }
 
 export mutation delete(_: Staff, edit db: State, seen: Seen<Group>) {
+  claim promises.only_group_differs(old db, db, seen.value.id)
+  claim if succeeds { db.groups.row(seen.value.id) is none }
+
   id = seen.value.id
   saved = db.groups.get(id) else return
   seen.check_unchanged(saved.shown(id))
@@ -49,6 +62,13 @@ fn details_of(group: SavedGroup) -> GroupDetails {
 
 // Returns the group as it should be saved, with each setting once and in its list's order.
 fn checked(db: State, kind: Kind, details: GroupDetails, for_id: GroupId?) -> SavedGroup {
+  claim if succeeds {
+    result.kind == kind
+      and (every id: SettingId { result.setting_ids.has(id) == details.setting_ids.has(id) })
+      and promises.is_part_of_its_list(db, result)
+      and promises.is_unlike_the_rest(db, for_id, result)
+  }
+
   name = lists.free_name(db, kind, details.name, for_id)
   all = db.lists()
   listed = all.of_kind(kind).map(setting => setting.id)
@@ -62,11 +82,13 @@ fn checked(db: State, kind: Kind, details: GroupDetails, for_id: GroupId?) -> Sa
     fail calls.invalid("A group can't be its whole list. Leave out at least one {kind.name}.")
   }
 
-  for other in all.groups {
-    if for_id != other.id and other.has_just(setting_ids) {
-      fail calls.invalid("{other.name} already has just those settings.")
-    }
+  if all.groups.first_where(it => for_id != it.id and it.has_just(setting_ids)) is some(twin) {
+    fail calls.invalid("{twin.name} already has just those settings.")
   }
 
+  prove every id: SettingId { listed.has(id) == (db.settings.row(id)?.kind == kind) }
+  prove listed.all_distinct(it => it)
+  prove setting_ids.all_distinct(it => it)
+  prove setting_ids[1] != setting_ids[0]
   SavedGroup { kind, name, setting_ids }
 }

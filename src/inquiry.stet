@@ -2,7 +2,8 @@
 // fall behind a reply, a withdrawal or a change to the lists.
 import server/backend { User }
 import ../share/explanations { Explanation }
-import ../share/settings { Lists }
+import ../share/settings { Lists, Setup }
+import ../share/splits
 import ./access
 import ./promises
 import ./state { FaultNumber, State }
@@ -22,6 +23,10 @@ pub fn Inquiry.new(db: State, user: User) -> Inquiry {
 pub fn Inquiry.remaining(self, db: State, user: User, number: FaultNumber) -> List<Explanation> {
   proved require promises.are_saved_lists(db, @lists)
   claim promises.are_remaining(db, number, result)
+  claim every setup: Setup {
+    splits.divides(@lists, result, setup) == promises.is_disputed(db, number, setup)
+  }
 
+  proof promises.predictions_follow_the_rows(db, @lists)
   explanations.remaining(@lists, @candidates, access.trials(db, user, number))
 }

@@ -6,7 +6,7 @@ import ../share/settings { Kind, Lists, Setting, SettingId }
 import ./access
 import ./groups { GroupDetails }
 import ./names { as_read }
-import ./rules { max_list_size }
+import ./rules { max_groups, max_list_size }
 import ./state { SavedSetting, State }
 
 pub type SettingName = state.SettingName
@@ -39,25 +39,35 @@ export mutation add(_: Staff, edit db: State, kind: Kind, name: SettingName) {
 // Gives a new team something to start from.
 export mutation add_common(_: Staff, edit db: State) {
   // They all fit, so this needn't check for room.
-  claim if succeeds { db.settings.size() <= max_list_size }
+  claim if succeeds {
+    db.settings.size() <= max_list_size
+      and every kind: Kind { db.groups.count_by(it => it.kind, Int(kind)) <= max_groups }
+  }
 
-  if db.settings.size() > 0 { fail calls.invalid("The lists have been started already.") }
+  if db.settings.size() > 0 or db.groups.size() > 0 {
+    fail calls.invalid("The lists have been started already.")
+  }
+
   for done, (kind, name) in common {
-    invariant db.settings.size() <= done
+    invariant db.settings.size() <= done and db.groups.size() == 0
 
     insert(edit db, kind, name)
   }
 
-  for (kind, name, members) in common_groups {
-    setting_ids = db.lists().of_kind(kind).filter(it => members.has(it.name)).map(it => it.id)
-    groups.insert(edit db, kind, GroupDetails { name, setting_ids })
-  }
+  insert_group(edit db, :browser, "Chromium", ["Chrome", "Edge"])
+  insert_group(edit db, :device, "iOS", ["iPad", "iPhone"])
+  proof few_groups_fit(db)
 }
 
-const common_groups: List<(Kind, SettingName, List<Text>)> = [
-  (:browser, "Chromium", ["Chrome", "Edge"]),
-  (:device, "iOS", ["iPad", "iPhone"]),
-]
+proof fn few_groups_fit(db: State) {
+  require db.groups.size() <= max_groups
+  claim every kind: Kind { db.groups.count_by(it => it.kind, Int(kind)) <= max_groups }
+}
+
+fn insert_group(edit db: State, kind: Kind, name: SettingName, members: [Str]) {
+  setting_ids = db.lists().of_kind(kind).filter(it => members.has(it.name)).map(it => it.id)
+  groups.insert(edit db, kind, GroupDetails { name, setting_ids })
+}
 
 const common: List<(Kind, SettingName)> = [
   (:browser, "Chrome"),

@@ -3,7 +3,7 @@
 import ../share/explanations { Explanation, Part }
 import ../share/settings { GroupId, Kind, Lists, SettingId, Setup }
 import ../share/splits { Suggestion }
-import ./state { FaultNumber, Reply, ReplyKey, State }
+import ./state { FaultNumber, Reply, ReplyKey, SavedGroup, State }
 
 // ## Lists
 
@@ -57,6 +57,38 @@ spec fn offers(db: State, kind: Kind, id: SettingId) -> Bool {
   db.settings.row(id) is some(saved) and saved.kind == kind and not saved.is_retired
 }
 
+// Every group has two or more settings of its own list but not all of them, and no two groups have
+// the same settings.
+pub spec fn has_sound_groups(db: State) -> Bool {
+  every id: GroupId {
+    if db.groups.row(id) is some(group) {
+      is_part_of_its_list(db, group) and is_unlike_the_rest(db, id, group)
+    }
+  }
+}
+
+pub spec fn is_part_of_its_list(db: State, group: SavedGroup) -> Bool {
+  ids = group.setting_ids
+  (any id in ids { id != ids[0] })
+    and (every id in ids { db.settings.row(id)?.kind == group.kind })
+    and any id: SettingId { db.settings.row(id)?.kind == group.kind and not ids.has(id) }
+}
+
+// No saved group has the same settings, unless it has this id.
+pub spec fn is_unlike_the_rest(db: State, id: GroupId?, group: SavedGroup) -> Bool {
+  every other_id: GroupId {
+    if id != other_id and db.groups.row(other_id) is some(other) {
+      not are_the_same(group.setting_ids, other.setting_ids)
+    }
+  }
+}
+
+pub spec fn are_the_same(ids: [SettingId], others: [SettingId]) -> Bool {
+  (every id in ids { others.has(id) }) and every id in others { ids.has(id) }
+}
+
+pub proof fn a_new_server_has_sound_groups() { claim has_sound_groups(State {}) }
+
 // ## Explanations
 
 // The explanation says that the fault shows on this setup, by the groups as they're saved.
@@ -76,9 +108,11 @@ spec fn is_blank_or_met(db: State, choice: Part?, setting_id: SettingId) -> Bool
 
 // The claims about counts call `Explanation.predicts`, as the code does, so this ties it to the
 // rows.
-pub proof fn predictions_follow_the_rows(db: State, lists: Lists, it: Explanation, setup: Setup) {
+pub proof fn predictions_follow_the_rows(db: State, lists: Lists) {
   require are_saved_lists(db, lists)
-  claim it.predicts(lists, setup) == predicts(db, it, setup)
+  claim every it: Explanation {
+    every setup: Setup { it.predicts(lists, setup) == predicts(db, it, setup) }
+  }
 }
 
 // Each setting or group that the explanation names is on the right saved list.
@@ -160,6 +194,30 @@ pub spec fn keeps_findings(before: State, after: State) -> Bool {
     and every key: ReplyKey {
       after.replies.row(key)?.author_id == before.replies.row(key)?.author_id
     }
+}
+
+// Nothing else is saved differently, such as a reply or a setup, and every fault has gained or lost
+// only explanations that name this group.
+pub spec fn only_group_differs(before: State, after: State, id: GroupId) -> Bool {
+  identical(after, State { ..before, groups: after.groups, last_setting_id: after.last_setting_id })
+    and after.groups.differs_only_at(before.groups, id)
+    and every number: FaultNumber {
+      every it: Explanation {
+        names_group(it, id) or fits(after, number, it) == fits(before, number, it)
+      }
+    }
+}
+
+spec fn names_group(explanation: Explanation, id: GroupId) -> Bool {
+  part = some(Part.group(id))
+  explanation.browser == part or explanation.device == part or explanation.language == part
+}
+
+// The group is on this list, and has just these settings.
+pub spec fn is_group_of(db: State, id: GroupId, kind: Kind, ids: [SettingId]) -> Bool {
+  db.groups.row(id) is some(group)
+    and group.kind == kind
+    and every it: SettingId { group.setting_ids.has(it) == ids.has(it) }
 }
 
 // The explanation disagrees with this reply, and with no other reply to the same fault.

@@ -1,8 +1,9 @@
 // What each rule about saved data means. A function here compares the State before a change with
 // the State after it, and `State.rules` gives the rule its name and enforces it.
 import server/saved_state { Tx }
-import ../share/settings { Kind, Setup }
+import ../share/settings { GroupId, Kind, SettingId, Setup }
 import ./names { as_read }
+import ./promises
 import ./roles { Role }
 import ./state { FaultNumber, SavedGroup, State }
 
@@ -44,9 +45,12 @@ pub fn departures_are_by_leads(before: State, after: State, tx: Tx) -> Bool {
 // ## Lists
 
 pub fn lists_are_changed_by_leads(before: State, after: State, tx: Tx) -> Bool {
-  is_lead(tx)
-    or (after.settings.all_changes(before.settings, (_, _, _) => false)
-      and after.groups.all_changes(before.groups, (_, _, _) => false))
+  is_lead(tx) or are_lists_unchanged(before, after)
+}
+
+fn are_lists_unchanged(before: State, after: State) -> Bool {
+  after.settings.all_changes(before.settings, (_, _, _) => false)
+    and after.groups.all_changes(before.groups, (_, _, _) => false)
 }
 
 pub fn settings_keep_their_kind(before: State, after: State) -> Bool {
@@ -88,41 +92,44 @@ pub fn groups_are_few(before: State, after: State) -> Bool {
   )
 }
 
-pub fn groups_are_part_of_a_list(before: State, after: State) -> Bool {
-  after.groups.all_changes(before.groups, (_, _, new_row) => {
-    group = new_row else return true
-    ids = group.setting_ids
-    ids.any(id => id != ids[0])
-      and ids.all(id => after.settings.get(id)?.kind == group.kind)
-      and leaves_one_out(after, group)
-  })
+// Deleting a setting can spoil a group too, so any change to the lists tests them all. So does a
+// start, whose `before` is empty.
+pub fn groups_stay_sound(before: State, after: State) -> Bool {
+  are_lists_unchanged(before, after) or not has_sound_groups(before) or has_sound_groups(after)
 }
 
-// The rule above can also be broken by taking a setting off its list.
-pub fn settings_stay_for_groups(before: State, after: State) -> Bool {
-  after.settings.all_changes(before.settings, (id, old_row, new_row) => {
-    setting = old_row else return true
-    new_row?.kind == setting.kind or after.groups.all().to_list().all(((_, group)) => {
-      not group.setting_ids.has(id) and (group.kind != setting.kind or leaves_one_out(after, group))
-    })
-  })
-}
+fn has_sound_groups(db: State) -> Bool {
+  claim result == promises.has_sound_groups(db)
 
-fn leaves_one_out(after: State, group: SavedGroup) -> Bool {
-  after.settings.all()
+  db.groups.all()
     .to_list()
-    .any(((id, setting)) => setting.kind == group.kind and not group.setting_ids.has(id))
+    .all(((id, group)) => is_part_of_its_list(db, group) and is_unlike_the_rest(db, id, group))
 }
 
-pub fn groups_differ(before: State, after: State) -> Bool {
-  after.groups.all_changes(before.groups, (id, _, new_row) => {
-    ids = (new_row else return true).setting_ids
-    after.groups.all().to_list().all(((other_id, other)) => {
-      other_id == id
-        or ids.any(it => not other.setting_ids.has(it))
-        or other.setting_ids.any(it => not ids.has(it))
-    })
-  })
+fn is_part_of_its_list(db: State, group: SavedGroup) -> Bool {
+  claim result == promises.is_part_of_its_list(db, group)
+
+  ids = group.setting_ids
+  ids.any(id => id != ids[0])
+    and ids.all(id => db.settings.get(id)?.kind == group.kind)
+    and db.settings.all().to_list().any(((id, it)) => it.kind == group.kind and not ids.has(id))
+}
+
+fn is_unlike_the_rest(db: State, id: GroupId, group: SavedGroup) -> Bool {
+  claim result == promises.is_unlike_the_rest(db, id, group)
+
+  db.groups.all()
+    .to_list()
+    .all(
+      ((other_id, other)) => other_id == id
+        or not are_the_same(group.setting_ids, other.setting_ids)
+    )
+}
+
+fn are_the_same(ids: [SettingId], others: [SettingId]) -> Bool {
+  claim result == promises.are_the_same(ids, others)
+
+  ids.all(id => others.has(id)) and others.all(id => ids.has(id))
 }
 
 // An index keeps the settings' names apart from each other.

@@ -226,6 +226,8 @@ test "nothing else on its list has a group's name" {
   expect broken == if kind is :device { some(rule) } else { none }
 }
 
+const unsound_group = "each group is a different part of a list"
+
 test "a group has two or more of a list, but not all" {
   odd = each<List<Int>>(
     [],
@@ -236,7 +238,7 @@ test "a group has two or more of a list, but not all" {
     [phone, tablet, laptop, desktop],
   )
   expect broken_by("lee", :lead, db => db.groups.put(each(mobile, 99), devices("Odd", odd)))
-    == "a group has two or more of a list, but not all"
+    == unsound_group
 }
 
 test "a setting that a group needs isn't deleted" {
@@ -246,13 +248,12 @@ test "a setting that a group needs isn't deleted" {
     for id in gone { db.settings.remove(id) }
   })
 
-  expect broken
-    == if gone == [laptop] { none } else { some("a setting that a group needs isn't deleted") }
+  expect broken == if gone == [laptop] { none } else { some(unsound_group) }
 }
 
 test "no two groups have the same settings" {
   expect broken_by("lee", :lead, db => db.groups.put(99, devices("Touch", [tablet, phone])))
-    == "no two groups have the same settings"
+    == unsound_group
   expect broken_by("lee", :lead, db => db.groups.put(99, devices("Portable", [
     phone,
     tablet,

@@ -327,16 +327,8 @@ pub State is saved_state.Stored {
     kept_used_stay = checks.keeps_rule("a setting that's in use isn't deleted", used_stay)
     proved require kept_used_stay
 
-    partial = rules.groups_are_part_of_a_list(before, after)
-    kept_partial = checks.keeps_rule("a group has two or more of a list, but not all", partial)
-    proved require kept_partial
-
-    needed_stay = rules.settings_stay_for_groups(before, after)
-    kept_needed_stay = checks.keeps_rule("a setting that a group needs isn't deleted", needed_stay)
-    proved require kept_needed_stay
-
-    different = rules.groups_differ(before, after)
-    kept_different = checks.keeps_rule("no two groups have the same settings", different)
-    proved require kept_different
+    sound = rules.groups_stay_sound(before, after)
+    kept_sound = checks.keeps_rule("each group is a different part of a list", sound)
+    proved require kept_sound
   }
 }

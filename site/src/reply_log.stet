@@ -26,6 +26,7 @@ pub view ReplyLog(page: FaultPage) {
         />
       </li>
       for position, reply in page.replies key reply.id {
+        // allow(old-index): the position is only shown, and no handler uses it.
         <ReplyRow page={page} reply={reply} position={position}/>
       }
     </ol>
