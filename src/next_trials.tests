@@ -9,7 +9,7 @@ import ./account { signed_in }
 import ./main { play }
 import ./people { invited }
 import ./setups
-import ./team { admin_with_lists, page_of, post, reply, tester }
+import ./team { admin_with_lists, lead_with_common_lists, page_of, post, reply, tester }
 import ./lists
 import ./replies
 
@@ -215,4 +215,23 @@ test "a setup is offered even if many groups differ only in their retired settin
   lists = Lists { settings, groups }
   left = groups.map(group => Explanation { browser: Part.group(group.id) })
   expect splits.best_split(lists, left, setups_to_consider(lists, left))?.setup.browser == 11
+}
+
+test "a team that tries each setup that's offered ends at the real cause, whichever it is"
+    with scenarios {
+  play(() => {
+    common = lead_with_common_lists().send(Server.lists.all())
+    causes = explanations.candidates(common)
+    for cause in causes {
+      var left = copy causes
+      while splits.best_split(common, left, setups_to_consider(common, left)) is some(offered) {
+        is_seen = cause.predicts(common, offered.setup)
+        left = explanations.remaining(common, left, [
+          explanations.Trial { setup: offered.setup, is_seen },
+        ])
+      }
+
+      expect left == [cause]
+    }
+  })
 }
