@@ -17,7 +17,7 @@
 }
 .setting.group, .map .group span { border: 1px dashed var(--kind); border-radius: 1em; background: none }
 .setting.group { min-height: 1.5rem; cursor: pointer }
-.group-settings { font-size: .875rem; color: var(--foreground) }
+.group-settings { overflow-y: auto; font-size: .875rem; color: var(--foreground) }
 .group-settings p { margin-bottom: .5rem }
 .group-settings .setting { font-size: inherit }
 del .setting.group { margin-block: 1px; vertical-align: middle; text-decoration: inherit }
