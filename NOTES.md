@@ -1,7 +1,7 @@
 # Notes
 
 ## Open questions
-None.
+- **May a setting or a group be called "Everywhere"?** It's accepted, since no rule forbids it. On the board and in the log, a setting with that name then reads the same as the explanation.
 
 ## Rules that always hold
 Who may do what:
@@ -59,7 +59,7 @@ Setups and lists:
 - An admin who is added at start-up is "Admin", or else the first free one of "Admin 2", "Admin 3" and so on.
 - A person has up to 8 setups. Removing one keeps its replies.
 - A list has up to 30 settings that aren't retired, and up to 10 groups. It takes no name that one of its settings or groups has already, whatever the case, the spaces between its words or any invisible marks. Letters that only look alike, such as a Latin and a Cyrillic A, are different.
-- A setting may be in several groups. One that's in a group, or is the only one of its list that a group leaves out, can be renamed or retired, but not deleted.
+- A setting may be in several groups. One that's in a group, or is the only one of its list that a group leaves out, can be renamed or retired, but not deleted. Lists offers Retire for it, and says why.
 - A change to the groups applies at once to every fault, open or closed, and the log reads as if they had always been so.
 - On a fault's page a group looks different from a setting, and its settings can be read there, on a phone too.
 - The common lists come with the groups Chromium (Chrome, Edge) and iOS (iPad, iPhone). Lists that were saved earlier get none.

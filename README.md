@@ -1,6 +1,6 @@
 # Can You Reproduce This
 
-A bug board for a team of testers. Someone posts a fault, and colleagues reply that they do or don't see it on one of their setups: a browser, a device and a language. The app keeps every explanation of one or two settings that fits the replies, shows the list shrinking, and asks each tester about the faults that their own setups would divide most evenly. NOTES.md has its rules, and the open questions.
+A bug board for a team of testers. Someone posts a fault, and colleagues reply that they do or don't see it on one of their setups: a browser, a device and a language. The app keeps every explanation that fits the replies, which is Everywhere, or one or two settings or groups of settings, as in "iOS + French". It shows the list shrinking, and asks each tester about the faults that their own setups would divide most evenly. NOTES.md has its rules, and the open questions.
 
 ## Starting it
 
@@ -11,6 +11,8 @@ Open http://127.0.0.1:8081 and sign in as that admin. Fill in **Lists**, and inv
 `stet test` runs the tests, and `stet prove` checks the proofs. Running and testing need Node 22.15 or later. A few tests need Chromium, and `stet test --scripts` needs Python too.
 
 ## Limits
+- A fault on either of two settings that have no group of their own can still end at a wrong explanation. One that shows on Safari or Firefox can stop at "Safari", until someone replies unasked. Nothing fits then, until a lead adds that group.
+- No explanation has three parts. A fault that needs all three settings ends at two of them, and the page only says that it may need all three.
 - "Before the last edit" goes by when a reply was saved. The app can't know which steps someone really followed. If they read the old ones, left the page, and came back to answer after an edit, their reply is neither stopped nor marked.
 - A closing that was undone before the app kept reopenings is gone, and isn't on its fault's record.
 - Screenshots are shown as they were sent, and keep their metadata. A photo of a screen can tell the team where it was taken.
@@ -19,13 +21,13 @@ Open http://127.0.0.1:8081 and sign in as that admin. Fill in **Lists**, and inv
 The proofs are about the server, and about its saved rows. They take the word of Stet's store and of its sign-in. They stop at what a query or a mutation returns, and say nothing of a call that panics or can't be written to disk.
 
 What's shown:
-- A fault's page is sent exactly the explanations that the saved lists allow, retired settings included, and that agree with every saved reply. Each comes once.
+- A fault's page is sent exactly the explanations that the saved lists and groups allow, Everywhere and retired settings included, and that agree with every saved reply, by the groups as they're saved. Each comes once.
 - Its log has each saved reply as it was saved, with the right number for what withdrawing it would bring back. Every explanation that doesn't fit is put down to a reply that disagrees with it.
 - It's sent the closing that's in force, and each saved reopening with the closing that it ended, with the right names, times, outcomes and notes.
 - No setup is suggested, on a tester's page or a fault's, unless two of the remaining explanations disagree about it. The two counts beside it are those of the remaining explanations. A closed fault asks nobody.
 - A tester's page has every open fault that one of their own setups divides, or else the first 20, each with the best of their setups. The most even come first, and ties are broken as NOTES.md says.
 - A fault's page lists the team's most telling setups, up to four, with everyone who has one and isn't recorded as having left. It marks one of the reader's own setups as tried just when they've replied on it.
-- The board has just the open faults, or just the closed ones. It counts the explanations that remain, names the right one when one is left, and marks a fault as having none that fits just when none does.
+- The board has just the open faults, or just the closed ones. It counts the explanations that remain, picks the right one when one is left, and marks a fault as having none that fits just when none does.
 
 What's accepted:
 - A reply is accepted just when the fault is open and has the title and steps that were sent with the reply, the setup is theirs, and they haven't replied on it already. It's saved as it was sent, and rules out just the explanations that disagree with it.
@@ -33,6 +35,7 @@ What's accepted:
 - Its author can always withdraw a reply, and no other reply goes with it. That brings back just the explanations that it alone had ruled out.
 - A closing that isn't refused is stopped just when it says "Not reproduced" and the fault has a sighting that the closer's page didn't list as known. That changes nothing. Any other is saved as it was sent.
 - Editing, closing, reopening or correcting a name leaves every fault with the same explanations, and every reply with the same author. A correction changes nobody else's name.
+- Adding, changing or deleting a group alters no reply, setup, setting or other group, and brings in or removes only explanations that name that group. A new group is saved with just the settings that were sent.
 
 What no call can do, including any that's added later:
 - Withdraw someone else's reply, forge or edit a reply, or add one to a closed fault or for a setup that isn't the caller's.
@@ -40,35 +43,37 @@ What no call can do, including any that's added later:
 - Alter or lose a closing or a reopening, or record one as someone else's or at another time.
 - Give anyone a name that someone else has. The rule and the code share the function that compares names, and which spellings it takes for the same is only tested.
 - Change another's setups, or add a setup with a setting that's retired or isn't on the right list.
-- Change the lists without being a lead, move a setting to another list, or delete one that a setup or a reply uses.
-- Go over 8 setups for a person, 30 settings on offer in a list, or 4 screenshots on a fault. The rules share those numbers, and the indexes that they count by, with the code, so src/rules.tests checks them.
+- Change the lists or their groups without being a lead, move a setting or a group to another list, or delete a setting that a setup or a reply uses.
+- Leave a group with fewer than two settings, one that isn't on its list, its whole list, or the same settings as another, whether by changing a group or by deleting a setting.
+- Go over 8 setups for a person, 30 settings on offer or 10 groups in a list, or 4 screenshots on a fault. The rules share those numbers, and the indexes that they count by, with the code, so src/rules.tests checks them.
 
 ## What's checked at run time
 The store refuses any change that breaks one of these, but it isn't proved that no call tries to.
 - Only a lead sets someone else's name, or records that they've left. A saved name is only changed by an admin, or by a lead if it's a tester's.
-- No list has a name twice, whatever the case, and nobody has two replies about one fault on one setup.
+- No list has a name twice among its settings and groups, whatever the case, and nobody has two replies about one fault on one setup.
 
 ## What's only tested
-- Everything that the page draws and sends, including the message that nothing fits, the map and the bars.
+- Everything that the page draws and sends, including the message that nothing fits, the one about all three settings, the map and the bars.
 - That a reply is stopped when the steps were edited on its author's screen. The server only notices an edit that their page hasn't had.
 - That the Close dialog lists as known just the replies that it opened with and the sightings that it has shown, and that the Post form keeps its text and its tick.
 - Which replies are marked "Before the last edit".
-- The order of the log, of the closings and reopenings, and of the board, the log's running count, which reply is the first to rule an explanation out, the board's other figures, and the rest of a fault's page, such as its steps and which answer the reader gave.
+- How an explanation is named, on the board too.
+- The order of the remaining explanations, of the log, of the closings and reopenings, and of the board, the log's running count, which reply is the first to rule an explanation out, the board's other figures, and the rest of a fault's page, such as its steps and which answer the reader gave.
 - That a setup to add is found whenever none of the team's would help and some other would, and that it has no retired setting.
-- That a valid closing or reopening is accepted, and that a valid edit, name, screenshot or change to the lists is accepted and saved as it was sent.
-- That a setting's or a person's name is refused if it differs from another only in its spaces or in invisible marks, and a person's if only in case.
+- That a valid closing or reopening is accepted, and that a valid edit, name, screenshot or change to the lists or their groups is accepted and saved as it was sent.
+- That a setting's, a group's or a person's name is refused if it differs from another only in its spaces or in invisible marks, and a person's if only in case.
 - Accounts and roles, the name of an admin who is added at start-up, and that disabling someone records that they've left.
 - That a visitor learns nothing, and that testers don't see email addresses. src/access.tests plays scenes twice, with different secrets, and compares what outsiders are sent. No table is private, since the whole team may read all of its work.
 - Stale screens, people acting at once, lost replies and crashes.
 
-src/days.tests compares the server with a plain model through random days of replies, withdrawals, edits, closings and changes to the lists, setups, people and names. src/races.tests holds overlapping calls to the same model. Each race runs in about 200 orders with `--thorough`. test/full_size.py runs the built server with full lists, 1,000 faults, a record of 1,000 entries and 300 people. test/old_data.py starts it on data that an earlier build saved.
+src/days.tests compares the server with a plain model through random days of replies, withdrawals, edits, closings and changes to the lists, groups, setups, people and names. src/races.tests holds overlapping calls to the same model. Each race runs in about 200 orders with `--thorough`. test/full_size.py runs the built server with full lists, 30 groups, 1,000 faults, a record of 1,000 entries and 300 people. test/old_data.py and test/old_lists.py start it on data that earlier builds saved.
 
 ## Finding your way
 - share/explanations.stet and share/splits.stet have the reasoning, as plain functions.
 - src/ is the server. state.stet has the saved data and names its rules, rules.stet defines them, access.stet says who may do what, and promises.stet says what the claims mean in terms of saved rows. After changing a saved type, run `stet accept`.
 - site/ is the page, which starts in site/src/app.stet.
 
-The page uses Stet's look, data table, drafts, tabs, dialogs, toasts, tooltips, uploads and zoomable. It leaves extra/data_table for the map of explanations, which is a picture with headings on two sides and nothing to sort or filter. It leaves the combobox too, since a list of 30 settings fits a plain select.
+The page uses Stet's look, data table, drafts, tabs, dialogs, toasts, tooltips, popovers, MultiSelect, uploads and zoomable. It leaves extra/data_table for the map of explanations, which is a picture with headings on two sides and nothing to sort or filter. It leaves the combobox for choosing a setup, since a list of 30 settings fits a plain select.
 
 ## Putting it online
 Stet's pages are experimental, and `stet doc KNOWN.pages` lists their known bugs.
