@@ -1,7 +1,7 @@
 # Notes
 
 ## Open questions
-- **May a setting or a group be called "Everywhere"?** It's accepted, since no rule forbids it. On the board and in the log, a setting with that name then reads the same as the explanation.
+- **Should an ask still show once its answer can't narrow anything down?** The ticket says that it waits until they reply, but SPEC.md says that nobody is asked to try a setup on which all remaining explanations agree. The spec's rule is kept. Such an ask is refused, and one that was made earlier is hidden for as long as they all agree, as when a colleague has answered for the same setup.
 
 ## Rules that always hold
 Who may do what:
@@ -14,8 +14,12 @@ Who may do what:
 Explanations:
 - Every explanation shown agrees with all current replies, by the groups as they now stand, and every one that agrees is shown.
 - When no explanation fits, the page says so.
-- Nobody is asked to try a setup on which all remaining explanations agree.
-- A tester is asked first about the faults that one of their own setups divides most evenly.
+- Nobody is asked to try a setup on which all remaining explanations agree, whether by the app or by a colleague.
+- In their suggestions, a tester is asked first about the faults that one of their own setups divides most evenly.
+
+Asks:
+- Only a fault's poster, a lead or an admin asks a colleague to try it, and only in their own name. Only the person who was asked can decline.
+- Asking or declining changes no reply, no explanation, and nobody's suggestions or their order.
 
 Replies:
 - Only its author can withdraw a reply. Not even an admin can, and a fault is never deleted, since its replies would go with it.
@@ -49,6 +53,12 @@ Setups and lists:
 - Evenness is the smaller part's share, so 1 to 1 beats 6 to 17. Ties go to the fault that would lose more explanations, and then to the older one. A tester's page shows the first 20.
 - Nobody is asked about a closed fault, or one with fewer than two explanations left. Someone who has been disabled isn't named as able to help.
 - A fault's page lists up to 4 of the team's setups, the most telling first. If none of theirs would help, it offers one that somebody could add, whenever the settings that aren't retired make such a setup.
+- Whoever may ask has an Ask button for each colleague who's named there. Once that person has been asked to try that setup, everyone sees "Asked by Ann" in its place, and asking again changes nothing. No mail is sent.
+- It's refused, with the reason, to ask yourself, someone who has left or hasn't got that setup, about a closed fault, or for a setup on which all remaining explanations agree.
+- A person's asks are in a box above their suggestions, oldest first, with who asked, the fault, the setup, Try it and Decline. With no asks, there's no box.
+- An ask waits until they reply on that setup, even if it isn't among the fault's four. It's also hidden while other replies or a change to the lists leave all the explanations agreeing about that setup. It comes back in its old place when they disagree again, as after a withdrawal.
+- Declining an ask, removing its setup or closing its fault ends it for good, even one that's answered or hidden. They can then be asked afresh, and Decline on a page that still shows the old ask doesn't end the new one.
+- An ask stays if its asker leaves or is no longer a lead. Someone who is disabled and enabled again still has their asks.
 - Anyone may reply on a setup that they weren't asked to try. To change an answer, they withdraw it and reply again. They can withdraw from a closed fault too.
 - If a fault's title or steps change while someone has its page or its reply dialog open, their next reply to it is stopped once, so that they can read the change.
 - The log marks each reply that came before the latest change to the title or steps with "Before the last edit". It still counts.
@@ -59,6 +69,7 @@ Setups and lists:
 - An admin who is added at start-up is "Admin", or else the first free one of "Admin 2", "Admin 3" and so on.
 - A person has up to 8 setups. Removing one keeps its replies.
 - A list has up to 30 settings that aren't retired, and up to 10 groups. It takes no name that one of its settings or groups has already, whatever the case, the spaces between its words or any invisible marks. Letters that only look alike, such as a Latin and a Cyrillic A, are different.
+- "Everywhere" is refused as the new name of a setting or a group, compared in the same way. One that's already saved with that name can keep it, and can be edited, but can't go back to it once it's renamed.
 - A setting may be in several groups. One that's in a group, or is the only one of its list that a group leaves out, can be renamed or retired, but not deleted. Lists offers Retire for it, and says why.
 - A change to the groups applies at once to every fault, open or closed, and the log reads as if they had always been so.
 - On a fault's page a group looks different from a setting, and its settings can be read there, on a phone too.
