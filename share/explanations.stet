@@ -38,6 +38,7 @@ fn names_at_most_two(browser: Part?, device: Part?, language: Part?) -> Bool {
 }
 
 pub const everywhere = Explanation {}
+pub const everywhere_name = "Everywhere"
 
 // What one reply says.
 pub data Trial { setup: Setup, is_seen: Bool }
@@ -47,7 +48,7 @@ pub fn Explanation.parts(self) -> List<Part> {
 }
 
 pub fn Explanation.describe(self, lists: Lists) -> Text {
-  if self == everywhere { return "Everywhere" }
+  if self == everywhere { return everywhere_name }
   @parts().map(part => part.describe(lists)).join(" + ")
 }
 

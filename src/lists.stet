@@ -5,7 +5,7 @@ import server/backend { Staff, User }
 import ../share/settings { Kind, Lists, Setting, SettingId }
 import ./access
 import ./groups { GroupDetails }
-import ./names { as_read }
+import ./names { as_read, becomes_everywhere }
 import ./rules { max_groups, max_list_size }
 import ./state { SavedSetting, State }
 
@@ -130,7 +130,8 @@ fn check_has_room(db: State, kind: Kind) {
   }
 }
 
-// Returns the name as it should be saved, unless another setting or group on that list has it.
+// Returns the name as it should be saved, unless another setting or group on that list has it, or
+// it's the explanation Everywhere's.
 pub fn free_name(db: State, kind: Kind, name: SettingName, for_id: Int?) -> SettingName {
   wanted = as_read(name)
   if wanted.is_empty() { fail calls.invalid("Enter a name.") }
@@ -141,6 +142,10 @@ pub fn free_name(db: State, kind: Kind, name: SettingName, for_id: Int?) -> Sett
     if for_id != id and as_read(other) == wanted {
       fail calls.invalid("{other} is already on this list.")
     }
+  }
+
+  if becomes_everywhere(taken.first_where(it => for_id == it.0)?.1, name) {
+    fail calls.invalid("Everywhere is the name of an explanation. Choose another name.")
   }
 
   SettingName.of(Text(unicode.trim(name))) else panic("only spaces were removed")

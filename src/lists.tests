@@ -6,7 +6,10 @@ import ./main { play }
 import ./names { Gap, Invisible, Spelling }
 import ./people { invited }
 import ./setups
-import ./team { admin_with_lists, explanations_in, page_of, post, reply, tester }
+import ./team {
+  admin_with_lists, editing_group, explanations_in, id_of, lead_with_common_lists, new_group,
+  page_of, post, reply, tester,
+}
 
 with scenarios
 
@@ -74,6 +77,23 @@ test "a name that can't be seen is refused" (hidden: Invisible, gap: Gap) {
     name = SettingName.of("\u{200e}{gap.text}{hidden.text}") else panic("the type allows a mark")
     expect signed_in("admin").send(Server.lists.add(:browser, name)) fails e
       and e.message == "Enter a name."
+  })
+}
+
+test "no setting or group is newly called Everywhere, however it's written" {
+  name = each<SettingName>("Everywhere", "everywhere", "EVERYWHERE", " Every\u{200b}where\u{a0}")
+  reason = "Everywhere is the name of an explanation. Choose another name."
+  play(() => {
+    lee = lead_with_common_lists()
+    before = lee.send(Server.lists.all())
+    renaming = Server.lists.rename(id_of(before, "Mac"), Edit.of("Mac", name))
+    expect lee.send(Server.lists.add(:language, name)) fails e and e.message == reason
+    expect lee.send(renaming) fails e and e.message == reason
+    expect lee.send(new_group(lee, :device, name, ["Mac", "iPad"])) fails e and e.message == reason
+    expect lee.send(editing_group(lee, "iOS", name, ["iPad", "iPhone"])) fails e
+      and e.message == reason
+    expect lee.send(Server.lists.all()) == before
+    lee.send(Server.lists.add(:device, "Everywhere kiosk"))
   })
 }
 

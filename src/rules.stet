@@ -2,7 +2,7 @@
 // the State after it, and `State.rules` gives the rule its name and enforces it.
 import server/saved_state { Tx }
 import ../share/settings { GroupId, Kind, SettingId, Setup }
-import ./names { as_read }
+import ./names { as_read, becomes_everywhere }
 import ./promises
 import ./roles { Role }
 import ./state { FaultNumber, SavedGroup, State }
@@ -74,6 +74,15 @@ pub fn used_settings_stay(before: State, after: State) -> Bool {
     before.settings,
     (id, _, new_row) => new_row is not none or not after.uses_setting(id),
   )
+}
+
+pub fn nothing_becomes_everywhere(before: State, after: State) -> Bool {
+  after.settings.all_changes(before.settings, (_, old_row, new_row) => {
+    not (new_row is some(setting) and becomes_everywhere(old_row?.name, setting.name))
+  })
+    and after.groups.all_changes(before.groups, (_, old_row, new_row) => {
+      not (new_row is some(group) and becomes_everywhere(old_row?.name, group.name))
+    })
 }
 
 // ## Groups

@@ -226,6 +226,16 @@ test "nothing else on its list has a group's name" {
   expect broken == if kind is :device { some(rule) } else { none }
 }
 
+test "no setting or group is given the name Everywhere" {
+  (rule, is_new) = ("no setting or group is given the name Everywhere", each(false, true))
+  setting = SavedSetting { kind: :browser, name: "EVERYWHERE" }
+  group = devices("Every\u{200b}where", [phone, laptop])
+  expect broken_by("lee", :lead, db => db.settings.put(if is_new { 99 } else { safari }, setting))
+    == rule
+  expect broken_by("lee", :lead, db => db.groups.put(if is_new { 99 } else { mobile }, group))
+    == rule
+}
+
 const unsound_group = "each group is a different part of a list"
 
 test "a group has two or more of a list, but not all" {

@@ -251,6 +251,9 @@ pub State is saved_state.Stored {
     own_names = rules.groups_have_their_own_names(before, after)
     tx.guard_rule("nothing else on its list has a group's name", own_names)
 
+    not_everywhere = rules.nothing_becomes_everywhere(before, after)
+    tx.guard_rule("no setting or group is given the name Everywhere", not_everywhere)
+
     own_setups = rules.setups_are_own(before, after, tx)
     kept_own_setups = tx.keeps_rule("only its owner adds or removes a setup", own_setups)
     proved require kept_own_setups

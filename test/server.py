@@ -7,6 +7,7 @@ import pathlib
 import subprocess
 import tarfile
 import time
+import urllib.error
 import urllib.request
 import uuid
 
@@ -22,6 +23,15 @@ def call(export, **arguments):
     request = urllib.request.Request(f"{URL}/_calls/{export}", json.dumps(arguments).encode(), headers)
     with opener.open(request, timeout=30) as response:
         return json.loads(response.read() or "null")
+
+
+def refusal(export, **arguments):
+    """Returns the body of the server's refusal, or "" if it accepts the call."""
+    try:
+        call(export, **arguments)
+    except urllib.error.HTTPError as error:
+        return error.read().decode()
+    return ""
 
 
 def restore(name):

@@ -1,0 +1,28 @@
+#!/usr/bin/env python3
+"""Starts the built server on data from before Everywhere was refused as a name.
+
+old_names.tar.gz is what that build saved. It has the common lists, a language called "Everywhere"
+and a group of devices called "everywhere". Its one fault was seen on Safari, iPhone, French.
+"""
+from server import call, refusal, restore, running
+
+
+def renaming(id, was, now):
+    return {"id": id, "change": {"was": was, "now": now}}
+
+
+restore("old_names.tar.gz")
+
+with running():
+    lists = call("lists/all")
+    ids = {it["name"]: it["id"] for it in lists["settings"] + lists["groups"]}
+    call("lists/set_retired", id=ids["Everywhere"], is_retired=True)
+    call("lists/rename", **renaming(ids["Everywhere"], "Everywhere", "EVERYWHERE"))
+    was = {"name": "everywhere", "setting_ids": [ids["iPad"], ids["Mac"]]}
+    now = {**was, "setting_ids": [ids["iPhone"], ids["Mac"]]}
+    assert call("groups/update", id=ids["everywhere"], change={"was": was, "now": now}) == now
+
+with running():
+    call("lists/rename", **renaming(ids["Everywhere"], "EVERYWHERE", "Esperanto"))
+    reason = refusal("lists/rename", **renaming(ids["Everywhere"], "Esperanto", "Everywhere"))
+    assert "Everywhere is the name of an explanation" in reason
