@@ -6,7 +6,9 @@ import ../share/explanations { Trial }
 import ../share/settings { Lists, Setup }
 import ./promises
 import ./roles { Role }
-import ./state { Fault, FaultNumber, Reopening, ReopeningKey, Reply, ReplyKey, Screenshot, State }
+import ./state {
+  Ask, AskKey, Fault, FaultNumber, Reopening, ReopeningKey, Reply, ReplyKey, Screenshot, State,
+}
 
 pub fn lists(db: State, _reader: User) -> Lists { db.lists() }
 
@@ -122,6 +124,26 @@ pub fn check_may_reply(db: State, user: User, number: FaultNumber, setup: Setup)
 }
 
 pub fn may_withdraw(user: User, reply: Reply) -> Bool { reply.author_id == user.id }
+
+pub fn check_may_ask(db: State, user: User, number: FaultNumber, colleague_id: Str, setup: Setup) {
+  saved = fault(db, user, number)
+  if not may_change(user, saved) {
+    fail calls.forbidden("Only its poster or a lead can ask someone to try a fault.")
+  }
+
+  if saved.closure is not none {
+    fail calls.invalid("This fault has been closed, so nobody can be asked to try it.")
+  }
+
+  if colleague_id == user.id { fail calls.invalid("You can't ask yourself.") }
+  if db.departures.has(colleague_id) { fail calls.invalid("They've left the team.") }
+  if not db.setups.has((colleague_id, setup)) { fail calls.invalid("They haven't got that setup.") }
+}
+
+// Gives all that this person has been asked, whether or not they've answered.
+pub fn own_asks(db: State, user: User) -> List<(AskKey, Ask)> {
+  db.asks.all().under(user.id).to_list()
+}
 
 // A lead corrects a tester's name, and an admin anyone's, including their own.
 pub fn may_correct_name(rank: Int, owners_rank: Int) -> Bool {

@@ -6,7 +6,7 @@ import ../share/explanations { on }
 import ../share/settings { Kind, Setup }
 import ./account { joined, mailed_code, signed_in }
 import ./main { play }
-import ./people { invited }
+import ./people { id_of, invited }
 import ./screenshots { attach }
 import ./setups
 import ./team { add_group, admin_with_lists, page_of, post, reply, reply_call, tester }
@@ -15,6 +15,7 @@ import ./replies
 import ./faults { Report, close_as_fixed }
 import ./reset
 import ./fault_page
+import ./asks
 
 // This fails if a user can see or change what's another's, or use what's only for staff. It finds
 // each export by itself, so whatever the team is meant to share is listed here.
@@ -49,6 +50,12 @@ test "only leads and admins can tell what a member's email address is" with scen
     bo.send(Server.setups.add(on("Safari Phone French")))
     number = post(bo, "Login loops")
     attach(bo, number)
+    ann_id = admin.send(Server.people.list()).first_where(it => it.name == "Ann")?.id
+      else panic("she's invited")
+    expect bo.send(Server.asks.add(number, ann_id, on("Safari Phone French"))) fails e
+      and e.kind is :invalid
+    admin.send(Server.setups.add(on("Safari Phone French")))
+    bo.send(Server.asks.add(number, id_of(admin, "admin"), on("Safari Phone French")))
     close_and_reopen(bo, number)
     expect bo.send(Server.lists.add_common()) fails e and e.kind is :forbidden
     expect add_group(bo, :browser, "Open", ["Chrome", "Firefox"]) fails e and e.kind is :forbidden
@@ -90,6 +97,7 @@ test "nor can a tester tell it from that member's faults, replies and setups" wi
     reply(ann, number, "Safari Phone French", true)
     attach(ann, number)
     close_as_fixed(ann, closed)
+    ann.send(Server.asks.add(number, id_of(admin, "bo"), on("Safari Phone English")))
 
     page = page_of(bo, number)
     editing = Edit.of(page.subject.report, Report { ..page.subject.report, title: "Hangs" })
@@ -143,13 +151,20 @@ const only_for_admins = """
 fn set_up_users(name: Str) -> Customer {
   (user, signed_out, admin) = (joined(name), joined("old-{name}"), signed_in("admin"))
   expect signed_out.post("/_calls/sign_out", "").status() == 204
-  ((clerk, _), (leaver, leaver_id)) =
+  ((clerk, clerk_id), (leaver, leaver_id)) =
     (invited("clerk-{name}", :lead), invited("left-{name}", :lead))
   setup = new_setup(admin, name)
   user.send(Server.setups.add(setup))
   subject = page_of(user, post(user, "A fault by {name}")).subject
   _ = user.send(Server.replies.add(Seen.of(subject), setup, true, "A note by {name}"))
   attach(user, subject.number)
+
+  // An ask needs explanations that disagree, so the lists need more than that one setup.
+  admin.send(Server.lists.add(:browser, "other browser of {name}"))
+  untried = post(user, "An untried fault by {name}")
+  clerk.send(Server.setups.add(setup))
+  user.send(Server.asks.add(untried, clerk_id, setup))
+  clerk.send(Server.asks.add(untried, id_of(admin, name), setup))
   closed = post(user, "A closed fault by {name}")
   close_and_reopen(user, closed)
   close_as_fixed(user, closed)

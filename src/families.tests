@@ -18,13 +18,13 @@ import ./team {
 with scenarios, test_tabs
 
 // Reads a setup such as "Safari, iPhone, French".
-fn on(reader: TestClient, names: Str) -> Setup {
+pub fn on(reader: TestClient, names: Str) -> Setup {
   all = reader.send(Server.lists.all())
   ids = names.split_text(", ").list().map(name => id_of(all, name))
   Setup { browser: ids[0], device: ids[1], language: ids[2] }
 }
 
-fn add_setup(owner: TestClient, names: Str) { owner.send(Server.setups.add(on(owner, names))) }
+pub fn add_setup(owner: TestClient, names: Str) { owner.send(Server.setups.add(on(owner, names))) }
 
 // Replies to fault 1, and adds the setup first if they haven't got it.
 fn reply(author: TestClient, names: Str, is_seen: Bool) {
@@ -33,10 +33,10 @@ fn reply(author: TestClient, names: Str, is_seen: Bool) {
   _ = author.send(Server.replies.add(Seen.of(page_of(author, 1).subject), setup, is_seen, ""))
 }
 
-fn sees(author: TestClient, names: Str) { reply(author, names, true) }
-fn misses(author: TestClient, names: Str) { reply(author, names, false) }
+pub fn sees(author: TestClient, names: Str) { reply(author, names, true) }
+pub fn misses(author: TestClient, names: Str) { reply(author, names, false) }
 
-fn left(reader: TestClient) -> List<Text> {
+pub fn left(reader: TestClient) -> List<Text> {
   page = page_of(reader, 1)
   page.remaining.map(it => it.describe(page.lists))
 }

@@ -4,6 +4,7 @@ import server/http
 import server/verbs { Verbs }
 import ./account
 import ./account_mail
+import ./asks
 import ./board
 import ./fault_page
 import ./faults
@@ -27,6 +28,7 @@ pub fn config() -> http.Config {
 // A file's add_routes serves its queries and mutations.
 pub fn add(edit router: backend.Router) {
   account.add_routes(edit router)
+  asks.add_routes(edit router)
   board.add_routes(edit router)
   fault_page.add_routes(edit router)
   faults.add_routes(edit router)

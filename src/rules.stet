@@ -288,3 +288,23 @@ pub fn replies_are_never_edited(before: State, after: State) -> Bool {
 pub fn replies_are_withdrawn_by_authors(before: State, after: State, tx: Tx) -> Bool {
   after.replies.all_old_rows(before.replies, reply => reply.author_id == tx.user_id)
 }
+
+// ## Asks
+
+pub fn asks_are_by_posters_or_leads(before: State, after: State, tx: Tx) -> Bool {
+  after.asks.all_changes(before.asks, ((_, _, number), _, new_row) => {
+    ask = new_row else return true
+    ask.asker_id == tx.user_id and (is_lead(tx) or is_own_fault(after, number, tx))
+  })
+}
+
+pub fn asks_are_of_colleagues(before: State, after: State) -> Bool {
+  after.asks.all_changes(before.asks, ((colleague_id, _, _), _, new_row) => {
+    ask = new_row else return true
+    colleague_id != ask.asker_id and not after.departures.has(colleague_id)
+  })
+}
+
+pub fn asks_are_never_altered(before: State, after: State) -> Bool {
+  after.asks.all_changes(before.asks, (_, old_row, new_row) => old_row is none or new_row is none)
+}

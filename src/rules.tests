@@ -6,8 +6,8 @@ import server/members
 import server/saved_state
 import ../share/settings { Kind, Setup }
 import ./state {
-  Closure, Fault, Reopening, Reply, SavedGroup, SavedSetting, Screenshot, SettingName, UserName,
-  database,
+  Ask, Closure, Fault, Reopening, Reply, SavedGroup, SavedSetting, Screenshot, SettingName,
+  UserName, database,
 }
 
 const safari = 1
@@ -82,7 +82,10 @@ fn fault_by(author_id: Str) -> Fault {
 
 // Returns the name of the rule that this person would break by making this edit to the sample.
 fn broken_by(user_id: Str, role: Role = :tester, make_edit: fn(edit State)) -> Text? {
-  before = sample_state()
+  broken_from(sample_state(), user_id, role, make_edit)
+}
+
+fn broken_from(before: State, user_id: Str, role: Role, make_edit: fn(edit State)) -> Text? {
   var after = copy before, tx = saved_state.fake_tx(user_id, Moment.epoch(), role.rank())
   make_edit(edit after)
   saved_state.run_rules(before, after, edit tx)
@@ -443,4 +446,42 @@ test "only its author can withdraw a reply" {
     each(Role.tester, Role.admin),
     db => db.replies.remove((1, "first")),
   ) == "only its author can withdraw a reply"
+}
+
+// Bo has asked Ann to try fault 3. Di has the same setup, and has left.
+fn sample_with_an_ask() -> State {
+  var sample = sample_state()
+  sample.asks.insert(("ann", anns_setup, 3), Ask { id: "first", asker_id: "bo" })
+  sample.setups.insert(("di", anns_setup), Moment.epoch())
+  sample.departures.insert("di", Moment.epoch())
+  sample
+}
+
+fn broken_by_asking(
+  user_id: Str,
+  role: Role,
+  asker_id: Str,
+  colleague_id: Str,
+  number: Int,
+) -> Text? {
+  broken_from(sample_with_an_ask(), user_id, role, db => {
+    db.asks.put((colleague_id, anns_setup, number), Ask { id: "new", asker_id })
+  })
+}
+
+test "only a fault's poster or a lead asks, in their own name" {
+  rule = "only a fault's poster or a lead asks, in their own name"
+  expect broken_by_asking("bo", :tester, "bo", "ann", 1) is none
+  expect broken_by_asking("lee", each(Role.lead, Role.admin), "lee", "ann", 1) is none
+  expect broken_by_asking("cy", :tester, each("cy", "bo"), "ann", 1) == rule
+  expect broken_by_asking("lee", :admin, "bo", "ann", 1) == rule
+}
+
+test "only a colleague who hasn't left is asked" {
+  expect broken_by_asking("ann", :lead, "ann", each("ann", "di"), 1)
+    == "only a colleague who hasn't left is asked"
+}
+
+test "an ask is never altered" {
+  expect broken_by_asking("lee", :admin, "lee", "ann", 3) == "an ask is never altered"
 }

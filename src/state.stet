@@ -130,6 +130,12 @@ pub ReplyIndexes is store.Indexes<ReplyKey, Reply> {
   }
 }
 
+// The id of the person who's asked, one of their setups, and the fault to try on it.
+pub type AskKey = (Text, Setup, FaultNumber)
+
+// This stays once it's answered, since the reply may be withdrawn. Its id sorts after earlier ones.
+pub data Ask { id: Text, asker_id: Text }
+
 // The whole team may read all of these rows, so none of them is private.
 pub type State {
   // By user id. Show these to others, and not email addresses.
@@ -150,6 +156,7 @@ pub type State {
   pub reopenings: store.Table<ReopeningKey, Reopening> = store.Table(),
   pub screenshots: store.Table<Text, Screenshot, store.InMemory, ScreenshotIndexes> = store.Table(),
   pub replies: store.Table<ReplyKey, Reply, store.InMemory, ReplyIndexes> = store.Table(),
+  pub asks: store.Table<AskKey, Ask> = store.Table(),
 }
 
 pub State is store.Tables
@@ -217,6 +224,7 @@ pub State is saved_state.Stored {
       reopenings: _,
       screenshots: _,
       replies: _,
+      asks: _,
     } = after
 
     tx.guard_rule("only a lead can set someone else's name", rules.names_are_own(before, after, tx))
@@ -318,6 +326,19 @@ pub State is saved_state.Stored {
     by_authors = rules.replies_are_withdrawn_by_authors(before, after, tx)
     kept_by_authors = tx.keeps_rule("only its author can withdraw a reply", by_authors)
     proved require kept_by_authors
+
+    own_asks = rules.asks_are_by_posters_or_leads(before, after, tx)
+    kept_own_asks =
+      tx.keeps_rule("only a fault's poster or a lead asks, in their own name", own_asks)
+    proved require kept_own_asks
+
+    of_colleagues = rules.asks_are_of_colleagues(before, after)
+    kept_of_colleagues = tx.keeps_rule("only a colleague who hasn't left is asked", of_colleagues)
+    proved require kept_of_colleagues
+
+    unaltered = rules.asks_are_never_altered(before, after)
+    kept_unaltered = tx.keeps_rule("an ask is never altered", unaltered)
+    proved require kept_unaltered
   }
 
   // These also hold of the rows that a release starts with.

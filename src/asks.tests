@@ -1,0 +1,152 @@
+// Asking a colleague to try a fault, starting from the common lists.
+import calls { ExportCall, Seen }
+import tasks
+import server/scenarios { TestClient, checkpoint, kill, start, wait }
+import ./account { signed_in }
+import ./families { add_setup, left, misses, on, sees }
+import ./faults { Report, close_as_fixed }
+import ./main { play }
+import ./people { id_of, invited }
+import ./replies
+import ./suggestions
+import ./team { Delay, hold_back, page_of }
+import ./lists
+
+with scenarios
+
+const ipad = "Chrome, iPad, French"
+const firefox = "Firefox, Mac, Arabic"
+const safari = "Safari, Mac, English"
+const anns_ask = "Ann: #1 on Firefox, Mac, Arabic"
+
+data Team { lee: TestClient, ann: TestClient, bo: TestClient, cy: TestClient }
+
+// Ann has posted #1 and seen it, which leaves 10 explanations.
+fn new_team() -> Team {
+  (lee, ann, bo, cy) = (invited("Lee", :lead).0, invited("Ann").0, invited("Bo").0, invited("Cy").0)
+  lee.send(Server.lists.add_common())
+  for names in [ipad, firefox] { add_setup(bo, names) }
+  add_setup(cy, safari)
+  add_setup(ann, "Safari, iPhone, French")
+  post_seen(ann, "Login loops", "Safari, iPhone, French")
+  Team { lee, ann, bo, cy }
+}
+
+fn post_seen(poster: TestClient, title: faults.Title, names: Str) {
+  _ = poster.send(Server.faults.post(on(poster, names), Report { title, steps: "Sign in." }))
+}
+
+fn Team.asking(self, colleague: Str, names: Str, number: Int = 1) -> ExportCall<()> {
+  Server.asks.add(number, id_of(@lee, colleague), on(@lee, names))
+}
+
+// Ann has also asked Bo to try Firefox, Mac, Arabic.
+fn team_with_an_ask() -> Team {
+  team = new_team()
+  team.ann.send(team.asking("bo", firefox))
+  team
+}
+
+fn asks_of(reader: TestClient) -> List<Text> {
+  all = reader.send(Server.lists.all())
+  reader.send(Server.asks.mine())
+    .map(it => "{it.asker}: #{it.number} on {all.describe(it.setup.ids())}")
+}
+
+fn withdraw_last(author: TestClient) {
+  last = page_of(author, 1).replies.last()?.id else panic("there's a reply")
+  author.send(Server.replies.withdraw(1, last))
+}
+
+test "an ask reaches just that colleague, sends no mail, and survives a restart" {
+  play(() => {
+    team = new_team()
+    (suggested, since) = (team.bo.send(Server.suggestions.mine()), checkpoint())
+    team.ann.send(team.asking("bo", firefox))
+    wait(1h)
+    expect since.outgoing_calls("").is_empty()
+    for _ in 0..2 {
+      expect asks_of(team.bo) == [anns_ask] and asks_of(team.cy) == [] and asks_of(team.ann) == []
+      expect team.bo.send(Server.suggestions.mine()) == suggested and left(team.ann).size == 10
+      kill()
+      start([])
+    }
+  })
+}
+
+test "asking again changes nothing, and the oldest ask is first" {
+  play(() => {
+    team = team_with_an_ask()
+    team.lee.send(team.asking("bo", firefox))
+    expect asks_of(team.bo) == [anns_ask]
+    team.lee.send(team.asking("bo", ipad))
+    team.ann.send(team.asking("bo", firefox))
+    expect asks_of(team.bo) == [anns_ask, "Lee: #1 on Chrome, iPad, French"]
+  })
+}
+
+test "two people who ask at once make one ask" (delays: List<Delay>) {
+  play(() => {
+    team = team_with_an_ask()
+    asking = team.asking("cy", safari)
+    _ = simulate(only: [], () => tasks.map([0, 1], caller => {
+      hold_back(delays, caller)
+      if caller == 0 { team.ann.send(asking) } else { team.lee.send(asking) }
+    }))
+
+    expect asks_of(team.cy) is [only] and ["Ann: #1 on {safari}", "Lee: #1 on {safari}"].has(only)
+  })
+}
+
+test "an ask that isn't allowed is refused with the reason" {
+  play(() => {
+    team = team_with_an_ask()
+    expect team.cy.send(team.asking("bo", ipad)) fails e
+      and (e.kind, e.message)
+        == (:forbidden, "Only its poster or a lead can ask someone to try a fault.")
+    expect team.ann.send(team.asking("bo", safari)) fails e
+      and e.message == "They haven't got that setup."
+    expect team.ann.send(Server.asks.add(1, "nobody", on(team.ann, safari))) fails e
+      and e.message == "They haven't got that setup."
+    expect team.lee.send(team.asking("bo", ipad, number: 2)) fails e and e.kind is :not_found
+    add_setup(team.lee, safari)
+    expect team.lee.send(team.asking("lee", safari)) fails e
+      and e.message == "You can't ask yourself."
+    team.lee.send(Server.people.set_disabled(id_of(team.lee, "cy"), true))
+    expect team.ann.send(team.asking("cy", safari)) fails e
+      and e.message == "They've left the team."
+    expect asks_of(team.bo) == [anns_ask] and asks_of(team.lee) == []
+    close_as_fixed(team.ann, 1)
+    expect team.ann.send(team.asking("bo", firefox)) fails e
+      and e.message == "This fault has been closed, so nobody can be asked to try it."
+  })
+}
+
+test "nobody is asked by a colleague to try a setup on which all the explanations agree" {
+  play(() => {
+    team = team_with_an_ask()
+    team.lee.send(team.asking("bo", ipad))
+    both = asks_of(team.bo)
+
+    // Either answer settles that setup, and so does any other that rules out Everywhere.
+    (names, is_seen) = each((firefox, true), (firefox, false), ("Edge, Mac, Spanish", false))
+    if is_seen { sees(team.cy, names) } else { misses(team.cy, names) }
+    expect asks_of(team.bo) == if is_seen { both[..0] } else { both[1..] }
+    add_setup(team.ann, firefox)
+    expect team.lee.send(team.asking("ann", firefox)) fails e
+      and e.message == "Trying that setup wouldn't tell the remaining explanations apart."
+    withdraw_last(team.cy)
+    expect asks_of(team.bo) == both and asks_of(team.ann) == []
+  })
+}
+
+test "an ask stays when its asker is renamed or leaves, and while its colleague is disabled" {
+  play(() => {
+    team = team_with_an_ask()
+    (ann_id, bo_id) = (id_of(team.lee, "ann"), id_of(team.lee, "bo"))
+    _ = team.lee.send(Server.people.correct_name(ann_id, calls.Edit.of("Ann", "Anne")))
+    for id in [ann_id, bo_id] { team.lee.send(Server.people.set_disabled(id, true)) }
+    team.lee.send(Server.people.set_disabled(bo_id, false))
+    expect asks_of(signed_in("bo")) == ["Anne: #1 on {firefox}"]
+  })
+}
