@@ -145,6 +145,8 @@ pub fn own_asks(db: State, user: User) -> List<(AskKey, Ask)> {
   db.asks.all().under(user.id).to_list()
 }
 
+pub fn may_decline(user: User, key: AskKey) -> Bool { key.0 == user.id }
+
 // A lead corrects a tester's name, and an admin anyone's, including their own.
 pub fn may_correct_name(rank: Int, owners_rank: Int) -> Bool {
   rank >= Role.admin.rank() or (rank >= Role.lead.rank() and owners_rank < Role.lead.rank())

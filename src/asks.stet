@@ -29,6 +29,17 @@ export mutation add(
   }
 }
 
+// It's no mistake to decline an ask that has already gone, as from a second tab. This goes by its
+// id, so that such a tab can't end a newer ask for the same setup, which it hasn't shown.
+export mutation decline(user: User, edit db: State, id: Text) {
+  (key, _) = db.asks.find(it => it.id, id) else return
+  if not access.may_decline(user, key) {
+    fail calls.forbidden("Only the person who was asked can decline.")
+  }
+
+  db.asks.remove(key)
+}
+
 pub data ShownAsk { key id: Text, asker: Text, number: Int, title: Text, setup: Setup }
 
 // Gives the oldest first. An ask only shows while its setup divides the remaining explanations,

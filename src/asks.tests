@@ -11,6 +11,7 @@ import ./replies
 import ./suggestions
 import ./team { Delay, hold_back, page_of }
 import ./lists
+import ./setups
 
 with scenarios
 
@@ -148,5 +149,85 @@ test "an ask stays when its asker is renamed or leaves, and while its colleague 
     for id in [ann_id, bo_id] { team.lee.send(Server.people.set_disabled(id, true)) }
     team.lee.send(Server.people.set_disabled(bo_id, false))
     expect asks_of(signed_in("bo")) == ["Anne: #1 on {firefox}"]
+  })
+}
+
+// ## Ending an ask
+
+fn declining_first(colleague: TestClient) -> ExportCall<()> {
+  Server.asks.decline(colleague.send(Server.asks.mine())[0].id)
+}
+
+fn close_and_reopen(poster: TestClient) {
+  close_as_fixed(poster, 1)
+  poster.send(Server.faults.reopen(Seen.of(page_of(poster, 1).version)))
+}
+
+fn remove_and_add(owner: TestClient, names: Str) {
+  owner.send(Server.setups.remove(on(owner, names)))
+  add_setup(owner, names)
+}
+
+test "only the person who was asked can decline" {
+  play(() => {
+    team = team_with_an_ask()
+    declining = declining_first(team.bo)
+    for other in [team.ann, team.lee, team.cy, signed_in("admin")] {
+      expect other.send(declining) fails e
+        and (e.kind, e.message) == (:forbidden, "Only the person who was asked can decline.")
+    }
+
+    expect asks_of(team.bo) == [anns_ask]
+    team.bo.send(declining)
+    expect asks_of(team.bo) == []
+  })
+}
+
+test "declining an ask that has gone doesn't end a newer one" {
+  play(() => {
+    team = team_with_an_ask()
+    declining = declining_first(team.bo)
+    team.bo.send(declining)
+    team.lee.send(team.asking("bo", firefox))
+    team.bo.send(declining)
+    expect asks_of(team.bo) == ["Lee: #1 on {firefox}"]
+  })
+}
+
+test "closing the fault or removing the setup ends an ask for good, even one that's answered" {
+  is_answered = each(false, true)
+  play(() => {
+    team = team_with_an_ask()
+    if is_answered { misses(team.bo, firefox) }
+    close_and_reopen(team.ann)
+    if is_answered { withdraw_last(team.bo) }
+    expect asks_of(team.bo) == []
+
+    team.ann.send(team.asking("bo", firefox))
+    expect asks_of(team.bo) == [anns_ask]
+    if is_answered { misses(team.bo, firefox) }
+    remove_and_add(team.bo, firefox)
+    if is_answered { withdraw_last(team.bo) }
+    expect asks_of(team.bo) == []
+  })
+}
+
+test "that leaves the asks about other faults, other setups and other people" {
+  play(() => {
+    team = team_with_an_ask()
+    post_seen(team.ann, "Logout hangs", "Safari, iPhone, French")
+    add_setup(team.cy, firefox)
+    for (colleague, names) in [("bo", firefox), ("bo", ipad), ("cy", firefox)] {
+      team.ann.send(team.asking(colleague, names, number: 2))
+    }
+
+    // A closing that's stopped ends nothing.
+    stopped = Server.faults.close(Seen.of(page_of(team.ann, 1).version), [], :not_reproduced, "")
+    expect team.ann.send(stopped) is :stopped(_) and asks_of(team.bo).size == 3
+    close_and_reopen(team.ann)
+    expect asks_of(team.bo) == ["Ann: #2 on {firefox}", "Ann: #2 on {ipad}"]
+    remove_and_add(team.bo, firefox)
+    expect asks_of(team.bo) == ["Ann: #2 on {ipad}"]
+      and asks_of(team.cy) == ["Ann: #2 on {firefox}"]
   })
 }

@@ -151,6 +151,7 @@ export mutation close(
 
   closure = Closure { closer_id: user.id, closed_at: tx.now, outcome, note }
   revise(edit db, number, Fault { ..saved, closure })
+  for key in db.asks.all_with_key(it => it.fault, number).keys() { db.asks.remove(key) }
   :closed
 }
 

@@ -308,3 +308,32 @@ pub fn asks_are_of_colleagues(before: State, after: State) -> Bool {
 pub fn asks_are_never_altered(before: State, after: State) -> Bool {
   after.asks.all_changes(before.asks, (_, old_row, new_row) => old_row is none or new_row is none)
 }
+
+// Nobody else ends an ask, except by closing its fault.
+pub fn asks_are_declined_by_those_asked(before: State, after: State, tx: Tx) -> Bool {
+  after.asks.all_changes(before.asks, ((colleague_id, _, number), _, new_row) => {
+    new_row is not none or colleague_id == tx.user_id or not is_open(after, number)
+  })
+}
+
+pub fn asks_are_about_open_faults(before: State, after: State) -> Bool {
+  after.asks.all_changes(before.asks, ((_, _, number), _, new_row) => {
+    new_row is none or is_open(after, number)
+  })
+    and after.faults.all_changes(before.faults, (number, _, _) => {
+      is_open(after, number) or after.asks.count_by(it => it.fault, number) == 0
+    })
+}
+
+fn is_open(after: State, number: FaultNumber) -> Bool {
+  after.faults.get(number) is some(fault) and fault.closure is none
+}
+
+pub fn asks_are_for_owned_setups(before: State, after: State) -> Bool {
+  after.asks.all_changes(before.asks, ((colleague_id, setup, _), _, new_row) => {
+    new_row is none or after.setups.has((colleague_id, setup))
+  })
+    and after.setups.all_changes(before.setups, (key, _, added) => {
+      added is not none or after.asks.count_under(key) == 0
+    })
+}

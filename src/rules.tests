@@ -485,3 +485,33 @@ test "only a colleague who hasn't left is asked" {
 test "an ask is never altered" {
   expect broken_by_asking("lee", :admin, "lee", "ann", 3) == "an ask is never altered"
 }
+
+test "only the person who was asked can decline" {
+  (user_id, role) = (each("ann", "bo", "lee", ""), each(Role.tester, Role.admin))
+  broken =
+    broken_from(sample_with_an_ask(), user_id, role, db => db.asks.remove(("ann", anns_setup, 3)))
+  expect broken
+    == if user_id == "ann" { none } else { some("only the person who was asked can decline") }
+}
+
+test "only an open fault has asks" {
+  expect broken_by_asking("lee", :lead, "lee", "ann", each(4, 99)) == "only an open fault has asks"
+  ends_ask = each(false, true)
+  broken = broken_from(sample_with_an_ask(), "bo", :tester, db => {
+    db.faults.put(3, Fault { ..fault_by("bo"), closure: bos_closure })
+    if ends_ask { db.asks.remove(("ann", anns_setup, 3)) }
+  })
+
+  expect broken == if ends_ask { none } else { some("only an open fault has asks") }
+}
+
+test "an ask is for a setup that they have" {
+  expect broken_by_asking("bo", :tester, "bo", "cy", 1) == "an ask is for a setup that they have"
+  ends_ask = each(false, true)
+  broken = broken_from(sample_with_an_ask(), "ann", :tester, db => {
+    db.setups.remove(("ann", anns_setup))
+    if ends_ask { db.asks.remove(("ann", anns_setup, 3)) }
+  })
+
+  expect broken == if ends_ask { none } else { some("an ask is for a setup that they have") }
+}

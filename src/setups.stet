@@ -31,12 +31,13 @@ export mutation add(user: User, edit db: State, edit tx: Tx, setup: Setup) {
   db.setups.insert((user.id, setup), tx.now)
 }
 
-// The replies that were made on it stay, since they still say what happened there.
+// The replies that were made on it stay, since they still say what happened there. Its asks end.
 // allow(mass-assignment): it only names the row to remove.
 export mutation remove(user: User, edit db: State, setup: Setup) {
   claim succeeds and not promises.has_setup(db, user.id, setup)
   claim db.setups.differs_only_at((old db).setups, (user.id, setup))
-  claim identical(db, State { ..old db, setups: db.setups })
+  claim identical(db, State { ..old db, setups: db.setups, asks: db.asks })
 
   db.setups.remove((user.id, setup))
+  _ = db.asks.remove_range(:under((user.id, setup)))
 }

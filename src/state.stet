@@ -136,6 +136,15 @@ pub type AskKey = (Text, Setup, FaultNumber)
 // This stays once it's answered, since the reply may be withdrawn. Its id sorts after earlier ones.
 pub data Ask { id: Text, asker_id: Text }
 
+pub data AskIndexes { id: store.Index<Text>, fault: store.Index<FaultNumber> }
+
+pub AskIndexes is store.Indexes<AskKey, Ask> {
+  fn add_keys(edit self, key: AskKey, ask: Ask) {
+    @id.add_unique(ask.id)
+    @fault.add(key.2)
+  }
+}
+
 // The whole team may read all of these rows, so none of them is private.
 pub type State {
   // By user id. Show these to others, and not email addresses.
@@ -156,7 +165,7 @@ pub type State {
   pub reopenings: store.Table<ReopeningKey, Reopening> = store.Table(),
   pub screenshots: store.Table<Text, Screenshot, store.InMemory, ScreenshotIndexes> = store.Table(),
   pub replies: store.Table<ReplyKey, Reply, store.InMemory, ReplyIndexes> = store.Table(),
-  pub asks: store.Table<AskKey, Ask> = store.Table(),
+  pub asks: store.Table<AskKey, Ask, store.InMemory, AskIndexes> = store.Table(),
 }
 
 pub State is store.Tables
@@ -339,6 +348,10 @@ pub State is saved_state.Stored {
     unaltered = rules.asks_are_never_altered(before, after)
     kept_unaltered = tx.keeps_rule("an ask is never altered", unaltered)
     proved require kept_unaltered
+
+    by_the_asked = rules.asks_are_declined_by_those_asked(before, after, tx)
+    kept_by_the_asked = tx.keeps_rule("only the person who was asked can decline", by_the_asked)
+    proved require kept_by_the_asked
   }
 
   // These also hold of the rows that a release starts with.
@@ -354,5 +367,13 @@ pub State is saved_state.Stored {
     sound = rules.groups_stay_sound(before, after)
     kept_sound = checks.keeps_rule("each group is a different part of a list", sound)
     proved require kept_sound
+
+    while_open = rules.asks_are_about_open_faults(before, after)
+    kept_while_open = checks.keeps_rule("only an open fault has asks", while_open)
+    proved require kept_while_open
+
+    while_owned = rules.asks_are_for_owned_setups(before, after)
+    kept_while_owned = checks.keeps_rule("an ask is for a setup that they have", while_owned)
+    proved require kept_while_owned
   }
 }
