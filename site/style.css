@@ -67,16 +67,18 @@ h1 { overflow-wrap: anywhere }
 /* Asking */
 .request { display: flex; flex-wrap: wrap; align-items: center; gap: 1rem 1.5rem }
 .request-fault { display: grid; flex: 1 1 18rem; gap: .25rem; min-width: 0; overflow-wrap: anywhere }
-.request .request-fault .row { margin-top: .375rem }
+:is(.request, .ask) .request-fault .row { margin-top: .375rem }
 .request h2 { text-wrap: wrap }
-.posted a { font-weight: 500; overflow-wrap: anywhere }
-:is(.request, .posted) a { color: inherit; text-decoration: none }
-:is(.request, .posted) a:hover { text-decoration: underline }
+:is(.posted, .ask) a { font-weight: 500; overflow-wrap: anywhere }
+:is(.request, .posted, .ask) a { color: inherit; text-decoration: none }
+:is(.request, .posted, .ask) a:hover { text-decoration: underline }
 .request .split-bar { flex: 0 1 12rem }
 .trials { padding: 0; list-style: none }
 .trials:empty { display: none }
 .trials > li { display: grid; gap: .5rem; padding-block: .75rem; border-top: 1px solid var(--border) }
 .trials > li:last-child { padding-bottom: 0 }
+.asks { border-top: 4px solid var(--primary) }
+.trials > .ask { display: flex; flex-wrap: wrap; align-items: center; gap: .75rem 1.5rem }
 .trial-action { display: flex; align-items: center; justify-content: space-between; gap: 1rem }
 .trial-action .split-bar { flex: 1 }
 .trial-action .link { font-size: .875rem }

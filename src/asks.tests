@@ -1,7 +1,8 @@
 // Asking a colleague to try a fault, starting from the common lists.
 import calls { ExportCall, Seen }
 import tasks
-import server/scenarios { TestClient, checkpoint, kill, start, wait }
+import test_tabs { BrowserTab, css }
+import server/scenarios { TestClient, becomes_true, checkpoint, kill, start, wait }
 import ./account { signed_in }
 import ./families { add_setup, left, misses, on, sees }
 import ./faults { Report, close_as_fixed }
@@ -229,5 +230,83 @@ test "that leaves the asks about other faults, other setups and other people" {
     remove_and_add(team.bo, firefox)
     expect asks_of(team.bo) == ["Ann: #2 on {ipad}"]
       and asks_of(team.cy) == ["Ann: #2 on {firefox}"]
+  })
+}
+
+// ## The "For you" page
+
+const anns_row = "#1 Login loops Asked by Ann On your Firefox Mac Arabic Try it Decline"
+
+fn asks_in(tab: BrowserTab) -> List<Text> { tab.texts(css(".asks li")) }
+fn has_box(tab: BrowserTab) -> Bool { tab.count(css(".asks")) > 0 }
+
+fn suggestions_in(tab: BrowserTab) -> List<Text> {
+  tab.texts(css(".request h2, .request .chips, .request .split-words"))
+}
+
+const bos_suggestion: List<Text> = [
+  "#1 Login loops",
+  "Chrome iPad French",
+  "4 left if seen 6 if not",
+]
+
+test "asks arrive in a box of their own, oldest first, and the suggestion stays" with test_tabs {
+  play(() => {
+    team = new_team()
+    tab = team.bo.open_tab("/")
+    expect not has_box(tab) and suggestions_in(tab) == bos_suggestion
+    team.ann.send(team.asking("bo", firefox))
+    expect becomes_true(15s, () => asks_in(tab) == [anns_row])
+    team.lee.send(team.asking("bo", ipad))
+    kill()
+    start([])
+    tab.reload()
+    expect asks_in(tab)
+      == [anns_row, "#1 Login loops Asked by Lee On your Chrome iPad French Try it Decline"]
+    expect suggestions_in(tab) == bos_suggestion and not has_box(team.cy.open_tab("/"))
+  })
+}
+
+test "an ask waits for a reply on its own setup, and a withdrawal puts it back" with test_tabs {
+  play(() => {
+    team = team_with_an_ask()
+    sees(team.bo, ipad)
+    tab = team.bo.open_tab("/")
+    expect left(team.bo).size == 4 and asks_in(tab) == [anns_row]
+    tab.click("Try #1 on {firefox}")
+    expect tab.texts(css(".reply-dialog .chips")) == ["Firefox Mac Arabic"]
+    tab.click("I don't see the fault")
+    expect left(team.bo).size == 3 and not has_box(tab)
+    withdraw_last(team.bo)
+    expect becomes_true(15s, () => asks_in(tab) == [anns_row])
+  })
+}
+
+test "Decline takes the box away, and leaves the suggestion" with test_tabs {
+  play(() => {
+    team = team_with_an_ask()
+    tab = team.bo.open_tab("/")
+    tab.click("Decline #1 on {firefox}")
+    expect not has_box(tab) and suggestions_in(tab) == bos_suggestion
+    team.lee.send(team.asking("bo", firefox))
+    expect becomes_true(15s, () => asks_in(tab) == [anns_row.replace("Ann", "Lee")])
+  })
+}
+
+test "an ask reaches someone whose 20 suggestions leave its fault out" with test_tabs {
+  play(() => {
+    team = new_team()
+    add_setup(team.lee, "Safari, Mac, French")
+    for _ in 0..20 { post_seen(team.lee, "Logout hangs", "Safari, Mac, French") }
+    suggested = List.filled_by(20, i => i + 2).flat_map(number => [
+      "#{number} Logout hangs",
+      "Safari Mac English",
+      "4 left if seen 3 if not",
+    ])
+    expect suggestions_in(team.cy.open_tab("/")) == suggested
+    team.ann.send(team.asking("cy", safari))
+    tab = team.cy.open_tab("/")
+    expect asks_in(tab) == ["#1 Login loops Asked by Ann On your Safari Mac English Try it Decline"]
+    expect suggestions_in(tab) == suggested
   })
 }

@@ -1,8 +1,11 @@
-// Each tester's own page, which suggests the faults that their setups would say most about.
+// Each tester's own page, which suggests the faults that their setups would say most about,
+// and has what their colleagues have asked of them.
 import widgets/relative_time { RelativeTime }
 import ../../share/settings { Lists, Setup }
+import ../../src/asks
 import ../../src/board { BoardRow }
 import ../../src/suggestions { Request, Requests }
+import ./ask_box { AskBox }
 import ./chips { Chips }
 import ./layout { Shell }
 import ./progress { ProgressBadge, WhatIsLeft }
@@ -12,6 +15,7 @@ import ./split_bar { SplitBar }
 
 view HomeScreen() at "/" in Shell {
   live asked = await Server.suggestions.mine()
+  live waiting = await Server.asks.mine()
   live posted = await Server.board.mine()
   var trying: (Int, Setup)? = none
 
@@ -25,6 +29,13 @@ view HomeScreen() at "/" in Shell {
   </header>
   <div class="with-aside">
     <div class="stack">
+      if not @waiting.is_empty() {
+        <AskBox
+          waiting={@waiting}
+          lists={@asked.lists}
+          on.accept={@trying = (value.number, value.setup)}
+        />
+      }
       if @asked.requests.is_empty() { <NothingToTry asked={@asked}/> }
       for request in @asked.requests {
         <RequestCard
