@@ -83,6 +83,7 @@ h1 { overflow-wrap: anywhere }
 .trial-action .split-bar { flex: 1 }
 .trial-action .link { font-size: .875rem }
 .owners { font-weight: 500; overflow-wrap: anywhere }
+.owner small { overflow-wrap: anywhere; text-align: end }
 .split-parts { display: flex; gap: 3px; height: .375rem; margin-bottom: .25rem; opacity: .7 }
 .split-parts > span { min-width: 3px; border-radius: .25rem; background: var(--answer) }
 .split-words { display: flex; justify-content: space-between; gap: .75rem; font-size: .8125rem }

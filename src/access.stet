@@ -145,6 +145,12 @@ pub fn own_asks(db: State, user: User) -> List<(AskKey, Ask)> {
   db.asks.all().under(user.id).to_list()
 }
 
+pub fn may_ask(user: User, saved: Fault, colleague_id: Str) -> Bool {
+  may_change(user, saved) and colleague_id != user.id
+}
+
+pub fn ask(db: State, _reader: User, key: AskKey) -> Ask? { db.asks.get(key) }
+
 pub fn may_decline(user: User, key: AskKey) -> Bool { key.0 == user.id }
 
 // A lead corrects a tester's name, and an admin anyone's, including their own.

@@ -310,3 +310,75 @@ test "an ask reaches someone whose 20 suggestions leave its fault out" with test
     expect suggestions_in(tab) == suggested
   })
 }
+
+// ## A fault's page
+
+fn helpers_in(tab: BrowserTab) -> List<Text> {
+  tab.texts(css(".next-trials li")).map(it => it.cut_text(" left if seen").0)
+}
+
+test "its poster and leads can ask each colleague, and everyone sees who has" with test_tabs {
+  play(() => {
+    team = new_team()
+    add_setup(team.lee, firefox)
+    expect helpers_in(team.cy.open_tab("/faults/1"))
+      == ["Bo Chrome iPad French 4", "Cy Safari Mac English 2", "Bo, Lee Firefox Mac Arabic 1"]
+    tab = team.ann.open_tab("/faults/1")
+    expect helpers_in(tab)[2] == "Bo Ask Lee Ask Firefox Mac Arabic 1"
+    tab.click("Ask Bo to try {firefox}")
+    expect asks_of(team.bo) == [anns_ask] and asks_of(team.lee) == []
+    expect helpers_in(tab) == [
+      "Bo Ask Chrome iPad French 4",
+      "Cy Ask Safari Mac English 2",
+      "Bo Asked by Ann Lee Ask Firefox Mac Arabic 1",
+    ]
+
+    kill()
+    start([])
+    asked = "Bo Asked by Ann Lee Firefox Mac Arabic 1"
+    expect helpers_in(team.cy.open_tab("/faults/1"))
+      == ["Bo Chrome iPad French 4", "Cy Safari Mac English 2", asked]
+    expect helpers_in(team.lee.open_tab("/faults/1"))
+      == ["Bo Ask Chrome iPad French 4", "Cy Ask Safari Mac English 2", asked]
+    expect helpers_in(signed_in("admin").open_tab("/faults/1"))
+      == helpers_in(team.ann.open_tab("/faults/1"))
+  })
+}
+
+test "the button comes back when they decline, and is only gone for that fault" with test_tabs {
+  play(() => {
+    team = team_with_an_ask()
+    post_seen(team.ann, "Logout hangs", "Safari, iPhone, French")
+    button = "Ask Bo to try {firefox}"
+    tab = team.ann.open_tab("/faults/1")
+    expect not tab.is_visible(button) and team.ann.open_tab("/faults/2").is_visible(button)
+    team.bo.send(declining_first(team.bo))
+    expect becomes_true(15s, () => tab.is_visible(button))
+    team.lee.open_tab("/faults/1").click(button)
+    expect becomes_true(15s, () => tab.is_visible("Asked by Lee"))
+  })
+}
+
+test "an ask waits even if its setup drops out of the fault's four" {
+  play(() => {
+    team = team_with_an_ask()
+    for names in ["Safari, iPad, English", "Edge, iPhone, French"] { add_setup(team.cy, names) }
+    listed = page_of(team.ann, 1).next_trials.map(it => it.split.setup)
+    expect listed.size == 4 and not listed.has(on(team.ann, firefox))
+    expect asks_of(team.bo) == [anns_ask]
+  })
+}
+
+test "a page that hasn't caught up says why an ask is refused" with test_tabs {
+  play(() => {
+    team = new_team()
+    tab = team.ann.open_tab("/faults/1")
+    tab.set_network(:late_request(5s))
+    tab.click("Ask Bo to try {firefox}")
+    team.bo.send(Server.setups.remove(on(team.bo, firefox)))
+    expect becomes_true(30s, () => tab.screen().contains("They haven't got that setup."))
+    wait(10s)  // for the request that was held up
+    add_setup(team.bo, firefox)
+    expect asks_of(team.bo) == []
+  })
+}

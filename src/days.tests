@@ -166,7 +166,8 @@ fn check_who_is_asked(page: FaultPage, model: Model, person: Person, number: Int
 
   for next in page.next_trials {
     expect counts(next.split) == parts(left, next.split.setup)
-    expect next.owners == model.owners(next.split.setup).map(it => model.name_of(it)).sorted()
+    expect next.owners.map(it => it.name)
+      == model.owners(next.split.setup).map(it => model.name_of(it)).sorted()
   }
 
   // The spec doesn't say which of two equally telling setups is listed.

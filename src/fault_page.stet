@@ -121,7 +121,11 @@ export query show(user: User, db: State, number: Int) -> FaultPage {
     remaining,
     replies: shown_replies(db, user, number, fault, inquiry.lists, inquiry.candidates),
     own_setups: if is_open { own_setups(db, user, number, inquiry.lists, remaining) } else { [] },
-    next_trials: if is_open { next_trials.best(db, user, inquiry.lists, remaining) } else { [] },
+    next_trials: if is_open {
+      next_trials.best(db, user, number, fault, inquiry.lists, remaining)
+    } else {
+      []
+    },
   }
 }
 

@@ -6,13 +6,16 @@ import ../share/splits { Split }
 import ./access
 import ./account
 import ./promises
-import ./state { State }
+import ./state { Fault, FaultNumber, State }
 
 const most_shown = 4
 const most_guides = 7  // Everywhere, and six more
 
+// Someone who has a setup. Once they've been asked to try it, nobody is offered to ask them again.
+pub data Owner { key id: Text, name: Text, asked_by: Text?, may_ask: Bool }
+
 // `owners` is empty for a setup that nobody has yet.
-pub data NextTrial { split: Split, owners: List<Text> }
+pub data NextTrial { split: Split, owners: List<Owner> }
 
 // Each setup is listed once, with its true counts and its owners. Any that the team has and that
 // would help is listed, unless four are that would help at least as much. One that nobody has is
@@ -26,8 +29,7 @@ pub spec fn are_most_telling(
   listed.size <= 4
     and listed.all_distinct(it => it.split.setup)
     and (every it in listed {
-      splits.is_split_of(lists, left, it.split)
-        and promises.are_owners(db, it.split.setup, it.owners)
+      splits.is_split_of(lists, left, it.split) and are_owners(db, it.split.setup, it.owners)
     })
     and (every i in 1..listed.size {
       splits.least_ruled_out(lists, left, listed[i - 1].split.setup)
@@ -45,9 +47,28 @@ pub spec fn are_most_telling(
     }
 }
 
+// These are everyone who can try the setup, and nobody else, each with their own name.
+spec fn are_owners(db: State, setup: Setup, owners: [Owner]) -> Bool {
+  (every it in owners {
+    promises.can_try(db, it.id, setup) and it.name == promises.name_of(db, it.id)
+  })
+    and every id: Text {
+      if promises.can_try(db, id, setup) {
+        any it in owners { it.id == id }
+      }
+    }
+}
+
 // Gives the team's most telling setups first. If none of theirs would help, this looks for one that
 // somebody could add.
-pub fn best(db: State, user: User, lists: Lists, left: [Explanation]) -> List<NextTrial> {
+pub fn best(
+  db: State,
+  user: User,
+  number: FaultNumber,
+  fault: Fault,
+  lists: Lists,
+  left: [Explanation],
+) -> List<NextTrial> {
   claim every next in result { splits.divides(lists, left, next.split.setup) }
   claim are_most_telling(db, lists, left, result)
 
@@ -56,7 +77,7 @@ pub fn best(db: State, user: User, lists: Lists, left: [Explanation]) -> List<Ne
   for setup, owner_ids in team {
     invariant every it in found {
       splits.is_split_of(lists, left, it.split)
-        and promises.are_owners(db, it.split.setup, it.owners)
+        and are_owners(db, it.split.setup, it.owners)
         and not it.owners.is_empty()
         and not _rest.has(it.split.setup)
     }
@@ -69,7 +90,7 @@ pub fn best(db: State, user: User, lists: Lists, left: [Explanation]) -> List<Ne
     }
 
     split = splits.split(lists, left, setup) else continue
-    found.push(NextTrial { split, owners: names_of(db, owner_ids) })
+    found.push(NextTrial { split, owners: owners_of(db, user, number, fault, setup, owner_ids) })
   }
 
   if found.is_empty() {
@@ -82,13 +103,28 @@ pub fn best(db: State, user: User, lists: Lists, left: [Explanation]) -> List<Ne
   found
 }
 
-fn names_of(db: State, ids: [Text]) -> List<Text> {
+fn owners_of(
+  db: State,
+  user: User,
+  number: FaultNumber,
+  fault: Fault,
+  setup: Setup,
+  ids: [Text],
+) -> List<Owner> {
   claim result.size == ids.size
-  claim every name: Text {
-    result.has(name) == any id in ids { promises.name_of(db, id) == name }
+  claim every it in result { ids.has(it.id) and it.name == promises.name_of(db, it.id) }
+  claim every id in ids {
+    any it in result { it.id == id }
   }
 
-  ids.map(id => account.name_of(db, id)).sorted()
+  owners = ids.map(id => {
+    asked_by =
+      access.ask(db, user, (id, setup, number)).map(ask => account.name_of(db, ask.asker_id))
+    may_ask = asked_by is none and access.may_ask(user, fault, id)
+    Owner { id, name: account.name_of(db, id), asked_by, may_ask }
+  })
+
+  owners.sorted_by(it => it.name)
 }
 
 // The lists can make thousands of setups, but a few explanations can't tell most of them apart. So

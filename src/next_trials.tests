@@ -106,11 +106,13 @@ test "someone who has left isn't named" with scenarios {
     (admin, (bo, bo_id)) = (admin_with_lists(), invited("bo"))
     number = post(admin, "Login loops")
     bo.send(Server.setups.add(on("Safari Phone French")))
-    expect page_of(admin, number).next_trials.map(it => it.owners) == [["bo"]]
+    expect page_of(admin, number).next_trials.map(it => it.owners.map(owner => owner.name))
+      == [["bo"]]
     admin.send(Server.people.set_disabled(bo_id, true))
     expect page_of(admin, number).next_trials.all(it => it.owners.is_empty())
     admin.send(Server.people.set_disabled(bo_id, false))
-    expect page_of(admin, number).next_trials.map(it => it.owners) == [["bo"]]
+    expect page_of(admin, number).next_trials.map(it => it.owners.map(owner => owner.name))
+      == [["bo"]]
   })
 }
 

@@ -278,11 +278,3 @@ pub spec fn team_has(db: State, setup: Setup) -> Bool {
 }
 
 pub spec fn name_of(db: State, user_id: Text) -> Text { db.names.row(user_id) else "" }
-
-// These are the names of everyone who can try the setup, and of nobody else.
-pub spec fn are_owners(db: State, setup: Setup, names: [Text]) -> Bool {
-  every name: Text {
-    names.has(name)
-      == any user_id: Text { can_try(db, user_id, setup) and name_of(db, user_id) == name }
-  }
-}

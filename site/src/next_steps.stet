@@ -1,7 +1,8 @@
 // The parts of a fault's page that say what's worth trying, for the reader and for the team.
 import ../../share/settings { Lists, Setup }
+import ../../src/asks
 import ../../src/fault_page { FaultPage, OwnSetup }
-import ../../src/next_trials { NextTrial }
+import ../../src/next_trials { NextTrial, Owner }
 import ../../src/setups
 import ./chips { Chips }
 import ./split_bar { SplitBar }
@@ -55,21 +56,23 @@ pub view WhoCanHelp(page: FaultPage) {
     }
     <ul class="trials next-trials">
       for trial in page.next_trials key trial.split.setup {
-        <NextTrialRow lists={page.lists} trial={trial}/>
+        <NextTrialRow number={page.subject.number} lists={page.lists} trial={trial}/>
       }
     </ul>
   </section>
 }
 
-view NextTrialRow(lists: Lists, trial: NextTrial) {
+view NextTrialRow(number: Int, lists: Lists, trial: NextTrial) {
   <li>
-    <p class="owners">
-      if trial.owners.is_empty() {
-        "Nobody has a setup that would help. This one would:"
-      } else {
-        {trial.owners.join(", ")}
+    if trial.owners.is_empty() {
+      <p class="owners">"Nobody has a setup that would help. This one would:"</p>
+    } else if trial.owners.any(it => it.may_ask or it.asked_by is not none) {
+      for owner in trial.owners {
+        <OwnerLine number={number} lists={lists} setup={trial.split.setup} owner={owner}/>
       }
-    </p>
+    } else {
+      <p class="owners">{trial.owners.map(it => it.name).join(", ")}</p>
+    }
     <Chips lists={lists} ids={trial.split.setup.ids()}/>
     <SplitBar split={trial.split}/>
     if trial.owners.is_empty() {
@@ -78,4 +81,21 @@ view NextTrialRow(lists: Lists, trial: NextTrial) {
       </button>
     }
   </li>
+}
+
+view OwnerLine(number: Int, lists: Lists, setup: Setup, owner: Owner) {
+  <div class="trial-action owner">
+    <p class="owners">{owner.name}</p>
+    if owner.asked_by is some(asker) {
+      <small class="muted">"Asked by {asker}"</small>
+    } else if owner.may_ask {
+      <button
+        class="small"
+        aria-label="Ask {owner.name} to try {lists.describe(setup.ids())}"
+        on.click={await Server.asks.add(number, owner.id, setup)}
+      >
+        "Ask"
+      </button>
+    }
+  </div>
 }
