@@ -6,6 +6,7 @@ import server/scenarios { TestClient, kill, start }
 import ../share/settings { Kind, Setup }
 import ../share/splits { Split }
 import ./account { signed_in }
+import ./asks
 import ./board { BoardRow, Progress }
 import ./fault_page { FaultPage, ShownClosure }
 import ./faults { Outcome, Report, Subject, Version }
@@ -13,7 +14,7 @@ import ./groups { GroupDetails }
 import ./lists
 import ./main { play }
 import ./model {
-  Cause, Model, Person, Said, Step, Verdict, first_steps, has, least, names, parts, shows,
+  Cause, Errand, Model, Person, Said, Step, Verdict, first_steps, has, least, names, parts, shows,
 }
 import ./people { id_of, invited }
 import ./replies
@@ -81,6 +82,13 @@ fn Team.send(self, client: TestClient, step: Step) fails CallError {
       client.send(Server.people.set_disabled(@ids[Int(other)], is_disabled))
     :correct_name(other, was, now) =>
       _ = client.send(Server.people.correct_name(@ids[Int(other)], Edit.of(was, now)))
+    :ask(Errand { colleague, number, setup }) =>
+      client.send(Server.asks.add(number, @ids[Int(colleague)], setup))
+    :decline(Errand { colleague, number, setup }) => {
+      waiting = @clients[Int(colleague)].send(Server.asks.mine())
+      id = waiting.first_where(it => (it.number, it.setup) == (number, setup))?.id else "gone"
+      client.send(Server.asks.decline(id))
+    }
   }
 }
 
@@ -105,6 +113,7 @@ pub fn Team.check_screens(self, model: Model, person: Person) {
 
   check_board(reader, model, person)
   check_requests(reader, model, person)
+  check_asks(reader, model, person)
   expect reader.send(Server.setups.mine()) == model.setups_of(person)
   expect reader.send(Server.lists.all()).groups == model.groups
   expect reader.send(Server.lists.coverage()).map(it => (it.setting, it.people, it.is_used))
@@ -166,8 +175,12 @@ fn check_who_is_asked(page: FaultPage, model: Model, person: Person, number: Int
 
   for next in page.next_trials {
     expect counts(next.split) == parts(left, next.split.setup)
-    expect next.owners.map(it => it.name)
-      == model.owners(next.split.setup).map(it => model.name_of(it)).sorted()
+    owners = model.owners(next.split.setup).sorted_by(it => model.name_of(it))
+    expect next.owners.map(it => (it.name, it.asked_by, it.may_ask)) == owners.map(colleague => {
+      errand = Errand { colleague, number, setup: next.split.setup }
+      asker = model.asker_of(errand).map(it => model.name_of(it))
+      (model.name_of(colleague), asker, asker is none and model.allows(person, :ask(errand)))
+    })
   }
 
   // The spec doesn't say which of two equally telling setups is listed.
@@ -230,6 +243,13 @@ fn check_requests(reader: TestClient, model: Model, person: Person) {
   }
 }
 
+fn check_asks(reader: TestClient, model: Model, person: Person) {
+  expect reader.send(Server.asks.mine()).map(it => (it.asker, it.number, it.setup))
+    == model.asks
+      .filter(((_, it)) => it.colleague == person and model.is_waiting(it))
+      .map(((asker, it)) => (model.name_of(asker), it.number, it.setup))
+}
+
 // ## Choosing the steps
 
 fn pick<T: Copy>(edit rng: random.Rng, choices: [T]) -> T? {
@@ -257,10 +277,10 @@ fn propose(edit rng: random.Rng, model: Model) -> (Person, Step)? {
   person = if rng.below(8) == 0 { try pick(edit rng, Person.all) } else { anyone }
   lead = if rng.below(8) == 0 { person } else { Person.admin }
   own = pick(edit rng, model.setups_of(anyone))
-  name = try pick<Text>(edit rng, ["Edge", "EDGE", "Opera", "Tablet", "Safari"])
+  name = try pick<Text>(edit rng, ["Edge", "EDGE", "Opera", "Tablet", "Safari", "everywhere"])
   setting = try pick(edit rng, model.settings)
   number = 1 + rng.below(max(model.faults.size, 1))
-  match rng.below(42) {
+  match rng.below(51) {
     0 => (lead, :add_setting(try pick(edit rng, Kind.all), name))
     1 => (lead, :rename(setting, name))
     2 | 3 => (lead, :set_retired(setting.id, not setting.is_retired))
@@ -305,6 +325,16 @@ fn propose(edit rng: random.Rng, model: Model) -> (Person, Step)? {
       (lead, :change_group(group, group_name, any_members(edit rng, model, group.kind)))
     }
     30 if rng.below(2) == 0 => (lead, :delete_group(try pick(edit rng, model.groups)))
+    31..=37 => {
+      asker = if rng.below(2) == 0 { lead } else { (try model.faults.get(number - 1)).poster }
+      (asker, :ask(Errand { colleague: person, number, setup: try own }))
+    }
+    38 | 39 => {
+      // An ask's id is read from its colleague's page, so they have to be able to sign in.
+      (_, errand) =
+        try pick(edit rng, model.asks.filter(it => not model.disabled.has(it.1.colleague)))
+      (if rng.below(3) == 0 { person } else { errand.colleague }, :decline(errand))
+    }
     else => {
       // A reply agrees with some cause that's left, but one in eight is mistaken. Near the end it's
       // one in three, so that more faults are left with nothing that fits.
@@ -322,7 +352,7 @@ fn propose(edit rng: random.Rng, model: Model) -> (Person, Step)? {
 // Gives each step with whether it should be accepted, and the model after it.
 fn plan_day(seed: u64) -> List<(Person, Step, Bool, Model)> {
   var rng = random.new(seed), model = Model {}, day = List<(Person, Step, Bool, Model)>()
-  for _ in 0..150 {
+  for _ in 0..180 {
     (person, step) = propose(edit rng, model) else continue
     is_accepted = model.take_step(person, step)
     day.push((person, step, is_accepted, model))
@@ -356,11 +386,21 @@ test "whatever anyone does, every screen agrees with the model" (seed: u64) with
 test "a few days have every kind of step, accepted and refused, and every kind of progress" {
   steps = List.filled_by(24, seed => plan_day(u64(seed))).flat_map(day => day)
   outcomes = Set.of(steps.map(((_, step, is_accepted, _)) => (step.name, is_accepted)))
-  expect outcomes.size == 2 * 17
+  expect outcomes.size == 2 * 19
   reached = steps.flat_map(
     ((_, _, _, model)) => List.filled_by(model.faults.size, i => progress_of(model, i + 1))
   )
   expect Progress.all.all(it => reached.has(it))
+
+  // Some ask is hidden though its colleague hasn't replied, and some withdrawal brings one back.
+  expect steps.any(((_, _, _, model)) => model.asks.any(((_, it)) => {
+    not model.is_waiting(it) and model.replies_to(it.number).all(said => said.setup != it.setup)
+  }))
+
+  waiting = steps.map(((_, _, _, model)) => model.asks.count(it => model.is_waiting(it.1)))
+  expect List
+    .filled_by(steps.size - 1, i => steps[i + 1].1 is :withdraw(_) and waiting[i + 1] > waiting[i])
+    .has(true)
 
   // Some fault that has been seen still has an explanation of two groups.
   expect steps.any(((_, _, _, model)) => model.log.any(said => {

@@ -26,6 +26,8 @@ pub type Step =
   | reopen(number: Int, revision: Int)
   | set_disabled(Person, Bool)
   | correct_name(person: Person, was: UserName, now: UserName)
+  | ask(Errand)
+  | decline(Errand)
 
 pub const first_steps: Steps = "Sign in."
 
@@ -38,6 +40,9 @@ pub data Said {
   followed: Steps = first_steps,
   is_marked: Bool = false,  // as having come before the last edit
 }
+
+// What someone is asked to do.
+pub data Errand { colleague: Person, number: Int, setup: Setup }
 
 pub data Verdict { outcome: Outcome, note: Text = "" }
 
@@ -62,6 +67,7 @@ pub data Model {
   setups: List<(Person, Setup)> = [],
   faults: List<Posted> = [],  // Fault 1 is first.
   log: List<Said> = [],
+  asks: List<(Person, Errand)> = [],  // Each has its asker, and the oldest is first.
   disabled: List<Person> = [],
   people: List<UserName> = ["Admin", "ann", "bo"],  // Their names, in the order of `Person`.
 }
@@ -102,7 +108,10 @@ fn Model.apply(edit self, person: Person, step: Step) {
     }
     :delete_group(group) => @groups.retain(it => it.id != group.id)
     :add_setup(setup) => @setups.push((person, setup))
-    :remove_setup(setup) => @setups.retain(it => it != (person, setup))
+    :remove_setup(setup) => {
+      @setups.retain(it => it != (person, setup))
+      @asks.retain(((_, it)) => (it.colleague, it.setup) != (person, setup))
+    }
     :post(seen_on) => {
       @faults.push(Posted { poster: person })
       if seen_on is some(setup) {
@@ -118,13 +127,18 @@ fn Model.apply(edit self, person: Person, step: Step) {
         if it.number == number { it.is_marked = true }
       }
     }
-    :close(number, _, verdict) => @faults[number - 1].add_entry(person, verdict)
+    :close(number, _, verdict) => {
+      @faults[number - 1].add_entry(person, verdict)
+      @asks.retain(((_, it)) => it.number != number)
+    }
     :reopen(number, _) => @faults[number - 1].add_entry(person, none)
     :set_disabled(other, is_disabled) => {
       @disabled.retain(it => it != other)
       if is_disabled { @disabled.push(other) }
     }
     :correct_name(other, _, name) => @people[Int(other)] = name
+    :ask(errand) => if @asker_of(errand) is none { @asks.push((person, errand)) }
+    :decline(errand) => if @is_waiting(errand) { @asks.retain(it => it.1 != errand) }
   }
 }
 
@@ -134,7 +148,7 @@ fn Posted.add_entry(edit self, person: Person, verdict: Verdict?) {
   @record.push((person, verdict))
 }
 
-fn Model.allows(self, person: Person, step: Step) -> Bool {
+pub fn Model.allows(self, person: Person, step: Step) -> Bool {
   is_lead = person == :admin
   match step {
     :add_setting(kind, name) => is_lead and not @has_name(kind, name, except: 0)
@@ -169,6 +183,13 @@ fn Model.allows(self, person: Person, step: Step) -> Bool {
     :set_disabled(other, _) => is_lead and other != person
     :correct_name(other, _, name) => is_lead
       and Person.all.all(it => it == other or @name_of(it).lower_ascii() != name.lower_ascii())
+    :ask(Errand { colleague, number, setup }) => @faults.get(number - 1) is some(fault)
+      and (is_lead or fault.poster == person)
+      and not fault.is_closed
+      and colleague != person
+      and @owners(setup).has(colleague)
+      and least(@causes_left(number), setup) > 0
+    :decline(errand) => errand.colleague == person or not @is_waiting(errand)
   }
 }
 
@@ -187,10 +208,11 @@ pub fn Said.is_same_attempt(self, other: Said) -> Bool {
 
 fn Model.setting(self, id: Int) -> Setting? { @settings.first_where(it => it.id == id) }
 
+// Everywhere is taken on every list, and the sample has nothing that's already called that.
 fn Model.has_name(self, kind: Kind, name: Str, except: Int) -> Bool {
   named =
     @settings.map(it => (it.id, it.kind, it.name)) + @groups.map(it => (it.id, it.kind, it.name))
-  named.any(it => it.0 != except and it.1 == kind and it.2.lower_ascii() == name.lower_ascii())
+  name.lower_ascii() == "everywhere" or named.any(it => it.0 != except and it.1 == kind and it.2.lower_ascii() == name.lower_ascii())
 }
 
 fn tidied(ids: [Int]) -> List<Int> { Set.of(ids).map(id => id).sorted() }
@@ -288,4 +310,16 @@ pub fn Model.requests(self, person: Person) -> List<(Int, Int)> {
   found.sorted_by(
     ((number, best)) => (-1_000_000_000 * best / @causes_left(number).size, -best, number)
   )
+}
+
+// ## Asks
+
+pub fn Model.asker_of(self, errand: Errand) -> Person? { @asks.first_where(it => it.1 == errand)?.0 }
+
+// Whether it's on their page, which is the only place where it can be declined.
+pub fn Model.is_waiting(self, errand: Errand) -> Bool {
+  Errand { colleague, number, setup } = errand
+  @asker_of(errand) is not none
+    and not @replies_to(number).any(it => it.author == colleague and it.setup == setup)
+    and least(@causes_left(number), setup) > 0
 }

@@ -7,11 +7,22 @@ import ../share/explanations { on, sample_lists, setting_id }
 import ../share/settings { Group }
 import ./days { Team, new_team }
 import ./main { play }
-import ./model { Model, Person, Said, Step, Verdict, names }
+import ./model { Errand, Model, Person, Said, Step, Verdict, names }
 import ./team { page_of }
 
 // These are few, so that they often collide.
-type TesterMove = see | miss | withdraw | add_setup | remove_setup | post | close | reopen | look
+type TesterMove =
+  | see
+  | miss
+  | withdraw
+  | add_setup
+  | remove_setup
+  | post
+  | close
+  | reopen
+  | ask_bo
+  | decline
+  | look
 
 type LeadMove =
   | close
@@ -22,12 +33,17 @@ type LeadMove =
   | disable_bo
   | add_group
   | delete_group
+  | ask_bo
   | look
 
 type TesterMoves = List<TesterMove> where 4 <= it.size <= 8
 type LeadMoves = List<LeadMove> where it.size <= 8
 
 const fixed = Verdict { outcome: :fixed }
+
+fn bos_errand() -> Errand {
+  Errand { colleague: :bo, number: 1, setup: on("Firefox Phone French") }
+}
 
 // Gives none for a look at the fault's page.
 fn TesterMove.step(self, author: Person) -> Step? {
@@ -41,6 +57,8 @@ fn TesterMove.step(self, author: Person) -> Step? {
     :post => Step.post(setup)
     :close => Step.close(1, 1, fixed)
     :reopen => Step.reopen(1, 2)
+    :ask_bo => Step.ask(bos_errand())
+    :decline => Step.decline(Errand { ..bos_errand(), colleague: author })
     :look => none
   }
 }
@@ -63,6 +81,7 @@ fn LeadMove.step(self) -> Step? {
     :disable_bo => Step.set_disabled(:bo, true)
     :add_group => Step.add_group(group.kind, group.name, group.setting_ids)
     :delete_group => Step.delete_group(group)
+    :ask_bo => Step.ask(bos_errand())
     :look => none
   }
 }
@@ -74,16 +93,23 @@ fn run_up() -> List<(Person, Step)> {
     (:ann, :post(none)),
     (:ann, :add_setup(setup)),
     (:bo, :add_setup(setup)),
+    (:ann, :ask(bos_errand())),
     (:ann, :reply(Said { author: :ann, number: 1, setup, is_seen: true })),
     (:ann, :close(1, 1, fixed)),
   ]
 }
 
-type HeadStart = Int where 0 <= it <= 4
+type HeadStart = Int where 0 <= it <= 5
 
 type Answer =
   | accepted(Bool)
-  | shown(answers: List<Bool>, remaining: List<Text>, is_closed: Bool, entries: Int)
+  | shown(
+    answers: List<Bool>,
+    remaining: List<Text>,
+    is_closed: Bool,
+    entries: Int,
+    askers: List<Text>,
+  )
 
 fn ask(team: Team, person: Person, step: Step?) -> Answer {
   if step is some(change) { return :accepted(team.accepts(person, change)) }
@@ -93,6 +119,7 @@ fn ask(team: Team, person: Person, step: Step?) -> Answer {
     page.remaining.map(it => it.describe(page.lists)).sorted(),
     page.closure is not none,
     2 * page.reopenings.size + Int(page.closure is not none),
+    page.next_trials.flat_map(it => it.owners).filter_map(it => it.asked_by),
   )
 }
 
@@ -103,6 +130,9 @@ fn expected(edit model: Model, person: Person, step: Step?) -> Answer {
     names(model.causes_left(1)),
     model.faults[0].is_closed,
     model.faults[0].record.size,
+    model.asks
+      .filter(it => model.is_waiting(it.1) and not model.disabled.has(it.1.colleague))
+      .map(it => model.name_of(it.0)),
   )
 }
 
