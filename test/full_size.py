@@ -6,7 +6,7 @@ or 4,921 once the lists have all their groups.
 """
 import time
 
-from server import call, running
+from server import ADMIN, call, invited, running
 
 
 def timed(export, **arguments):
@@ -80,6 +80,36 @@ def count_fitting(page):
     return sum(not any(all(it[kind] in ids for kind, ids in cause) for it in setups) for cause in causes)
 
 
+def check_many_asks():
+    """Bo is asked to try every fault on each of his 8 setups."""
+    bo_id, bo = invited("bo")
+    setups = [{"browser": 30 - i, "device": 60 - i, "language": 90 - i} for i in range(8)]
+    call("account/sign_in", **bo)
+    for setup in setups:
+        call("setups/add", setup=setup)
+    assert timed("asks/mine") == []
+    suggested = call("suggestions/mine")
+
+    call("account/sign_in", **ADMIN)
+    asked = [(number, setup) for number in range(1000, 0, -1) for setup in setups]
+    for number, setup in asked:
+        send = timed if (number, setup) == asked[-1] else call
+        send("asks/add", number=number, colleague_id=bo_id, setup=setup)
+    trials = timed("fault_page/show", number=2)["next_trials"]
+    assert [owner["asked_by"] for it in trials for owner in it["owners"]] == ["Admin"] * 4
+    timed("faults/close", seen={"number": 1000, "revision": 1}, known_reply_ids=[], outcome="fixed", note="")
+    call("faults/reopen", seen={"number": 1000, "revision": 2})
+
+    call("account/sign_in", **bo)
+    waiting = timed("asks/mine")
+    assert [(it["number"], it["setup"]) for it in waiting] == asked[8:]
+    assert timed("suggestions/mine") == suggested
+    timed("asks/decline", id=waiting[1]["id"])
+    timed("setups/remove", setup=setups[0])
+    assert len(call("asks/mine")) == 999 * 7 - 1
+    call("account/sign_in", **ADMIN)
+
+
 def check_long_record():
     """Fault 1 is closed and reopened 500 times, each time with the longest note."""
     known = [reply["id"] for reply in call("fault_page/show", number=1)["replies"]]
@@ -107,5 +137,6 @@ with running():
     fill()
     check()
     check_full_groups()
+    check_many_asks()
     check_long_record()
     check_large_team()

@@ -4,6 +4,7 @@ import http.cookiejar
 import json
 import os
 import pathlib
+import re
 import subprocess
 import tarfile
 import time
@@ -32,6 +33,19 @@ def refusal(export, **arguments):
     except urllib.error.HTTPError as error:
         return error.read().decode()
     return ""
+
+
+def invited(name):
+    """Adds the first tester, and returns their id and what they sign in with."""
+    login = {"email": f"{name}@example.com", "password": ADMIN["password"]}
+    call("people/invite", name=name, email=login["email"], role="tester")
+    for _ in range(300):
+        if codes := re.findall(r"/reset#(\w+)", pathlib.Path("log").read_text()):
+            call("reset/set_password", code=codes[-1], password=login["password"])
+            call("account/sign_in", **ADMIN)
+            return next(it["id"] for it in call("people/list") if it["name"] == name), login
+        time.sleep(0.1)
+    raise SystemExit("the invitation wasn't mailed")
 
 
 def restore(name):
