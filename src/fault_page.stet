@@ -91,6 +91,12 @@ export query show(user: User, db: State, number: Int) -> FaultPage {
     }
   }
 
+  claim if succeeds {
+    every next in result.next_trials {
+      next_trials.has_true_asks(db, user, number, next.split.setup, next.owners)
+    }
+  }
+
   claim if succeeds { is_true_log(db, user.id, number, result.replies) }
 
   // The map fills each square that no reply is said to have ruled out, so none can be missed.

@@ -6,7 +6,7 @@ import ./access
 import ./account
 import ./promises
 import ./replies
-import ./state { Closure, Fault, FaultNumber, Note, Reopening, Reply, State }
+import ./state { AskKey, Closure, Fault, FaultNumber, Note, Reopening, Reply, State }
 
 pub type Title = state.Title
 pub type Steps = state.Steps
@@ -139,6 +139,13 @@ export mutation close(
     }
   }
 
+  // That ends the fault's asks, and no other.
+  claim if succeeds and result is :closed {
+    every key: AskKey {
+      db.asks.row(key) == if key.2 == about { none } else { (old db).asks.row(key) }
+    }
+  }
+
   claim promises.keeps_findings(old db, db)
 
   number = seen.value.number
@@ -151,8 +158,25 @@ export mutation close(
 
   closure = Closure { closer_id: user.id, closed_at: tx.now, outcome, note }
   revise(edit db, number, Fault { ..saved, closure })
-  for key in db.asks.all_with_key(it => it.fault, number).keys() { db.asks.remove(key) }
+  end_asks(edit db, number)
   :closed
+}
+
+fn end_asks(edit db: State, number: FaultNumber) {
+  claim promises.only_asks_differ(old db, db) and db.asks.count_by(it => it.fault, number) == 0
+  claim every key: AskKey {
+    db.asks.row(key) == if key.2 == number { none } else { (old db).asks.row(key) }
+  }
+
+  keys = db.asks.all_with_key(it => it.fault, number).keys()
+  for done, ended in keys {
+    invariant promises.only_asks_differ(old db, db)
+    invariant every key: AskKey {
+      db.asks.row(key) == if keys[..done].has(key) { none } else { (old db).asks.row(key) }
+    }
+
+    db.asks.remove(ended)
+  }
 }
 
 fn new_sightings(db: State, user: User, number: FaultNumber, known_ids: [Text]) -> List<Sighting> {

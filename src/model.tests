@@ -212,7 +212,8 @@ fn Model.setting(self, id: Int) -> Setting? { @settings.first_where(it => it.id 
 fn Model.has_name(self, kind: Kind, name: Str, except: Int) -> Bool {
   named =
     @settings.map(it => (it.id, it.kind, it.name)) + @groups.map(it => (it.id, it.kind, it.name))
-  name.lower_ascii() == "everywhere" or named.any(it => it.0 != except and it.1 == kind and it.2.lower_ascii() == name.lower_ascii())
+  name.lower_ascii() == "everywhere"
+    or named.any(it => it.0 != except and it.1 == kind and it.2.lower_ascii() == name.lower_ascii())
 }
 
 fn tidied(ids: [Int]) -> List<Int> { Set.of(ids).map(id => id).sorted() }
@@ -314,7 +315,9 @@ pub fn Model.requests(self, person: Person) -> List<(Int, Int)> {
 
 // ## Asks
 
-pub fn Model.asker_of(self, errand: Errand) -> Person? { @asks.first_where(it => it.1 == errand)?.0 }
+pub fn Model.asker_of(self, errand: Errand) -> Person? {
+  @asks.first_where(it => it.1 == errand)?.0
+}
 
 // Whether it's on their page, which is the only place where it can be declined.
 pub fn Model.is_waiting(self, errand: Errand) -> Bool {

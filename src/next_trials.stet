@@ -59,6 +59,26 @@ spec fn are_owners(db: State, setup: Setup, owners: [Owner]) -> Bool {
     }
 }
 
+// Each owner has the name of whoever has asked them. If nobody has, the fault's poster and leads
+// are offered to ask anyone but themselves.
+pub spec fn has_true_asks(
+  db: State,
+  user: User,
+  number: FaultNumber,
+  setup: Setup,
+  owners: [Owner],
+) -> Bool {
+  every it in owners {
+    if db.asks.row((it.id, setup, number)) is some(ask) {
+      it.asked_by == promises.name_of(db, ask.asker_id) and not it.may_ask
+    } else {
+      it.asked_by is none
+        and it.may_ask
+          == (it.id != user.id and promises.is_poster_or_lead(db, user.id, user.role, number))
+    }
+  }
+}
+
 // Gives the team's most telling setups first. If none of theirs would help, this looks for one that
 // somebody could add.
 pub fn best(
@@ -69,8 +89,12 @@ pub fn best(
   lists: Lists,
   left: [Explanation],
 ) -> List<NextTrial> {
+  proved require db.faults.row(number) == fault
   claim every next in result { splits.divides(lists, left, next.split.setup) }
   claim are_most_telling(db, lists, left, result)
+  claim every next in result {
+    has_true_asks(db, user, number, next.split.setup, next.owners)
+  }
 
   var found = List<NextTrial>()
   team = access.team_setups(db, user)
@@ -82,6 +106,7 @@ pub fn best(
         and not _rest.has(it.split.setup)
     }
 
+    invariant every it in found { has_true_asks(db, user, number, it.split.setup, it.owners) }
     invariant found.all_distinct(it => it.split.setup)
     invariant every done, _ in team {
       if not _rest.has(done) and splits.divides(lists, left, done) {
@@ -111,7 +136,8 @@ fn owners_of(
   setup: Setup,
   ids: [Text],
 ) -> List<Owner> {
-  claim result.size == ids.size
+  proved require db.faults.row(number) == fault
+  claim result.size == ids.size and has_true_asks(db, user, number, setup, result)
   claim every it in result { ids.has(it.id) and it.name == promises.name_of(db, it.id) }
   claim every id in ids {
     any it in result { it.id == id }

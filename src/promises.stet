@@ -3,7 +3,8 @@
 import ../share/explanations { Explanation, Part }
 import ../share/settings { GroupId, Kind, Lists, SettingId, Setup }
 import ../share/splits { Suggestion }
-import ./state { FaultNumber, Reply, ReplyKey, SavedGroup, State }
+import ./roles { Role }
+import ./state { AskKey, FaultNumber, Reply, ReplyKey, SavedGroup, State }
 
 // ## Lists
 
@@ -278,3 +279,19 @@ pub spec fn team_has(db: State, setup: Setup) -> Bool {
 }
 
 pub spec fn name_of(db: State, user_id: Text) -> Text { db.names.row(user_id) else "" }
+
+// ## Asks
+
+pub spec fn is_poster_or_lead(db: State, user_id: Text, rank: Int, number: FaultNumber) -> Bool {
+  db.faults.row(number)?.author_id == user_id or rank >= Role.lead.rank()
+}
+
+// The ask is saved, and the remaining explanations disagree about its setup.
+pub spec fn is_waiting(db: State, key: AskKey) -> Bool {
+  db.asks.row(key) is not none and is_disputed(db, key.2, key.1)
+}
+
+// Explanations and suggestions are worked out from the other tables, which are as they were.
+pub spec fn only_asks_differ(before: State, after: State) -> Bool {
+  identical(after, State { ..before, asks: after.asks })
+}

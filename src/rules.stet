@@ -321,12 +321,13 @@ pub fn asks_are_about_open_faults(before: State, after: State) -> Bool {
     new_row is none or is_open(after, number)
   })
     and after.faults.all_changes(before.faults, (number, _, _) => {
-      is_open(after, number) or after.asks.count_by(it => it.fault, number) == 0
+      is_closing = is_open(before, number) and not is_open(after, number)
+      not is_closing or after.asks.count_by(it => it.fault, number) == 0
     })
 }
 
-fn is_open(after: State, number: FaultNumber) -> Bool {
-  after.faults.get(number) is some(fault) and fault.closure is none
+fn is_open(db: State, number: FaultNumber) -> Bool {
+  db.faults.get(number) is some(fault) and fault.closure is none
 }
 
 pub fn asks_are_for_owned_setups(before: State, after: State) -> Bool {

@@ -5,7 +5,7 @@ import ../share/settings { Setup }
 import ./access
 import ./promises
 import ./rules { max_setups }
-import ./state { State }
+import ./state { AskKey, State }
 
 export query mine(user: User, db: State) -> List<Setup> { access.own_setups(db, user) }
 
@@ -37,6 +37,10 @@ export mutation remove(user: User, edit db: State, setup: Setup) {
   claim succeeds and not promises.has_setup(db, user.id, setup)
   claim db.setups.differs_only_at((old db).setups, (user.id, setup))
   claim identical(db, State { ..old db, setups: db.setups, asks: db.asks })
+  claim every key: AskKey {
+    db.asks.row(key)
+      == if (key.0, key.1) == (user.id, setup) { none } else { (old db).asks.row(key) }
+  }
 
   db.setups.remove((user.id, setup))
   _ = db.asks.remove_range(:under((user.id, setup)))
