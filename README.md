@@ -1,6 +1,6 @@
 # Can You Reproduce This
 
-A bug board for a team of testers. Someone posts a fault, and colleagues reply that they do or don't see it on one of their setups: a browser, a device and a language. The app keeps every explanation that fits the replies, which is Everywhere, or one or two settings or groups of settings, as in "iOS + French". It shows the list shrinking, and asks each tester about the faults that their own setups would divide most evenly. NOTES.md has its rules, and the open questions.
+A bug board for a team of testers. Someone posts a fault, and colleagues reply that they do or don't see it on one of their setups: a browser, a device and a language. The app keeps every explanation that fits the replies, which is Everywhere, or one or two settings or groups of settings, as in "iOS + French". It shows the list shrinking, and asks each tester about the faults that their own setups would divide most evenly. A fault's poster or a lead can also ask a colleague to try it. NOTES.md has its rules, and the open questions.
 
 ## Starting it
 
@@ -27,6 +27,8 @@ What's shown:
 - No setup is suggested, on a tester's page or a fault's, unless two of the remaining explanations disagree about it. The two counts beside it are those of the remaining explanations. A closed fault asks nobody.
 - A tester's page has every open fault that one of their own setups divides, or else the first 20, each with the best of their setups. The most even come first, and ties are broken as NOTES.md says.
 - A fault's page lists the team's most telling setups, up to four, with everyone who has one and isn't recorded as having left. It marks one of the reader's own setups as tried just when they've replied on it.
+- Beside each of those people it's sent who has asked them to try that setup. If nobody has, it offers Ask to just the fault's poster and leads, and never for themselves.
+- A person's page is sent just those of their saved asks whose setup the remaining explanations disagree about, with the right asker, fault and setup. So it has none for a setup that anyone has replied on.
 - The board has just the open faults, or just the closed ones. It counts the explanations that remain, picks the right one when one is left, and marks a fault as having none that fits just when none does.
 
 What's accepted:
@@ -34,12 +36,18 @@ What's accepted:
 - A fault is saved as it was posted, along with any sighting. A setup is accepted just when it's new, its settings are on offer, and its owner has fewer than 8.
 - Its author can always withdraw a reply, and no other reply goes with it. That brings back just the explanations that it alone had ruled out.
 - A closing that isn't refused is stopped just when it says "Not reproduced" and the fault has a sighting that the closer's page didn't list as known. That changes nothing. Any other is saved as it was sent.
+- An ask is accepted just when the fault is open, the caller is its poster or a lead, the colleague is someone else who has that setup and isn't recorded as having left, and the remaining explanations disagree about it. It's saved in the caller's name, and asking again changes nothing.
+- Whoever was asked can always decline, and no other ask goes with it. Closing a fault ends just its asks, and removing a setup just that person's asks for it. Replying or withdrawing changes no saved ask.
+- Asking or declining changes no saved row but that ask, so none that explanations or suggestions are worked out from.
 - Editing, closing, reopening or correcting a name leaves every fault with the same explanations, and every reply with the same author. A correction changes nobody else's name.
 - Adding, changing or deleting a group alters no reply, setup, setting or other group, and brings in or removes only explanations that name that group. A new group is saved with just the settings that were sent.
 
 What no call can do, including any that's added later:
 - Withdraw someone else's reply, forge or edit a reply, or add one to a closed fault or for a setup that isn't the caller's.
 - Delete a fault, or post one in another's name. Only its poster or a lead changes a fault or its screenshots, and an admin counts as a lead.
+- Ask in another's name, or without being the fault's poster or a lead, or ask oneself or someone who's recorded as having left.
+- Alter an ask, or end someone else's while its fault is open.
+- Add or leave an ask about a closed fault, or for a setup that its colleague hasn't got.
 - Alter or lose a closing or a reopening, or record one as someone else's or at another time.
 - Give anyone a name that someone else has. The rule and the code share the function that compares names, and which spellings it takes for the same is only tested.
 - Change another's setups, or add a setup with a setting that's retired or isn't on the right list.
@@ -51,11 +59,13 @@ What no call can do, including any that's added later:
 The store refuses any change that breaks one of these, but it isn't proved that no call tries to.
 - Only a lead sets someone else's name, or records that they've left. A saved name is only changed by an admin, or by a lead if it's a tester's.
 - No list has a name twice among its settings and groups, whatever the case, and nobody has two replies about one fault on one setup.
+- No setting or group is given the name Everywhere, unless it has it already.
 
 ## What's only tested
 - Everything that the page draws and sends, including the message that nothing fits, the one about all three settings, the map and the bars.
 - That a reply is stopped when the steps were edited on its author's screen. The server only notices an edit that their page hasn't had.
 - That the Close dialog lists as known just the replies that it opened with and the sightings that it has shown, and that the Post form keeps its text and its tick.
+- That a person's asks each come once, oldest first, and that asking sends no mail. The order of their ids is proved, but not that an older ask has an earlier id.
 - Which replies are marked "Before the last edit".
 - How an explanation is named, on the board too.
 - The order of the remaining explanations, of the log, of the closings and reopenings, and of the board, the log's running count, which reply is the first to rule an explanation out, the board's other figures, and the rest of a fault's page, such as its steps and which answer the reader gave.
@@ -66,14 +76,14 @@ The store refuses any change that breaks one of these, but it isn't proved that 
 - That a visitor learns nothing, and that testers don't see email addresses. src/access.tests plays scenes twice, with different secrets, and compares what outsiders are sent. No table is private, since the whole team may read all of its work.
 - Stale screens, people acting at once, lost replies and crashes.
 
-src/days.tests compares the server with a plain model through random days of replies, withdrawals, edits, closings and changes to the lists, groups, setups, people and names. src/races.tests holds overlapping calls to the same model. Each race runs in about 200 orders with `--thorough`. test/full_size.py runs the built server with full lists, 30 groups, 1,000 faults, a record of 1,000 entries and 300 people. test/old_data.py and test/old_lists.py start it on data that earlier builds saved.
+src/days.tests compares the server with a plain model through random days of replies, withdrawals, edits, closings, asks and changes to the lists, groups, setups, people and names. src/races.tests holds overlapping calls to the same model. Each race runs in about 200 orders with `--thorough`. test/full_size.py runs the built server with full lists, 30 groups, 1,000 faults, 8,000 asks, a record of 1,000 entries and 300 people. test/old_data.py, test/old_lists.py and test/old_names.py start it on data that earlier builds saved.
 
 ## Finding your way
 - share/explanations.stet and share/splits.stet have the reasoning, as plain functions.
 - src/ is the server. state.stet has the saved data and names its rules, rules.stet defines them, access.stet says who may do what, and promises.stet says what the claims mean in terms of saved rows. After changing a saved type, run `stet accept`.
 - site/ is the page, which starts in site/src/app.stet.
 
-The page uses Stet's look, data table, drafts, tabs, dialogs, toasts, tooltips, popovers, MultiSelect, uploads and zoomable. It leaves extra/data_table for the map of explanations, which is a picture with headings on two sides and nothing to sort or filter. It leaves the combobox for choosing a setup, since a list of 30 settings fits a plain select.
+The page uses Stet's look, data table, drafts, tabs, dialogs, toasts, tooltips, popovers, MultiSelect, uploads and zoomable. It leaves extra/data_table for the map of explanations, which is a picture with headings on two sides and nothing to sort or filter. It leaves it for the box of asks too, which is a list in a fixed order. It leaves the combobox for choosing a setup, since a list of 30 settings fits a plain select.
 
 ## Putting it online
 Stet's pages are experimental, and `stet doc KNOWN.pages` lists their known bugs.
