@@ -12,48 +12,50 @@ Open http://127.0.0.1:8081 and sign in as that admin. Fill in **Lists**, and inv
 
 ## Limits
 - A fault on either of two settings that have no group of their own can still end at a wrong explanation. One that shows on Safari or Firefox can stop at "Safari", until someone replies unasked. Nothing fits then, until a lead adds that group.
-- No explanation has three parts. A fault that needs all three settings ends at two of them, and the page only says that it may need all three.
+- No explanation has three parts. A fault that needs three ends at two of them. The page says that it may need all three only while it has been seen on just one setup, so one that needs Safari + iOS + French can end at "Safari + iOS" with no warning.
 - "Before the last edit" goes by when a reply was saved. The app can't know which steps someone really followed. If they read the old ones, left the page, and came back to answer after an edit, their reply is neither stopped nor marked.
 - A closing that was undone before the app kept reopenings is gone, and isn't on its fault's record.
 - Screenshots are shown as they were sent, and keep their metadata. A photo of a screen can tell the team where it was taken.
 
 ## What's proved
-The proofs are about the server, and about its saved rows. They take the word of Stet's store and of its sign-in. They stop at what a query or a mutation returns, and say nothing of a call that panics or can't be written to disk.
+The proofs cover what the server saves, and what it sends to someone who is signed in. They trust Stet's store and its sign-in, and say nothing of a call that panics or can't be written to disk. What a page then draws is only tested.
 
-What's shown:
-- A fault's page is sent exactly the explanations that the saved lists and groups allow, Everywhere and retired settings included, and that agree with every saved reply, by the groups as they're saved. Each comes once.
-- Its log has each saved reply as it was saved, with the right number for what withdrawing it would bring back. Every explanation that doesn't fit is put down to a reply that disagrees with it.
-- It's sent the closing that's in force, and each saved reopening with the closing that it ended, with the right names, times, outcomes and notes.
-- No setup is suggested, on a tester's page or a fault's, unless two of the remaining explanations disagree about it. The two counts beside it are those of the remaining explanations. A closed fault asks nobody.
-- A tester's page has every open fault that one of their own setups divides, or else the first 20, each with the best of their setups. The most even come first, and ties are broken as NOTES.md says.
-- A fault's page lists the team's most telling setups, up to four, with everyone who has one and isn't recorded as having left. It marks one of the reader's own setups as tried just when they've replied on it.
-- Beside each of those people it's sent who has asked them to try that setup. If nobody has, it offers Ask to just the fault's poster and leads, and never for themselves.
-- A person's page is sent just those of their saved asks whose setup the remaining explanations disagree about, with the right asker, fault and setup. So it has none for a setup that anyone has replied on.
-- The board has just the open faults, or just the closed ones. It counts the explanations that remain, picks the right one when one is left, and marks a fault as having none that fits just when none does.
+Below, "a lead" includes an admin, and a setup *divides* a fault if its remaining explanations disagree about whether it would show there.
+
+What a page is sent:
+- A fault's page gets every explanation that agrees with all its replies, once each, and no other. They're made from the lists and groups as they now stand, and include Everywhere and retired settings.
+- Its log has each reply as it was saved, and how many explanations withdrawing it would bring back. Every explanation that doesn't fit is put down to a reply that disagrees with it.
+- It gets every saved closing and reopening, with the right names, times, outcomes and notes.
+- A setup is only suggested, on any page, for an open fault that it divides. The two counts beside it are how many explanations each answer would leave.
+- "For you" suggests the open faults that one of the reader's setups divides, up to 20, each with the best of their setups. The most even come first, and ties are broken as NOTES.md says.
+- An open fault's page lists the team's setups that divide it most evenly, up to four. With each it names everyone who has it and isn't recorded as having left. It marks one of the reader's own setups as tried just when they've replied on it.
+- Beside each of those people it says who has asked them to try that setup. If nobody has, only the fault's poster and leads are offered Ask, and never for themselves.
+- "For you" has each of the reader's asks whose setup still divides its fault, and no other, with the right asker, fault and setup. So an ask is hidden once anyone has answered for that setup, and a reply on another setup can hide it too.
+- The board has just the open faults, or just the closed ones. It counts the explanations that remain, picks the right one when one is left, and says that nothing fits just when nothing does.
 
 What's accepted:
-- A reply is accepted just when the fault is open and has the title and steps that were sent with the reply, the setup is theirs, and they haven't replied on it already. It's saved as it was sent, and rules out just the explanations that disagree with it.
-- A fault is saved as it was posted, along with any sighting. A setup is accepted just when it's new, its settings are on offer, and its owner has fewer than 8.
+- A reply is accepted just when the fault is open, the setup is its author's, they haven't replied on it already, and their page has the latest title and steps. It isn't proved that they were warned of an edit. The reply is saved as it was sent, and rules out just the explanations that disagree with it.
+- A fault is saved as it was posted, along with any sighting. A setup is accepted just when it's new, its settings are listed and not retired, and its owner has fewer than 8.
 - Its author can always withdraw a reply, and no other reply goes with it. That brings back just the explanations that it alone had ruled out.
-- A closing that isn't refused is stopped just when it says "Not reproduced" and the fault has a sighting that the closer's page didn't list as known. That changes nothing. Any other is saved as it was sent.
-- An ask is accepted just when the fault is open, the caller is its poster or a lead, the colleague is someone else who has that setup and isn't recorded as having left, and the remaining explanations disagree about it. It's saved in the caller's name, and asking again changes nothing.
+- Closing a fault as "Not reproduced" is stopped, and changes nothing, if it has a sighting that the closer's page didn't list as known. Otherwise a closing is either refused or saved as it was sent.
+- An ask is accepted just when the fault is open, the asker is its poster or a lead, the setup divides it, and the colleague is someone else who has that setup and isn't recorded as having left. It's saved in the asker's name, and asking again changes nothing.
 - Whoever was asked can always decline, and no other ask goes with it. Closing a fault ends just its asks, and removing a setup just that person's asks for it. Replying or withdrawing changes no saved ask.
-- Asking or declining changes no saved row but that ask, so none that explanations or suggestions are worked out from.
+- Asking or declining changes only that ask, and so no reply, explanation or suggestion.
 - Editing, closing, reopening or correcting a name leaves every fault with the same explanations, and every reply with the same author. A correction changes nobody else's name.
 - Adding, changing or deleting a group alters no reply, setup, setting or other group, and brings in or removes only explanations that name that group. A new group is saved with just the settings that were sent.
 
 What no call can do, including any that's added later:
 - Withdraw someone else's reply, forge or edit a reply, or add one to a closed fault or for a setup that isn't the caller's.
-- Delete a fault, or post one in another's name. Only its poster or a lead changes a fault or its screenshots, and an admin counts as a lead.
+- Delete a fault, post one in another's name, or change a fault or its screenshots without being its poster or a lead.
 - Ask in another's name, or without being the fault's poster or a lead, or ask oneself or someone who's recorded as having left.
 - Alter an ask, or end someone else's while its fault is open.
 - Add or leave an ask about a closed fault, or for a setup that its colleague hasn't got.
 - Alter or lose a closing or a reopening, or record one as someone else's or at another time.
-- Give anyone a name that someone else has. The rule and the code share the function that compares names, and which spellings it takes for the same is only tested.
+- Give anyone a name that someone else has. Which spellings count as the same name is only tested, and two people's names can still look the same (REVIEWS.md, bug 2).
 - Change another's setups, or add a setup with a setting that's retired or isn't on the right list.
 - Change the lists or their groups without being a lead, move a setting or a group to another list, or delete a setting that a setup or a reply uses.
 - Leave a group with fewer than two settings, one that isn't on its list, its whole list, or the same settings as another, whether by changing a group or by deleting a setting.
-- Go over 8 setups for a person, 30 settings on offer or 10 groups in a list, or 4 screenshots on a fault. The rules share those numbers, and the indexes that they count by, with the code, so src/rules.tests checks them.
+- Go over 8 setups for a person, 30 settings that aren't retired or 10 groups in a list, or 4 screenshots on a fault. The rules take those numbers, and how they count, from the code, so those are only tested.
 
 ## What's checked at run time
 The store refuses any change that breaks one of these, but it isn't proved that no call tries to.
@@ -63,7 +65,7 @@ The store refuses any change that breaks one of these, but it isn't proved that 
 
 ## What's only tested
 - Everything that the page draws and sends, including the message that nothing fits, the one about all three settings, the map and the bars.
-- That a reply is stopped when the steps were edited on its author's screen. The server only notices an edit that their page hasn't had.
+- That a reply is stopped when the steps were edited on its author's screen. The server only notices an edit that their page hasn't had. It isn't stopped if the edit came while they were signed out, or while another of their saves was waiting (REVIEWS.md, bug 1).
 - That the Close dialog lists as known just the replies that it opened with and the sightings that it has shown, and that the Post form keeps its text and its tick.
 - That a person's asks each come once, oldest first, and that asking sends no mail. The order of their ids is proved, but not that an older ask has an earlier id.
 - Which replies are marked "Before the last edit".
@@ -71,7 +73,7 @@ The store refuses any change that breaks one of these, but it isn't proved that 
 - The order of the remaining explanations, of the log, of the closings and reopenings, and of the board, the log's running count, which reply is the first to rule an explanation out, the board's other figures, and the rest of a fault's page, such as its steps and which answer the reader gave.
 - That a setup to add is found whenever none of the team's would help and some other would, and that it has no retired setting.
 - That a valid closing or reopening is accepted, and that a valid edit, name, screenshot or change to the lists or their groups is accepted and saved as it was sent.
-- That a setting's, a group's or a person's name is refused if it differs from another only in its spaces or in invisible marks, and a person's if only in case.
+- That a setting's, a group's or a person's name is refused if it differs from another only in its spaces or in invisible marks, and a person's if only in case. Some invisible marks get through (REVIEWS.md, bug 2).
 - Accounts and roles, the name of an admin who is added at start-up, and that disabling someone records that they've left.
 - That a visitor learns nothing, and that testers don't see email addresses. src/access.tests plays scenes twice, with different secrets, and compares what outsiders are sent. No table is private, since the whole team may read all of its work.
 - Stale screens, people acting at once, lost replies and crashes.
