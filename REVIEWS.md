@@ -33,3 +33,40 @@ README.md or NOTES.md names each of these gaps. Each was tried, and could hurt a
 - The Edit form through an ended session and a colleague's edit. A Post draft through a sign-out in another tab, and through someone else's sign-in.
 - Full lists, 30 groups and 1,000 faults, with each screen drawn in about 2 seconds, and a box of 8,000 asks in about 6. With 210 retired settings as well there are 30,931 explanations, and Show all takes 8 seconds.
 - A phone's width, long names and an Arabic name. The flaws are only in looks: a long address in a title makes the reply dialog scroll sideways, a long "Asked by" breaks "Bo" over two lines, and an Arabic name comes between "1" and "minute ago".
+
+## 2027-01-09, second review, at 65a8718
+This one looked where the first didn't, with the same people and lists. Two more bugs were found. Both are small, and neither breaks a proved rule. The first review's two haven't been fixed, since no code has changed.
+
+### Bugs
+**3. A reply to steps that have changed isn't stopped if its dialog is closed and opened again on "For you".**
+- Input: on "For you", Bo presses Try it for #1 on Chrome, iPad, French, and reads the steps. While the dialog is open, Ann edits them. He presses Cancel, then Try it again, and then "I don't see the fault". He never leaves the page, and his session and connection are sound, so this is neither bug 1 nor the limit in README.md.
+- Right answer: the reply is stopped once. NOTES.md says that if the steps change "while someone has its page or its reply dialog open, their next reply to it is stopped once". The same presses on the fault's own page are stopped.
+- What it did: the dialog's steps changed with no notice, and the first press saved the reply. It ruled out Everywhere, iOS, French and iOS + French, and the log doesn't mark it "Before the last edit". This was seen in Chromium.
+- The same happens if he presses Escape and then answers Ann's ask for his other setup. It also happens on the fault's own page if he reloads it after the edit has come.
+
+**4. A Turkish name can be given out twice, by writing it in another case.**
+- Input: under People, invite "Yıldız" and then "YILDIZ", or "İpek" and then "ipek".
+- Right answer: the second is refused. NOTES.md says that people's names are compared as a list's are, "whatever the case". "STRAUSS" is refused after "Strauß".
+- What it did: it accepted all four, so two people have each name. Only a lead or an admin can enter these.
+
+### For the owner to decide
+Each of these was tried, and could hurt a user. NOTES.md names the last three, and neither it nor README.md names the first four.
+- **A disabled admin can come back through their own invitation.** Zed invites another address of his as an admin, and is then disabled. The link still works, and the new account disabled the admin who had disabled him. People does list the invitation, but doesn't say who sent it.
+- **On plain http, a second Post tab takes the first one's text.** README.md offers plain http for a local network. Ann has half written a fault, and opens Post a fault in another tab. Her text moves there, and the first tab's form goes blank. If she cancels the second tab, or types another fault over it, the first is gone from both. On the server's own machine, each tab keeps its own.
+- **A name that's on two lists makes the log seem to contradict the answer.** With a browser and a device both called Samsung, the page says that the fault shows on just Samsung, and its log says "Ruled out Samsung". The board gives the cause as "Samsung", and doesn't say which.
+- **A lead isn't told when an invitation's mail is refused.** The relay refused one address, and the server gave up. The invitation was accepted and is listed like any other, and only the server's log says so.
+- **A fault that nobody has seen can look solved, and the one person who could see it can't be asked.** The lists are Chrome and Safari, Mac and iPhone, and English. Ann doesn't see a customer's fault on three of the four setups. The page turns green with "Safari + iPhone", though it does add that nobody has seen it. Bo has that setup, and is told "No need to try this one". Ann is refused if she asks him.
+- **Editing a group changes a closed fault's answer, and leaves no trace.** #1 comes down to iOS, and is closed as fixed. Lee adds Mac to iOS. The closed fault now says that nothing fits, and points to each of its four correct replies as one that may be mistaken.
+- **Two people can have names that look the same.** "O'Neil" is accepted with a straight apostrophe and with a curly one, which a phone's keyboard may type by itself.
+
+### What was tried, and held
+- A reply after an edit was stopped when the tab had been hidden for a day, during an outage, after a refused note, when the edit was undone again, and when it came before the page's script.
+- The Close dialog through a lost answer, an edit on top of a new sighting, and a colleague's closing. Holding Enter down neither got past a sighting nor declined more than one ask.
+- Screenshots of 5,000,000 and 5,000,001 bytes, five at once, the same one twice, and an upload through a lost answer, 45 seconds offline, leaving the page and closing the fault.
+- The board's sorting and search with 61 faults, HTML in a title and in steps, odd addresses, an Arabic browser in a far time zone, and forms that were typed in before their script had come.
+- A setting that's retired under an open form, a lead or an admin who is demoted with People open, and someone who is disabled with a dialog open. Two admins demoted each other at once 200 times, and one was always left.
+- A mail relay that's slow or down, with a kill meanwhile. A store that's cut short, one reached through a link, and a second server on the same data. The order of asks after a restart with the clock set back.
+- Sixteen open pages with full lists, 30 groups and 1,000 faults. A new ask showed within half a second.
+- The flaws that are only in use: with 40 steps on a phone, the reply dialog opens at its end, with the title and the setup out of sight. Escape drops its note without asking, and Back to the board loses its search.
+
+Backups and a release build weren't tried.
