@@ -6,6 +6,7 @@
 ## Rules that always hold
 Who may do what:
 - A visitor sees nothing but the sign-in form. People join only when they're invited.
+- Nobody gets in by an invitation whose recorded sender has since been disabled or demoted.
 - A tester sees every fault, reply, list, group and setup. They keep their own setups, post faults, reply, and edit, close or reopen the faults that they posted.
 - A lead can also edit the lists and their groups, edit, close or reopen any fault, invite or disable testers, and correct a tester's name.
 - An admin can also give out roles, and correct anyone's name, including their own. Nobody else can correct one. Only leads and admins see email addresses.
@@ -65,6 +66,8 @@ Setups and lists:
 - Closing as "Not reproduced" is stopped once for each current sighting that's new since the Close dialog opened, even one that comes between two presses. The dialog names it and keeps the note, and pressing again closes the fault. No other outcome or reply stops a closing.
 - A fault's page lists every closing and reopening, oldest first, with who and when, and each closing's outcome and note.
 - People's names are compared as a list's are, and one that shows nothing is refused. Someone who is invited or disabled holds their name too, and deleting an invitation frees it. Names that already clash stay until they're corrected, and such an invitation can still be sent again.
+- An invitation is that of whoever sent it last, and People says "Invited by Zed" until it's accepted. "Forgot your password?" doesn't change its sender, and nor does a change to the invited person's name or role.
+- Disabling or demoting someone deletes each invitation of theirs that hasn't been accepted, as Delete does, even one that their new role could send. Enabling or promoting them again doesn't bring it back.
 - A corrected name shows everywhere, and what that person wrote stays theirs.
 - An admin who is added at start-up is "Admin", or else the first free one of "Admin 2", "Admin 3" and so on.
 - A person has up to 8 setups. Removing one keeps its replies.

@@ -14,6 +14,7 @@ Open http://127.0.0.1:8081 and sign in as that admin. Fill in **Lists**, and inv
 - A fault on either of two settings that have no group of their own can still end at a wrong explanation. One that shows on Safari or Firefox can stop at "Safari", until someone replies unasked. Nothing fits then, until a lead adds that group.
 - No explanation has three parts. A fault that needs three ends at two of them. The page says that it may need all three only while it has been seen on just one setup, so one that needs Safari + iOS + French can end at "Safari + iOS" with no warning.
 - "Before the last edit" goes by when a reply was saved. The app can't know which steps someone really followed. If they read the old ones, left the page, and came back to answer after an edit, their reply is neither stopped nor marked.
+- Disabling or demoting someone deletes their invitations, but not an account whose invitation was already accepted. Nor does it delete an invitation from before senders were recorded, which has no "Invited by" on People. Look through People when a lead or an admin leaves.
 - A closing that was undone before the app kept reopenings is gone, and isn't on its fault's record.
 - Screenshots are shown as they were sent, and keep their metadata. A photo of a screen can tell the team where it was taken.
 
@@ -42,6 +43,7 @@ What's accepted:
 - Whoever was asked can always decline, and no other ask goes with it. Closing a fault ends just its asks, and removing a setup just that person's asks for it. Replying or withdrawing changes no saved ask.
 - Asking or declining changes only that ask, and so no reply, explanation or suggestion.
 - Editing, closing, reopening or correcting a name leaves every fault with the same explanations, and every reply with the same author. A correction changes nobody else's name.
+- Disabling or demoting someone removes each invitation that's recorded as theirs, with the name that it held, and no other. That its account and its link go too is only tested.
 - Adding, changing or deleting a group alters no reply, setup, setting or other group, and brings in or removes only explanations that name that group. A new group is saved with just the settings that were sent.
 
 What no call can do, including any that's added later:
@@ -51,6 +53,7 @@ What no call can do, including any that's added later:
 - Alter an ask, or end someone else's while its fault is open.
 - Add or leave an ask about a closed fault, or for a setup that its colleague hasn't got.
 - Alter or lose a closing or a reopening, or record one as someone else's or at another time.
+- Record that someone has left while an invitation is still recorded as theirs.
 - Give anyone a name that someone else has. Which spellings count as the same name is only tested, and two people's names can still look the same (REVIEWS.md, bug 2).
 - Change another's setups, or add a setup with a setting that's retired or isn't on the right list.
 - Change the lists or their groups without being a lead, move a setting or a group to another list, or delete a setting that a setup or a reply uses.
@@ -60,6 +63,7 @@ What no call can do, including any that's added later:
 ## What's checked at run time
 The store refuses any change that breaks one of these, but it isn't proved that no call tries to.
 - Only a lead sets someone else's name, or records that they've left. A saved name is only changed by an admin, or by a lead if it's a tester's.
+- An invitation's recorded sender is whoever sent it, and that record stays until it's accepted or deleted.
 - No list has a name twice among its settings and groups, whatever the case, and nobody has two replies about one fault on one setup.
 - No setting or group is given the name Everywhere, unless it has it already.
 
@@ -74,11 +78,11 @@ The store refuses any change that breaks one of these, but it isn't proved that 
 - That a setup to add is found whenever none of the team's would help and some other would, and that it has no retired setting.
 - That a valid closing or reopening is accepted, and that a valid edit, name, screenshot or change to the lists or their groups is accepted and saved as it was sent.
 - That a setting's, a group's or a person's name is refused if it differs from another only in its spaces or in invisible marks, and a person's if only in case. Some invisible marks get through (REVIEWS.md, bug 2).
-- Accounts and roles, the name of an admin who is added at start-up, and that disabling someone records that they've left.
+- Accounts and roles, the name of an admin who is added at start-up, that disabling someone records that they've left, and that each invitation's sender is recorded.
 - That a visitor learns nothing, and that testers don't see email addresses. src/access.tests plays scenes twice, with different secrets, and compares what outsiders are sent. No table is private, since the whole team may read all of its work.
 - Stale screens, people acting at once, lost replies and crashes.
 
-src/days.tests compares the server with a plain model through random days of replies, withdrawals, edits, closings, asks and changes to the lists, groups, setups, people and names. src/races.tests holds overlapping calls to the same model. Each race runs in about 200 orders with `--thorough`. test/full_size.py runs the built server with full lists, 30 groups, 1,000 faults, 8,000 asks, a record of 1,000 entries and 300 people. test/old_data.py, test/old_lists.py and test/old_names.py start it on data that earlier builds saved.
+src/days.tests compares the server with a plain model through random days of replies, withdrawals, edits, closings, asks and changes to the lists, groups, setups, people and names. src/races.tests holds overlapping calls to the same model. Each race runs in about 200 orders with `--thorough`. src/invitations.tests has a model and a race of its own, for invitations and changes of role. test/full_size.py runs the built server with full lists, 30 groups, 1,000 faults, 8,000 asks, a record of 1,000 entries and 300 people. test/old_data.py, test/old_lists.py and test/old_names.py start it on data that earlier builds saved.
 
 ## Finding your way
 - share/explanations.stet and share/splits.stet have the reasoning, as plain functions.

@@ -2,6 +2,7 @@
 import calls { ExportCall }
 import random
 import tasks
+import test_tabs { css }
 import server/scenarios { TestClient, anonymous, checkpoint, consistently, kill, start }
 import ./account { mailed_code, signed_in }
 import ./main { play }
@@ -62,6 +63,29 @@ test "an admin who is disabled or demoted can't come back by an invitation that 
     // Her name and her address are free.
     lee.send(Server.people.invite("Una", "another@example.com", :tester))
     lee.send(Server.people.invite("Someone else", "una@example.com", :tester))
+  })
+}
+
+test "People says who sent each invitation last, and only ousting them deletes it" with test_tabs {
+  play(() => {
+    (admin, (zed, _), (lee, lee_id)) =
+      (signed_in("admin"), invited("Zed", :admin), invited("Lee", :lead))
+    _ = (invite(zed, "Una"), invite(zed, "Wes"))
+    expect accept(invite(zed, "Vic"))
+    latest_link = invite(lee, "Una")
+    tab = admin.open_tab("/people")
+    expect tab.texts(css(".people div:has(> .sender)")) == [
+      "Una invited una@example.com Invited by Lee",
+      "Wes invited wes@example.com Invited by Zed",
+    ]
+
+    tab.click("Disable zed@example.com")
+    tab.click("Make lee@example.com admin")
+    expect tab.texts(css(".sender")) == ["Invited by Lee"]
+    is_accepted = each(false, true)
+    if is_accepted { expect accept(latest_link) }
+    admin.send(Server.people.set_role(lee_id, :tester))
+    expect listed().has("Una") == is_accepted and not accept(latest_link)
   })
 }
 
@@ -203,6 +227,7 @@ test "an invitation works just until it's used or deleted, or its last sender is
         expect all.get(person.name.lower_ascii()) is some(it)
           and (person.role, person.is_disabled, person.is_invited)
             == (it.role, it.is_disabled, it.sender is not none)
+          and person.invited_by.map(sender => sender.lower_ascii()) == it.sender
       }
     }
   })

@@ -15,7 +15,7 @@ import ./account_mail
 import ./promises
 import ./roles
 import ./roles { Role }
-import ./state { database, State }
+import ./state { database, SavedInvitation, State }
 
 // If the role went to whoever joined first, a stranger could take over a new server. If no admin
 // can sign in, a new ADMIN_EMAIL adds another, who can then disable the old ones.
@@ -47,6 +47,7 @@ pub data Person {
   email: Text,
   role: Role,
   is_invited: Bool,
+  invited_by: Text?,
   is_disabled: Bool,
   may_change: Bool,
   may_correct_name: Bool,
@@ -59,6 +60,9 @@ export query list(staff: Staff) -> List<Person> {
     email: member.name,
     role: roles.with_rank(member.role),
     is_invited: member.invited,
+    invited_by: database.state().invitations
+      .get(member.id)
+      .map(it => account.name_of(database.state(), it.sender_id)),
     is_disabled: member.disabled,
     may_change: member.role < staff.role
       or (member.role == staff.role and staff.role >= Role.admin.rank() and member.id != staff.id),
@@ -82,14 +86,45 @@ Invitation is backend.Change {
     member = password_reset.invite(edit tx, @email, members.as_staff(staff), database)
     members.set_role(edit tx, member.id, @role.rank(), members.as_staff(staff), database)
     account.set_name(edit db, member.id, @name)
+    db.invitations.put(member.id, SavedInvitation { sender_id: staff.id })
   }
 }
 
-// Removes someone who hasn't accepted, which ends their link and frees their address.
 export mutation withdraw(staff: Staff, edit db: State, edit tx: Tx, id: Text) {
+  delete_invitation(staff, edit db, edit tx, id)
+}
+
+// Removes someone who hasn't accepted, which ends their link and frees their name and address.
+fn delete_invitation(staff: Staff, edit db: State, edit tx: Tx, id: Str) {
   members.withdraw_invitation(edit tx, id, members.as_staff(staff), database)
   db.names.remove(id)
   db.departures.remove(id)
+  db.invitations.remove(id)
+}
+
+// Otherwise someone who has lost their role could get it back under another address.
+fn delete_invitations_from(staff: Staff, edit db: State, edit tx: Tx, sender_id: Text) {
+  claim if succeeds {
+    promises.ends_invitations(old db, db, sender_id)
+      and db.invitations.count_by(it => it.sender, sender_id) == 0
+  }
+
+  claim promises.only_removes_people(old db, db)
+
+  ids = db.invitations.all_with_key(it => it.sender, sender_id).keys()
+  for done, deleted in ids {
+    invariant promises.only_removes_people(old db, db)
+    invariant every id: Text {
+      (db.invitations.row(id), db.names.row(id))
+        == if ids[..done].has(id) {
+          (none, none)
+        } else {
+          ((old db).invitations.row(id), (old db).names.row(id))
+        }
+    }
+
+    delete_invitation(staff, edit db, edit tx, deleted)
+  }
 }
 
 // What they wrote is saved under their id, so it stays theirs and shows the new name.
@@ -115,9 +150,19 @@ export mutation correct_name(
   name
 }
 
-export mutation set_role(staff: Staff, edit _db: State, edit tx: Tx, id: Text, role: Role) {
+export mutation set_role(staff: Staff, edit db: State, edit tx: Tx, id: Text, role: Role) {
+  claim if succeeds {
+    if (old tx).members.get(id) is some(was) and role.rank() < was.role {
+      promises.ends_invitations(old db, db, id)
+    } else {
+      identical(db, old db)
+    }
+  }
+
   roles.check_at_least(staff.role, :admin)
+  is_demotion = tx.members.get(id) is some(member) and role.rank() < member.role
   members.set_role(edit tx, id, role.rank(), members.as_staff(staff), database)
+  if is_demotion { delete_invitations_from(staff, edit db, edit tx, id) }
 }
 
 // For someone who has left. They're signed out and can't sign in, and their rows stay.
@@ -128,8 +173,11 @@ export mutation set_disabled(
   id: Text,
   is_disabled: Bool,
 ) {
+  claim if succeeds and is_disabled { promises.ends_invitations(old db, db, id) }
+
   if is_disabled {
     members.disable(edit tx, id, members.as_staff(staff), database)
+    delete_invitations_from(staff, edit db, edit tx, id)
     db.departures.put(id, tx.now)
   } else {
     members.enable(edit tx, id, members.as_staff(staff), database)

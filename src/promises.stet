@@ -280,6 +280,36 @@ pub spec fn team_has(db: State, setup: Setup) -> Bool {
 
 pub spec fn name_of(db: State, user_id: Text) -> Text { db.names.row(user_id) else "" }
 
+// ## Invitations
+
+// Each invitation that this person sent last has gone, with its name, and the rest are as they
+// were.
+pub spec fn ends_invitations(before: State, after: State, sender_id: Text) -> Bool {
+  every id: Text {
+    if before.invitations.row(id)?.sender_id == sender_id {
+      after.invitations.row(id) is none and after.names.row(id) is none
+    } else {
+      after.invitations.row(id) == before.invitations.row(id)
+        and after.names.row(id) == before.names.row(id)
+    }
+  }
+}
+
+// Nobody has gained a name or a departure, and the other tables are as they were.
+pub spec fn only_removes_people(before: State, after: State) -> Bool {
+  identical(after, State {
+    ..before,
+    names: after.names,
+    departures: after.departures,
+    invitations: after.invitations,
+  })
+    and every id: Text {
+      (after.names.row(id) is none or after.names.row(id) == before.names.row(id))
+        and (after.departures.row(id) is none
+          or after.departures.row(id) == before.departures.row(id))
+    }
+}
+
 // ## Asks
 
 pub spec fn is_poster_or_lead(db: State, user_id: Text, rank: Int, number: FaultNumber) -> Bool {

@@ -42,6 +42,25 @@ pub fn departures_are_by_leads(before: State, after: State, tx: Tx) -> Bool {
   is_lead(tx) or after.departures.all_changes(before.departures, (_, _, _) => false)
 }
 
+// ## Invitations
+
+pub fn invitations_are_first_hand(before: State, after: State, tx: Tx) -> Bool {
+  after.invitations.all_new_values(before.invitations, it => it.sender_id, id => id == tx.user_id)
+}
+
+pub fn senders_stay(before: State, after: State, tx: Tx) -> Bool {
+  after.invitations.all_changes(
+    before.invitations,
+    (id, _, new_row) => new_row is not none or tx.members.get(id)?.invited != true,
+  )
+}
+
+pub fn leavers_have_no_invitations(before: State, after: State) -> Bool {
+  after.departures.all_changes(before.departures, (id, _, left_at) => {
+    left_at is none or after.invitations.count_by(it => it.sender, id) == 0
+  })
+}
+
 // ## Lists
 
 pub fn lists_are_changed_by_leads(before: State, after: State, tx: Tx) -> Bool {

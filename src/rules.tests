@@ -6,8 +6,8 @@ import server/members
 import server/saved_state
 import ../share/settings { Kind, Setup }
 import ./state {
-  Ask, Closure, Fault, Reopening, Reply, SavedGroup, SavedSetting, Screenshot, SettingName,
-  UserName, database,
+  Ask, Closure, Fault, SavedInvitation, Reopening, Reply, SavedGroup, SavedSetting, Screenshot,
+  SettingName, UserName, database,
 }
 
 const safari = 1
@@ -139,6 +139,31 @@ test "only a lead says who has left" {
   expect broken_by("lee", :lead, db => db.departures.put("ann", Moment.epoch())) is none
   expect broken_by("bo", db => db.departures.put("ann", Moment.epoch()))
     == "only a lead says who has left"
+}
+
+test "an invitation says who sent it" {
+  sending = SavedInvitation { sender_id: "lee" }
+  expect broken_by("lee", :lead, db => db.invitations.put("una", sending)) is none
+  expect broken_by("zed", :admin, db => db.invitations.put("una", sending))
+    == "an invitation says who sent it"
+}
+
+test "an invitation keeps its sender until it's accepted or deleted" {
+  var tx = saved_state.fake_tx("zed", Moment.epoch(), Role.admin.rank())
+  una = members.add_account(edit tx, "una@example.com", members.no_password(), database)
+  var before = State {}
+  before.invitations.insert(una.id, SavedInvitation { sender_id: "lee" })
+  saved_state.run_rules(before, State {}, edit tx)
+  expect tx.broken_rule.map(rule => "{rule.text()}")
+    == "an invitation keeps its sender until it's accepted or deleted"
+}
+
+test "someone who leaves has no invitations out" {
+  var before = sample_state()
+  before.invitations.insert("una", SavedInvitation { sender_id: "lee" })
+  expect broken_from(before, "zed", :admin, db => db.departures.put("bo", Moment.epoch())) is none
+  expect broken_from(before, "zed", :admin, db => db.departures.put("lee", Moment.epoch()))
+    == "someone who leaves has no invitations out"
 }
 
 test "only a lead changes the lists" {

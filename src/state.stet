@@ -14,6 +14,17 @@ import ./rules
 pub type UserName = Text
   where not it.is_blank() and it.char_count() <= 100, "Enter a name of up to 100 characters."
 
+// An invitation is that of whoever sent it last.
+pub data SavedInvitation { sender_id: Text }
+
+pub data InvitationIndexes { sender: store.Index<Text> }
+
+pub InvitationIndexes is store.Indexes<Text, SavedInvitation> {
+  fn add_keys(edit self, _id: Text, invitation: SavedInvitation) {
+    @sender.add(invitation.sender_id)
+  }
+}
+
 pub type SettingName = Text
   where not it.is_blank() and it.char_count() <= 30, "Enter a name of up to 30 characters."
 
@@ -152,6 +163,10 @@ pub type State {
 
   // When each disabled account was disabled, by user id, so that a query needn't read the accounts.
   pub departures: store.Table<Text, Moment> = store.Table(),
+
+  // By the invited person's id, until they accept. One that an older release sent has no row.
+  pub invitations: store.Table<Text, SavedInvitation, store.InMemory, InvitationIndexes> =
+    store.Table(),
   pub settings: store.Table<SettingId, SavedSetting, store.InMemory, SettingIndexes> =
     store.Table(),
   pub groups: store.Table<GroupId, SavedGroup, store.InMemory, GroupIndexes> = store.Table(),
@@ -225,6 +240,7 @@ pub State is saved_state.Stored {
     State {
       names: _,
       departures: _,
+      invitations: _,
       settings: _,
       groups: _,
       last_setting_id: _,
@@ -240,6 +256,15 @@ pub State is saved_state.Stored {
     from_above = rules.names_are_corrected_from_above(before, after, tx)
     tx.guard_rule("only an admin or a tester's lead corrects a name", from_above)
     tx.guard_rule("only a lead says who has left", rules.departures_are_by_leads(before, after, tx))
+
+    own_invitations = rules.invitations_are_first_hand(before, after, tx)
+    tx.guard_rule("an invitation says who sent it", own_invitations)
+    senders_stay = rules.senders_stay(before, after, tx)
+    tx.guard_rule("an invitation keeps its sender until it's accepted or deleted", senders_stay)
+
+    none_left = rules.leavers_have_no_invitations(before, after)
+    kept_none_left = tx.keeps_rule("someone who leaves has no invitations out", none_left)
+    proved require kept_none_left
 
     free_names = rules.new_names_are_free(before, after)
     kept_free_names = tx.keeps_rule("nobody is given a name that someone else has", free_names)

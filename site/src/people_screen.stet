@@ -72,6 +72,7 @@ view PersonRow(person: Person, is_admin: Bool) {
           if person.is_disabled { " " <span class="badge warning">"disabled"</span> }
         </span>
         <small>{person.email}</small>
+        if person.invited_by is some(sender) { <small class="sender">"Invited by {sender}"</small> }
       </div>
       if person.may_correct_name {
         <button
