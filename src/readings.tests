@@ -1,13 +1,14 @@
 // A reply is stopped once if its fault was edited after that tab showed the steps.
-import calls { Edit }
+import calls { Edit, Seen }
 import test_tabs { BrowserTab, css }
-import server/scenarios { TestClient, wait }
-import ./account { joined, sign_in_by_form }
+import server/scenarios { TestClient, becomes_true, wait }
+import ./account { joined, sign_in_by_form, signed_in }
 import ./asks
 import ./families { add_setup, left, misses, on, sees }
-import ./faults { Report }
+import ./faults { Report, close_as_fixed }
 import ./main { play }
 import ./people { id_of }
+import ./replies
 import ./team { lead_with_common_lists, page_of, post }
 
 with scenarios, test_tabs
@@ -138,5 +139,138 @@ test "with no edit, neither a reload nor signing in again stops a reply" {
     end_session(bo)
     sign_in_by_form(tab, "bo", "a-password")
     expect not is_stopped(tab, ann)
+  })
+}
+
+// ## Whatever happens between reading and answering
+
+type Change = nothing | title | steps | undone | closed_and_reopened
+
+// What Lee's tab is going through when Ann makes her change.
+type Circumstance =
+  | watching
+  | hidden
+  | offline
+  | session_ended
+  | session_ended_and_reloaded
+  | signed_out
+  | saving
+
+// What Lee does next, from her reply dialog.
+type Move = stay | reopen_dialog | reload | switch_screen | edit_herself | answer
+
+data Round { change: Change, during: Circumstance, then: Move }
+
+type Rounds = List<Round> where 2 <= it.size <= 4
+
+fn make_change(ann: TestClient, change: Change) {
+  match change {
+    :nothing => wait(2s)
+    :title => revise(ann, it => Report { ..it, title: "{it.title}!" })
+    :steps => revise(ann, it => Report { ..it, steps: "{it.steps} Again." })
+    :undone => {
+      first = page_of(ann, 1).subject.report
+      make_change(ann, :steps)
+      revise(ann, _ => copy first)
+    }
+    :closed_and_reopened => {
+      close_as_fixed(ann, 1)
+      ann.send(Server.faults.reopen(Seen.of(page_of(ann, 1).version)))
+      wait(2s)
+    }
+  }
+}
+
+// Opens her dialog on this screen, unless it's open already.
+fn open_dialog(tab: BrowserTab) {
+  wait(2s)
+  if tab.count(css(".reply-dialog")) > 0 { return }
+  tab.click(if tab.address() == "/" { "Try #1" } else { "Try it on {on_ipad}" })
+}
+
+fn switch_screen(tab: BrowserTab) {
+  tab.click("Cancel")
+  tab.click(if tab.address() == "/" { css(".request a") } else { "For you" })
+}
+
+fn go_through(tab: BrowserTab, circumstance: Circumstance, meanwhile: fn()) {
+  match circumstance {
+    :watching => meanwhile()
+    :hidden => {
+      tab.hide()
+      meanwhile()
+      tab.show()
+    }
+    :offline => {
+      tab.set_network(:offline)
+      meanwhile()
+      tab.set_network(:ok)
+    }
+    :session_ended | :session_ended_and_reloaded => {
+      _ = signed_in("lee").send(Server.account.change_password("a-password", "a-password"))
+      expect becomes_true(1m, () => tab.is_visible("Your session has ended."))
+      meanwhile()
+      if circumstance is :session_ended_and_reloaded { tab.reload() }
+      sign_in_by_form(tab, "lee", "a-password")
+    }
+    :signed_out => {
+      meanwhile()
+      tab.click("Cancel")
+      tab.click("Sign out")
+      sign_in_by_form(tab, "lee", "a-password")
+    }
+    :saving => {
+      // She withdraws a reply that she sent from elsewhere.
+      misses(signed_in("lee"), on_mac)
+      tab.visit("/faults/1")
+      tab.set_network(:offline)
+      tab.click("Withdraw your reply for {on_mac}")
+      tab.click("Withdraw it")
+      meanwhile()
+      tab.set_network(:ok)
+      wait(20s)
+    }
+  }
+}
+
+test "a reply is stopped once just when its fault was edited elsewhere since that tab showed it" (
+  rounds: Rounds,
+  is_on_own_page: Bool,
+) {
+  set_time_limit(5m)
+  play(() => {
+    (lee, ann, _) = new_team()
+    add_setup(lee, on_ipad)
+    tab = lee.open_tab(if is_on_own_page { "/" } else { "/faults/1" })
+    var is_owed = false
+    last = Round { change: :nothing, during: :watching, then: :answer }
+    for Round { change, during, then } in rounds + [last] {
+      open_dialog(tab)
+      go_through(tab, during, () => make_change(ann, change))
+      if change is :title | :steps | :undone { is_owed = true }
+      open_dialog(tab)
+      match then {
+        :stay => {}
+        :reopen_dialog => tab.click("Cancel")
+        :reload => tab.reload()
+        :switch_screen => switch_screen(tab)
+        :edit_herself => {
+          if tab.address() == "/" { switch_screen(tab) } else { tab.click("Cancel") }
+          tab.click("Edit")
+          tab.type(css("textarea"), "{tab.value(css("textarea"))} Slowly.")
+          tab.click("Save")
+        }
+        :answer => {
+          expect is_stopped(tab, ann) == is_owed
+          if is_owed {
+            expect tab.texts(css("dialog .steps")) == [page_of(ann, 1).subject.report.steps]
+            expect not is_stopped(tab, ann)
+          }
+
+          is_owed = false
+          signed_in("lee").send(Server.replies.withdraw(1, page_of(ann, 1).replies[1].id))
+        }
+      }
+    }
   })
 }
