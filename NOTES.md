@@ -27,6 +27,7 @@ Replies:
 - Withdrawing a reply restores whatever it alone had ruled out, and nothing else.
 - Nobody replies or posts in someone else's name, and a reply is never edited.
 - A reply is about one of its author's own setups, and an open fault.
+- If a fault's title or steps change while someone has its page or reply dialog open, their next reply to it from that tab is stopped once.
 - Nobody has two replies about the same fault on the same setup.
 
 The record:
@@ -61,7 +62,8 @@ Setups and lists:
 - Declining an ask, removing its setup or closing its fault ends it for good, even one that's answered or hidden. They can then be asked afresh, and Decline on a page that still shows the old ask doesn't end the new one.
 - An ask stays if its asker leaves or is no longer a lead. Someone who is disabled and enabled again still has their asks.
 - Anyone may reply on a setup that they weren't asked to try. To change an answer, they withdraw it and reply again. They can withdraw from a closed fault too.
-- If a fault's title or steps change while someone has its page or its reply dialog open, their next reply to it is stopped once, so that they can read the change.
+- A tab remembers which title and steps it first showed someone, through a reload, a sign-out or an ended session, and even once they've left that page. Any later edit stops their next reply to that fault from that tab, on any setup, even if it has been undone. The dialog shows the new steps and keeps their note, and pressing again saves the reply.
+- Someone's own edit doesn't stop a reply from the tab that they made it in, but doesn't excuse them from a colleague's earlier one.
 - The log marks each reply that came before the latest change to the title or steps with "Before the last edit". It still counts.
 - Closing as "Not reproduced" is stopped once for each current sighting that's new since the Close dialog opened, even one that comes between two presses. The dialog names it and keeps the note, and pressing again closes the fault. No other outcome or reply stops a closing.
 - A fault's page lists every closing and reopening, oldest first, with who and when, and each closing's outcome and note.

@@ -13,7 +13,7 @@ Open http://127.0.0.1:8081 and sign in as that admin. Fill in **Lists**, and inv
 ## Limits
 - A fault on either of two settings that have no group of their own can still end at a wrong explanation. One that shows on Safari or Firefox can stop at "Safari", until someone replies unasked. Nothing fits then, until a lead adds that group.
 - No explanation has three parts. A fault that needs three ends at two of them. The page says that it may need all three only while it has been seen on just one setup, so one that needs Safari + iOS + French can end at "Safari + iOS" with no warning.
-- "Before the last edit" goes by when a reply was saved. The app can't know which steps someone really followed. If they read the old ones, left the page, and came back to answer after an edit, their reply is neither stopped nor marked.
+- "Before the last edit" goes by when a reply was saved. The app can't know which steps someone really followed. If they read the old ones, left the page, and came back to answer after an edit, their reply isn't marked, and it's only stopped if it's from the same tab. A browser that lets the page store nothing also forgets an edit at a reload.
 - Disabling or demoting someone deletes their invitations, but not an account whose invitation was already accepted. Nor does it delete an invitation from before senders were recorded, which has no "Invited by" on People. Look through People when a lead or an admin leaves.
 - A closing that was undone before the app kept reopenings is gone, and isn't on its fault's record.
 - Screenshots are shown as they were sent, and keep their metadata. A photo of a screen can tell the team where it was taken.
@@ -35,7 +35,7 @@ What a page is sent:
 - The board has just the open faults, or just the closed ones. It counts the explanations that remain, picks the right one when one is left, and says that nothing fits just when nothing does.
 
 What's accepted:
-- A reply is accepted just when the fault is open, the setup is its author's, they haven't replied on it already, and their page has the latest title and steps. It isn't proved that they were warned of an edit. The reply is saved as it was sent, and rules out just the explanations that disagree with it.
+- A reply is accepted just when the fault is open, the setup is its author's, they haven't replied on it already, and it names the fault's latest title, steps and edit. Which edit a page names, and that it shows a warning, are only tested. The reply is saved as it was sent, and rules out just the explanations that disagree with it.
 - A fault is saved as it was posted, along with any sighting. A setup is accepted just when it's new, its settings are listed and not retired, and its owner has fewer than 8.
 - Its author can always withdraw a reply, and no other reply goes with it. That brings back just the explanations that it alone had ruled out.
 - Closing a fault as "Not reproduced" is stopped, and changes nothing, if it has a sighting that the closer's page didn't list as known. Otherwise a closing is either refused or saved as it was sent.
@@ -69,7 +69,7 @@ The store refuses any change that breaks one of these, but it isn't proved that 
 
 ## What's only tested
 - Everything that the page draws and sends, including the message that nothing fits, the one about all three settings, the map and the bars.
-- That a reply is stopped when the steps were edited on its author's screen. The server only notices an edit that their page hasn't had. It isn't stopped if the edit came while they were signed out, or while another of their saves was waiting (REVIEWS.md, bug 1).
+- That a tab remembers which edit it first showed, so that a reply after another is stopped just once. src/readings.tests tries that through outages, reloads, sign-ins and reopened dialogs.
 - That the Close dialog lists as known just the replies that it opened with and the sightings that it has shown, and that the Post form keeps its text and its tick.
 - That a person's asks each come once, oldest first, and that asking sends no mail. The order of their ids is proved, but not that an older ask has an earlier id.
 - Which replies are marked "Before the last edit".

@@ -65,8 +65,9 @@ fn Team.send(self, client: TestClient, step: Step) fails CallError {
     :add_setup(setup) => client.send(Server.setups.add(setup))
     :remove_setup(setup) => client.send(Server.setups.remove(setup))
     :post(seen_on) => _ = client.send(Server.faults.post(seen_on, report(first_steps)))
-    :reply(Said { number, setup, is_seen, note, followed, .. }) => {
-      subject = Subject { number, report: report(followed) }
+    :reply(Said { number, setup, is_seen, note, followed, knows_of_edits, .. }) => {
+      edit_id = if knows_of_edits { page_of(@clients[0], number).subject.edit_id } else { none }
+      subject = Subject { number, report: report(followed), edit_id }
       _ = client.send(Server.replies.add(Seen.of(subject), setup, is_seen, note))
     }
     :withdraw(said) => client.send(Server.replies.withdraw(said.number, @id_of(said)))
@@ -344,7 +345,11 @@ fn propose(edit rng: random.Rng, model: Model) -> (Person, Step)? {
       is_seen = (shows(cause, setup) or model.replies_to(number).is_empty()) != is_mistaken
       note = if rng.below(2) == 0 { "" } else { "A note about {name}" }
       followed = model.faults.get(number - 1)?.steps else first_steps
-      (person, :reply(Said { author: person, number, setup, is_seen, note, followed }))
+      knows_of_edits = model.faults.get(number - 1)?.is_edited == true and rng.below(4) > 0
+      (
+        person,
+        :reply(Said { author: person, number, setup, is_seen, note, followed, knows_of_edits }),
+      )
     }
   }
 }

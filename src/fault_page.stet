@@ -39,6 +39,7 @@ pub data ShownReopening {
 }
 
 pub data FaultPage {
+  reader_id: Text,
   subject: Subject,
   version: Version,
   author: Text,
@@ -113,6 +114,7 @@ export query show(user: User, db: State, number: Int) -> FaultPage {
   remaining = inquiry.remaining(db, user, number)
   is_open = fault.closure is none
   FaultPage {
+    reader_id: user.id,
     subject: Subject(number, fault),
     version: Version { number, revision: fault.revision },
     author: account.name_of(db, fault.author_id),

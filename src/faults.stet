@@ -17,11 +17,12 @@ pub data Report { title: Title, steps: Steps }
 
 pub fn Report.new(fault: Fault) -> Report { Report { title: fault.title, steps: fault.steps } }
 
-// What a tester read before they tried a fault.
-pub data Subject { number: Int, report: Report }
+// What a tester read before they tried a fault. Each edit has an id of its own, even one that
+// undoes another.
+pub data Subject { number: Int, report: Report, edit_id: Text? }
 
 pub fn Subject.new(number: Int, fault: Fault) -> Subject {
-  Subject { number, report: Report(fault) }
+  Subject { number, report: Report(fault), edit_id: fault.edit_id }
 }
 
 // What someone saw when they chose to close or reopen a fault.
@@ -75,8 +76,13 @@ export mutation post(
   number
 }
 
-export query report_to_edit(user: User, db: State, number: Int) -> Report {
-  Report(access.fault_to_change(db, user, number))
+pub data Editable { reader_id: Text, subject: Subject }
+
+export query report_to_edit(user: User, db: State, number: Int) -> Editable {
+  Editable {
+    reader_id: user.id,
+    subject: Subject(number, access.fault_to_change(db, user, number)),
+  }
 }
 
 // The replies stay, and the page marks those that came before this.

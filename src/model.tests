@@ -38,6 +38,7 @@ pub data Said {
   is_seen: Bool,
   note: Text = "",
   followed: Steps = first_steps,
+  knows_of_edits: Bool = false,
   is_marked: Bool = false,  // as having come before the last edit
 }
 
@@ -49,6 +50,7 @@ pub data Verdict { outcome: Outcome, note: Text = "" }
 pub data Posted {
   poster: Person,
   steps: Steps = first_steps,
+  is_edited: Bool = false,
   is_closed: Bool = false,
   revision: Int = 1,
   record: List<(Person, Verdict?)> = [],  // A reopening has no verdict.
@@ -122,6 +124,7 @@ fn Model.apply(edit self, person: Person, step: Step) {
     :withdraw(said) => @log.retain(it => not it.is_same_attempt(said))
     :edit_steps(number, was, steps) => if steps != was {
       @faults[number - 1].steps = steps
+      @faults[number - 1].is_edited = true
       @faults[number - 1].revision += 1
       for edit it in @log {
         if it.number == number { it.is_marked = true }
@@ -169,6 +172,7 @@ pub fn Model.allows(self, person: Person, step: Step) -> Bool {
     :post(some(setup)) => @setups.has((person, setup))
     :reply(said) => @faults.get(said.number - 1)?.is_closed == false
       and @faults[said.number - 1].steps == said.followed
+      and (said.knows_of_edits or not @faults[said.number - 1].is_edited)
       and @setups.has((person, said.setup))
       and not @log.any(it => it.is_same_attempt(Said { ..said, author: person }))
     :withdraw(said) => said.author == person or not @log.any(it => it.is_same_attempt(said))

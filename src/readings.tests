@@ -142,6 +142,49 @@ test "with no edit, neither a reload nor signing in again stops a reply" {
   })
 }
 
+test "someone else who signs in on the tab isn't stopped by an edit from before they came" {
+  play(() => {
+    (lee, ann, bo) = new_team()
+    add_setup(lee, on_ipad)
+    tab = bo.open_tab("/faults/1")
+    edit_steps(ann)
+    tab.click("Sign out")
+    sign_in_by_form(tab, "lee", "a-password")
+    tab.click("Try #1")
+    expect not is_stopped(tab, ann)
+  })
+}
+
+test "a reply is stopped once, and only once, on a device that can't store anything more" {
+  play(() => {
+    (_, ann, bo) = new_team()
+    (tab, is_full_at_first) = (bo.open_tab("/"), each(false, true))
+    tab.set_storage_full(is_full_at_first)
+    tab.click("Try #1")
+    tab.set_storage_full(true)
+    edit_steps(ann)
+    tab.click("Cancel")
+    tab.click("Try #1")
+    expect is_stopped(tab, ann) and not is_stopped(tab, ann)
+  })
+}
+
+test "an edit that hasn't reached the page stops one reply, even if it has been undone" {
+  play(() => {
+    (_, ann, bo) = new_team()
+    tab = bo.open_tab("/faults/1")
+    tab.click("Try it on {on_ipad}")
+    tab.set_network(:offline)
+    make_change(ann, each(:steps, :undone))
+    tab.click("I don't see the fault")
+    expect not tab.has_text(css("hgroup"), "and edited")
+    tab.set_network(:ok)
+    expect becomes_true(20s, () => tab.has_text(css("dialog"), "has changed since"))
+    expect tab.has_text(css("hgroup"), "and edited") and left(ann).size == 10
+    expect not is_stopped(tab, ann)
+  })
+}
+
 // ## Whatever happens between reading and answering
 
 type Change = nothing | title | steps | undone | closed_and_reopened

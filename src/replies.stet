@@ -33,7 +33,8 @@ export mutation add(
   claim succeeds
     == (promises.may_reply(old db, user.id, about, setup)
       and (old db).faults.row(about) is some(fault)
-      and (fault.title, fault.steps) == (report.title, report.steps))
+      and (fault.title, fault.steps, fault.edit_id)
+        == (report.title, report.steps, followed.value.edit_id))
   claim if succeeds {
     promises.adds_reply(old db, db, about, Reply {
       author_id: user.id,

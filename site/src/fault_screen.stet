@@ -1,5 +1,4 @@
 // One fault, with what's known about it and a way to reply.
-import calls
 import widgets/relative_time { RelativeTime }
 import ../../share/settings { Setup }
 import ../../src/fault_page
@@ -7,6 +6,7 @@ import ./closing { ClosedNotice, ClosingRecord, FaultButtons }
 import ./explanation_map { ExplanationMap }
 import ./layout { Shell }
 import ./next_steps { OwnSetups, WhoCanHelp }
+import ./readings { FirstReading }
 import ./reply_dialog { ReplyDialog }
 import ./reply_log { ReplyLog }
 import ./screenshot_strip { ScreenshotStrip, ScreenshotUploader }
@@ -15,9 +15,9 @@ import ./verdict { Verdict }
 view FaultScreen(number: Int) at "/faults/{number}" in Shell {
   live page = await Server.fault_page.show(number)
   live report = @page.subject.report
-  live decision = calls.deciding_on(@page.subject)
   var replying_on: Setup? = none
 
+  <FirstReading reader_id={@page.reader_id} subject={@page.subject}/>
   <title>"#{number} {@report.title}"</title>
   <header>
     <hgroup>
@@ -53,11 +53,6 @@ view FaultScreen(number: Int) at "/faults/{number}" in Shell {
     </aside>
   </div>
   if @replying_on is some(setup) {
-    <ReplyDialog
-      page={@page}
-      followed={@decision.seen}
-      setup={setup}
-      on.close={@replying_on = none}
-    />
+    <ReplyDialog page={@page} setup={setup} on.close={@replying_on = none}/>
   }
 }

@@ -1,13 +1,12 @@
 // The dialog in which a tester follows a fault's steps on one setup, and says what they saw.
-import calls { Seen }
 import icons { Icon }
 import widgets/dialog
 import widgets/toasts
 import ../../share/settings { Setup }
 import ../../src/fault_page { FaultPage }
-import ../../src/faults { Subject }
 import ../../src/replies { Effect, Note }
 import ./chips { Chips }
+import ./readings { FirstReading }
 import ./screenshot_strip { ScreenshotStrip }
 import ./wording { count_explanations }
 
@@ -16,31 +15,39 @@ pub view LoadedReplyDialog(number: Int, setup: Setup, on.close) {
   live page = Server.fault_page.show(number)
 
   if @page is some(page) {
-    <FirstReading page={page} setup={setup} on.close={on.close()}/>
+    <FirstReading reader_id={page.reader_id} subject={page.subject}/>
+    <ReplyDialog page={page} setup={setup} on.close={on.close()}/>
   }
 }
 
-view FirstReading(page: FaultPage, setup: Setup, on.close) {
-  live decision = calls.deciding_on(page.subject)
-
-  <ReplyDialog page={page} followed={@decision.seen} setup={setup} on.close={on.close()}/>
-}
-
-// `followed` comes from the view that first showed the steps, so that any edit since then stops the
-// reply once.
-//
 // The setup is fixed for as long as this is open. The page behind it follows other people's replies
 // and may come to suggest another, which mustn't change what this reply is about.
-pub view ReplyDialog(page: FaultPage, followed: Seen<Subject>, setup: Setup, on.close) {
+pub view ReplyDialog(page: FaultPage, setup: Setup, on.close) {
   // A stray click would close a plain Dialog, and lose the note.
   <dialog.AlertDialog aria-label="Your reply" class="reply-dialog" on.close={on.close()}>
-    <ReplyForm page={page} followed={followed} setup={setup} on.close={on.close()}/>
+    <ReplyForm page={page} setup={setup} on.close={on.close()}/>
   </dialog.AlertDialog>
 }
 
-view ReplyForm(page: FaultPage, followed: Seen<Subject>, setup: Setup, on.close) {
+view ReplyForm(page: FaultPage, setup: Setup, on.close) {
+  var is_newly_stopped = false
+
+  // The steps that are shown beside the warning count as read. A task is given the latest, whereas
+  // `send` keeps those from before the press.
+  task count_as_read {
+    run while @is_newly_stopped
+
+    readings.mark_as_read(page.reader_id, page.subject)
+    @is_newly_stopped = false
+  }
+
   fn send(is_seen: Bool, note: Note) {
-    effect = await Server.replies.add(followed, setup, is_seen, note)
+    followed = readings.followed(page.reader_id, page.subject)
+    effect = await Server.replies.add(followed, setup, is_seen, note) catch error {
+      @is_newly_stopped = error.code == "changed_elsewhere"
+      fail error
+    }
+
     toasts.show(describe(effect), kind: if effect.left == 0 { :warning } else { :success })
   }
 

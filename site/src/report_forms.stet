@@ -9,6 +9,7 @@ import ../../src/lists
 import ../../src/setups
 import ./chips { Chips }
 import ./layout { Field, Shell }
+import ./readings
 
 pub view PostLink() {
   <a class="button primary" href="/post"><Icon name={icons.plus}/>"Post a fault"</a>
@@ -62,8 +63,8 @@ view PostScreen() at "/post" in Shell {
 }
 
 view EditScreen(number: Int) at "/faults/{number}/edit" in Shell {
-  live report = await Server.faults.report_to_edit(number)
-  var draft = Draft.of(@report)
+  live saved = await Server.faults.report_to_edit(number)
+  var draft = Draft.of(@saved.subject.report)
 
   <title>"Edit #{number}"</title>
   <h1>"Edit #{number}"</h1>
@@ -72,7 +73,9 @@ view EditScreen(number: Int) at "/faults/{number}/edit" in Shell {
     edits={edit @draft}
     key={number}
     on.submit={
+      edited = copy @saved
       await Server.faults.update(number, form)
+      readings.allow_own_edit(edited.reader_id, edited.subject)
       router.push("/faults/{number}")
     }
   >
