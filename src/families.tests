@@ -219,3 +219,44 @@ test "the last explanation may need all three settings, while every sighting is 
     expect explanations_in(tab) == ["Safari + iPhone"] and tab.count(css(".caveat")) == 0
   })
 }
+
+fn caveats_for(reader: TestClient) -> List<Text> {
+  reader.open_tab("/faults/1").texts(css(".caveat"))
+}
+
+fn caveat_about(names: Str) -> Text {
+  "It has only been seen on {names}, so it may need all three."
+}
+
+test "two parts may need a third setting that every sighting has, on whatever setups" {
+  play(() => {
+    (_, ann, bo, cy) = new_team()
+    for names in ["Safari, iPhone, French", "Safari, iPad, French"] { sees(ann, names) }
+    for names in ["Chrome, iPad, French", "Safari, Mac, French"] { misses(bo, names) }
+    expect left(ann) == ["Safari + iOS"]
+      and caveats_for(ann) == [caveat_about("Safari, iOS, French")]
+    sees(cy, "Safari, iPad, English")
+    expect left(ann) == ["Safari + iOS"] and caveats_for(ann).is_empty()
+    cy.send(Server.replies.withdraw(1, page_of(cy, 1).replies[4].id))
+    expect caveats_for(ann) == [caveat_about("Safari, iOS, French")]
+  })
+}
+
+test "or they may need the smallest group that has every sighting's, the oldest if they tie" {
+  play(() => {
+    (lee, ann, bo, _) = new_team()
+    for names in ["Safari, iPhone, French", "Safari, iPad, French"] { sees(ann, names) }
+    for names in ["Chrome, iPad, French", "Safari, iPad, English"] { misses(bo, names) }
+    expect left(ann) == ["Safari + French"]
+      and caveats_for(ann) == [caveat_about("Safari, iOS, French")]
+    add_group(lee, :device, "Apple", ["iPad", "iPhone", "Mac"])
+    expect caveats_for(ann) == [caveat_about("Safari, iOS, French")]
+    lee.send(deleting_group(lee, "iOS"))
+    add_group(lee, :device, "Anything mobile", ["Android phone", "iPad", "iPhone"])
+    expect caveats_for(ann) == [caveat_about("Safari, Apple, French")]
+    add_group(lee, :device, "Small", ["iPad", "iPhone"])
+    expect caveats_for(ann) == [caveat_about("Safari, Small, French")]
+    for name in ["Apple", "Anything mobile", "Small"] { lee.send(deleting_group(lee, name)) }
+    expect left(ann) == ["Safari + French"] and caveats_for(ann).is_empty()
+  })
+}
