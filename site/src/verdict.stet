@@ -1,5 +1,6 @@
 // The explanations that remain, which is the first thing on a fault's page.
-import ../../share/explanations { everywhere, only_seen_on }
+import ../../share/explanations { everywhere }
+import ../../share/third_part { may_need }
 import ../../src/fault_page { FaultPage }
 import ./chips { ExplanationChips }
 
@@ -22,9 +23,9 @@ pub view Verdict(page: FaultPage) {
       <p class="muted">{summary(page)}</p>
     </div>
     <RemainingList page={page}/>
-    if @count == 1 and only_seen_on(page.replies.map(reply => reply.trial)) is some(setup) {
+    if may_need(page.lists, page.remaining, page.replies.map(reply => reply.trial)) is some(parts) {
       <p class="caveat">
-        "It has only been seen on {page.lists.describe(setup.ids())}, so it may need all three."
+        "It has only been seen on {parts.describe(page.lists)}, so it may need all three."
       </p>
     }
   </section>
