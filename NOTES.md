@@ -47,7 +47,7 @@ Setups and lists:
 - Any other explanation has one part, or two from different lists. A part is a setting, or a group, which means any one of its settings. Two parts mean both together: "iOS + French" says that the fault shows on every setup that has French and an iPad or an iPhone, and on no other.
 - The remaining list has Everywhere first, then those of one part, then those of two. Once someone has seen the fault, it's shown in full.
 - When nothing fits, the page also says that a group may be missing.
-- Nobody is asked to confirm the last explanation. When one remains, and the fault has been seen on just one setup, the page adds that it may need all three of those settings.
+- Nobody is asked to confirm the last explanation. When one remains, it has two parts, and every sighting has the same setting of the third list, or one from the same group, the page adds "It has only been seen on Safari, iOS, French, so it may need all three." That names the two parts and that setting, or else the smallest such group, the oldest if they tie, in the order browser, device, language. Retired settings count toward a group's size. With no sighting, there's no such note.
 - A reply from someone who has left stays, and counts.
 - The Post form keeps its text and its tick on the device until it's posted, canceled or discarded, or its writer signs out. If the ticked setup is removed, the tick goes back to "Not on a setup of mine".
 - A poster may say which of their setups they saw the fault on, and that's its first reply. Until someone replies, every explanation that the lists allow is possible.

@@ -12,7 +12,7 @@ Open http://127.0.0.1:8081 and sign in as that admin. Fill in **Lists**, and inv
 
 ## Limits
 - A fault on either of two settings that have no group of their own can still end at a wrong explanation. One that shows on Safari or Firefox can stop at "Safari", until someone replies unasked. Nothing fits then, until a lead adds that group.
-- No explanation has three parts. A fault that needs three ends at two of them. The page says that it may need all three only while it has been seen on just one setup, so one that needs Safari + iOS + French can end at "Safari + iOS" with no warning.
+- No explanation has three parts. A fault that needs three ends at two of them. The page then says that it may need all three, but nobody is asked to try a setup that would settle it.
 - "Before the last edit" goes by when a reply was saved. The app can't know which steps someone really followed. If they read the old ones, left the page, and came back to answer after an edit, their reply isn't marked, and it's only stopped if it's from the same tab. A browser that lets the page store nothing also forgets an edit at a reload.
 - Disabling or demoting someone deletes their invitations, but not an account whose invitation was already accepted. Nor does it delete an invitation from before senders were recorded, which has no "Invited by" on People. Look through People when a lead or an admin leaves.
 - A closing that was undone before the app kept reopenings is gone, and isn't on its fault's record.
@@ -33,6 +33,8 @@ What a page is sent:
 - Beside each of those people it says who has asked them to try that setup. If nobody has, only the fault's poster and leads are offered Ask, and never for themselves.
 - "For you" has each of the reader's asks whose setup still divides its fault, and no other, with the right asker, fault and setup. So an ask is hidden once anyone has answered for that setup, and a reply on another setup can hide it too.
 - The board has just the open faults, or just the closed ones. It counts the explanations that remain, picks the right one when one is left, and says that nothing fits just when nothing does.
+
+When one explanation of two parts remains, the note that it may need all three is chosen just when the fault has been seen, and some setting or group fits every sighting as a third part. It names those two parts and such a third. That the third is the narrowest is only tested.
 
 What's accepted:
 - A reply is accepted just when the fault is open, the setup is its author's, they haven't replied on it already, and it names the fault's latest title, steps and edit. Which edit a page names, and that it shows a warning, are only tested. The reply is saved as it was sent, and rules out just the explanations that disagree with it.
@@ -68,7 +70,7 @@ The store refuses any change that breaks one of these, but it isn't proved that 
 - No setting or group is given the name Everywhere, unless it has it already.
 
 ## What's only tested
-- Everything that the page draws and sends, including the message that nothing fits, the one about all three settings, the map and the bars.
+- Everything that the page draws and sends, including the message that nothing fits, the one about all three parts, the map and the bars.
 - That a tab remembers which edit it first showed, so that a reply after another is stopped just once. src/readings.tests tries that through outages, reloads, sign-ins and reopened dialogs.
 - That the Close dialog lists as known just the replies that it opened with and the sightings that it has shown, and that the Post form keeps its text and its tick.
 - That a person's asks each come once, oldest first, and that asking sends no mail. The order of their ids is proved, but not that an older ask has an earlier id.
@@ -85,7 +87,7 @@ The store refuses any change that breaks one of these, but it isn't proved that 
 src/days.tests compares the server with a plain model through random days of replies, withdrawals, edits, closings, asks and changes to the lists, groups, setups, people and names. src/races.tests holds overlapping calls to the same model. Each race runs in about 200 orders with `--thorough`. src/invitations.tests has a model and a race of its own, for invitations and changes of role. test/full_size.py runs the built server with full lists, 30 groups, 1,000 faults, 8,000 asks, a record of 1,000 entries and 300 people. test/old_data.py, test/old_lists.py and test/old_names.py start it on data that earlier builds saved.
 
 ## Finding your way
-- share/explanations.stet and share/splits.stet have the reasoning, as plain functions.
+- share/explanations.stet, share/splits.stet and share/third_part.stet have the reasoning, as plain functions.
 - src/ is the server. state.stet has the saved data and names its rules, rules.stet defines them, access.stet says who may do what, and promises.stet says what the claims mean in terms of saved rows. After changing a saved type, run `stet accept`.
 - site/ is the page, which starts in site/src/app.stet.
 

@@ -214,15 +214,3 @@ pub proof fn withdrawing_restores(
     == (remaining(lists, among, trials).has(explanation)
       or ruled_out_alone(lists, among, trials, position).has(explanation))
 }
-
-// The one setup on which the fault has been seen, or none if that's no setup or several.
-pub fn only_seen_on(trials: [Trial]) -> Setup? {
-  claim every setup: Setup {
-    (result == setup)
-      == ((any it in trials { it.is_seen })
-        and every it in trials { not it.is_seen or it.setup == setup })
-  }
-
-  first = try trials.first_where(it => it.is_seen)
-  if trials.any(it => it.is_seen and it.setup != first.setup) { none } else { first.setup }
-}

@@ -93,10 +93,3 @@ test "a reply alone rules out just what no other reply does, whichever came firs
     == ["Phone", "Safari Phone"]
   expect ruled_out_alone(sample_lists, left_after([]), trials, 2).is_empty()
 }
-
-test "a fault is only seen on one setup if it has sightings, and they're all there" {
-  (here, there) = ("Safari Phone French", "Safari Phone English")
-  expect only_seen_on([]) is none and only_seen_on([unseen(here)]) is none
-  expect only_seen_on([unseen(there), seen(here), seen(here)]) == on(here)
-  expect only_seen_on([seen(here), seen(here), seen(there)]) is none
-}

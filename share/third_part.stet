@@ -1,6 +1,6 @@
 // No explanation has three parts, so the last one that remains may leave out a part that matters.
-import ./explanations { Explanation, Part, Trial, only_seen_on }
-import ./settings { Lists, Setup }
+import ./explanations { Explanation, Part, Trial }
+import ./settings { Lists, SettingId, Setup }
 
 pub data Triple { browser: Part, device: Part, language: Part }
 
@@ -25,13 +25,35 @@ pub fn may_need(lists: Lists, left: [Explanation], trials: [Trial]) -> Triple? {
       }
   }
 
-  if left.size != 1 { return none }
-  setup = try only_seen_on(trials)
-  Triple {
-    browser: :setting(setup.browser),
-    device: :setting(setup.device),
-    language: :setting(setup.language),
+  [only] = left else return none
+  seen_on = trials.filter(it => it.is_seen).map(it => it.setup)
+  match (only.browser, only.device, only.language) {
+    (none, some(device), some(language)) => Triple {
+      browser: try narrowest(lists, seen_on.map(it => it.browser)),
+      device,
+      language,
+    }
+    (some(browser), none, some(language)) => Triple {
+      browser,
+      device: try narrowest(lists, seen_on.map(it => it.device)),
+      language,
+    }
+    (some(browser), some(device), none) => Triple {
+      browser,
+      device,
+      language: try narrowest(lists, seen_on.map(it => it.language)),
+    }
+    else => none
   }
+}
+
+// The setting that these all are, or else the smallest group that has them all. If groups tie, it's
+// the oldest, which comes first.
+fn narrowest(lists: Lists, ids: [SettingId]) -> Part? {
+  first = try ids.first()
+  if ids.all(id => id == first) { return :setting(first) }
+  sharing = lists.groups.filter(group => ids.all(id => group.setting_ids.has(id)))
+  :group((try sharing.min_by(group => group.setting_ids.size)).id)
 }
 
 // One explanation remains, and it's two of these three parts.
