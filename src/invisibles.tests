@@ -4,6 +4,7 @@ import server/scenarios { TestClient }
 import ./faults { Report, Steps, Title }
 import ./lists { SettingName }
 import ./main { play }
+import ./names { Gap, as_read }
 import ./people { invited }
 import ./state { UserName }
 import ./team { add_group, editing_group, id_of, lead_with_common_lists, page_of, post }
@@ -109,5 +110,86 @@ test "a name with a direction mark, and steps with line breaks and tabs, are sav
     expect refusal(lee, :invite, name) is none and refusal(lee, :post_steps, steps) is none
     expect lee.send(Server.people.list()).any(it => it.name == name)
     expect page_of(lee, 2).subject.report.steps == steps
+  })
+}
+
+// ## Every such character, by every door
+
+// These are listed apart from the code that they check. A tab or a line break is drawn as a space.
+const drawing_nothing: List<(Int, Int)> = [
+  (0x0, 0x8),  // control characters
+  (0xb, 0xc),
+  (0xe, 0x1f),
+  (0x7f, 0x9f),
+  (0xad, 0xad),      // soft hyphen
+  (0x115f, 0x1160),  // Hangul fillers
+  (0x200b, 0x200f),  // zero widths, and direction marks
+  (0x202a, 0x202c),
+  (0x2060, 0x206f),
+  (0x2800, 0x2800),  // blank Braille
+  (0xfe00, 0xfe0f),  // variation selectors
+  (0xfeff, 0xfeff),
+  (0xfff9, 0xfffc),    // annotations, and a missing object
+  (0x13430, 0x13442),  // Egyptian layout controls and blanks
+  (0x16fe4, 0x16fe4),  // Khitan filler
+  (0x1d159, 0x1d159),  // a note with no head
+  (0xe0000, 0xe007f),  // tags
+]
+
+fn text_of(code: Int) -> Text { "{Char.of(code) else panic("it's no surrogate")}" }
+
+test "no character that draws nothing counts in a name, wherever it is" {
+  for (first, last) in drawing_nothing {
+    for code in first..=last {
+      hidden = text_of(code)
+      expect as_read("{hidden} {hidden}") == ""
+      expect as_read("{hidden}A{hidden}nn {hidden} Ash{hidden}") == as_read("Ann Ash")
+    }
+  }
+}
+
+test "characters that can be seen do count" {
+  for (name, other) in [
+    ("O'Neil", "O’Neil"),
+    ("Yıldız", "YILDIZ"),
+    ("İpek", "ipek"),
+    ("Ann", "Ann\u{2801}"),
+    ("Ann", "Ann\u{fffd}"),
+    ("Ann Ash", "AnnAsh"),
+  ] {
+    expect as_read(name) != as_read(other)
+  }
+}
+
+// A name that this door mustn't give out again, and the reason.
+table taken_at(door: Door) -> (Str, Str)? {
+  :invite or :invite_again or :correct_name => some(("Ann", "already called Ann."))
+  :add_language or :rename_language         => some(("French", "French is already"))
+  :add_group or :rename_group               => some(("Mac", "Mac is already"))
+  else                                      => none
+}
+
+test "whatever the door, what can't be seen makes nothing new, and a name can't be turned round" (
+  picks: [u16; 2],
+  gap: Gap,
+) {
+  door = Door.all[each(0..11)]
+  hidden = picks.map(pick => {
+    (first, last) = drawing_nothing[Int(pick) % drawing_nothing.size]
+    text_of(first + Int(pick) / drawing_nothing.size % (last - first + 1))
+  })
+
+  play(() => {
+    lee = new_team()
+    expect refusal(lee, door, "{hidden[0]}{gap.text}{hidden[1]}") is not none
+    if taken_at(door) is some((name, reason)) {
+      twin = "{name[..1]}{hidden[0]}{name[1..]}{hidden[1]}"
+      expect refusal(lee, door, twin) is some(given) and given.contains(reason)
+      for turned in ["\u{202e}weN", "Ne{hidden[0]}\u{202d}w"] {
+        expect refusal(lee, door, turned) == is_overridden
+      }
+    }
+
+    expect refusal(lee, door, "{hidden[0]}New{hidden[1]}") is none
   })
 }
