@@ -1,7 +1,7 @@
 # Notes
 
 ## Open questions
-- **Should an ask still show once its answer can't narrow anything down?** The ticket says that it waits until they reply, but SPEC.md says that nobody is asked to try a setup on which all remaining explanations agree. The spec's rule is kept. Such an ask is refused, and one that was made earlier is hidden for as long as they all agree, as when a colleague has answered for the same setup.
+None.
 
 ## Rules that always hold
 Who may do what:
@@ -72,6 +72,9 @@ Setups and lists:
 - Disabling or demoting someone deletes each invitation of theirs that hasn't been accepted, as Delete does, even one that their new role could send. Enabling or promoting them again doesn't bring it back.
 - A corrected name shows everywhere, and what that person wrote stays theirs.
 - An admin who is added at start-up is "Admin", or else the first free one of "Admin 2", "Admin 3" and so on.
+- Characters that draw nothing don't count when names are compared, or when a name, a title or steps are checked for being blank. They include control characters, U+2800 and U+FFF9 to U+FFFC, but a tab or a line break counts as a space. They're still saved as they were typed.
+- A new name of a person, a setting or a group is refused if it has a direction override, U+202D or U+202E.
+- A saved name, title or steps that would now be refused can be kept, or corrected. So such a setting can be retired, such a group's settings changed, and a fault's steps edited while its title stays blank.
 - A person has up to 8 setups. Removing one keeps its replies.
 - A list has up to 30 settings that aren't retired, and up to 10 groups. It takes no name that one of its settings or groups has already, whatever the case, the spaces between its words or any invisible marks. Letters that only look alike, such as a Latin and a Cyrillic A, are different.
 - "Everywhere" is refused as the new name of a setting or a group, compared in the same way. One that's already saved with that name can keep it, and can be edited, but can't go back to it once it's renamed.

@@ -4,7 +4,7 @@ import error
 import server/backend { Password, Session, User }
 import ../share/joining { anyone_may_join }
 import ./account_mail
-import ./names { as_read }
+import ./names { as_read, check_legible }
 import ./roles { Role }
 import ./state { database, State }
 
@@ -23,7 +23,7 @@ pub fn namesake(db: State, user_id: Str, name: Str) -> Text? {
 pub fn set_name(edit db: State, user_id: Str, name: UserName) {
   // A saved name may clash with another, and its owner can keep it until it's corrected.
   if db.names.get(user_id) == name { return }
-  if as_read(name).is_empty() { fail calls.invalid("Enter a name.") }
+  check_legible(name)
   if namesake(db, user_id, name) is some(other) {
     fail calls.invalid(
       "Someone else is already called {other}. Choose a name that tells them apart."

@@ -4,6 +4,7 @@ import server/backend { Tx, User }
 import ../share/settings { Setup }
 import ./access
 import ./account
+import ./names { shows_nothing }
 import ./promises
 import ./replies
 import ./state { AskKey, Closure, Fault, FaultNumber, Note, Reopening, Reply, State }
@@ -16,6 +17,12 @@ pub type Outcome = state.Outcome
 pub data Report { title: Title, steps: Steps }
 
 pub fn Report.new(fault: Fault) -> Report { Report { title: fault.title, steps: fault.steps } }
+
+// A title or steps that are saved already can be kept, even if they show nothing.
+fn Report.check_shown(self, saved: Report?) {
+  if saved?.title != @title and shows_nothing(@title) { fail calls.invalid("Say what goes wrong.") }
+  if saved?.steps != @steps and shows_nothing(@steps) { fail calls.invalid("Give the steps.") }
+}
 
 // What a tester read before they tried a fault. Each edit has an id of its own, even one that
 // undoes another.
@@ -59,13 +66,16 @@ export mutation post(
     }
   }
 
-  // Only a sighting can be refused. No reply is to a fault that hasn't been posted yet, but a proof
-  // starts from any rows at all.
+  // Only a blank or a sighting can be refused. No reply is to a fault that hasn't been posted yet,
+  // but a proof starts from any rows at all.
   claim fails
-    == (seen_on is some(setup)
-      and (not promises.has_setup(old db, user.id, setup)
-        or promises.has_replied(old db, user.id, (old db).faults.size() + 1, setup)))
+    == (shows_nothing(report.title)
+      or shows_nothing(report.steps)
+      or (seen_on is some(setup)
+        and (not promises.has_setup(old db, user.id, setup)
+          or promises.has_replied(old db, user.id, (old db).faults.size() + 1, setup))))
 
+  report.check_shown(saved: none)
   number = db.faults.size() + 1  // No fault is ever removed, so this is new.
   fault = Fault { author_id: user.id, posted_at: tx.now, title: report.title, steps: report.steps }
   db.faults.insert(number, fault)
@@ -97,6 +107,7 @@ export mutation update(
 
   saved = access.fault_to_change(db, user, number)
   report = change.over(Report(saved))
+  report.check_shown(Report(saved))
   if report != Report(saved) {
     revise(edit db, number, Fault {
       ..saved,

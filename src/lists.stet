@@ -5,7 +5,7 @@ import server/backend { Staff, User }
 import ../share/settings { Kind, Lists, Setting, SettingId }
 import ./access
 import ./groups { GroupDetails }
-import ./names { as_read, becomes_everywhere }
+import ./names { as_read, becomes_everywhere, check_legible }
 import ./rules { max_groups, max_list_size }
 import ./state { SavedSetting, State }
 
@@ -133,18 +133,22 @@ fn check_has_room(db: State, kind: Kind) {
 // Returns the name as it should be saved, unless another setting or group on that list has it, or
 // it's the explanation Everywhere's.
 pub fn free_name(db: State, kind: Kind, name: SettingName, for_id: Int?) -> SettingName {
-  wanted = as_read(name)
-  if wanted.is_empty() { fail calls.invalid("Enter a name.") }
   all = db.lists()
   taken =
     all.of_kind(kind).map(it => (it.id, it.name)) + all.groups_of(kind).map(it => (it.id, it.name))
+
+  // A saved name can be kept, even if it would now be refused.
+  saved = taken.first_where(it => for_id == it.0)?.1
+  if saved == name { return name }
+  check_legible(name)
+  wanted = as_read(name)
   for (id, other) in taken {
     if for_id != id and as_read(other) == wanted {
       fail calls.invalid("{other} is already on this list.")
     }
   }
 
-  if becomes_everywhere(taken.first_where(it => for_id == it.0)?.1, name) {
+  if becomes_everywhere(saved, name) {
     fail calls.invalid("Everywhere is the name of an explanation. Choose another name.")
   }
 

@@ -2,7 +2,7 @@
 // the State after it, and `State.rules` gives the rule its name and enforces it.
 import server/saved_state { Tx }
 import ../share/settings { GroupId, Kind, SettingId, Setup }
-import ./names { as_read, becomes_everywhere }
+import ./names { as_read, becomes_everywhere, has_direction_override, shows_nothing }
 import ./promises
 import ./roles { Role }
 import ./state { FaultNumber, SavedGroup, State }
@@ -37,6 +37,14 @@ pub fn new_names_are_free(before: State, after: State) -> Bool {
       .all(((other_id, other)) => other_id == id or as_read(other) != given)
   })
 }
+
+pub fn new_names_are_legible(before: State, after: State) -> Bool {
+  after.names.all_new_values(before.names, name => name, name => is_legible(name))
+    and after.settings.all_new_values(before.settings, it => it.name, name => is_legible(name))
+    and after.groups.all_new_values(before.groups, it => it.name, name => is_legible(name))
+}
+
+fn is_legible(name: Str) -> Bool { not shows_nothing(name) and not has_direction_override(name) }
 
 pub fn departures_are_by_leads(before: State, after: State, tx: Tx) -> Bool {
   is_lead(tx) or after.departures.all_changes(before.departures, (_, _, _) => false)
@@ -160,18 +168,20 @@ fn are_the_same(ids: [SettingId], others: [SettingId]) -> Bool {
   ids.all(id => others.has(id)) and others.all(id => ids.has(id))
 }
 
-// An index keeps the settings' names apart from each other.
+// An index keeps the settings' names apart from each other. This only tests a name that's new or
+// changed, so that those which already clash can stay.
 pub fn groups_have_their_own_names(before: State, after: State) -> Bool {
-  after.groups.all_changes(before.groups, (_, _, new_row) => {
+  after.groups.all_changes(before.groups, (_, old_row, new_row) => {
     group = new_row else return true
+    if old_row?.name == group.name { return true }
     groups_called(after, group.kind, group.name) == 1
       and not after.settings.all()
         .values()
         .any(it => it.kind == group.kind and as_read(it.name) == as_read(group.name))
   })
-    and after.settings.all_changes(before.settings, (_, _, new_row) => {
+    and after.settings.all_changes(before.settings, (_, old_row, new_row) => {
       setting = new_row else return true
-      groups_called(after, setting.kind, setting.name) == 0
+      old_row?.name == setting.name or groups_called(after, setting.kind, setting.name) == 0
     })
 }
 
@@ -210,6 +220,15 @@ pub fn new_setups_have_nothing_retired(before: State, after: State) -> Bool {
 
 pub fn faults_are_posted_in_own_name(before: State, after: State, tx: Tx) -> Bool {
   after.faults.all_new_values(before.faults, fault => fault.author_id, id => id == tx.user_id)
+}
+
+pub fn new_reports_show_something(before: State, after: State) -> Bool {
+  after.faults.all_new_values(before.faults, it => it.title, title => not shows_nothing(title))
+    and after.faults.all_new_values(
+      before.faults,
+      it => it.steps,
+      steps => not shows_nothing(steps),
+    )
 }
 
 pub fn faults_stay(before: State, after: State) -> Bool {

@@ -135,6 +135,24 @@ test "names that already clash can stay, or be corrected" {
   expect broken_by("lee", :admin, db => db.names.put("cy", each<UserName>("Cy", "Cy B"))) is none
 }
 
+test "a new name shows something, and has no direction override" {
+  (name, place) = (each<SettingName>("\u{2800}", "\u{202e}nnA"), each(0..3))
+  broken = broken_by("lee", :lead, db => match place {
+    0 => db.names.put("ann", UserName.of(name) else panic("it's short"))
+    1 => db.settings.put(safari, SavedSetting { kind: :browser, name })
+    else => db.groups.put(mobile, devices(name, [phone, tablet]))
+  })
+
+  expect broken == "a new name shows something, and has no direction override"
+}
+
+test "a new title or steps show something" {
+  blank =
+    each(Fault { ..fault_by("bo"), title: "\u{0}" }, Fault { ..fault_by("bo"), steps: "\u{2800}" })
+  expect broken_by("bo", db => db.faults.put(each(1, 2), blank))
+    == "a new title or steps show something"
+}
+
 test "only a lead says who has left" {
   expect broken_by("lee", :lead, db => db.departures.put("ann", Moment.epoch())) is none
   expect broken_by("bo", db => db.departures.put("ann", Moment.epoch()))

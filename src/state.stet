@@ -270,6 +270,9 @@ pub State is saved_state.Stored {
     kept_free_names = tx.keeps_rule("nobody is given a name that someone else has", free_names)
     proved require kept_free_names
 
+    legible = rules.new_names_are_legible(before, after)
+    tx.guard_rule("a new name shows something, and has no direction override", legible)
+
     by_leads = rules.lists_are_changed_by_leads(before, after, tx)
     kept_by_leads = tx.keeps_rule("only a lead changes the lists", by_leads)
     proved require kept_by_leads
@@ -311,6 +314,10 @@ pub State is saved_state.Stored {
     own_faults = rules.faults_are_posted_in_own_name(before, after, tx)
     kept_own_faults = tx.keeps_rule("nobody posts in someone else's name", own_faults)
     proved require kept_own_faults
+
+    shown = rules.new_reports_show_something(before, after)
+    kept_shown = tx.keeps_rule("a new title or steps show something", shown)
+    proved require kept_shown
 
     faults_stay = rules.faults_stay(before, after)
     kept_faults_stay = tx.keeps_rule("a fault is never deleted or given away", faults_stay)
