@@ -16,7 +16,7 @@ Open http://127.0.0.1:8081 and sign in as that admin. Fill in **Lists**, and inv
 - "Before the last edit" goes by when a reply was saved. The app can't know which steps someone really followed. If they read the old ones, left the page, and came back to answer after an edit, their reply isn't marked, and it's only stopped if it's from the same tab. A browser that lets the page store nothing also forgets an edit at a reload.
 - Disabling or demoting someone deletes their invitations, but not an account whose invitation was already accepted. Nor does it delete an invitation from before senders were recorded, which has no "Invited by" on People. Look through People when a lead or an admin leaves.
 - A closing that was undone before the app kept reopenings is gone, and isn't on its fault's record.
-- Two names can still look alike. Straight and curly apostrophes are different, so "O'Neil" and "O’Neil" can be two people. So are Turkish's dotted and dotless i, as in "Yıldız" and "YILDIZ", or "İpek" and "ipek". Blank names and second copies that were saved earlier stay until they're corrected.
+- Two names can still look alike. Straight and curly apostrophes are different, so "O'Neil" and "O’Neil" can be two people. So are Turkish's dotted and dotless i, as in "Yıldız" and "YILDIZ", or "İpek" and "ipek". A blank Braille cell in place of a space looks like one, but counts as nothing. Blank names and second copies that were saved earlier stay until they're corrected.
 - Screenshots are shown as they were sent, and keep their metadata. A photo of a screen can tell the team where it was taken.
 
 ## What's proved
@@ -51,7 +51,7 @@ What's accepted:
 
 What no call can do, including any that's added later:
 - Withdraw someone else's reply, forge or edit a reply, or add one to a closed fault or for a setup that isn't the caller's.
-- Give a fault a title or steps that show nothing.
+- Give a fault a title or steps that show nothing. Which characters count as nothing is only tested.
 - Delete a fault, post one in another's name, or change a fault or its screenshots without being its poster or a lead.
 - Ask in another's name, or without being the fault's poster or a lead, or ask oneself or someone who's recorded as having left.
 - Alter an ask, or end someone else's while its fault is open.
@@ -82,12 +82,12 @@ The store refuses any change that breaks one of these, but it isn't proved that 
 - The order of the remaining explanations, of the log, of the closings and reopenings, and of the board, the log's running count, which reply is the first to rule an explanation out, the board's other figures, and the rest of a fault's page, such as its steps and which answer the reader gave.
 - That a setup to add is found whenever none of the team's would help and some other would, and that it has no retired setting.
 - That a valid closing or reopening is accepted, and that a valid edit, name, screenshot or change to the lists or their groups is accepted and saved as it was sent.
-- That a setting's, a group's or a person's name is refused if it differs from another only in its spaces or in invisible marks, and a person's if only in case. Which characters draw nothing is only tested too.
+- That a setting's, a group's or a person's name is refused if it differs from another only in its spaces or in invisible marks, and a person's if only in case.
 - Accounts and roles, the name of an admin who is added at start-up, that disabling someone records that they've left, and that each invitation's sender is recorded.
 - That a visitor learns nothing, and that testers don't see email addresses. src/access.tests plays scenes twice, with different secrets, and compares what outsiders are sent. No table is private, since the whole team may read all of its work.
 - Stale screens, people acting at once, lost replies and crashes.
 
-src/days.tests compares the server with a plain model through random days of replies, withdrawals, edits, closings, asks and changes to the lists, groups, setups, people and names. src/races.tests holds overlapping calls to the same model. Each race runs in about 200 orders with `--thorough`. src/invitations.tests has a model and a race of its own, for invitations and changes of role. test/full_size.py runs the built server with full lists, 30 groups, 1,000 faults, 8,000 asks, a record of 1,000 entries and 300 people. test/old_data.py, test/old_lists.py, test/old_names.py and test/old_invisibles.py start it on data that earlier builds saved.
+src/days.tests compares the server with a plain model through random days of replies, withdrawals, edits, closings, asks and changes to the lists, groups, setups, people and names. src/races.tests holds overlapping calls to the same model. Each race runs in about 200 orders with `--thorough`. src/invitations.tests has a model and a race of its own, for invitations and changes of role. test/full_size.py runs the built server with full lists, 30 groups, 1,000 faults, 8,000 asks, a record of 1,000 entries and 300 invitations, which go when their sender is disabled. test/old_data.py, test/old_lists.py, test/old_names.py and test/old_invisibles.py start it on data that earlier builds saved.
 
 ## Finding your way
 - share/explanations.stet, share/splits.stet and share/third_part.stet have the reasoning, as plain functions.

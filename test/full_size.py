@@ -6,7 +6,7 @@ or 4,921 once the lists have all their groups.
 """
 import time
 
-from server import ADMIN, call, invited, running
+from server import ADMIN, call, invited, refusal, running
 
 
 def timed(export, **arguments):
@@ -80,9 +80,8 @@ def count_fitting(page):
     return sum(not any(all(it[kind] in ids for kind, ids in cause) for it in setups) for cause in causes)
 
 
-def check_many_asks():
+def check_many_asks(bo_id, bo):
     """Bo is asked to try every fault on each of his 8 setups."""
-    bo_id, bo = invited("bo")
     setups = [{"browser": 30 - i, "device": 60 - i, "language": 90 - i} for i in range(8)]
     call("account/sign_in", **bo)
     for setup in setups:
@@ -123,20 +122,42 @@ def check_long_record():
     assert [it["revision"] for it in reopenings] == list(range(2, 1001, 2))
 
 
-def check_large_team():
-    """Each name is compared with all the others, and these are the longest."""
+def check_large_team(bo_id, bo):
+    """Each name is compared with all the others, and these are the longest. Bo invites them all."""
+    call("people/set_role", id=bo_id, role="lead")
+    call("account/sign_in", **bo)
     for i in range(300):
         send = timed if i == 299 else call
         send("people/invite", name=f"{i:é>100}", email=f"{i}@example.com", role="tester")
 
     last = timed("people/list")[-1]
     assert timed("people/correct_name", id=last["id"], change={"was": last["name"], "now": "Ann"}) == "Ann"
+    assert last["invited_by"] == "bo"
+
+    call("account/sign_in", **ADMIN)
+    timed("people/set_disabled", id=bo_id, is_disabled=True)
+    assert [it["name"] for it in call("people/list")] == ["Admin", "bo"]
+
+
+def check_hidden_steps():
+    """The longest title and steps are blank, unless their last character can be seen."""
+    blank = {"title": "\U000e0020" * 120, "steps": "\U000e0020" * 4000}
+    report = {part: text[1:] + "x" for part, text in blank.items()}
+    assert "Say what goes wrong" in refusal("faults/post", seen_on=None, report=blank)
+    number = timed("faults/post", seen_on=None, report=report)
+    timed("faults/update", number=number, change={"was": report, "now": {**report, "steps": "x" + blank["steps"][1:]}})
+    setup = {"browser": 1, "device": 31, "language": 61}
+    call("setups/add", setup=setup)
+    subject = timed("faults/report_to_edit", number=number)["subject"]
+    timed("replies/add", followed=subject, setup=setup, is_seen=True, note="")
 
 
 with running():
     fill()
     check()
     check_full_groups()
-    check_many_asks()
+    bo = invited("bo")
+    check_many_asks(*bo)
     check_long_record()
-    check_large_team()
+    check_large_team(*bo)
+    check_hidden_steps()
