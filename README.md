@@ -17,6 +17,12 @@ Open http://127.0.0.1:8081 and sign in as that admin. Fill in **Lists**, and inv
 - Disabling or demoting someone deletes their invitations, but not an account whose invitation was already accepted. Nor does it delete an invitation from before senders were recorded, which has no "Invited by" on People. Look through People when a lead or an admin leaves.
 - A closing that was undone before the app kept reopenings is gone, and isn't on its fault's record.
 - Two names can still look alike. Straight and curly apostrophes are different, so "O'Neil" and "O’Neil" can be two people. So are Turkish's dotted and dotless i, as in "Yıldız" and "YILDIZ", or "İpek" and "ipek". A blank Braille cell in place of a space looks like one, but counts as nothing. Blank names and second copies that were saved earlier stay until they're corrected.
+- A fault that nobody has seen can come down to one explanation. Nobody can then be asked to try it, though anyone may reply unasked.
+- A wrong reply from someone who has left stays for good, since only its author can withdraw it.
+- Editing a group can change a closed fault's answer, and leaves no trace.
+- A name that's on two lists, such as a browser and a device that are both called Samsung, is ambiguous in the log and on the board.
+- A lead isn't told when an invitation's mail is refused. Only the server's log says so.
+- On plain http, as on a local network, a second Post tab takes the first one's text.
 - Screenshots are shown as they were sent, and keep their metadata. A photo of a screen can tell the team where it was taken.
 
 ## What's proved
