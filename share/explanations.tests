@@ -1,4 +1,4 @@
-import ./settings { Setting }
+import ./settings { Setting, id_of, setup_of }
 
 // These make Everywhere, 7 explanations of one setting and 16 of two, which is 24 in all.
 pub const sample_lists = Lists {
@@ -13,15 +13,9 @@ pub const sample_lists = Lists {
   ],
 }
 
-pub fn setting_id(name: Str) -> SettingId {
-  (sample_lists.settings.first_where(it => it.name == name) else panic("that isn't on a list")).id
-}
-
-// Reads a setup such as "Safari Phone French".
-pub fn on(names: Str) -> Setup {
-  ids = names.words().list().map(name => setting_id(name))
-  Setup { browser: ids[0], device: ids[1], language: ids[2] }
-}
+// A setting or a setup of the sample lists.
+pub fn setting_id(name: Str) -> SettingId { id_of(sample_lists, name) }
+pub fn on(names: Str) -> Setup { setup_of(sample_lists, names) }
 
 pub fn seen(names: Str) -> Trial { Trial { setup: on(names), is_seen: true } }
 pub fn unseen(names: Str) -> Trial { Trial { setup: on(names), is_seen: false } }
@@ -47,27 +41,28 @@ test "with no replies, Everywhere, each setting and each pair from two lists is 
 }
 
 test "a sighting leaves Everywhere, its three settings and their three pairs" {
-  expect described(left_after([seen("Safari Phone French")]))
+  expect described(left_after([seen("Safari, Phone, French")]))
     == ["Everywhere", "Safari", "Phone", "French", "Safari Phone", "Safari French", "Phone French"]
 }
 
 test "not seeing a fault rules out Everywhere and six others" {
-  expect left_after([unseen("Safari Phone French")]).size == 17
+  expect left_after([unseen("Safari, Phone, French")]).size == 17
 }
 
 test "three replies narrow a fault to a pair" {
   trials = [
-    seen("Safari Phone French"),
-    seen("Safari Laptop French"),
-    unseen("Safari Phone English"),
-    unseen("Chrome Phone French"),
+    seen("Safari, Phone, French"),
+    seen("Safari, Laptop, French"),
+    unseen("Safari, Phone, English"),
+    unseen("Chrome, Phone, French"),
   ]
   expect described(left_after(trials[..2])) == ["Everywhere", "Safari", "French", "Safari French"]
   expect described(left_after(trials)) == ["Safari French"]
 }
 
 test "only Everywhere explains sightings on setups that share no setting" {
-  expect left_after([seen("Safari Phone French"), seen("Chrome Laptop English")]) == [everywhere]
+  expect left_after([seen("Safari, Phone, French"), seen("Chrome, Laptop, English")])
+    == [everywhere]
 }
 
 test "true replies never rule out the real cause" (tried: List<SetupNumber>) {
@@ -85,9 +80,9 @@ test "true replies never rule out the real cause" (tried: List<SetupNumber>) {
 
 test "a reply alone rules out just what no other reply does, whichever came first" {
   trials = [
-    seen("Safari Phone French"),
-    unseen("Safari Phone English"),
-    unseen("Safari Laptop English"),
+    seen("Safari, Phone, French"),
+    unseen("Safari, Phone, English"),
+    unseen("Safari, Laptop, English"),
   ]
   expect described(ruled_out_alone(sample_lists, left_after([]), trials, 1))
     == ["Phone", "Safari Phone"]

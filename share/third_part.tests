@@ -8,8 +8,8 @@ fn warning(lists: Lists, trials: [Trial]) -> Text? {
 }
 
 test "the third part can be of any list, and every sighting has to have it" {
-  here = "Safari Phone French"
-  neighbors = ["Chrome Phone French", "Safari Laptop French", "Safari Phone English"]
+  here = "Safari, Phone, French"
+  neighbors = ["Chrome, Phone, French", "Safari, Laptop, French", "Safari, Phone, English"]
   third = each(0..3)
   misses = neighbors.filter(it => it != neighbors[third]).map(it => unseen(it))
   expect warning(sample_lists, misses) is none and warning(sample_lists, [seen(here)]) is none
@@ -19,7 +19,7 @@ test "the third part can be of any list, and every sighting has to have it" {
 
 test "there's no warning when the last explanation has never been seen" {
   setups = List.filled_by(12, i => numbered_setup(SetupNumber.of(i) else panic("there are 12")))
-  spared = [on("Safari Phone French"), on("Safari Phone English")]
+  spared = [on("Safari, Phone, French"), on("Safari, Phone, English")]
   trials = setups.filter(it => not spared.has(it)).map(setup => Trial { setup, is_seen: false })
   expect remaining(sample_lists, candidates(sample_lists), trials).size == 1
   expect warning(sample_lists, trials) is none
@@ -32,10 +32,10 @@ test "a setting that every sighting has is named, and not a group that it's in" 
   }
 
   trials = [
-    seen("Chrome Phone French"),
-    unseen("Chrome Laptop French"),
-    unseen("Chrome Phone English"),
+    seen("Chrome, Phone, French"),
+    unseen("Chrome, Laptop, French"),
+    unseen("Chrome, Phone, English"),
   ]
   expect warning(lists, trials) == "Chrome, Phone, French"
-  expect warning(lists, trials + [seen("Firefox Phone French")]) == "Open, Phone, French"
+  expect warning(lists, trials + [seen("Firefox, Phone, French")]) == "Open, Phone, French"
 }

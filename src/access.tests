@@ -6,7 +6,7 @@ import ../share/explanations { on }
 import ../share/settings { Kind, Setup }
 import ./account { joined, mailed_code, signed_in }
 import ./main { play }
-import ./people { id_of, invited }
+import ./people { account_id, invited }
 import ./screenshots { attach }
 import ./setups
 import ./team { add_group, admin_with_lists, page_of, post, reply, reply_call, tester }
@@ -47,15 +47,15 @@ test "only leads and admins can tell what a member's email address is" with scen
       () => admin.post_call(Server.people.invite("Ann", "ann@example.com", :tester)),
       () => admin.post_call(Server.people.invite("Ann", "amy@example.com", :tester)),
     )
-    bo.send(Server.setups.add(on("Safari Phone French")))
+    bo.send(Server.setups.add(on("Safari, Phone, French")))
     number = post(bo, "Login loops")
     attach(bo, number)
     ann_id = admin.send(Server.people.list()).first_where(it => it.name == "Ann")?.id
       else panic("she's invited")
-    expect bo.send(Server.asks.add(number, ann_id, on("Safari Phone French"))) fails e
+    expect bo.send(Server.asks.add(number, ann_id, on("Safari, Phone, French"))) fails e
       and e.kind is :invalid
-    admin.send(Server.setups.add(on("Safari Phone French")))
-    bo.send(Server.asks.add(number, id_of(admin, "admin"), on("Safari Phone French")))
+    admin.send(Server.setups.add(on("Safari, Phone, French")))
+    bo.send(Server.asks.add(number, account_id(admin, "admin"), on("Safari, Phone, French")))
     close_and_reopen(bo, number)
     expect bo.send(Server.lists.add_common()) fails e and e.kind is :forbidden
     expect add_group(bo, :browser, "Open", ["Chrome", "Firefox"]) fails e and e.kind is :forbidden
@@ -80,7 +80,7 @@ fn ann_joins_as(admin: TestClient, mailbox: Str) -> scenarios.Reply {
 test "nor can a tester tell it from that member's faults, replies and setups" with scenarios {
   set_time_limit(5m)
   two_worlds.run(play, worlds => {
-    (admin, bo) = (admin_with_lists(), tester("bo", ["Safari Phone English"]))
+    (admin, bo) = (admin_with_lists(), tester("bo", ["Safari, Phone, English"]))
     signing_in = worlds.secretly_either(
       owner: admin,
       outsiders: [bo, anonymous()],
@@ -89,15 +89,15 @@ test "nor can a tester tell it from that member's faults, replies and setups" wi
     )
 
     ann = as_user("ann").with_login(signing_in)
-    for names in ["Safari Phone French", "Chrome Phone French"] {
+    for names in ["Safari, Phone, French", "Chrome, Phone, French"] {
       ann.send(Server.setups.add(on(names)))
     }
 
     (number, closed) = (post(ann, "Login loops"), post(ann, "Logout hangs"))
-    reply(ann, number, "Safari Phone French", true)
+    reply(ann, number, "Safari, Phone, French", true)
     attach(ann, number)
     close_as_fixed(ann, closed)
-    ann.send(Server.asks.add(number, id_of(admin, "bo"), on("Safari Phone English")))
+    ann.send(Server.asks.add(number, account_id(admin, "bo"), on("Safari, Phone, English")))
 
     page = page_of(bo, number)
     editing = Edit.of(page.subject.report, Report { ..page.subject.report, title: "Hangs" })
@@ -110,7 +110,7 @@ test "nor can a tester tell it from that member's faults, replies and setups" wi
     ]
 
     expect refusals.all(it => it.status() == 403)
-    expect reply(bo, closed, "Safari Phone English", true) fails e and e.kind is :invalid
+    expect reply(bo, closed, "Safari, Phone, English", true) fails e and e.kind is :invalid
     expect bo.send(Server.lists.add_common()) fails e and e.kind is :forbidden
     expect add_group(bo, :browser, "Open", ["Chrome", "Firefox"]) fails e and e.kind is :forbidden
   })
@@ -133,9 +133,9 @@ test "a visitor can't tell anything about the lists, the people, their setups or
 test "a visitor can't tell that a fault has been posted or replied to" with scenarios {
   set_time_limit(5m)
   two_worlds.run(play, worlds => {
-    (_, ann) = (admin_with_lists(), tester("ann", ["Safari Phone French"]))
+    (_, ann) = (admin_with_lists(), tester("ann", ["Safari, Phone, French"]))
     _ = worlds.secretly(owner: ann, outsiders: [anonymous()], () => {
-      ann.post_call(reply_call(ann, post(ann, "Login loops"), "Safari Phone French", true))
+      ann.post_call(reply_call(ann, post(ann, "Login loops"), "Safari, Phone, French", true))
     })
   })
 }
@@ -164,7 +164,7 @@ fn set_up_users(name: Str) -> Customer {
   untried = post(user, "An untried fault by {name}")
   clerk.send(Server.setups.add(setup))
   user.send(Server.asks.add(untried, clerk_id, setup))
-  clerk.send(Server.asks.add(untried, id_of(admin, name), setup))
+  clerk.send(Server.asks.add(untried, account_id(admin, name), setup))
   closed = post(user, "A closed fault by {name}")
   close_and_reopen(user, closed)
   close_as_fixed(user, closed)

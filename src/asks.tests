@@ -7,7 +7,7 @@ import ./account { signed_in }
 import ./families { add_setup, left, misses, on, sees }
 import ./faults { Report, close_as_fixed }
 import ./main { play }
-import ./people { id_of, invited }
+import ./people { account_id, invited }
 import ./replies
 import ./suggestions
 import ./team { Delay, hold_back, page_of }
@@ -39,7 +39,7 @@ fn post_seen(poster: TestClient, title: faults.Title, names: Str) {
 }
 
 fn Team.asking(self, colleague: Str, names: Str, number: Int = 1) -> ExportCall<()> {
-  Server.asks.add(number, id_of(@lee, colleague), on(@lee, names))
+  Server.asks.add(number, account_id(@lee, colleague), on(@lee, names))
 }
 
 // Ann has also asked Bo to try Firefox, Mac, Arabic.
@@ -114,7 +114,7 @@ test "an ask that isn't allowed is refused with the reason" {
     add_setup(team.lee, safari)
     expect team.lee.send(team.asking("lee", safari)) fails e
       and e.message == "You can't ask yourself."
-    team.lee.send(Server.people.set_disabled(id_of(team.lee, "cy"), true))
+    team.lee.send(Server.people.set_disabled(account_id(team.lee, "cy"), true))
     expect team.ann.send(team.asking("cy", safari)) fails e
       and e.message == "They've left the team."
     expect asks_of(team.bo) == [anns_ask] and asks_of(team.lee) == []
@@ -145,7 +145,7 @@ test "nobody is asked by a colleague to try a setup on which all the explanation
 test "an ask stays when its asker is renamed or leaves, and while its colleague is disabled" {
   play(() => {
     team = team_with_an_ask()
-    (ann_id, bo_id) = (id_of(team.lee, "ann"), id_of(team.lee, "bo"))
+    (ann_id, bo_id) = (account_id(team.lee, "ann"), account_id(team.lee, "bo"))
     _ = team.lee.send(Server.people.correct_name(ann_id, calls.Edit.of("Ann", "Anne")))
     for id in [ann_id, bo_id] { team.lee.send(Server.people.set_disabled(id, true)) }
     team.lee.send(Server.people.set_disabled(bo_id, false))

@@ -9,13 +9,17 @@ test "the board shows how far each fault has got" with scenarios, test_tabs {
   play(() => {
     admin = admin_with_lists()
     for title in ["Unseen", "Seen once", "Solved", "Contradicted"] { _ = post(admin, title) }
-    ann = tester("ann", ["Safari Phone French", "Safari Laptop English", "Chrome Laptop English"])
-    reply(ann, 1, "Safari Phone French", false)
-    for number in 2..=4 { reply(ann, number, "Safari Phone French", true) }
-    reply(ann, 3, "Safari Laptop English", true)
-    reply(ann, 3, "Chrome Laptop English", false)
-    reply(ann, 4, "Chrome Laptop English", true)
-    reply(ann, 4, "Safari Laptop English", false)
+    ann = tester("ann", [
+      "Safari, Phone, French",
+      "Safari, Laptop, English",
+      "Chrome, Laptop, English",
+    ])
+    reply(ann, 1, "Safari, Phone, French", false)
+    for number in 2..=4 { reply(ann, number, "Safari, Phone, French", true) }
+    reply(ann, 3, "Safari, Laptop, English", true)
+    reply(ann, 3, "Chrome, Laptop, English", false)
+    reply(ann, 4, "Chrome, Laptop, English", true)
+    reply(ann, 4, "Safari, Laptop, English", false)
 
     tab = ann.open_tab("/faults")
     expect tab.texts(css(".row-link"))
@@ -31,12 +35,12 @@ test "the board shows how far each fault has got" with scenarios, test_tabs {
 
 test "a tester's page follows the open faults that they posted" with scenarios, test_tabs {
   play(() => {
-    (admin, ann) = (admin_with_lists(), tester("ann", ["Safari Phone French"]))
+    (admin, ann) = (admin_with_lists(), tester("ann", ["Safari, Phone, French"]))
     _ = post(admin, "Not hers")
     _ = ann.send(
       Server.faults.close(Seen.of(page_of(ann, post(ann, "Closed")).version), [], :fixed, "")
     )
-    reply(ann, post(ann, "Hers"), "Safari Phone French", true)
+    reply(ann, post(ann, "Hers"), "Safari, Phone, French", true)
     expect ann.open_tab("/").texts(css(".posted li")) == ["#3 Hers Narrowing 7 left"]
   })
 }
@@ -55,14 +59,14 @@ test "each fault is found by its link's text, and by its cause" with scenarios, 
   play(() => {
     admin = admin_with_lists()
     ann = tester("ann", [
-      "Safari Phone French",
-      "Safari Laptop French",
-      "Chrome Phone French",
-      "Safari Phone English",
+      "Safari, Phone, French",
+      "Safari, Laptop, French",
+      "Chrome, Phone, French",
+      "Safari, Phone, English",
     ])
     for title in ["Login loops", "Pay: 5% (£) is cut", "Écran vide"] { _ = post(admin, title) }
-    for setup in ["Safari Phone French", "Safari Laptop French"] { reply(ann, 1, setup, true) }
-    for setup in ["Chrome Phone French", "Safari Phone English"] { reply(ann, 1, setup, false) }
+    for setup in ["Safari, Phone, French", "Safari, Laptop, French"] { reply(ann, 1, setup, true) }
+    for setup in ["Chrome, Phone, French", "Safari, Phone, English"] { reply(ann, 1, setup, false) }
     is_closed = each(false, true)
     if is_closed {
       for number in 1..=3 { close_as_fixed(admin, number) }
@@ -85,8 +89,15 @@ test "a fault that shows everywhere is asked about until that's all that's left"
     with scenarios, test_tabs {
   play(() => {
     number = post(admin_with_lists(), "Login loops")
-    ann = tester("ann", ["Safari Phone French", "Chrome Laptop French", "Chrome Laptop English"])
-    for setup in ["Safari Phone French", "Chrome Laptop French"] { reply(ann, number, setup, true) }
+    ann = tester("ann", [
+      "Safari, Phone, French",
+      "Chrome, Laptop, French",
+      "Chrome, Laptop, English",
+    ])
+    for setup in ["Safari, Phone, French", "Chrome, Laptop, French"] {
+      reply(ann, number, setup, true)
+    }
+
     tab = ann.open_tab("/faults/{number}")
     expect explanations_in(tab) == ["Everywhere", "French"]
     tab.click("Try it on Chrome, Laptop, English")

@@ -50,12 +50,12 @@ test "everyone sees each closing and reopening, oldest first, even after a resta
 test "a new sighting stops a closing as not reproduced once, and the note stays" with test_tabs {
   play(() => {
     _ = admin_with_lists()
-    (bo, (lee, _)) = (tester("Bo", ["Safari Phone French"]), invited("Lee", :lead))
+    (bo, (lee, _)) = (tester("Bo", ["Safari, Phone, French"]), invited("Lee", :lead))
     tab = lee.open_tab("/faults/{post(bo, "Login loops")}")
     tab.click("Close")
     tab.type("Outcome", "Not reproduced")
     tab.type("Note (optional)", "Tried all week.")
-    reply(bo, 1, "Safari Phone French", true)
+    reply(bo, 1, "Safari, Phone, French", true)
     tab.click("Close fault")
     expect page_of(bo, 1).closure is none
     expect tab.has_text(css("dialog [role=alert]"), "still open, because of a new sighting")
@@ -69,11 +69,11 @@ test "a new sighting stops a closing as not reproduced once, and the note stays"
 
 test "a double click doesn't get past a new sighting" with test_tabs {
   play(() => {
-    (admin, bo) = (admin_with_lists(), tester("Bo", ["Safari Phone French"]))
+    (admin, bo) = (admin_with_lists(), tester("Bo", ["Safari, Phone, French"]))
     tab = admin.open_tab("/faults/{post(bo, "Login loops")}")
     tab.click("Close")
     tab.type("Outcome", "Not reproduced")
-    reply(bo, 1, "Safari Phone French", true)
+    reply(bo, 1, "Safari, Phone, French", true)
     tab.double_click("Close fault")
     expect page_of(bo, 1).closure is none and tab.has_text(css("dialog"), "a new sighting")
   })
@@ -94,7 +94,7 @@ test "an edit while the dialog is open stops a closing once too" with test_tabs 
   })
 }
 
-const bos_setups: List<Text> = ["Safari Phone French", "Chrome Laptop English"]
+const bos_setups: List<Text> = ["Safari, Phone, French", "Chrome, Laptop, English"]
 
 type Which = Int where 0 <= it <= 1
 

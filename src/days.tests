@@ -16,7 +16,7 @@ import ./main { play }
 import ./model {
   Cause, Errand, Model, Person, Said, Step, Verdict, first_steps, has, least, names, parts, shows,
 }
-import ./people { id_of, invited }
+import ./people { account_id, invited }
 import ./replies
 import ./setups
 import ./state { Steps, UserName }
@@ -32,7 +32,7 @@ pub data Team { clients: List<TestClient>, ids: List<Text> }
 
 pub fn new_team() -> Team {
   (admin, (ann, ann_id), (bo, bo_id)) = (admin_with_lists(), invited("ann"), invited("bo"))
-  Team { clients: [admin, ann, bo], ids: [id_of(admin, "admin"), ann_id, bo_id] }
+  Team { clients: [admin, ann, bo], ids: [account_id(admin, "admin"), ann_id, bo_id] }
 }
 
 // Returns false if the server refuses the step. It mustn't crash, or leave it to a rule to refuse.
@@ -70,7 +70,7 @@ fn Team.send(self, client: TestClient, step: Step) fails CallError {
       subject = Subject { number, report: report(followed), edit_id }
       _ = client.send(Server.replies.add(Seen.of(subject), setup, is_seen, note))
     }
-    :withdraw(said) => client.send(Server.replies.withdraw(said.number, @id_of(said)))
+    :withdraw(said) => client.send(Server.replies.withdraw(said.number, @reply_id(said)))
     :edit_steps(number, was, now) =>
       _ = client.send(Server.faults.update(number, Edit.of(report(was), report(now))))
     :close(number, revision, Verdict { outcome, note }) => {
@@ -93,7 +93,7 @@ fn Team.send(self, client: TestClient, step: Step) fails CallError {
   }
 }
 
-fn Team.id_of(self, said: Said) -> Text {
+fn Team.reply_id(self, said: Said) -> Text {
   author =
     @clients[0].send(Server.people.list()).first_where(it => it.id == @ids[Int(said.author)])?.name
   page_of(@clients[0], said.number).replies

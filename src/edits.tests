@@ -24,11 +24,11 @@ fn close_and_reopen(poster: TestClient) {
 test "replies from before the last edit are marked, and still count" with test_tabs {
   play(() => {
     _ = admin_with_lists()
-    ann = tester("Ann", ["Safari Phone French"])
-    bo = tester("Bo", ["Chrome Phone French", "Safari Laptop French"])
+    ann = tester("Ann", ["Safari, Phone, French"])
+    bo = tester("Bo", ["Chrome, Phone, French", "Safari, Laptop, French"])
     report = Report { title: "Login loops", steps: "Sign in." }
-    _ = ann.send(Server.faults.post(on("Safari Phone French"), report))
-    reply(bo, 1, "Chrome Phone French", false)
+    _ = ann.send(Server.faults.post(on("Safari, Phone, French"), report))
+    reply(bo, 1, "Chrome, Phone, French", false)
     tab = ann.open_tab("/faults/1")
     left = explanations_in(tab)
     expect left.size == 3 and marks_in(tab) == [false, false]
@@ -37,7 +37,7 @@ test "replies from before the last edit are marked, and still count" with test_t
     tab.type(css("textarea"), "Sign in twice.")
     tab.click("Save")
     expect explanations_in(tab) == left
-    reply(bo, 1, "Safari Laptop French", false)
+    reply(bo, 1, "Safari, Laptop, French", false)
     tab.reload()
     expect explanations_in(tab) == ["Safari + Phone"]
     expect marks_in(tab) == [true, true, false]
@@ -78,7 +78,7 @@ test "a reply is marked just when the title or steps have changed since, whateve
   set_time_limit(5m)
   play(() => {
     _ = admin_with_lists()
-    own = ["Safari Phone French", "Chrome Phone French", "Safari Laptop French"]
+    own = ["Safari, Phone, French", "Chrome, Phone, French", "Safari, Laptop, French"]
     ann = tester("Ann", own)
     reply(ann, post(ann, "Login loops"), own[0], false)
     var marks: List<Bool> = [false], reply_count = 1

@@ -2,7 +2,7 @@
 import calls { Seen }
 import test_tabs { css }
 import server/scenarios { TestClient, kill, start }
-import ../share/settings { Setup }
+import ../share/settings { Setup, setup_of }
 import ./account { joined }
 import ./faults { close_as_fixed }
 import ./lists
@@ -11,17 +11,13 @@ import ./replies
 import ./setups
 import ./suggestions
 import ./team {
-  add_group, deleting_group, editing_group, explanations_in, id_of, lead_with_common_lists, page_of,
-  post,
+  add_group, deleting_group, editing_group, explanations_in, lead_with_common_lists, page_of, post,
 }
 
 with scenarios, test_tabs
 
-// Reads a setup such as "Safari, iPhone, French".
 pub fn on(reader: TestClient, names: Str) -> Setup {
-  all = reader.send(Server.lists.all())
-  ids = names.split_text(", ").list().map(name => id_of(all, name))
-  Setup { browser: ids[0], device: ids[1], language: ids[2] }
+  setup_of(reader.send(Server.lists.all()), names)
 }
 
 pub fn add_setup(owner: TestClient, names: Str) { owner.send(Server.setups.add(on(owner, names))) }

@@ -34,7 +34,7 @@ test "a fault is posted, and a colleague finds it on the board" with test_tabs {
 test "where its poster saw a fault is its first reply" with test_tabs {
   play(() => {
     _ = admin_with_lists()
-    tab = tester("ann", ["Chrome Laptop English", "Safari Phone French"]).open_tab("/post")
+    tab = tester("ann", ["Chrome, Laptop, English", "Safari, Phone, French"]).open_tab("/post")
     tab.type("What goes wrong", "Pay button is hidden")
     tab.type(css("textarea"), "Open a payment.")
     tab.click("Chrome, Laptop, English")
@@ -48,7 +48,7 @@ test "where its poster saw a fault is its first reply" with test_tabs {
 test "after a reload, the sighting that's posted is the one that's ticked" with test_tabs {
   play(() => {
     _ = admin_with_lists()
-    tab = tester("ann", ["Chrome Laptop English", "Safari Phone French"]).open_tab("/post")
+    tab = tester("ann", ["Chrome, Laptop, English", "Safari, Phone, French"]).open_tab("/post")
     tab.type("What goes wrong", "Pay button is hidden")
     tab.type(css("textarea"), "Open a payment.")
     tab.click("Safari, Phone, French")
@@ -62,9 +62,9 @@ test "after a reload, the sighting that's posted is the one that's ticked" with 
 
 test "nothing is posted if the sighting is on someone else's setup" {
   play(() => {
-    (admin, _) = (admin_with_lists(), tester("ann", ["Safari Phone French"]))
+    (admin, _) = (admin_with_lists(), tester("ann", ["Safari, Phone, French"]))
     posting =
-      Server.faults.post(on("Safari Phone French"), Report { title: "Loops", steps: "Sign in." })
+      Server.faults.post(on("Safari, Phone, French"), Report { title: "Loops", steps: "Sign in." })
     expect admin.send(posting) fails e and e.message == "That isn't one of your setups any more."
     expect admin.send(Server.board.rows()).is_empty()
   })
@@ -123,7 +123,7 @@ pub fn close_as_fixed(closer: TestClient, number: Int) {
 test "a closed fault asks nobody, until it's reopened" with test_tabs {
   play(() => {
     _ = admin_with_lists()
-    (ann, bo) = (tester("ann", []), tester("bo", ["Safari Phone French"]))
+    (ann, bo) = (tester("ann", []), tester("bo", ["Safari, Phone, French"]))
     (tab, asked) = (ann.open_tab("/faults/{post(ann, "Login loops")}"), bo.open_tab("/"))
     tab.click("Close")
     tab.type("Outcome", "Won't fix")
@@ -190,8 +190,8 @@ test "a closed fault takes no replies, but its authors can still withdraw theirs
   play(() => {
     admin = admin_with_lists()
     number = post(admin, "Login loops")
-    ann = tester("ann", ["Safari Phone French", "Safari Phone English"])
-    reply(ann, number, "Safari Phone French", true)
+    ann = tester("ann", ["Safari, Phone, French", "Safari, Phone, English"])
+    reply(ann, number, "Safari, Phone, French", true)
     tab = ann.open_tab("/")
     tab.click("Try #1")
     close_as_fixed(admin, number)
@@ -206,8 +206,8 @@ test "a tester whose steps were edited meanwhile is stopped once, and shown them
   play(() => {
     admin = admin_with_lists()
     editor = admin.open_tab("/faults/{post(admin, "Login loops")}")
-    ann = tester("ann", ["Safari Phone French"])
-    (tab, stale_call) = (ann.open_tab("/"), team.reply_call(ann, 1, "Safari Phone French", true))
+    ann = tester("ann", ["Safari, Phone, French"])
+    (tab, stale_call) = (ann.open_tab("/"), team.reply_call(ann, 1, "Safari, Phone, French", true))
     tab.click("Try #1")
     editor.click("Edit")
     editor.type(css("textarea"), "Sign in twice.")
@@ -228,7 +228,7 @@ test "steps that change on the fault's own page stop a reply that's begun afterw
   play(() => {
     admin = admin_with_lists()
     report = page_of(admin, post(admin, "Login loops")).subject.report
-    tab = tester("ann", ["Safari Phone French"]).open_tab("/faults/1")
+    tab = tester("ann", ["Safari, Phone, French"]).open_tab("/faults/1")
     _ = admin.send(Server.faults.update(1, Edit.of(report, Report {
       ..report,
       steps: "Sign in twice.",
@@ -257,8 +257,8 @@ test "a reply is stopped once just when the fault was edited after its steps wer
   play(() => {
     admin = admin_with_lists()
     number = post(admin, "Login loops")
-    bo = tester("bo", ["Chrome Laptop English"])
-    tab = tester("ann", ["Safari Phone French"])
+    bo = tester("bo", ["Chrome, Laptop, English"])
+    tab = tester("ann", ["Safari, Phone, French"])
       .open_tab(if is_on_own_page { "/" } else { "/faults/1" })
     opener = if is_on_own_page { "Try #1" } else { "Try it on Safari, Phone, French" }
     if is_on_own_page { tab.click(opener) }
@@ -280,7 +280,7 @@ test "a reply is stopped once just when the fault was edited after its steps wer
         }
         :colleague_replied => {
           for earlier in page.replies { bo.send(Server.replies.withdraw(number, earlier.id)) }
-          reply(bo, number, "Chrome Laptop English", false)
+          reply(bo, number, "Chrome, Laptop, English", false)
         }
         :tab_hidden => tab.hide()
         :dialog_toggled => if not is_on_own_page {

@@ -1,15 +1,15 @@
 import tasks
 import test_tabs { BrowserTab, css }
 import server/scenarios { TestClient }
+import ../share/settings { Setup, id_of }
 import ./account { joined }
 import ./main { play }
 import ./people { invited }
 import ./setups
 import ./team {
-  Delay, add_group, deleting_group, editing_group, groups_of, hold_back, id_of,
-  lead_with_common_lists, new_group,
+  Delay, add_group, deleting_group, editing_group, groups_of, hold_back, lead_with_common_lists,
+  new_group,
 }
-import ../share/settings { Setup }
 
 with scenarios
 

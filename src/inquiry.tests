@@ -14,9 +14,9 @@ const lists: List<List<Text>> = [
 ]
 
 const setups_by_person: List<List<Text>> = [
-  ["Safari Phone French", "Chrome Laptop English", "Firefox Phone English"],
-  ["Safari Phone English", "Safari Laptop French"],
-  ["Chrome Phone French", "Safari Phone French", "Firefox Laptop French"],
+  ["Safari, Phone, French", "Chrome, Laptop, English", "Firefox, Phone, English"],
+  ["Safari, Phone, English", "Safari, Laptop, French"],
+  ["Chrome, Phone, French", "Safari, Phone, French", "Firefox, Laptop, French"],
 ]
 
 data Said { person: Int, number: Int, setup: Text, is_seen: Bool }

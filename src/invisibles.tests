@@ -1,13 +1,14 @@
 // Characters that draw nothing, or turn a name round, wherever a name, a title or steps come in.
 import calls { CallError, Edit }
 import server/scenarios { TestClient }
+import ../share/settings { id_of }
 import ./faults { Report, Steps, Title }
 import ./lists { SettingName }
 import ./main { play }
 import ./names { Gap, as_read }
-import ./people { invited }
+import ./people { account_id, invited }
 import ./state { UserName }
-import ./team { add_group, editing_group, id_of, lead_with_common_lists, page_of, post }
+import ./team { add_group, editing_group, lead_with_common_lists, page_of, post }
 
 with scenarios
 
@@ -45,7 +46,7 @@ fn send_through(lee: TestClient, door: Door, text: Str) fails CallError {
     :invite => lee.send(Server.people.invite(name, "new@example.com", :tester))
     :invite_again => lee.send(Server.people.invite(name, "una@example.com", :tester))
     :correct_name =>
-      _ = lee.send(Server.people.correct_name(people.id_of(lee, "bo"), Edit.of("Bo", name)))
+      _ = lee.send(Server.people.correct_name(account_id(lee, "bo"), Edit.of("Bo", name)))
     :add_language => lee.send(Server.lists.add(:language, label))
     :rename_language => {
       id = id_of(lee.send(Server.lists.all()), "Arabic")

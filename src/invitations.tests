@@ -6,7 +6,7 @@ import test_tabs { css }
 import server/scenarios { TestClient, anonymous, checkpoint, consistently, kill, start }
 import ./account { mailed_code, signed_in }
 import ./main { play }
-import ./people { id_of, invited }
+import ./people { account_id, invited }
 import ./reset
 import ./roles { Role }
 import ./state { UserName }

@@ -1,14 +1,15 @@
 import test_tabs { css }
 import server/scenarios
 import ../share/explanations { on, sample_lists, setting_id }
+import ../share/settings { id_of }
 import ./account { joined, signed_in }
 import ./main { play }
 import ./names { Gap, Invisible, Spelling }
 import ./people { invited }
 import ./setups
 import ./team {
-  admin_with_lists, editing_group, explanations_in, id_of, lead_with_common_lists, new_group,
-  page_of, post, reply, tester,
+  admin_with_lists, editing_group, explanations_in, lead_with_common_lists, new_group, page_of,
+  post, reply, tester,
 }
 
 with scenarios
@@ -123,8 +124,8 @@ test "a lead can start with common settings, but only once" with test_tabs {
 test "each setting says how many people have it, counting each once" with test_tabs {
   play(() => {
     admin = admin_with_lists()
-    _ = tester("ann", ["Safari Phone French", "Safari Laptop French"])
-    _ = tester("bo", ["Safari Phone French", "Chrome Phone French"])
+    _ = tester("ann", ["Safari, Phone, French", "Safari, Laptop, French"])
+    _ = tester("bo", ["Safari, Phone, French", "Chrome, Phone, French"])
     expect admin.open_tab("/lists").texts(css(".kind-browser li small"))
       == ["1 person has it", "2 people have it", "Nobody has it"]
   })
@@ -134,9 +135,9 @@ test "a new name shows in old replies, and can't be another setting's" with test
   play(() => {
     admin = admin_with_lists()
     reply(
-      tester("ann", ["Safari Phone French"]),
+      tester("ann", ["Safari, Phone, French"]),
       post(admin, "Login loops"),
-      "Safari Phone French",
+      "Safari, Phone, French",
       true,
     )
     tab = admin.open_tab("/lists")
@@ -153,26 +154,26 @@ test "a new name shows in old replies, and can't be another setting's" with test
 
 test "a retired setting is out of new setups, and still in the explanations" with test_tabs {
   play(() => {
-    (admin, ann) = (admin_with_lists(), tester("ann", ["Safari Phone French"]))
+    (admin, ann) = (admin_with_lists(), tester("ann", ["Safari, Phone, French"]))
     number = post(admin, "Login loops")
     admin.open_tab("/lists").click("Retire Safari")
     expect ann.open_tab("/setups").texts(css("[name=browser] option"))
       == ["Choose a browser", "Chrome", "Firefox"]
-    expect ann.send(Server.setups.add(on("Safari Laptop French"))) fails e
+    expect ann.send(Server.setups.add(on("Safari, Laptop, French"))) fails e
       and e.message.contains("isn't on its list")
     expect page_of(ann, number).remaining.size == 24
-    reply(ann, number, "Safari Phone French", true)
+    reply(ann, number, "Safari, Phone, French", true)
     expect page_of(ann, number).remaining.size == 7
   })
 }
 
 test "a setting is deleted only while no setup or reply uses it" with test_tabs {
   play(() => {
-    (admin, ann) = (admin_with_lists(), tester("ann", ["Safari Phone French"]))
+    (admin, ann) = (admin_with_lists(), tester("ann", ["Safari, Phone, French"]))
     deleting = Server.lists.delete(Seen.of(sample_lists.settings[setting_id("Safari") - 1]))
     expect admin.send(deleting) fails e and e.message.contains("can only be retired")
-    reply(ann, post(admin, "Login loops"), "Safari Phone French", false)
-    ann.send(Server.setups.remove(on("Safari Phone French")))
+    reply(ann, post(admin, "Login loops"), "Safari, Phone, French", false)
+    ann.send(Server.setups.remove(on("Safari, Phone, French")))
     expect admin.send(deleting) fails e and e.message.contains("can only be retired")
 
     // Firefox is one explanation by itself, and is in four pairs.

@@ -6,7 +6,7 @@ import ./account { mailed_code, set_name, signed_in }
 import ./board
 import ./faults { close_as_fixed }
 import ./main { play }
-import ./people { id_of, invited }
+import ./people { account_id, invited }
 import ./replies
 import ./state { State, UserName }
 import ./team { Delay, admin_with_lists, hold_back, page_of, post, reply, tester }
@@ -38,7 +38,7 @@ test "a name is refused while anyone else has it, whether they're active, invite
 
     inviting_another = Server.people.invite("Ann B", "new@example.com", :tester)
     expect lee.send(inviting_another) fails e and e.message.contains("already called Ann B.")
-    lee.send(Server.people.withdraw(id_of(lee, "annb")))
+    lee.send(Server.people.withdraw(account_id(lee, "annb")))
     lee.send(inviting_another)
   })
 }
@@ -62,8 +62,8 @@ fn correcting(id: Str, was: UserName, now: UserName) -> ExportCall<UserName> {
 test "a corrected name shows on all that its owner wrote, which stays theirs" with test_tabs {
   play(() => {
     (admin, (lee, _)) = (admin_with_lists(), invited("Lee", :lead))
-    (ann, bo) = (tester("Ann", ["Safari Phone French"]), tester("Bo", []))
-    reply(ann, post(ann, "Login loops"), "Safari Phone French", true)
+    (ann, bo) = (tester("Ann", ["Safari, Phone, French"]), tester("Bo", []))
+    reply(ann, post(ann, "Login loops"), "Safari, Phone, French", true)
     close_as_fixed(ann, 1)
     ann.send(Server.faults.reopen(calls.Seen.of(page_of(ann, 1).version)))
 
@@ -83,8 +83,8 @@ test "a corrected name shows on all that its owner wrote, which stays theirs" wi
     expect bo.send(Server.board.rows()).map(it => it.author) == ["Anne"]
 
     // Whoever takes her old name gets nothing with it.
-    _ = lee.send(correcting(id_of(lee, "ann"), "Anne", "ANNE"))
-    _ = lee.send(correcting(id_of(lee, "bo"), "Bo", "Ann"))
+    _ = lee.send(correcting(account_id(lee, "ann"), "Anne", "ANNE"))
+    _ = lee.send(correcting(account_id(lee, "bo"), "Bo", "Ann"))
     expect page_of(bo, 1).replies is [only] and only.author == "ANNE"
     withdrawing = Server.replies.withdraw(1, page_of(bo, 1).replies[0].id)
     for other in [bo, lee, admin] {
@@ -129,7 +129,7 @@ test "a late correction doesn't undo a newer one, or bring back a deleted invita
   play(() => {
     admin = signed_in("admin")
     admin.send(Server.people.invite("Ann", "ann@example.com", :tester))
-    id = id_of(admin, "ann")
+    id = account_id(admin, "ann")
     _ = admin.send(correcting(id, "Ann", "Anne"))
     expect admin.send(correcting(id, "Ann", "Anna")) fails e and e.code == "changed_elsewhere"
     admin.send(Server.people.withdraw(id))
@@ -184,7 +184,7 @@ test "a person's name is refused just when it reads as someone else's does" (
     expect admin.send(taking) fails e and e.message.contains("already called")
     admin.send(Server.people.invite(ann(first, "Birch"), "birch@example.com", :tester))
 
-    (id, birch) = (id_of(admin, "birch"), ann(first, "Birch"))
+    (id, birch) = (account_id(admin, "birch"), ann(first, "Birch"))
     expect admin.send(correcting(id, birch, ann(second, "Ash"))) fails e
       and e.message.contains("already called")
     _ = admin.send(correcting(id, birch, ann(second, "Birch")))

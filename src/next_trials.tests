@@ -17,11 +17,11 @@ test "a fault's page names the people whose setups would reveal the most"
     with scenarios, test_tabs {
   play(() => {
     number = post(admin_with_lists(), "Login loops")
-    reply(tester("ann", ["Safari Phone French"]), number, "Safari Phone French", true)
-    _ = tester("di", ["Safari Phone English"])
-    _ = tester("ed", ["Firefox Laptop English", "Safari Phone French"])
-    _ = tester("cy", ["Safari Phone English"])
-    tab = tester("bo", ["Chrome Laptop English", "Chrome Laptop French"])
+    reply(tester("ann", ["Safari, Phone, French"]), number, "Safari, Phone, French", true)
+    _ = tester("di", ["Safari, Phone, English"])
+    _ = tester("ed", ["Firefox, Laptop, English", "Safari, Phone, French"])
+    _ = tester("cy", ["Safari, Phone, English"])
+    tab = tester("bo", ["Chrome, Laptop, English", "Chrome, Laptop, French"])
       .open_tab("/faults/{number}")
     expect tab.texts(css(".next-trials li")) == [
       "cy, di Safari Phone English 4 left if seen 3 if not",
@@ -35,7 +35,7 @@ test "a fault's page names the people whose setups would reveal the most"
     ]
 
     // Only Everywhere says that it would show on Bo's first setup.
-    reply(tester("flo", ["Firefox Laptop English"]), number, "Firefox Laptop English", false)
+    reply(tester("flo", ["Firefox, Laptop, English"]), number, "Firefox, Laptop, English", false)
     tab.reload()
     expect tab.texts(css(".own-setups li")) == [
       "Chrome Laptop English No need to try this one. Reply anyway",
@@ -47,8 +47,8 @@ test "a fault's page names the people whose setups would reveal the most"
 test "if nobody's setup would help, the page offers one that would" with scenarios, test_tabs {
   play(() => {
     number = post(admin_with_lists(), "Login loops")
-    ann = tester("ann", ["Safari Phone French"])
-    reply(ann, number, "Safari Phone French", true)
+    ann = tester("ann", ["Safari, Phone, French"])
+    reply(ann, number, "Safari, Phone, French", true)
     tab = ann.open_tab("/faults/{number}")
     expect tab.texts(css(".next-trials .chips")) == ["Chrome Phone French"]
     expect tab.texts(css(".next-trials .split-words")) == ["4 left if seen 3 if not"]
@@ -61,13 +61,13 @@ test "if nobody's setup would help, the page offers one that would" with scenari
 
 test "a retired setting isn't offered, even if nothing else would help" with scenarios, test_tabs {
   play(() => {
-    (admin, ann) = (admin_with_lists(), tester("ann", ["Safari Phone French"]))
-    reply(ann, post(admin, "Login loops"), "Safari Phone French", true)
+    (admin, ann) = (admin_with_lists(), tester("ann", ["Safari, Phone, French"]))
+    reply(ann, post(admin, "Login loops"), "Safari, Phone, French", true)
     for name in ["Chrome", "Firefox", "Laptop"] {
       admin.send(Server.lists.set_retired(setting_id(name), true))
     }
 
-    expect page_of(ann, 1).next_trials.map(it => it.split.setup) == [on("Safari Phone English")]
+    expect page_of(ann, 1).next_trials.map(it => it.split.setup) == [on("Safari, Phone, English")]
     admin.send(Server.lists.set_retired(setting_id("English"), true))
     expect ann.open_tab("/faults/1")
       .is_visible("No setup from the lists can tell these explanations apart.")
@@ -96,7 +96,7 @@ test "only the four most telling setups are listed" with scenarios {
   play(() => {
     (admin, ann) = (admin_with_lists(), tester("ann", []))
     for number in 4..12 { ann.send(Server.setups.add(numbered_setup(number))) }
-    reply(ann, post(admin, "Login loops"), "Safari Phone French", true)
+    reply(ann, post(admin, "Login loops"), "Safari, Phone, French", true)
     expect page_of(ann, 1).next_trials.map(it => it.split.smaller_part()) == [3, 3, 3, 3]
   })
 }
@@ -105,7 +105,7 @@ test "someone who has left isn't named" with scenarios {
   play(() => {
     (admin, (bo, bo_id)) = (admin_with_lists(), invited("bo"))
     number = post(admin, "Login loops")
-    bo.send(Server.setups.add(on("Safari Phone French")))
+    bo.send(Server.setups.add(on("Safari, Phone, French")))
     expect page_of(admin, number).next_trials.map(it => it.owners.map(owner => owner.name))
       == [["bo"]]
     admin.send(Server.people.set_disabled(bo_id, true))

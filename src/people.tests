@@ -11,12 +11,12 @@ pub fn invited(name: Str, role: Role = :tester) -> (TestClient, Text) {
   (admin, mailbox, since) = (signed_in("admin"), name.lower_ascii(), checkpoint())
   admin.send(Server.people.invite(name, "{mailbox}@example.com", role))
   anonymous().send(Server.reset.set_password(mailed_code(mailbox, since), "a-password"))
-  (signed_in(mailbox), id_of(admin, mailbox))
+  (signed_in(mailbox), account_id(admin, mailbox))
 }
 
-pub fn id_of(staff: TestClient, name: Str) -> Text {
+pub fn account_id(staff: TestClient, mailbox: Str) -> Text {
   everyone = staff.send(Server.people.list())
-  copy (everyone.first_where(it => it.email == "{name}@example.com") else panic("not listed")).id
+  copy (everyone.first_where(it => it.email == "{mailbox}@example.com") else panic("not listed")).id
 }
 
 test "an admin invites someone as a lead, demotes them, and disables them"
@@ -53,7 +53,7 @@ test "a lead can't give a role, or change their equals or an admin" with scenari
 test "an admin can disable another, even the first, but not themselves" with scenarios {
   play(() => {
     ((ann, ann_id), first) = (invited("ann", :admin), signed_in("admin"))
-    ann.send(Server.people.set_disabled(id_of(ann, "admin"), true))
+    ann.send(Server.people.set_disabled(account_id(ann, "admin"), true))
     expect first.send(Server.people.list()) fails e and e.kind is :signed_out
     expect ann.send(Server.people.set_disabled(ann_id, true)) fails e and e.kind is :forbidden
   })
@@ -66,7 +66,7 @@ test "a withdrawn invitation lets nobody in, and one that's been accepted can't 
     since = checkpoint()
     lee.send(Server.people.invite("bo", "bo@example.com", :tester))
     code = mailed_code("bo", since)
-    lee.send(Server.people.withdraw(id_of(lee, "bo")))
+    lee.send(Server.people.withdraw(account_id(lee, "bo")))
     expect anonymous().send(Server.reset.set_password(code, "a-password")) fails e
       and e.kind is :invalid
     expect lee.send(Server.people.withdraw(ann_id)) fails e and e.kind is :invalid

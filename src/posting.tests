@@ -5,7 +5,7 @@ import ../share/explanations { on }
 import ./account { joined, sign_in_by_form }
 import ./main { play }
 import ./setups
-import ./team { admin_with_lists, page_of, tester }
+import ./team { add_setup_by_form, admin_with_lists, page_of, tester }
 
 with scenarios
 
@@ -21,24 +21,15 @@ fn has_the_text(tab: BrowserTab) -> Bool {
     == ("Pay button is hidden", "Open a payment.\nScroll down.")
 }
 
-// Adds a setup such as "Safari, Phone, French", under My setups.
-fn add_setup(tab: BrowserTab, label: Str) {
-  for i, name in label.split_text(", ").list() {
-    tab.type(["Browser", "Device", "Language"][i], name)
-  }
-
-  tab.click("Add setup")
-}
-
 test "the text and the tick are still there after a change to My setups" with test_tabs {
   is_removed = each(false, true)
   play(() => {
     _ = admin_with_lists()
-    tab = tester("Ann", ["Safari Phone French"]).open_tab("/post")
+    tab = tester("Ann", ["Safari, Phone, French"]).open_tab("/post")
     begin_post(tab)
     tab.click("Safari, Phone, French")
     tab.click("My setups")
-    add_setup(tab, "Chrome, Laptop, English")
+    add_setup_by_form(tab, "Chrome, Laptop, English")
     if is_removed { tab.click("Remove Safari, Phone, French") }
     tab.back()
     expect has_the_text(tab)
@@ -51,16 +42,14 @@ test "the text and the tick are still there after a change to My setups" with te
 }
 
 const choices: List<Text> = [
-  "Chrome Laptop English",
-  "Safari Phone French",
-  "Firefox Phone English",
+  "Chrome, Laptop, English",
+  "Safari, Phone, French",
+  "Firefox, Phone, English",
 ]
 
 type Choice = Int where 0 <= it <= 2
 
-fn label_of(choice: Choice?) -> Text {
-  choices[choice else return Text(no_setup)].replace(" ", ", ")
-}
+fn label_of(choice: Choice?) -> Text { choices[choice else return Text(no_setup)] }
 
 // With `never_left`, the setups are changed from another device.
 type Return = back | link | reload_and_back | never_left
@@ -120,7 +109,7 @@ test "the form starts afresh after it's posted or canceled, and after a sign-out
   button = each("Post", "Cancel", "Sign out")
   play(() => {
     _ = admin_with_lists()
-    tab = tester("Ann", ["Safari Phone French"]).open_tab("/post")
+    tab = tester("Ann", ["Safari, Phone, French"]).open_tab("/post")
     begin_post(tab)
     tab.click("Safari, Phone, French")
     wait(5s)
@@ -136,7 +125,7 @@ test "a tick that's been taken back or discarded isn't posted" with test_tabs {
   is_discarded = each(false, true)
   play(() => {
     _ = admin_with_lists()
-    ann = tester("Ann", ["Safari Phone French"])
+    ann = tester("Ann", ["Safari, Phone, French"])
     tab = ann.open_tab("/post")
     begin_post(tab)
     tab.click("Safari, Phone, French")

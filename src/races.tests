@@ -42,12 +42,12 @@ type LeadMoves = List<LeadMove> where it.size <= 8
 const fixed = Verdict { outcome: :fixed }
 
 fn bos_errand() -> Errand {
-  Errand { colleague: :bo, number: 1, setup: on("Firefox Phone French") }
+  Errand { colleague: :bo, number: 1, setup: on("Firefox, Phone, French") }
 }
 
 // Gives none for a look at the fault's page.
 fn TesterMove.step(self, author: Person) -> Step? {
-  setup = on("Firefox Phone French")
+  setup = on("Firefox, Phone, French")
   said = Said { author, number: 1, setup, is_seen: self == :see }
   match self {
     :see | :miss => Step.reply(said)
@@ -88,7 +88,7 @@ fn LeadMove.step(self) -> Step? {
 
 // The race starts after the first of these steps, or after a few more.
 fn run_up() -> List<(Person, Step)> {
-  setup = on("Firefox Phone French")
+  setup = on("Firefox, Phone, French")
   [
     (:ann, :post(none)),
     (:ann, :add_setup(setup)),

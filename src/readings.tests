@@ -7,7 +7,7 @@ import ./asks
 import ./families { add_setup, left, misses, on, sees }
 import ./faults { Report, close_as_fixed }
 import ./main { play }
-import ./people { id_of }
+import ./people { account_id }
 import ./replies
 import ./team { lead_with_common_lists, page_of, post }
 
@@ -84,7 +84,7 @@ test "a reply is stopped once if the steps were edited while another save was wa
 test "a reply is stopped once, on any setup, after the dialog that had the edit is canceled" {
   play(() => {
     (lee, ann, bo) = new_team()
-    ann.send(Server.asks.add(1, id_of(lee, "bo"), on(bo, on_mac)))
+    ann.send(Server.asks.add(1, account_id(lee, "bo"), on(bo, on_mac)))
     tab = bo.open_tab("/")
     tab.click("Try #1")
     edit_steps(ann)

@@ -14,24 +14,24 @@ with scenarios
 test "each reply shrinks the list on a colleague's screen" with test_tabs {
   play(() => {
     number = post(admin_with_lists(), "Login loops")
-    ann = tester("ann", ["Safari Phone French", "Safari Laptop French"])
-    bo = tester("bo", ["Safari Phone English", "Chrome Phone French"])
+    ann = tester("ann", ["Safari, Phone, French", "Safari, Laptop, French"])
+    bo = tester("bo", ["Safari, Phone, English", "Chrome, Phone, French"])
     tab = tester("cy", []).open_tab("/faults/{number}")
     expect tab.is_visible("24 explanations remain") and explanations_in(tab).size == 12
     tab.click("Show all 24")
     expect explanations_in(tab).size == 24
 
-    reply(bo, number, "Safari Phone English", false)
+    reply(bo, number, "Safari, Phone, English", false)
     expect becomes_true(
       15s,
       () => tab.is_visible("7 of 24 have been ruled out. Nobody has seen the fault yet."),
     )
-    reply(ann, number, "Safari Phone French", true)
+    reply(ann, number, "Safari, Phone, French", true)
     expect becomes_true(15s, () => tab.is_visible("3 explanations remain"))
     expect explanations_in(tab) == ["French", "Safari + French", "Phone + French"]
 
-    reply(ann, number, "Safari Laptop French", true)
-    reply(bo, number, "Chrome Phone French", false)
+    reply(ann, number, "Safari, Laptop, French", true)
+    reply(bo, number, "Chrome, Phone, French", false)
     expect becomes_true(15s, () => tab.is_visible("1 explanation remains"))
     expect explanations_in(tab) == ["Safari + French"]
       and not tab.is_visible("Who can tell us most")
@@ -50,7 +50,7 @@ test "each reply shrinks the list on a colleague's screen" with test_tabs {
 test "a tester replies with a note, once, whatever the network does" with test_tabs {
   play(() => {
     number = post(admin_with_lists(), "Login loops")
-    tab = tester("ann", ["Safari Phone French"]).open_tab("/faults/{number}")
+    tab = tester("ann", ["Safari, Phone, French"]).open_tab("/faults/{number}")
     tab.click("Try it on Safari, Phone, French")
     tab.type(css("textarea"), "Only the second time.")
     tab.set_network(each(:ok, :lost_request(1), :lost_reply(1), :repeat(5s)))
@@ -70,21 +70,21 @@ test "each button saves its own answer, with or without a note" with test_tabs {
   play(() => {
     (is_seen, note) = (each(false, true), each("", "Only the second time."))
     number = post(admin_with_lists(), "Login loops")
-    ann = tester("ann", ["Chrome Laptop English", "Safari Phone French"])
+    ann = tester("ann", ["Chrome, Laptop, English", "Safari, Phone, French"])
     tab = ann.open_tab("/faults/{number}")
     tab.click("Try it on Safari, Phone, French")
     tab.type(css("textarea"), note)
     tab.click(if is_seen { "I see the fault" } else { "I don't see the fault" })
     expect page_of(ann, number).replies is [saved]
       and (saved.trial.setup, saved.trial.is_seen, saved.note)
-        == (on("Safari Phone French"), is_seen, note)
+        == (on("Safari, Phone, French"), is_seen, note)
   })
 }
 
 test "no key in the note sends an answer that the tester didn't choose" with test_tabs {
   play(() => {
     number = post(admin_with_lists(), "Login loops")
-    ann = tester("ann", ["Safari Phone French"])
+    ann = tester("ann", ["Safari, Phone, French"])
     tab = ann.open_tab("/faults/{number}")
     tab.click("Try it on Safari, Phone, French")
     for key in ["enter", "ctrl+enter", "meta+enter"] { tab.press_in(css("textarea"), key) }
@@ -96,7 +96,7 @@ test "no key in the note sends an answer that the tester didn't choose" with tes
 test "a click outside a dialog doesn't throw away the note that's in it" with test_tabs {
   play(() => {
     _ = admin_with_lists()
-    ann = tester("ann", ["Safari Phone French"])
+    ann = tester("ann", ["Safari, Phone, French"])
     tab = ann.open_tab("/faults/{post(ann, "Login loops")}")
     tab.click(each("Try it on Safari, Phone, French", "Close"))
     note = css("dialog [name=note]")
@@ -113,8 +113,8 @@ test "a click outside a dialog doesn't throw away the note that's in it" with te
 test "when two people disagree, the page says that nothing fits" with test_tabs {
   play(() => {
     number = post(admin_with_lists(), "Login loops")
-    reply(tester("ann", ["Safari Phone French"]), number, "Safari Phone French", true)
-    tab = tester("bo", ["Safari Phone French"]).open_tab("/faults/{number}")
+    reply(tester("ann", ["Safari, Phone, French"]), number, "Safari, Phone, French", true)
+    tab = tester("bo", ["Safari, Phone, French"]).open_tab("/faults/{number}")
     tab.click("Reply anyway for Safari, Phone, French")
     tab.click("I don't see the fault")
     expect tab.is_visible("No explanation fits all the replies") and explanations_in(tab).is_empty()
@@ -124,10 +124,10 @@ test "when two people disagree, the page says that nothing fits" with test_tabs 
 
 test "a reply counts only for its own fault" {
   play(() => {
-    (admin, ann) = (admin_with_lists(), tester("ann", ["Safari Phone French"]))
+    (admin, ann) = (admin_with_lists(), tester("ann", ["Safari, Phone, French"]))
     for _ in 1..=11 { _ = post(admin, "Login loops") }
-    reply(ann, 11, "Safari Phone French", true)
-    reply(ann, 2, "Safari Phone French", false)
+    reply(ann, 11, "Safari, Phone, French", true)
+    reply(ann, 2, "Safari, Phone, French", false)
     expect [1, 2, 11].map(number => page_of(ann, number).remaining.size) == [24, 17, 7]
   })
 }
@@ -135,8 +135,8 @@ test "a reply counts only for its own fault" {
 test "nobody replies on a setup that isn't theirs, or without signing in" {
   play(() => {
     number = post(admin_with_lists(), "Login loops")
-    (ann, bo) = (tester("ann", ["Safari Phone French"]), tester("bo", []))
-    call = reply_call(ann, number, "Safari Phone French", true)
+    (ann, bo) = (tester("ann", ["Safari, Phone, French"]), tester("bo", []))
+    call = reply_call(ann, number, "Safari, Phone, French", true)
     expect bo.send(call) fails e and e.message == "That isn't one of your setups any more."
     expect anonymous().send(call) fails e and e.kind is :signed_out
   })
@@ -145,8 +145,8 @@ test "nobody replies on a setup that isn't theirs, or without signing in" {
 test "of replies that are sent at once, each person's first counts" (delays: List<Delay>) {
   play(() => {
     number = post(admin_with_lists(), "Login loops")
-    team = ["ann", "bo"].map(name => tester(name, ["Safari Phone French"]))
-    call = reply_call(team[0], number, "Safari Phone French", true)
+    team = ["ann", "bo"].map(name => tester(name, ["Safari, Phone, French"]))
+    call = reply_call(team[0], number, "Safari, Phone, French", true)
     simulate(only: [], () => {
       answers = tasks.map_index(4, i => {
         hold_back(delays, i)
@@ -162,14 +162,14 @@ test "of replies that are sent at once, each person's first counts" (delays: Lis
 test "a reply outlasts its setup, and is saved once even if the server crashes" {
   play(() => {
     number = post(admin_with_lists(), "Login loops")
-    ann = tester("ann", ["Safari Phone French"])
+    ann = tester("ann", ["Safari, Phone, French"])
     (same_call, call) = (
       ann.with_header("idempotency-key", "k1"),
-      reply_call(ann, number, "Safari Phone French", true),
+      reply_call(ann, number, "Safari, Phone, French", true),
     )
     _ = simulate(() => same_call.post_call(call))
     expect same_call.send(call).left == 7
-    ann.send(Server.setups.remove(on("Safari Phone French")))
+    ann.send(Server.setups.remove(on("Safari, Phone, French")))
     expect page_of(ann, number).replies.size == 1 and page_of(ann, number).remaining.size == 7
   })
 }
@@ -179,11 +179,11 @@ test "a reply outlasts its setup, and is saved once even if the server crashes" 
 // Safari is ruled out twice over, and Phone only by Bo.
 fn three_replies() -> (TestClient, TestClient, TestClient) {
   number = post(admin_with_lists(), "Login loops")
-  (ann, bo) = (tester("ann", ["Safari Phone French"]), tester("bo", ["Safari Phone English"]))
-  cy = tester("cy", ["Safari Laptop English"])
-  reply(ann, number, "Safari Phone French", true)
-  reply(bo, number, "Safari Phone English", false)
-  reply(cy, number, "Safari Laptop English", false)
+  (ann, bo) = (tester("ann", ["Safari, Phone, French"]), tester("bo", ["Safari, Phone, English"]))
+  cy = tester("cy", ["Safari, Laptop, English"])
+  reply(ann, number, "Safari, Phone, French", true)
+  reply(bo, number, "Safari, Phone, English", false)
+  reply(cy, number, "Safari, Laptop, English", false)
   (ann, bo, cy)
 }
 
@@ -254,8 +254,8 @@ test "nobody else can withdraw a reply, not even an admin who posted the fault" 
 test "when nothing fits, the log points to the replies that could be mistaken" with test_tabs {
   play(() => {
     _ = three_replies()
-    di = tester("di", ["Safari Phone French"])
-    reply(di, 1, "Safari Phone French", false)
+    di = tester("di", ["Safari, Phone, French"])
+    reply(di, 1, "Safari, Phone, French", false)
     tab = di.open_tab("/faults/1")
     expect tab.texts(css(".suspect")) == [
       "Without this reply, 11 explanations would fit.",

@@ -25,7 +25,7 @@ pub fn attach(sender: TestClient, number: Int, bytes: List<u8> = one_pixel()) {
 
 test "a poster adds a screenshot, a tester sees it as they reply, and it's removed" with test_tabs {
   play(() => {
-    (admin, bo) = (admin_with_lists(), tester("bo", ["Safari Phone French"]))
+    (admin, bo) = (admin_with_lists(), tester("bo", ["Safari, Phone, French"]))
     tab = admin.open_tab("/faults/{post(admin, "Login loops")}")
     tab.add_file("a.png", "image/png", one_pixel())
     tab.drop_files(css(".uploader"), ["a.png"])

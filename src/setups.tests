@@ -4,26 +4,19 @@ import server/scenarios
 import ../share/explanations { numbered_setup, on, setting_id }
 import ./account { joined }
 import ./main { play }
-import ./team { Delay, admin_with_lists, hold_back, tester }
+import ./team { Delay, add_setup_by_form, admin_with_lists, hold_back, tester }
 
 with scenarios
-
-fn add_by_form(tab: BrowserTab, browser: Str, device: Str, language: Str) {
-  tab.type("Browser", browser)
-  tab.type("Device", device)
-  tab.type("Language", language)
-  tab.click("Add setup")
-}
 
 test "a tester adds setups, is stopped from adding one twice, and removes one" with test_tabs {
   play(() => {
     _ = admin_with_lists()
-    _ = tester("bo", ["Firefox Laptop French"])
+    _ = tester("bo", ["Firefox, Laptop, French"])
     tab = joined("ann").open_tab("/setups")
     expect tab.is_visible("You have no setups yet.")
-    add_by_form(tab, "Safari", "Phone", "French")
-    add_by_form(tab, "Chrome", "Laptop", "English")
-    add_by_form(tab, "Safari", "Phone", "French")
+    add_setup_by_form(tab, "Safari, Phone, French")
+    add_setup_by_form(tab, "Chrome, Laptop, English")
+    add_setup_by_form(tab, "Safari, Phone, French")
     expect tab.is_visible("You already have that setup.")
     expect tab.texts(css(".own-setups .chips")) == ["Chrome Laptop English", "Safari Phone French"]
 
@@ -42,7 +35,7 @@ test "while a list is empty, a tester is told why they can't add a setup" with t
 test "a setup has one setting from each list" {
   play(() => {
     (_, ann) = (admin_with_lists(), joined("ann"))
-    usual = on("Safari Phone French")
+    usual = on("Safari, Phone, French")
     for odd in [
       Setup { ..usual, browser: 99 },
       Setup { ..usual, device: setting_id("Chrome") },
@@ -56,8 +49,8 @@ test "a setup has one setting from each list" {
 test "removing a setup leaves a colleague's, even if it's the same" {
   play(() => {
     _ = admin_with_lists()
-    (ann, bo) = (tester("ann", ["Safari Phone French"]), tester("bo", ["Safari Phone French"]))
-    bo.send(Server.setups.remove(on("Safari Phone French")))
+    (ann, bo) = (tester("ann", ["Safari, Phone, French"]), tester("bo", ["Safari, Phone, French"]))
+    bo.send(Server.setups.remove(on("Safari, Phone, French")))
     expect ann.send(Server.setups.mine()).size == 1 and bo.send(Server.setups.mine()).is_empty()
   })
 }

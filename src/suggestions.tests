@@ -18,15 +18,19 @@ test "a tester's page ranks faults by how evenly their best setup divides them" 
       _ = post(admin, title)
     }
 
-    ann = tester("ann", ["Safari Phone French", "Chrome Laptop French", "Firefox Laptop French"])
-    reply(ann, 2, "Firefox Laptop French", true)
-    reply(ann, 3, "Safari Phone French", true)
-    reply(ann, 4, "Firefox Laptop French", true)
-    reply(ann, 4, "Chrome Laptop French", false)
-    reply(ann, 5, "Safari Phone French", true)
-    reply(tester("cy", ["Safari Phone French"]), 5, "Safari Phone French", false)
+    ann = tester("ann", [
+      "Safari, Phone, French",
+      "Chrome, Laptop, French",
+      "Firefox, Laptop, French",
+    ])
+    reply(ann, 2, "Firefox, Laptop, French", true)
+    reply(ann, 3, "Safari, Phone, French", true)
+    reply(ann, 4, "Firefox, Laptop, French", true)
+    reply(ann, 4, "Chrome, Laptop, French", false)
+    reply(ann, 5, "Safari, Phone, French", true)
+    reply(tester("cy", ["Safari, Phone, French"]), 5, "Safari, Phone, French", false)
 
-    tab = tester("bo", ["Chrome Laptop English", "Safari Phone English"]).open_tab("/")
+    tab = tester("bo", ["Chrome, Laptop, English", "Safari, Phone, English"]).open_tab("/")
     expect titles(tab) == ["#3 Even", "#1 Untried", "#2 Uneven"]
     expect tab.texts(css(".request .split-words"))
       == ["4 left if seen 3 if not", "7 left if seen 17 if not", "2 left if seen 5 if not"]
@@ -42,10 +46,10 @@ test "a tester's page ranks faults by how evenly their best setup divides them" 
 test "a request goes when a colleague answers it, and comes back if they withdraw" with test_tabs {
   play(() => {
     number = post(admin_with_lists(), "Login loops")
-    ann = tester("ann", ["Safari Phone French"])
-    tab = tester("bo", ["Safari Phone French"]).open_tab("/")
+    ann = tester("ann", ["Safari, Phone, French"])
+    tab = tester("bo", ["Safari, Phone, French"]).open_tab("/")
     expect titles(tab) == ["#1 Login loops"]
-    reply(ann, number, "Safari Phone French", false)
+    reply(ann, number, "Safari, Phone, French", false)
     expect becomes_true(15s, () => tab.is_visible("Nothing to try right now"))
     ann.send(Server.replies.withdraw(number, page_of(ann, number).replies[0].id))
     expect becomes_true(15s, () => titles(tab) == ["#1 Login loops"])
@@ -56,13 +60,13 @@ test "a reply is about the setup that was tried, even if the page now suggests a
     with test_tabs {
   play(() => {
     number = post(admin_with_lists(), "Login loops")
-    ann = tester("ann", ["Safari Phone French"])
-    tab = tester("bo", ["Chrome Laptop English", "Safari Phone English"]).open_tab("/")
+    ann = tester("ann", ["Safari, Phone, French"])
+    tab = tester("bo", ["Chrome, Laptop, English", "Safari, Phone, English"]).open_tab("/")
     tab.click("Try #1")
-    reply(ann, number, "Safari Phone French", true)
+    reply(ann, number, "Safari, Phone, French", true)
     expect becomes_true(15s, () => tab.texts(css(".request .chips")) == ["Safari Phone English"])
     tab.click("I don't see the fault")
-    expect page_of(ann, number).replies[1].trial == explanations.unseen("Chrome Laptop English")
+    expect page_of(ann, number).replies[1].trial == explanations.unseen("Chrome, Laptop, English")
     expect tab.is_visible("Your reply ruled out 1 explanation, leaving 6.")
   })
 }
@@ -70,8 +74,8 @@ test "a reply is about the setup that was tried, even if the page now suggests a
 test "a reply that rules nothing out is said to agree" with test_tabs {
   play(() => {
     number = post(admin_with_lists(), "Login loops")
-    reply(tester("ann", ["Safari Phone French"]), number, "Safari Phone French", true)
-    tab = tester("bo", ["Safari Phone French"]).open_tab("/faults/{number}")
+    reply(tester("ann", ["Safari, Phone, French"]), number, "Safari, Phone, French", true)
+    tab = tester("bo", ["Safari, Phone, French"]).open_tab("/faults/{number}")
     tab.click("Reply anyway for Safari, Phone, French")
     tab.click("I see the fault")
     expect tab.is_visible("Your reply is saved. It agrees with the others.")
@@ -82,7 +86,7 @@ test "a note that was begun for one fault doesn't turn up in another's reply" wi
   play(() => {
     admin = admin_with_lists()
     for title in ["Login loops", "Logout hangs"] { _ = post(admin, title) }
-    tab = tester("ann", ["Safari Phone French"]).open_tab("/")
+    tab = tester("ann", ["Safari, Phone, French"]).open_tab("/")
     tab.click("Try #1")
     tab.type(css("textarea"), "It loops twice.")
     if each(false, true) { tab.reload() } else { tab.click("Cancel") }
@@ -98,7 +102,7 @@ test "a newcomer's page says what's missing" with test_tabs {
     expect tab.is_visible("First, the lists")
     _ = post(admin_with_lists(), "Login loops")
     expect becomes_true(15s, () => tab.is_visible("What can you test on?"))
-    ann.send(Server.setups.add(on("Safari Phone French")))
+    ann.send(Server.setups.add(on("Safari, Phone, French")))
     expect becomes_true(15s, () => titles(tab) == ["#1 Login loops"])
   })
 }
@@ -107,8 +111,8 @@ test "a long queue is cut after it's ranked, and says so" with test_tabs {
   play(() => {
     admin = admin_with_lists()
     for _ in 1..=22 { _ = post(admin, "Login loops") }
-    reply(tester("ann", ["Safari Phone French"]), 22, "Safari Phone French", true)
-    tab = tester("bo", ["Safari Phone English"]).open_tab("/")
+    reply(tester("ann", ["Safari, Phone, French"]), 22, "Safari, Phone, French", true)
+    tab = tester("bo", ["Safari, Phone, English"]).open_tab("/")
     expect titles(tab).size == 20 and titles(tab)[..2] == ["#22 Login loops", "#1 Login loops"]
     expect tab.is_visible("These are the best 20 of 22.")
   })

@@ -3,7 +3,7 @@ import calls { Edit, ExportCall, Seen }
 import test_tabs { BrowserTab, css }
 import server/scenarios { TestClient, wait }
 import ../share/explanations { on, sample_lists }
-import ../share/settings { Group, Kind, Lists }
+import ../share/settings { Group, Kind, Lists, id_of }
 import ./account { joined, signed_in }
 import ./fault_page { FaultPage }
 import ./faults { Report }
@@ -60,6 +60,12 @@ pub fn hold_back(delays: [Delay], caller: Int) {
   if delays.get(caller) is some(delay) and delay > 0 { wait(1ms * delay) }
 }
 
+// The tab has to be at My setups.
+pub fn add_setup_by_form(tab: BrowserTab, names: Str) {
+  for i, name in names.split_text(", ").list() { tab.type(Kind.all[i].label, name) }
+  tab.click("Add setup")
+}
+
 pub fn explanations_in(tab: BrowserTab) -> List<Text> { tab.texts(css(".explanations li")) }
 
 // ## The common lists, and groups
@@ -68,11 +74,6 @@ pub fn lead_with_common_lists() -> TestClient {
   (lee, _) = invited("lee", :lead)
   lee.send(Server.lists.add_common())
   lee
-}
-
-// The id of the setting or the group that has this name.
-pub fn id_of(all: Lists, name: Str) -> Int {
-  all.settings.first_where(it => it.name == name)?.id else group_named(all, name).id
 }
 
 fn group_named(all: Lists, name: Str) -> Group {
