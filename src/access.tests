@@ -9,7 +9,9 @@ import ./main { play }
 import ./people { account_id, invited }
 import ./screenshots { attach }
 import ./setups
-import ./team { add_group, admin_with_lists, page_of, post, reply, reply_call, tester }
+import ./team {
+  add_group, add_setup, admin_with_lists, lists_of, page_of, post, reply, reply_call, tester,
+}
 import ./lists
 import ./replies
 import ./faults { Report, close_as_fixed }
@@ -47,14 +49,14 @@ test "only leads and admins can tell what a member's email address is" with scen
       () => admin.post_call(Server.people.invite("Ann", "ann@example.com", :tester)),
       () => admin.post_call(Server.people.invite("Ann", "amy@example.com", :tester)),
     )
-    bo.send(Server.setups.add(on("Safari, Phone, French")))
+    add_setup(bo, "Safari, Phone, French")
     number = post(bo, "Login loops")
     attach(bo, number)
     ann_id = admin.send(Server.people.list()).first_where(it => it.name == "Ann")?.id
       else panic("she's invited")
     expect bo.send(Server.asks.add(number, ann_id, on("Safari, Phone, French"))) fails e
       and e.kind is :invalid
-    admin.send(Server.setups.add(on("Safari, Phone, French")))
+    add_setup(admin, "Safari, Phone, French")
     bo.send(Server.asks.add(number, account_id(admin, "admin"), on("Safari, Phone, French")))
     close_and_reopen(bo, number)
     expect bo.send(Server.lists.add_common()) fails e and e.kind is :forbidden
@@ -89,9 +91,7 @@ test "nor can a tester tell it from that member's faults, replies and setups" wi
     )
 
     ann = as_user("ann").with_login(signing_in)
-    for names in ["Safari, Phone, French", "Chrome, Phone, French"] {
-      ann.send(Server.setups.add(on(names)))
-    }
+    for names in ["Safari, Phone, French", "Chrome, Phone, French"] { add_setup(ann, names) }
 
     (number, closed) = (post(ann, "Login loops"), post(ann, "Logout hangs"))
     reply(ann, number, "Safari, Phone, French", true)
@@ -183,7 +183,7 @@ fn set_up_users(name: Str) -> Customer {
 // Adds a setting to each list, and returns the setup that they make.
 fn new_setup(admin: TestClient, name: Str) -> Setup {
   for kind in Kind.all { admin.send(Server.lists.add(kind, "{kind.name} of {name}")) }
-  newest = admin.send(Server.lists.all()).settings.reversed().map(setting => setting.id)
+  newest = lists_of(admin).settings.reversed().map(setting => setting.id)
   Setup { browser: newest[2], device: newest[1], language: newest[0] }
 }
 

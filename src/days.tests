@@ -27,16 +27,16 @@ import ./team { admin_with_lists, page_of }
 
 fn report(steps: Steps) -> Report { Report { title: "Login loops", steps } }
 
-// Each list is in the order of `Person`.
-pub data Team { clients: List<TestClient>, ids: List<Text> }
+// The model's people, on the real server. Each list is in the order of `Person`.
+pub data Players { clients: List<TestClient>, ids: List<Text> }
 
-pub fn new_team() -> Team {
+pub fn new_players() -> Players {
   (admin, (ann, ann_id), (bo, bo_id)) = (admin_with_lists(), invited("ann"), invited("bo"))
-  Team { clients: [admin, ann, bo], ids: [account_id(admin, "admin"), ann_id, bo_id] }
+  Players { clients: [admin, ann, bo], ids: [account_id(admin, "admin"), ann_id, bo_id] }
 }
 
 // Returns false if the server refuses the step. It mustn't crash, or leave it to a rule to refuse.
-pub fn Team.accepts(self, person: Person, step: Step) -> Bool {
+pub fn Players.accepts(self, person: Person, step: Step) -> Bool {
   @send(@clients[Int(person)], step) catch e {
     expect e.kind is :invalid | :forbidden | :not_found | :signed_out
     return false
@@ -45,7 +45,7 @@ pub fn Team.accepts(self, person: Person, step: Step) -> Bool {
   true
 }
 
-fn Team.send(self, client: TestClient, step: Step) fails CallError {
+fn Players.send(self, client: TestClient, step: Step) fails CallError {
   match step {
     :add_setting(kind, name) => client.send(Server.lists.add(kind, name))
     :rename(setting, name) =>
@@ -93,7 +93,7 @@ fn Team.send(self, client: TestClient, step: Step) fails CallError {
   }
 }
 
-fn Team.reply_id(self, said: Said) -> Text {
+fn Players.reply_id(self, said: Said) -> Text {
   author =
     @clients[0].send(Server.people.list()).first_where(it => it.id == @ids[Int(said.author)])?.name
   page_of(@clients[0], said.number).replies
@@ -103,7 +103,7 @@ fn Team.reply_id(self, said: Said) -> Text {
 
 // ## Comparing the screens
 
-pub fn Team.check_screens(self, model: Model, person: Person) {
+pub fn Players.check_screens(self, model: Model, person: Person) {
   reader = @clients[Int(person)]
   for number in 1..=model.faults.size {
     page = page_of(reader, number)
@@ -369,11 +369,11 @@ fn plan_day(seed: u64) -> List<(Person, Step, Bool, Model)> {
 test "whatever anyone does, every screen agrees with the model" (seed: u64) with scenarios {
   set_time_limit(5m)
   play(() => {
-    var team = new_team()
+    var players = new_players()
     for i, (person, step, is_accepted, model) in plan_day(seed) {
-      expect team.accepts(person, step) == is_accepted
+      expect players.accepts(person, step) == is_accepted
       if is_accepted and step is :set_disabled(other, false) {
-        team.clients[Int(other)] = signed_in(other.name)
+        players.clients[Int(other)] = signed_in(other.name)
       }
 
       if i == 60 {
@@ -382,7 +382,7 @@ test "whatever anyone does, every screen agrees with the model" (seed: u64) with
       }
 
       readers = Person.all.filter(it => not model.disabled.has(it))
-      team.check_screens(model, readers[i % readers.size])
+      players.check_screens(model, readers[i % readers.size])
     }
   })
 }

@@ -3,46 +3,16 @@ import calls { Seen }
 import test_tabs { css }
 import server/scenarios { TestClient, kill, start }
 import ../share/settings { Setup, setup_of }
-import ./account { joined }
 import ./faults { close_as_fixed }
-import ./lists
 import ./main { play }
 import ./replies
-import ./setups
 import ./suggestions
 import ./team {
-  add_group, deleting_group, editing_group, explanations_in, lead_with_common_lists, page_of, post,
+  add_group, add_setup, deleting_group, editing_group, explanations_in, explanations_of,
+  lead_with_common_lists, page_of, post, reply, tester,
 }
 
 with scenarios, test_tabs
-
-pub fn on(reader: TestClient, names: Str) -> Setup {
-  setup_of(reader.send(Server.lists.all()), names)
-}
-
-pub fn add_setup(owner: TestClient, names: Str) { owner.send(Server.setups.add(on(owner, names))) }
-
-// Replies to fault 1, and adds the setup first if they haven't got it.
-fn reply(author: TestClient, names: Str, is_seen: Bool) {
-  setup = on(author, names)
-  if not author.send(Server.setups.mine()).has(setup) { add_setup(author, names) }
-  _ = author.send(Server.replies.add(Seen.of(page_of(author, 1).subject), setup, is_seen, ""))
-}
-
-pub fn sees(author: TestClient, names: Str) { reply(author, names, true) }
-pub fn misses(author: TestClient, names: Str) { reply(author, names, false) }
-
-pub fn left(reader: TestClient) -> List<Text> {
-  page = page_of(reader, 1)
-  page.remaining.map(it => it.describe(page.lists))
-}
-
-// Gives Lee, who has posted fault 1, and Ann, Bo and Cy.
-fn new_team() -> (TestClient, TestClient, TestClient, TestClient) {
-  lee = lead_with_common_lists()
-  _ = post(lee, "Login loops")
-  (lee, joined("ann"), joined("bo"), joined("cy"))
-}
 
 fn board_of(reader: TestClient, is_closed: Bool = false) -> List<Text> {
   reader.open_tab("/faults?closed={is_closed}").texts(css(".progress, .left"))
@@ -50,28 +20,34 @@ fn board_of(reader: TestClient, is_closed: Bool = false) -> List<Text> {
 
 test "a fault that shows everywhere comes down to Everywhere" {
   play(() => {
-    (_, ann, bo, cy) = new_team()
-    expect left(ann).size == 90
-    sees(ann, "Safari, iPhone, French")
+    _ = post(lead_with_common_lists(), "Login loops")
+    ann = tester("Ann", ["Safari, iPhone, French"])
+    bo = tester("Bo", ["Chrome, Windows PC, English"])
+    cy = tester("Cy", ["Firefox, Mac, Arabic"])
+    expect explanations_of(ann, 1).size == 90
+    reply(ann, 1, "Safari, iPhone, French", true)
     expect explanations_in(ann.open_tab("/faults/1")) == [
       "Everywhere", "Safari", "iPhone", "iOS", "French", "Safari + iPhone", "Safari + iOS",
       "Safari + French", "iPhone + French", "iOS + French",
     ]
-    sees(bo, "Chrome, Windows PC, English")
+    reply(bo, 1, "Chrome, Windows PC, English", true)
     expect board_of(ann) == ["Down to one", "Everywhere"]
-    misses(cy, "Firefox, Mac, Arabic")
+    reply(cy, 1, "Firefox, Mac, Arabic", false)
     expect board_of(ann) == ["Nothing fits", "None"]
     cy.send(Server.replies.withdraw(1, page_of(cy, 1).replies[2].id))
-    expect left(ann) == ["Everywhere"]
+    expect explanations_of(ann, 1) == ["Everywhere"]
   })
 }
 
 test "a fault on iPhone and iPad comes down to iOS" {
   play(() => {
-    (_, ann, bo, cy) = new_team()
-    sees(ann, "Safari, iPhone, French")
-    sees(bo, "Chrome, iPad, English")
-    expect left(ann) == ["Everywhere", "iOS"]
+    _ = post(lead_with_common_lists(), "Login loops")
+    ann = tester("Ann", ["Safari, iPhone, French"])
+    bo = tester("Bo", ["Chrome, iPad, English"])
+    cy = tester("Cy", [])
+    reply(ann, 1, "Safari, iPhone, French", true)
+    reply(bo, 1, "Chrome, iPad, English", true)
+    expect explanations_of(ann, 1) == ["Everywhere", "iOS"]
     add_setup(cy, "Edge, iPad, Spanish")
     expect cy.send(Server.suggestions.mine()).requests.is_empty()
     add_setup(cy, "Firefox, Mac, Arabic")
@@ -80,41 +56,45 @@ test "a fault on iPhone and iPad comes down to iOS" {
       "Firefox Mac Arabic 1 left if seen 1 if not Try it",
     ]
     expect cy.open_tab("/").texts(css(".request .chips")) == ["Firefox Mac Arabic"]
-    misses(cy, "Firefox, Mac, Arabic")
-    expect left(ann) == ["iOS"]
+    reply(cy, 1, "Firefox, Mac, Arabic", false)
+    expect explanations_of(ann, 1) == ["iOS"]
 
     tab = bo.open_tab("/faults/1")
     tab.click("Withdraw your reply for Chrome, iPad, English")
     expect tab.is_visible("This brings back 8 explanations that it alone ruled out.")
     tab.click("Withdraw it")
-    expect left(ann).size == 9
+    expect explanations_of(ann, 1).size == 9
   })
 }
 
 test "a change to the groups applies at once, open or closed, and leaves the replies alone" {
   play(() => {
-    (lee, ann, bo, cy) = new_team()
-    sees(ann, "Safari, iPhone, French")
-    sees(bo, "Chrome, iPad, English")
-    misses(cy, "Firefox, Mac, Arabic")
+    lee = lead_with_common_lists()
+    _ = post(lee, "Login loops")
+    ann = tester("Ann", ["Safari, iPhone, French"])
+    bo = tester("Bo", ["Chrome, iPad, English"])
+    cy = tester("Cy", ["Firefox, Mac, Arabic"])
+    reply(ann, 1, "Safari, iPhone, French", true)
+    reply(bo, 1, "Chrome, iPad, English", true)
+    reply(cy, 1, "Firefox, Mac, Arabic", false)
     is_closed = each(false, true)
     if is_closed { close_as_fixed(lee, 1) }
     said = what_was_said(ann)
 
     add_group(lee, :device, "Phones", ["Android phone", "iPhone"])
-    expect page_of(ann, 1).candidate_count == 100 and left(ann) == ["iOS"]
+    expect page_of(ann, 1).candidate_count == 100 and explanations_of(ann, 1) == ["iOS"]
     expect page_of(ann, 1).replies.map(it => it.left) == [13, 2, 1] and what_was_said(ann) == said
     _ = lee.send(editing_group(lee, "iOS", "iOS", ["iPad", "iPhone", "Mac"]))
-    expect left(ann).is_empty() and what_was_said(ann) == said
+    expect explanations_of(ann, 1).is_empty() and what_was_said(ann) == said
     _ = lee.send(editing_group(lee, "iOS", "iOS", ["iPad", "iPhone"]))
-    expect left(ann) == ["iOS"]
+    expect explanations_of(ann, 1) == ["iOS"]
     _ = lee.send(editing_group(lee, "iOS", "Apple mobile", ["iPad", "iPhone"]))
     expect board_of(ann, is_closed).last() == "Apple mobile"
     kill()
     start([])
     expect board_of(ann, is_closed).last() == "Apple mobile" and what_was_said(ann) == said
     lee.send(deleting_group(lee, "Apple mobile"))
-    expect left(ann).is_empty() and what_was_said(ann) == said
+    expect explanations_of(ann, 1).is_empty() and what_was_said(ann) == said
   })
 }
 
@@ -124,27 +104,36 @@ fn what_was_said(reader: TestClient) -> List<(Text, Text, Setup, Bool)> {
 
 test "a fault comes down to two groups together" {
   play(() => {
-    (_, ann, _, _) = new_team()
-    sees(ann, "Chrome, iPhone, French")
-    expect left(ann).size == 14
-    sees(ann, "Edge, iPad, French")
-    expect left(ann).size == 7
-    misses(ann, "Safari, iPad, French")
-    expect left(ann) == ["Chromium", "Chromium + iOS", "Chromium + French"]
-    misses(ann, "Chrome, Mac, French")
-    expect left(ann) == ["Chromium + iOS"]
+    _ = post(lead_with_common_lists(), "Login loops")
+    ann = tester("Ann", [
+      "Chrome, iPhone, French",
+      "Edge, iPad, French",
+      "Safari, iPad, French",
+      "Chrome, Mac, French",
+    ])
+    reply(ann, 1, "Chrome, iPhone, French", true)
+    expect explanations_of(ann, 1).size == 14
+    reply(ann, 1, "Edge, iPad, French", true)
+    expect explanations_of(ann, 1).size == 7
+    reply(ann, 1, "Safari, iPad, French", false)
+    expect explanations_of(ann, 1) == ["Chromium", "Chromium + iOS", "Chromium + French"]
+    reply(ann, 1, "Chrome, Mac, French", false)
+    expect explanations_of(ann, 1) == ["Chromium + iOS"]
   })
 }
 
 fn narrow_to_safari_on_ios(ann: TestClient, bo: TestClient) {
-  sees(ann, "Safari, iPhone, French")
-  misses(bo, "Chrome, iPhone, French")
-  misses(bo, "Safari, Mac, French")
+  reply(ann, 1, "Safari, iPhone, French", true)
+  reply(bo, 1, "Chrome, iPhone, French", false)
+  reply(bo, 1, "Safari, Mac, French", false)
 }
 
 test "a setup is offered that tells a setting from its group, unless that needs a retired one" {
   play(() => {
-    (lee, ann, bo, _) = new_team()
+    lee = lead_with_common_lists()
+    _ = post(lee, "Login loops")
+    ann = tester("Ann", ["Safari, iPhone, French"])
+    bo = tester("Bo", ["Chrome, iPhone, French", "Safari, Mac, French"])
     narrow_to_safari_on_ios(ann, bo)
     tab = ann.open_tab("/faults/1")
     expect explanations_in(tab) == ["Safari + iPhone", "Safari + iOS"]
@@ -159,12 +148,14 @@ test "a setup is offered that tells a setting from its group, unless that needs 
 
 test "a group is marked in the list, the log and the map, and a press shows its settings" {
   play(() => {
-    (_, ann, bo, _) = new_team()
-    sees(ann, "Chrome, iPhone, French")
+    _ = post(lead_with_common_lists(), "Login loops")
+    ann = tester("Ann", ["Chrome, iPhone, French"])
+    bo = tester("Bo", ["Edge, iPad, French", "Safari, iPad, French"])
+    reply(ann, 1, "Chrome, iPhone, French", true)
     tab = ann.open_tab("/faults/1")
     expect explanations_in(tab).size == 14 and not tab.is_visible("Show all 14")
-    sees(bo, "Edge, iPad, French")
-    misses(bo, "Safari, iPad, French")
+    reply(bo, 1, "Edge, iPad, French", true)
+    reply(bo, 1, "Safari, iPad, French", false)
     tab.reload()
     expect tab.texts(css(".explanations .group")) == ["Chromium", "Chromium", "iOS", "Chromium"]
     expect tab.texts(css(".ruled-out del")) == ["Everywhere, iOS, French, iOS + French"]
@@ -181,10 +172,14 @@ test "a group is marked in the list, the log and the map, and a press shows its 
 
 test "when nothing fits, the page says that a group may be missing, and adding it explains the fault" {
   play(() => {
-    (lee, ann, bo, cy) = new_team()
-    sees(ann, "Safari, Mac, French")
-    sees(bo, "Chrome, Windows PC, English")
-    misses(cy, "Firefox, iPad, Arabic")
+    lee = lead_with_common_lists()
+    _ = post(lee, "Login loops")
+    ann = tester("Ann", ["Safari, Mac, French"])
+    bo = tester("Bo", ["Chrome, Windows PC, English"])
+    cy = tester("Cy", ["Firefox, iPad, Arabic"])
+    reply(ann, 1, "Safari, Mac, French", true)
+    reply(bo, 1, "Chrome, Windows PC, English", true)
+    reply(cy, 1, "Firefox, iPad, Arabic", false)
     tab = ann.open_tab("/faults/1")
     expect tab.is_visible("No explanation fits all the replies")
     expect tab.texts(css(".verdict .muted"))[0].contains("a group may be missing")
@@ -195,22 +190,26 @@ test "when nothing fits, the page says that a group may be missing, and adding i
 
 test "the last explanation may need all three settings, while every sighting is on one setup" {
   play(() => {
-    (lee, ann, bo, cy) = new_team()
+    lee = lead_with_common_lists()
+    _ = post(lee, "Login loops")
+    ann = tester("Ann", ["Safari, iPhone, French"])
+    bo = tester("Bo", ["Chrome, iPhone, French", "Safari, Mac, French", "Safari, iPad, English"])
+    cy = tester("Cy", ["Safari, iPhone, French"])
     caveat = "It has only been seen on Safari, iPhone, French, so it may need all three."
     narrow_to_safari_on_ios(ann, bo)
     tab = ann.open_tab("/faults/1")
     expect tab.count(css(".caveat")) == 0
-    misses(bo, "Safari, iPad, English")
+    reply(bo, 1, "Safari, iPad, English", false)
     tab.reload()
     expect explanations_in(tab) == ["Safari + iPhone"] and tab.is_visible(caveat)
 
     add_setup(cy, "Safari, iPhone, English")
     expect cy.send(Server.suggestions.mine()).requests.is_empty()
       and page_of(lee, 1).next_trials.is_empty()
-    sees(cy, "Safari, iPhone, French")
+    reply(cy, 1, "Safari, iPhone, French", true)
     tab.reload()
     expect tab.is_visible(caveat)
-    sees(cy, "Safari, iPhone, English")
+    reply(cy, 1, "Safari, iPhone, English", true)
     tab.reload()
     expect explanations_in(tab) == ["Safari + iPhone"] and tab.count(css(".caveat")) == 0
   })
@@ -226,13 +225,16 @@ fn caveat_about(names: Str) -> Text {
 
 test "two parts may need a third setting that every sighting has, on whatever setups" {
   play(() => {
-    (_, ann, bo, cy) = new_team()
-    for names in ["Safari, iPhone, French", "Safari, iPad, French"] { sees(ann, names) }
-    for names in ["Chrome, iPad, French", "Safari, Mac, French"] { misses(bo, names) }
-    expect left(ann) == ["Safari + iOS"]
+    _ = post(lead_with_common_lists(), "Login loops")
+    ann = tester("Ann", ["Safari, iPhone, French", "Safari, iPad, French"])
+    bo = tester("Bo", ["Chrome, iPad, French", "Safari, Mac, French"])
+    cy = tester("Cy", ["Safari, iPad, English"])
+    for names in ["Safari, iPhone, French", "Safari, iPad, French"] { reply(ann, 1, names, true) }
+    for names in ["Chrome, iPad, French", "Safari, Mac, French"] { reply(bo, 1, names, false) }
+    expect explanations_of(ann, 1) == ["Safari + iOS"]
       and caveats_for(ann) == [caveat_about("Safari, iOS, French")]
-    sees(cy, "Safari, iPad, English")
-    expect left(ann) == ["Safari + iOS"] and caveats_for(ann).is_empty()
+    reply(cy, 1, "Safari, iPad, English", true)
+    expect explanations_of(ann, 1) == ["Safari + iOS"] and caveats_for(ann).is_empty()
     cy.send(Server.replies.withdraw(1, page_of(cy, 1).replies[4].id))
     expect caveats_for(ann) == [caveat_about("Safari, iOS, French")]
   })
@@ -240,10 +242,13 @@ test "two parts may need a third setting that every sighting has, on whatever se
 
 test "or they may need the smallest group that has every sighting's, the oldest if they tie" {
   play(() => {
-    (lee, ann, bo, _) = new_team()
-    for names in ["Safari, iPhone, French", "Safari, iPad, French"] { sees(ann, names) }
-    for names in ["Chrome, iPad, French", "Safari, iPad, English"] { misses(bo, names) }
-    expect left(ann) == ["Safari + French"]
+    lee = lead_with_common_lists()
+    _ = post(lee, "Login loops")
+    ann = tester("Ann", ["Safari, iPhone, French", "Safari, iPad, French"])
+    bo = tester("Bo", ["Chrome, iPad, French", "Safari, iPad, English"])
+    for names in ["Safari, iPhone, French", "Safari, iPad, French"] { reply(ann, 1, names, true) }
+    for names in ["Chrome, iPad, French", "Safari, iPad, English"] { reply(bo, 1, names, false) }
+    expect explanations_of(ann, 1) == ["Safari + French"]
       and caveats_for(ann) == [caveat_about("Safari, iOS, French")]
     add_group(lee, :device, "Apple", ["iPad", "iPhone", "Mac"])
     expect caveats_for(ann) == [caveat_about("Safari, iOS, French")]
@@ -253,6 +258,6 @@ test "or they may need the smallest group that has every sighting's, the oldest 
     add_group(lee, :device, "Small", ["iPad", "iPhone"])
     expect caveats_for(ann) == [caveat_about("Safari, Small, French")]
     for name in ["Apple", "Anything mobile", "Small"] { lee.send(deleting_group(lee, name)) }
-    expect left(ann) == ["Safari + French"] and caveats_for(ann).is_empty()
+    expect explanations_of(ann, 1) == ["Safari + French"] and caveats_for(ann).is_empty()
   })
 }

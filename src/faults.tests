@@ -5,7 +5,9 @@ import ../share/explanations { on }
 import ./account { joined }
 import ./board
 import ./main { play }
-import ./team { Delay, admin_with_lists, explanations_in, hold_back, page_of, post, reply, tester }
+import ./team {
+  Delay, admin_with_lists, explanations_in, hold_back, page_of, post, reply, reply_call, tester,
+}
 import ./people { invited }
 
 with scenarios
@@ -207,7 +209,7 @@ test "a tester whose steps were edited meanwhile is stopped once, and shown them
     admin = admin_with_lists()
     editor = admin.open_tab("/faults/{post(admin, "Login loops")}")
     ann = tester("ann", ["Safari, Phone, French"])
-    (tab, stale_call) = (ann.open_tab("/"), team.reply_call(ann, 1, "Safari, Phone, French", true))
+    (tab, stale_call) = (ann.open_tab("/"), reply_call(ann, 1, "Safari, Phone, French", true))
     tab.click("Try #1")
     editor.click("Edit")
     editor.type(css("textarea"), "Sign in twice.")

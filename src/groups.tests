@@ -8,20 +8,20 @@ import ./people { invited }
 import ./setups
 import ./team {
   Delay, add_group, deleting_group, editing_group, groups_of, hold_back, lead_with_common_lists,
-  new_group,
+  lists_of, new_group,
 }
 
 with scenarios
 
 fn deleting(lead: TestClient, name: Str) -> calls.ExportCall<()> {
-  all = lead.send(Server.lists.all())
+  all = lists_of(lead)
   Server.lists.delete(Seen.of(all.find(id_of(all, name)) else panic("it's a setting")))
 }
 
 test "a lead adds a group, changes it and deletes it, and a tester sees that" {
   play(() => {
     (lee, ann) = (lead_with_common_lists(), joined("ann"))
-    lee.send(Server.lists.set_retired(id_of(lee.send(Server.lists.all()), "Android phone"), true))
+    lee.send(Server.lists.set_retired(id_of(lists_of(lee), "Android phone"), true))
     add_group(lee, :device, " Phones ", ["iPhone", "Android phone", "iPhone"])
     expect groups_of(ann)
       == ["Chromium: Chrome, Edge", "iOS: iPad, iPhone", "Phones: Android phone, iPhone"]
@@ -94,7 +94,7 @@ test "a setting that's in a group can be renamed or retired, but not deleted" {
     lee = lead_with_common_lists()
     expect lee.send(deleting(lee, "iPad")) fails e
       and e.message == "iPad is in iOS, so it can only be retired."
-    ipad = id_of(lee.send(Server.lists.all()), "iPad")
+    ipad = id_of(lists_of(lee), "iPad")
     _ = lee.send(Server.lists.rename(ipad, Edit.of("iPad", "iPad Air")))
     lee.send(Server.lists.set_retired(ipad, true))
     expect groups_of(lee)[1] == "iOS: iPad Air, iPhone"
@@ -106,9 +106,7 @@ test "a setting that's in a group can be renamed or retired, but not deleted" {
 test "no group becomes its whole list, in which retired settings count" {
   play(() => {
     lee = lead_with_common_lists()
-    lee.send(
-      Server.lists.set_retired(id_of(lee.send(Server.lists.all()), "Arabic"), each(false, true))
-    )
+    lee.send(Server.lists.set_retired(id_of(lists_of(lee), "Arabic"), each(false, true)))
     expect lee.send(new_group(lee, :language, "All", [
       "Arabic", "English", "French", "Spanish",
     ])) fails e and e.message.starts_with("A group can't be its whole list.")
@@ -123,7 +121,7 @@ test "no group becomes its whole list, in which retired settings count" {
 
 test "a group is never part of a setup" {
   play(() => {
-    all = lead_with_common_lists().send(Server.lists.all())
+    all = lists_of(lead_with_common_lists())
     setup = Setup {
       browser: id_of(all, "Safari"),
       device: id_of(all, "iOS"),

@@ -8,7 +8,7 @@ import ./main { play }
 import ./names { Gap, as_read }
 import ./people { account_id, invited }
 import ./state { UserName }
-import ./team { add_group, editing_group, lead_with_common_lists, page_of, post }
+import ./team { add_group, editing_group, lists_of, new_team, page_of }
 
 with scenarios
 
@@ -26,11 +26,10 @@ type Door =
   | edit_title
   | edit_steps
 
-// Gives Lee, on a team that has Ann, Bo, an invitation to Una, the common lists and fault 1.
-fn new_team() -> TestClient {
-  (lee, _, _) = (lead_with_common_lists(), invited("Ann"), invited("Bo"))
+// Gives the team's lead, who has also invited Una.
+fn lead_with_an_invitation() -> TestClient {
+  lee = new_team().lee
   lee.send(Server.people.invite("Una", "una@example.com", :tester))
-  _ = post(lee, "Login loops")
   lee
 }
 
@@ -49,7 +48,7 @@ fn send_through(lee: TestClient, door: Door, text: Str) fails CallError {
       _ = lee.send(Server.people.correct_name(account_id(lee, "bo"), Edit.of("Bo", name)))
     :add_language => lee.send(Server.lists.add(:language, label))
     :rename_language => {
-      id = id_of(lee.send(Server.lists.all()), "Arabic")
+      id = id_of(lists_of(lee), "Arabic")
       _ = lee.send(Server.lists.rename(id, Edit.of("Arabic", label)))
     }
     :add_group => add_group(lee, :device, label, ["Mac", "Windows PC"])
@@ -99,7 +98,7 @@ test "an invisible character makes no blank name, title or steps, and no second 
   ]
 
   play(() => {
-    lee = new_team()
+    lee = lead_with_an_invitation()
     expect cases.map(((door, text, _)) => refusal(lee, door, text) else "accepted")
       == cases.map(it => it.2)
   })
@@ -107,7 +106,8 @@ test "an invisible character makes no blank name, title or steps, and no second 
 
 test "a name with a direction mark, and steps with line breaks and tabs, are saved as they were typed" {
   play(() => {
-    (lee, name, steps) = (new_team(), "مريم\u{200f}", "\n1.\tSign in.\r\n\n2.\tWait.\n")
+    (lee, name, steps) =
+      (lead_with_an_invitation(), "مريم\u{200f}", "\n1.\tSign in.\r\n\n2.\tWait.\n")
     expect refusal(lee, :invite, name) is none and refusal(lee, :post_steps, steps) is none
     expect lee.send(Server.people.list()).any(it => it.name == name)
     expect page_of(lee, 2).subject.report.steps == steps
@@ -181,7 +181,7 @@ test "whatever the door, what can't be seen makes nothing new, and a name can't 
   })
 
   play(() => {
-    lee = new_team()
+    lee = lead_with_an_invitation()
     expect refusal(lee, door, "{hidden[0]}{gap.text}{hidden[1]}") is not none
     if taken_at(door) is some((name, reason)) {
       twin = "{name[..1]}{hidden[0]}{name[1..]}{hidden[1]}"

@@ -6,10 +6,9 @@ import ./account { joined, signed_in }
 import ./main { play }
 import ./names { Gap, Invisible, Spelling }
 import ./people { invited }
-import ./setups
 import ./team {
-  admin_with_lists, editing_group, explanations_in, lead_with_common_lists, new_group, page_of,
-  post, reply, tester,
+  add_setup, admin_with_lists, editing_group, explanations_in, lead_with_common_lists, lists_of,
+  new_group, page_of, post, remove_setup, reply, tester,
 }
 
 with scenarios
@@ -65,7 +64,7 @@ test "a name is refused, new or changed, just when it reads as another on its li
     admin.send(Server.lists.add(:device, chrome(second, 120)))
     admin.send(Server.lists.add(:browser, chrome(second, 121)))
 
-    newer = admin.send(Server.lists.all()).of_kind(:browser)[1]
+    newer = lists_of(admin).of_kind(:browser)[1]
     expect admin.send(
       Server.lists.rename(newer.id, Edit.of(newer.name, chrome(second, 120)))
     ) fails e and e.message.ends_with("is already on this list.")
@@ -86,14 +85,14 @@ test "no setting or group is newly called Everywhere, however it's written" {
   reason = "Everywhere is the name of an explanation. Choose another name."
   play(() => {
     lee = lead_with_common_lists()
-    before = lee.send(Server.lists.all())
+    before = lists_of(lee)
     renaming = Server.lists.rename(id_of(before, "Mac"), Edit.of("Mac", name))
     expect lee.send(Server.lists.add(:language, name)) fails e and e.message == reason
     expect lee.send(renaming) fails e and e.message == reason
     expect lee.send(new_group(lee, :device, name, ["Mac", "iPad"])) fails e and e.message == reason
     expect lee.send(editing_group(lee, "iOS", name, ["iPad", "iPhone"])) fails e
       and e.message == reason
-    expect lee.send(Server.lists.all()) == before
+    expect lists_of(lee) == before
     lee.send(Server.lists.add(:device, "Everywhere kiosk"))
   })
 }
@@ -159,7 +158,7 @@ test "a retired setting is out of new setups, and still in the explanations" wit
     admin.open_tab("/lists").click("Retire Safari")
     expect ann.open_tab("/setups").texts(css("[name=browser] option"))
       == ["Choose a browser", "Chrome", "Firefox"]
-    expect ann.send(Server.setups.add(on("Safari, Laptop, French"))) fails e
+    expect add_setup(ann, "Safari, Laptop, French") fails e
       and e.message.contains("isn't on its list")
     expect page_of(ann, number).remaining.size == 24
     reply(ann, number, "Safari, Phone, French", true)
@@ -173,7 +172,7 @@ test "a setting is deleted only while no setup or reply uses it" with test_tabs 
     deleting = Server.lists.delete(Seen.of(sample_lists.settings[setting_id("Safari") - 1]))
     expect admin.send(deleting) fails e and e.message.contains("can only be retired")
     reply(ann, post(admin, "Login loops"), "Safari, Phone, French", false)
-    ann.send(Server.setups.remove(on("Safari, Phone, French")))
+    remove_setup(ann, "Safari, Phone, French")
     expect admin.send(deleting) fails e and e.message.contains("can only be retired")
 
     // Firefox is one explanation by itself, and is in four pairs.

@@ -9,7 +9,9 @@ import ./account { signed_in }
 import ./main { play }
 import ./people { invited }
 import ./setups
-import ./team { admin_with_lists, lead_with_common_lists, page_of, post, reply, tester }
+import ./team {
+  add_setup, admin_with_lists, lead_with_common_lists, lists_of, page_of, post, reply, tester,
+}
 import ./lists
 import ./replies
 
@@ -105,7 +107,7 @@ test "someone who has left isn't named" with scenarios {
   play(() => {
     (admin, (bo, bo_id)) = (admin_with_lists(), invited("bo"))
     number = post(admin, "Login loops")
-    bo.send(Server.setups.add(on("Safari, Phone, French")))
+    add_setup(bo, "Safari, Phone, French")
     expect page_of(admin, number).next_trials.map(it => it.owners.map(owner => owner.name))
       == [["bo"]]
     admin.send(Server.people.set_disabled(bo_id, true))
@@ -222,7 +224,7 @@ test "a setup is offered even if many groups differ only in their retired settin
 test "a team that tries each setup that's offered ends at the real cause, whichever it is"
     with scenarios {
   play(() => {
-    common = lead_with_common_lists().send(Server.lists.all())
+    common = lists_of(lead_with_common_lists())
     causes = explanations.candidates(common)
     for cause in causes {
       var left = copy causes

@@ -5,7 +5,7 @@ import tasks
 import server/scenarios { wait }
 import ../share/explanations { on, sample_lists, setting_id }
 import ../share/settings { Group }
-import ./days { Team, new_team }
+import ./days { Players, new_players }
 import ./main { play }
 import ./model { Errand, Model, Person, Said, Step, Verdict, names }
 import ./team { page_of }
@@ -111,9 +111,9 @@ type Answer =
     askers: List<Text>,
   )
 
-fn ask(team: Team, person: Person, step: Step?) -> Answer {
-  if step is some(change) { return :accepted(team.accepts(person, change)) }
-  page = page_of(team.clients[0], 1)
+fn ask(players: Players, person: Person, step: Step?) -> Answer {
+  if step is some(change) { return :accepted(players.accepts(person, change)) }
+  page = page_of(players.clients[0], 1)
   :shown(
     page.replies.map(it => it.trial.is_seen),
     page.remaining.map(it => it.describe(page.lists)).sorted(),
@@ -152,23 +152,25 @@ test "calls that overlap have the results of some order" (
   ]
 
   play(() => {
-    team = new_team()
+    players = new_players()
     var model = Model {}
     for (person, step) in run_up()[..1 + head_start] {
-      expect team.accepts(person, step) and model.take_step(person, step)
+      expect players.accepts(person, step) and model.take_step(person, step)
     }
 
     pace = Timing { gaps: [0s, 0s, 0s, 1ms] }
     var calls = simulate(only: [], () => {
       concurrency_check.merge(tasks.map(callers, ((person, steps)) => {
-        steps.map(step => concurrency_check.call((person, step), pace, it => ask(team, it.0, it.1)))
+        steps.map(
+          step => concurrency_check.call((person, step), pace, it => ask(players, it.0, it.1))
+        )
       }))
     })
 
     // What's left at the end counts too.
     wait(1s)
     last_look: (Person, Step?) = (:admin, none)
-    calls.push(concurrency_check.call(last_look, pace, it => ask(team, it.0, it.1)))
+    calls.push(concurrency_check.call(last_look, pace, it => ask(players, it.0, it.1)))
     expect calls.all(call => call.result is not none)
     violation = concurrency_check.find_violation(model, calls, (edit state, call) => {
       call.result == expected(edit state, call.request.0, call.request.1)

@@ -2,28 +2,19 @@
 import calls { Edit, Seen }
 import test_tabs { BrowserTab, css }
 import server/scenarios { TestClient, becomes_true, wait }
-import ./account { joined, sign_in_by_form, signed_in }
+import ../share/settings { setup_of }
+import ./account { sign_in_by_form, signed_in }
 import ./asks
-import ./families { add_setup, left, misses, on, sees }
 import ./faults { Report, close_as_fixed }
 import ./main { play }
 import ./people { account_id }
 import ./replies
-import ./team { lead_with_common_lists, page_of, post }
+import ./team {
+  Team, add_setup, chrome_ipad, explanations_of, firefox_mac, lists_of, new_team, page_of, post,
+  reply,
+}
 
 with scenarios, test_tabs
-
-const on_ipad = "Chrome, iPad, French"
-const on_mac = "Firefox, Mac, Arabic"
-
-// Gives Lee, Ann and Bo. Ann has posted fault 1 and seen it, which leaves 10 explanations.
-fn new_team() -> (TestClient, TestClient, TestClient) {
-  (lee, ann, bo) = (lead_with_common_lists(), joined("ann"), joined("bo"))
-  for names in [on_ipad, on_mac] { add_setup(bo, names) }
-  _ = post(ann, "Login loops")
-  sees(ann, "Safari, iPhone, French")
-  (lee, ann, bo)
-}
 
 fn revise(editor: TestClient, number: Int = 1, change: fn(Report) -> Report) {
   report = page_of(editor, number).subject.report
@@ -52,44 +43,44 @@ fn end_session(client: TestClient) {
 
 test "a reply is stopped once if the steps were edited while its author was signed out" {
   play(() => {
-    (_, ann, bo) = new_team()
-    (address, opener) = each(("/", "Try #1"), ("/faults/1", "Try it on {on_ipad}"))
+    Team { ann, bo, .. } = new_team()
+    (address, opener) = each(("/", "Try #1"), ("/faults/1", "Try it on {chrome_ipad}"))
     tab = bo.open_tab(address)
     tab.click(opener)
     end_session(bo)
     edit_steps(ann)
     sign_in_by_form(tab, "bo", "a-password")
-    expect is_stopped(tab, ann) and left(ann).size == 10
+    expect is_stopped(tab, ann) and explanations_of(ann, 1).size == 10
     expect tab.texts(css("dialog .steps")) == ["Sign in twice."]
-    expect not is_stopped(tab, ann) and left(ann).size == 6
+    expect not is_stopped(tab, ann) and explanations_of(ann, 1).size == 6
   })
 }
 
 test "a reply is stopped once if the steps were edited while another save was waiting" {
   play(() => {
-    (_, ann, bo) = new_team()
-    misses(bo, on_ipad)
+    Team { ann, bo, .. } = new_team()
+    reply(bo, 1, chrome_ipad, false)
     tab = bo.open_tab("/faults/1")
     tab.set_network(:offline)
-    tab.click("Withdraw your reply for {on_ipad}")
+    tab.click("Withdraw your reply for {chrome_ipad}")
     tab.click("Withdraw it")
     edit_steps(ann)
     tab.set_network(:ok)
     wait(20s)
-    tab.click("Try it on {on_ipad}")
+    tab.click("Try it on {chrome_ipad}")
     expect is_stopped(tab, ann) and not is_stopped(tab, ann)
   })
 }
 
 test "a reply is stopped once, on any setup, after the dialog that had the edit is canceled" {
   play(() => {
-    (lee, ann, bo) = new_team()
-    ann.send(Server.asks.add(1, account_id(lee, "bo"), on(bo, on_mac)))
+    Team { lee, ann, bo, .. } = new_team()
+    ann.send(Server.asks.add(1, account_id(lee, "bo"), setup_of(lists_of(bo), firefox_mac)))
     tab = bo.open_tab("/")
     tab.click("Try #1")
     edit_steps(ann)
     tab.click("Cancel")
-    tab.click("Try #1 on {on_mac}")
+    tab.click("Try #1 on {firefox_mac}")
     expect is_stopped(tab, ann) and not is_stopped(tab, ann)
     wait(1s)
     tab.click("Try #1")
@@ -99,21 +90,20 @@ test "a reply is stopped once, on any setup, after the dialog that had the edit 
 
 test "a reply is stopped once after the page that had the edit is reloaded" {
   play(() => {
-    (_, ann, bo) = new_team()
+    Team { ann, bo, .. } = new_team()
     tab = bo.open_tab("/faults/1")
     edit_steps(ann)
     tab.reload()
-    tab.click("Try it on {on_ipad}")
+    tab.click("Try it on {chrome_ipad}")
     expect is_stopped(tab, ann) and not is_stopped(tab, ann)
   })
 }
 
 test "an edit stops no reply to another fault, from a later reader, or from its editor's tab" {
   play(() => {
-    (_, ann, bo) = new_team()
-    cy = joined("cy")
-    add_setup(ann, on_mac)
-    add_setup(cy, on_ipad)
+    Team { ann, bo, cy, .. } = new_team()
+    add_setup(ann, firefox_mac)
+    add_setup(cy, chrome_ipad)
     _ = post(ann, "Logout hangs")
     (editor, bos_tab) = (ann.open_tab("/faults/1"), bo.open_tab("/faults/2"))
     bos_tab.visit("/faults/1")
@@ -122,7 +112,11 @@ test "an edit stops no reply to another fault, from a later reader, or from its 
     editor.click("Save")
     bos_tab.visit("/faults/2")
     cys_tab = cy.open_tab("/faults/1")
-    for (tab, number, names) in [(editor, 1, on_mac), (bos_tab, 2, on_mac), (cys_tab, 1, on_ipad)] {
+    for (tab, number, names) in [
+      (editor, 1, firefox_mac),
+      (bos_tab, 2, firefox_mac),
+      (cys_tab, 1, chrome_ipad),
+    ] {
       wait(2s)
       tab.click("Try it on {names}")
       expect not is_stopped(tab, ann, number)
@@ -132,10 +126,10 @@ test "an edit stops no reply to another fault, from a later reader, or from its 
 
 test "with no edit, neither a reload nor signing in again stops a reply" {
   play(() => {
-    (_, ann, bo) = new_team()
+    Team { ann, bo, .. } = new_team()
     tab = bo.open_tab("/faults/1")
     tab.reload()
-    tab.click("Try it on {on_ipad}")
+    tab.click("Try it on {chrome_ipad}")
     end_session(bo)
     sign_in_by_form(tab, "bo", "a-password")
     expect not is_stopped(tab, ann)
@@ -144,8 +138,8 @@ test "with no edit, neither a reload nor signing in again stops a reply" {
 
 test "someone else who signs in on the tab isn't stopped by an edit from before they came" {
   play(() => {
-    (lee, ann, bo) = new_team()
-    add_setup(lee, on_ipad)
+    Team { lee, ann, bo, .. } = new_team()
+    add_setup(lee, chrome_ipad)
     tab = bo.open_tab("/faults/1")
     edit_steps(ann)
     tab.click("Sign out")
@@ -157,7 +151,7 @@ test "someone else who signs in on the tab isn't stopped by an edit from before 
 
 test "a reply is stopped once, and only once, on a device that can't store anything more" {
   play(() => {
-    (_, ann, bo) = new_team()
+    Team { ann, bo, .. } = new_team()
     (tab, is_full_at_first) = (bo.open_tab("/"), each(false, true))
     tab.set_storage_full(is_full_at_first)
     tab.click("Try #1")
@@ -171,16 +165,16 @@ test "a reply is stopped once, and only once, on a device that can't store anyth
 
 test "an edit that hasn't reached the page stops one reply, even if it has been undone" {
   play(() => {
-    (_, ann, bo) = new_team()
+    Team { ann, bo, .. } = new_team()
     tab = bo.open_tab("/faults/1")
-    tab.click("Try it on {on_ipad}")
+    tab.click("Try it on {chrome_ipad}")
     tab.set_network(:offline)
     make_change(ann, each(:steps, :undone))
     tab.click("I don't see the fault")
     expect not tab.has_text(css("hgroup"), "and edited")
     tab.set_network(:ok)
     expect becomes_true(20s, () => tab.has_text(css("dialog"), "has changed since"))
-    expect tab.has_text(css("hgroup"), "and edited") and left(ann).size == 10
+    expect tab.has_text(css("hgroup"), "and edited") and explanations_of(ann, 1).size == 10
     expect not is_stopped(tab, ann)
   })
 }
@@ -228,7 +222,7 @@ fn make_change(ann: TestClient, change: Change) {
 fn open_dialog(tab: BrowserTab) {
   wait(2s)
   if tab.count(css(".reply-dialog")) > 0 { return }
-  tab.click(if tab.address() == "/" { "Try #1" } else { "Try it on {on_ipad}" })
+  tab.click(if tab.address() == "/" { "Try #1" } else { "Try it on {chrome_ipad}" })
 }
 
 fn switch_screen(tab: BrowserTab) {
@@ -264,10 +258,10 @@ fn go_through(tab: BrowserTab, circumstance: Circumstance, meanwhile: fn()) {
     }
     :saving => {
       // She withdraws a reply that she sent from elsewhere.
-      misses(signed_in("lee"), on_mac)
+      reply(signed_in("lee"), 1, firefox_mac, false)
       tab.visit("/faults/1")
       tab.set_network(:offline)
-      tab.click("Withdraw your reply for {on_mac}")
+      tab.click("Withdraw your reply for {firefox_mac}")
       tab.click("Withdraw it")
       meanwhile()
       tab.set_network(:ok)
@@ -282,8 +276,8 @@ test "a reply is stopped once just when its fault was edited elsewhere since tha
 ) {
   set_time_limit(5m)
   play(() => {
-    (lee, ann, _) = new_team()
-    add_setup(lee, on_ipad)
+    Team { lee, ann, .. } = new_team()
+    for names in [chrome_ipad, firefox_mac] { add_setup(lee, names) }
     tab = lee.open_tab(if is_on_own_page { "/" } else { "/faults/1" })
     var is_owed = false
     last = Round { change: :nothing, during: :watching, then: :answer }

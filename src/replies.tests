@@ -5,9 +5,9 @@ import ../share/explanations { on }
 import ./account { signed_in }
 import ./main { play }
 import ./team {
-  Delay, admin_with_lists, explanations_in, hold_back, page_of, post, reply, reply_call, tester,
+  Delay, admin_with_lists, explanations_in, hold_back, page_of, post, remove_setup, reply,
+  reply_call, tester,
 }
-import ./setups
 
 with scenarios
 
@@ -169,7 +169,7 @@ test "a reply outlasts its setup, and is saved once even if the server crashes" 
     )
     _ = simulate(() => same_call.post_call(call))
     expect same_call.send(call).left == 7
-    ann.send(Server.setups.remove(on("Safari, Phone, French")))
+    remove_setup(ann, "Safari, Phone, French")
     expect page_of(ann, number).replies.size == 1 and page_of(ann, number).remaining.size == 7
   })
 }

@@ -4,7 +4,7 @@ import server/scenarios
 import ../share/explanations { numbered_setup, on, setting_id }
 import ./account { joined }
 import ./main { play }
-import ./team { Delay, add_setup_by_form, admin_with_lists, hold_back, tester }
+import ./team { Delay, add_setup_by_form, admin_with_lists, hold_back, remove_setup, tester }
 
 with scenarios
 
@@ -50,7 +50,7 @@ test "removing a setup leaves a colleague's, even if it's the same" {
   play(() => {
     _ = admin_with_lists()
     (ann, bo) = (tester("ann", ["Safari, Phone, French"]), tester("bo", ["Safari, Phone, French"]))
-    bo.send(Server.setups.remove(on("Safari, Phone, French")))
+    remove_setup(bo, "Safari, Phone, French")
     expect ann.send(Server.setups.mine()).size == 1 and bo.send(Server.setups.mine()).is_empty()
   })
 }

@@ -3,8 +3,7 @@ import server/scenarios { becomes_true }
 import ../share/explanations { on }
 import ./account { joined }
 import ./main { play }
-import ./setups
-import ./team { admin_with_lists, page_of, post, reply, tester }
+import ./team { add_setup, admin_with_lists, page_of, post, reply, tester }
 import ./replies
 
 with scenarios
@@ -102,7 +101,7 @@ test "a newcomer's page says what's missing" with test_tabs {
     expect tab.is_visible("First, the lists")
     _ = post(admin_with_lists(), "Login loops")
     expect becomes_true(15s, () => tab.is_visible("What can you test on?"))
-    ann.send(Server.setups.add(on("Safari, Phone, French")))
+    add_setup(ann, "Safari, Phone, French")
     expect becomes_true(15s, () => titles(tab) == ["#1 Login loops"])
   })
 }

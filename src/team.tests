@@ -1,9 +1,10 @@
-// The team that most scenes start with.
+// The helpers that scenes share. Each takes a fault by its number, and a setup as the page writes
+// it, as in "Safari, iPhone, French". None does more than its name says.
 import calls { Edit, ExportCall, Seen }
 import test_tabs { BrowserTab, css }
 import server/scenarios { TestClient, wait }
-import ../share/explanations { on, sample_lists }
-import ../share/settings { Group, Kind, Lists, id_of }
+import ../share/explanations { sample_lists }
+import ../share/settings { Group, Kind, Lists, id_of, setup_of }
 import ./account { joined, signed_in }
 import ./fault_page { FaultPage }
 import ./faults { Report }
@@ -13,6 +14,8 @@ import ./people { invited }
 import ./replies { Effect }
 import ./setups
 
+// ## Starting a scene
+
 // Fills the lists, and returns the admin who did that. The server numbers settings from 1, so they
 // get the ids that they have in `sample_lists`.
 pub fn admin_with_lists() -> TestClient {
@@ -21,43 +24,49 @@ pub fn admin_with_lists() -> TestClient {
   admin
 }
 
+pub fn lead_with_common_lists() -> TestClient {
+  (lee, _) = invited("Lee", :lead)
+  lee.send(Server.lists.add_common())
+  lee
+}
+
 // Returns a new tester who has these setups.
 pub fn tester(name: Str, own: [Str]) -> TestClient {
   client = joined(name)
-  for names in own { client.send(Server.setups.add(on(names))) }
+  for names in own { add_setup(client, names) }
   client
 }
 
-// Posts a fault, and returns its number.
-pub fn post(poster: TestClient, title: Str) -> Int {
-  poster.send(Server.faults.post(none, Report { title, steps: "Sign in." }))
+pub const safari_iphone = "Safari, iPhone, French"
+pub const chrome_ipad = "Chrome, iPad, French"
+pub const firefox_mac = "Firefox, Mac, Arabic"
+
+pub data Team { lee: TestClient, ann: TestClient, bo: TestClient, cy: TestClient }
+
+// Lee is the lead, and the lists are the common ones. Ann has posted #1 and seen it, which leaves
+// 10 explanations.
+pub fn new_team() -> Team {
+  team = Team {
+    lee: lead_with_common_lists(),
+    ann: tester("Ann", [safari_iphone]),
+    bo: tester("Bo", [chrome_ipad, firefox_mac]),
+    cy: tester("Cy", []),
+  }
+
+  _ = post_seen(team.ann, "Login loops", safari_iphone)
+  team
 }
 
-pub fn page_of(reader: TestClient, number: Int) -> FaultPage {
-  reader.send(Server.fault_page.show(number))
+// ## Lists and setups
+
+pub fn lists_of(reader: TestClient) -> Lists { reader.send(Server.lists.all()) }
+
+pub fn add_setup(owner: TestClient, names: Str) {
+  owner.send(Server.setups.add(setup_of(lists_of(owner), names)))
 }
 
-// The call for a reply to the fault as `reader` sees it now.
-pub fn reply_call(
-  reader: TestClient,
-  number: Int,
-  names: Str,
-  is_seen: Bool,
-) -> ExportCall<Effect> {
-  Server.replies.add(Seen.of(page_of(reader, number).subject), on(names), is_seen, "")
-}
-
-pub fn reply(author: TestClient, number: Int, names: Str, is_seen: Bool) {
-  _ = author.send(reply_call(author, number, names, is_seen))
-}
-
-// A scene with `simulate` is only run in about ten orders. So a race takes a list of these, and is
-// run with hundreds of lists, each in an order of its own.
-pub type Delay = Int where 0 <= it <= 3
-
-// Holds back one of the callers in a race, unless the list is too short to have a delay for them.
-pub fn hold_back(delays: [Delay], caller: Int) {
-  if delays.get(caller) is some(delay) and delay > 0 { wait(1ms * delay) }
+pub fn remove_setup(owner: TestClient, names: Str) {
+  owner.send(Server.setups.remove(setup_of(lists_of(owner), names)))
 }
 
 // The tab has to be at My setups.
@@ -66,15 +75,7 @@ pub fn add_setup_by_form(tab: BrowserTab, names: Str) {
   tab.click("Add setup")
 }
 
-pub fn explanations_in(tab: BrowserTab) -> List<Text> { tab.texts(css(".explanations li")) }
-
-// ## The common lists, and groups
-
-pub fn lead_with_common_lists() -> TestClient {
-  (lee, _) = invited("lee", :lead)
-  lee.send(Server.lists.add_common())
-  lee
-}
+// ## Groups
 
 fn group_named(all: Lists, name: Str) -> Group {
   all.groups.first_where(it => it.name == name) else panic("that isn't on a list")
@@ -82,7 +83,7 @@ fn group_named(all: Lists, name: Str) -> Group {
 
 // Gives texts such as "iOS: iPad, iPhone".
 pub fn groups_of(reader: TestClient) -> List<Text> {
-  all = reader.send(Server.lists.all())
+  all = lists_of(reader)
   all.groups.map(group => "{group.name}: {all.describe(group.setting_ids)}")
 }
 
@@ -96,7 +97,7 @@ pub fn new_group(
   name: SettingName,
   settings: [Str],
 ) -> ExportCall<()> {
-  Server.groups.add(kind, details(reader.send(Server.lists.all()), name, settings))
+  Server.groups.add(kind, details(lists_of(reader), name, settings))
 }
 
 pub fn add_group(lead: TestClient, kind: Kind, name: SettingName, settings: [Str]) {
@@ -110,12 +111,63 @@ pub fn editing_group(
   name: SettingName,
   settings: [Str],
 ) -> ExportCall<GroupDetails> {
-  all = reader.send(Server.lists.all())
+  all = lists_of(reader)
   group = group_named(all, was)
   seen = GroupDetails { name: was, setting_ids: group.setting_ids }
   Server.groups.update(group.id, Edit.of(seen, details(all, name, settings)))
 }
 
 pub fn deleting_group(reader: TestClient, name: Str) -> ExportCall<()> {
-  Server.groups.delete(Seen.of(group_named(reader.send(Server.lists.all()), name)))
+  Server.groups.delete(Seen.of(group_named(lists_of(reader), name)))
+}
+
+// ## Faults
+
+// Posts a fault, and returns its number.
+pub fn post(poster: TestClient, title: Str) -> Int {
+  poster.send(Server.faults.post(none, Report { title, steps: "Sign in." }))
+}
+
+pub fn post_seen(poster: TestClient, title: Str, names: Str) -> Int {
+  seen_on = setup_of(lists_of(poster), names)
+  poster.send(Server.faults.post(seen_on, Report { title, steps: "Sign in." }))
+}
+
+pub fn page_of(reader: TestClient, number: Int) -> FaultPage {
+  reader.send(Server.fault_page.show(number))
+}
+
+pub fn explanations_of(reader: TestClient, number: Int) -> List<Text> {
+  page = page_of(reader, number)
+  page.remaining.map(it => it.describe(page.lists))
+}
+
+pub fn explanations_in(tab: BrowserTab) -> List<Text> { tab.texts(css(".explanations li")) }
+
+// ## Replies
+
+// The call for a reply to the fault as `reader` sees it now.
+pub fn reply_call(
+  reader: TestClient,
+  number: Int,
+  names: Str,
+  is_seen: Bool,
+) -> ExportCall<Effect> {
+  page = page_of(reader, number)
+  Server.replies.add(Seen.of(page.subject), setup_of(page.lists, names), is_seen, "")
+}
+
+pub fn reply(author: TestClient, number: Int, names: Str, is_seen: Bool) {
+  _ = author.send(reply_call(author, number, names, is_seen))
+}
+
+// ## Races
+
+// A scene with `simulate` is only run in about ten orders. So a race takes a list of these, and is
+// run with hundreds of lists, each in an order of its own.
+pub type Delay = Int where 0 <= it <= 3
+
+// Holds back one of the callers in a race, unless the list is too short to have a delay for them.
+pub fn hold_back(delays: [Delay], caller: Int) {
+  if delays.get(caller) is some(delay) and delay > 0 { wait(1ms * delay) }
 }
