@@ -10,11 +10,12 @@ import ./people { account_id, invited }
 import ./screenshots { attach }
 import ./setups
 import ./team {
-  add_group, add_setup, admin_with_lists, lists_of, page_of, post, reply, reply_call, tester,
+  add_group, add_setup, admin_with_lists, close_and_reopen, close_as_fixed, closing_fault,
+  editing_fault, lists_of, longer_title, page_of, post, reopening_fault, reply, replying, tester,
+  withdrawing_reply,
 }
 import ./lists
 import ./replies
-import ./faults { Report, close_as_fixed }
 import ./reset
 import ./fault_page
 import ./asks
@@ -99,14 +100,12 @@ test "nor can a tester tell it from that member's faults, replies and setups" wi
     close_as_fixed(ann, closed)
     ann.send(Server.asks.add(number, account_id(admin, "bo"), on("Safari, Phone, English")))
 
-    page = page_of(bo, number)
-    editing = Edit.of(page.subject.report, Report { ..page.subject.report, title: "Hangs" })
     refusals = [
-      bo.post_call(Server.replies.withdraw(number, page.replies[0].id)),
-      bo.post_call(Server.screenshots.remove(page.screenshot_ids[0])),
-      bo.post_call(Server.faults.update(number, editing)),
-      bo.post_call(Server.faults.close(Seen.of(page.version), [], :fixed, "")),
-      bo.post_call(Server.faults.reopen(Seen.of(page_of(bo, closed).version))),
+      bo.post_call(withdrawing_reply(bo, number, 0)),
+      bo.post_call(Server.screenshots.remove(page_of(bo, number).screenshot_ids[0])),
+      bo.post_call(editing_fault(bo, number, longer_title)),
+      bo.post_call(closing_fault(bo, number, :fixed)),
+      bo.post_call(reopening_fault(bo, closed)),
     ]
 
     expect refusals.all(it => it.status() == 403)
@@ -135,7 +134,7 @@ test "a visitor can't tell that a fault has been posted or replied to" with scen
   two_worlds.run(play, worlds => {
     (_, ann) = (admin_with_lists(), tester("ann", ["Safari, Phone, French"]))
     _ = worlds.secretly(owner: ann, outsiders: [anonymous()], () => {
-      ann.post_call(reply_call(ann, post(ann, "Login loops"), "Safari, Phone, French", true))
+      ann.post_call(replying(ann, post(ann, "Login loops"), "Safari, Phone, French", true))
     })
   })
 }
@@ -185,9 +184,4 @@ fn new_setup(admin: TestClient, name: Str) -> Setup {
   for kind in Kind.all { admin.send(Server.lists.add(kind, "{kind.name} of {name}")) }
   newest = lists_of(admin).settings.reversed().map(setting => setting.id)
   Setup { browser: newest[2], device: newest[1], language: newest[0] }
-}
-
-fn close_and_reopen(poster: TestClient, number: Int) {
-  close_as_fixed(poster, number)
-  poster.send(Server.faults.reopen(Seen.of(page_of(poster, number).version)))
 }

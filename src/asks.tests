@@ -5,14 +5,13 @@ import test_tabs { BrowserTab, css }
 import server/scenarios { TestClient, becomes_true, checkpoint, kill, start, wait }
 import ../share/settings { setup_of }
 import ./account { signed_in }
-import ./faults { Report, close_as_fixed }
 import ./main { play }
 import ./people { account_id, invited }
-import ./replies
 import ./suggestions
 import ./team {
-  Delay, Team, add_setup, chrome_ipad, explanations_of, firefox_mac, hold_back, lists_of, new_team,
-  page_of, post_seen, remove_setup, reply, safari_iphone,
+  Delay, Team, add_setup, chrome_ipad, close_and_reopen, close_as_fixed, closing_fault,
+  explanations_of, firefox_mac, hold_back, lists_of, new_team, page_of, post_seen, remove_setup,
+  reply, safari_iphone, withdraw_reply,
 }
 
 with scenarios
@@ -42,11 +41,6 @@ fn asks_of(reader: TestClient) -> List<Text> {
   all = lists_of(reader)
   reader.send(Server.asks.mine())
     .map(it => "{it.asker}: #{it.number} on {all.describe(it.setup.ids())}")
-}
-
-fn withdraw_last(author: TestClient) {
-  last = page_of(author, 1).replies.last()?.id else panic("there's a reply")
-  author.send(Server.replies.withdraw(1, last))
 }
 
 test "an ask reaches just that colleague, sends no mail, and survives a restart" {
@@ -131,7 +125,7 @@ test "nobody is asked by a colleague to try a setup on which all the explanation
     add_setup(team.ann, firefox_mac)
     expect team.lee.send(team.asking("ann", firefox_mac)) fails e
       and e.message == "Trying that setup wouldn't tell the remaining explanations apart."
-    withdraw_last(team.cy)
+    withdraw_reply(team.cy, 1, 1)
     expect asks_of(team.bo) == both and asks_of(team.ann) == []
   })
 }
@@ -151,11 +145,6 @@ test "an ask stays when its asker is renamed or leaves, and while its colleague 
 
 fn declining_first(colleague: TestClient) -> ExportCall<()> {
   Server.asks.decline(colleague.send(Server.asks.mine())[0].id)
-}
-
-fn close_and_reopen(poster: TestClient) {
-  close_as_fixed(poster, 1)
-  poster.send(Server.faults.reopen(Seen.of(page_of(poster, 1).version)))
 }
 
 fn remove_and_add(owner: TestClient, names: Str) {
@@ -194,15 +183,15 @@ test "closing the fault or removing the setup ends an ask for good, even one tha
   play(() => {
     team = team_with_an_ask()
     if is_answered { reply(team.bo, 1, firefox_mac, false) }
-    close_and_reopen(team.ann)
-    if is_answered { withdraw_last(team.bo) }
+    close_and_reopen(team.ann, 1)
+    if is_answered { withdraw_reply(team.bo, 1, 1) }
     expect asks_of(team.bo) == []
 
     team.ann.send(team.asking("bo", firefox_mac))
     expect asks_of(team.bo) == [anns_ask]
     if is_answered { reply(team.bo, 1, firefox_mac, false) }
     remove_and_add(team.bo, firefox_mac)
-    if is_answered { withdraw_last(team.bo) }
+    if is_answered { withdraw_reply(team.bo, 1, 1) }
     expect asks_of(team.bo) == []
   })
 }
@@ -217,9 +206,9 @@ test "that leaves the asks about other faults, other setups and other people" {
     }
 
     // A closing that's stopped ends nothing.
-    stopped = Server.faults.close(Seen.of(page_of(team.ann, 1).version), [], :not_reproduced, "")
+    stopped = closing_fault(team.ann, 1, :not_reproduced)
     expect team.ann.send(stopped) is :stopped(_) and asks_of(team.bo).size == 3
-    close_and_reopen(team.ann)
+    close_and_reopen(team.ann, 1)
     expect asks_of(team.bo) == ["Ann: #2 on {firefox_mac}", "Ann: #2 on {chrome_ipad}"]
     remove_and_add(team.bo, firefox_mac)
     expect asks_of(team.bo) == ["Ann: #2 on {chrome_ipad}"]
@@ -271,7 +260,7 @@ test "an ask waits for a reply on its own setup, and a withdrawal puts it back" 
     expect tab.texts(css(".reply-dialog .chips")) == ["Firefox Mac Arabic"]
     tab.click("I don't see the fault")
     expect explanations_of(team.bo, 1).size == 3 and not has_box(tab)
-    withdraw_last(team.bo)
+    withdraw_reply(team.bo, 1, 2)
     expect becomes_true(15s, () => asks_in(tab) == [anns_row])
   })
 }

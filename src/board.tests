@@ -1,9 +1,7 @@
-import calls { Seen }
 import test_tabs { css }
 import server/scenarios
-import ./faults { close_as_fixed }
 import ./main { play }
-import ./team { admin_with_lists, explanations_in, page_of, post, reply, tester }
+import ./team { admin_with_lists, close_as_fixed, explanations_in, post, reply, tester }
 
 test "the board shows how far each fault has got" with scenarios, test_tabs {
   play(() => {
@@ -37,9 +35,7 @@ test "a tester's page follows the open faults that they posted" with scenarios, 
   play(() => {
     (admin, ann) = (admin_with_lists(), tester("ann", ["Safari, Phone, French"]))
     _ = post(admin, "Not hers")
-    _ = ann.send(
-      Server.faults.close(Seen.of(page_of(ann, post(ann, "Closed")).version), [], :fixed, "")
-    )
+    close_as_fixed(ann, post(ann, "Closed"))
     reply(ann, post(ann, "Hers"), "Safari, Phone, French", true)
     expect ann.open_tab("/").texts(css(".posted li")) == ["#3 Hers Narrowing 7 left"]
   })

@@ -1,5 +1,4 @@
 // The record of a fault's closings and reopenings, and what stops a closing.
-import calls { Edit }
 import test_tabs { css }
 import server/scenarios { TestClient, kill, start, wait }
 import ../share/explanations { on }
@@ -7,8 +6,9 @@ import ./account { joined }
 import ./faults { Outcome, Report }
 import ./main { play }
 import ./people { invited }
-import ./replies
-import ./team { admin_with_lists, page_of, post, reply, tester }
+import ./team {
+  admin_with_lists, edit_fault, longer_title, page_of, post, reply, tester, withdraw_reply,
+}
 
 with scenarios
 
@@ -84,8 +84,7 @@ test "an edit while the dialog is open stops a closing once too" with test_tabs 
     ann = joined("Ann")
     tab = ann.open_tab("/faults/{post(ann, "Login loops")}")
     tab.click("Close")
-    report = page_of(ann, 1).subject.report
-    _ = ann.send(Server.faults.update(1, Edit.of(report, Report { ..report, title: "Hangs" })))
+    edit_fault(ann, 1, longer_title)
     wait(15s)
     tab.click("Close fault")
     expect page_of(ann, 1).closure is none and tab.has_text(css("dialog"), "has changed since")
@@ -105,8 +104,8 @@ type Answers = List<Answer> where it.size <= 3
 
 fn give(bo: TestClient, answer: Answer) {
   names = bos_setups[answer.which]
-  for earlier in page_of(bo, 1).replies.filter(it => it.trial.setup == on(names)) {
-    bo.send(Server.replies.withdraw(1, earlier.id))
+  if page_of(bo, 1).replies.find_where(it => it.trial.setup == on(names)) is some(earlier) {
+    withdraw_reply(bo, 1, earlier)
   }
 
   if answer.is_seen is some(is_seen) { reply(bo, 1, names, is_seen) }

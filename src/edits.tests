@@ -1,13 +1,12 @@
 // Which replies are marked as having come before a fault's last edit.
-import calls { Edit, Seen }
 import test_tabs { BrowserTab, css }
 import server/scenarios { TestClient, kill, move_clock, start }
-import ../share/explanations { on }
-import ./faults { Report, close_as_fixed }
 import ./main { play }
 import ./state { Fault }
-import ./team { admin_with_lists, explanations_in, page_of, post, reply, tester }
-import ./replies
+import ./team {
+  admin_with_lists, close_and_reopen, edit_fault, explanations_in, longer_steps, longer_title,
+  page_of, post, post_seen, reply, tester, withdraw_reply,
+}
 
 with scenarios
 
@@ -16,18 +15,12 @@ fn marks_in(tab: BrowserTab) -> List<Bool> {
   tab.texts(css(".reply")).map(text => text.contains("Before the last edit"))
 }
 
-fn close_and_reopen(poster: TestClient) {
-  close_as_fixed(poster, 1)
-  poster.send(Server.faults.reopen(Seen.of(page_of(poster, 1).version)))
-}
-
 test "replies from before the last edit are marked, and still count" with test_tabs {
   play(() => {
     _ = admin_with_lists()
     ann = tester("Ann", ["Safari, Phone, French"])
     bo = tester("Bo", ["Chrome, Phone, French", "Safari, Laptop, French"])
-    report = Report { title: "Login loops", steps: "Sign in." }
-    _ = ann.send(Server.faults.post(on("Safari, Phone, French"), report))
+    _ = post_seen(ann, "Login loops", "Safari, Phone, French")
     reply(bo, 1, "Chrome, Phone, French", false)
     tab = ann.open_tab("/faults/1")
     left = explanations_in(tab)
@@ -44,7 +37,7 @@ test "replies from before the last edit are marked, and still count" with test_t
 
     tab.click("Edit")
     tab.click("Save")
-    close_and_reopen(ann)
+    close_and_reopen(ann, 1)
     tab.reload()
     expect marks_in(tab) == [true, true, false]
   })
@@ -83,13 +76,11 @@ test "a reply is marked just when the title or steps have changed since, whateve
     reply(ann, post(ann, "Login loops"), own[0], false)
     var marks: List<Bool> = [false], reply_count = 1
     for event in events {
-      page = page_of(ann, 1)
-      report = page.subject.report
       match event {
         :replied => {
           // She answers on each setup in turn, so the oldest reply is the one to replace.
           if marks.size == own.size {
-            ann.send(Server.replies.withdraw(1, page.replies[0].id))
+            withdraw_reply(ann, 1, 0)
             _ = marks.remove(0)
           }
 
@@ -97,18 +88,10 @@ test "a reply is marked just when the title or steps have changed since, whateve
           reply_count += 1
           marks.push(false)
         }
-        :title_edited | :steps_edited => {
-          edited = if event is :title_edited {
-            Report { ..report, title: "{report.title}!" }
-          } else {
-            Report { ..report, steps: "{report.steps} Again." }
-          }
-
-          _ = ann.send(Server.faults.update(1, Edit.of(report, edited)))
-          marks.fill(true)
-        }
-        :saved_unchanged => _ = ann.send(Server.faults.update(1, Edit.of(report, report)))
-        :closed_and_reopened => close_and_reopen(ann)
+        :title_edited => edit_fault(ann, 1, longer_title)
+        :steps_edited => edit_fault(ann, 1, longer_steps)
+        :saved_unchanged => edit_fault(ann, 1, it => copy it)
+        :closed_and_reopened => close_and_reopen(ann, 1)
         :clock_set_back => move_clock(-1h)
         :clock_set_forward => move_clock(1h)
         :restarted => {
@@ -117,6 +100,7 @@ test "a reply is marked just when the title or steps have changed since, whateve
         }
       }
 
+      if event is :title_edited | :steps_edited { marks.fill(true) }
       expect page_of(ann, 1).replies.map(it => it.is_before_edit) == marks
     }
 

@@ -3,13 +3,11 @@ import calls { Seen }
 import test_tabs { css }
 import server/scenarios { TestClient, kill, start }
 import ../share/settings { Setup, setup_of }
-import ./faults { close_as_fixed }
 import ./main { play }
-import ./replies
 import ./suggestions
 import ./team {
-  add_group, add_setup, deleting_group, editing_group, explanations_in, explanations_of,
-  lead_with_common_lists, page_of, post, reply, tester,
+  add_group, add_setup, close_as_fixed, deleting_group, editing_group, explanations_in,
+  explanations_of, lead_with_common_lists, page_of, post, reply, tester, withdraw_reply,
 }
 
 with scenarios, test_tabs
@@ -34,7 +32,7 @@ test "a fault that shows everywhere comes down to Everywhere" {
     expect board_of(ann) == ["Down to one", "Everywhere"]
     reply(cy, 1, "Firefox, Mac, Arabic", false)
     expect board_of(ann) == ["Nothing fits", "None"]
-    cy.send(Server.replies.withdraw(1, page_of(cy, 1).replies[2].id))
+    withdraw_reply(cy, 1, 2)
     expect explanations_of(ann, 1) == ["Everywhere"]
   })
 }
@@ -235,7 +233,7 @@ test "two parts may need a third setting that every sighting has, on whatever se
       and caveats_for(ann) == [caveat_about("Safari, iOS, French")]
     reply(cy, 1, "Safari, iPad, English", true)
     expect explanations_of(ann, 1) == ["Safari + iOS"] and caveats_for(ann).is_empty()
-    cy.send(Server.replies.withdraw(1, page_of(cy, 1).replies[4].id))
+    withdraw_reply(cy, 1, 4)
     expect caveats_for(ann) == [caveat_about("Safari, iOS, French")]
   })
 }

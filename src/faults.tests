@@ -6,7 +6,9 @@ import ./account { joined }
 import ./board
 import ./main { play }
 import ./team {
-  Delay, admin_with_lists, explanations_in, hold_back, page_of, post, reply, reply_call, tester,
+  Delay, admin_with_lists, close_and_reopen, close_as_fixed, closing_fault, edit_fault,
+  editing_fault, explanations_in, hold_back, longer_steps, longer_title, page_of, post,
+  reopening_fault, reply, replying, tester, withdraw_reply,
 }
 import ./people { invited }
 
@@ -118,10 +120,6 @@ test "a fault is posted once, even if it's sent again after the server is killed
 
 // ## Editing and closing
 
-pub fn close_as_fixed(closer: TestClient, number: Int) {
-  _ = closer.send(Server.faults.close(Seen.of(page_of(closer, number).version), [], :fixed, ""))
-}
-
 test "a closed fault asks nobody, until it's reopened" with test_tabs {
   play(() => {
     _ = admin_with_lists()
@@ -155,13 +153,12 @@ test "only its poster or a lead edits, closes or reopens a fault" with test_tabs
     tab.visit("/faults/{number}/edit")
     expect tab.is_visible("Only its poster or a lead can change a fault.")
 
-    report = page_of(bo, number).subject.report
-    editing = Server.faults.update(number, Edit.of(report, Report { ..report, title: "Hangs" }))
+    editing = editing_fault(bo, number, longer_title)
     expect bo.send(editing) fails e and e.kind is :forbidden
     expect close_as_fixed(bo, number) fails e and e.kind is :forbidden
     _ = lead.send(editing)
     close_as_fixed(lead, number)
-    reopening = Server.faults.reopen(Seen.of(page_of(bo, number).version))
+    reopening = reopening_fault(bo, number)
     expect bo.send(reopening) fails e and e.kind is :forbidden
     ann.send(reopening)
   })
@@ -170,11 +167,9 @@ test "only its poster or a lead edits, closes or reopens a fault" with test_tabs
 test "a late Close doesn't undo a newer Reopen" {
   play(() => {
     ann = joined("ann")
-    stale = page_of(ann, post(ann, "Login loops")).version
-    close_as_fixed(ann, 1)
-    ann.send(Server.faults.reopen(Seen.of(page_of(ann, 1).version)))
-    expect ann.send(Server.faults.close(Seen.of(stale), [], :fixed, "")) fails e
-      and e.code == "changed_elsewhere"
+    stale = closing_fault(ann, post(ann, "Login loops"), :fixed)
+    close_and_reopen(ann, 1)
+    expect ann.send(stale) fails e and e.code == "changed_elsewhere"
   })
 }
 
@@ -182,7 +177,7 @@ test "closing a closed fault doesn't replace its outcome" {
   play(() => {
     ann = joined("ann")
     close_as_fixed(ann, post(ann, "Login loops"))
-    closing = Server.faults.close(Seen.of(page_of(ann, 1).version), [], :duplicate, "")
+    closing = closing_fault(ann, 1, :duplicate)
     expect ann.send(closing) fails e and e.message == "This fault is already closed."
     expect page_of(ann, 1).closure?.outcome == :fixed
   })
@@ -199,7 +194,7 @@ test "a closed fault takes no replies, but its authors can still withdraw theirs
     close_as_fixed(admin, number)
     tab.click("I see the fault")
     expect tab.is_visible("This fault has been closed, so it takes no more replies.")
-    ann.send(Server.replies.withdraw(number, page_of(ann, number).replies[0].id))
+    withdraw_reply(ann, number, 0)
     expect page_of(ann, number).remaining.size == 24
   })
 }
@@ -209,7 +204,7 @@ test "a tester whose steps were edited meanwhile is stopped once, and shown them
     admin = admin_with_lists()
     editor = admin.open_tab("/faults/{post(admin, "Login loops")}")
     ann = tester("ann", ["Safari, Phone, French"])
-    (tab, stale_call) = (ann.open_tab("/"), reply_call(ann, 1, "Safari, Phone, French", true))
+    (tab, stale_call) = (ann.open_tab("/"), replying(ann, 1, "Safari, Phone, French", true))
     tab.click("Try #1")
     editor.click("Edit")
     editor.type(css("textarea"), "Sign in twice.")
@@ -229,13 +224,9 @@ test "steps that change on the fault's own page stop a reply that's begun afterw
     with test_tabs {
   play(() => {
     admin = admin_with_lists()
-    report = page_of(admin, post(admin, "Login loops")).subject.report
+    _ = post(admin, "Login loops")
     tab = tester("ann", ["Safari, Phone, French"]).open_tab("/faults/1")
-    _ = admin.send(Server.faults.update(1, Edit.of(report, Report {
-      ..report,
-      steps: "Sign in twice.",
-    })))
-
+    edit_fault(admin, 1, it => Report { ..it, steps: "Sign in twice." })
     expect becomes_true(15s, () => tab.is_visible("Sign in twice."))
     wait(5m)
     tab.click("Try it on Safari, Phone, French")
@@ -267,21 +258,11 @@ test "a reply is stopped once just when the fault was edited after its steps wer
 
     var is_edited = false, is_open = is_on_own_page
     for event in events[..min(events.size, 5)] {
-      page = page_of(bo, number)
-      report = page.subject.report
       match event {
-        :title_edited | :steps_edited => {
-          edited = if event is :title_edited {
-            Report { ..report, title: "{report.title}!" }
-          } else {
-            Report { ..report, steps: "{report.steps} Again." }
-          }
-
-          _ = admin.send(Server.faults.update(number, Edit.of(report, edited)))
-          is_edited = true
-        }
+        :title_edited => edit_fault(admin, number, longer_title)
+        :steps_edited => edit_fault(admin, number, longer_steps)
         :colleague_replied => {
-          for earlier in page.replies { bo.send(Server.replies.withdraw(number, earlier.id)) }
+          if not page_of(bo, number).replies.is_empty() { withdraw_reply(bo, number, 0) }
           reply(bo, number, "Chrome, Laptop, English", false)
         }
         :tab_hidden => tab.hide()
@@ -293,6 +274,7 @@ test "a reply is stopped once just when the fault was edited after its steps wer
         }
       }
 
+      if event is :title_edited | :steps_edited { is_edited = true }
       wait(2s)
     }
 

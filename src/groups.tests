@@ -7,8 +7,8 @@ import ./main { play }
 import ./people { invited }
 import ./setups
 import ./team {
-  Delay, add_group, deleting_group, editing_group, groups_of, hold_back, lead_with_common_lists,
-  lists_of, new_group,
+  Delay, add_group, adding_group, deleting_group, editing_group, groups_of, hold_back,
+  lead_with_common_lists, lists_of,
 }
 
 with scenarios
@@ -56,7 +56,7 @@ test "a group that would break a rule is refused with the reason, whether it's n
     lee = lead_with_common_lists()
     add_group(lee, :browser, "Others", ["Firefox", "Safari"])
     before = groups_of(lee)
-    expect lee.send(new_group(lee, :browser, name, settings)) fails e and e.message == reason
+    expect lee.send(adding_group(lee, :browser, name, settings)) fails e and e.message == reason
     expect lee.send(editing_group(lee, "Others", name, settings)) fails e and e.message == reason
     expect groups_of(lee) == before
   })
@@ -79,7 +79,7 @@ test "a list has up to 10 groups, besides its 30 settings" {
     lee = lead_with_common_lists()
     for i in 1..=25 { lee.send(Server.lists.add(:device, "Pixel {i}")) }
     for i in 2..=10 { add_group(lee, :device, "Pair {i}", ["Mac", "Pixel {i}"]) }
-    eleventh = new_group(lee, :device, "Pair 11", ["Mac", "Pixel 11"])
+    eleventh = adding_group(lee, :device, "Pair 11", ["Mac", "Pixel 11"])
     expect lee.send(eleventh) fails e
       and e.message == "A list can have up to 10 groups. Delete one first."
     _ = lee.send(editing_group(lee, "iOS", "Apple", ["iPad", "iPhone", "Mac"]))
@@ -107,7 +107,7 @@ test "no group becomes its whole list, in which retired settings count" {
   play(() => {
     lee = lead_with_common_lists()
     lee.send(Server.lists.set_retired(id_of(lists_of(lee), "Arabic"), each(false, true)))
-    expect lee.send(new_group(lee, :language, "All", [
+    expect lee.send(adding_group(lee, :language, "All", [
       "Arabic", "English", "French", "Spanish",
     ])) fails e and e.message.starts_with("A group can't be its whole list.")
     add_group(lee, :language, "Latin script", ["English", "French", "Spanish"])
@@ -166,15 +166,15 @@ test "of two leads' changes that clash, just one is saved" (clash: Clash, delays
     leads = [lead_with_common_lists(), invited("mo", :lead).0]
     lee = leads[0]
     first = if clash is :whole_list {
-      new_group(lee, :language, "Latin script", ["English", "French", "Spanish"])
+      adding_group(lee, :language, "Latin script", ["English", "French", "Spanish"])
     } else {
-      new_group(lee, :device, "Desktops", ["Mac", "Windows PC"])
+      adding_group(lee, :device, "Desktops", ["Mac", "Windows PC"])
     }
 
     editing = editing_group(lee, "iOS", "iOS", ["Mac", "Windows PC"])
     second = match clash {
       :same_settings | :same_by_an_edit =>
-        new_group(lee, :device, "Computers", ["Windows PC", "Mac"])
+        adding_group(lee, :device, "Computers", ["Windows PC", "Mac"])
       :same_name => Server.lists.add(:device, "DESKTOPS")
       :deleted_member => deleting(lee, "Mac")
       :whole_list => deleting(lee, "Arabic")

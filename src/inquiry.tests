@@ -3,9 +3,8 @@
 import random
 import server/scenarios { TestClient }
 import ./main { play }
-import ./replies
 import ./suggestions
-import ./team { admin_with_lists, page_of, post, reply, tester }
+import ./team { admin_with_lists, page_of, post, reply, tester, withdraw_reply }
 
 const lists: List<List<Text>> = [
   ["Chrome", "Safari", "Firefox"],
@@ -89,7 +88,7 @@ test "through replies and withdrawals, the server agrees with the model" with sc
       setup = setups_by_person[person][rng.below(setups_by_person[person].size)]
       own = log.filter(said => said.number == number)
       if own.find_where(said => said.person == person and said.setup == setup) is some(at) {
-        people[person].send(Server.replies.withdraw(number, page_of(admin, number).replies[at].id))
+        withdraw_reply(people[person], number, at)
         log.retain(said => said != own[at])
       } else {
         // One reply in eight is mistaken.

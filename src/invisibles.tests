@@ -8,7 +8,7 @@ import ./main { play }
 import ./names { Gap, as_read }
 import ./people { account_id, invited }
 import ./state { UserName }
-import ./team { add_group, editing_group, lists_of, new_team, page_of }
+import ./team { add_group, edit_fault, editing_group, lists_of, new_team, page_of }
 
 with scenarios
 
@@ -55,10 +55,8 @@ fn send_through(lee: TestClient, door: Door, text: Str) fails CallError {
     :rename_group => _ = lee.send(editing_group(lee, "iOS", label, ["iPad", "iPhone"]))
     :post_title => _ = lee.send(Server.faults.post(none, Report { ..report, title }))
     :post_steps => _ = lee.send(Server.faults.post(none, Report { ..report, steps }))
-    :edit_title =>
-      _ = lee.send(Server.faults.update(1, Edit.of(report, Report { ..report, title })))
-    :edit_steps =>
-      _ = lee.send(Server.faults.update(1, Edit.of(report, Report { ..report, steps })))
+    :edit_title => edit_fault(lee, 1, it => Report { ..it, title })
+    :edit_steps => edit_fault(lee, 1, it => Report { ..it, steps })
   }
 }
 

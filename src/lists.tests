@@ -7,8 +7,8 @@ import ./main { play }
 import ./names { Gap, Invisible, Spelling }
 import ./people { invited }
 import ./team {
-  add_setup, admin_with_lists, editing_group, explanations_in, lead_with_common_lists, lists_of,
-  new_group, page_of, post, remove_setup, reply, tester,
+  add_setup, adding_group, admin_with_lists, editing_group, explanations_in, lead_with_common_lists,
+  lists_of, page_of, post, remove_setup, reply, tester,
 }
 
 with scenarios
@@ -89,7 +89,8 @@ test "no setting or group is newly called Everywhere, however it's written" {
     renaming = Server.lists.rename(id_of(before, "Mac"), Edit.of("Mac", name))
     expect lee.send(Server.lists.add(:language, name)) fails e and e.message == reason
     expect lee.send(renaming) fails e and e.message == reason
-    expect lee.send(new_group(lee, :device, name, ["Mac", "iPad"])) fails e and e.message == reason
+    expect lee.send(adding_group(lee, :device, name, ["Mac", "iPad"])) fails e
+      and e.message == reason
     expect lee.send(editing_group(lee, "iOS", name, ["iPad", "iPhone"])) fails e
       and e.message == reason
     expect lists_of(lee) == before

@@ -4,12 +4,13 @@ import test_tabs { css }
 import server/scenarios { checkpoint, consistently, start }
 import ./account { mailed_code, set_name, signed_in }
 import ./board
-import ./faults { close_as_fixed }
 import ./main { play }
 import ./people { account_id, invited }
-import ./replies
 import ./state { State, UserName }
-import ./team { Delay, admin_with_lists, hold_back, page_of, post, reply, tester }
+import ./team {
+  Delay, admin_with_lists, close_and_reopen, hold_back, page_of, post, reply, tester,
+  withdrawing_reply,
+}
 
 with scenarios
 
@@ -64,8 +65,7 @@ test "a corrected name shows on all that its owner wrote, which stays theirs" wi
     (admin, (lee, _)) = (admin_with_lists(), invited("Lee", :lead))
     (ann, bo) = (tester("Ann", ["Safari, Phone, French"]), tester("Bo", []))
     reply(ann, post(ann, "Login loops"), "Safari, Phone, French", true)
-    close_as_fixed(ann, 1)
-    ann.send(Server.faults.reopen(calls.Seen.of(page_of(ann, 1).version)))
+    close_and_reopen(ann, 1)
 
     office = lee.open_tab("/people")
     office.click("Correct the name of ann@example.com")
@@ -86,7 +86,7 @@ test "a corrected name shows on all that its owner wrote, which stays theirs" wi
     _ = lee.send(correcting(account_id(lee, "ann"), "Anne", "ANNE"))
     _ = lee.send(correcting(account_id(lee, "bo"), "Bo", "Ann"))
     expect page_of(bo, 1).replies is [only] and only.author == "ANNE"
-    withdrawing = Server.replies.withdraw(1, page_of(bo, 1).replies[0].id)
+    withdrawing = withdrawing_reply(bo, 1, 0)
     for other in [bo, lee, admin] {
       expect other.send(withdrawing) fails e and e.kind is :forbidden
     }

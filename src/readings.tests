@@ -5,25 +5,19 @@ import server/scenarios { TestClient, becomes_true, wait }
 import ../share/settings { setup_of }
 import ./account { sign_in_by_form, signed_in }
 import ./asks
-import ./faults { Report, close_as_fixed }
+import ./faults { Report }
 import ./main { play }
 import ./people { account_id }
-import ./replies
 import ./team {
-  Team, add_setup, chrome_ipad, explanations_of, firefox_mac, lists_of, new_team, page_of, post,
-  reply,
+  Team, add_setup, chrome_ipad, close_and_reopen, edit_fault, explanations_of, firefox_mac,
+  lists_of, longer_steps, longer_title, new_team, page_of, post, reply, withdraw_reply,
 }
 
 with scenarios, test_tabs
 
-fn revise(editor: TestClient, number: Int = 1, change: fn(Report) -> Report) {
-  report = page_of(editor, number).subject.report
-  _ = editor.send(Server.faults.update(number, Edit.of(report, change(report))))
-  wait(2s)
-}
-
 fn edit_steps(editor: TestClient) {
-  revise(editor, it => Report { ..it, steps: "Sign in twice." })
+  edit_fault(editor, 1, it => Report { ..it, steps: "Sign in twice." })
+  wait(2s)
 }
 
 // Presses "I don't see the fault", and says whether that was stopped. If it wasn't, it's saved.
@@ -202,20 +196,18 @@ type Rounds = List<Round> where 2 <= it.size <= 4
 
 fn make_change(ann: TestClient, change: Change) {
   match change {
-    :nothing => wait(2s)
-    :title => revise(ann, it => Report { ..it, title: "{it.title}!" })
-    :steps => revise(ann, it => Report { ..it, steps: "{it.steps} Again." })
+    :nothing => {}
+    :title => edit_fault(ann, 1, longer_title)
+    :steps => edit_fault(ann, 1, longer_steps)
     :undone => {
       first = page_of(ann, 1).subject.report
       make_change(ann, :steps)
-      revise(ann, _ => copy first)
+      edit_fault(ann, 1, _ => copy first)
     }
-    :closed_and_reopened => {
-      close_as_fixed(ann, 1)
-      ann.send(Server.faults.reopen(Seen.of(page_of(ann, 1).version)))
-      wait(2s)
-    }
+    :closed_and_reopened => close_and_reopen(ann, 1)
   }
+
+  wait(2s)
 }
 
 // Opens her dialog on this screen, unless it's open already.
@@ -305,7 +297,7 @@ test "a reply is stopped once just when its fault was edited elsewhere since tha
           }
 
           is_owed = false
-          signed_in("lee").send(Server.replies.withdraw(1, page_of(ann, 1).replies[1].id))
+          withdraw_reply(signed_in("lee"), 1, 1)
         }
       }
     }

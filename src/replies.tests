@@ -5,8 +5,8 @@ import ../share/explanations { on }
 import ./account { signed_in }
 import ./main { play }
 import ./team {
-  Delay, admin_with_lists, explanations_in, hold_back, page_of, post, remove_setup, reply,
-  reply_call, tester,
+  Delay, admin_with_lists, explanations_in, hold_back, page_of, post, remove_setup, reply, replying,
+  tester, withdrawing_reply,
 }
 
 with scenarios
@@ -136,7 +136,7 @@ test "nobody replies on a setup that isn't theirs, or without signing in" {
   play(() => {
     number = post(admin_with_lists(), "Login loops")
     (ann, bo) = (tester("ann", ["Safari, Phone, French"]), tester("bo", []))
-    call = reply_call(ann, number, "Safari, Phone, French", true)
+    call = replying(ann, number, "Safari, Phone, French", true)
     expect bo.send(call) fails e and e.message == "That isn't one of your setups any more."
     expect anonymous().send(call) fails e and e.kind is :signed_out
   })
@@ -146,7 +146,7 @@ test "of replies that are sent at once, each person's first counts" (delays: Lis
   play(() => {
     number = post(admin_with_lists(), "Login loops")
     team = ["ann", "bo"].map(name => tester(name, ["Safari, Phone, French"]))
-    call = reply_call(team[0], number, "Safari, Phone, French", true)
+    call = replying(team[0], number, "Safari, Phone, French", true)
     simulate(only: [], () => {
       answers = tasks.map_index(4, i => {
         hold_back(delays, i)
@@ -165,7 +165,7 @@ test "a reply outlasts its setup, and is saved once even if the server crashes" 
     ann = tester("ann", ["Safari, Phone, French"])
     (same_call, call) = (
       ann.with_header("idempotency-key", "k1"),
-      reply_call(ann, number, "Safari, Phone, French", true),
+      replying(ann, number, "Safari, Phone, French", true),
     )
     _ = simulate(() => same_call.post_call(call))
     expect same_call.send(call).left == 7
@@ -238,7 +238,7 @@ test "withdrawing a reply restores what it alone had ruled out" with test_tabs {
 test "nobody else can withdraw a reply, not even an admin who posted the fault" {
   play(() => {
     (ann, bo, _) = three_replies()
-    withdrawing = Server.replies.withdraw(1, page_of(bo, 1).replies[1].id)
+    withdrawing = withdrawing_reply(bo, 1, 1)
     for other in [copy ann, signed_in("admin")] {
       expect other.send(withdrawing) fails e
         and e.message == "Only its author can withdraw a reply."

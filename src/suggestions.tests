@@ -3,8 +3,7 @@ import server/scenarios { becomes_true }
 import ../share/explanations { on }
 import ./account { joined }
 import ./main { play }
-import ./team { add_setup, admin_with_lists, page_of, post, reply, tester }
-import ./replies
+import ./team { add_setup, admin_with_lists, page_of, post, reply, tester, withdraw_reply }
 
 with scenarios
 
@@ -50,7 +49,7 @@ test "a request goes when a colleague answers it, and comes back if they withdra
     expect titles(tab) == ["#1 Login loops"]
     reply(ann, number, "Safari, Phone, French", false)
     expect becomes_true(15s, () => tab.is_visible("Nothing to try right now"))
-    ann.send(Server.replies.withdraw(number, page_of(ann, number).replies[0].id))
+    withdraw_reply(ann, number, 0)
     expect becomes_true(15s, () => titles(tab) == ["#1 Login loops"])
   })
 }

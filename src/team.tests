@@ -1,5 +1,6 @@
 // The helpers that scenes share. Each takes a fault by its number, and a setup as the page writes
-// it, as in "Safari, iPhone, French". None does more than its name says.
+// it, as in "Safari, iPhone, French". One whose name ends in -ing only makes a call, from what
+// `reader` sees now, so that a scene can send it later or as someone else.
 import calls { Edit, ExportCall, Seen }
 import test_tabs { BrowserTab, css }
 import server/scenarios { TestClient, wait }
@@ -7,7 +8,7 @@ import ../share/explanations { sample_lists }
 import ../share/settings { Group, Kind, Lists, id_of, setup_of }
 import ./account { joined, signed_in }
 import ./fault_page { FaultPage }
-import ./faults { Report }
+import ./faults { Closing, Outcome, Report }
 import ./groups { GroupDetails }
 import ./lists { SettingName }
 import ./people { invited }
@@ -91,7 +92,7 @@ fn details(all: Lists, name: SettingName, settings: [Str]) -> GroupDetails {
   GroupDetails { name, setting_ids: settings.map(it => id_of(all, it)) }
 }
 
-pub fn new_group(
+pub fn adding_group(
   reader: TestClient,
   kind: Kind,
   name: SettingName,
@@ -101,7 +102,7 @@ pub fn new_group(
 }
 
 pub fn add_group(lead: TestClient, kind: Kind, name: SettingName, settings: [Str]) {
-  lead.send(new_group(lead, kind, name, settings))
+  lead.send(adding_group(lead, kind, name, settings))
 }
 
 // The call that gives the group called `was` this name and these settings.
@@ -144,21 +145,62 @@ pub fn explanations_of(reader: TestClient, number: Int) -> List<Text> {
 
 pub fn explanations_in(tab: BrowserTab) -> List<Text> { tab.texts(css(".explanations li")) }
 
-// ## Replies
-
-// The call for a reply to the fault as `reader` sees it now.
-pub fn reply_call(
+pub fn editing_fault(
   reader: TestClient,
   number: Int,
-  names: Str,
-  is_seen: Bool,
-) -> ExportCall<Effect> {
+  change: fn(Report) -> Report,
+) -> ExportCall<Report> {
+  report = page_of(reader, number).subject.report
+  Server.faults.update(number, Edit.of(report, change(report)))
+}
+
+pub fn edit_fault(editor: TestClient, number: Int, change: fn(Report) -> Report) {
+  _ = editor.send(editing_fault(editor, number, change))
+}
+
+// Two changes for those, each of which can be made again and again.
+pub fn longer_title(report: Report) -> Report { Report { ..report, title: "{report.title}!" } }
+
+pub fn longer_steps(report: Report) -> Report {
+  Report { ..report, steps: "{report.steps} Again." }
+}
+
+// The closer knows of no replies.
+pub fn closing_fault(reader: TestClient, number: Int, outcome: Outcome) -> ExportCall<Closing> {
+  Server.faults.close(Seen.of(page_of(reader, number).version), [], outcome, "")
+}
+
+pub fn close_as_fixed(closer: TestClient, number: Int) {
+  _ = closer.send(closing_fault(closer, number, :fixed))
+}
+
+pub fn reopening_fault(reader: TestClient, number: Int) -> ExportCall<()> {
+  Server.faults.reopen(Seen.of(page_of(reader, number).version))
+}
+
+pub fn close_and_reopen(closer: TestClient, number: Int) {
+  close_as_fixed(closer, number)
+  closer.send(reopening_fault(closer, number))
+}
+
+// ## Replies
+
+pub fn replying(reader: TestClient, number: Int, names: Str, is_seen: Bool) -> ExportCall<Effect> {
   page = page_of(reader, number)
   Server.replies.add(Seen.of(page.subject), setup_of(page.lists, names), is_seen, "")
 }
 
 pub fn reply(author: TestClient, number: Int, names: Str, is_seen: Bool) {
-  _ = author.send(reply_call(author, number, names, is_seen))
+  _ = author.send(replying(author, number, names, is_seen))
+}
+
+// A position is in the fault's log, and counts from 0.
+pub fn withdrawing_reply(reader: TestClient, number: Int, position: Int) -> ExportCall<()> {
+  Server.replies.withdraw(number, page_of(reader, number).replies[position].id)
+}
+
+pub fn withdraw_reply(author: TestClient, number: Int, position: Int) {
+  author.send(withdrawing_reply(author, number, position))
 }
 
 // ## Races
