@@ -1,16 +1,76 @@
-// The record of a fault's closings and reopenings, and what stops a closing.
+// Closing and reopening a fault, the record of both, and what stops a closing.
 import test_tabs { css }
-import server/scenarios { TestClient, kill, start, wait }
+import server/scenarios { TestClient, becomes_true, kill, start, wait }
 import ../share/explanations { on }
 import ./account { joined }
 import ./faults { Outcome, Report }
 import ./main { play }
 import ./people { invited }
 import ./team {
-  admin_with_lists, edit_fault, longer_title, page_of, post, reply, tester, withdraw_reply,
+  admin_with_lists, close_and_reopen, close_as_fixed, closing_fault, edit_fault, longer_title,
+  page_of, post, reply, tester, withdraw_reply,
 }
 
 with scenarios
+
+test "a closed fault asks nobody, until it's reopened" with test_tabs {
+  play(() => {
+    _ = admin_with_lists()
+    (ann, bo) = (tester("ann", []), tester("bo", ["Safari, Phone, French"]))
+    (tab, asked) = (ann.open_tab("/faults/{post(ann, "Login loops")}"), bo.open_tab("/"))
+    tab.click("Close")
+    tab.type("Outcome", "Won't fix")
+    tab.type("Note (optional)", "That page is going.")
+    tab.click("Close fault")
+    expect tab.texts(css(".closed-notice")) == ["Won't fix. Closed by ann now. That page is going."]
+    expect becomes_true(15s, () => asked.is_visible("Nothing to try right now"))
+    expect page_of(bo, 1).next_trials.is_empty() and page_of(bo, 1).own_setups.is_empty()
+
+    asked.visit("/faults")
+    expect asked.count(css(".row-link")) == 0
+    asked.click("Closed")
+    expect asked.texts(css(".row-link")) == ["#1 Login loops"] and asked.is_visible("Won't fix")
+
+    tab.click("Reopen")
+    asked.visit("/")
+    expect asked.is_visible("Try #1")
+  })
+}
+
+test "a closed fault takes no replies, but its authors can still withdraw theirs" with test_tabs {
+  play(() => {
+    admin = admin_with_lists()
+    number = post(admin, "Login loops")
+    ann = tester("ann", ["Safari, Phone, French", "Safari, Phone, English"])
+    reply(ann, number, "Safari, Phone, French", true)
+    tab = ann.open_tab("/")
+    tab.click("Try #1")
+    close_as_fixed(admin, number)
+    tab.click("I see the fault")
+    expect tab.is_visible("This fault has been closed, so it takes no more replies.")
+    withdraw_reply(ann, number, 0)
+    expect page_of(ann, number).remaining.size == 24
+  })
+}
+
+test "a late Close doesn't undo a newer Reopen" {
+  play(() => {
+    ann = joined("ann")
+    stale = closing_fault(ann, post(ann, "Login loops"), :fixed)
+    close_and_reopen(ann, 1)
+    expect ann.send(stale) fails e and e.code == "changed_elsewhere"
+  })
+}
+
+test "closing a closed fault doesn't replace its outcome" {
+  play(() => {
+    ann = joined("ann")
+    close_as_fixed(ann, post(ann, "Login loops"))
+    closing = closing_fault(ann, 1, :duplicate)
+    expect ann.send(closing) fails e and e.message == "This fault is already closed."
+    expect page_of(ann, 1).closure?.outcome == :fixed
+  })
+}
 
 test "everyone sees each closing and reopening, oldest first, even after a restart" with test_tabs {
   play(() => {

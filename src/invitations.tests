@@ -1,4 +1,4 @@
-// What becomes of an invitation when its sender is disabled or demoted.
+// Sending and deleting invitations, and what becomes of one when its sender is disabled or demoted.
 import calls { ExportCall }
 import random
 import tasks
@@ -39,6 +39,49 @@ fn ousting(admins_id: Str, is_demoted: Bool) -> ExportCall<()> {
 fn listed() -> List<Text> {
   signed_in("admin").send(Server.people.list()).map(it => it.name).sorted()
 }
+
+test "a withdrawn invitation lets nobody in, and one that's been accepted can't be withdrawn" {
+  play(() => {
+    ((lee, _), (ann, ann_id)) = (invited("lee", :lead), invited("ann"))
+    since = checkpoint()
+    lee.send(Server.people.invite("bo", "bo@example.com", :tester))
+    code = mailed_code("bo", since)
+    lee.send(Server.people.withdraw(account_id(lee, "bo")))
+    expect anonymous().send(Server.reset.set_password(code, "a-password")) fails e
+      and e.kind is :invalid
+    expect lee.send(Server.people.withdraw(ann_id)) fails e and e.kind is :invalid
+    expect lee.send(Server.people.list()).map(it => it.name).sorted() == ["Admin", "ann", "lee"]
+    expect ann.send(Server.account.my_name()) == "ann"
+  })
+}
+
+test "inviting someone again doesn't let a lead rename or demote them" {
+  play(() => {
+    (admin, (lee, _), _) = (signed_in("admin"), invited("lee", :lead), invited("ann"))
+    admin.send(Server.people.invite("bo", "bo@example.com", :admin))
+    before = admin.send(Server.people.list())
+    for (name, code) in [("admin", "taken"), ("ann", "taken"), ("bo", "outranked")] {
+      expect lee.send(Server.people.invite("Nobody", "{name}@example.com", :tester)) fails e
+        and e.code == code
+    }
+
+    expect admin.send(Server.people.list()) == before
+  })
+}
+
+test "a half-typed invitation is still there after the list of people has changed" with test_tabs {
+  play(() => {
+    tab = signed_in("admin").open_tab("/people")
+    tab.type("Their name", "Ann")
+    tab.type("Their email", "ann@example.com")
+    tab.click("Lists")
+    _ = invited("bo")
+    tab.back()
+    expect (tab.value("Their name"), tab.value("Their email")) == ("Ann", "ann@example.com")
+  })
+}
+
+// ## When the sender is disabled or demoted
 
 test "an admin who is disabled or demoted can't come back by an invitation that they sent" {
   play(() => {
@@ -116,7 +159,7 @@ test "an invitation that's sent or accepted as its sender is ousted doesn't outl
 
 // ## Random days of inviting, accepting and ousting
 
-// What the ticket and NOTES.md say of someone on People.
+// Someone on People, in a plain model of the rules about invitations in NOTES.md.
 data Account {
   role: Role,
   is_disabled: Bool = false,

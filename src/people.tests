@@ -58,46 +58,3 @@ test "an admin can disable another, even the first, but not themselves" with sce
     expect ann.send(Server.people.set_disabled(ann_id, true)) fails e and e.kind is :forbidden
   })
 }
-
-test "a withdrawn invitation lets nobody in, and one that's been accepted can't be withdrawn"
-    with scenarios {
-  play(() => {
-    ((lee, _), (ann, ann_id)) = (invited("lee", :lead), invited("ann"))
-    since = checkpoint()
-    lee.send(Server.people.invite("bo", "bo@example.com", :tester))
-    code = mailed_code("bo", since)
-    lee.send(Server.people.withdraw(account_id(lee, "bo")))
-    expect anonymous().send(Server.reset.set_password(code, "a-password")) fails e
-      and e.kind is :invalid
-    expect lee.send(Server.people.withdraw(ann_id)) fails e and e.kind is :invalid
-    expect lee.send(Server.people.list()).map(it => it.name).sorted() == ["Admin", "ann", "lee"]
-    expect ann.send(Server.account.my_name()) == "ann"
-  })
-}
-
-test "inviting someone again doesn't let a lead rename or demote them" with scenarios {
-  play(() => {
-    (admin, (lee, _), _) = (signed_in("admin"), invited("lee", :lead), invited("ann"))
-    admin.send(Server.people.invite("bo", "bo@example.com", :admin))
-    before = admin.send(Server.people.list())
-    for (name, code) in [("admin", "taken"), ("ann", "taken"), ("bo", "outranked")] {
-      expect lee.send(Server.people.invite("Nobody", "{name}@example.com", :tester)) fails e
-        and e.code == code
-    }
-
-    expect admin.send(Server.people.list()) == before
-  })
-}
-
-test "a half-typed invitation is still there after the list of people has changed"
-    with scenarios, test_tabs {
-  play(() => {
-    tab = signed_in("admin").open_tab("/people")
-    tab.type("Their name", "Ann")
-    tab.type("Their email", "ann@example.com")
-    tab.click("Lists")
-    _ = invited("bo")
-    tab.back()
-    expect (tab.value("Their name"), tab.value("Their email")) == ("Ann", "ann@example.com")
-  })
-}

@@ -1,4 +1,4 @@
-// What the Post form keeps while its poster is away from it.
+// What the Post form keeps through a refusal or a reload, and while its poster is away from it.
 import test_tabs { BrowserTab, css }
 import server/scenarios { wait }
 import ../share/explanations { on }
@@ -19,6 +19,32 @@ fn begin_post(tab: BrowserTab) {
 fn has_the_text(tab: BrowserTab) -> Bool {
   (tab.value("What goes wrong"), tab.value(css("textarea")))
     == ("Pay button is hidden", "Open a payment.\nScroll down.")
+}
+
+test "after a reload, the sighting that's posted is the one that's ticked" with test_tabs {
+  play(() => {
+    _ = admin_with_lists()
+    tab = tester("ann", ["Chrome, Laptop, English", "Safari, Phone, French"]).open_tab("/post")
+    tab.type("What goes wrong", "Pay button is hidden")
+    tab.type(css("textarea"), "Open a payment.")
+    tab.click("Safari, Phone, French")
+    tab.reload()
+    expect tab.value("What goes wrong") == "Pay button is hidden"
+    expect tab.is_checked("Safari, Phone, French")
+    tab.click("Post")
+    expect tab.texts(css(".reply-line")) == ["ann sees it on Safari Phone French"]
+  })
+}
+
+test "a blank title is explained, and the steps that were typed stay" with test_tabs {
+  play(() => {
+    tab = joined("ann").open_tab("/post")
+    tab.type("What goes wrong", " ")
+    tab.type(css("textarea"), "Open a payment.")
+    tab.click("Post")
+    expect tab.is_visible("Say what goes wrong, in up to 120 characters.")
+    expect tab.value(css("textarea")) == "Open a payment."
+  })
 }
 
 test "the text and the tick are still there after a change to My setups" with test_tabs {

@@ -9,8 +9,9 @@ import ./faults { Report }
 import ./main { play }
 import ./people { account_id }
 import ./team {
-  Team, add_setup, chrome_ipad, close_and_reopen, edit_fault, explanations_of, firefox_mac,
-  lists_of, longer_steps, longer_title, new_team, page_of, post, reply, withdraw_reply,
+  Team, add_setup, admin_with_lists, chrome_ipad, close_and_reopen, edit_fault, explanations_of,
+  firefox_mac, lists_of, longer_steps, longer_title, new_team, page_of, post, reply, replying,
+  tester, withdraw_reply,
 }
 
 with scenarios, test_tabs
@@ -33,6 +34,43 @@ fn is_stopped(tab: BrowserTab, watcher: TestClient, number: Int = 1) -> Bool {
 fn end_session(client: TestClient) {
   expect client.post("/_calls/sign_out", "").status() == 204
   wait(1m)
+}
+
+test "a tester whose steps were edited meanwhile is stopped once, and shown them" {
+  play(() => {
+    admin = admin_with_lists()
+    editor = admin.open_tab("/faults/{post(admin, "Login loops")}")
+    ann = tester("ann", ["Safari, Phone, French"])
+    (tab, stale_call) = (ann.open_tab("/"), replying(ann, 1, "Safari, Phone, French", true))
+    tab.click("Try #1")
+    editor.click("Edit")
+    editor.type(css("textarea"), "Sign in twice.")
+    editor.click("Save")
+    expect editor.has_text(css("hgroup"), "and edited")
+    expect ann.send(stale_call) fails e and e.code == "changed_elsewhere"
+
+    expect becomes_true(15s, () => tab.is_visible("Sign in twice."))
+    tab.click("I see the fault")
+    expect tab.has_text(css("dialog"), "has changed since") and page_of(ann, 1).replies.is_empty()
+    tab.click("I see the fault")
+    expect page_of(ann, 1).replies.size == 1
+  })
+}
+
+test "steps that change on the fault's own page stop a reply that's begun afterwards" {
+  play(() => {
+    admin = admin_with_lists()
+    _ = post(admin, "Login loops")
+    tab = tester("ann", ["Safari, Phone, French"]).open_tab("/faults/1")
+    edit_fault(admin, 1, it => Report { ..it, steps: "Sign in twice." })
+    expect becomes_true(15s, () => tab.is_visible("Sign in twice."))
+    wait(5m)
+    tab.click("Try it on Safari, Phone, French")
+    tab.click("I don't see the fault")
+    expect page_of(admin, 1).replies.is_empty() and tab.has_text(css("dialog"), "has changed since")
+    tab.click("I don't see the fault")
+    expect page_of(admin, 1).replies.size == 1
+  })
 }
 
 test "a reply is stopped once if the steps were edited while its author was signed out" {
@@ -174,6 +212,63 @@ test "an edit that hasn't reached the page stops one reply, even if it has been 
 }
 
 // ## Whatever happens between reading and answering
+
+// What happens between a tester's reading the steps and their answer.
+type Event = title_edited | steps_edited | colleague_replied | tab_hidden | dialog_toggled
+
+// A fault's page always shows the steps. A tester's own page only shows them in the dialog, so
+// there it stays open.
+test "a reply is stopped once just when the fault was edited after its steps were shown" (
+  events: List<Event>,
+  is_on_own_page: Bool,
+  is_seen: Bool,
+) {
+  play(() => {
+    admin = admin_with_lists()
+    number = post(admin, "Login loops")
+    bo = tester("bo", ["Chrome, Laptop, English"])
+    tab = tester("ann", ["Safari, Phone, French"])
+      .open_tab(if is_on_own_page { "/" } else { "/faults/1" })
+    opener = if is_on_own_page { "Try #1" } else { "Try it on Safari, Phone, French" }
+    if is_on_own_page { tab.click(opener) }
+
+    var is_edited = false, is_open = is_on_own_page
+    for event in events[..min(events.size, 5)] {
+      match event {
+        :title_edited => edit_fault(admin, number, longer_title)
+        :steps_edited => edit_fault(admin, number, longer_steps)
+        :colleague_replied => {
+          if not page_of(bo, number).replies.is_empty() { withdraw_reply(bo, number, 0) }
+          reply(bo, number, "Chrome, Laptop, English", false)
+        }
+        :tab_hidden => tab.hide()
+        :dialog_toggled => if not is_on_own_page {
+          tab.show()
+          wait(2s)
+          tab.click(if is_open { "Cancel" } else { opener })
+          is_open = not is_open
+        }
+      }
+
+      if event is :title_edited | :steps_edited { is_edited = true }
+      wait(2s)
+    }
+
+    tab.show()
+    wait(2s)
+    if not is_open { tab.click(opener) }
+    answer = if is_seen { "I see the fault" } else { "I don't see the fault" }
+    tab.click(answer)
+    expect tab.screen().contains("has changed since") == is_edited
+    if is_edited {
+      expect not page_of(bo, number).replies.any(it => it.author == "ann")
+      tab.click(answer)
+    }
+
+    expect page_of(bo, number).replies.last() is some(saved)
+      and (saved.author, saved.trial.is_seen) == ("ann", is_seen)
+  })
+}
 
 type Change = nothing | title | steps | undone | closed_and_reopened
 

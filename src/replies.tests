@@ -1,7 +1,7 @@
 import tasks
 import test_tabs { css }
 import server/scenarios { TestClient, anonymous, becomes_true, wait }
-import ../share/explanations { on }
+import ../share/explanations { on, unseen }
 import ./account { signed_in }
 import ./main { play }
 import ./team {
@@ -107,6 +107,45 @@ test "a click outside a dialog doesn't throw away the note that's in it" with te
     expect tab.count(note) == 1 and tab.value(note) == "Only the second time."
     tab.press("escape")
     expect tab.count(note) == 0
+  })
+}
+
+test "a reply is about the setup that was tried, even if the page now suggests another"
+    with test_tabs {
+  play(() => {
+    number = post(admin_with_lists(), "Login loops")
+    ann = tester("ann", ["Safari, Phone, French"])
+    tab = tester("bo", ["Chrome, Laptop, English", "Safari, Phone, English"]).open_tab("/")
+    tab.click("Try #1")
+    reply(ann, number, "Safari, Phone, French", true)
+    expect becomes_true(15s, () => tab.texts(css(".request .chips")) == ["Safari Phone English"])
+    tab.click("I don't see the fault")
+    expect page_of(ann, number).replies[1].trial == unseen("Chrome, Laptop, English")
+    expect tab.is_visible("Your reply ruled out 1 explanation, leaving 6.")
+  })
+}
+
+test "a reply that rules nothing out is said to agree" with test_tabs {
+  play(() => {
+    number = post(admin_with_lists(), "Login loops")
+    reply(tester("ann", ["Safari, Phone, French"]), number, "Safari, Phone, French", true)
+    tab = tester("bo", ["Safari, Phone, French"]).open_tab("/faults/{number}")
+    tab.click("Reply anyway for Safari, Phone, French")
+    tab.click("I see the fault")
+    expect tab.is_visible("Your reply is saved. It agrees with the others.")
+  })
+}
+
+test "a note that was begun for one fault doesn't turn up in another's reply" with test_tabs {
+  play(() => {
+    admin = admin_with_lists()
+    for title in ["Login loops", "Logout hangs"] { _ = post(admin, title) }
+    tab = tester("ann", ["Safari, Phone, French"]).open_tab("/")
+    tab.click("Try #1")
+    tab.type(css("textarea"), "It loops twice.")
+    if each(false, true) { tab.reload() } else { tab.click("Cancel") }
+    tab.click("Try #2")
+    expect tab.value(css("textarea")) == ""
   })
 }
 
