@@ -33,7 +33,7 @@ test "a lead adds a group, changes it and deletes it, and a tester sees that" {
   })
 }
 
-test "a group that would break a rule is refused with the reason, whether it's new or changed" {
+test "a group whose settings break a rule is refused with the reason, whether it's new or changed" {
   too_few = "A group needs two or more settings."
   (name, settings, reason) = each<(SettingName, List<Str>, Str)>(
     ("Gecko", [], too_few),
@@ -47,9 +47,6 @@ test "a group that would break a rule is refused with the reason, whether it's n
       "A group can't be its whole list. Leave out at least one browser.",
     ),
     ("Blink", ["Edge", "Chrome"], "Chromium already has just those settings."),
-    ("safari", ["Safari", "Edge"], "Safari is already on this list."),
-    ("chro\u{200b}mium", ["Safari", "Edge"], "Chromium is already on this list."),
-    ("\u{200e}", ["Safari", "Edge"], "Enter a name."),
   )
 
   play(() => {
@@ -59,18 +56,6 @@ test "a group that would break a rule is refused with the reason, whether it's n
     expect lee.send(adding_group(lee, :browser, name, settings)) fails e and e.message == reason
     expect lee.send(editing_group(lee, "Others", name, settings)) fails e and e.message == reason
     expect groups_of(lee) == before
-  })
-}
-
-test "a setting can't take the name of a group on its list" {
-  play(() => {
-    lee = lead_with_common_lists()
-    taken = "Chromium is already on this list."
-    expect lee.send(Server.lists.add(:browser, "CHROMIUM")) fails e and e.message == taken
-    expect lee.send(Server.lists.rename(1, Edit.of("Chrome", "chromium"))) fails e
-      and e.message == taken
-    lee.send(Server.lists.add(:device, "Chromium"))
-    add_group(lee, :language, "iOS", ["English", "French"])
   })
 }
 

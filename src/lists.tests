@@ -1,14 +1,11 @@
 import test_tabs { css }
 import server/scenarios
 import ../share/explanations { on, sample_lists, setting_id }
-import ../share/settings { id_of }
 import ./account { joined, signed_in }
 import ./main { play }
-import ./names { Gap, Invisible, Spelling }
 import ./people { invited }
 import ./team {
-  add_setup, adding_group, admin_with_lists, editing_group, explanations_in, lead_with_common_lists,
-  lists_of, page_of, post, remove_setup, reply, tester,
+  add_setup, admin_with_lists, explanations_in, page_of, post, remove_setup, reply, tester,
 }
 
 with scenarios
@@ -26,75 +23,6 @@ test "a lead adds to each list, and a tester can only read them" with test_tabs 
     expect tab.texts(css(".kind-language .setting-name")) == ["French"]
     expect tab.is_visible("No devices yet.") and not tab.is_visible("Add browser")
     expect tester.send(Server.lists.add(:device, "iPad")) fails e and e.kind is :forbidden
-  })
-}
-
-test "a list can't have a name twice, though two lists can share one" {
-  play(() => {
-    (lead, _) = invited("lee", :lead)
-    lead.send(Server.lists.add(:browser, "Samsung"))
-    expect lead.send(Server.lists.add(:browser, " SAMSUNG")) fails e
-      and e.message == "Samsung is already on this list."
-    lead.send(Server.lists.add(:device, "Samsung"))
-  })
-}
-
-test "a name that's pasted with a no-break space is the same name" {
-  play(() => {
-    admin = signed_in("admin")
-    admin.send(Server.lists.add(:browser, "Chrome 120"))
-    expect admin.send(Server.lists.add(:browser, "Chrome\u{a0}120")) fails e
-      and e.message == "Chrome 120 is already on this list."
-  })
-}
-
-fn chrome(spelling: Spelling, version: Int) -> SettingName {
-  SettingName.of(spelling.write("Chrome", "{version}")) else panic("it's short")
-}
-
-test "a name is refused, new or changed, just when it reads as another on its list does" (
-  first: Spelling,
-  second: Spelling,
-) {
-  play(() => {
-    admin = signed_in("admin")
-    admin.send(Server.lists.add(:browser, chrome(first, 120)))
-    expect admin.send(Server.lists.add(:browser, chrome(second, 120))) fails e
-      and e.message.ends_with("is already on this list.")
-    admin.send(Server.lists.add(:device, chrome(second, 120)))
-    admin.send(Server.lists.add(:browser, chrome(second, 121)))
-
-    newer = lists_of(admin).of_kind(:browser)[1]
-    expect admin.send(
-      Server.lists.rename(newer.id, Edit.of(newer.name, chrome(second, 120)))
-    ) fails e and e.message.ends_with("is already on this list.")
-    _ = admin.send(Server.lists.rename(newer.id, Edit.of(newer.name, chrome(first, 121))))
-  })
-}
-
-test "a name that can't be seen is refused" (hidden: Invisible, gap: Gap) {
-  play(() => {
-    name = SettingName.of("\u{200e}{gap.text}{hidden.text}") else panic("the type allows a mark")
-    expect signed_in("admin").send(Server.lists.add(:browser, name)) fails e
-      and e.message == "Enter a name."
-  })
-}
-
-test "no setting or group is newly called Everywhere, however it's written" {
-  name = each<SettingName>("Everywhere", "everywhere", "EVERYWHERE", " Every\u{200b}where\u{a0}")
-  reason = "Everywhere is the name of an explanation. Choose another name."
-  play(() => {
-    lee = lead_with_common_lists()
-    before = lists_of(lee)
-    renaming = Server.lists.rename(id_of(before, "Mac"), Edit.of("Mac", name))
-    expect lee.send(Server.lists.add(:language, name)) fails e and e.message == reason
-    expect lee.send(renaming) fails e and e.message == reason
-    expect lee.send(adding_group(lee, :device, name, ["Mac", "iPad"])) fails e
-      and e.message == reason
-    expect lee.send(editing_group(lee, "iOS", name, ["iPad", "iPhone"])) fails e
-      and e.message == reason
-    expect lists_of(lee) == before
-    lee.send(Server.lists.add(:device, "Everywhere kiosk"))
   })
 }
 

@@ -1,18 +1,98 @@
-import calls { Edit, ExportCall }
+// Which names of people, settings and groups are refused, and which titles and steps are blank.
+import calls { CallError, Edit }
 import tasks
-import test_tabs { css }
-import server/scenarios { checkpoint, consistently, start }
+import server/scenarios { TestClient, checkpoint, consistently, start }
+import ../share/settings { id_of }
 import ./account { mailed_code, set_name, signed_in }
-import ./board
+import ./faults { Report, Steps, Title }
+import ./lists
 import ./main { play }
-import ./people { account_id, invited }
-import ./state { State, UserName }
+import ./people { account_id, correcting, invited }
+import ./state { SettingName, State, UserName }
 import ./team {
-  Delay, admin_with_lists, close_and_reopen, hold_back, page_of, post, reply, tester,
-  withdrawing_reply,
+  Delay, add_group, adding_group, edit_fault, editing_group, groups_of, hold_back,
+  lead_with_common_lists, lists_of, new_team, page_of,
 }
 
 with scenarios
+
+// ## Spellings that read the same
+
+// These are listed apart from the code that they check. A tab or a line break is drawn as a space.
+// The first three are the likeliest to be pasted, and to be generated.
+const drawing_nothing: List<(Int, Int)> = [
+  (0x200b, 0x200f),  // zero widths, and direction marks
+  (0xad, 0xad),      // soft hyphen
+  (0xfeff, 0xfeff),  // byte order mark
+  (0x0, 0x8),        // control characters
+  (0xb, 0xc),
+  (0xe, 0x1f),
+  (0x7f, 0x9f),
+  (0x115f, 0x1160),  // Hangul fillers
+  (0x202a, 0x202c),
+  (0x2060, 0x206f),
+  (0x2800, 0x2800),    // blank Braille
+  (0xfe00, 0xfe0f),    // variation selectors
+  (0xfff9, 0xfffc),    // annotations, and a missing object
+  (0x13430, 0x13442),  // Egyptian layout controls and blanks
+  (0x16fe4, 0x16fe4),  // Khitan filler
+  (0x1d159, 0x1d159),  // a note with no head
+  (0xe0000, 0xe007f),  // tags
+]
+
+fn text_of(code: Int) -> Text { "{Char.of(code) else panic("it's no surrogate")}" }
+
+// Any one of those characters.
+data Invisible { pick: u16 }
+
+fn Invisible.text(self) -> Text {
+  (first, last) = drawing_nothing[Int(@pick) % drawing_nothing.size]
+  text_of(first + Int(@pick) / drawing_nothing.size % (last - first + 1))
+}
+
+table Gap    | text: Str {
+  space      | " "
+  two_spaces | "  "
+  tab        | "\t"
+  no_break   | "\u{a0}"
+  narrow     | "\u{202f}"
+}
+
+// One of the ways to type or paste a name of two words, all of which read the same.
+data Spelling { is_upper: Bool, gap: Gap, is_padded: Bool, hidden: [Invisible?; 3] }
+
+fn Spelling.write(self, first: Str, last: Str) -> Text {
+  hidden = @hidden.map(it => it?.text() else "")
+  padding = if @is_padded { @gap.text } else { "" }
+  split = "{first[..1]}{hidden[1]}{first[1..]}"
+  name = "{hidden[0]}{padding}{split}{@gap.text}{last}{padding}{hidden[2]}"
+  if @is_upper { name.upper_ascii() } else { name }
+}
+
+test "no character that draws nothing counts in a name, wherever it is" {
+  for (first, last) in drawing_nothing {
+    for code in first..=last {
+      hidden = text_of(code)
+      expect as_read("{hidden} {hidden}") == ""
+      expect as_read("{hidden}A{hidden}nn {hidden} Ash{hidden}") == as_read("Ann Ash")
+    }
+  }
+}
+
+test "characters that can be seen do count" {
+  for (name, other) in [
+    ("O'Neil", "O’Neil"),
+    ("Yıldız", "YILDIZ"),
+    ("İpek", "ipek"),
+    ("Ann", "Ann\u{2801}"),
+    ("Ann", "Ann\u{fffd}"),
+    ("Ann Ash", "AnnAsh"),
+  ] {
+    expect as_read(name) != as_read(other)
+  }
+}
+
+// ## People
 
 test "a name is refused while anyone else has it, whether they're active, invited or disabled" {
   play(() => {
@@ -44,127 +124,6 @@ test "a name is refused while anyone else has it, whether they're active, invite
   })
 }
 
-test "an admin who is added at start-up gets the first free name" {
-  play(() => {
-    signed_in("admin").send(Server.people.invite("admin  4", "fourth@example.com", :tester))
-    for mailbox in ["second", "third", "fifth"] { start(["ADMIN_EMAIL={mailbox}@example.com"]) }
-    expect ["admin", "second", "third", "fifth"].map(
-      it => signed_in(it).send(Server.account.my_name())
-    ) == ["Admin", "Admin 2", "Admin 3", "Admin 5"]
-  })
-}
-
-// ## Correcting
-
-fn correcting(id: Str, was: UserName, now: UserName) -> ExportCall<UserName> {
-  Server.people.correct_name(id, Edit.of(was, now))
-}
-
-test "a corrected name shows on all that its owner wrote, which stays theirs" with test_tabs {
-  play(() => {
-    (admin, (lee, _)) = (admin_with_lists(), invited("Lee", :lead))
-    (ann, bo) = (tester("Ann", ["Safari, Phone, French"]), tester("Bo", []))
-    reply(ann, post(ann, "Login loops"), "Safari, Phone, French", true)
-    close_and_reopen(ann, 1)
-
-    office = lee.open_tab("/people")
-    office.click("Correct the name of ann@example.com")
-    office.type(css("li input"), "Bo")
-    office.click("Save")
-    expect office.has_text(css(".people"), "Someone else is already called Bo.")
-    office.type(css("li input"), "Anne")
-    office.click("Save")
-    expect office.is_visible("Anne") and not office.is_visible("Ann")
-
-    tab = bo.open_tab("/faults/1")
-    expect tab.has_text(css("hgroup"), "Posted by Anne ")
-    expect tab.texts(css(".reply-line")) == ["Anne sees it on Safari Phone French"]
-    expect tab.texts(css(".closings p")) == ["Anne closed it as Fixed", "Anne reopened it"]
-    expect bo.send(Server.board.rows()).map(it => it.author) == ["Anne"]
-
-    // Whoever takes her old name gets nothing with it.
-    _ = lee.send(correcting(account_id(lee, "ann"), "Anne", "ANNE"))
-    _ = lee.send(correcting(account_id(lee, "bo"), "Bo", "Ann"))
-    expect page_of(bo, 1).replies is [only] and only.author == "ANNE"
-    withdrawing = withdrawing_reply(bo, 1, 0)
-    for other in [bo, lee, admin] {
-      expect other.send(withdrawing) fails e and e.kind is :forbidden
-    }
-
-    ann.send(withdrawing)
-    expect page_of(bo, 1).replies.is_empty()
-  })
-}
-
-test "a lead corrects only testers' names, an admin anyone's, and a tester none" with test_tabs {
-  play(() => {
-    (admin, (lee, _), (bo, _)) = (signed_in("admin"), invited("Lee", :lead), invited("Bo"))
-    _ = (invited("Max", :lead), invited("Ann"), invited("Pat", :admin))
-    for (corrector, allowed) in [(bo, ""), (lee, "Ann Bo"), (admin, "Admin Ann Bo Lee Max Pat")] {
-      for person in admin.send(Server.people.list()) {
-        name = UserName.of(person.name) else panic("it was saved")
-        if allowed.contains(name) {
-          _ = corrector.send(correcting(person.id, name, "Someone"))
-          _ = corrector.send(correcting(person.id, "Someone", name))
-        } else {
-          expect corrector.send(correcting(person.id, name, "Someone")) fails e
-            and e.kind is :forbidden
-        }
-      }
-    }
-
-    offered = lee.send(Server.people.list()).filter(it => it.may_correct_name)
-    expect offered.map(it => it.name).sorted() == ["Ann", "Bo"]
-    expect not lee.open_tab("/people").is_visible("Correct the name of lee@example.com")
-
-    tab = admin.open_tab("/people")
-    tab.click("Correct the name of admin@example.com")
-    tab.type(css("li input"), "Priya")
-    tab.click("Save")
-    expect admin.send(Server.account.my_name()) == "Priya"
-  })
-}
-
-test "a late correction doesn't undo a newer one, or bring back a deleted invitation's name" {
-  play(() => {
-    admin = signed_in("admin")
-    admin.send(Server.people.invite("Ann", "ann@example.com", :tester))
-    id = account_id(admin, "ann")
-    _ = admin.send(correcting(id, "Ann", "Anne"))
-    expect admin.send(correcting(id, "Ann", "Anna")) fails e and e.code == "changed_elsewhere"
-    admin.send(Server.people.withdraw(id))
-    expect admin.send(correcting(id, "Anne", "Anna")) fails e and e.kind is :not_found
-  })
-}
-
-// ## Spellings
-
-pub table Gap | text: Str {
-  space       | " "
-  two_spaces  | "  "
-  tab         | "\t"
-  no_break    | "\u{a0}"
-  narrow      | "\u{202f}"
-}
-
-pub table Invisible | text: Str {
-  nothing           | ""
-  zero_width        | "\u{200b}"
-  direction_mark    | "\u{200e}"
-  soft_hyphen       | "\u{ad}"
-  order_mark        | "\u{feff}"
-}
-
-// One of the ways to type or paste a name of two words, all of which read the same.
-pub data Spelling { is_upper: Bool, gap: Gap, is_padded: Bool, hidden: [Invisible; 3] }
-
-pub fn Spelling.write(self, first: Str, last: Str) -> Text {
-  padding = if @is_padded { @gap.text } else { "" }
-  split = "{first[..1]}{@hidden[1].text}{first[1..]}"
-  name = "{@hidden[0].text}{padding}{split}{@gap.text}{last}{padding}{@hidden[2].text}"
-  if @is_upper { name.upper_ascii() } else { name }
-}
-
 fn ann(spelling: Spelling, surname: Str) -> UserName {
   UserName.of(spelling.write("Ann", surname)) else panic("it's short")
 }
@@ -189,24 +148,6 @@ test "a person's name is refused just when it reads as someone else's does" (
       and e.message.contains("already called")
     _ = admin.send(correcting(id, birch, ann(second, "Birch")))
   })
-}
-
-test "a person's name that can't be seen is refused" (hidden: Invisible, gap: Gap) {
-  play(() => {
-    name = UserName.of("\u{200e}{gap.text}{hidden.text}") else panic("the type allows a mark")
-    expect signed_in("admin").send(Server.people.invite(name, "ann@example.com", :tester)) fails e
-      and e.message == "Enter a name."
-  })
-}
-
-test "someone whose name already clashes can keep it, but can't be given another spelling of it" {
-  var db = State {}
-  for id in ["ann", "other ann"] { db.names.insert(id, "Ann") }  // as an older release allowed
-  set_name(edit db, "ann", "Ann")
-  expect set_name(edit db, "ann", "ANN") fails e and e.message.contains("already called Ann.")
-  set_name(edit db, "ann", "Ann B")
-  set_name(edit db, "other ann", "ANN")
-  expect db.names.all().values() == ["Ann B", "ANN"]
 }
 
 test "when leads give out one name at once, just one person gets it" (
@@ -240,4 +181,267 @@ test "when leads give out one name at once, just one person gets it" (
 
     expect leads[0].send(Server.people.list()).count(it => it.name.lower_ascii() == "ann") == 1
   })
+}
+
+test "an admin who is added at start-up gets the first free name" {
+  play(() => {
+    signed_in("admin").send(Server.people.invite("admin  4", "fourth@example.com", :tester))
+    for mailbox in ["second", "third", "fifth"] { start(["ADMIN_EMAIL={mailbox}@example.com"]) }
+    expect ["admin", "second", "third", "fifth"].map(
+      it => signed_in(it).send(Server.account.my_name())
+    ) == ["Admin", "Admin 2", "Admin 3", "Admin 5"]
+  })
+}
+
+// ## Settings and groups
+
+test "a list can't have a name twice, though two lists can share one" {
+  play(() => {
+    (lead, _) = invited("lee", :lead)
+    lead.send(Server.lists.add(:browser, "Samsung"))
+    expect lead.send(Server.lists.add(:browser, " SAMSUNG")) fails e
+      and e.message == "Samsung is already on this list."
+    lead.send(Server.lists.add(:device, "Samsung"))
+  })
+}
+
+test "a name that's pasted with a no-break space is the same name" {
+  play(() => {
+    admin = signed_in("admin")
+    admin.send(Server.lists.add(:browser, "Chrome 120"))
+    expect admin.send(Server.lists.add(:browser, "Chrome\u{a0}120")) fails e
+      and e.message == "Chrome 120 is already on this list."
+  })
+}
+
+fn chrome(spelling: Spelling, version: Int) -> SettingName {
+  SettingName.of(spelling.write("Chrome", "{version}")) else panic("it's short")
+}
+
+test "a name is refused, new or changed, just when it reads as another on its list does" (
+  first: Spelling,
+  second: Spelling,
+) {
+  play(() => {
+    admin = signed_in("admin")
+    admin.send(Server.lists.add(:browser, chrome(first, 120)))
+    expect admin.send(Server.lists.add(:browser, chrome(second, 120))) fails e
+      and e.message.ends_with("is already on this list.")
+    admin.send(Server.lists.add(:device, chrome(second, 120)))
+    admin.send(Server.lists.add(:browser, chrome(second, 121)))
+
+    newer = lists_of(admin).of_kind(:browser)[1]
+    expect admin.send(
+      Server.lists.rename(newer.id, Edit.of(newer.name, chrome(second, 120)))
+    ) fails e and e.message.ends_with("is already on this list.")
+    _ = admin.send(Server.lists.rename(newer.id, Edit.of(newer.name, chrome(first, 121))))
+  })
+}
+
+test "a setting can't take the name of a group on its list" {
+  play(() => {
+    lee = lead_with_common_lists()
+    taken = "Chromium is already on this list."
+    expect lee.send(Server.lists.add(:browser, "CHROMIUM")) fails e and e.message == taken
+    expect lee.send(Server.lists.rename(1, Edit.of("Chrome", "chromium"))) fails e
+      and e.message == taken
+    lee.send(Server.lists.add(:device, "Chromium"))
+    add_group(lee, :language, "iOS", ["English", "French"])
+  })
+}
+
+test "a group can't take a name that's on its list, or one that can't be seen" {
+  (name, reason) = each<(SettingName, Str)>(
+    ("safari", "Safari is already on this list."),
+    ("chro\u{200b}mium", "Chromium is already on this list."),
+    ("\u{200e}", "Enter a name."),
+  )
+
+  play(() => {
+    (lee, settings) = (lead_with_common_lists(), ["Safari", "Edge"])
+    add_group(lee, :browser, "Others", ["Firefox", "Safari"])
+    before = groups_of(lee)
+    expect lee.send(adding_group(lee, :browser, name, settings)) fails e and e.message == reason
+    expect lee.send(editing_group(lee, "Others", name, settings)) fails e and e.message == reason
+    expect groups_of(lee) == before
+  })
+}
+
+test "no setting or group is newly called Everywhere, however it's written" {
+  name = each<SettingName>("Everywhere", "everywhere", "EVERYWHERE", " Every\u{200b}where\u{a0}")
+  reason = "Everywhere is the name of an explanation. Choose another name."
+  play(() => {
+    lee = lead_with_common_lists()
+    before = lists_of(lee)
+    renaming = Server.lists.rename(id_of(before, "Mac"), Edit.of("Mac", name))
+    expect lee.send(Server.lists.add(:language, name)) fails e and e.message == reason
+    expect lee.send(renaming) fails e and e.message == reason
+    expect lee.send(adding_group(lee, :device, name, ["Mac", "iPad"])) fails e
+      and e.message == reason
+    expect lee.send(editing_group(lee, "iOS", name, ["iPad", "iPhone"])) fails e
+      and e.message == reason
+    expect lists_of(lee) == before
+    lee.send(Server.lists.add(:device, "Everywhere kiosk"))
+  })
+}
+
+// ## What can't be seen, or turns a name round
+
+test "a person's name that can't be seen is refused" (hidden: Invisible?, gap: Gap) {
+  play(() => {
+    mark = hidden?.text() else ""
+    name = UserName.of("\u{200e}{gap.text}{mark}") else panic("the type allows a mark")
+    expect signed_in("admin").send(Server.people.invite(name, "ann@example.com", :tester)) fails e
+      and e.message == "Enter a name."
+  })
+}
+
+test "a setting's name that can't be seen is refused" (hidden: Invisible?, gap: Gap) {
+  play(() => {
+    mark = hidden?.text() else ""
+    name = SettingName.of("\u{200e}{gap.text}{mark}") else panic("the type allows a mark")
+    expect signed_in("admin").send(Server.lists.add(:browser, name)) fails e
+      and e.message == "Enter a name."
+  })
+}
+
+// Each way to save a name, a title or steps.
+type Door =
+  | invite
+  | invite_again
+  | correct_name
+  | add_language
+  | rename_language
+  | add_group
+  | rename_group
+  | post_title
+  | post_steps
+  | edit_title
+  | edit_steps
+
+// Gives the team's lead, who has also invited Una.
+fn lead_with_an_invitation() -> TestClient {
+  lee = new_team().lee
+  lee.send(Server.people.invite("Una", "una@example.com", :tester))
+  lee
+}
+
+fn send_through(lee: TestClient, door: Door, text: Str) fails CallError {
+  (some(name), some(label), some(title), some(steps)) = (
+    UserName.of(Text(text)),
+    SettingName.of(Text(text)),
+    Title.of(Text(text)),
+    Steps.of(Text(text)),
+  ) else fail calls.invalid("Its type refuses it.")
+  report = page_of(lee, 1).subject.report
+  match door {
+    :invite => lee.send(Server.people.invite(name, "new@example.com", :tester))
+    :invite_again => lee.send(Server.people.invite(name, "una@example.com", :tester))
+    :correct_name =>
+      _ = lee.send(Server.people.correct_name(account_id(lee, "bo"), Edit.of("Bo", name)))
+    :add_language => lee.send(Server.lists.add(:language, label))
+    :rename_language => {
+      id = id_of(lists_of(lee), "Arabic")
+      _ = lee.send(Server.lists.rename(id, Edit.of("Arabic", label)))
+    }
+    :add_group => add_group(lee, :device, label, ["Mac", "Windows PC"])
+    :rename_group => _ = lee.send(editing_group(lee, "iOS", label, ["iPad", "iPhone"]))
+    :post_title => _ = lee.send(Server.faults.post(none, Report { ..report, title }))
+    :post_steps => _ = lee.send(Server.faults.post(none, Report { ..report, steps }))
+    :edit_title => edit_fault(lee, 1, it => Report { ..it, title })
+    :edit_steps => edit_fault(lee, 1, it => Report { ..it, steps })
+  }
+}
+
+// Gives the reason, or none if it's accepted.
+fn refusal(lee: TestClient, door: Door, text: Str) -> Text? {
+  send_through(lee, door, text) catch e {
+    expect e.kind is :invalid
+    return e.message
+  }
+
+  none
+}
+
+const ann_is_taken = "Someone else is already called Ann. Choose a name that tells them apart."
+
+const is_overridden =
+  "That name has a hidden mark that changes the order of its letters. Type it afresh."
+
+test "an invisible character makes no blank name, title or steps, and no second copy of a name" {
+  cases: List<(Door, Text, Text)> = [
+    (:invite, "Ann\u{fff9}", ann_is_taken),
+    (:invite, "Ann\u{0}", ann_is_taken),
+    (:invite, "\u{2800}", "Enter a name."),
+    (:invite, "\u{202e}nnA", is_overridden),
+    (:correct_name, "Ann\u{2800}", ann_is_taken),
+    (:add_language, "French\u{fffc}", "French is already on this list."),
+    (
+      :add_language,
+      "Everywhere\u{fffc}",
+      "Everywhere is the name of an explanation. Choose another name.",
+    ),
+    (:add_group, "\u{fffc}", "Enter a name."),
+    (:post_title, "\u{0}", "Say what goes wrong."),
+    (:post_title, "\u{2800}", "Say what goes wrong."),
+    (:post_steps, "\u{0}", "Give the steps."),
+    (:post_steps, "\u{2800}", "Give the steps."),
+  ]
+
+  play(() => {
+    lee = lead_with_an_invitation()
+    expect cases.map(((door, text, _)) => refusal(lee, door, text) else "accepted")
+      == cases.map(it => it.2)
+  })
+}
+
+test "a name with a direction mark, and steps with line breaks and tabs, are saved as they were typed" {
+  play(() => {
+    (lee, name, steps) =
+      (lead_with_an_invitation(), "مريم\u{200f}", "\n1.\tSign in.\r\n\n2.\tWait.\n")
+    expect refusal(lee, :invite, name) is none and refusal(lee, :post_steps, steps) is none
+    expect lee.send(Server.people.list()).any(it => it.name == name)
+    expect page_of(lee, 2).subject.report.steps == steps
+  })
+}
+
+// A name that this door mustn't give out again, and the reason.
+table taken_at(door: Door) -> (Str, Str)? {
+  :invite or :invite_again or :correct_name => some(("Ann", "already called Ann."))
+  :add_language or :rename_language         => some(("French", "French is already"))
+  :add_group or :rename_group               => some(("Mac", "Mac is already"))
+  else                                      => none
+}
+
+test "whatever the door, what can't be seen makes nothing new, and a name can't be turned round" (
+  picks: [Invisible; 2],
+  gap: Gap,
+) {
+  door = Door.all[each(0..11)]
+  hidden = picks.map(it => it.text())
+  play(() => {
+    lee = lead_with_an_invitation()
+    expect refusal(lee, door, "{hidden[0]}{gap.text}{hidden[1]}") is not none
+    if taken_at(door) is some((name, reason)) {
+      twin = "{name[..1]}{hidden[0]}{name[1..]}{hidden[1]}"
+      expect refusal(lee, door, twin) is some(given) and given.contains(reason)
+      for turned in ["\u{202e}weN", "Ne{hidden[0]}\u{202d}w"] {
+        expect refusal(lee, door, turned) == is_overridden
+      }
+    }
+
+    expect refusal(lee, door, "{hidden[0]}New{hidden[1]}") is none
+  })
+}
+
+// ## What's already saved
+
+test "someone whose name already clashes can keep it, but can't be given another spelling of it" {
+  var db = State {}
+  for id in ["ann", "other ann"] { db.names.insert(id, "Ann") }  // as an older release allowed
+  set_name(edit db, "ann", "Ann")
+  expect set_name(edit db, "ann", "ANN") fails e and e.message.contains("already called Ann.")
+  set_name(edit db, "ann", "Ann B")
+  set_name(edit db, "other ann", "ANN")
+  expect db.names.all().values() == ["Ann B", "ANN"]
 }
