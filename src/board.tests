@@ -1,7 +1,7 @@
 import test_tabs { css }
 import server/scenarios
 import ./main { play }
-import ./team { admin_with_lists, close_as_fixed, explanations_in, post, reply, tester }
+import ./team { admin_with_lists, close_as_fixed, post, reply, tester }
 
 test "the board shows how far each fault has got" with scenarios, test_tabs {
   play(() => {
@@ -78,44 +78,5 @@ test "each fault is found by its link's text, and by its cause" with scenarios, 
 
     tab.type(css("input[type=search]"), "Safari + French")
     expect tab.texts(css(".row-link")) == ["#1 Login loops"]
-  })
-}
-
-test "a fault that shows everywhere is asked about until that's all that's left"
-    with scenarios, test_tabs {
-  play(() => {
-    number = post(admin_with_lists(), "Login loops")
-    ann = tester("ann", [
-      "Safari, Phone, French",
-      "Chrome, Laptop, French",
-      "Chrome, Laptop, English",
-    ])
-    for setup in ["Safari, Phone, French", "Chrome, Laptop, French"] {
-      reply(ann, number, setup, true)
-    }
-
-    tab = ann.open_tab("/faults/{number}")
-    expect explanations_in(tab) == ["Everywhere", "French"]
-    tab.click("Try it on Chrome, Laptop, English")
-    tab.click("I see the fault")
-    expect explanations_in(tab) == ["Everywhere"]
-    expect tab.is_visible(
-      "23 of 24 have been ruled out. By the replies so far, it shows on every setup."
-    )
-    tab.visit("/faults")
-    expect tab.texts(css(".progress")) == ["Down to one"]
-      and tab.texts(css(".left")) == ["Everywhere"]
-  })
-}
-
-test "with empty lists, Everywhere is the only explanation, but isn't shown as the answer"
-    with scenarios, test_tabs {
-  play(() => {
-    ann = tester("ann", [])
-    tab = ann.open_tab("/faults/{post(ann, "Login loops")}")
-    expect explanations_in(tab) == ["Everywhere"] and tab.count(css(".solved")) == 0
-    expect tab.is_visible("The lists are empty, so there are no settings to blame yet.")
-    tab.visit("/faults")
-    expect tab.texts(css(".progress")) == ["Not seen yet"]
   })
 }

@@ -1,14 +1,17 @@
+// Keeping groups, and what they do to a fault's explanations.
 import tasks
 import test_tabs { BrowserTab, css }
-import server/scenarios { TestClient }
+import server/scenarios { TestClient, kill, start }
 import ../share/settings { Setup, id_of }
 import ./account { joined }
 import ./main { play }
 import ./people { invited }
 import ./setups
+import ./suggestions
 import ./team {
-  Delay, add_group, adding_group, deleting_group, editing_group, groups_of, hold_back,
-  lead_with_common_lists, lists_of,
+  Delay, add_group, add_setup, adding_group, board_of, close_as_fixed, deleting_group,
+  editing_group, explanations_in, explanations_of, groups_of, hold_back, lead_with_common_lists,
+  lists_of, page_of, post, reply, tester,
 }
 
 with scenarios
@@ -269,5 +272,135 @@ test "a chosen setting that's deleted meanwhile is refused, and can be taken out
     choose(tab, "Windows PC")
     tab.click("Save")
     expect groups_of(lee)[1] == "iOS: iPad, iPhone, Windows PC"
+  })
+}
+
+// ## Groups in a fault's explanations
+
+test "a fault on iPhone and iPad comes down to iOS" with test_tabs {
+  play(() => {
+    _ = post(lead_with_common_lists(), "Login loops")
+    ann = tester("Ann", ["Safari, iPhone, French"])
+    bo = tester("Bo", ["Chrome, iPad, English"])
+    cy = tester("Cy", [])
+    reply(ann, 1, "Safari, iPhone, French", true)
+    reply(bo, 1, "Chrome, iPad, English", true)
+    expect explanations_of(ann, 1) == ["Everywhere", "iOS"]
+    add_setup(cy, "Edge, iPad, Spanish")
+    expect cy.send(Server.suggestions.mine()).requests.is_empty()
+    add_setup(cy, "Firefox, Mac, Arabic")
+    expect cy.open_tab("/faults/1").texts(css(".own-setups li")) == [
+      "Edge iPad Spanish No need to try this one. Reply anyway",
+      "Firefox Mac Arabic 1 left if seen 1 if not Try it",
+    ]
+    expect cy.open_tab("/").texts(css(".request .chips")) == ["Firefox Mac Arabic"]
+    reply(cy, 1, "Firefox, Mac, Arabic", false)
+    expect explanations_of(ann, 1) == ["iOS"]
+
+    tab = bo.open_tab("/faults/1")
+    tab.click("Withdraw your reply for Chrome, iPad, English")
+    expect tab.is_visible("This brings back 8 explanations that it alone ruled out.")
+    tab.click("Withdraw it")
+    expect explanations_of(ann, 1).size == 9
+  })
+}
+
+test "a fault comes down to two groups together" {
+  play(() => {
+    _ = post(lead_with_common_lists(), "Login loops")
+    ann = tester("Ann", [
+      "Chrome, iPhone, French",
+      "Edge, iPad, French",
+      "Safari, iPad, French",
+      "Chrome, Mac, French",
+    ])
+    reply(ann, 1, "Chrome, iPhone, French", true)
+    expect explanations_of(ann, 1).size == 14
+    reply(ann, 1, "Edge, iPad, French", true)
+    expect explanations_of(ann, 1).size == 7
+    reply(ann, 1, "Safari, iPad, French", false)
+    expect explanations_of(ann, 1) == ["Chromium", "Chromium + iOS", "Chromium + French"]
+    reply(ann, 1, "Chrome, Mac, French", false)
+    expect explanations_of(ann, 1) == ["Chromium + iOS"]
+  })
+}
+
+fn what_was_said(reader: TestClient) -> List<(Text, Text, Setup, Bool)> {
+  page_of(reader, 1).replies.map(it => (it.id, it.author, it.trial.setup, it.trial.is_seen))
+}
+
+test "a change to the groups applies at once, open or closed, and leaves the replies alone"
+    with test_tabs {
+  play(() => {
+    lee = lead_with_common_lists()
+    _ = post(lee, "Login loops")
+    ann = tester("Ann", ["Safari, iPhone, French"])
+    bo = tester("Bo", ["Chrome, iPad, English"])
+    cy = tester("Cy", ["Firefox, Mac, Arabic"])
+    reply(ann, 1, "Safari, iPhone, French", true)
+    reply(bo, 1, "Chrome, iPad, English", true)
+    reply(cy, 1, "Firefox, Mac, Arabic", false)
+    is_closed = each(false, true)
+    if is_closed { close_as_fixed(lee, 1) }
+    said = what_was_said(ann)
+
+    add_group(lee, :device, "Phones", ["Android phone", "iPhone"])
+    expect page_of(ann, 1).candidate_count == 100 and explanations_of(ann, 1) == ["iOS"]
+    expect page_of(ann, 1).replies.map(it => it.left) == [13, 2, 1] and what_was_said(ann) == said
+    _ = lee.send(editing_group(lee, "iOS", "iOS", ["iPad", "iPhone", "Mac"]))
+    expect explanations_of(ann, 1).is_empty() and what_was_said(ann) == said
+    _ = lee.send(editing_group(lee, "iOS", "iOS", ["iPad", "iPhone"]))
+    expect explanations_of(ann, 1) == ["iOS"]
+    _ = lee.send(editing_group(lee, "iOS", "Apple mobile", ["iPad", "iPhone"]))
+    expect board_of(ann, is_closed).last() == "Apple mobile"
+    kill()
+    start([])
+    expect board_of(ann, is_closed).last() == "Apple mobile" and what_was_said(ann) == said
+    lee.send(deleting_group(lee, "Apple mobile"))
+    expect explanations_of(ann, 1).is_empty() and what_was_said(ann) == said
+  })
+}
+
+test "a group is marked in the list, the log and the map, and a press shows its settings"
+    with test_tabs {
+  play(() => {
+    _ = post(lead_with_common_lists(), "Login loops")
+    ann = tester("Ann", ["Chrome, iPhone, French"])
+    bo = tester("Bo", ["Edge, iPad, French", "Safari, iPad, French"])
+    reply(ann, 1, "Chrome, iPhone, French", true)
+    tab = ann.open_tab("/faults/1")
+    expect explanations_in(tab).size == 14 and not tab.is_visible("Show all 14")
+    reply(bo, 1, "Edge, iPad, French", true)
+    reply(bo, 1, "Safari, iPad, French", false)
+    tab.reload()
+    expect tab.texts(css(".explanations .group")) == ["Chromium", "Chromium", "iOS", "Chromium"]
+    expect tab.texts(css(".ruled-out del")) == ["Everywhere, iOS, French, iOS + French"]
+    expect tab.texts(css(".ruled-out .group")) == ["iOS", "iOS"]
+    expect tab.texts(css(".map .group")) == ["iOS", "Chromium", "iOS"]
+    expect tab.count(css(".map .square")) == 90
+    expect tab.texts(css(".map tbody tr"))[4]
+      == "Chromium Chromium fits 1 1 2 1 1 Chromium + iOS fits 1 1 Chromium + French fits 1"
+
+    tab.click(css(each(".explanations .group.kind-device", ".map-groups .kind-device")))
+    expect tab.texts(css(".group-settings")) == ["iOS is any one of these: iPad iPhone"]
+  })
+}
+
+test "when nothing fits, the page says that a group may be missing, and adding it explains the fault"
+    with test_tabs {
+  play(() => {
+    lee = lead_with_common_lists()
+    _ = post(lee, "Login loops")
+    ann = tester("Ann", ["Safari, Mac, French"])
+    bo = tester("Bo", ["Chrome, Windows PC, English"])
+    cy = tester("Cy", ["Firefox, iPad, Arabic"])
+    reply(ann, 1, "Safari, Mac, French", true)
+    reply(bo, 1, "Chrome, Windows PC, English", true)
+    reply(cy, 1, "Firefox, iPad, Arabic", false)
+    tab = ann.open_tab("/faults/1")
+    expect tab.is_visible("No explanation fits all the replies")
+    expect tab.texts(css(".verdict .muted"))[0].contains("a group may be missing")
+    add_group(lee, :device, "Desktops", ["Mac", "Windows PC"])
+    expect scenarios.becomes_true(15s, () => explanations_in(tab) == ["Desktops"])
   })
 }

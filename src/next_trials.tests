@@ -10,7 +10,8 @@ import ./main { play }
 import ./people { invited }
 import ./setups
 import ./team {
-  add_setup, admin_with_lists, lead_with_common_lists, lists_of, page_of, post, reply, tester,
+  add_setup, admin_with_lists, explanations_in, lead_with_common_lists, lists_of, page_of, post,
+  reply, tester,
 }
 import ./lists
 import ./replies
@@ -73,6 +74,26 @@ test "a retired setting isn't offered, even if nothing else would help" with sce
     admin.send(Server.lists.set_retired(setting_id("English"), true))
     expect ann.open_tab("/faults/1")
       .is_visible("No setup from the lists can tell these explanations apart.")
+  })
+}
+
+test "a setup is offered that tells a setting from its group, unless that needs a retired one"
+    with scenarios, test_tabs {
+  play(() => {
+    lee = lead_with_common_lists()
+    _ = post(lee, "Login loops")
+    ann = tester("Ann", ["Safari, iPhone, French"])
+    bo = tester("Bo", ["Chrome, iPhone, French", "Safari, Mac, French"])
+    reply(ann, 1, "Safari, iPhone, French", true)
+    for names in ["Chrome, iPhone, French", "Safari, Mac, French"] { reply(bo, 1, names, false) }
+    tab = ann.open_tab("/faults/1")
+    expect explanations_in(tab) == ["Safari + iPhone", "Safari + iOS"]
+    expect tab.texts(css(".next-trials .chips")) == ["Safari iPad Arabic"]
+      and tab.is_visible("Add it to my setups")
+    lee.open_tab("/lists").click("Retire iPad")
+    tab.reload()
+    expect explanations_in(tab) == ["Safari + iPhone", "Safari + iOS"]
+    expect tab.is_visible("No setup from the lists can tell these explanations apart.")
   })
 }
 

@@ -145,6 +145,11 @@ pub fn explanations_of(reader: TestClient, number: Int) -> List<Text> {
 
 pub fn explanations_in(tab: BrowserTab) -> List<Text> { tab.texts(css(".explanations li")) }
 
+// How far each fault on the board has got, and what's left of its explanations.
+pub fn board_of(reader: TestClient, is_closed: Bool = false) -> List<Text> {
+  reader.open_tab("/faults?closed={is_closed}").texts(css(".progress, .left"))
+}
+
 pub fn editing_fault(
   reader: TestClient,
   number: Int,
