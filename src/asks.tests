@@ -141,6 +141,17 @@ test "an ask stays when its asker is renamed or leaves, and while its colleague 
   })
 }
 
+test "a lead who is made a tester can ask no more, and their ask stays" with test_tabs {
+  play(() => {
+    team = new_team()
+    team.lee.send(team.asking("bo", firefox_mac))
+    signed_in("admin").send(Server.people.set_role(account_id(team.lee, "lee"), :tester))
+    expect asks_in(team.bo.open_tab("/")) == [anns_row.replace("Ann", "Lee")]
+    expect helpers_in(team.lee.open_tab("/faults/1"))
+      == ["Bo Chrome iPad French 4", "Bo Asked by Lee Firefox Mac Arabic 1"]
+  })
+}
+
 // ## Ending an ask
 
 fn declining_first(colleague: TestClient) -> ExportCall<()> {

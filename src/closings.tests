@@ -8,7 +8,7 @@ import ./main { play }
 import ./people { invited }
 import ./team {
   admin_with_lists, close_and_reopen, close_as_fixed, closing_fault, edit_fault, longer_title,
-  page_of, post, reply, tester, withdraw_reply,
+  page_of, post, reopening_fault, reply, tester, withdraw_reply,
 }
 
 with scenarios
@@ -69,6 +69,14 @@ test "closing a closed fault doesn't replace its outcome" {
     closing = closing_fault(ann, 1, :duplicate)
     expect ann.send(closing) fails e and e.message == "This fault is already closed."
     expect page_of(ann, 1).closure?.outcome == :fixed
+  })
+}
+
+test "an open fault can't be reopened" {
+  play(() => {
+    ann = joined("ann")
+    expect ann.send(reopening_fault(ann, post(ann, "Login loops"))) fails e
+      and e.message == "This fault is already open."
   })
 }
 

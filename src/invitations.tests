@@ -3,14 +3,14 @@ import calls { ExportCall }
 import random
 import tasks
 import test_tabs { css }
-import server/scenarios { TestClient, anonymous, checkpoint, consistently, kill, start }
+import server/scenarios { TestClient, anonymous, checkpoint, consistently, kill, start, wait }
 import ./account { mailed_code, signed_in }
 import ./main { play }
-import ./people { account_id, invited }
+import ./people { account_id, correcting, invited }
 import ./reset
 import ./roles { Role }
 import ./state { UserName }
-import ./team { Delay, hold_back }
+import ./team { Delay, hold_back, new_team }
 
 with scenarios
 
@@ -52,6 +52,17 @@ test "a withdrawn invitation lets nobody in, and one that's been accepted can't 
     expect lee.send(Server.people.withdraw(ann_id)) fails e and e.kind is :invalid
     expect lee.send(Server.people.list()).map(it => it.name).sorted() == ["Admin", "ann", "lee"]
     expect ann.send(Server.account.my_name()) == "ann"
+  })
+}
+
+test "People offers Delete for an invitation, and for nobody who has accepted" with test_tabs {
+  play(() => {
+    lee = new_team().lee
+    _ = invite(lee, "Una")
+    tab = lee.open_tab("/people")
+    expect tab.is_visible("Disable bo@example.com") and not tab.is_visible("Delete bo@example.com")
+    tab.click("Delete una@example.com")
+    expect not tab.has_text(css(".people"), "Una") and not listed().has("Una")
   })
 }
 
@@ -129,6 +140,27 @@ test "People says who sent each invitation last, and only ousting them deletes i
     if is_accepted { expect accept(latest_link) }
     admin.send(Server.people.set_role(lee_id, :tester))
     expect listed().has("Una") == is_accepted and not accept(latest_link)
+  })
+}
+
+test "a new name, a new role and a new link leave an invitation its sender's" with test_tabs {
+  play(() => {
+    (admin, (zed, zed_id), (lee, _)) =
+      (signed_in("admin"), invited("Zed", :admin), invited("Lee", :lead))
+    _ = invite(zed, "Una")
+    id = account_id(lee, "una")
+    _ = lee.send(correcting(id, "Una", "Oona"))
+    admin.send(Server.people.set_role(id, :lead))
+    wait(11m)
+    since = checkpoint()
+    anonymous().send(Server.reset.send_link("una@example.com"))
+    new_link = mailed_code("una", since)
+    tab = admin.open_tab("/people")
+    expect tab.texts(css(".people div:has(> .sender)"))
+      == ["Oona lead invited una@example.com Invited by Zed"]
+
+    admin.send(Server.people.set_disabled(zed_id, true))
+    expect listed() == ["Admin", "Lee", "Zed"] and not accept(new_link)
   })
 }
 

@@ -1,11 +1,13 @@
 import test_tabs { css }
 import server/scenarios
 import ../share/explanations { on, sample_lists, setting_id }
+import ../share/settings { id_of }
 import ./account { joined, signed_in }
 import ./main { play }
 import ./people { invited }
 import ./team {
-  add_setup, admin_with_lists, explanations_in, page_of, post, remove_setup, reply, tester,
+  add_setup, admin_with_lists, explanations_in, explanations_of, lead_with_common_lists, lists_of,
+  new_team, page_of, post, remove_setup, reply, tester,
 }
 
 with scenarios
@@ -95,6 +97,22 @@ test "a retired setting is out of new setups, and still in the explanations" wit
   })
 }
 
+test "Restore undoes Retire, and neither changes a fault's explanations" with test_tabs {
+  play(() => {
+    lee = new_team().lee
+    tab = lee.open_tab("/lists")
+    for (button, said, offered) in [
+      ("Retire", "Retired, so not offered for new setups", "Chrome, Edge, Firefox"),
+      ("Restore", "1 person has it", "Chrome, Edge, Firefox, Safari"),
+    ] {
+      tab.click("{button} Safari")
+      expect tab.texts(css(".kind-browser .list:not(.groups) li small")).last() == said
+      options = lee.open_tab("/setups").texts(css("[name=browser] option"))
+      expect options[1..].join(", ") == offered and explanations_of(lee, 1).size == 10
+    }
+  })
+}
+
 test "a setting is deleted only while no setup or reply uses it" with test_tabs {
   play(() => {
     (admin, ann) = (admin_with_lists(), tester("ann", ["Safari, Phone, French"]))
@@ -109,5 +127,14 @@ test "a setting is deleted only while no setup or reply uses it" with test_tabs 
     expect page_of(ann, 1).remaining.size == 12
     admin.send(Server.lists.add(:browser, "Edge"))
     expect page_of(ann, 1).remaining.size == 17
+  })
+}
+
+test "a setting that has been deleted can't be renamed" with test_tabs {
+  play(() => {
+    lee = lead_with_common_lists()
+    renaming = Server.lists.rename(id_of(lists_of(lee), "Spanish"), Edit.of("Spanish", "Catalan"))
+    lee.open_tab("/lists").click("Delete Spanish")
+    expect lee.send(renaming) fails e and e.message == "That setting has been deleted."
   })
 }

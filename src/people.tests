@@ -8,7 +8,8 @@ import ./people
 import ./reset
 import ./roles { Role }
 import ./team {
-  admin_with_lists, close_and_reopen, page_of, post, reply, tester, withdrawing_reply,
+  Team, admin_with_lists, close_and_reopen, new_team, page_of, post, reply, tester,
+  withdrawing_reply,
 }
 
 // Returns someone whom the admin has invited, and their account's id.
@@ -41,6 +42,20 @@ test "an admin invites someone as a lead, demotes them, and disables them"
     expect ann.send(Server.people.list()) fails e and e.kind is :forbidden
     office.click("Disable ann@example.com")
     expect ann.send(Server.people.list()) fails e and e.kind is :signed_out
+  })
+}
+
+test "someone who is disabled isn't named as able to help, until they're enabled"
+    with scenarios, test_tabs {
+  play(() => {
+    Team { lee, ann, .. } = new_team()
+    office = lee.open_tab("/people")
+    office.click("Disable bo@example.com")
+    expect ann.open_tab("/faults/1").texts(css(".owners"))
+      == ["Nobody has a setup that would help. This one would:"]
+    office.click("Enable bo@example.com")
+    expect signed_in("bo").open_tab("/faults/1").texts(css(".next-trials :is(.owners, .chips)"))
+      == ["Bo", "Chrome iPad French", "Bo", "Firefox Mac Arabic"]
   })
 }
 

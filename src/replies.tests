@@ -5,8 +5,8 @@ import ../share/explanations { on, unseen }
 import ./account { signed_in }
 import ./main { play }
 import ./team {
-  Delay, admin_with_lists, explanations_in, hold_back, page_of, post, remove_setup, reply, replying,
-  tester, withdrawing_reply,
+  Delay, Team, add_setup, admin_with_lists, explanations_in, hold_back, new_team, page_of, post,
+  remove_setup, reply, replying, safari_iphone, tester, withdraw_reply, withdrawing_reply,
 }
 
 with scenarios
@@ -271,6 +271,27 @@ test "withdrawing a reply restores what it alone had ruled out" with test_tabs {
     tab.click("Try it on Safari, Phone, English")
     tab.click("I see the fault")
     expect explanations_in(tab) == ["Phone", "Safari + Phone"]
+  })
+}
+
+test "withdrawing one of two replies that agree restores nothing, and withdrawing both restores all"
+    with test_tabs {
+  play(() => {
+    Team { ann, cy, .. } = new_team()
+    add_setup(cy, safari_iphone)
+    reply(cy, 1, safari_iphone, true)
+    tab = ann.open_tab("/faults/1")
+    tab.click("Withdraw your reply for {safari_iphone}")
+    expect tab.is_visible("No explanation comes back, since it isn't the only reply against any.")
+    tab.click("Withdraw it")
+    expect tab.is_visible("80 of 90 have been ruled out. Each of these agrees with every reply.")
+    expect tab.texts(css(".ruled-out")) == ["Ruled out 80 explanations"]
+
+    withdraw_reply(cy, 1, 0)
+    expect becomes_true(15s, () => tab.is_visible("90 explanations remain"))
+    expect tab.is_visible(
+      "Nobody has replied, so it could show everywhere, or depend on any one or two settings or groups."
+    )
   })
 }
 

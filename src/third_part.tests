@@ -4,14 +4,15 @@ import server/scenarios { TestClient }
 import ../share/explanations {
   SetupNumber, Trial, candidates, numbered_setup, on, remaining, sample_lists, seen, unseen,
 }
-import ../share/settings { Group, Lists }
+import ../share/settings { Group, Lists, id_of }
 import ../share/third_part { may_need }
 import ./main { play }
 import ./suggestions
 import ./team {
-  add_group, add_setup, deleting_group, explanations_in, explanations_of, lead_with_common_lists,
-  page_of, post, reply, tester, withdraw_reply,
+  Team, add_group, add_setup, chrome_ipad, deleting_group, explanations_in, explanations_of,
+  lead_with_common_lists, lists_of, new_team, page_of, post, reply, tester, withdraw_reply,
 }
+import ./lists
 
 fn warning(lists: Lists, trials: [Trial]) -> Text? {
   may_need(lists, remaining(lists, candidates(lists), trials), trials).map(it => it.describe(lists))
@@ -127,5 +128,24 @@ test "or they may need the smallest group that has every sighting's, the oldest 
     expect caveats_for(ann) == [caveat_about("Safari, Small, French")]
     for name in ["Apple", "Anything mobile", "Small"] { lee.send(deleting_group(lee, name)) }
     expect explanations_of(ann, 1) == ["Safari + French"] and caveats_for(ann).is_empty()
+  })
+}
+
+test "retired settings count toward the size of a group" with scenarios, test_tabs {
+  play(() => {
+    Team { lee, bo, .. } = new_team()
+    for names in ["Safari, iPad, French", "Safari, iPad, English"] { add_setup(bo, names) }
+    reply(bo, 1, "Safari, iPad, French", true)
+    for names in [chrome_ipad, "Safari, iPad, English"] { reply(bo, 1, names, false) }
+    lee.send(deleting_group(lee, "iOS"))
+    add_group(lee, :device, "Not Mac", ["Android phone", "iPad", "iPhone", "Windows PC"])
+    add_group(lee, :device, "Apple", ["iPad", "iPhone", "Mac"])
+    expect explanations_of(bo, 1) == ["Safari + French"]
+      and caveats_for(bo) == [caveat_about("Safari, Apple, French")]
+    for name in ["Android phone", "Windows PC"] {
+      lee.send(Server.lists.set_retired(id_of(lists_of(lee), name), true))
+    }
+
+    expect caveats_for(bo) == [caveat_about("Safari, Apple, French")]
   })
 }
