@@ -1,9 +1,6 @@
-// Joining, signing in, and a user's own account.
+// Signing in, and a user's own account.
 import calls
-import error
 import server/backend { Password, Session, User }
-import ../share/joining { anyone_may_join }
-import ./account_mail
 import ./names { as_read, check_legible }
 import ./roles { Role }
 import ./state { database, State }
@@ -38,12 +35,10 @@ export query my_name(user: User, db: State) -> Text { name_of(db, user.id) }
 export query is_lead(user: User) -> Bool { user.role >= Role.lead.rank() }
 export query is_admin(user: User) -> Bool { user.role >= Role.admin.rank() }
 
-// The page calls this twice: the first call mails a code, and the second brings it. Without that, a
-// stranger could take someone's address, and be given their records by staff who go by it. The
-// function that's passed last runs in the transaction that adds the user. It can refuse them or
-// save rows.
+// A bank's faults are confidential, so people join only by a lead's invitation. The page never
+// calls this. It tells anyone else who does why they can't join.
 export mutation join(
-  edit session: Session,
+  edit _: Session,
   name: UserName,
   email: Text,
   password: Password,
@@ -51,13 +46,8 @@ export mutation join(
 ) by anyone {
   safe to repeat
 
-  if not anyone_may_join { fail calls.forbidden("You need an invitation to join.") }
-  account_mail.check_can_send()
-  backend.sign_up_with_code(edit session, email, password, code, database, (draft, user) => {
-    set_name(edit draft.state, user.id, name) catch _ {
-      fail error.new(400, "Choose another name.")
-    }
-  })
+  _ = (name, email, password, code)  // A caller still sends these, so they keep their names.
+  fail calls.forbidden("You need an invitation to join.")
 }
 
 export mutation sign_in(edit session: Session, email: Text, password: Password) by anyone {
