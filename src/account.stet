@@ -1,7 +1,7 @@
 // Signing in, and a user's own account.
 import calls
 import server/backend { Password, Session, User }
-import ./names { as_read, check_legible }
+import ./names
 import ./roles { Role }
 import ./state { database, State }
 
@@ -9,24 +9,8 @@ pub type UserName = state.UserName
 
 pub fn name_of(db: State, user_id: Str) -> Text { db.names.get(user_id) else "" }
 
-// Gives the name, as it's saved, of anyone else whose name reads as this one does.
-pub fn namesake(db: State, user_id: Str, name: Str) -> Text? {
-  wanted = as_read(name)
-  db.names.all()
-    .to_list()
-    .first_where(((id, other)) => id != user_id and as_read(other) == wanted)?.1
-}
-
 pub fn set_name(edit db: State, user_id: Str, name: UserName) {
-  // A saved name may clash with another, and its owner can keep it until it's corrected.
-  if db.names.get(user_id) == name { return }
-  check_legible(name)
-  if namesake(db, user_id, name) is some(other) {
-    fail calls.invalid(
-      "Someone else is already called {other}. Choose a name that tells them apart."
-    )
-  }
-
+  names.check_for_person(db, user_id, name)
   db.names.put(user_id, name)
 }
 

@@ -18,10 +18,9 @@ pub data Report { title: Title, steps: Steps }
 
 pub fn Report.new(fault: Fault) -> Report { Report { title: fault.title, steps: fault.steps } }
 
-// A title or steps that are saved already can be kept, even if they show nothing.
 fn Report.check_shown(self, saved: Report?) {
-  if saved?.title != @title and shows_nothing(@title) { fail calls.invalid("Say what goes wrong.") }
-  if saved?.steps != @steps and shows_nothing(@steps) { fail calls.invalid("Give the steps.") }
+  names.check_shown(@title, saved?.title, refusal: "Say what goes wrong.")
+  names.check_shown(@steps, saved?.steps, refusal: "Give the steps.")
 }
 
 // What a tester read before they tried a fault. Each edit has an id of its own, even one that

@@ -2,10 +2,10 @@
 import calls { Edit, Seen }
 import server/backend { Staff }
 import ../share/settings { Group, GroupId, Kind, SettingId }
-import ./lists { SettingName }
+import ./names
 import ./promises
 import ./rules { max_groups }
-import ./state { SavedGroup, State }
+import ./state { SavedGroup, SettingName, State }
 
 // What a lead chooses about a group.
 pub data GroupDetails { name: SettingName, setting_ids: List<SettingId> }
@@ -69,8 +69,8 @@ fn checked(db: State, kind: Kind, details: GroupDetails, for_id: GroupId?) -> Sa
       and promises.is_unlike_the_rest(db, for_id, result)
   }
 
-  name = lists.free_name(db, kind, details.name, for_id)
   all = db.lists()
+  name = names.checked_for_list(all, kind, details.name, for_id)
   listed = all.of_kind(kind).map(setting => setting.id)
   if not details.setting_ids.all(id => listed.has(id)) {
     fail calls.invalid("One of those settings isn't on the list of {kind.name}s.")

@@ -13,6 +13,7 @@ import ./team {
   editing_group, explanations_in, explanations_of, groups_of, hold_back, lead_with_common_lists,
   lists_of, page_of, post, reply, tester,
 }
+import ./lists
 
 with scenarios
 

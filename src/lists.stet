@@ -1,11 +1,10 @@
 // The lists of browsers, devices and languages. Everyone reads them, and leads edit them.
 import calls { Edit, Seen }
-import unicode
 import server/backend { Staff, User }
 import ../share/settings { Kind, Lists, Setting, SettingId }
 import ./access
 import ./groups { GroupDetails }
-import ./names { as_read, becomes_everywhere, check_legible }
+import ./names
 import ./rules { max_groups, max_list_size }
 import ./state { SavedSetting, State }
 
@@ -33,7 +32,7 @@ export query coverage(user: User, db: State) -> List<Coverage> {
 
 export mutation add(_: Staff, edit db: State, kind: Kind, name: SettingName) {
   check_has_room(db, kind)
-  insert(edit db, kind, free_name(db, kind, name, for_id: none))
+  insert(edit db, kind, names.checked_for_list(db.lists(), kind, name, for_id: none))
 }
 
 // Gives a new team something to start from.
@@ -92,7 +91,7 @@ export mutation rename(
   change: Edit<SettingName>,
 ) -> SettingName {
   saved = setting(db, id)
-  name = free_name(db, saved.kind, change.over(saved.name), for_id: id)
+  name = names.checked_for_list(db.lists(), saved.kind, change.over(saved.name), for_id: id)
   db.settings.put(id, SavedSetting { ..saved, name })
   name
 }
@@ -128,29 +127,4 @@ fn check_has_room(db: State, kind: Kind) {
   if db.settings.count_by(it => it.on_offer, Int(kind)) >= max_list_size {
     fail calls.invalid("A list can have up to {max_list_size} settings. Retire one first.")
   }
-}
-
-// Returns the name as it should be saved, unless another setting or group on that list has it, or
-// it's the explanation Everywhere's.
-pub fn free_name(db: State, kind: Kind, name: SettingName, for_id: Int?) -> SettingName {
-  all = db.lists()
-  taken =
-    all.of_kind(kind).map(it => (it.id, it.name)) + all.groups_of(kind).map(it => (it.id, it.name))
-
-  // A saved name can be kept, even if it would now be refused.
-  saved = taken.first_where(it => for_id == it.0)?.1
-  if saved == name { return name }
-  check_legible(name)
-  wanted = as_read(name)
-  for (id, other) in taken {
-    if for_id != id and as_read(other) == wanted {
-      fail calls.invalid("{other} is already on this list.")
-    }
-  }
-
-  if becomes_everywhere(saved, name) {
-    fail calls.invalid("Everywhere is the name of an explanation. Choose another name.")
-  }
-
-  SettingName.of(Text(unicode.trim(name))) else panic("only spaces were removed")
 }

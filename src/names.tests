@@ -2,13 +2,13 @@
 import calls { CallError, Edit }
 import tasks
 import server/scenarios { TestClient, checkpoint, consistently, start }
-import ../share/settings { id_of }
+import ../share/settings { Setting, id_of }
 import ./account { mailed_code, set_name, signed_in }
 import ./faults { Report, Steps, Title }
 import ./lists
 import ./main { play }
 import ./people { account_id, correcting, invited }
-import ./state { SettingName, State, UserName }
+import ./state { UserName }
 import ./team {
   Delay, add_group, adding_group, edit_fault, editing_group, groups_of, hold_back,
   lead_with_common_lists, lists_of, new_team, page_of,
@@ -444,4 +444,24 @@ test "someone whose name already clashes can keep it, but can't be given another
   set_name(edit db, "ann", "Ann B")
   set_name(edit db, "other ann", "ANN")
   expect db.names.all().values() == ["Ann B", "ANN"]
+}
+
+test "a setting that's already called Everywhere can be kept or respelled, and no other can" {
+  lists = Lists {
+    settings: [
+      Setting { id: 1, kind: :language, name: "Everywhere " },
+      Setting { id: 2, kind: :device, name: "Mac" },
+    ],
+  }
+
+  expect checked_for_list(lists, :language, "Everywhere ", for_id: 1) == "Everywhere "
+  expect checked_for_list(lists, :language, " EVERYWHERE", for_id: 1) == "EVERYWHERE"
+  expect checked_for_list(lists, :device, "Everywhere", for_id: 2) fails e
+    and e.message.starts_with("Everywhere is the name of an explanation.")
+}
+
+test "a blank title or steps can be kept, but not swapped for another blank" {
+  expect check_shown("\u{0}", saved: "\u{0}", refusal: "Blank.") succeeds
+  expect check_shown("\u{2800}", saved: "\u{0}", refusal: "Blank.") fails e
+    and e.message == "Blank."
 }

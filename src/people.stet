@@ -12,6 +12,7 @@ import ./access
 import ./account
 import ./account { UserName }
 import ./account_mail
+import ./names
 import ./promises
 import ./roles
 import ./roles { Role }
@@ -33,7 +34,7 @@ pub fn add_first_admin() {
 
 fn free_admin_name(db: State, id: Str) -> UserName {
   var name: UserName = "Admin", number = 1
-  while account.namesake(db, id, name) is not none {
+  while names.namesake(db, id, name) is not none {
     number += 1
     name = UserName.of("Admin {number}") else panic("a number has few digits")
   }

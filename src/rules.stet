@@ -1,8 +1,9 @@
 // What each rule about saved data means. A function here compares the State before a change with
 // the State after it, and `State.rules` gives the rule its name and enforces it.
 import server/saved_state { Tx }
+import ../share/explanations { everywhere_name }
 import ../share/settings { GroupId, Kind, SettingId, Setup }
-import ./names { as_read, becomes_everywhere, has_direction_override, shows_nothing }
+import ./names { as_read, has_direction_override, shows_nothing }
 import ./promises
 import ./roles { Role }
 import ./state { FaultNumber, SavedGroup, State }
@@ -110,6 +111,11 @@ pub fn nothing_becomes_everywhere(before: State, after: State) -> Bool {
     and after.groups.all_changes(before.groups, (_, old_row, new_row) => {
       not (new_row is some(group) and becomes_everywhere(old_row?.name, group.name))
     })
+}
+
+fn becomes_everywhere(saved: Text?, name: Str) -> Bool {
+  reserved = as_read(everywhere_name)
+  as_read(name) == reserved and saved.map(it => as_read(it)) != reserved
 }
 
 // ## Groups

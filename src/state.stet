@@ -43,8 +43,10 @@ pub SettingIndexes is store.Indexes<SettingId, SavedSetting> {
   }
 }
 
-// Two names on one list are the same if they differ only in case.
-pub fn name_key(kind: Kind, name: Str) -> (Int, Text) { (Int(kind), unicode.name_key(name)) }
+// This isn't the rule for when two names are the same, which is `names.as_read`. That ignores more,
+// and older releases saved names that it finds the same, so a unique index on it would stop the
+// server. This is a backstop that all saved data passes, and that catches a difference of case.
+fn name_key(kind: Kind, name: Str) -> (Int, Text) { (Int(kind), unicode.name_key(name)) }
 
 pub data SavedGroup { kind: Kind, name: SettingName, setting_ids: List<SettingId> }
 
