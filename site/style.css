@@ -34,7 +34,7 @@ del .setting.group { margin-block: 1px; vertical-align: middle; text-decoration:
 .retired .setting-name { color: var(--muted-foreground); text-decoration: line-through }
 
 /* The look spaces these as prose, but here a grid's gap does that. */
-:is(.request, .trials, .log, .closings, .reply-dialog) :is(p, h2), .request > div, .gauge > div { margin-block: 0 }
+:is(.suggestion, .trials, .log, .closings, .reply-dialog) :is(p, h2), .suggestion > div, .gauge > div { margin-block: 0 }
 .verdict h2 + p { margin-top: .25rem }
 
 .with-aside { display: grid; grid-template-columns: minmax(0, 1fr); gap: 1.5rem; align-items: start }
@@ -64,15 +64,15 @@ h1 { overflow-wrap: anywhere }
 .reply-dialog { width: 36rem }
 .brief { margin-bottom: 1.25rem }
 
-/* Asking */
-.request { display: flex; flex-wrap: wrap; align-items: center; gap: 1rem 1.5rem }
-.request-fault { display: grid; flex: 1 1 18rem; gap: .25rem; min-width: 0; overflow-wrap: anywhere }
-:is(.request, .ask) .request-fault .row { margin-top: .375rem }
-.request h2 { text-wrap: wrap }
+/* Suggestions and asks */
+.suggestion { display: flex; flex-wrap: wrap; align-items: center; gap: 1rem 1.5rem }
+.to-try { display: grid; flex: 1 1 18rem; gap: .25rem; min-width: 0; overflow-wrap: anywhere }
+:is(.suggestion, .ask) .to-try .row { margin-top: .375rem }
+.suggestion h2 { text-wrap: wrap }
 :is(.posted, .ask) a { font-weight: 500; overflow-wrap: anywhere }
-:is(.request, .posted, .ask) a { color: inherit; text-decoration: none }
-:is(.request, .posted, .ask) a:hover { text-decoration: underline }
-.request .split-bar { flex: 0 1 12rem }
+:is(.suggestion, .posted, .ask) a { color: inherit; text-decoration: none }
+:is(.suggestion, .posted, .ask) a:hover { text-decoration: underline }
+.suggestion .split-bar { flex: 0 1 12rem }
 .trials { padding: 0; list-style: none }
 .trials:empty { display: none }
 .trials > li { display: grid; gap: .5rem; padding-block: .75rem; border-top: 1px solid var(--border) }

@@ -235,7 +235,7 @@ fn asks_in(tab: BrowserTab) -> List<Text> { tab.texts(css(".asks li")) }
 fn has_box(tab: BrowserTab) -> Bool { tab.count(css(".asks")) > 0 }
 
 fn suggestions_in(tab: BrowserTab) -> List<Text> {
-  tab.texts(css(".request h2, .request .chips, .request .split-words"))
+  tab.texts(css(".suggestion h2, .suggestion .chips, .suggestion .split-words"))
 }
 
 const bos_suggestion: List<Text> = [

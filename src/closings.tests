@@ -17,23 +17,23 @@ test "a closed fault asks nobody, until it's reopened" with test_tabs {
   play(() => {
     _ = admin_with_lists()
     (ann, bo) = (tester("ann", []), tester("bo", ["Safari, Phone, French"]))
-    (tab, asked) = (ann.open_tab("/faults/{post(ann, "Login loops")}"), bo.open_tab("/"))
+    (tab, bos_tab) = (ann.open_tab("/faults/{post(ann, "Login loops")}"), bo.open_tab("/"))
     tab.click("Close")
     tab.type("Outcome", "Won't fix")
     tab.type("Note (optional)", "That page is going.")
     tab.click("Close fault")
     expect tab.texts(css(".closed-notice")) == ["Won't fix. Closed by ann now. That page is going."]
-    expect becomes_true(15s, () => asked.is_visible("Nothing to try right now"))
+    expect becomes_true(15s, () => bos_tab.is_visible("Nothing to try right now"))
     expect page_of(bo, 1).next_trials.is_empty() and page_of(bo, 1).own_setups.is_empty()
 
-    asked.visit("/faults")
-    expect asked.count(css(".row-link")) == 0
-    asked.click("Closed")
-    expect asked.texts(css(".row-link")) == ["#1 Login loops"] and asked.is_visible("Won't fix")
+    bos_tab.visit("/faults")
+    expect bos_tab.count(css(".row-link")) == 0
+    bos_tab.click("Closed")
+    expect bos_tab.texts(css(".row-link")) == ["#1 Login loops"] and bos_tab.is_visible("Won't fix")
 
     tab.click("Reopen")
-    asked.visit("/")
-    expect asked.is_visible("Try #1")
+    bos_tab.visit("/")
+    expect bos_tab.is_visible("Try #1")
   })
 }
 

@@ -113,7 +113,7 @@ pub fn Players.check_screens(self, model: Model, person: Person) {
   }
 
   check_board(reader, model, person)
-  check_requests(reader, model, person)
+  check_suggestions(reader, model, person)
   check_asks(reader, model, person)
   expect reader.send(Server.setups.mine()) == model.setups_of(person)
   expect reader.send(Server.lists.all()).groups == model.groups
@@ -232,12 +232,12 @@ fn check_rows(rows: [BoardRow], model: Model, numbers: [Int]) {
   }
 }
 
-fn check_requests(reader: TestClient, model: Model, person: Person) {
-  (asked, own) = (reader.send(Server.suggestions.mine()), model.setups_of(person))
-  expect asked.requests.map(it => (it.number, min(it.split.if_seen, it.split.if_unseen)))
-    == model.requests(person)
-  expect asked.total == asked.requests.size and asked.has_setups == (own.size > 0)
-  for it in asked.requests {
+fn check_suggestions(reader: TestClient, model: Model, person: Person) {
+  (suggested, own) = (reader.send(Server.suggestions.mine()), model.setups_of(person))
+  expect suggested.requests.map(it => (it.number, min(it.split.if_seen, it.split.if_unseen)))
+    == model.suggestions(person)
+  expect suggested.total == suggested.requests.size and suggested.has_setups == (own.size > 0)
+  for it in suggested.requests {
     expect own.has(it.split.setup)
       and counts(it.split) == parts(model.causes_left(it.number), it.split.setup)
     expect it.author == model.name_of(model.faults[it.number - 1].poster)

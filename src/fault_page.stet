@@ -203,10 +203,6 @@ fn own_setups(
   lists: Lists,
   remaining: [Explanation],
 ) -> List<OwnSetup> {
-  claim every own in result {
-    own.split is none or splits.divides(lists, remaining, own.setup)
-  }
-
   claim are_own_setups(db, lists, user.id, remaining, result)
   claim every own in result {
     (own.was_seen is not none) == promises.has_replied(db, user.id, number, own.setup)

@@ -294,7 +294,7 @@ test "a fault on iPhone and iPad comes down to iOS" with test_tabs {
       "Edge iPad Spanish No need to try this one. Reply anyway",
       "Firefox Mac Arabic 1 left if seen 1 if not Try it",
     ]
-    expect cy.open_tab("/").texts(css(".request .chips")) == ["Firefox Mac Arabic"]
+    expect cy.open_tab("/").texts(css(".suggestion .chips")) == ["Firefox Mac Arabic"]
     reply(cy, 1, "Firefox, Mac, Arabic", false)
     expect explanations_of(ann, 1) == ["iOS"]
 

@@ -42,9 +42,9 @@ fn causes_left(log: [Said], number: Int) -> List<Text> {
   )
 }
 
-// The faults that this person should be asked about, each with its least and its total.
-fn expected_requests(log: [Said], person: Int) -> List<(Int, Int, Int)> {
-  var requests = List<(Int, Int, Int)>()
+// The faults that should be suggested to this person, each with its least and its total.
+fn expected_suggestions(log: [Said], person: Int) -> List<(Int, Int, Int)> {
+  var found = List<(Int, Int, Int)>()
   for number in 1..=3 {
     left = causes_left(log, number)
     least = setups_by_person[person]
@@ -56,10 +56,10 @@ fn expected_requests(log: [Said], person: Int) -> List<(Int, Int, Int)> {
         })
         .max()
       else 0
-    if least > 0 { requests.push((number, least, left.size)) }
+    if least > 0 { found.push((number, least, left.size)) }
   }
 
-  requests.sorted_by(((_, least, total)) => (-1_000_000 * least / total, -least))
+  found.sorted_by(((_, least, total)) => (-1_000_000 * least / total, -least))
 }
 
 fn check_fault(reader: TestClient, log: [Said], number: Int) {
@@ -98,9 +98,9 @@ test "through replies and withdrawals, the server agrees with the model" with sc
       }
 
       check_fault(admin, log, number)
-      asked = people[person].send(Server.suggestions.mine()).requests
-      expect asked.map(it => (it.number, it.split.smaller_part(), it.split.total()))
-        == expected_requests(log, person)
+      suggested = people[person].send(Server.suggestions.mine()).requests
+      expect suggested.map(it => (it.number, it.split.smaller_part(), it.split.total()))
+        == expected_suggestions(log, person)
     }
   })
 }

@@ -303,9 +303,9 @@ pub fn least(causes: [Cause], setup: Setup) -> Int {
   min(if_seen, if_unseen)
 }
 
-// The faults that this person is asked about, in order, each with how many causes their best setup
-// is sure to rule out.
-pub fn Model.requests(self, person: Person) -> List<(Int, Int)> {
+// The faults that are suggested to this person, in order, each with how many causes their best
+// setup is sure to rule out.
+pub fn Model.suggestions(self, person: Person) -> List<(Int, Int)> {
   var found = List<(Int, Int)>()
   for i, fault in @faults {
     best = @setups_of(person).map(setup => least(@causes_left(i + 1), setup)).max() else 0

@@ -250,18 +250,18 @@ pub spec fn can_help(db: State, user_id: Text, number: FaultNumber) -> Bool {
 
 // The suggestion is of an open fault and one of this person's setups, its counts are those of the
 // remaining explanations, and none of their other setups divides those more evenly.
-pub spec fn is_best_offer(db: State, lists: Lists, user_id: Text, offer: Suggestion) -> Bool {
+pub spec fn is_best_suggestion(db: State, lists: Lists, user_id: Text, best: Suggestion) -> Bool {
   opaque
 
-  is_open(db, offer.number)
-    and has_setup(db, user_id, offer.split.setup)
+  is_open(db, best.number)
+    and has_setup(db, user_id, best.split.setup)
     and any left: List<Explanation> {
-      are_remaining(db, offer.number, left)
-        and splits.is_split_of(lists, left, offer.split)
+      are_remaining(db, best.number, left)
+        and splits.is_split_of(lists, left, best.split)
         and every setup: Setup {
           if has_setup(db, user_id, setup) {
             splits.least_ruled_out(lists, left, setup)
-              <= splits.least_ruled_out(lists, left, offer.split.setup)
+              <= splits.least_ruled_out(lists, left, best.split.setup)
           }
         }
     }

@@ -314,7 +314,7 @@ fn open_dialog(tab: BrowserTab) {
 
 fn switch_screen(tab: BrowserTab) {
   tab.click("Cancel")
-  tab.click(if tab.address() == "/" { css(".request a") } else { "For you" })
+  tab.click(if tab.address() == "/" { css(".suggestion a") } else { "For you" })
 }
 
 fn go_through(tab: BrowserTab, circumstance: Circumstance, meanwhile: fn()) {

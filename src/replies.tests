@@ -118,7 +118,7 @@ test "a reply is about the setup that was tried, even if the page now suggests a
     tab = tester("bo", ["Chrome, Laptop, English", "Safari, Phone, English"]).open_tab("/")
     tab.click("Try #1")
     reply(ann, number, "Safari, Phone, French", true)
-    expect becomes_true(15s, () => tab.texts(css(".request .chips")) == ["Safari Phone English"])
+    expect becomes_true(15s, () => tab.texts(css(".suggestion .chips")) == ["Safari Phone English"])
     tab.click("I don't see the fault")
     expect page_of(ann, number).replies[1].trial == unseen("Chrome, Laptop, English")
     expect tab.is_visible("Your reply ruled out 1 explanation, leaving 6.")

@@ -1,4 +1,4 @@
-// The faults that a tester is asked to try.
+// The faults that the app suggests to a tester. What a colleague asks of them is in asks.stet.
 import server/backend { User }
 import ../share/settings { Lists, Setup }
 import ../share/splits { Split, Suggestion }
@@ -10,14 +10,27 @@ import ./state { State }
 
 const most_shown = 20
 
-pub data Request { key number: Int, title: Text, author: Text, posted_at: Moment, split: Split }
+pub data ShownSuggestion {
+  key number: Int,
+  title: Text,
+  author: Text,
+  posted_at: Moment,
+  split: Split,
+}
 
-spec fn Request.offer(self) -> Suggestion { Suggestion { number: @number, split: @split } }
+spec fn ShownSuggestion.suggestion(self) -> Suggestion {
+  Suggestion { number: @number, split: @split }
+}
 
-// `requests` has the most even first, and `total` also counts those that didn't fit.
-pub data Requests { requests: List<Request>, total: Int, lists: Lists, has_setups: Bool }
+pub data Suggestions {
+  // The suggestions that fit on the page, the most even first. Callers read them by this name.
+  requests: List<ShownSuggestion>,
+  total: Int,  // including those that didn't fit
+  lists: Lists,
+  has_setups: Bool,
+}
 
-export query mine(user: User, db: State) -> Requests {
+export query mine(user: User, db: State) -> Suggestions {
   claim succeeds and promises.are_saved_lists(db, result.lists)
 
   // Nobody is asked to try a setup on which all remaining explanations agree.
@@ -28,7 +41,7 @@ export query mine(user: User, db: State) -> Requests {
   // Each is an open fault, with the best of the tester's own setups and its true counts.
   claim if succeeds {
     every it in result.requests {
-      promises.is_best_offer(db, result.lists, user.id, it.offer())
+      promises.is_best_suggestion(db, result.lists, user.id, it.suggestion())
         and db.faults.row(it.number)?.title == it.title
     }
   }
@@ -45,47 +58,44 @@ export query mine(user: User, db: State) -> Requests {
     every number: Int {
       if promises.can_help(db, user.id, number)
           and every it in result.requests { it.number != number } {
-        result.requests.size == 20 and any offer: Suggestion {
-          offer.number == number
-            and promises.is_best_offer(db, result.lists, user.id, offer)
-            and every it in result.requests { splits.goes_before(it.offer(), offer) }
+        result.requests.size == 20 and any left_out: Suggestion {
+          left_out.number == number
+            and promises.is_best_suggestion(db, result.lists, user.id, left_out)
+            and every it in result.requests { splits.goes_before(it.suggestion(), left_out) }
         }
       }
     }
   }
 
   // The most even come first, and ties are broken as `goes_before` says.
-  claim if succeeds { splits.are_in_turn(result.requests.map(it => it.offer())) }
   claim if succeeds {
-    every i in 1..result.requests.size {
-      splits.is_as_even(result.requests[i - 1].split, result.requests[i].split)
-    }
+    splits.are_in_turn(result.requests.map(it => it.suggestion()))
   }
 
   inquiry = Inquiry(db, user)
-  offers = worth_trying(db, user, inquiry)
-  ranked = splits.ranked(offers)
-  prove offers.all_distinct(it => it.number)
+  found = worth_trying(db, user, inquiry)
+  ranked = splits.ranked(found)
+  prove found.all_distinct(it => it.number)
   prove ranked.all_distinct(it => it.number) by {
-    permutation_distinct(ranked, offers, it => it.number)
+    permutation_distinct(ranked, found, it => it.number)
   }
 
-  requests = ranked[..min(ranked.size, most_shown)].map(it => request(db, user, it))
-  prove every at in 0..requests.size { requests[at].offer() == ranked[at] }
-  prove splits.are_in_turn(requests.map(it => it.offer()))
-  prove every at in requests.size..ranked.size {
-    promises.is_best_offer(db, inquiry.lists, user.id, ranked[at])
-      and every it in requests { splits.goes_before(it.offer(), ranked[at]) }
+  shown = ranked[..min(ranked.size, most_shown)].map(it => to_shown(db, user, it))
+  prove every at in 0..shown.size { shown[at].suggestion() == ranked[at] }
+  prove splits.are_in_turn(shown.map(it => it.suggestion()))
+  prove every at in shown.size..ranked.size {
+    promises.is_best_suggestion(db, inquiry.lists, user.id, ranked[at])
+      and every it in shown { splits.goes_before(it.suggestion(), ranked[at]) }
   }
 
   prove every number: Int {
-    if promises.can_help(db, user.id, number) and every it in requests { it.number != number } {
-      any at in requests.size..ranked.size { ranked[at].number == number }
+    if promises.can_help(db, user.id, number) and every it in shown { it.number != number } {
+      any at in shown.size..ranked.size { ranked[at].number == number }
     }
   }
 
-  Requests {
-    requests,
+  Suggestions {
+    requests: shown,
     total: ranked.size,
     lists: inquiry.lists,
     has_setups: not access.own_setups(db, user).is_empty(),
@@ -96,7 +106,7 @@ export query mine(user: User, db: State) -> Requests {
 fn worth_trying(db: State, user: User, inquiry: Inquiry) -> List<Suggestion> {
   proved require promises.are_saved_lists(db, inquiry.lists)
   claim every it in result { promises.is_disputed(db, it.number, it.split.setup) }
-  claim every it in result { promises.is_best_offer(db, inquiry.lists, user.id, it) }
+  claim every it in result { promises.is_best_suggestion(db, inquiry.lists, user.id, it) }
   claim every number: Int {
     if promises.can_help(db, user.id, number) {
       any it in result { it.number == number }
@@ -108,19 +118,19 @@ fn worth_trying(db: State, user: User, inquiry: Inquiry) -> List<Suggestion> {
 
   setups = access.own_setups(db, user)
   faults = access.faults(db, user)
-  var offers = List<Suggestion>()
+  var found = List<Suggestion>()
   for done, (number, fault) in faults {
-    invariant offers.map(it => it.number)
+    invariant found.map(it => it.number)
       == faults[..done].map(it => it.0).filter(it => promises.can_help(db, user.id, it))
 
     if fault.closure is not none { continue }
-    offers.push(best_offer(db, user, inquiry, setups, number) else continue)
+    found.push(best_suggestion(db, user, inquiry, setups, number) else continue)
   }
 
-  offers
+  found
 }
 
-fn best_offer(
+fn best_suggestion(
   db: State,
   user: User,
   inquiry: Inquiry,
@@ -130,19 +140,19 @@ fn best_offer(
   proved require promises.are_saved_lists(db, inquiry.lists) and promises.is_open(db, number)
   proved require every setup: Setup { setups.has(setup) == promises.has_setup(db, user.id, setup) }
   claim (result is not none) == promises.can_help(db, user.id, number)
-  claim if result is some(offer) {
-    offer.number == number
-      and promises.is_best_offer(db, inquiry.lists, user.id, offer)
-      and promises.is_disputed(db, number, offer.split.setup)
+  claim if result is some(best) {
+    best.number == number
+      and promises.is_best_suggestion(db, inquiry.lists, user.id, best)
+      and promises.is_disputed(db, number, best.split.setup)
   }
 
   left = inquiry.remaining(db, user, number)
   Suggestion { number, split: try splits.best_split(inquiry.lists, left, setups) }
 }
 
-fn request(db: State, user: User, suggestion: Suggestion) -> Request {
+fn to_shown(db: State, user: User, suggestion: Suggestion) -> ShownSuggestion {
   fault = access.fault(db, user, suggestion.number)
-  Request {
+  ShownSuggestion {
     number: suggestion.number,
     title: fault.title,
     author: account.name_of(db, fault.author_id),

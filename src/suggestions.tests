@@ -6,7 +6,7 @@ import ./team { add_setup, admin_with_lists, post, reply, tester, withdraw_reply
 
 with scenarios
 
-fn titles(tab: BrowserTab) -> List<Text> { tab.texts(css(".request h2")) }
+fn titles(tab: BrowserTab) -> List<Text> { tab.texts(css(".suggestion h2")) }
 
 test "a tester's page ranks faults by how evenly their best setup divides them" with test_tabs {
   play(() => {
@@ -29,18 +29,19 @@ test "a tester's page ranks faults by how evenly their best setup divides them" 
 
     tab = tester("bo", ["Chrome, Laptop, English", "Safari, Phone, English"]).open_tab("/")
     expect titles(tab) == ["#3 Even", "#1 Untried", "#2 Uneven"]
-    expect tab.texts(css(".request .split-words"))
+    expect tab.texts(css(".suggestion .split-words"))
       == ["4 left if seen 3 if not", "7 left if seen 17 if not", "2 left if seen 5 if not"]
-    expect tab.texts(css(".request .chips"))
+    expect tab.texts(css(".suggestion .chips"))
       == ["Safari Phone English", "Chrome Laptop English", "Chrome Laptop English"]
-    expect tab.attribute(css(".request:nth-child(2) .split-parts .seen"), "style")
+    expect tab.attribute(css(".suggestion:nth-child(2) .split-parts .seen"), "style")
       == "flex-grow: 7;"
-    expect tab.attribute(css(".request:nth-child(2) .split-parts .unseen"), "style")
+    expect tab.attribute(css(".suggestion:nth-child(2) .split-parts .unseen"), "style")
       == "flex-grow: 17;"
   })
 }
 
-test "a request goes when a colleague answers it, and comes back if they withdraw" with test_tabs {
+test "a suggestion goes when a colleague answers it, and comes back if they withdraw"
+    with test_tabs {
   play(() => {
     number = post(admin_with_lists(), "Login loops")
     ann = tester("ann", ["Safari, Phone, French"])

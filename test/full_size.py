@@ -41,9 +41,9 @@ def check():
     page = timed("fault_page/show", number=1)
     assert (page["candidate_count"], len(page["remaining"])) == (2791, 2791 - 262)
     assert len(timed("board/rows", is_closed=False)) == 1000
-    asked = timed("suggestions/mine")
-    first = asked["requests"][0]  # Fault 1's best is 6 of 2,529, which is less even.
-    assert (asked["total"], first["number"], first["split"]["if_seen"]) == (1000, 2, 7)
+    suggested = timed("suggestions/mine")
+    first = suggested["requests"][0]  # Fault 1's best is 6 of 2,529, which is less even.
+    assert (suggested["total"], first["number"], first["split"]["if_seen"]) == (1000, 2, 7)
 
 
 def check_full_groups():

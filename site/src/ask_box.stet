@@ -3,11 +3,11 @@ import ../../share/settings { Lists }
 import ../../src/asks { ShownAsk }
 import ./chips { Chips }
 
-pub view AskBox(waiting: List<ShownAsk>, lists: Lists, on.accept: ShownAsk) {
+pub view AskBox(asked: List<ShownAsk>, lists: Lists, on.accept: ShownAsk) {
   <section class="card stack asks">
     <h2>"Colleagues have asked you"</h2>
     <ul class="trials">
-      for ask in waiting {
+      for ask in asked {
         <AskRow ask={ask} lists={lists} on.accept={on.accept(ask)}/>
       }
     </ul>
@@ -18,7 +18,7 @@ view AskRow(ask: ShownAsk, lists: Lists, on.accept) {
   live trial = "#{ask.number} on {lists.describe(ask.setup.ids())}"
 
   <li class="ask">
-    <div class="request-fault">
+    <div class="to-try">
       <a href="/faults/{ask.number}">
         <span class="fault-number">"#{ask.number} "</span>{ask.title}
       </a>

@@ -4,7 +4,7 @@ import widgets/relative_time { RelativeTime }
 import ../../share/settings { Lists, Setup }
 import ../../src/asks
 import ../../src/board { BoardRow }
-import ../../src/suggestions { Request, Requests }
+import ../../src/suggestions { ShownSuggestion, Suggestions }
 import ./ask_box { AskBox }
 import ./chips { Chips }
 import ./layout { Shell }
@@ -14,8 +14,8 @@ import ./report_forms { PostLink }
 import ./split_bar { SplitBar }
 
 view HomeScreen() at "/" in Shell {
-  live asked = await Server.suggestions.mine()
-  live waiting = await Server.asks.mine()
+  live suggested = await Server.suggestions.mine()
+  live asked = await Server.asks.mine()
   live posted = await Server.board.mine()
   var trying: (Int, Setup)? = none
 
@@ -29,23 +29,23 @@ view HomeScreen() at "/" in Shell {
   </header>
   <div class="with-aside">
     <div class="stack">
-      if not @waiting.is_empty() {
+      if not @asked.is_empty() {
         <AskBox
-          waiting={@waiting}
-          lists={@asked.lists}
+          asked={@asked}
+          lists={@suggested.lists}
           on.accept={@trying = (value.number, value.setup)}
         />
       }
-      if @asked.requests.is_empty() { <NothingToTry asked={@asked}/> }
-      for request in @asked.requests {
-        <RequestCard
-          request={request}
-          lists={@asked.lists}
-          on.accept={@trying = (request.number, request.split.setup)}
+      if @suggested.requests.is_empty() { <NothingToTry suggested={@suggested}/> }
+      for suggestion in @suggested.requests {
+        <SuggestionCard
+          suggestion={suggestion}
+          lists={@suggested.lists}
+          on.accept={@trying = (suggestion.number, suggestion.split.setup)}
         />
       }
-      if @asked.total > @asked.requests.size {
-        <p class="muted">"These are the best {@asked.requests.size} of {@asked.total}."</p>
+      if @suggested.total > @suggested.requests.size {
+        <p class="muted">"These are the best {@suggested.requests.size} of {@suggested.total}."</p>
       }
     </div>
     <PostedFaults rows={@posted}/>
@@ -55,21 +55,21 @@ view HomeScreen() at "/" in Shell {
   }
 }
 
-view RequestCard(request: Request, lists: Lists, on.accept) {
-  <article class="card request">
-    <div class="request-fault">
+view SuggestionCard(suggestion: ShownSuggestion, lists: Lists, on.accept) {
+  <article class="card suggestion">
+    <div class="to-try">
       <h2>
-        <a href="/faults/{request.number}">
-          <span class="fault-number">"#{request.number} "</span>{request.title}
+        <a href="/faults/{suggestion.number}">
+          <span class="fault-number">"#{suggestion.number} "</span>{suggestion.title}
         </a>
       </h2>
       <small class="muted">
-        "{request.author}, " <RelativeTime at={request.posted_at} is_past={true}/>
+        "{suggestion.author}, " <RelativeTime at={suggestion.posted_at} is_past={true}/>
       </small>
-      <p class="row">"On your" <Chips lists={lists} ids={request.split.setup.ids()}/></p>
+      <p class="row">"On your" <Chips lists={lists} ids={suggestion.split.setup.ids()}/></p>
     </div>
-    <SplitBar split={request.split}/>
-    <button aria-label="Try #{request.number}" on.click={on.accept()}>"Try it"</button>
+    <SplitBar split={suggestion.split}/>
+    <button aria-label="Try #{suggestion.number}" on.click={on.accept()}>"Try it"</button>
   </article>
 }
 
@@ -92,13 +92,13 @@ view PostedFaults(rows: List<BoardRow>) {
   </aside>
 }
 
-view NothingToTry(asked: Requests) {
+view NothingToTry(suggested: Suggestions) {
   <div class="empty">
-    if not asked.has_setups and not asked.lists.can_make_a_setup() {
+    if not suggested.has_setups and not suggested.lists.can_make_a_setup() {
       <h2>"First, the lists"</h2>
       <p>"A lead has to list the browsers, devices and languages that the team tests."</p>
       <a class="button" href="/lists">"See the lists"</a>
-    } else if not asked.has_setups {
+    } else if not suggested.has_setups {
       <h2>"What can you test on?"</h2>
       <p>"Add your setups, and this page will show the faults where they'd help most."</p>
       <a class="button" href="/setups">"Add a setup"</a>
