@@ -46,7 +46,7 @@ pub SettingIndexes is store.Indexes<SettingId, SavedSetting> {
 // This isn't the rule for when two names are the same, which is `names.as_read`. That ignores more,
 // and older releases saved names that it finds the same, so a unique index on it would stop the
 // server. This is a backstop that all saved data passes, and that catches a difference of case.
-fn name_key(kind: Kind, name: Str) -> (Int, Text) { (Int(kind), unicode.name_key(name)) }
+pub fn name_key(kind: Kind, name: Str) -> (Int, Text) { (Int(kind), unicode.name_key(name)) }
 
 pub data SavedGroup { kind: Kind, name: SettingName, setting_ids: List<SettingId> }
 
