@@ -1,5 +1,6 @@
 // What each rule about saved data means. A function here compares the State before a change with
-// the State after it, and `State.rules` gives the rule its name and enforces it.
+// the State after it, and `State.rules` or `State.invariants` enforces it. rules.tests breaks each
+// one on purpose, in a test whose title is the rule's sentence.
 import server/saved_state { Tx }
 import ../share/explanations { everywhere_name }
 import ../share/settings { GroupId, Kind, SettingId, Setup }
@@ -17,10 +18,19 @@ pub const max_groups = 10
 
 fn is_lead(tx: Tx) -> Bool { tx.role >= Role.lead.rank() }
 
+fn is_own_fault(after: State, fault: FaultNumber?, tx: Tx) -> Bool {
+  number = fault else return true
+  after.faults.get(number)?.author_id == tx.user_id
+}
+
+// ## People
+
+// Rule: only a lead can set someone else's name.
 pub fn names_are_own(before: State, after: State, tx: Tx) -> Bool {
   is_lead(tx) or after.names.all_changes(before.names, (id, _, _) => id == tx.user_id)
 }
 
+// Rule: only an admin or a tester's lead corrects a name.
 // A name that's saved is only changed or removed by an admin, or by a lead if it's a tester's.
 pub fn names_are_corrected_from_above(before: State, after: State, tx: Tx) -> Bool {
   tx.role >= Role.admin.rank() or after.names.all_changes(before.names, (id, old_row, _) => {
@@ -29,6 +39,36 @@ pub fn names_are_corrected_from_above(before: State, after: State, tx: Tx) -> Bo
   })
 }
 
+// Rule: only a lead says who has left.
+pub fn departures_are_by_leads(before: State, after: State, tx: Tx) -> Bool {
+  is_lead(tx) or after.departures.all_changes(before.departures, (_, _, _) => false)
+}
+
+// ## Invitations
+
+// Rule: an invitation says who sent it.
+pub fn invitations_are_first_hand(before: State, after: State, tx: Tx) -> Bool {
+  after.invitations.all_new_values(before.invitations, it => it.sender_id, id => id == tx.user_id)
+}
+
+// Rule: an invitation keeps its sender until it's accepted or deleted.
+pub fn senders_stay(before: State, after: State, tx: Tx) -> Bool {
+  after.invitations.all_changes(
+    before.invitations,
+    (id, _, new_row) => new_row is not none or tx.members.get(id)?.invited != true,
+  )
+}
+
+// Rule: someone who leaves has no invitations out.
+pub fn leavers_have_no_invitations(before: State, after: State) -> Bool {
+  after.departures.all_changes(before.departures, (id, _, left_at) => {
+    left_at is none or after.invitations.count_by(it => it.sender, id) == 0
+  })
+}
+
+// ## Names
+
+// Rule: nobody is given a name that someone else has.
 // This only tests a name that's new or changed, so that those which already clash can stay.
 pub fn new_names_are_free(before: State, after: State) -> Bool {
   after.names.all_changes(before.names, (id, _, new_row) => {
@@ -39,6 +79,7 @@ pub fn new_names_are_free(before: State, after: State) -> Bool {
   })
 }
 
+// Rule: a new name shows something, and has no direction override.
 pub fn new_names_are_legible(before: State, after: State) -> Bool {
   after.names.all_new_values(before.names, name => name, name => is_legible(name))
     and after.settings.all_new_values(before.settings, it => it.name, name => is_legible(name))
@@ -47,63 +88,29 @@ pub fn new_names_are_legible(before: State, after: State) -> Bool {
 
 fn is_legible(name: Str) -> Bool { not shows_nothing(name) and not has_direction_override(name) }
 
-pub fn departures_are_by_leads(before: State, after: State, tx: Tx) -> Bool {
-  is_lead(tx) or after.departures.all_changes(before.departures, (_, _, _) => false)
-}
-
-// ## Invitations
-
-pub fn invitations_are_first_hand(before: State, after: State, tx: Tx) -> Bool {
-  after.invitations.all_new_values(before.invitations, it => it.sender_id, id => id == tx.user_id)
-}
-
-pub fn senders_stay(before: State, after: State, tx: Tx) -> Bool {
-  after.invitations.all_changes(
-    before.invitations,
-    (id, _, new_row) => new_row is not none or tx.members.get(id)?.invited != true,
-  )
-}
-
-pub fn leavers_have_no_invitations(before: State, after: State) -> Bool {
-  after.departures.all_changes(before.departures, (id, _, left_at) => {
-    left_at is none or after.invitations.count_by(it => it.sender, id) == 0
+// Rule: nothing else on its list has a group's name.
+// An index keeps the settings' names apart from each other. This only tests a name that's new or
+// changed, so that those which already clash can stay.
+pub fn groups_have_their_own_names(before: State, after: State) -> Bool {
+  after.groups.all_changes(before.groups, (_, old_row, new_row) => {
+    group = new_row else return true
+    if old_row?.name == group.name { return true }
+    groups_called(after, group.kind, group.name) == 1
+      and not after.settings.all()
+        .values()
+        .any(it => it.kind == group.kind and as_read(it.name) == as_read(group.name))
   })
+    and after.settings.all_changes(before.settings, (_, old_row, new_row) => {
+      setting = new_row else return true
+      old_row?.name == setting.name or groups_called(after, setting.kind, setting.name) == 0
+    })
 }
 
-// ## Lists
-
-pub fn lists_are_changed_by_leads(before: State, after: State, tx: Tx) -> Bool {
-  is_lead(tx) or are_lists_unchanged(before, after)
+fn groups_called(after: State, kind: Kind, name: Str) -> Int {
+  after.groups.all().values().count(it => it.kind == kind and as_read(it.name) == as_read(name))
 }
 
-fn are_lists_unchanged(before: State, after: State) -> Bool {
-  after.settings.all_changes(before.settings, (_, _, _) => false)
-    and after.groups.all_changes(before.groups, (_, _, _) => false)
-}
-
-pub fn settings_keep_their_kind(before: State, after: State) -> Bool {
-  after.settings.all_changes(before.settings, (_, old_row, new_row) => {
-    old_row is none or new_row is none or old_row?.kind == new_row?.kind
-  })
-}
-
-// This only tests a list that gains a setting, so that an overfull one can still be trimmed.
-pub fn lists_are_short(before: State, after: State) -> Bool {
-  after.settings.all_changes(before.settings, (_, old_row, new_row) => {
-    setting = new_row else return true
-    setting.is_retired
-      or old_row?.is_retired == false
-      or after.settings.count_by(it => it.on_offer, Int(setting.kind)) <= max_list_size
-  })
-}
-
-pub fn used_settings_stay(before: State, after: State) -> Bool {
-  after.settings.all_changes(
-    before.settings,
-    (id, _, new_row) => new_row is not none or not after.uses_setting(id),
-  )
-}
-
+// Rule: no setting or group is given the name Everywhere.
 pub fn nothing_becomes_everywhere(before: State, after: State) -> Bool {
   after.settings.all_changes(before.settings, (_, old_row, new_row) => {
     not (new_row is some(setting) and becomes_everywhere(old_row?.name, setting.name))
@@ -118,14 +125,54 @@ fn becomes_everywhere(saved: Text?, name: Str) -> Bool {
   as_read(name) == reserved and saved.map(it => as_read(it)) != reserved
 }
 
+// ## Lists
+
+// Rule: only a lead changes the lists.
+pub fn lists_are_changed_by_leads(before: State, after: State, tx: Tx) -> Bool {
+  is_lead(tx) or are_lists_unchanged(before, after)
+}
+
+fn are_lists_unchanged(before: State, after: State) -> Bool {
+  after.settings.all_changes(before.settings, (_, _, _) => false)
+    and after.groups.all_changes(before.groups, (_, _, _) => false)
+}
+
+// Rule: no setting moves to another list.
+pub fn settings_keep_their_kind(before: State, after: State) -> Bool {
+  after.settings.all_changes(before.settings, (_, old_row, new_row) => {
+    old_row is none or new_row is none or old_row?.kind == new_row?.kind
+  })
+}
+
+// Rule: no list grows too long.
+// This only tests a list that gains a setting, so that an overfull one can still be trimmed.
+pub fn lists_are_short(before: State, after: State) -> Bool {
+  after.settings.all_changes(before.settings, (_, old_row, new_row) => {
+    setting = new_row else return true
+    setting.is_retired
+      or old_row?.is_retired == false
+      or after.settings.count_by(it => it.on_offer, Int(setting.kind)) <= max_list_size
+  })
+}
+
+// Rule: a setting that's in use isn't deleted.
+pub fn used_settings_stay(before: State, after: State) -> Bool {
+  after.settings.all_changes(
+    before.settings,
+    (id, _, new_row) => new_row is not none or not after.uses_setting(id),
+  )
+}
+
 // ## Groups
 
+// Rule: no group moves to another list.
 pub fn groups_keep_their_kind(before: State, after: State) -> Bool {
   after.groups.all_changes(before.groups, (_, old_row, new_row) => {
     old_row is none or new_row is none or old_row?.kind == new_row?.kind
   })
 }
 
+// Rule: no list has too many groups.
 pub fn groups_are_few(before: State, after: State) -> Bool {
   after.groups.all_new_values(
     before.groups,
@@ -134,6 +181,7 @@ pub fn groups_are_few(before: State, after: State) -> Bool {
   )
 }
 
+// Rule: each group is a different part of a list.
 // Deleting a setting can spoil a group too, so any change to the lists tests them all. So does a
 // start, whose `before` is empty.
 pub fn groups_stay_sound(before: State, after: State) -> Bool {
@@ -174,46 +222,21 @@ fn are_the_same(ids: [SettingId], others: [SettingId]) -> Bool {
   ids.all(id => others.has(id)) and others.all(id => ids.has(id))
 }
 
-// An index keeps the settings' names apart from each other. This only tests a name that's new or
-// changed, so that those which already clash can stay.
-pub fn groups_have_their_own_names(before: State, after: State) -> Bool {
-  after.groups.all_changes(before.groups, (_, old_row, new_row) => {
-    group = new_row else return true
-    if old_row?.name == group.name { return true }
-    groups_called(after, group.kind, group.name) == 1
-      and not after.settings.all()
-        .values()
-        .any(it => it.kind == group.kind and as_read(it.name) == as_read(group.name))
-  })
-    and after.settings.all_changes(before.settings, (_, old_row, new_row) => {
-      setting = new_row else return true
-      old_row?.name == setting.name or groups_called(after, setting.kind, setting.name) == 0
-    })
-}
-
-fn groups_called(after: State, kind: Kind, name: Str) -> Int {
-  after.groups.all().values().count(it => it.kind == kind and as_read(it.name) == as_read(name))
-}
-
 // ## Setups
 
+// Rule: only its owner adds or removes a setup.
 pub fn setups_are_own(before: State, after: State, tx: Tx) -> Bool {
   after.setups.all_changes(before.setups, (key, _, _) => key.0 == tx.user_id)
 }
 
+// Rule: nobody has too many setups.
 pub fn setups_are_few(before: State, after: State) -> Bool {
   after.setups.all_changes(before.setups, (key, _, added) => {
     added is none or after.setups.count_under(key.0) <= max_setups
   })
 }
 
-pub fn setups_are_listed(before: State, after: State) -> Bool {
-  after.setups.all_changes(
-    before.setups,
-    (key, _, added) => added is none or after.is_listed(key.1),
-  )
-}
-
+// Rule: a new setup has no retired setting.
 pub fn new_setups_have_nothing_retired(before: State, after: State) -> Bool {
   after.setups.all_changes(before.setups, (key, _, added) => {
     Setup { browser, device, language } = key.1
@@ -222,12 +245,22 @@ pub fn new_setups_have_nothing_retired(before: State, after: State) -> Bool {
   })
 }
 
+// Rule: a setup is chosen from the lists.
+pub fn setups_are_listed(before: State, after: State) -> Bool {
+  after.setups.all_changes(
+    before.setups,
+    (key, _, added) => added is none or after.is_listed(key.1),
+  )
+}
+
 // ## Faults
 
+// Rule: nobody posts in someone else's name.
 pub fn faults_are_posted_in_own_name(before: State, after: State, tx: Tx) -> Bool {
   after.faults.all_new_values(before.faults, fault => fault.author_id, id => id == tx.user_id)
 }
 
+// Rule: a new title or steps show something.
 pub fn new_reports_show_something(before: State, after: State) -> Bool {
   after.faults.all_new_values(before.faults, it => it.title, title => not shows_nothing(title))
     and after.faults.all_new_values(
@@ -237,37 +270,21 @@ pub fn new_reports_show_something(before: State, after: State) -> Bool {
     )
 }
 
+// Rule: a fault is never deleted or given away.
 pub fn faults_stay(before: State, after: State) -> Bool {
   after.faults.all_changes(before.faults, (_, old_row, new_row) => {
     old_row is none or old_row?.author_id == new_row?.author_id
   })
 }
 
+// Rule: only its poster or a lead changes a fault.
 pub fn faults_are_changed_by_posters_or_leads(before: State, after: State, tx: Tx) -> Bool {
   is_lead(tx) or after.faults.all_old_rows(before.faults, fault => fault.author_id == tx.user_id)
 }
 
-pub fn screenshots_are_changed_by_posters_or_leads(before: State, after: State, tx: Tx) -> Bool {
-  is_lead(tx) or after.screenshots.all_changes(before.screenshots, (_, old_row, new_row) => {
-    is_own_fault(after, old_row?.fault, tx) and is_own_fault(after, new_row?.fault, tx)
-  })
-}
-
-pub fn screenshots_are_few(before: State, after: State) -> Bool {
-  after.screenshots.all_new_values(
-    before.screenshots,
-    screenshot => screenshot.fault,
-    number => after.screenshots.count_by(it => it.fault, number) <= max_screenshots,
-  )
-}
-
-fn is_own_fault(after: State, fault: FaultNumber?, tx: Tx) -> Bool {
-  number = fault else return true
-  after.faults.get(number)?.author_id == tx.user_id
-}
-
 // ## Closings and reopenings
 
+// Rule: a closing is never altered or lost.
 // A closure only leaves its fault for a new reopening.
 pub fn closings_stay(before: State, after: State) -> Bool {
   after.faults.all_changes(before.faults, (number, old_row, new_row) => {
@@ -279,6 +296,7 @@ pub fn closings_stay(before: State, after: State) -> Bool {
   })
 }
 
+// Rule: a closing says who closed it, and when.
 pub fn closings_are_first_hand(before: State, after: State, tx: Tx) -> Bool {
   after.faults.all_new_values(
     before.faults,
@@ -290,10 +308,12 @@ pub fn closings_are_first_hand(before: State, after: State, tx: Tx) -> Bool {
   )
 }
 
+// Rule: a reopening is never altered or lost.
 pub fn reopenings_stay(before: State, after: State) -> Bool {
   after.reopenings.all_old_rows(before.reopenings, _ => false)
 }
 
+// Rule: a reopening says who undid what, and when.
 // A reopening is only saved as its fault is opened, and holds the closure that the fault had.
 pub fn reopenings_are_first_hand(before: State, after: State, tx: Tx) -> Bool {
   after.reopenings.all_changes(before.reopenings, ((number, revision), _, new_row) => {
@@ -307,14 +327,34 @@ pub fn reopenings_are_first_hand(before: State, after: State, tx: Tx) -> Bool {
   })
 }
 
+// ## Screenshots
+
+// Rule: only its poster or a lead changes a fault's screenshots.
+pub fn screenshots_are_changed_by_posters_or_leads(before: State, after: State, tx: Tx) -> Bool {
+  is_lead(tx) or after.screenshots.all_changes(before.screenshots, (_, old_row, new_row) => {
+    is_own_fault(after, old_row?.fault, tx) and is_own_fault(after, new_row?.fault, tx)
+  })
+}
+
+// Rule: no fault has too many screenshots.
+pub fn screenshots_are_few(before: State, after: State) -> Bool {
+  after.screenshots.all_new_values(
+    before.screenshots,
+    screenshot => screenshot.fault,
+    number => after.screenshots.count_by(it => it.fault, number) <= max_screenshots,
+  )
+}
+
 // ## Replies
 
+// Rule: only an open fault gets replies.
 pub fn replies_are_to_open_faults(before: State, after: State) -> Bool {
   after.replies.all_changes(before.replies, (key, _, new_row) => {
     new_row is none or (after.faults.get(key.0) is some(fault) and fault.closure is none)
   })
 }
 
+// Rule: a reply is its author's, on their own setup.
 pub fn replies_are_first_hand(before: State, after: State, tx: Tx) -> Bool {
   after.replies.all_changes(before.replies, (_, _, new_row) => {
     reply = new_row else return true
@@ -322,6 +362,7 @@ pub fn replies_are_first_hand(before: State, after: State, tx: Tx) -> Bool {
   })
 }
 
+// Rule: a reply is never edited.
 pub fn replies_are_never_edited(before: State, after: State) -> Bool {
   after.replies.all_changes(
     before.replies,
@@ -329,12 +370,14 @@ pub fn replies_are_never_edited(before: State, after: State) -> Bool {
   )
 }
 
+// Rule: only its author can withdraw a reply.
 pub fn replies_are_withdrawn_by_authors(before: State, after: State, tx: Tx) -> Bool {
   after.replies.all_old_rows(before.replies, reply => reply.author_id == tx.user_id)
 }
 
 // ## Asks
 
+// Rule: only a fault's poster or a lead asks, in their own name.
 pub fn asks_are_by_posters_or_leads(before: State, after: State, tx: Tx) -> Bool {
   after.asks.all_changes(before.asks, ((_, _, number), _, new_row) => {
     ask = new_row else return true
@@ -342,6 +385,7 @@ pub fn asks_are_by_posters_or_leads(before: State, after: State, tx: Tx) -> Bool
   })
 }
 
+// Rule: only a colleague who hasn't left is asked.
 pub fn asks_are_of_colleagues(before: State, after: State) -> Bool {
   after.asks.all_changes(before.asks, ((colleague_id, _, _), _, new_row) => {
     ask = new_row else return true
@@ -349,10 +393,12 @@ pub fn asks_are_of_colleagues(before: State, after: State) -> Bool {
   })
 }
 
+// Rule: an ask is never altered.
 pub fn asks_are_never_altered(before: State, after: State) -> Bool {
   after.asks.all_changes(before.asks, (_, old_row, new_row) => old_row is none or new_row is none)
 }
 
+// Rule: only the person who was asked can decline.
 // Nobody else ends an ask, except by closing its fault.
 pub fn asks_are_declined_by_those_asked(before: State, after: State, tx: Tx) -> Bool {
   after.asks.all_changes(before.asks, ((colleague_id, _, number), _, new_row) => {
@@ -360,6 +406,7 @@ pub fn asks_are_declined_by_those_asked(before: State, after: State, tx: Tx) -> 
   })
 }
 
+// Rule: only an open fault has asks.
 pub fn asks_are_about_open_faults(before: State, after: State) -> Bool {
   after.asks.all_changes(before.asks, ((_, _, number), _, new_row) => {
     new_row is none or is_open(after, number)
@@ -374,6 +421,7 @@ fn is_open(db: State, number: FaultNumber) -> Bool {
   db.faults.get(number) is some(fault) and fault.closure is none
 }
 
+// Rule: an ask is for a setup that they have.
 pub fn asks_are_for_owned_setups(before: State, after: State) -> Bool {
   after.asks.all_changes(before.asks, ((colleague_id, setup, _), _, new_row) => {
     new_row is none or after.setups.has((colleague_id, setup))

@@ -1,5 +1,5 @@
 // These tests break each rule on purpose. The mutations never do, so nothing else would notice if a
-// rule were weakened or removed.
+// rule were weakened or removed. A rule's first test has its sentence as its title.
 import server/attachments
 import server/backend_uploads { SavedFile }
 import server/members
@@ -92,6 +92,8 @@ fn broken_from(before: State, user_id: Str, role: Role, make_edit: fn(edit State
   tx.broken_rule.map(rule => "{rule.text()}")
 }
 
+// ## People
+
 test "only a lead can set someone else's name" {
   expect broken_by("ann", db => db.names.put("ann", "Ann")) is none
   expect broken_by("lee", :lead, db => db.names.put("ann", "Ann")) is none
@@ -116,6 +118,41 @@ test "a tester can't change their own name" {
   expect broken_by("cy", db => db.names.put("cy", "Cy B"))
     == "only an admin or a tester's lead corrects a name"
 }
+
+test "only a lead says who has left" {
+  expect broken_by("lee", :lead, db => db.departures.put("ann", Moment.epoch())) is none
+  expect broken_by("bo", db => db.departures.put("ann", Moment.epoch()))
+    == "only a lead says who has left"
+}
+
+// ## Invitations
+
+test "an invitation says who sent it" {
+  sending = SavedInvitation { sender_id: "lee" }
+  expect broken_by("lee", :lead, db => db.invitations.put("una", sending)) is none
+  expect broken_by("zed", :admin, db => db.invitations.put("una", sending))
+    == "an invitation says who sent it"
+}
+
+test "an invitation keeps its sender until it's accepted or deleted" {
+  var tx = saved_state.fake_tx("zed", Moment.epoch(), Role.admin.rank())
+  una = members.add_account(edit tx, "una@example.com", members.no_password(), database)
+  var before = State {}
+  before.invitations.insert(una.id, SavedInvitation { sender_id: "lee" })
+  saved_state.run_rules(before, State {}, edit tx)
+  expect tx.broken_rule.map(rule => "{rule.text()}")
+    == "an invitation keeps its sender until it's accepted or deleted"
+}
+
+test "someone who leaves has no invitations out" {
+  var before = sample_state()
+  before.invitations.insert("una", SavedInvitation { sender_id: "lee" })
+  expect broken_from(before, "zed", :admin, db => db.departures.put("bo", Moment.epoch())) is none
+  expect broken_from(before, "zed", :admin, db => db.departures.put("lee", Moment.epoch()))
+    == "someone who leaves has no invitations out"
+}
+
+// ## Names
 
 test "nobody is given a name that someone else has" {
   (id, name) = (each("ann", "cy"), each<UserName>("CY", "Cy\u{200b}"))
@@ -146,43 +183,28 @@ test "a new name shows something, and has no direction override" {
   expect broken == "a new name shows something, and has no direction override"
 }
 
-test "a new title or steps show something" {
-  blank =
-    each(Fault { ..fault_by("bo"), title: "\u{0}" }, Fault { ..fault_by("bo"), steps: "\u{2800}" })
-  expect broken_by("bo", db => db.faults.put(each(1, 2), blank))
-    == "a new title or steps show something"
+test "nothing else on its list has a group's name" {
+  rule = "nothing else on its list has a group's name"
+  name = each<SettingName>("PHONE", "Mobile\u{200b}")
+  expect broken_by("lee", :lead, db => db.groups.put(99, devices(name, [phone, laptop]))) == rule
+  expect broken_by("lee", :lead, db => db.groups.put(99, devices("Safari", [phone, laptop])))
+    is none
+  (id, kind) = each((laptop, Kind.device), (99, Kind.device), (99, Kind.browser))
+  broken = broken_by("lee", :lead, db => db.settings.put(id, SavedSetting { kind, name: "MOBILE" }))
+  expect broken == if kind is :device { some(rule) } else { none }
 }
 
-test "only a lead says who has left" {
-  expect broken_by("lee", :lead, db => db.departures.put("ann", Moment.epoch())) is none
-  expect broken_by("bo", db => db.departures.put("ann", Moment.epoch()))
-    == "only a lead says who has left"
+test "no setting or group is given the name Everywhere" {
+  (rule, is_new) = ("no setting or group is given the name Everywhere", each(false, true))
+  setting = SavedSetting { kind: :browser, name: "EVERYWHERE" }
+  group = devices("Every\u{200b}where", [phone, laptop])
+  expect broken_by("lee", :lead, db => db.settings.put(if is_new { 99 } else { safari }, setting))
+    == rule
+  expect broken_by("lee", :lead, db => db.groups.put(if is_new { 99 } else { mobile }, group))
+    == rule
 }
 
-test "an invitation says who sent it" {
-  sending = SavedInvitation { sender_id: "lee" }
-  expect broken_by("lee", :lead, db => db.invitations.put("una", sending)) is none
-  expect broken_by("zed", :admin, db => db.invitations.put("una", sending))
-    == "an invitation says who sent it"
-}
-
-test "an invitation keeps its sender until it's accepted or deleted" {
-  var tx = saved_state.fake_tx("zed", Moment.epoch(), Role.admin.rank())
-  una = members.add_account(edit tx, "una@example.com", members.no_password(), database)
-  var before = State {}
-  before.invitations.insert(una.id, SavedInvitation { sender_id: "lee" })
-  saved_state.run_rules(before, State {}, edit tx)
-  expect tx.broken_rule.map(rule => "{rule.text()}")
-    == "an invitation keeps its sender until it's accepted or deleted"
-}
-
-test "someone who leaves has no invitations out" {
-  var before = sample_state()
-  before.invitations.insert("una", SavedInvitation { sender_id: "lee" })
-  expect broken_from(before, "zed", :admin, db => db.departures.put("bo", Moment.epoch())) is none
-  expect broken_from(before, "zed", :admin, db => db.departures.put("lee", Moment.epoch()))
-    == "someone who leaves has no invitations out"
-}
+// ## Lists
 
 test "only a lead changes the lists" {
   (id, edge) = (each(safari, 99), SavedSetting { kind: :browser, name: "Edge" })
@@ -190,10 +212,34 @@ test "only a lead changes the lists" {
   expect broken_by("ann", db => db.settings.put(id, edge)) == "only a lead changes the lists"
 }
 
+test "only a lead changes the groups" {
+  (id, computers) = (each(mobile, 99), devices("Computers", [laptop, desktop]))
+  expect broken_by("lee", :lead, db => db.groups.put(id, computers)) is none
+  expect broken_by("ann", db => db.groups.put(id, computers)) == "only a lead changes the lists"
+  expect broken_by("ann", db => db.groups.remove(mobile)) == "only a lead changes the lists"
+}
+
 test "no setting moves to another list" {
   moved = SavedSetting { kind: :device, name: "Safari" }
   expect broken_by("lee", :lead, db => db.settings.put(safari, moved))
     == "no setting moves to another list"
+}
+
+test "no list grows too long" {
+  // The sample has one setting on offer in each list already, and a retired one doesn't count.
+  (kind, added, is_retired) = (Kind.all[each(0..3)], each(29, 30), each(false, true))
+  broken = broken_by("lee", :lead, db => {
+    for id in 100..(100 + added) {
+      db.settings.put(id, SavedSetting {
+        kind,
+        name: "Version {id}",
+        is_retired: is_retired and id == 100,
+      })
+    }
+  })
+
+  expect broken
+    == if added == 30 and not is_retired { some("no list grows too long") } else { none }
 }
 
 test "a setting that's in use isn't deleted" {
@@ -215,29 +261,7 @@ test "a setting that's in use isn't deleted" {
     }
 }
 
-test "no list grows too long" {
-  // The sample has one setting on offer in each list already, and a retired one doesn't count.
-  (kind, added, is_retired) = (Kind.all[each(0..3)], each(29, 30), each(false, true))
-  broken = broken_by("lee", :lead, db => {
-    for id in 100..(100 + added) {
-      db.settings.put(id, SavedSetting {
-        kind,
-        name: "Version {id}",
-        is_retired: is_retired and id == 100,
-      })
-    }
-  })
-
-  expect broken
-    == if added == 30 and not is_retired { some("no list grows too long") } else { none }
-}
-
-test "only a lead changes the groups" {
-  (id, computers) = (each(mobile, 99), devices("Computers", [laptop, desktop]))
-  expect broken_by("lee", :lead, db => db.groups.put(id, computers)) is none
-  expect broken_by("ann", db => db.groups.put(id, computers)) == "only a lead changes the lists"
-  expect broken_by("ann", db => db.groups.remove(mobile)) == "only a lead changes the lists"
-}
+// ## Groups
 
 test "no group moves to another list" {
   broken = broken_by("lee", :lead, db => {
@@ -261,30 +285,9 @@ test "no list has too many groups" {
   expect broken == if added == 10 { some("no list has too many groups") } else { none }
 }
 
-test "nothing else on its list has a group's name" {
-  rule = "nothing else on its list has a group's name"
-  name = each<SettingName>("PHONE", "Mobile\u{200b}")
-  expect broken_by("lee", :lead, db => db.groups.put(99, devices(name, [phone, laptop]))) == rule
-  expect broken_by("lee", :lead, db => db.groups.put(99, devices("Safari", [phone, laptop])))
-    is none
-  (id, kind) = each((laptop, Kind.device), (99, Kind.device), (99, Kind.browser))
-  broken = broken_by("lee", :lead, db => db.settings.put(id, SavedSetting { kind, name: "MOBILE" }))
-  expect broken == if kind is :device { some(rule) } else { none }
-}
-
-test "no setting or group is given the name Everywhere" {
-  (rule, is_new) = ("no setting or group is given the name Everywhere", each(false, true))
-  setting = SavedSetting { kind: :browser, name: "EVERYWHERE" }
-  group = devices("Every\u{200b}where", [phone, laptop])
-  expect broken_by("lee", :lead, db => db.settings.put(if is_new { 99 } else { safari }, setting))
-    == rule
-  expect broken_by("lee", :lead, db => db.groups.put(if is_new { 99 } else { mobile }, group))
-    == rule
-}
-
 const unsound_group = "each group is a different part of a list"
 
-test "a group has two or more of a list, but not all" {
+test "each group is a different part of a list" {
   odd = each<List<Int>>(
     [],
     [phone],
@@ -317,15 +320,7 @@ test "no two groups have the same settings" {
   ]))) is none
 }
 
-test "a new setup has no retired setting" {
-  (id, adds_setup) = (each(safari, phone, french), each(false, true))
-  broken = broken_by("lee", :lead, db => {
-    _ = db.settings.update(id, setting => { setting.is_retired = true })
-    if adds_setup { db.setups.put(("lee", anns_setup), Moment.epoch()) }
-  })
-
-  expect broken == if adds_setup { some("a new setup has no retired setting") } else { none }
-}
+// ## Setups
 
 test "only its owner adds or removes a setup" {
   expect broken_by("ann", db => db.setups.remove(("ann", anns_setup))) is none
@@ -347,6 +342,16 @@ test "nobody has too many setups" {
   expect broken == if count == 9 { some("nobody has too many setups") } else { none }
 }
 
+test "a new setup has no retired setting" {
+  (id, adds_setup) = (each(safari, phone, french), each(false, true))
+  broken = broken_by("lee", :lead, db => {
+    _ = db.settings.update(id, setting => { setting.is_retired = true })
+    if adds_setup { db.setups.put(("lee", anns_setup), Moment.epoch()) }
+  })
+
+  expect broken == if adds_setup { some("a new setup has no retired setting") } else { none }
+}
+
 test "a setup is chosen from the lists" {
   odd = each(
     Setup { ..anns_setup, browser: french },
@@ -358,10 +363,19 @@ test "a setup is chosen from the lists" {
     == "a setup is chosen from the lists"
 }
 
+// ## Faults
+
 test "nobody posts in someone else's name" {
   expect broken_by("ann", db => db.faults.put(2, fault_by("ann"))) is none
   expect broken_by("lee", :admin, db => db.faults.put(2, fault_by("ann")))
     == "nobody posts in someone else's name"
+}
+
+test "a new title or steps show something" {
+  blank =
+    each(Fault { ..fault_by("bo"), title: "\u{0}" }, Fault { ..fault_by("bo"), steps: "\u{2800}" })
+  expect broken_by("bo", db => db.faults.put(each(1, 2), blank))
+    == "a new title or steps show something"
 }
 
 test "a fault is never deleted or given away" {
@@ -377,6 +391,8 @@ test "only its poster or a lead changes a fault" {
   expect broken_by("ann", db => db.faults.put(1, edited))
     == "only its poster or a lead changes a fault"
 }
+
+// ## Closings and reopenings
 
 test "a closing is never altered or lost" {
   closure = each<Closure?>(
@@ -431,9 +447,11 @@ test "a reopening isn't made up" {
   expect broken == "a reopening says who undid what, and when"
 }
 
+// ## Screenshots
+
 const not_their_screenshot = "only its poster or a lead changes a fault's screenshots"
 
-test "only its poster or a lead adds, replaces or removes a screenshot" {
+test "only its poster or a lead changes a fault's screenshots" {
   (user_id, role, broken) = each<(Text, Role, Text?)>(
     ("bo", Role.tester, none),
     ("lee", Role.lead, none),
@@ -465,6 +483,8 @@ test "no fault has too many screenshots" {
     == if (number, added) == (1, 4) { some("no fault has too many screenshots") } else { none }
 }
 
+// ## Replies
+
 test "only an open fault gets replies" {
   expect broken_by("ann", db => db.replies.put((each(4, 99), "new"), anns_reply))
     == "only an open fault gets replies"
@@ -490,6 +510,8 @@ test "only its author can withdraw a reply" {
     db => db.replies.remove((1, "first")),
   ) == "only its author can withdraw a reply"
 }
+
+// ## Asks
 
 // Bo has asked Ann to try fault 3. Di has the same setup, and has left.
 fn sample_with_an_ask() -> State {

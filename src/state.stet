@@ -235,8 +235,11 @@ pub State is saved_state.Stored {
   keeps_files = true
   staff_role = Role.lead.rank()  // The lowest rank for an export that takes `Staff`.
 
-  // This runs after every change. If a rule is broken, nothing is saved. Where a rule has a
-  // `proved require`, the prover also shows that no mutation can break it.
+  // This runs after every change. If a rule is broken, nothing is saved. Where a rule is followed
+  // by `proved require kept`, the prover also shows that no mutation can break it.
+  //
+  // To find a rule's definition in rules.stet, or its test in rules.tests, search for its sentence.
+  // Both files have these headings, in this order.
   fn rules(before: State, after: State, edit tx: saved_state.Tx) {
     // A new table won't compile until it's listed here, as a reminder to give it rules.
     State {
@@ -254,160 +257,240 @@ pub State is saved_state.Stored {
       asks: _,
     } = after
 
+    // ## People
+
     tx.guard_rule("only a lead can set someone else's name", rules.names_are_own(before, after, tx))
-    from_above = rules.names_are_corrected_from_above(before, after, tx)
-    tx.guard_rule("only an admin or a tester's lead corrects a name", from_above)
+
+    tx.guard_rule(
+      "only an admin or a tester's lead corrects a name",
+      rules.names_are_corrected_from_above(before, after, tx),
+    )
+
     tx.guard_rule("only a lead says who has left", rules.departures_are_by_leads(before, after, tx))
 
-    own_invitations = rules.invitations_are_first_hand(before, after, tx)
-    tx.guard_rule("an invitation says who sent it", own_invitations)
-    senders_stay = rules.senders_stay(before, after, tx)
-    tx.guard_rule("an invitation keeps its sender until it's accepted or deleted", senders_stay)
+    // ## Invitations
 
-    none_left = rules.leavers_have_no_invitations(before, after)
-    kept_none_left = tx.keeps_rule("someone who leaves has no invitations out", none_left)
-    proved require kept_none_left
+    tx.guard_rule(
+      "an invitation says who sent it",
+      rules.invitations_are_first_hand(before, after, tx),
+    )
 
-    free_names = rules.new_names_are_free(before, after)
-    kept_free_names = tx.keeps_rule("nobody is given a name that someone else has", free_names)
-    proved require kept_free_names
+    tx.guard_rule(
+      "an invitation keeps its sender until it's accepted or deleted",
+      rules.senders_stay(before, after, tx),
+    )
 
-    legible = rules.new_names_are_legible(before, after)
-    tx.guard_rule("a new name shows something, and has no direction override", legible)
+    var kept = tx.keeps_rule(
+      "someone who leaves has no invitations out",
+      rules.leavers_have_no_invitations(before, after),
+    )
+    proved require kept
 
-    by_leads = rules.lists_are_changed_by_leads(before, after, tx)
-    kept_by_leads = tx.keeps_rule("only a lead changes the lists", by_leads)
-    proved require kept_by_leads
+    // ## Names
 
-    same_kind = rules.settings_keep_their_kind(before, after)
-    kept_same_kind = tx.keeps_rule("no setting moves to another list", same_kind)
-    proved require kept_same_kind
+    kept = tx.keeps_rule(
+      "nobody is given a name that someone else has",
+      rules.new_names_are_free(before, after),
+    )
+    proved require kept
 
-    short_lists = rules.lists_are_short(before, after)
-    kept_short_lists = tx.keeps_rule("no list grows too long", short_lists)
-    proved require kept_short_lists
+    tx.guard_rule(
+      "a new name shows something, and has no direction override",
+      rules.new_names_are_legible(before, after),
+    )
 
-    unmoved = rules.groups_keep_their_kind(before, after)
-    kept_unmoved = tx.keeps_rule("no group moves to another list", unmoved)
-    proved require kept_unmoved
+    tx.guard_rule(
+      "nothing else on its list has a group's name",
+      rules.groups_have_their_own_names(before, after),
+    )
 
-    few_groups = rules.groups_are_few(before, after)
-    kept_few_groups = tx.keeps_rule("no list has too many groups", few_groups)
-    proved require kept_few_groups
+    tx.guard_rule(
+      "no setting or group is given the name Everywhere",
+      rules.nothing_becomes_everywhere(before, after),
+    )
 
-    own_names = rules.groups_have_their_own_names(before, after)
-    tx.guard_rule("nothing else on its list has a group's name", own_names)
+    // ## Lists
 
-    not_everywhere = rules.nothing_becomes_everywhere(before, after)
-    tx.guard_rule("no setting or group is given the name Everywhere", not_everywhere)
+    kept = tx.keeps_rule(
+      "only a lead changes the lists",
+      rules.lists_are_changed_by_leads(before, after, tx),
+    )
+    proved require kept
 
-    own_setups = rules.setups_are_own(before, after, tx)
-    kept_own_setups = tx.keeps_rule("only its owner adds or removes a setup", own_setups)
-    proved require kept_own_setups
+    kept = tx.keeps_rule(
+      "no setting moves to another list",
+      rules.settings_keep_their_kind(before, after),
+    )
+    proved require kept
 
-    few_setups = rules.setups_are_few(before, after)
-    kept_few_setups = tx.keeps_rule("nobody has too many setups", few_setups)
-    proved require kept_few_setups
+    kept = tx.keeps_rule("no list grows too long", rules.lists_are_short(before, after))
+    proved require kept
 
-    on_offer = rules.new_setups_have_nothing_retired(before, after)
-    kept_on_offer = tx.keeps_rule("a new setup has no retired setting", on_offer)
-    proved require kept_on_offer
+    // ## Groups
 
-    own_faults = rules.faults_are_posted_in_own_name(before, after, tx)
-    kept_own_faults = tx.keeps_rule("nobody posts in someone else's name", own_faults)
-    proved require kept_own_faults
+    kept =
+      tx.keeps_rule("no group moves to another list", rules.groups_keep_their_kind(before, after))
+    proved require kept
 
-    shown = rules.new_reports_show_something(before, after)
-    kept_shown = tx.keeps_rule("a new title or steps show something", shown)
-    proved require kept_shown
+    kept = tx.keeps_rule("no list has too many groups", rules.groups_are_few(before, after))
+    proved require kept
 
-    faults_stay = rules.faults_stay(before, after)
-    kept_faults_stay = tx.keeps_rule("a fault is never deleted or given away", faults_stay)
-    proved require kept_faults_stay
+    // ## Setups
 
-    by_posters = rules.faults_are_changed_by_posters_or_leads(before, after, tx)
-    kept_by_posters = tx.keeps_rule("only its poster or a lead changes a fault", by_posters)
-    proved require kept_by_posters
+    kept = tx.keeps_rule(
+      "only its owner adds or removes a setup",
+      rules.setups_are_own(before, after, tx),
+    )
+    proved require kept
 
-    closings_stay = rules.closings_stay(before, after)
-    kept_closings_stay = tx.keeps_rule("a closing is never altered or lost", closings_stay)
-    proved require kept_closings_stay
+    kept = tx.keeps_rule("nobody has too many setups", rules.setups_are_few(before, after))
+    proved require kept
 
-    own_closings = rules.closings_are_first_hand(before, after, tx)
-    kept_own_closings = tx.keeps_rule("a closing says who closed it, and when", own_closings)
-    proved require kept_own_closings
+    kept = tx.keeps_rule(
+      "a new setup has no retired setting",
+      rules.new_setups_have_nothing_retired(before, after),
+    )
+    proved require kept
 
-    reopenings_stay = rules.reopenings_stay(before, after)
-    kept_reopenings_stay = tx.keeps_rule("a reopening is never altered or lost", reopenings_stay)
-    proved require kept_reopenings_stay
+    // ## Faults
 
-    own_reopenings = rules.reopenings_are_first_hand(before, after, tx)
-    kept_own_reopenings = tx.keeps_rule("a reopening says who undid what, and when", own_reopenings)
-    proved require kept_own_reopenings
+    kept = tx.keeps_rule(
+      "nobody posts in someone else's name",
+      rules.faults_are_posted_in_own_name(before, after, tx),
+    )
+    proved require kept
 
-    pictures = rules.screenshots_are_changed_by_posters_or_leads(before, after, tx)
-    kept_pictures =
-      tx.keeps_rule("only its poster or a lead changes a fault's screenshots", pictures)
-    proved require kept_pictures
+    kept = tx.keeps_rule(
+      "a new title or steps show something",
+      rules.new_reports_show_something(before, after),
+    )
+    proved require kept
 
-    few_pictures = rules.screenshots_are_few(before, after)
-    kept_few_pictures = tx.keeps_rule("no fault has too many screenshots", few_pictures)
-    proved require kept_few_pictures
+    kept = tx.keeps_rule("a fault is never deleted or given away", rules.faults_stay(before, after))
+    proved require kept
 
-    while_open = rules.replies_are_to_open_faults(before, after)
-    kept_while_open = tx.keeps_rule("only an open fault gets replies", while_open)
-    proved require kept_while_open
+    kept = tx.keeps_rule(
+      "only its poster or a lead changes a fault",
+      rules.faults_are_changed_by_posters_or_leads(before, after, tx),
+    )
+    proved require kept
 
-    first_hand = rules.replies_are_first_hand(before, after, tx)
-    kept_first_hand = tx.keeps_rule("a reply is its author's, on their own setup", first_hand)
-    proved require kept_first_hand
+    // ## Closings and reopenings
 
-    never_edited = rules.replies_are_never_edited(before, after)
-    kept_never_edited = tx.keeps_rule("a reply is never edited", never_edited)
-    proved require kept_never_edited
+    kept = tx.keeps_rule("a closing is never altered or lost", rules.closings_stay(before, after))
+    proved require kept
 
-    by_authors = rules.replies_are_withdrawn_by_authors(before, after, tx)
-    kept_by_authors = tx.keeps_rule("only its author can withdraw a reply", by_authors)
-    proved require kept_by_authors
+    kept = tx.keeps_rule(
+      "a closing says who closed it, and when",
+      rules.closings_are_first_hand(before, after, tx),
+    )
+    proved require kept
 
-    own_asks = rules.asks_are_by_posters_or_leads(before, after, tx)
-    kept_own_asks =
-      tx.keeps_rule("only a fault's poster or a lead asks, in their own name", own_asks)
-    proved require kept_own_asks
+    kept =
+      tx.keeps_rule("a reopening is never altered or lost", rules.reopenings_stay(before, after))
+    proved require kept
 
-    of_colleagues = rules.asks_are_of_colleagues(before, after)
-    kept_of_colleagues = tx.keeps_rule("only a colleague who hasn't left is asked", of_colleagues)
-    proved require kept_of_colleagues
+    kept = tx.keeps_rule(
+      "a reopening says who undid what, and when",
+      rules.reopenings_are_first_hand(before, after, tx),
+    )
+    proved require kept
 
-    unaltered = rules.asks_are_never_altered(before, after)
-    kept_unaltered = tx.keeps_rule("an ask is never altered", unaltered)
-    proved require kept_unaltered
+    // ## Screenshots
 
-    by_the_asked = rules.asks_are_declined_by_those_asked(before, after, tx)
-    kept_by_the_asked = tx.keeps_rule("only the person who was asked can decline", by_the_asked)
-    proved require kept_by_the_asked
+    kept = tx.keeps_rule(
+      "only its poster or a lead changes a fault's screenshots",
+      rules.screenshots_are_changed_by_posters_or_leads(before, after, tx),
+    )
+    proved require kept
+
+    kept =
+      tx.keeps_rule("no fault has too many screenshots", rules.screenshots_are_few(before, after))
+    proved require kept
+
+    // ## Replies
+
+    kept = tx.keeps_rule(
+      "only an open fault gets replies",
+      rules.replies_are_to_open_faults(before, after),
+    )
+    proved require kept
+
+    kept = tx.keeps_rule(
+      "a reply is its author's, on their own setup",
+      rules.replies_are_first_hand(before, after, tx),
+    )
+    proved require kept
+
+    kept = tx.keeps_rule("a reply is never edited", rules.replies_are_never_edited(before, after))
+    proved require kept
+
+    kept = tx.keeps_rule(
+      "only its author can withdraw a reply",
+      rules.replies_are_withdrawn_by_authors(before, after, tx),
+    )
+    proved require kept
+
+    // ## Asks
+
+    kept = tx.keeps_rule(
+      "only a fault's poster or a lead asks, in their own name",
+      rules.asks_are_by_posters_or_leads(before, after, tx),
+    )
+    proved require kept
+
+    kept = tx.keeps_rule(
+      "only a colleague who hasn't left is asked",
+      rules.asks_are_of_colleagues(before, after),
+    )
+    proved require kept
+
+    kept = tx.keeps_rule("an ask is never altered", rules.asks_are_never_altered(before, after))
+    proved require kept
+
+    kept = tx.keeps_rule(
+      "only the person who was asked can decline",
+      rules.asks_are_declined_by_those_asked(before, after, tx),
+    )
+    proved require kept
   }
 
   // These also hold of the rows that a release starts with.
   fn invariants(before: State, after: State, edit checks: saved_state.Checks) {
-    listed = rules.setups_are_listed(before, after)
-    kept_listed = checks.keeps_rule("a setup is chosen from the lists", listed)
-    proved require kept_listed
+    // ## Lists
 
-    used_stay = rules.used_settings_stay(before, after)
-    kept_used_stay = checks.keeps_rule("a setting that's in use isn't deleted", used_stay)
-    proved require kept_used_stay
+    var kept = checks.keeps_rule(
+      "a setting that's in use isn't deleted",
+      rules.used_settings_stay(before, after),
+    )
+    proved require kept
 
-    sound = rules.groups_stay_sound(before, after)
-    kept_sound = checks.keeps_rule("each group is a different part of a list", sound)
-    proved require kept_sound
+    // ## Groups
 
-    while_open = rules.asks_are_about_open_faults(before, after)
-    kept_while_open = checks.keeps_rule("only an open fault has asks", while_open)
-    proved require kept_while_open
+    kept = checks.keeps_rule(
+      "each group is a different part of a list",
+      rules.groups_stay_sound(before, after),
+    )
+    proved require kept
 
-    while_owned = rules.asks_are_for_owned_setups(before, after)
-    kept_while_owned = checks.keeps_rule("an ask is for a setup that they have", while_owned)
-    proved require kept_while_owned
+    // ## Setups
+
+    kept =
+      checks.keeps_rule("a setup is chosen from the lists", rules.setups_are_listed(before, after))
+    proved require kept
+
+    // ## Asks
+
+    kept = checks.keeps_rule(
+      "only an open fault has asks",
+      rules.asks_are_about_open_faults(before, after),
+    )
+    proved require kept
+
+    kept = checks.keeps_rule(
+      "an ask is for a setup that they have",
+      rules.asks_are_for_owned_setups(before, after),
+    )
+    proved require kept
   }
 }
