@@ -53,6 +53,7 @@ Asks:
 - Declining an ask, removing its setup or closing its fault ends it for good, even one that's hidden. They can then be asked afresh, and Decline on a page that still shows the old ask doesn't end the new one.
 
 Posting and replying:
+- A poster may say which of their setups they saw the fault on, and that's its first reply.
 - The Post form keeps its text and its tick on the device until it's posted, canceled or discarded, or its writer signs out. If the ticked setup is removed, the tick goes back to "Not on a setup of mine".
 - A fault has up to 4 screenshots of 5 MB each, which its poster or a lead adds and removes.
 - Anyone may reply on a setup that they weren't asked to try. To change an answer, they withdraw it and reply again. They can withdraw from a closed fault too.
@@ -79,6 +80,6 @@ Invitations:
 Setups and lists:
 - A person has up to 8 setups. Removing one keeps its replies.
 - A list has up to 30 settings that aren't retired, and up to 10 groups. The common lists come with the groups Chromium (Chrome, Edge) and iOS (iPad, iPhone).
-- A retired setting can't go in a new setup, but stays in existing setups, replies, explanations and groups.
+- A retired setting can't go in a new setup, but stays in existing setups, replies and explanations, and may be in a group.
 - A setting may be in several groups. One that's in a group, or is the only one of its list that a group leaves out, can be renamed or retired, but not deleted. Lists offers Retire for it, and says why.
 - A change to the lists or their groups applies at once to every fault, open or closed, and the log reads as if they had always been so. So adding a setting gives more explanations to the faults that nobody has seen yet, and deleting one takes those away.

@@ -52,7 +52,7 @@ SPEC.md makes three promises.
 3. **Only its author can withdraw a reply, which restores whatever it alone had ruled out.** They can always withdraw it, no other reply goes with it, and nothing else comes back.
 
 These are proved too:
-- A tester is sent the open faults that their setups divide, up to 20, with the most even first, each with their best setup and its true counts. An open fault's page is sent the team's most telling setups, up to four, and who has them.
+- A tester is sent the open faults that their setups divide, up to 20, with the most even first, each with their best setup and its true counts. An open fault's page is sent the team's most telling setups, up to four, and everyone who has them and isn't recorded as having left.
 - A fault's page is sent every reply, closing and reopening as it was saved. A person is sent just those of their asks whose setup still divides its fault.
 - A valid reply, setup or ask is accepted, and no other. A reply has to name the fault's latest title, steps and edit, and rules out just the explanations that disagree with it.
 - A fault isn't closed as "Not reproduced" over a sighting that the closer's page didn't list as known.
@@ -61,16 +61,16 @@ These are proved too:
 - Disabling or demoting someone removes just the invitations that are recorded as theirs.
 - No call, even one that's added later, can post, reply, ask, close or reopen in another's name, change another's setups, delete a fault, or alter a reply, a closing or a reopening. None can change the lists without being a lead, change a fault without being its poster or a lead, or give a person someone else's name.
 
-src/state.stet lists every rule about saved data, each as a sentence. Those with `proved require` are proved of every call. The store checks the others on every change, and refuses one that breaks them, but it isn't proved that no call tries to. Among those are who may correct a name, and that nothing on a list has a group's name.
+src/state.stet lists every rule about saved data, each as a sentence. Those with `proved require` are proved of every call. The store checks the others on every change, and refuses one that breaks them, but it isn't proved that no call tries to. Among those are who may correct a name, and that nothing else on its list has a group's name.
 
 ## What's only tested
-`stet test` runs the tests. A few need Chromium, and `stet test --scripts` needs Python too. Whatever isn't named above is at most tested, which includes these:
-- Everything that the page draws and sends is only tested. So is a tab's memory of which edit it first showed, and the Close dialog's of which sightings are known.
-- So is which spellings count as the same name, and which characters show nothing.
-- So are accounts, roles and mail, that a deleted invitation's link stops working, that a visitor learns nothing, and that testers don't see email addresses.
-- So are the order of most lists, which replies are marked "Before the last edit", that a setup to add is found whenever one would help, and that the note's third part is the narrowest.
-- So is that a valid edit, closing, name, screenshot or change to the lists is accepted. The limits on setups, settings, groups and screenshots are proved to hold, but their numbers come from the code, and are only tested.
-- So are stale screens, people acting at once, lost replies and crashes.
+`stet test` runs the tests. A few need Chromium, and `stet test --scripts` needs Python too.
+- Everything that the page draws and sends is only tested. That includes a tab's memory of which edit it first showed, and which sightings the Close dialog lists as known.
+- Only tests show which spellings count as the same name, and which characters show nothing.
+- Accounts, roles and mail are only tested. So is that a deleted invitation's link stops working, that a visitor learns nothing, and that testers don't see email addresses.
+- Only tests check the order of the explanations, the log and the board, and which replies are marked "Before the last edit". They also check that a setup to add is found whenever one would help, and that the note's third part is the narrowest.
+- That a valid edit, closing, name, screenshot or change to the lists is accepted is only tested. The limits on setups, settings, groups and screenshots are proved to hold, but those proofs take their numbers from the code.
+- Stale screens, people acting at once, lost replies and crashes are only tested.
 
 src/days.tests and src/races.tests compare the server with a plain model, through random days and overlapping calls. src/example.tests follows the nine steps above. The scripts in test/ run the built server with full lists and 1,000 faults, and on data that earlier builds saved.
 
